@@ -1,0 +1,36 @@
+import test_tabs { css, open_tab }
+import server/scenarios { anonymous }
+import ./account { join_by_form, joined }
+import ./main { play }
+
+test "a skipper joins and registers a boat, which waits to be admitted" with scenarios, test_tabs {
+  play(() => {
+    tab = open_tab("/")
+    join_by_form(tab, "ann")
+    tab.type("Boat's name", "Kittiwake")
+    tab.type("Registration", "PD 340")
+    tab.click("Register")
+    expect tab.texts(css(".own-boat h3")) == ["Kittiwake PD 340"]
+    expect tab.is_visible("Waiting to be admitted") and tab.value("Boat's name") == ""
+    expect joined("bo").send(Server.boats.mine()).is_empty()
+    expect anonymous().send(Server.boats.mine()) fails e and e.kind is :signed_out
+  })
+}
+
+test "a boat isn't registered twice, however its mark is spelled" with scenarios {
+  play(() => {
+    ann = joined("ann")
+    _ = ann.send(Server.boats.register("Kittiwake", "PD 340"))
+    expect ann.send(Server.boats.register("Kitty", each("pd340", " PD-340"))) fails e
+      and e.message == "You've already registered that boat."
+  })
+}
+
+test "a skipper can have only five boats waiting" with scenarios {
+  play(() => {
+    ann = joined("ann")
+    for number in 1..=5 { _ = ann.send(Server.boats.register("Tern", "T{number}")) }
+    expect ann.send(Server.boats.register("Tern", "T6")) fails e
+      and e.message.starts_with("You have 5 boats waiting.")
+  })
+}
