@@ -1,12 +1,57 @@
 // Who may see and do what. Queries and mutations get their rows from these functions, and don't
 // test the user themselves. An export that takes `Staff` is for harbor masters only.
 
+import calls
 import server/backend { User }
-import ./state { Boat, State }
+import server/private_rows
+import server/private_rows { Private }
+import ./roles { Role }
+import ./state { Boat, Contact, Phone, State }
+
+// A harbor master counts as crew.
+pub fn is_crew(user: User) -> Bool { user.role >= Role.crew.rank() }
+
+pub fn is_master(user: User) -> Bool { user.role >= Role.harbor_master.rank() }
+
+pub fn check_crew(user: User) {
+  if not is_crew(user) { fail calls.forbidden("Only the quay crew can do that.") }
+}
 
 // ## Boats
+// The lists have each boat with its id, oldest first.
 
-// Returns each with its id, oldest first.
 pub fn own_boats(db: State, user: User) -> List<(Text, Boat)> {
   db.boats.all_with_key(it => it.skipper, user.id).to_list()
+}
+
+pub fn all_boats(db: State, user: User) -> List<(Text, Boat)> {
+  check_crew(user)
+  db.boats.all().to_list()
+}
+
+pub fn own_boat(db: State, user: User, id: Str) -> Boat {
+  if db.boats.get(id) is some(boat) and boat.skipper_id == user.id { return boat }
+  fail calls.not_found("That isn't one of your boats.")
+}
+
+// A harbor master can turn away anyone's boat.
+pub fn boat_to_withdraw(db: State, user: User, id: Str) -> Boat {
+  if not is_master(user) { return own_boat(db, user, id) }
+  db.boats.get(id) else fail calls.not_found("That boat has been withdrawn.")
+}
+
+// ## Phone numbers
+
+// It's "" if the boat has none, or if the user may not see it.
+pub fn phone(db: State, user: User, boat_id: Str) -> Phone {
+  stored = db.contacts.get(boat_id) else return ""
+  contact(user, stored)?.phone else ""
+}
+
+pub fn contact(user: User, stored: Private<Contact>) -> read Contact? {
+  from stored
+
+  claim (result is not none) == (stored.owner == user.id or user.role >= Role.crew.rank())
+
+  stored.read(private_rows.read_as(if is_crew(user) { stored.owner } else { user.id }))
 }

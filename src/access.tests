@@ -30,7 +30,7 @@ test "only a harbor master can tell what a member's email address is" with scena
   })
 }
 
-const only_for_masters = "/_calls/people/*"
+const only_for_masters = "/_calls/people/* /_calls/register/* except /_calls/register/list"
 
 // This is called for each of two users, on one server. If the test can't make an export work, it
 // prints a line to add here, and a release waits for that.
@@ -42,7 +42,7 @@ fn set_up_users(name: Str) -> Customer {
   Customer {
     people: [user],
     staff: [copy admin, copy crew],  // They may see every user's data.
-    staff_only: ["/_calls/people/*"],
+    staff_only: ["/_calls/people/*", "/_calls/register/*"],
     refused: [(signed_out, "/_calls/account/me"), (crew, only_for_masters)],
     leavers: [(leaver, admin.new_call(Server.people.set_disabled(leaver_id, true)))],
   }

@@ -2,6 +2,7 @@
 import calls
 import server/backend { Password, Session, User }
 import ../share/joining { anyone_may_join }
+import ./access
 import ./account_mail
 import ./roles
 import ./roles { Role }
@@ -11,10 +12,15 @@ pub type UserName = state.UserName
 
 pub fn name_of(db: State, user_id: Str) -> Text { db.names.get(user_id) else "" }
 
-pub data Me { name: Text, role: Role }
+pub data Me { name: Text, role: Role, is_crew: Bool, is_master: Bool }
 
 export query me(user: User, db: State) -> Me {
-  Me { name: name_of(db, user.id), role: roles.with_rank(user.role) }
+  Me {
+    name: name_of(db, user.id),
+    role: roles.with_rank(user.role),
+    is_crew: access.is_crew(user),
+    is_master: access.is_master(user),
+  }
 }
 
 // The page calls this twice: the first call mails a code, and the second brings it. Without that, a

@@ -1,18 +1,25 @@
 // A skipper's own boats.
-import calls
+import calls { Edit }
 import unicode
 import server/backend { Tx, User }
+import server/private_rows { Private }
 import ./access
-import ./state { Boat, BoatName, Mark, Standing, State }
+import ./state { Boat, BoatName, Contact, Mark, Phone, Standing, State }
 
 // This keeps a stranger from flooding the harbor master's register.
 const max_waiting_boats = 5
 
-pub data OwnBoat { key id: Text, name: Text, mark: Text, standing: Standing }
+pub data OwnBoat { key id: Text, name: Text, mark: Text, standing: Standing, phone: Phone }
 
 export query mine(user: User, db: State) -> List<OwnBoat> {
   access.own_boats(db, user).map(((id, boat)) => {
-    OwnBoat { id, name: boat.name, mark: boat.mark, standing: boat.standing }
+    OwnBoat {
+      id,
+      name: boat.name,
+      mark: boat.mark,
+      standing: boat.standing,
+      phone: access.phone(db, user, id),
+    }
   })
 }
 
@@ -23,6 +30,7 @@ export mutation register(
   edit tx: Tx,
   name: BoatName,
   mark: Mark,
+  phone: Phone,
 ) -> Text {
   own = access.own_boats(db, user)
   if own.any(((_, boat)) => mark_key(boat.mark) == mark_key(mark)) {
@@ -37,10 +45,29 @@ export mutation register(
 
   id = tx.new_id()
   db.boats.insert(id, Boat { name, mark, skipper_id: user.id })
+  db.contacts.insert(id, Private(user.id, Contact { phone }))
   id
 }
 
+export mutation set_phone(user: User, edit db: State, id: Text, change: Edit<Phone>) -> Phone {
+  _ = access.own_boat(db, user, id)
+  phone = change.over(access.phone(db, user, id))
+  db.contacts.put(id, Private(user.id, Contact { phone }))
+  phone
+}
+
+// A boat that was ever admitted stays in the register, since past mornings name it.
+export mutation withdraw(user: User, edit db: State, id: Text) {
+  boat = access.boat_to_withdraw(db, user, id)
+  if boat.standing is not :waiting {
+    fail calls.invalid("{boat.name} has been admitted, so it stays in the register.")
+  }
+
+  db.boats.remove(id)
+  db.contacts.remove(id)
+}
+
 // "PD 340", "pd340" and "PD-340" are the same boat.
-fn mark_key(mark: Str) -> Text {
+pub fn mark_key(mark: Str) -> Text {
   unicode.name_key(mark).replace(" ", "").replace("-", "").replace(".", "")
 }

@@ -20,8 +20,8 @@ test "a skipper joins and registers a boat, which waits to be admitted" with sce
 test "a boat isn't registered twice, however its mark is spelled" with scenarios {
   play(() => {
     ann = joined("ann")
-    _ = ann.send(Server.boats.register("Kittiwake", "PD 340"))
-    expect ann.send(Server.boats.register("Kitty", each("pd340", " PD-340"))) fails e
+    _ = ann.send(Server.boats.register("Kittiwake", "PD 340", ""))
+    expect ann.send(Server.boats.register("Kitty", each("pd340", " PD-340"), "")) fails e
       and e.message == "You've already registered that boat."
   })
 }
@@ -29,8 +29,23 @@ test "a boat isn't registered twice, however its mark is spelled" with scenarios
 test "a skipper can have only five boats waiting" with scenarios {
   play(() => {
     ann = joined("ann")
-    for number in 1..=5 { _ = ann.send(Server.boats.register("Tern", "T{number}")) }
-    expect ann.send(Server.boats.register("Tern", "T6")) fails e
+    for number in 1..=5 { _ = ann.send(Server.boats.register("Tern", "T{number}", "")) }
+    expect ann.send(Server.boats.register("Tern", "T6", "")) fails e
       and e.message.starts_with("You have 5 boats waiting.")
+  })
+}
+
+test "a skipper changes a boat's number, and then withdraws the boat" with scenarios, test_tabs {
+  play(() => {
+    ann = joined("ann")
+    id = ann.send(Server.boats.register("Tern", "T1", "555 0100"))
+    tab = ann.open_tab("/")
+    tab.type("Phone aboard Tern", "555 0199")
+    tab.click("Save number")
+    expect ann.send(Server.boats.mine())[0].phone == "555 0199"
+    expect joined("bo").send(Server.boats.set_phone(id, Edit.of("555 0199", "1"))) fails e
+      and e.kind is :not_found
+    tab.click("Withdraw Tern")
+    expect ann.send(Server.boats.mine()).is_empty()
   })
 }

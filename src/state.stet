@@ -1,6 +1,7 @@
 // What the server saves, and the rules that every change has to follow. Rows are held in memory,
 // and each change is synced to a log on disk before the reply is sent.
 import server/members
+import server/private_rows { Private }
 import server/saved_state
 import server/store
 import ./roles { Role }
@@ -27,10 +28,16 @@ pub BoatIndexes is store.Indexes<Text, Boat> {
   fn add_keys(edit self, _id: Text, boat: Boat) { @skipper.add(boat.skipper_id) }
 }
 
+pub type Phone = Text where it.char_count() <= 30, "Enter a number of up to 30 characters."
+
+pub data Contact { phone: Phone }
+
 pub type State {
   // By user id. Others are shown these, and not email addresses.
   pub names: store.Table<Text, UserName> = store.Table(),
   pub boats: store.Table<Text, Boat, store.InMemory, BoatIndexes> = store.Table(),  // by id
+  // By boat id. Each belongs to the boat's skipper.
+  pub contacts: store.Table<Text, Private<Contact>> = store.Table(),
 }
 
 pub State is store.Tables
@@ -54,7 +61,7 @@ pub State is saved_state.Stored {
   // This runs after every change, whichever mutation, job or sign-up made it. If a rule is broken,
   // nothing is saved.
   fn rules(before: State, after: State, edit tx: saved_state.Tx) {
-    State { names, boats } = after
+    State { names, boats, contacts } = after
     is_master = tx.role >= Role.harbor_master.rank()
 
     only_own_name = names.all_changes(before.names, (member_id, _, _) => member_id == tx.user_id)
@@ -65,6 +72,13 @@ pub State is saved_state.Stored {
     })
 
     tx.guard_rule("a skipper can only change their own waiting boats", only_own_boats or is_master)
+
+    only_own_contacts = contacts.all_old_rows(before.contacts, row => row.owner == tx.user_id)
+      and contacts.all_new_values(before.contacts, row => row.owner, id => id == tx.user_id)
+    tx.guard_rule(
+      "a skipper can only change their own phone number",
+      only_own_contacts or is_master,
+    )
   }
 }
 

@@ -10,6 +10,7 @@ fn sample_state() -> State {
   var sample = State {}
   sample.boats.insert("tern", boat_of("ann", :admitted))
   sample.boats.insert("new", boat_of("ann", :waiting))
+  sample.contacts.insert("tern", Private("ann", Contact { phone: "556" }))
   sample
 }
 
@@ -35,4 +36,11 @@ test "a skipper can only change their own waiting boats" {
   expect not is_allowed("ann", :skipper, db => db.boats.remove("tern"))
   expect not is_allowed("bo", :skipper, db => db.boats.put("new", boat_of("bo", :waiting)))
   expect not is_allowed("bo", :skipper, db => db.boats.put("third", boat_of("ann", :waiting)))
+}
+
+test "a skipper can only change their own phone number" {
+  anns = Private("ann", Contact { phone: "555" })
+  expect is_allowed("ann", :skipper, db => db.contacts.put("new", anns))
+  expect not is_allowed("bo", :crew, db => db.contacts.put("new", anns))
+  expect not is_allowed("bo", :crew, db => db.contacts.remove("tern"))
 }

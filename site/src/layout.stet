@@ -34,7 +34,7 @@ pub view Shell(children: view()) in Layout {
         <a href="/" aria-current={if @section == "" { "page" }}>
           <Icon name={icons.ship}/>"Boats"
         </a>
-        if @me.role is :harbor_master {
+        if @me.is_master {
           <a href="/people" aria-current={if @section == "people" { "page" }}>
             <Icon name={icons.users}/>"People"
           </a>
