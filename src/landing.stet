@@ -1,0 +1,111 @@
+// One boat's part in a morning: what it declared, what it really has, and the turns that cover
+// that.
+import calls
+
+pub const max_boxes = 9_999  // More than this is a slip of the finger.
+
+pub type Boxes = Int where 1 <= it <= max_boxes, "Enter a number of boxes from 1 to 9,999."
+
+// A boat can come in empty.
+pub type Count = Int where 0 <= it <= max_boxes, "Enter a number of boxes from 0 to 9,999."
+
+pub type Round = first | second
+
+pub type Stage = waiting | unloading(since: Moment) | finished(since: Moment, until: Moment)
+
+// Within a round, the turn with the lower ticket goes first.
+pub data Turn { boxes: Boxes, ticket: Int, stage: Stage = :waiting }
+
+// `count` is none until the boat is at the quay. A boat that came in empty has no turns.
+pub data Landing { declared: Boxes, count: Count? = none, first: Turn?, second: Turn? = none }
+  // Its turns add up to exactly its real count, and until there is one, to its declaration.
+  where (first?.boxes else 0) + (second?.boxes else 0) == (count else declared)
+    // A first turn covers only the boxes declared.
+    and (first?.boxes else 0) <= declared
+    // Only a count makes a second turn, and no turn starts without one.
+    and (count is not none or (second is none and first?.stage == :waiting))
+
+pub fn Landing.reserved(declared: Boxes, ticket: Int) -> Landing {
+  Landing { declared, first: Turn { boxes: declared, ticket } }
+}
+
+pub fn Landing.turn(self, round: Round) -> Turn? {
+  match round {
+    :first => @first
+    :second => @second
+  }
+}
+
+pub fn Landing.has_begun(self) -> Bool { has_started(@first) or has_started(@second) }
+
+pub fn has_started(turn: Turn?) -> Bool { turn is some(it) and it.stage is not :waiting }
+
+// `last_ticket` is behind everyone, and is what a raised declaration gets.
+pub fn Landing.with_declaration(self, declared: Boxes, last_ticket: Int) -> Landing {
+  claim succeeds == (@count is none)
+  claim if succeeds { result.declared == declared and result.count is none }
+  claim if succeeds and declared > @declared { result.first?.ticket == last_ticket }
+  claim if succeeds and declared <= @declared { result.first?.ticket == @first?.ticket }
+
+  if @count is not none {
+    fail calls.invalid("The real count is already in, so correct that instead.")
+  }
+
+  turn = @first else panic("a boat at sea has a first turn")
+  Landing.reserved(declared, if declared > @declared { last_ticket } else { turn.ticket })
+}
+
+// The first turn only ever shrinks. Were a correction to make it grow again, it would push back the
+// boats that it had brought forward.
+pub fn Landing.with_count(self, count: Count, last_ticket: Int) -> Landing {
+  claim if not has_started(@second) { succeeds }
+  claim if succeeds { result.count == count and result.declared == @declared }
+  claim if succeeds {
+    (result.first?.boxes else 0) == min(count, @first?.boxes else 0)
+  }
+
+  claim if succeeds and result.first is some(turn) { turn.ticket == @first?.ticket }
+  claim if succeeds and result.second is some(turn) and turn.boxes > (@second?.boxes else 0) {
+    turn.ticket == last_ticket
+  }
+
+  covered: Count = min(count, @first?.boxes else 0)
+  extra: Count = count - covered
+  grows = extra > (@second?.boxes else 0)
+  if grows and has_started(@second) {
+    fail calls.invalid(
+      "The second turn has already started, so it can't take more boxes.",
+      field: "count",
+    )
+  }
+
+  second: Turn? = if grows {
+    Turn { boxes: extra, ticket: last_ticket }
+  } else {
+    cut_to(@second, extra)
+  }
+
+  Landing { declared: @declared, count, first: cut_to(@first, covered), second }
+}
+
+fn cut_to(turn: Turn?, boxes: Count) -> Turn? { Turn { ..try turn, boxes: try Boxes.of(boxes) } }
+
+// Takes back the count of a boat that isn't at the quay after all. It keeps its place, for no more
+// boxes than it holds now.
+pub fn Landing.without_count(self) -> Landing {
+  if @count is none { fail calls.invalid("That boat has no count to take back.") }
+  if @has_begun() { fail calls.invalid("That boat has already begun unloading.") }
+  turn = @first
+    else fail calls.invalid("That boat has no first turn to keep. Take it off the line instead.")
+  Landing.reserved(turn.boxes, turn.ticket)
+}
+
+pub fn Landing.with_stage(self, round: Round, stage: Stage) -> Landing {
+  require @count is not none and @turn(round) is not none
+
+  turn = Turn { ..(@turn(round) else never), stage }
+  match round {
+    :first => Landing { ..self, first: turn }
+    :second => Landing { ..self, second: turn }
+  }
+}
