@@ -1,0 +1,91 @@
+// One morning at the crane, and how boats join its line, change their numbers and leave it.
+import calls
+import ./landing { Boxes, Count, Landing }
+import ./timetable { brings_forward, delays_no_first_turn, wait_for_boat }
+
+pub type Pace = Decimal(2) where 0.05 <= it <= 60, "Enter from 0.05 to 60 minutes."
+
+pub data Plan { opens_at: Moment, auction_at: Moment, minutes_per_box: Pace }
+  where opens_at < auction_at
+
+pub data Morning { plan: Plan, landings: Map<Text, Landing> = Map() }  // by boat id
+
+pub fn Morning.landing(self, boat: Str) -> Landing {
+  @landings.get(boat) else fail calls.not_found("That boat isn't in the line.")
+}
+
+// Returns a ticket that's behind every turn.
+pub fn Morning.last_ticket(self) -> Int {
+  claim every _, other in @landings { highest_ticket(other) < result }
+
+  (@landings.values().map(highest_ticket).max() else 0) + 1
+}
+
+fn highest_ticket(landing: Landing) -> Int {
+  max(landing.first?.ticket else 0, landing.second?.ticket else 0)
+}
+
+pub fn Morning.reserve(edit self, boat: Str, boxes: Boxes) {
+  claim succeeds == not (old @landings).has(boat)
+  claim if succeeds {
+    @landings.get(boat)?.declared == boxes and is_last(self, boat)
+  }
+
+  claim every now: Moment { delays_no_first_turn(old self, self, boat, now) }
+
+  if @landings.has(boat) { fail calls.invalid("That boat is already in the line.") }
+  @landings[boat] = Landing.reserved(boxes, @last_ticket())
+}
+
+pub fn Morning.declare(edit self, boat: Str, boxes: Boxes) {
+  claim if succeeds { @landings.get(boat)?.declared == boxes }
+  claim if succeeds { brings_forward(old self, self, boat, boxes) }
+  claim if succeeds and (old @landings).get(boat) is some(was) and boxes > was.declared {
+    is_last(self, boat)
+  }
+
+  claim every now: Moment { delays_no_first_turn(old self, self, boat, now) }
+
+  @landings[boat] = @landing(boat).with_declaration(boxes, @last_ticket())
+}
+
+pub fn Morning.enter_count(edit self, boat: Str, count: Count) {
+  claim if (old @landings).get(boat) is some(was) and not was.has_begun() { succeeds }
+  claim if succeeds { @landings.get(boat)?.count == count }
+  claim if succeeds { brings_forward(old self, self, boat, count) }
+  claim every now: Moment { delays_no_first_turn(old self, self, boat, now) }
+
+  was = @landing(boat)
+  counted = was.with_count(count, @last_ticket())
+  prove every ticket: Int {
+    every now: Moment {
+      wait_for_boat(@plan, counted, :first, ticket, now)
+        <= wait_for_boat(@plan, was, :first, ticket, now)
+    }
+  }
+
+  @landings[boat] = counted
+}
+
+pub fn Morning.take_back_count(edit self, boat: Str) {
+  claim every now: Moment { delays_no_first_turn(old self, self, boat, now) }
+
+  @landings[boat] = @landing(boat).without_count()
+}
+
+pub fn Morning.leave(edit self, boat: Str) {
+  claim every now: Moment { delays_no_first_turn(old self, self, boat, now) }
+
+  if @landing(boat).has_begun() {
+    fail calls.invalid("That boat has begun unloading, so it can't leave the line.")
+  }
+
+  _ = @landings.swap_remove(boat)
+}
+
+// Whether this boat's first turn is behind every other first turn.
+spec fn is_last(morning: Morning, boat: Str) -> Bool {
+  morning.landings.get(boat)?.first is some(own) and every id, other in morning.landings {
+    if id != boat and other.first is some(turn) { turn.ticket < own.ticket }
+  }
+}

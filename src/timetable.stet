@@ -1,0 +1,149 @@
+// When each turn starts and ends. No time is saved for a waiting turn, so none can be out of date.
+import ./landing { Boxes, Landing, Round, Turn }
+import ./morning { Morning, Plan }
+
+// A turn, with the times that it had or is expected to have.
+pub data Slot { boat: Text, round: Round, turn: Turn, start: Moment, end: Moment }
+
+// A hundredth of a minute is 600 ms.
+pub fn unloading_ms(plan: Plan, boxes: Boxes) -> Int { boxes * plan.minutes_per_box.units * 600 }
+
+// When a waiting turn with this round and ticket starts. The crane finishes the turn that it's on,
+// and then takes every first turn before any second turn.
+pub fn start_of(morning: Morning, round: Round, ticket: Int, now: Moment) -> Moment {
+  earliest = max(morning.plan.opens_at, now)
+  earliest + wait_ms(morning, round, ticket, earliest) * 1ms
+}
+
+fn wait_ms(morning: Morning, round: Round, ticket: Int, earliest: Moment) -> Int {
+  claim result == total_wait_ms(morning, round, ticket, earliest)
+
+  morning.landings.values()
+    .sum(other => wait_for_boat(morning.plan, other, round, ticket, earliest))
+}
+
+// The same sum for claims, where it can't overflow.
+pub spec fn total_wait_ms(morning: Morning, round: Round, ticket: Int, earliest: Moment) -> Int {
+  morning.landings.values()
+    .sum(other => wait_for_boat(morning.plan, other, round, ticket, earliest))
+}
+
+pub fn wait_for_boat(
+  plan: Plan,
+  other: Landing,
+  round: Round,
+  ticket: Int,
+  earliest: Moment,
+) -> Int {
+  wait_for_turn(plan, other.first, is_ahead(other.first, :first, round, ticket), earliest)
+    + wait_for_turn(plan, other.second, is_ahead(other.second, :second, round, ticket), earliest)
+}
+
+fn is_ahead(other: Turn?, other_round: Round, round: Round, ticket: Int) -> Bool {
+  turn = other else return false
+  if other_round == round { turn.ticket < ticket } else { other_round is :first }
+}
+
+// How long another turn keeps the crane, counting from `earliest`.
+fn wait_for_turn(plan: Plan, other: Turn?, goes_ahead: Bool, earliest: Moment) -> Int {
+  turn = other else return 0
+  length = unloading_ms(plan, turn.boxes)
+  match turn.stage {
+    :waiting => if goes_ahead { length } else { 0 }
+    :unloading(since) => max(0, length - (earliest - since).ms())
+    :finished(_, _) => 0
+  }
+}
+
+// Returns every turn: those that are finished, the one on the crane, and then the line.
+pub fn slots(morning: Morning, now: Moment) -> List<Slot> {
+  var found = List<Slot>()
+  for boat, landing in morning.landings {
+    for round in Round.all {
+      turn = landing.turn(round) else continue
+      (start, end) = times_of(morning, round, turn, now)
+      found.push(Slot { boat, round, turn, start, end })
+    }
+  }
+
+  found.sort_by(slot => (slot.turn.stage is :waiting, slot.start, slot.end))
+  found
+}
+
+fn times_of(morning: Morning, round: Round, turn: Turn, now: Moment) -> (Moment, Moment) {
+  length = unloading_ms(morning.plan, turn.boxes) * 1ms
+  match turn.stage {
+    :waiting => {
+      start = start_of(morning, round, turn.ticket, now)
+      (start, start + length)
+    }
+    :unloading(since) => (since, max(since + length, now))
+    :finished(since, until) => (since, until)
+  }
+}
+
+// It's 0 for a turn whose last box is ashore by the auction's start, and is otherwise rounded up.
+pub fn minutes_late(plan: Plan, end: Moment) -> Int {
+  claim (result > 0) == (end > plan.auction_at)
+
+  max(0, (end - plan.auction_at).micros().ceil_div(1m.micros()))
+}
+
+// Whether every boat but `changed` has the same turns in `after`, and its first one starts no
+// later.
+pub spec fn delays_no_first_turn(
+  before: Morning,
+  after: Morning,
+  changed: Str,
+  now: Moment,
+) -> Bool {
+  every boat, landing in before.landings {
+    if boat != changed {
+      after.landings.get(boat) == landing
+        and if landing.first is some(turn) {
+          total_wait_ms(after, :first, turn.ticket, now)
+            <= total_wait_ms(before, :first, turn.ticket, now)
+        }
+    }
+  }
+}
+
+// Whether, if this boat hasn't begun unloading and `boxes` fit in its first turn, each first turn
+// behind it starts earlier in `after` by all the time that's saved.
+pub spec fn brings_forward(before: Morning, after: Morning, boat: Str, boxes: Int) -> Bool {
+  if before.landings.get(boat) is some(landing)
+      and not landing.has_begun()
+      and landing.first is some(turn)
+      and boxes <= turn.boxes {
+    saved = (turn.boxes - boxes) * before.plan.minutes_per_box.units * 600
+    every ticket: Int {
+      every now: Moment {
+        if ticket > turn.ticket {
+          total_wait_ms(after, :first, ticket, now)
+            == total_wait_ms(before, :first, ticket, now) - saved
+        }
+      }
+    }
+  } else {
+    true
+  }
+}
+
+// A waiting turn never starts before one that's ahead of it has had all its time.
+pub proof fn turns_never_overlap(
+  morning: Morning,
+  boat: Str,
+  its_round: Round,
+  round: Round,
+  ticket: Int,
+  earliest: Moment,
+) {
+  claim if morning.landings.get(boat)?.turn(its_round) is some(ahead)
+      and ahead.stage is :waiting
+      and (its_round == round and ahead.ticket < ticket
+        or its_round is :first and round is :second) {
+    total_wait_ms(morning, round, ticket, earliest)
+      >= total_wait_ms(morning, its_round, ahead.ticket, earliest)
+        + unloading_ms(morning.plan, ahead.boxes)
+  }
+}
