@@ -2,9 +2,11 @@
 // test the user themselves. An export that takes `Staff` is for harbor masters only.
 
 import calls
+import time
 import server/backend { User }
 import server/private_rows
 import server/private_rows { Private }
+import ./morning { Morning }
 import ./roles { Role }
 import ./state { Boat, Contact, Phone, State }
 
@@ -38,6 +40,40 @@ pub fn own_boat(db: State, user: User, id: Str) -> Boat {
 pub fn boat_to_withdraw(db: State, user: User, id: Str) -> Boat {
   if not is_master(user) { return own_boat(db, user, id) }
   db.boats.get(id) else fail calls.not_found("That boat has been withdrawn.")
+}
+
+// ## Mornings
+// Catches move the auction's prices, so someone who has only joined isn't shown them.
+
+pub fn may_see_mornings(db: State, user: User) -> Bool {
+  is_crew(user) or own_boats(db, user).any(((_, boat)) => boat.standing is not :waiting)
+}
+
+fn check_may_see_mornings(db: State, user: User) {
+  if not may_see_mornings(db, user) {
+    fail calls.forbidden("You'll see the line once the harbor master has admitted your boat.")
+  }
+}
+
+// Gives the oldest first.
+pub fn dates(db: State, user: User) -> List<time.Date> {
+  check_may_see_mornings(db, user)
+  db.mornings.all().keys()
+}
+
+pub fn morning(db: State, user: User, date: time.Date) -> Morning {
+  check_may_see_mornings(db, user)
+  db.mornings.get(date) else fail calls.not_found("There's no landing planned for that morning.")
+}
+
+// Returns a morning that can still be changed.
+pub fn open_morning(db: State, user: User, date: time.Date, now: Moment) -> Morning {
+  found = morning(db, user, date)
+  if found.plan.is_over(now) {
+    fail calls.invalid("That morning is over, so it can't be changed.")
+  }
+
+  found
 }
 
 // ## Phone numbers

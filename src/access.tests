@@ -1,49 +1,93 @@
+import calls { Edit }
 import server/access_test { Customer }
-import server/scenarios { anonymous }
+import server/scenarios { TestClient, anonymous }
 import server/two_worlds
 import ./account { joined, signed_in }
 import ./main { play }
+import ./mornings { march, schedule }
 import ./people { invited }
+import ./register { admitted_boat }
+import ./boats
 
-// This fails if a user can see or change what's another's, or use what's only for staff. It finds
-// each export by itself.
+// This fails if a user can see or change what's another's, or use what's only for a higher role. It
+// finds each export by itself.
 test "each route keeps users apart" with scenarios {
   set_time_limit(5m)
   access_test.run(play, set_up_users, [
     :shared("/_calls/account/join"),
     :shared("/_calls/reset/*"),
+    :shared_reply("/_calls/mornings/list"),  // Every skipper in the harbor sees the same mornings.
   ])
 }
 
-// The test above lets a `:shared` route send anything. This one plays a scene twice, changing only
-// a secret, and fails if any route then sends an outsider something different.
-test "only a harbor master can tell what a member's email address is" with scenarios {
-  set_time_limit(5m)
-  two_worlds.run(play, worlds => {
-    (admin, (bo, _)) = (signed_in("admin"), invited("bo"))
-    _ = worlds.secretly_either(
-      owner: admin,
-      outsiders: [bo, anonymous()],
-      () => admin.post_call(Server.people.invite("Ann", "ann@example.com", :skipper)),
-      () => admin.post_call(Server.people.invite("Ann", "amy@example.com", :skipper)),
-    )
-  })
-}
+const crew_may_not = """
+  /_calls/people/* /_calls/register/* /_calls/mornings/*
+  except /_calls/register/list /_calls/mornings/list
+  """
 
-const only_for_masters = "/_calls/people/* /_calls/register/* except /_calls/register/list"
-
-// This is called for each of two users, on one server. If the test can't make an export work, it
-// prints a line to add here, and a release waits for that.
+// This is called for each of two skippers, on one server.
 fn set_up_users(name: Str) -> Customer {
-  (user, signed_out, admin) = (joined(name), joined("old-{name}"), signed_in("admin"))
+  (skipper, signed_out, master) = (joined(name), joined("old-{name}"), signed_in("admin"))
   expect signed_out.post("/_calls/sign_out", "").status() == 204
   ((crew, _), (leaver, leaver_id)) =
     (invited("crew-{name}", :crew), invited("left-{name}", :harbor_master))
+  _ = admitted_boat(skipper, name)
+  plan_a_morning(master, if name == access_test.names[0] { 2 } else { 3 })
   Customer {
-    people: [user],
-    staff: [copy admin, copy crew],  // They may see every user's data.
-    staff_only: ["/_calls/people/*", "/_calls/register/*"],
-    refused: [(signed_out, "/_calls/account/me"), (crew, only_for_masters)],
-    leavers: [(leaver, admin.new_call(Server.people.set_disabled(leaver_id, true)))],
+    people: [skipper],
+    staff: [copy master, copy crew],  // They may see every skipper's data.
+    staff_only: [
+      "/_calls/people/* /_calls/register/* /_calls/mornings/* except /_calls/mornings/list",
+    ],
+    refused: [(signed_out, "/_calls/account/me"), (crew, crew_may_not)],
+    leavers: [(leaver, master.new_call(Server.people.set_disabled(leaver_id, true)))],
   }
+}
+
+fn plan_a_morning(master: TestClient, day: Int) {
+  master.send(Server.mornings.add(march(day), schedule()))
+  _ = master.send(Server.mornings.change(march(day), Edit.of(schedule(), schedule())))
+}
+
+// ## Secrets
+// Each of these plays a scene twice, changing only a secret, and fails if any route then sends an
+// outsider something different.
+
+test "only a harbor master can tell what someone's email address is" with scenarios {
+  set_time_limit(5m)
+  two_worlds.run(play, worlds => {
+    (master, (bo, _)) = (signed_in("admin"), invited("bo"))
+    _ = worlds.secretly_either(
+      owner: master,
+      outsiders: [copy bo, anonymous()],
+      () => master.post_call(Server.people.invite("Ann", "ann@example.com", :skipper)),
+      () => master.post_call(Server.people.invite("Ann", "amy@example.com", :skipper)),
+    )
+
+    try_to_plan(bo)
+  })
+}
+
+test "a skipper can't tell another boat's phone number" with scenarios {
+  set_time_limit(5m)
+  two_worlds.run(play, worlds => {
+    (ann, bo) = (joined("ann"), joined("bo"))
+    (auk, _) = (admitted_boat(ann, "Auk"), admitted_boat(bo, "Brent"))
+    plan_a_morning(signed_in("admin"), 2)
+    _ = worlds.secretly_either(
+      owner: ann,
+      outsiders: [copy bo, anonymous()],
+      () => ann.post_call(Server.boats.set_phone(auk, Edit.of("", "555 0100"))),
+      () => ann.post_call(Server.boats.set_phone(auk, Edit.of("", "555 0199"))),
+    )
+
+    _ = bo.post_call(Server.boats.set_phone(auk, Edit.of("555 0100", "")))
+    try_to_plan(bo)
+  })
+}
+
+// two_worlds can't make up a schedule by itself.
+fn try_to_plan(outsider: TestClient) {
+  _ = outsider.post_call(Server.mornings.add(march(9), schedule()))
+  _ = outsider.post_call(Server.mornings.change(march(2), Edit.of(schedule(), schedule())))
 }

@@ -5,8 +5,19 @@ import ./timetable { brings_forward, delays_no_first_turn, wait_for_boat }
 
 pub type Pace = Decimal(2) where 0.05 <= it <= 60, "Enter from 0.05 to 60 minutes."
 
-pub data Plan { opens_at: Moment, auction_at: Moment, minutes_per_box: Pace }
-  where opens_at < auction_at
+pub type Notice = Text where it.char_count() <= 300, "Keep the notice to 300 characters."
+
+// What the harbor master sets. `zone` is the name of the time zone that the morning is shown in.
+pub data Plan {
+  opens_at: Moment,
+  auction_at: Moment,
+  minutes_per_box: Pace,
+  zone: Text = "UTC",
+  notice: Notice = "",
+} where opens_at < auction_at
+
+// Boats that miss the auction still have to unload, so the morning goes on well past its start.
+pub fn Plan.is_over(self, now: Moment) -> Bool { now >= @auction_at + 12h }
 
 pub data Morning { plan: Plan, landings: Map<Text, Landing> = Map() }  // by boat id
 

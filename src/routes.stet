@@ -4,6 +4,7 @@ import server/http
 import ./account
 import ./account_mail
 import ./boats
+import ./mornings
 import ./people
 import ./register
 import ./reset
@@ -20,6 +21,7 @@ pub fn config() -> http.Config {
 pub fn add(edit router: backend.Router) {
   account.add_routes(edit router)
   boats.add_routes(edit router)
+  mornings.add_routes(edit router)
   people.add_routes(edit router)
   register.add_routes(edit router)
   reset.add_routes(edit router)

@@ -1,9 +1,11 @@
 // What the server saves, and the rules that every change has to follow. Rows are held in memory,
 // and each change is synced to a log on disk before the reply is sent.
+import time
 import server/members
 import server/private_rows { Private }
 import server/saved_state
 import server/store
+import ./morning { Morning }
 import ./roles { Role }
 
 // A form shows the message that follows each `where`.
@@ -38,6 +40,7 @@ pub type State {
   pub boats: store.Table<Text, Boat, store.InMemory, BoatIndexes> = store.Table(),  // by id
   // By boat id. Each belongs to the boat's skipper.
   pub contacts: store.Table<Text, Private<Contact>> = store.Table(),
+  pub mornings: store.Table<time.Date, Morning> = store.Table(),
 }
 
 pub State is store.Tables
@@ -61,7 +64,7 @@ pub State is saved_state.Stored {
   // This runs after every change, whichever mutation, job or sign-up made it. If a rule is broken,
   // nothing is saved.
   fn rules(before: State, after: State, edit tx: saved_state.Tx) {
-    State { names, boats, contacts } = after
+    State { names, boats, contacts, mornings } = after
     is_master = tx.role >= Role.harbor_master.rank()
 
     only_own_name = names.all_changes(before.names, (member_id, _, _) => member_id == tx.user_id)
@@ -79,6 +82,12 @@ pub State is saved_state.Stored {
       "a skipper can only change their own phone number",
       only_own_contacts or is_master,
     )
+
+    same_plans = mornings.all_changes(before.mornings, (_, was, now) => was?.plan == now?.plan)
+    tx.guard_rule("only a harbor master plans a morning", same_plans or is_master)
+
+    only_open = mornings.all_old_rows(before.mornings, was => not was.plan.is_over(tx.now))
+    tx.guard_rule("a morning that's over never changes", only_open)
   }
 }
 

@@ -1,0 +1,81 @@
+import server/scenarios { wait }
+import ./account { joined, signed_in }
+import ./main { play }
+import ./people { invited }
+import ./register { admitted_boat }
+import ./boats
+
+// A scene starts on Monday 1 March, just after 09:00 UTC.
+pub fn march(day: Int) -> time.Date { time.Date.of(2027, 3, day) else panic("not a day") }
+
+pub fn clock(text: Str) -> time.TimeOfDay { time.TimeOfDay.parse(text) else panic("not a time") }
+
+pub fn schedule(opens: Str = "04:00", auction: Str = "06:00", zone: Str = "UTC") -> Schedule {
+  Schedule { opens: clock(opens), auction: clock(auction), minutes_per_box: 1.5, zone }
+}
+
+test "a plan's times are the harbor's, on either side of a change of the clocks" {
+  oslo = schedule(zone: "Europe/Oslo")
+  expect "{oslo.plan_for(march(27)).opens_at}" == "2027-03-27T03:00:00.000Z"
+  expect "{oslo.plan_for(march(28)).opens_at}" == "2027-03-28T02:00:00.000Z"
+  expect Schedule.of(oslo.plan_for(march(28)), march(28)) == oslo
+  expect schedule(opens: "02:30", zone: "Europe/Oslo").plan_for(march(28)) fails e
+    and e.message.starts_with("The clocks go forward")
+}
+
+test "a morning is planned once, for an auction that's still to come" with scenarios {
+  play(() => {
+    master = signed_in("admin")
+    master.send(Server.mornings.add(march(2), schedule()))
+    mistakes = [
+      (march(2), schedule(), "That morning is already planned."),
+      (march(1), schedule(), "That auction would already have started."),
+      (march(3), schedule(opens: "06:00"), "The auction has to start after the crane opens."),
+      (march(3), schedule(zone: "Atlantis"), "Choose a time zone from the list."),
+    ]
+
+    for (date, typed, refusal) in mistakes {
+      expect master.send(Server.mornings.add(date, typed)) fails e and e.message == refusal
+    }
+
+    // It's still the small hours in New York.
+    master.send(Server.mornings.add(march(1), schedule(zone: "America/New_York")))
+    master.send(Server.mornings.add(time.Date.of(9999, 12, 31) else never, schedule()))
+    expect master.send(Server.mornings.list(Query {})).rows.map(row => row.opens)
+      == ["04:00", "04:00", "04:00"]
+  })
+}
+
+test "a change isn't saved over someone else's, or once the morning is over" with scenarios {
+  play(() => {
+    master = signed_in("admin")
+    master.send(Server.mornings.add(march(2), schedule()))
+    earlier = Edit.of(schedule(), schedule(opens: "03:30"))
+    expect master.send(Server.mornings.change(march(2), earlier)).opens == clock("03:30")
+    expect master.send(Server.mornings.change(march(2), earlier)) fails e
+      and e.code == "changed_elsewhere"
+
+    wait(33h)
+    back = Edit.of(schedule(opens: "03:30"), schedule())
+    expect master.send(Server.mornings.change(march(2), back)) fails e
+      and e.message.contains("is over")
+    expect master.send(Server.mornings.call_off(march(2))) fails e and e.message.contains("is over")
+  })
+}
+
+test "only a harbor master plans, and a newcomer can't see what's planned" with scenarios {
+  play(() => {
+    signed_in("admin").send(Server.mornings.add(march(2), schedule()))
+    (ann, (crew, _)) = (joined("ann"), invited("cy", :crew))
+    _ = ann.send(Server.boats.register("Hope", "H1", ""))
+    expect ann.send(Server.mornings.list(Query {})) fails e and e.kind is :forbidden
+    _ = admitted_boat(ann, "Auk")
+    for client in [ann, crew] {
+      expect client.send(Server.mornings.list(Query {})).total == 1
+      expect client.send(Server.mornings.add(march(3), schedule())) fails e and e.kind is :forbidden
+      expect client.send(Server.mornings.call_off(march(2))) fails e and e.kind is :forbidden
+      expect client.send(Server.mornings.change(march(2), Edit.of(schedule(), schedule()))) fails e
+        and e.kind is :forbidden
+    }
+  })
+}
