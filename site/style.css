@@ -13,3 +13,5 @@ fieldset[name=code] { display: contents }
 
 .cards { display: grid; grid-template-columns: repeat(auto-fill, minmax(min(20rem, 100%), 1fr)); gap: 1rem; align-items: start }
 .row-actions { justify-content: end; flex-wrap: nowrap; --gap: .25rem }
+.field-row { display: grid; grid-template-columns: repeat(auto-fit, minmax(8rem, 1fr)); gap: 1rem }
+.beside { margin-inline-start: .5rem }

@@ -45,7 +45,7 @@ fn set_up_users(name: Str) -> Customer {
 }
 
 fn plan_a_morning(master: TestClient, day: Int) {
-  master.send(Server.mornings.add(march(day), schedule()))
+  _ = master.send(Server.mornings.add(march(day), schedule()))
   _ = master.send(Server.mornings.change(march(day), Edit.of(schedule(), schedule())))
 }
 

@@ -71,15 +71,28 @@ fn summarize(date: time.Date, morning: Morning, now: Moment) -> Summary {
   }
 }
 
-// What the form for a new morning starts with. It's none until there's a morning to copy.
-export query usual_schedule(_: Staff, db: State) -> Schedule? {
-  (date, morning) = try db.mornings.all().reversed().limit(1).to_list().first()
-  Schedule { ..Schedule.of(morning.plan, date), notice: "" }
+// What the form for a new morning starts with. There's no schedule until there's a morning to copy.
+pub data Suggestion { date: time.Date, schedule: Schedule? }
+
+export query suggest(_: Staff, db: State, now: Now) -> Suggestion {
+  tomorrow = time.date(now + 24h)
+  (date, last) = db.mornings.all().reversed().limit(1).to_list().first()
+    else return Suggestion { date: tomorrow, schedule: none }
+  Suggestion {
+    date: if last.plan.is_over(now) { tomorrow } else { date.plus_days(1) else date },
+    schedule: Schedule { ..Schedule.of(last.plan, date), notice: "" },
+  }
 }
 
 export query zones(_: Staff) -> List<Text> { tzdata.names() }
 
-export mutation add(_: Staff, edit db: State, now: Now, date: time.Date, schedule: Schedule) {
+export mutation add(
+  _: Staff,
+  edit db: State,
+  now: Now,
+  date: time.Date,
+  schedule: Schedule,
+) -> time.Date {
   if db.mornings.has(date) {
     fail calls.invalid("That morning is already planned.", field: "date")
   }
@@ -90,6 +103,7 @@ export mutation add(_: Staff, edit db: State, now: Now, date: time.Date, schedul
   }
 
   db.mornings.insert(date, Morning { plan })
+  date
 }
 
 // Everyone keeps their place, and their times follow the new plan.

@@ -1,3 +1,4 @@
+import test_tabs { css }
 import server/scenarios { wait }
 import ./account { joined, signed_in }
 import ./main { play }
@@ -26,7 +27,7 @@ test "a plan's times are the harbor's, on either side of a change of the clocks"
 test "a morning is planned once, for an auction that's still to come" with scenarios {
   play(() => {
     master = signed_in("admin")
-    master.send(Server.mornings.add(march(2), schedule()))
+    _ = master.send(Server.mornings.add(march(2), schedule()))
     mistakes = [
       (march(2), schedule(), "That morning is already planned."),
       (march(1), schedule(), "That auction would already have started."),
@@ -39,8 +40,8 @@ test "a morning is planned once, for an auction that's still to come" with scena
     }
 
     // It's still the small hours in New York.
-    master.send(Server.mornings.add(march(1), schedule(zone: "America/New_York")))
-    master.send(Server.mornings.add(time.Date.of(9999, 12, 31) else never, schedule()))
+    _ = master.send(Server.mornings.add(march(1), schedule(zone: "America/New_York")))
+    _ = master.send(Server.mornings.add(time.Date.of(9999, 12, 31) else never, schedule()))
     expect master.send(Server.mornings.list(Query {})).rows.map(row => row.opens)
       == ["04:00", "04:00", "04:00"]
   })
@@ -49,7 +50,7 @@ test "a morning is planned once, for an auction that's still to come" with scena
 test "a change isn't saved over someone else's, or once the morning is over" with scenarios {
   play(() => {
     master = signed_in("admin")
-    master.send(Server.mornings.add(march(2), schedule()))
+    _ = master.send(Server.mornings.add(march(2), schedule()))
     earlier = Edit.of(schedule(), schedule(opens: "03:30"))
     expect master.send(Server.mornings.change(march(2), earlier)).opens == clock("03:30")
     expect master.send(Server.mornings.change(march(2), earlier)) fails e
@@ -65,7 +66,7 @@ test "a change isn't saved over someone else's, or once the morning is over" wit
 
 test "only a harbor master plans, and a newcomer can't see what's planned" with scenarios {
   play(() => {
-    signed_in("admin").send(Server.mornings.add(march(2), schedule()))
+    _ = signed_in("admin").send(Server.mornings.add(march(2), schedule()))
     (ann, (crew, _)) = (joined("ann"), invited("cy", :crew))
     _ = ann.send(Server.boats.register("Hope", "H1", ""))
     expect ann.send(Server.mornings.list(Query {})) fails e and e.kind is :forbidden
@@ -77,5 +78,37 @@ test "only a harbor master plans, and a newcomer can't see what's planned" with 
       expect client.send(Server.mornings.change(march(2), Edit.of(schedule(), schedule()))) fails e
         and e.kind is :forbidden
     }
+  })
+}
+
+// ## Through the page
+
+test "a harbor master plans a morning, and the next one starts as a copy of it"
+    with scenarios, test_tabs {
+  play(() => {
+    tab = signed_in("admin").open_tab("/mornings")
+    expect tab.is_visible("No morning has been planned yet.")
+    tab.click("Plan a morning")
+    expect tab.value("Date") == "2027-03-02"
+    tab.type("Crane opens", "07:30")
+    tab.type("Minutes per box", "0")
+    tab.click("Open for reservations")
+    expect tab.is_visible("Enter from 0.05 to 60 minutes.")
+    tab.type("Minutes per box", "0.75")
+    tab.click("Open for reservations")
+    expect tab.is_visible("The auction has to start after the crane opens.")
+    tab.type("Crane opens", "04:15")
+    tab.type("Harbor's time zone", "oslo")
+    tab.click("Europe/Oslo")
+    tab.click("Open for reservations")
+    expect tab.address() == "/mornings/2027-03-02"
+
+    tab.visit("/mornings")
+    tab.click("Plan a morning")
+    expect ["Date", "Crane opens", "Minutes per box", "Harbor's time zone"].map(it => tab.value(it))
+      == ["2027-03-03", "04:15", "0.75", "Europe/Oslo"]
+    tab.click("Open for reservations")
+    tab.visit("/mornings")
+    expect tab.texts(css(".row-link")) == ["Wednesday, March 3, 2027", "Tuesday, March 2, 2027"]
   })
 }

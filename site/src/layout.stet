@@ -23,7 +23,6 @@ pub view Layout(children: view()) {
 // Goes around the screens that need an account.
 pub view Shell(children: view()) in Layout {
   live me = await Server.account.me()
-  live section: Text = router.segments().first() else ""
 
   task live { await Server.follow_changes() }
 
@@ -31,17 +30,16 @@ pub view Shell(children: view()) in Layout {
     <header>
       <a class="brand" href="/"><Icon name={icons.anchor}/>"Landing Crane"</a>
       <nav>
-        <a href="/" aria-current={if @section == "" { "page" }}>
-          <Icon name={icons.ship}/>"Boats"
-        </a>
+        <NavLink href="/mornings" section="mornings">
+          <Icon name={icons.calendar_days}/>"Mornings"
+        </NavLink>
+        <NavLink href="/" section=""><Icon name={icons.ship}/>"Boats"</NavLink>
         if @me.is_master {
-          <a href="/people" aria-current={if @section == "people" { "page" }}>
-            <Icon name={icons.users}/>"People"
-          </a>
+          <NavLink href="/people" section="people"><Icon name={icons.users}/>"People"</NavLink>
         }
-        <a href="/account" aria-current={if @section == "account" { "page" }}>
+        <NavLink href="/account" section="account">
           <Icon name={icons.circle_user}/>"Account"
-        </a>
+        </NavLink>
       </nav>
       <div class="row">
         <span class="muted wide-only">{@me.name}</span>
@@ -50,6 +48,12 @@ pub view Shell(children: view()) in Layout {
     </header>
     children()
   </div>
+}
+
+view NavLink(section: Str, children: view(), ...a) {
+  <a aria-current={if (router.segments().first() else "") == section { "page" }} ...>
+    children()
+  </a>
 }
 
 // An input and its label. If what's typed is refused, Stet puts the reason after the label, inside
