@@ -6,9 +6,10 @@ import time
 import server/backend { User }
 import server/private_rows
 import server/private_rows { Private }
+import ./landing { Landing }
 import ./morning { Morning }
 import ./roles { Role }
-import ./state { Boat, Contact, Phone, State }
+import ./state { Boat, Contact, Phone, Standing, State }
 
 // A harbor master counts as crew.
 pub fn is_crew(user: User) -> Bool { user.role >= Role.crew.rank() }
@@ -33,7 +34,7 @@ pub fn all_boats(db: State, user: User) -> List<(Text, Boat)> {
 
 pub fn own_boat(db: State, user: User, id: Str) -> Boat {
   if db.boats.get(id) is some(boat) and boat.skipper_id == user.id { return boat }
-  fail calls.not_found("That isn't one of your boats.")
+  fail calls.not_found(not_yours)
 }
 
 // A harbor master can turn away anyone's boat.
@@ -74,6 +75,64 @@ pub fn open_morning(db: State, user: User, date: time.Date, now: Moment) -> Morn
   }
 
   found
+}
+
+// ## The line
+
+pub type LineAction = reserve | declare | enter_count | take_back_count | leave
+
+// Returns the morning, if the user may do `action` for this boat in it.
+pub fn line(
+  db: State,
+  user: User,
+  date: time.Date,
+  boat_id: Str,
+  action: LineAction,
+  now: Moment,
+) -> Morning {
+  found = open_morning(db, user, date, now)
+  boat = db.boats.get(boat_id) else fail calls.forbidden(not_yours)
+  if line_refusal(user, boat, found.landings.get(boat_id), action) is some(reason) {
+    fail calls.forbidden(reason)
+  }
+
+  found
+}
+
+// Returns why the user may not, or none if they may. The board asks this too, so the page offers
+// only what the server allows.
+pub fn line_refusal(user: User, boat: Boat, landing: Landing?, action: LineAction) -> Str? {
+  claim if boat.skipper_id != user.id and (action is :declare or user.role < Role.crew.rank()) {
+    result is not none
+  }
+
+  claim if action is :reserve and boat.standing is not :admitted { result is not none }
+
+  line_rules(
+    action,
+    is_crew(user),
+    is_own: boat.skipper_id == user.id,
+    boat.standing,
+    has_begun: landing?.has_begun() == true,
+  )
+}
+
+const not_yours = "That isn't one of your boats."
+
+// The first row that matches wins.
+table line_rules(
+  action: LineAction,
+  by_crew: Bool,
+  is_own: Bool,
+  standing: Standing,
+  has_begun: Bool,
+) -> Str? {
+  _                | false | false | _                      | _    => not_yours
+  :declare         | _     | false | _                      | _    => "Only its skipper can change a boat's declaration."
+  :reserve         | _     | _     | :waiting or :suspended | _    => "That boat isn't admitted to the harbor."
+  :take_back_count | false | _     | _                      | _    => "Only the quay crew can do that."
+  :enter_count     | false | _     | _                      | true => "Unloading has begun, so ask the crew to correct it."
+  _                | _     | _     | _                      | _    => none
 }
 
 // ## Phone numbers

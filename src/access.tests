@@ -1,10 +1,11 @@
-import calls { Edit }
+import calls { Edit, Seen }
 import server/access_test { Customer }
 import server/scenarios { TestClient, anonymous }
 import server/two_worlds
 import ./account { joined, signed_in }
+import ./line { Figures }
 import ./main { play }
-import ./mornings { march, schedule }
+import ./mornings { Schedule, march, schedule }
 import ./people { invited }
 import ./register { admitted_boat }
 import ./boats
@@ -13,9 +14,11 @@ import ./boats
 // finds each export by itself.
 test "each route keeps users apart" with scenarios {
   set_time_limit(5m)
-  access_test.run(play, set_up_users, [
+  access_test.run(with_open_crane, set_up_users, [
     :shared("/_calls/account/join"),
     :shared("/_calls/reset/*"),
+    // A morning's row has every boat's turns. state.stet keeps them apart.
+    :shared_table("mornings"),
     :shared_reply("/_calls/mornings/list"),  // Every skipper in the harbor sees the same mornings.
   ])
 }
@@ -25,14 +28,27 @@ const crew_may_not = """
   except /_calls/register/list /_calls/mornings/list
   """
 
+fn all_day() -> Schedule { schedule(opens: "08:00", auction: "20:00") }
+
+fn with_open_crane(scene: fn()) {
+  play(() => {
+    _ = signed_in("admin").send(Server.mornings.add(march(1), all_day()))
+    scene()
+  })
+}
+
 // This is called for each of two skippers, on one server.
 fn set_up_users(name: Str) -> Customer {
   (skipper, signed_out, master) = (joined(name), joined("old-{name}"), signed_in("admin"))
   expect signed_out.post("/_calls/sign_out", "").status() == 204
   ((crew, _), (leaver, leaver_id)) =
     (invited("crew-{name}", :crew), invited("left-{name}", :harbor_master))
-  _ = admitted_boat(skipper, name)
-  plan_a_morning(master, if name == access_test.names[0] { 2 } else { 3 })
+  at_sea = admitted_boat(skipper, name)
+  skipper.send(Server.line.reserve(march(1), at_sea, 20))
+  figures = Figures { date: march(1), boat_id: at_sea, declared: 20, count: none }
+  skipper.send(Server.line.declare(Seen.of(figures), 20))
+  _ = master.send(Server.mornings.change(march(1), Edit.of(all_day(), all_day())))
+  _ = master.send(Server.mornings.add(march(name.size), schedule()))
   Customer {
     people: [skipper],
     staff: [copy master, copy crew],  // They may see every skipper's data.
@@ -42,11 +58,6 @@ fn set_up_users(name: Str) -> Customer {
     refused: [(signed_out, "/_calls/account/me"), (crew, crew_may_not)],
     leavers: [(leaver, master.new_call(Server.people.set_disabled(leaver_id, true)))],
   }
-}
-
-fn plan_a_morning(master: TestClient, day: Int) {
-  _ = master.send(Server.mornings.add(march(day), schedule()))
-  _ = master.send(Server.mornings.change(march(day), Edit.of(schedule(), schedule())))
 }
 
 // ## Secrets
@@ -73,7 +84,7 @@ test "a skipper can't tell another boat's phone number" with scenarios {
   two_worlds.run(play, worlds => {
     (ann, bo) = (joined("ann"), joined("bo"))
     (auk, _) = (admitted_boat(ann, "Auk"), admitted_boat(bo, "Brent"))
-    plan_a_morning(signed_in("admin"), 2)
+    _ = signed_in("admin").send(Server.mornings.add(march(2), schedule()))
     _ = worlds.secretly_either(
       owner: ann,
       outsiders: [copy bo, anonymous()],

@@ -19,6 +19,9 @@ pub data Plan {
 // Boats that miss the auction still have to unload, so the morning goes on well past its start.
 pub fn Plan.is_over(self, now: Moment) -> Bool { now >= @auction_at + 12h }
 
+// This stops a count from being entered under a later morning by mistake.
+pub fn Plan.takes_counts(self, now: Moment) -> Bool { now >= @opens_at - 24h }
+
 pub data Morning { plan: Plan, landings: Map<Text, Landing> = Map() }  // by boat id
 
 pub fn Morning.landing(self, boat: Str) -> Landing {

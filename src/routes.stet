@@ -4,6 +4,7 @@ import server/http
 import ./account
 import ./account_mail
 import ./boats
+import ./line
 import ./mornings
 import ./people
 import ./register
@@ -21,6 +22,7 @@ pub fn config() -> http.Config {
 pub fn add(edit router: backend.Router) {
   account.add_routes(edit router)
   boats.add_routes(edit router)
+  line.add_routes(edit router)
   mornings.add_routes(edit router)
   people.add_routes(edit router)
   register.add_routes(edit router)

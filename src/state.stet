@@ -5,6 +5,8 @@ import server/members
 import server/private_rows { Private }
 import server/saved_state
 import server/store
+import ./fair_play
+import ./landing { Landing }
 import ./morning { Morning }
 import ./roles { Role }
 
@@ -62,37 +64,86 @@ pub State is saved_state.Stored {
   staff_role = Role.harbor_master.rank()  // An export that takes `Staff` is for harbor masters.
 
   // This runs after every change, whichever mutation, job or sign-up made it. If a rule is broken,
-  // nothing is saved.
+  // nothing is saved. That a boat's turns add up is a `where` on Landing.
   fn rules(before: State, after: State, edit tx: saved_state.Tx) {
-    State { names, boats, contacts, mornings } = after
-    is_master = tx.role >= Role.harbor_master.rank()
+    State { names: _, boats: _, contacts: _, mornings } = after  // A new table needs a rule.
+    guard_register(before, after, edit tx)
+    guard_mornings(before, after, edit tx)
 
-    only_own_name = names.all_changes(before.names, (member_id, _, _) => member_id == tx.user_id)
-    tx.guard_rule("only a harbor master can set someone else's name", only_own_name or is_master)
-
-    only_own_boats = boats.all_changes(before.boats, (_, old_boat, new_boat) => {
-      is_awaited_by(old_boat, tx.user_id) and is_awaited_by(new_boat, tx.user_id)
+    nobody_pushed_back = mornings.all_changes(before.mornings, (_, was, morning) => {
+      fair_play.pushes_nobody_back(was else return true, morning else return true, tx.now)
     })
 
-    tx.guard_rule("a skipper can only change their own waiting boats", only_own_boats or is_master)
+    tx.guard_rule("one boat's catch never pushes back another's first turn", nobody_pushed_back)
 
-    only_own_contacts = contacts.all_old_rows(before.contacts, row => row.owner == tx.user_id)
-      and contacts.all_new_values(before.contacts, row => row.owner, id => id == tx.user_id)
-    tx.guard_rule(
-      "a skipper can only change their own phone number",
-      only_own_contacts or is_master,
-    )
+    places_kept = mornings.all_changes(before.mornings, (_, was, morning) => {
+      fair_play.keeps_places(was else return true, morning else return true)
+    })
 
-    same_plans = mornings.all_changes(before.mornings, (_, was, now) => was?.plan == now?.plan)
-    tx.guard_rule("only a harbor master plans a morning", same_plans or is_master)
-
-    only_open = mornings.all_old_rows(before.mornings, was => not was.plan.is_over(tx.now))
-    tx.guard_rule("a morning that's over never changes", only_open)
+    tx.guard_rule("a boat gives up its place if, and only if, it asks for more", places_kept)
   }
+}
+
+fn guard_register(before: State, after: State, edit tx: saved_state.Tx) {
+  if tx.role >= Role.harbor_master.rank() { return }
+
+  only_own_name = after.names.all_changes(before.names, (id, _, _) => id == tx.user_id)
+  tx.guard_rule("only a harbor master can set someone else's name", only_own_name)
+
+  only_own_boats = after.boats.all_changes(before.boats, (_, was, boat) => {
+    is_awaited_by(was, tx.user_id) and is_awaited_by(boat, tx.user_id)
+  })
+
+  tx.guard_rule("a skipper can only change their own waiting boats", only_own_boats)
+
+  only_own_contacts = after.contacts.all_old_rows(before.contacts, row => row.owner == tx.user_id)
+    and after.contacts.all_new_values(before.contacts, row => row.owner, id => id == tx.user_id)
+  tx.guard_rule("a skipper can only change their own phone number", only_own_contacts)
 }
 
 // It's also true if there's no boat, as before one is added.
 fn is_awaited_by(row: Boat?, user_id: Str) -> Bool {
   boat = row else return true
   boat.skipper_id == user_id and boat.standing is :waiting
+}
+
+fn guard_mornings(before: State, after: State, edit tx: saved_state.Tx) {
+  same_plans =
+    after.mornings.all_changes(before.mornings, (_, was, morning) => was?.plan == morning?.plan)
+  tx.guard_rule(
+    "only a harbor master plans a morning",
+    same_plans or tx.role >= Role.harbor_master.rank(),
+  )
+
+  only_open = after.mornings.all_old_rows(before.mornings, was => not was.plan.is_over(tx.now))
+  tx.guard_rule("a morning that's over never changes", only_open)
+
+  only_own_landings =
+    all_landing_changes(before, after, (boat, _, _) => boat?.skipper_id == tx.user_id)
+  tx.guard_rule(
+    "a skipper only acts for their own boats",
+    only_own_landings or tx.role >= Role.crew.rank(),
+  )
+
+  only_admitted = all_landing_changes(
+    before,
+    after,
+    (boat, was, _) => was is not none or boat?.standing == :admitted,
+  )
+  tx.guard_rule("only an admitted boat can reserve", only_admitted)
+}
+
+// Tests each boat whose landing changed, with that landing as it was and as it is.
+fn all_landing_changes(
+  before: State,
+  after: State,
+  is_allowed: fn(Boat?, Landing?, Landing?) -> Bool,
+) -> Bool {
+  after.mornings.all_changes(before.mornings, (_, old_morning, new_morning) => {
+    was = old_morning else return new_morning?.landings.is_empty() == true
+    morning = new_morning else return was.landings.is_empty()
+    fair_play.changed_boats(was, morning).all(id => {
+      is_allowed(before.boats.get(id), was.landings.get(id), morning.landings.get(id))
+    })
+  })
 }

@@ -9,22 +9,27 @@ fn boat_of(skipper_id: Str, standing: Standing) -> Boat {
   Boat { name: "Tern", mark: "T1", skipper_id, standing }
 }
 
-// Ann has an admitted boat, and one that's waiting.
+// Ann has two admitted boats, one of them in the line, and one that's waiting.
 fn sample_state() -> State {
   var sample = State {}
   sample.boats.insert("tern", boat_of("ann", :admitted))
   sample.boats.insert("new", boat_of("ann", :waiting))
   sample.contacts.insert("tern", Private("ann", Contact { phone: "556" }))
+  sample.boats.insert("auk", boat_of("ann", :admitted))
   sample.mornings.insert(day, three_boats())
   sample
 }
 
-fn is_allowed(user_id: Str, role: Role, make_edit: fn(edit State), now: Str = "04:10") -> Bool {
+fn broken_rule(user_id: Str, role: Role, make_edit: fn(edit State), now: Str = "04:10") -> Text? {
   before = sample_state()
   var after = copy before, tx = saved_state.fake_tx(user_id, at(now), role.rank())
   make_edit(edit after)
   saved_state.run_rules(before, after, edit tx)
-  tx.broken_rule is none
+  tx.broken_rule.map(error => "{error.text()}")
+}
+
+fn is_allowed(user_id: Str, role: Role, make_edit: fn(edit State), now: Str = "04:10") -> Bool {
+  broken_rule(user_id, role, make_edit, now) is none
 }
 
 test "only a harbor master can set someone else's name" {
@@ -50,15 +55,50 @@ test "a skipper can only change their own phone number" {
   expect not is_allowed("bo", :crew, db => db.contacts.remove("tern"))
 }
 
+fn slower() -> Morning {
+  var morning = three_boats()
+  morning.plan.minutes_per_box = 2
+  morning
+}
+
 test "only a harbor master plans a morning" {
-  var slower = three_boats()
-  slower.plan.minutes_per_box = 2
-  expect is_allowed("bo", :harbor_master, db => db.mornings.put(day, slower))
-  expect not is_allowed("bo", :crew, db => db.mornings.put(day, slower))
+  expect is_allowed("bo", :harbor_master, db => db.mornings.put(day, slower()))
+  expect not is_allowed("bo", :crew, db => db.mornings.put(day, slower()))
   expect not is_allowed("bo", :crew, db => db.mornings.remove(day))
 }
 
 test "a morning that's over never changes" {
-  expect is_allowed("bo", :harbor_master, db => db.mornings.remove(day), now: "17:59")
-  expect not is_allowed("bo", :harbor_master, db => db.mornings.remove(day), now: "18:00")
+  expect is_allowed("bo", :harbor_master, db => db.mornings.put(day, slower()), now: "17:59")
+  expect not is_allowed("bo", :harbor_master, db => db.mornings.put(day, slower()), now: "18:00")
+}
+
+// Returns the rule that's broken by forcing this landing into the morning.
+fn forcing(boat: Str, landing: Landing, user_id: Str = "cy", role: Role = :crew) -> Text? {
+  var morning = three_boats()
+  morning.landings[boat] = landing
+  broken_rule(user_id, role, db => db.mornings.put(day, morning))
+}
+
+test "one boat's catch never pushes back another's first turn" {
+  pushed = "one boat's catch never pushes back another's first turn"
+  expect forcing("auk", Landing.reserved(20, 1).with_count(35, 4)) is none
+  expect forcing("auk", Landing.reserved(35, 1).with_count(35, 4)) == pushed
+  expect forcing("tern", Landing.reserved(5, 0)) == pushed
+}
+
+test "a boat gives up its place if, and only if, it asks for more" {
+  misplaced = "a boat gives up its place if, and only if, it asks for more"
+  expect forcing("auk", Landing.reserved(21, 4)) is none
+  expect forcing("auk", Landing.reserved(19, 1)) is none
+  expect forcing("auk", Landing.reserved(21, 3)) == misplaced
+  expect forcing("auk", Landing.reserved(19, 4)) == misplaced
+  expect forcing("coot", Landing.reserved(30, 0)) == misplaced
+}
+
+test "a skipper only acts for their own boats, and only an admitted boat can reserve" {
+  expect forcing("tern", Landing.reserved(5, 4), "ann", :skipper) is none
+  expect forcing("tern", Landing.reserved(5, 4), "bo", :skipper)
+    == "a skipper only acts for their own boats"
+  expect forcing("new", Landing.reserved(5, 4)) == "only an admitted boat can reserve"
+  expect not is_allowed("bo", :harbor_master, db => db.mornings.remove(day))
 }

@@ -1,0 +1,116 @@
+import extra/data_table { Query }
+import server/scenarios { TestClient, anonymous, wait }
+import ./account { joined, signed_in }
+import ./main { play }
+import ./mornings { march, schedule }
+import ./people { invited }
+import ./register { admitted_boat, entry_of }
+
+pub data Skipper { client: TestClient, boat_id: Text }
+
+pub fn skipper_of(boat: Str, name: Str, phone: Str = "") -> Skipper {
+  client = joined(name)
+  Skipper { boat_id: admitted_boat(client, boat, phone), client }
+}
+
+pub fn Skipper.reserve(self, boxes: Boxes) {
+  @client.send(Server.line.reserve(march(1), @boat_id, boxes))
+}
+
+pub fn Skipper.seen(self, declared: Boxes, count: Count? = none) -> Seen<Figures> {
+  Seen.of(Figures { date: march(1), boat_id: @boat_id, declared, count })
+}
+
+// It's just after 09:00. The crane opens at 10:00 and takes a minute and a half for each box, and
+// the auction is at 11:30. Ann's Auk has declared 20 boxes, Bo's Brent 10 and Cy's Coot 30, which
+// just fills that time.
+pub fn three_in_line() -> (Skipper, Skipper, Skipper) {
+  _ = signed_in("admin")
+    .send(Server.mornings.add(march(1), schedule(opens: "10:00", auction: "11:30")))
+  (ann, bo, cy) =
+    (skipper_of("Auk", "ann", "555 0100"), skipper_of("Brent", "bo"), skipper_of("Coot", "cy"))
+  ann.reserve(20)
+  bo.reserve(10)
+  cy.reserve(30)
+  (ann, bo, cy)
+}
+
+fn boxes_expected(client: TestClient) -> Int {
+  client.send(Server.mornings.list(Query {})).rows[0].boxes
+}
+
+test "a skipper can't act for another's boat, and nor can a stranger" with scenarios {
+  play(() => {
+    (ann, bo, _) = three_in_line()
+    for (client, kind) in [
+      (bo.client, calls.CallErrorKind.forbidden),
+      (joined("mal"), calls.CallErrorKind.forbidden),
+      (anonymous(), calls.CallErrorKind.signed_out),
+    ] {
+      attempts = [
+        Server.line.reserve(march(1), ann.boat_id, 5),
+        Server.line.declare(ann.seen(20), 25),
+        Server.line.enter_count(ann.seen(20), 1),
+        Server.line.take_back_count(ann.seen(20)),
+        Server.line.leave(ann.seen(20)),
+      ]
+
+      for attempt in attempts { expect client.send(attempt) fails e and e.kind == kind }
+    }
+
+    expect boxes_expected(ann.client) == 60
+  })
+}
+
+test "the crew acts for any boat, but never changes its declaration" with scenarios {
+  play(() => {
+    ((ann, _, _), (crew, _)) = (three_in_line(), invited("kit", :crew))
+    expect crew.send(Server.line.declare(ann.seen(20), 25)) fails e
+      and e.message.starts_with("Only its skipper")
+    crew.send(Server.line.enter_count(ann.seen(20), 27))
+    expect boxes_expected(crew) == 67
+    expect ann.client.send(Server.line.take_back_count(ann.seen(20, 27))) fails e
+      and e.kind is :forbidden
+    crew.send(Server.line.take_back_count(ann.seen(20, 27)))
+    crew.send(Server.line.leave(ann.seen(20)))
+    crew.send(Server.line.reserve(march(1), ann.boat_id, 8))
+    expect boxes_expected(crew) == 48
+  })
+}
+
+test "a suspended boat keeps its turn, but can't reserve another" with scenarios {
+  play(() => {
+    (ann, _, _) = three_in_line()
+    signed_in("admin").send(Server.register.suspend(Seen.of(entry_of(ann.boat_id))))
+    ann.client.send(Server.line.enter_count(ann.seen(20), 20))
+    ann.client.send(Server.line.leave(ann.seen(20, 20)))
+    expect ann.reserve(20) fails e and e.message == "That boat isn't admitted to the harbor."
+  })
+}
+
+test "a declaration from a screen that's out of date doesn't cost a place" with scenarios {
+  play(() => {
+    (ann, _, _) = three_in_line()
+    ann.client.send(Server.line.declare(ann.seen(20), 12))
+    expect ann.client.send(Server.line.declare(ann.seen(20), 15)) fails e
+      and e.message.contains("numbers have just changed")
+  })
+}
+
+test "a count isn't taken days ahead, and nothing is once the morning is over" with scenarios {
+  play(() => {
+    ((ann, _, _), master) = (three_in_line(), signed_in("admin"))
+    _ = master.send(Server.mornings.add(march(3), schedule()))
+    ann.client.send(Server.line.reserve(march(3), ann.boat_id, 20))
+    later = Seen.of(Figures { ..ann.seen(20).value, date: march(3) })
+    expect ann.client.send(Server.line.enter_count(later, 20)) fails e
+      and e.message.contains("over a day away")
+    expect master.send(Server.mornings.call_off(march(3))) fails e
+      and e.message.starts_with("Boats have reserved.")
+
+    wait(19h)
+    ann.client.send(Server.line.enter_count(later, 20))
+    expect ann.client.send(Server.line.enter_count(ann.seen(20), 20)) fails e
+      and e.message.contains("is over")
+  })
+}
