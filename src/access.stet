@@ -33,8 +33,15 @@ pub fn all_boats(db: State, user: User) -> List<(Text, Boat)> {
 }
 
 pub fn own_boat(db: State, user: User, id: Str) -> Boat {
-  if db.boats.get(id) is some(boat) and boat.skipper_id == user.id { return boat }
+  if db.boats.get(id) is some(boat) and is_own(user, boat) { return boat }
   fail calls.not_found(not_yours)
+}
+
+pub fn is_own(user: User, boat: Boat) -> Bool { boat.skipper_id == user.id }
+
+// Whoever may see a morning may see the names of its boats.
+pub fn boat_in_line(db: State, id: Str) -> Boat {
+  db.boats.get(id) else panic("a boat that was admitted is never removed")
 }
 
 // A harbor master can turn away anyone's boat.
@@ -60,6 +67,13 @@ fn check_may_see_mornings(db: State, user: User) {
 pub fn dates(db: State, user: User) -> List<time.Date> {
   check_may_see_mornings(db, user)
   db.mornings.all().keys()
+}
+
+// Gives the oldest first. A morning ends within two days of its date in any zone.
+pub fn open_dates(db: State, user: User, now: Moment) -> List<time.Date> {
+  check_may_see_mornings(db, user)
+  recent = db.mornings.all().from(time.date(now - 48h)).to_list()
+  recent.filter(((_, it)) => not it.plan.is_over(now)).map(((date, _)) => date)
 }
 
 pub fn morning(db: State, user: User, date: time.Date) -> Morning {
@@ -111,7 +125,7 @@ pub fn line_refusal(user: User, boat: Boat, landing: Landing?, action: LineActio
   line_rules(
     action,
     is_crew(user),
-    is_own: boat.skipper_id == user.id,
+    is_own(user, boat),
     boat.standing,
     has_begun: landing?.has_begun() == true,
   )
@@ -123,7 +137,7 @@ const not_yours = "That isn't one of your boats."
 table line_rules(
   action: LineAction,
   by_crew: Bool,
-  is_own: Bool,
+  is_theirs: Bool,
   standing: Standing,
   has_begun: Bool,
 ) -> Str? {

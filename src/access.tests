@@ -19,7 +19,8 @@ test "each route keeps users apart" with scenarios {
     :shared("/_calls/reset/*"),
     // A morning's row has every boat's turns. state.stet keeps them apart.
     :shared_table("mornings"),
-    :shared_reply("/_calls/mornings/list"),  // Every skipper in the harbor sees the same mornings.
+    // Every skipper in the harbor sees the same mornings.
+    :shared_reply("/_calls/mornings/list /_calls/board/*"),
   ])
 }
 
@@ -47,6 +48,8 @@ fn set_up_users(name: Str) -> Customer {
   skipper.send(Server.line.reserve(march(1), at_sea, 20))
   figures = Figures { date: march(1), boat_id: at_sea, declared: 20, count: none }
   skipper.send(Server.line.declare(Seen.of(figures), 20))
+  skipper.send(Server.line.enter_count(Seen.of(figures), 25))
+  crew.send(Server.line.take_back_count(Seen.of(Figures { ..figures, count: 25 })))
   _ = master.send(Server.mornings.change(march(1), Edit.of(all_day(), all_day())))
   _ = master.send(Server.mornings.add(march(name.size), schedule()))
   Customer {
@@ -54,6 +57,7 @@ fn set_up_users(name: Str) -> Customer {
     staff: [copy master, copy crew],  // They may see every skipper's data.
     staff_only: [
       "/_calls/people/* /_calls/register/* /_calls/mornings/* except /_calls/mornings/list",
+      "/_calls/line/take_back_count",
     ],
     refused: [(signed_out, "/_calls/account/me"), (crew, crew_may_not)],
     leavers: [(leaver, master.new_call(Server.people.set_disabled(leaver_id, true)))],

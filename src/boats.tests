@@ -5,7 +5,7 @@ import ./main { play }
 
 test "a skipper joins and registers a boat, which waits to be admitted" with scenarios, test_tabs {
   play(() => {
-    tab = open_tab("/")
+    tab = open_tab("/boats")
     join_by_form(tab, "ann")
     tab.type("Boat's name", "Kittiwake")
     tab.type("Registration", "PD 340")
@@ -39,7 +39,7 @@ test "a skipper changes a boat's number, and then withdraws the boat" with scena
   play(() => {
     ann = joined("ann")
     id = ann.send(Server.boats.register("Tern", "T1", "555 0100"))
-    tab = ann.open_tab("/")
+    tab = ann.open_tab("/boats")
     tab.type("Phone aboard Tern", "555 0199")
     tab.click("Save number")
     expect ann.send(Server.boats.mine())[0].phone == "555 0199"

@@ -32,3 +32,13 @@ pub fn HarborClock.text(self, at: Moment) -> Text {
     @zone.format("%a %-d %b %H:%M", at)
   }
 }
+
+pub data ClockTime { at: Moment, text: Text }
+
+pub fn HarborClock.reading(self, at: Moment) -> ClockTime { ClockTime { at, text: @text(at) } }
+
+// Its text is rounded up to the minute, so a turn that's seconds late doesn't seem to be on the
+// dot.
+pub fn HarborClock.forecast(self, at: Moment) -> ClockTime {
+  ClockTime { at, text: @text(Moment.epoch() + (at - Moment.epoch()).round_up(1m)) }
+}

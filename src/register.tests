@@ -22,7 +22,7 @@ test "a harbor master admits one boat, turns another away, and suspends the firs
     ann = joined("ann")
     _ = ann.send(Server.boats.register("Kittiwake", "PD 340", "07700 900123"))
     _ = ann.send(Server.boats.register("Auk", "PD 9", ""))
-    office = signed_in("admin").open_tab("/")
+    office = signed_in("admin").open_tab("/boats")
     expect office.texts(css(".boat-name")) == ["Auk", "Kittiwake"]
     expect office.is_visible("07700 900123")
     office.click("Admit Kittiwake")
@@ -31,7 +31,7 @@ test "a harbor master admits one boat, turns another away, and suspends the firs
     expect ann.send(Server.boats.mine()).map(boat => boat.standing) == [Standing.admitted]
     office.click("Suspend Kittiwake")
     office.click("Suspend")
-    expect ann.open_tab("/", browser: "phone").is_visible("Suspended")
+    expect ann.open_tab("/boats", browser: "phone").is_visible("Suspended")
   })
 }
 

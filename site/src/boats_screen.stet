@@ -7,7 +7,7 @@ import ./boat_parts { StandingBadge }
 import ./layout { Field, Shell }
 import ./register_table { RegisterTable }
 
-view BoatsScreen() at "/" in Shell {
+view BoatsScreen() at "/boats" in Shell {
   live me = await Server.account.me()
   live own_boats = await Server.boats.mine()
 

@@ -30,10 +30,11 @@ pub view Shell(children: view()) in Layout {
     <header>
       <a class="brand" href="/"><Icon name={icons.anchor}/>"Landing Crane"</a>
       <nav>
+        <NavLink href="/" section=""><Icon name={icons.list_ordered}/>"Line"</NavLink>
         <NavLink href="/mornings" section="mornings">
           <Icon name={icons.calendar_days}/>"Mornings"
         </NavLink>
-        <NavLink href="/" section=""><Icon name={icons.ship}/>"Boats"</NavLink>
+        <NavLink href="/boats" section="boats"><Icon name={icons.ship}/>"Boats"</NavLink>
         if @me.is_master {
           <NavLink href="/people" section="people"><Icon name={icons.users}/>"People"</NavLink>
         }

@@ -54,6 +54,37 @@ view NewMorningForm(date: time.Date, usual: Schedule, on.close) {
   </form>
 }
 
+pub view ChangePlanDialog(date: time.Date, saved: Schedule, on.close) {
+  var draft = Draft.of(saved)
+
+  fn call_off() {
+    await Server.mornings.call_off(date)
+    router.push("/mornings")
+  }
+
+  <dialog.Dialog aria-label="Change the plan" on.close={on.close()}>
+    <form
+      edits={edit @draft}
+      key={date}
+      on.submit={
+        await Server.mornings.change(date, form)
+        on.close()
+      }
+    >
+      <h2>"Change the plan"</h2>
+      <p class="muted">"Every boat keeps its place, and its time is worked out again."</p>
+      <ScheduleFields schedule={edit @draft}/>
+      <footer>
+        <button type="button" class="link danger call-off" on.click={await call_off()}>
+          "Call off this morning"
+        </button>
+        <button type="button" on.click={on.close()}>"Cancel"</button>
+        <button class="primary">"Save the plan"</button>
+      </footer>
+    </form>
+  </dialog.Dialog>
+}
+
 view ScheduleFields(edit schedule: Draft<Schedule>) {
   <div class="field-row">
     <Field label="Crane opens" type="time" value={edit @schedule.opens} required/>

@@ -1,8 +1,29 @@
 // How the page words things that several screens show.
+import locale
+import ../../src/listed_turns { ListedTurn }
+import ../../src/morning { Pace }
 import ../../src/roles { Role }
 
 pub table role_title(role: Role) -> Str {
   :skipper       => "Skipper"
   :crew          => "Quay crew"
   :harbor_master => "Harbor master"
+}
+
+pub fn pace(minutes_per_box: Pace) -> Text {
+  "{locale.number(minutes_per_box)} {if minutes_per_box == 1 { "minute" } else { "minutes" }} per box"
+}
+
+// Follows a turn's number of boxes, and says where that came from.
+pub fn boxes_note(turn: ListedTurn) -> Text {
+  count = turn.count else return "declared"
+  if turn.round is :second {
+    "extra, of {count} counted"
+  } else if count > turn.boxes {
+    "of {count} counted"
+  } else if count < turn.declared {
+    "of {turn.declared} declared"
+  } else {
+    "counted"
+  }
 }

@@ -1,0 +1,87 @@
+// One morning at the crane. Everyone sees the same line, with their own controls above it.
+import icons { Icon }
+import locale
+import time
+import ../../src/board { Board }
+import ./board_totals { BoardTotals }
+import ./first_steps { BoatWaiting, NoBoat, NothingPlanned }
+import ./layout { Shell }
+import ./line_table { LineTable }
+import ./plan_forms { ChangePlanDialog }
+import ./wording { pace }
+
+view HomeScreen() at "/" in Shell {
+  live home = await Server.board.home()
+
+  <main class="flow">
+    match @home {
+      :no_boat => <NoBoat/>
+      :boat_waiting => <BoatWaiting/>
+      :nothing_planned(may_plan) => <NothingPlanned may_plan={may_plan}/>
+      :morning(board) => <MorningBoard board={board} key={board.date}/>
+    }
+  </main>
+}
+
+view MorningScreen(date: time.Date) at "/mornings/{date}" in Shell {
+  live board = await Server.board.on_date(date)
+
+  <main class="flow"><MorningBoard board={@board}/></main>
+}
+
+view MorningBoard(board: Board) {
+  // The forecast moves with the clock, even while nobody saves anything.
+  task follow_clock {
+    run while not board.is_over
+
+    loop {
+      await sleep(20s)
+      Server.refresh()
+    }
+  }
+
+  <title>"{locale.date(board.date, :month_and_day)} at the Landing Crane"</title>
+  <Heading board={board}/>
+  if board.open_dates.any(date => date != board.date) { <OpenDates board={board}/> }
+  if board.is_over {
+    <p class="alert">"This morning is over, and is kept as a record."</p>
+  } else if not board.schedule.notice.is_blank() {
+    <p class="alert warning notice">
+      <Icon name={icons.megaphone}/><span>{board.schedule.notice}</span>
+    </p>
+  }
+  <BoardTotals board={board}/>
+  <section>
+    <h2>"The line"</h2>
+    <LineTable board={board}/>
+  </section>
+}
+
+view Heading(board: Board) {
+  var is_changing = false
+
+  <header>
+    <hgroup>
+      <h1>{locale.date(board.date, :full)}</h1>
+      <p>
+        "{pace(board.schedule.minutes_per_box)} · Times are {board.schedule.zone.replace("_", " ")}"
+      </p>
+    </hgroup>
+    if board.is_master and not board.is_over {
+      <button on.click={@is_changing = true}><Icon name={icons.pencil}/>"Change the plan"</button>
+      if @is_changing {
+        <ChangePlanDialog date={board.date} saved={board.schedule} on.close={@is_changing = false}/>
+      }
+    }
+  </header>
+}
+
+view OpenDates(board: Board) {
+  <nav class="open-dates" aria-label="Open mornings">
+    for date in board.open_dates key date {
+      <a href="/mornings/{date}" aria-current={if date == board.date { "date" }}>
+        "{locale.date(date, :short_weekday)}, {locale.date(date, :month_and_day)}"
+      </a>
+    }
+  </nav>
+}

@@ -1,0 +1,57 @@
+// Every turn of a morning, in the order that the crane takes them.
+import extra/data_table
+import ../../src/board { Board }
+import ../../src/listed_turns { ListedTurn }
+import ./turn_parts { AuctionBadge, StatusBadge }
+import ./wording { boxes_note }
+
+pub view LineTable(board: Board) {
+  // The order is the point, so no column sorts.
+  live columns = [
+    data_table.column("boat", "Boat", sortable: false),
+    data_table.column("start.text", "Starts", sortable: false),
+    data_table.column("end.text", "Ends", sortable: false),
+    data_table.column("boxes", "Boxes", sortable: false, has_data: false),
+    data_table.column("status", "Status", sortable: false),
+    data_table.column("auction", "Auction", has_data: false),
+  ]
+  var query = data_table.Query { page_size: 200 }
+  live table =
+    data_table.table(board.turns, turn => turn.id, @columns, @query, on.query: @query = value)
+
+  <data_table.Table table={@table} label="The line" empty="No boat has a turn yet." class="line">
+    view cell(turn, field) {
+      match field {
+        "boat" => <BoatCell turn={turn}/>
+        "start.text" => <strong class="clock start">{time_text(turn, turn.start.text)}</strong>
+        "end.text" => <span class="clock end-time">{time_text(turn, turn.end.text)}</span>
+        "boxes" => <span class="boxes">
+          <strong>"{turn.boxes}"</strong>" "<small class="muted">{boxes_note(turn)}</small>
+        </span>
+        "status" => <StatusBadge turn={turn}/>
+        else => <AuctionBadge turn={turn}/>
+      }
+    }
+  </data_table.Table>
+  if @table.page_count > 1 { <data_table.Footer table={@table}/> }
+}
+
+fn time_text(turn: ListedTurn, text: Str) -> Text {
+  if turn.status is :left_undone { "–" } else { text }
+}
+
+view BoatCell(turn: ListedTurn) {
+  <span
+    class="boat-cell is-{turn.status.name}"
+    class.is-own={turn.is_own}
+    class.is-late={turn.minutes_late > 0}
+  >
+    <span class="place">
+      if turn.place is some(place) { "{place}" }
+    </span>
+    <strong class="boat-name">{turn.boat}</strong>
+    <small class="muted">{turn.mark}</small>
+    if turn.round is :second { <span class="badge second-turn">"Second turn"</span> }
+    if turn.is_own { <span class="badge primary">"Yours"</span> }
+  </span>
+}

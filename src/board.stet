@@ -1,0 +1,64 @@
+// All that one morning's screen shows.
+import time
+import server/backend { Now, User }
+import ./access
+import ./harbor_clock { ClockTime, HarborClock }
+import ./listed_turns { ListedTurn }
+import ./morning { Morning }
+import ./mornings { Schedule }
+import ./state { State }
+import ./timetable
+
+pub data Board {
+  date: time.Date,
+  open_dates: List<time.Date>,  // The mornings that aren't over, to switch between.
+  schedule: Schedule,
+  opens: ClockTime,
+  auction: ClockTime,
+  now: ClockTime,
+  is_over: Bool,
+  turns: List<ListedTurn>,
+  is_crew: Bool,
+  is_master: Bool,
+}
+
+// The first screen has the morning that matters now, or says what's missing.
+pub type Home = no_boat | boat_waiting | nothing_planned(may_plan: Bool) | morning(Board)
+
+export query home(user: User, db: State, now: Now) -> Home {
+  if not access.may_see_mornings(db, user) {
+    return if access.own_boats(db, user).is_empty() { :no_boat } else { :boat_waiting }
+  }
+
+  open = access.open_dates(db, user, now)
+  date = (open.first_where(it => is_current(access.morning(db, user, it), now)) else open.last())
+    else return :nothing_planned(access.is_master(user))
+  :morning(board_of(db, user, date, now))
+}
+
+// A morning gives way to the next an hour into its auction, unless it has turns left.
+fn is_current(morning: Morning, now: Moment) -> Bool {
+  now < morning.plan.auction_at + 1h
+    or timetable.slots(morning, now).any(slot => slot.turn.stage is not :finished(_, _))
+}
+
+export query on_date(user: User, db: State, now: Now, date: time.Date) -> Board {
+  board_of(db, user, date, now)
+}
+
+fn board_of(db: State, user: User, date: time.Date, now: Moment) -> Board {
+  morning = access.morning(db, user, date)
+  clock = HarborClock(morning.plan.zone, date)
+  Board {
+    date,
+    open_dates: access.open_dates(db, user, now),
+    schedule: Schedule.of(morning.plan, date),
+    opens: clock.reading(morning.plan.opens_at),
+    auction: clock.reading(morning.plan.auction_at),
+    now: clock.reading(now),
+    is_over: morning.plan.is_over(now),
+    turns: listed_turns.list(db, user, morning, clock, now),
+    is_crew: access.is_crew(user),
+    is_master: access.is_master(user),
+  }
+}

@@ -1,0 +1,140 @@
+import test_tabs { BrowserTab, css }
+import server/scenarios { TestClient, becomes_true, wait }
+import ./account { joined, signed_in }
+import ./line { skipper_of, three_in_line }
+import ./main { play }
+import ./mornings { march, schedule }
+import ./boats
+
+// Each row of the line, as "10:00-10:30 Auk 20 At sea, In time".
+pub fn rows(tab: BrowserTab) -> List<Text> {
+  [starts, ends, boats, boxes, statuses, verdicts] = [
+    ".start", ".end-time", ".boat-name", ".boxes strong", ".status", ".verdict",
+  ].map(it => tab.texts(css(".line {it}"))) else never
+  List.filled_by(
+    boats.size,
+    i => "{starts[i]}-{ends[i]} {boats[i]} {boxes[i]} {statuses[i]}, {verdicts[i]}",
+  )
+}
+
+pub fn totals(tab: BrowserTab) -> List<Text> { tab.texts(css(".stats dd")) }
+
+// Waits until the harbor's clocks are a second short of this time on 1 March, since a forecast is
+// rounded up to the minute.
+pub fn wait_until(client: TestClient, text: Str) {
+  now = client.send(Server.board.on_date(march(1))).now.at
+  wait(march(1).at(mornings.clock(text)) - 1s - now)
+}
+
+test "the board shows everyone's times, and follows a count from another device"
+    with scenarios, test_tabs {
+  play(() => {
+    (ann, bo, cy) = three_in_line()
+    tab = bo.client.open_tab("/")
+    expect rows(tab) == [
+      "10:00-10:30 Auk 20 At sea, In time",
+      "10:30-10:45 Brent 10 At sea, In time",
+      "10:45-11:30 Coot 30 At sea, In time",
+    ]
+    expect totals(tab) == ["10:00", "11:30", "0 of 60", "11:30", "All in time"]
+
+    cy.client.send(Server.line.enter_count(cy.seen(30), 37))
+    ann.client.send(Server.line.enter_count(ann.seen(20), 18))
+    expect becomes_true(
+      5s,
+      () => rows(tab) == [
+        "10:00-10:27 Auk 18 Next up, In time",
+        "10:27-10:42 Brent 10 At sea, In time",
+        "10:42-11:27 Coot 30 At the quay, In time",
+        "11:27-11:38 Coot 7 At the quay, Misses by 8 min",
+      ],
+    )
+    expect totals(tab) == ["10:00", "11:30", "0 of 65", "11:38", "1 turn misses the auction"]
+    expect tab.texts(css(".boxes small"))
+      == ["of 20 declared", "declared", "of 37 counted", "extra, of 37 counted"]
+    expect tab.texts(css(".place")) == ["1", "2", "3", "4"]
+    expect tab.texts(css(".is-own .boat-name")) == ["Brent"]
+  })
+}
+
+test "the forecast slips while the crane stands idle, and ends with the morning"
+    with scenarios, test_tabs {
+  play(() => {
+    (ann, _, _) = three_in_line()
+    wait_until(ann.client, "10:05")
+    tab = ann.client.open_tab("/mornings/2027-03-01")
+    wait(5m - 10s)
+    expect rows(tab)[2] == "10:55-11:40 Coot 30 At sea, Misses by 10 min"
+    tab.close()
+
+    wait(14h)
+    later = ann.client.open_tab("/mornings/2027-03-01")
+    expect rows(later)[0] == "–-– Auk 20 Not finished, Missed"
+    expect totals(later)[2..] == ["0 of 60", "–", "3 turns missed the auction"]
+    later.click("Line")
+    expect later.is_visible("No morning is open")
+  })
+}
+
+test "a new plan moves everyone's times, and keeps their order" with scenarios, test_tabs {
+  play(() => {
+    _ = three_in_line()
+    tab = signed_in("admin").open_tab("/")
+    tab.click("Change the plan")
+    tab.type("Crane opens", "10:20")
+    tab.type("Minutes per box", "2")
+    tab.type("Notice to skippers (optional)", "One winch is down.")
+    tab.click("Save the plan")
+    expect tab.is_visible("One winch is down.")
+    expect rows(tab) == [
+      "10:20-11:00 Auk 20 At sea, In time",
+      "11:00-11:20 Brent 10 At sea, In time",
+      "11:20-12:20 Coot 30 At sea, Misses by 50 min",
+    ]
+    tab.click("Mornings")
+    expect tab.texts(css("tbody td"))[1..] == ["10:20", "11:30", "3", "60"]
+  })
+}
+
+test "the first screen leads a newcomer on, and shows them no line" with scenarios, test_tabs {
+  play(() => {
+    _ = three_in_line()
+    di = joined("di")
+    tab = di.open_tab("/")
+    expect tab.is_visible("Start with your boat")
+    _ = di.send(Server.boats.register("Dunlin", "D1", ""))
+    expect becomes_true(5s, () => tab.is_visible("Your boat is waiting to be admitted"))
+    tab.visit("/mornings/2027-03-01")
+    expect tab.is_visible("You'll see the line once the harbor master has admitted your boat.")
+  })
+}
+
+test "the first screen moves on an hour into the auction, and a morning can be called off"
+    with scenarios, test_tabs {
+  play(() => {
+    master = signed_in("admin")
+    for day in 1..=2 {
+      _ = master.send(Server.mornings.add(march(day), schedule(auction: "10:00")))
+    }
+
+    expect master.send(Server.board.home()) is :morning(first) and first.date == march(1)
+    wait(2h)
+    tab = master.open_tab("/")
+    expect tab.texts(css("h1")) == ["Tuesday, March 2, 2027"]
+    expect tab.texts(css(".open-dates a")) == ["Mon, Mar 1", "Tue, Mar 2"]
+    expect totals(tab) == ["04:00", "10:00", "0 of 0", "–"]
+    tab.click("Change the plan")
+    tab.click("Call off this morning")
+    expect tab.texts(css(".row-link")) == ["Monday, March 1, 2027"]
+  })
+}
+
+test "times are the harbor's, and one on another day says so" with scenarios, test_tabs {
+  play(() => {
+    (master, ann) = (signed_in("admin"), skipper_of("Auk", "ann"))
+    _ = master.send(Server.mornings.add(march(2), schedule(zone: "Pacific/Auckland")))
+    ann.client.send(Server.line.reserve(march(2), ann.boat_id, 1000))
+    expect rows(ann.client.open_tab("/"))
+      == ["04:00-Wed 3 Mar 05:00 Auk 1000 At sea, Misses by 1,380 min"]
+  })
+}

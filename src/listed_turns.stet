@@ -1,0 +1,82 @@
+// A morning's turns, as the board lists them.
+import fields
+import server/backend { User }
+import ./access
+import ./crane { TurnId }
+import ./harbor_clock { ClockTime, HarborClock }
+import ./landing { Round }
+import ./morning { Morning }
+import ./state { State }
+import ./timetable { Slot }
+
+// A turn is `left_undone` if the morning ended before it was finished.
+pub type Status = at_sea | at_quay | next | unloading | finished | left_undone
+
+pub data ListedTurn {
+  key id: Text,
+  boat_id: Text,
+  boat: Text,
+  mark: Text,
+  is_own: Bool,
+  round: Round,
+  boxes: Int,
+  declared: Int,
+  count: Int?,
+  status: Status,
+  place: Int?,  // It counts the waiting turns, from 1.
+  start: ClockTime,
+  end: ClockTime,
+  minutes_late: Int,
+}
+
+pub ListedTurn is fields.Fields
+
+pub fn list(
+  db: State,
+  user: User,
+  morning: Morning,
+  clock: HarborClock,
+  now: Moment,
+) -> List<ListedTurn> {
+  next = crane.next_up(morning)
+  is_over = morning.plan.is_over(now)
+  var turns = List<ListedTurn>(), waiting = 0
+  for slot in timetable.slots(morning, now) {
+    (boat, landing) = (access.boat_in_line(db, slot.boat), morning.landing(slot.boat))
+    status = status_of(slot, is_counted: landing.count is not none, next, is_over)
+    is_in_line = status is :at_sea | :at_quay | :next
+    if is_in_line { waiting += 1 }
+    turns.push(ListedTurn {
+      id: "{slot.boat}-{slot.round.name}",
+      boat_id: slot.boat,
+      boat: boat.name,
+      mark: boat.mark,
+      is_own: access.is_own(user, boat),
+      round: slot.round,
+      boxes: slot.turn.boxes,
+      declared: landing.declared,
+      count: landing.count,
+      status,
+      place: if is_in_line { waiting } else { none },
+      start: if is_in_line { clock.forecast(slot.start) } else { clock.reading(slot.start) },
+      end: if status is :finished { clock.reading(slot.end) } else { clock.forecast(slot.end) },
+      minutes_late: if status is :left_undone {
+        0
+      } else {
+        timetable.minutes_late(morning.plan, slot.end)
+      },
+    })
+  }
+
+  turns
+}
+
+fn status_of(slot: Slot, is_counted: Bool, next: TurnId?, is_over: Bool) -> Status {
+  match slot.turn.stage {
+    :finished(_, _) => :finished
+    _ if is_over => :left_undone
+    :unloading(_) => :unloading
+    :waiting if next == TurnId { boat: slot.boat, round: slot.round } => :next
+    :waiting => if is_counted { :at_quay } else { :at_sea }
+  }
+}
