@@ -15,3 +15,8 @@ fieldset[name=code] { display: contents }
 .row-actions { justify-content: end; flex-wrap: nowrap; --gap: .25rem }
 .field-row { display: grid; grid-template-columns: repeat(auto-fit, minmax(8rem, 1fr)); gap: 1rem }
 .beside { margin-inline-start: .5rem }
+.clock { font-variant-numeric: tabular-nums }
+.panels { display: grid; grid-template-columns: repeat(auto-fit, minmax(min(26rem, 100%), 1fr)); gap: 1rem }
+.own-turn { display: flex; flex-wrap: wrap; align-items: center; gap: .25rem 1rem }
+.big-time { font-size: 2.5rem; line-height: 1; letter-spacing: -.02em }
+.field-and-button { display: grid; grid-template-columns: minmax(0, 12rem) max-content; gap: .75rem; align-items: end }

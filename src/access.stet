@@ -32,6 +32,10 @@ pub fn all_boats(db: State, user: User) -> List<(Text, Boat)> {
   db.boats.all().to_list()
 }
 
+pub fn boats_to_act_for(db: State, user: User) -> List<(Text, Boat)> {
+  if is_crew(user) { all_boats(db, user) } else { own_boats(db, user) }
+}
+
 pub fn own_boat(db: State, user: User, id: Str) -> Boat {
   if db.boats.get(id) is some(boat) and is_own(user, boat) { return boat }
   fail calls.not_found(not_yours)

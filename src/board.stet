@@ -3,6 +3,7 @@ import time
 import server/backend { Now, User }
 import ./access
 import ./harbor_clock { ClockTime, HarborClock }
+import ./listed_boats { BoardBoat }
 import ./listed_turns { ListedTurn }
 import ./morning { Morning }
 import ./mornings { Schedule }
@@ -18,6 +19,7 @@ pub data Board {
   now: ClockTime,
   is_over: Bool,
   turns: List<ListedTurn>,
+  boats: List<BoardBoat>,
   is_crew: Bool,
   is_master: Bool,
 }
@@ -58,6 +60,7 @@ fn board_of(db: State, user: User, date: time.Date, now: Moment) -> Board {
     now: clock.reading(now),
     is_over: morning.plan.is_over(now),
     turns: listed_turns.list(db, user, morning, clock, now),
+    boats: listed_boats.list(db, user, date, morning, clock, now),
     is_crew: access.is_crew(user),
     is_master: access.is_master(user),
   }

@@ -2,12 +2,11 @@
 // that.
 import calls
 
-pub const max_boxes = 9_999  // More than this is a slip of the finger.
-
-pub type Boxes = Int where 1 <= it <= max_boxes, "Enter a number of boxes from 1 to 9,999."
+// Five digits would be a slip of the finger.
+pub type Boxes = Int where 1 <= it <= 9_999, "Enter a number of boxes from 1 to 9,999."
 
 // A boat can come in empty.
-pub type Count = Int where 0 <= it <= max_boxes, "Enter a number of boxes from 0 to 9,999."
+pub type Count = Int where 0 <= it <= 9_999, "Enter a number of boxes from 0 to 9,999."
 
 pub type Round = first | second
 

@@ -7,6 +7,7 @@ import ./board_totals { BoardTotals }
 import ./first_steps { BoatWaiting, NoBoat, NothingPlanned }
 import ./layout { Shell }
 import ./line_table { LineTable }
+import ./own_turns { OwnBoatPanel }
 import ./plan_forms { ChangePlanDialog }
 import ./wording { pace }
 
@@ -49,6 +50,17 @@ view MorningBoard(board: Board) {
     <p class="alert warning notice">
       <Icon name={icons.megaphone}/><span>{board.schedule.notice}</span>
     </p>
+  }
+  if not board.is_over and board.boats.any(boat => boat.is_own) {
+    <div class="panels">
+      for boat in board.boats if boat.is_own {
+        <OwnBoatPanel
+          date={board.date}
+          boat={boat}
+          turns={board.turns.filter(turn => turn.boat_id == boat.id)}
+        />
+      }
+    </div>
   }
   <BoardTotals board={board}/>
   <section>

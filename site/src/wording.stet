@@ -27,3 +27,5 @@ pub fn boxes_note(turn: ListedTurn) -> Text {
     "counted"
   }
 }
+
+pub fn boxes(count: Int) -> Text { count.with_noun("box", "boxes") }

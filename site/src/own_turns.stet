@@ -1,0 +1,101 @@
+// A skipper's own boats in a morning: when each unloads, and what they can do about it.
+import calls
+import time
+import ../../src/line { Figures }
+import ../../src/listed_boats { BoardBoat }
+import ../../src/listed_turns { ListedTurn }
+import ./figure_dialogs { CountDialog, DeclareDialog, confirm_leaving }
+import ./layout { Field }
+import ./turn_parts { AuctionBadge }
+import ./wording { boxes }
+
+pub view OwnBoatPanel(date: time.Date, boat: BoardBoat, turns: List<ListedTurn>) {
+  <article class="card stack own-turns" aria-label={boat.name}>
+    <h2>"{boat.name} " <small class="muted">{boat.mark}</small></h2>
+    if boat.figures is some(figures) {
+      for turn in turns { <OwnTurn turn={turn}/> }
+      if turns.is_empty() { <p>"You came in empty, so you have no turn."</p> }
+      <Choices boat={boat} figures={figures}/>
+    } else {
+      <ReserveForm date={date} boat={boat}/>
+    }
+  </article>
+}
+
+view OwnTurn(turn: ListedTurn) {
+  <div class="own-turn">
+    <strong class="clock big-time">{turn.start.text}</strong>
+    <div>
+      <strong>
+        "{if turn.round is :first { "First" } else { "Second" }} turn, {boxes(turn.boxes)}"
+      </strong>
+      <p class="muted">{progress(turn)}</p>
+    </div>
+    <span class="end"><AuctionBadge turn={turn}/></span>
+  </div>
+}
+
+fn progress(turn: ListedTurn) -> Text {
+  match turn.status {
+    :finished => "Finished at {turn.end.text}"
+    :unloading => "On the crane until about {turn.end.text}"
+    :next => "You're next. Done by about {turn.end.text}"
+    else => "Number {turn.place else 0} in line. Done by about {turn.end.text}"
+  }
+}
+
+view ReserveForm(date: time.Date, boat: BoardBoat) {
+  <form on.submit={await Server.line.reserve(date, boat.id, form)}>
+    <p>
+      "Reserve now, and you'd start at about "
+      <strong class="clock">{boat.start_at_back.text}</strong> "."
+    </p>
+    <div class="field-and-button">
+      <Field label="Boxes you expect" name="boxes" inputmode="numeric" autocomplete="off" required/>
+      <button class="primary">"Reserve a turn"</button>
+    </div>
+    <small class="muted">
+      "Your turn covers only the boxes that you declare. Any extra goes to the end."
+    </small>
+  </form>
+}
+
+type OpenDialog = count | declaration
+
+view Choices(boat: BoardBoat, figures: Figures) {
+  live decision = calls.deciding_on(figures)
+  var open: OpenDialog? = none
+
+  <div class="row">
+    if boat.offered.has(:enter_count) {
+      <button class.primary={figures.count is none} on.click={@open = :count}>
+        if figures.count is none { "I'm in: enter the count" } else { "Correct the count" }
+      </button>
+    }
+    if boat.offered.has(:declare) {
+      <button on.click={@open = :declaration}>"Change the declaration"</button>
+    }
+    if boat.offered.has(:leave) {
+      <button
+        class="ghost"
+        on.click={if await confirm_leaving(boat.name) { await Server.line.leave(@decision.seen) }}
+      >
+        "Leave the line"
+      </button>
+    }
+  </div>
+  if not boat.offered.has(:enter_count) {
+    <small class="muted">
+      if figures.count is none {
+        "Enter the real count when you arrive, from a day before the crane opens."
+      } else {
+        "If the count of {boxes(figures.count else 0)} is wrong, tell the crew."
+      }
+    </small>
+  }
+  match @open {
+    some(:count) => <CountDialog boat={boat} figures={figures} on.close={@open = none}/>
+    some(:declaration) => <DeclareDialog boat={boat} figures={figures} on.close={@open = none}/>
+    none => {}
+  }
+}

@@ -1,0 +1,69 @@
+// The boats that someone can act for in a morning, and what they can do with each.
+import time
+import server/backend { User }
+import ./access { LineAction }
+import ./harbor_clock { ClockTime, HarborClock }
+import ./landing { Landing }
+import ./line { Figures }
+import ./morning { Morning, Plan }
+import ./state { Boat, State }
+import ./timetable
+
+pub data BoardBoat {
+  key id: Text,
+  name: Text,
+  mark: Text,
+  phone: Text,
+  is_own: Bool,
+  figures: Figures?,  // It's none if the boat isn't in the line.
+  first_turn_boxes: Int,
+  start_at_back: ClockTime,  // When it would start if it reserved now, or raised its declaration.
+  offered: List<LineAction>,
+}
+
+pub fn list(
+  db: State,
+  user: User,
+  date: time.Date,
+  morning: Morning,
+  clock: HarborClock,
+  now: Moment,
+) -> List<BoardBoat> {
+  access.boats_to_act_for(db, user).filter_map(((id, boat)) => {
+    landing = morning.landings.get(id)
+    if landing is none and boat.standing is not :admitted { return none }
+    BoardBoat {
+      id,
+      name: boat.name,
+      mark: boat.mark,
+      phone: access.phone(db, user, id),
+      is_own: access.is_own(user, boat),
+      figures: landing.map(it => Figures(date, id, it)),
+      first_turn_boxes: landing?.first?.boxes else 0,
+      start_at_back: clock.forecast(start_at_back(morning, id, now)),
+      offered: LineAction.all.filter(action => {
+        applies(action, landing, morning.plan, now)
+          and access.line_refusal(user, boat, landing, action) is none
+      }),
+    }
+  })
+}
+
+fn start_at_back(morning: Morning, boat_id: Str, now: Moment) -> Moment {
+  var others = copy morning
+  _ = others.landings.swap_remove(boat_id)
+  timetable.start_of(others, :first, others.last_ticket(), now)
+}
+
+fn applies(action: LineAction, found: Landing?, plan: Plan, now: Moment) -> Bool {
+  if plan.is_over(now) { return false }
+  landing = found else return action is :reserve
+  match action {
+    :reserve => false
+    :declare => landing.count is none
+    :enter_count => plan.takes_counts(now)
+    :take_back_count =>
+      landing.count is not none and landing.first is not none and not landing.has_begun()
+    :leave => not landing.has_begun()
+  }
+}

@@ -1,0 +1,108 @@
+// What skippers do through the page.
+import test_tabs { BrowserTab, css }
+import server/scenarios { becomes_true, wait }
+import ./board { rows }
+import ./line { skipper_of, three_in_line }
+import ./main { play }
+
+fn own_turns(tab: BrowserTab) -> List<Text> { tab.texts(css(".own-turn strong, .own-turn p")) }
+
+fn outcome(tab: BrowserTab) -> Text { tab.texts(css(".outcome")).join("") }
+
+test "a skipper reserves the time that they were offered, once, whatever the network does"
+    with scenarios, test_tabs {
+  play(() => {
+    _ = three_in_line()
+    tab = skipper_of("Dunlin", "di").client.open_tab("/")
+    expect tab.has_text(css(".own-turns"), "you'd start at about 11:30")
+    tab.type("Boxes you expect", "0")
+    tab.click("Reserve a turn")
+    expect tab.is_visible("Enter a number of boxes from 1 to 9,999.")
+    tab.type("Boxes you expect", "4")
+    tab.set_network(each(:ok, :lost_request(1), :lost_reply(1)))
+    tab.click("Reserve a turn")
+    wait(45s)
+    expect own_turns(tab)
+      == ["11:30", "First turn, 4 boxes", "Number 4 in line. Done by about 11:36"]
+    expect rows(tab)[3..] == ["11:30-11:36 Dunlin 4 At sea, Misses by 6 min"]
+    expect not tab.has_text(css("body"), "already in the line")
+  })
+}
+
+test "a skipper is told what a count will do, and then sees both turns" with scenarios, test_tabs {
+  play(() => {
+    tab = three_in_line().0.client.open_tab("/")
+    tab.click("I'm in: enter the count")
+    for (typed, expected) in [
+      ("0", "With nothing aboard, the boat gives up its turn."),
+      ("19", "The first turn shrinks to 19 boxes. Check the number, since it can't grow back."),
+      ("20", "It all fits in the first turn."),
+      ("26", "The first turn takes 20 boxes. A second turn, at the end, takes the other 6."),
+    ] {
+      tab.type("Boxes aboard", typed)
+      expect outcome(tab) == expected
+    }
+
+    tab.click("Save the count")
+    expect own_turns(tab) == [
+      "10:00", "First turn, 20 boxes", "You're next. Done by about 10:30",
+      "11:30", "Second turn, 6 boxes", "Number 4 in line. Done by about 11:39",
+    ]
+    expect not tab.is_visible("Change the declaration")
+
+    tab.click("Correct the count")
+    tab.type("Boxes aboard", "0")
+    tab.click("Save the count")
+    expect tab.is_visible("You came in empty, so you have no turn.")
+    expect rows(tab)[0] == "10:00-10:15 Brent 10 At sea, In time"
+  })
+}
+
+test "a skipper lowers a declaration for nothing, and is warned before raising it"
+    with scenarios, test_tabs {
+  play(() => {
+    tab = three_in_line().0.client.open_tab("/")
+    tab.click("Change the declaration")
+    tab.type("Boxes you now expect", "12")
+    tab.click("Save the declaration")
+    expect own_turns(tab)
+      == ["10:00", "First turn, 12 boxes", "Number 1 in line. Done by about 10:18"]
+
+    tab.click("Change the declaration")
+    tab.type("Boxes you now expect", "14")
+    expect outcome(tab).starts_with("You'd give up your place, and start at about 11:00.")
+    tab.click("Raise it and go to the back")
+    expect own_turns(tab)
+      == ["11:00", "First turn, 14 boxes", "Number 3 in line. Done by about 11:21"]
+  })
+}
+
+test "a lowering that another device has turned into a raise isn't sent unread"
+    with scenarios, test_tabs {
+  play(() => {
+    (ann, _, _) = three_in_line()
+    tab = ann.client.open_tab("/")
+    tab.click("Change the declaration")
+    tab.type("Boxes you now expect", "15")
+    tab.set_network(:late_request(2s))
+    tab.click("Save the declaration")
+    ann.client.send(Server.line.declare(ann.seen(20), 10))
+    expect becomes_true(10s, () => tab.has_text(css("dialog"), "numbers have just changed"))
+    expect rows(ann.client.open_tab("/", browser: "phone"))[0]
+      == "10:00-10:15 Auk 10 At sea, In time"
+  })
+}
+
+test "a skipper leaves the line, after being asked" with scenarios, test_tabs {
+  play(() => {
+    tab = three_in_line().1.client.open_tab("/")
+    tab.click("Leave the line")
+    tab.click("Cancel")
+    expect rows(tab).size == 3
+    tab.click("Leave the line")
+    tab.click("Take it off")
+    expect rows(tab)
+      == ["10:00-10:30 Auk 20 At sea, In time", "10:30-11:15 Coot 30 At sea, In time"]
+    expect tab.is_visible("Reserve a turn")
+  })
+}
