@@ -20,3 +20,7 @@ fieldset[name=code] { display: contents }
 .own-turn { display: flex; flex-wrap: wrap; align-items: center; gap: .25rem 1rem }
 .big-time { font-size: 2.5rem; line-height: 1; letter-spacing: -.02em }
 .field-and-button { display: grid; grid-template-columns: minmax(0, 12rem) max-content; gap: .75rem; align-items: end }
+.big-name { font-size: 1.75rem; line-height: 1.15 }
+.panel-buttons { margin-top: auto }
+.idle { color: var(--muted-foreground) }
+button.large { min-height: 3.25rem; padding-inline: 1.5rem; font-size: 1.1rem }

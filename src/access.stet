@@ -16,7 +16,7 @@ pub fn is_crew(user: User) -> Bool { user.role >= Role.crew.rank() }
 
 pub fn is_master(user: User) -> Bool { user.role >= Role.harbor_master.rank() }
 
-pub fn check_crew(user: User) {
+fn check_crew(user: User) {
   if not is_crew(user) { fail calls.forbidden("Only the quay crew can do that.") }
 }
 
@@ -93,6 +93,11 @@ pub fn open_morning(db: State, user: User, date: time.Date, now: Moment) -> Morn
   }
 
   found
+}
+
+pub fn morning_at_crane(db: State, user: User, date: time.Date, now: Moment) -> Morning {
+  check_crew(user)
+  open_morning(db, user, date, now)
 }
 
 // ## The line

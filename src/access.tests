@@ -7,6 +7,7 @@ import ./line { Figures }
 import ./main { play }
 import ./mornings { Schedule, march, schedule }
 import ./people { invited }
+import ./quay { latest_turn, next_turn }
 import ./register { admitted_boat }
 import ./boats
 
@@ -44,12 +45,8 @@ fn set_up_users(name: Str) -> Customer {
   expect signed_out.post("/_calls/sign_out", "").status() == 204
   ((crew, _), (leaver, leaver_id)) =
     (invited("crew-{name}", :crew), invited("left-{name}", :harbor_master))
-  at_sea = admitted_boat(skipper, name)
-  skipper.send(Server.line.reserve(march(1), at_sea, 20))
-  figures = Figures { date: march(1), boat_id: at_sea, declared: 20, count: none }
-  skipper.send(Server.line.declare(Seen.of(figures), 20))
-  skipper.send(Server.line.enter_count(Seen.of(figures), 25))
-  crew.send(Server.line.take_back_count(Seen.of(Figures { ..figures, count: 25 })))
+  reserve_and_stay_at_sea(skipper, crew, admitted_boat(skipper, name))
+  unload(skipper, crew, admitted_boat(skipper, "{name} II"))
   _ = master.send(Server.mornings.change(march(1), Edit.of(all_day(), all_day())))
   _ = master.send(Server.mornings.add(march(name.size), schedule()))
   Customer {
@@ -57,11 +54,35 @@ fn set_up_users(name: Str) -> Customer {
     staff: [copy master, copy crew],  // They may see every skipper's data.
     staff_only: [
       "/_calls/people/* /_calls/register/* /_calls/mornings/* except /_calls/mornings/list",
-      "/_calls/line/take_back_count",
+      "/_calls/line/take_back_count /_calls/quay/*",
     ],
     refused: [(signed_out, "/_calls/account/me"), (crew, crew_may_not)],
     leavers: [(leaver, master.new_call(Server.people.set_disabled(leaver_id, true)))],
   }
+}
+
+// These send the requests that the access test can't make up by itself.
+
+fn reserve_and_stay_at_sea(skipper: TestClient, crew: TestClient, boat_id: Str) {
+  figures = Figures { date: march(1), boat_id, declared: 20, count: none }
+  skipper.send(Server.line.reserve(march(1), boat_id, 20))
+  skipper.send(Server.line.declare(Seen.of(figures), 20))
+  skipper.send(Server.line.enter_count(Seen.of(figures), 25))
+  crew.send(Server.line.take_back_count(Seen.of(Figures { ..figures, count: 25 })))
+}
+
+fn unload(skipper: TestClient, crew: TestClient, boat_id: Str) {
+  skipper.send(Server.line.reserve(march(1), boat_id, 5))
+  skipper.send(
+    Server.line.enter_count(
+      Seen.of(Figures { date: march(1), boat_id, declared: 5, count: none }),
+      5,
+    )
+  )
+  crew.send(Server.quay.start(next_turn(crew)))
+  crew.send(Server.quay.finish(latest_turn(crew)))
+  crew.send(Server.quay.undo(latest_turn(crew)))
+  crew.send(Server.quay.finish(latest_turn(crew)))
 }
 
 // ## Secrets

@@ -7,6 +7,7 @@ import ./listed_boats { BoardBoat }
 import ./listed_turns { ListedTurn }
 import ./morning { Morning }
 import ./mornings { Schedule }
+import ./quay { CraneConsole }
 import ./state { State }
 import ./timetable
 
@@ -20,7 +21,7 @@ pub data Board {
   is_over: Bool,
   turns: List<ListedTurn>,
   boats: List<BoardBoat>,
-  is_crew: Bool,
+  console: CraneConsole?,  // Only the crew has one, and only until the morning is over.
   is_master: Bool,
 }
 
@@ -51,6 +52,8 @@ export query on_date(user: User, db: State, now: Now, date: time.Date) -> Board 
 fn board_of(db: State, user: User, date: time.Date, now: Moment) -> Board {
   morning = access.morning(db, user, date)
   clock = HarborClock(morning.plan.zone, date)
+  is_over = morning.plan.is_over(now)
+  turns = listed_turns.list(db, user, morning, clock, now)
   Board {
     date,
     open_dates: access.open_dates(db, user, now),
@@ -58,10 +61,14 @@ fn board_of(db: State, user: User, date: time.Date, now: Moment) -> Board {
     opens: clock.reading(morning.plan.opens_at),
     auction: clock.reading(morning.plan.auction_at),
     now: clock.reading(now),
-    is_over: morning.plan.is_over(now),
-    turns: listed_turns.list(db, user, morning, clock, now),
+    is_over,
+    turns,
     boats: listed_boats.list(db, user, date, morning, clock, now),
-    is_crew: access.is_crew(user),
+    console: if access.is_crew(user) and not is_over {
+      quay.console(date, morning, turns)
+    } else {
+      none
+    },
     is_master: access.is_master(user),
   }
 }

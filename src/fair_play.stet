@@ -45,3 +45,17 @@ fn asks_for_more(was: Landing, landing: Landing) -> Bool {
 }
 
 fn is_before(other: Turn?, turn: Turn) -> Bool { (other else return true).ticket < turn.ticket }
+
+// The crane has one turn at most, and a second turn only goes on it if no first turn is waiting.
+pub fn shares_crane(before: Morning, after: Morning) -> Bool {
+  landings = after.landings.values()
+  on_crane =
+    landings.count(it => is_unloading(it.first)) + landings.count(it => is_unloading(it.second))
+  second_starts = after.landings.any((boat, landing) => {
+    is_unloading(landing.second) and not is_unloading(before.landings.get(boat)?.second)
+  })
+
+  on_crane <= 1 and not (second_starts and landings.any(it => it.first?.stage == :waiting))
+}
+
+fn is_unloading(turn: Turn?) -> Bool { turn?.stage is some(:unloading(_)) }

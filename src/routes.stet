@@ -8,6 +8,7 @@ import ./boats
 import ./line
 import ./mornings
 import ./people
+import ./quay
 import ./register
 import ./reset
 import ./state { database }
@@ -27,6 +28,7 @@ pub fn add(edit router: backend.Router) {
   line.add_routes(edit router)
   mornings.add_routes(edit router)
   people.add_routes(edit router)
+  quay.add_routes(edit router)
   register.add_routes(edit router)
   reset.add_routes(edit router)
   backend.add_sign_out(edit router, database)

@@ -81,6 +81,12 @@ pub State is saved_state.Stored {
     })
 
     tx.guard_rule("a boat gives up its place if, and only if, it asks for more", places_kept)
+
+    crane_shared = mornings.all_changes(before.mornings, (_, was, morning) => {
+      fair_play.shares_crane(was else return true, morning else return true)
+    })
+
+    tx.guard_rule("the crane takes one turn at a time, and first turns first", crane_shared)
   }
 }
 
@@ -118,10 +124,12 @@ fn guard_mornings(before: State, after: State, edit tx: saved_state.Tx) {
   only_open = after.mornings.all_old_rows(before.mornings, was => not was.plan.is_over(tx.now))
   tx.guard_rule("a morning that's over never changes", only_open)
 
-  only_own_landings =
-    all_landing_changes(before, after, (boat, _, _) => boat?.skipper_id == tx.user_id)
+  only_own_landings = all_landing_changes(before, after, (boat, was, landing) => {
+    boat?.skipper_id == tx.user_id and was?.has_begun() != true and landing?.has_begun() != true
+  })
+
   tx.guard_rule(
-    "a skipper only acts for their own boats",
+    "a skipper only acts for their own boats, until they unload",
     only_own_landings or tx.role >= Role.crew.rank(),
   )
 

@@ -1,6 +1,7 @@
 // These tests break each rule in `State.rules` on purpose. The mutations never do, so nothing else
 // would notice if a rule were weakened or removed.
 
+import ./landing { Stage }
 import ./morning { at, three_boats }
 
 const day = time.Date { year: 2027, month: 3, day: 2 }
@@ -10,18 +11,24 @@ fn boat_of(skipper_id: Str, standing: Standing) -> Boat {
 }
 
 // Ann has two admitted boats, one of them in the line, and one that's waiting.
-fn sample_state() -> State {
+fn sample_state(morning: Morning) -> State {
   var sample = State {}
   sample.boats.insert("tern", boat_of("ann", :admitted))
   sample.boats.insert("new", boat_of("ann", :waiting))
   sample.contacts.insert("tern", Private("ann", Contact { phone: "556" }))
   sample.boats.insert("auk", boat_of("ann", :admitted))
-  sample.mornings.insert(day, three_boats())
+  sample.mornings.insert(day, morning)
   sample
 }
 
-fn broken_rule(user_id: Str, role: Role, make_edit: fn(edit State), now: Str = "04:10") -> Text? {
-  before = sample_state()
+fn broken_rule(
+  user_id: Str,
+  role: Role,
+  make_edit: fn(edit State),
+  now: Str = "04:10",
+  morning: Morning? = none,
+) -> Text? {
+  before = sample_state(morning else three_boats())
   var after = copy before, tx = saved_state.fake_tx(user_id, at(now), role.rank())
   make_edit(edit after)
   saved_state.run_rules(before, after, edit tx)
@@ -98,7 +105,27 @@ test "a boat gives up its place if, and only if, it asks for more" {
 test "a skipper only acts for their own boats, and only an admitted boat can reserve" {
   expect forcing("tern", Landing.reserved(5, 4), "ann", :skipper) is none
   expect forcing("tern", Landing.reserved(5, 4), "bo", :skipper)
-    == "a skipper only acts for their own boats"
+    == "a skipper only acts for their own boats, until they unload"
   expect forcing("new", Landing.reserved(5, 4)) == "only an admitted boat can reserve"
   expect not is_allowed("bo", :harbor_master, db => db.mornings.remove(day))
+}
+
+test "the crane takes one turn at a time, and first turns first" {
+  (auk, lifting) = (Landing.reserved(20, 1).with_count(25, 4), Stage.unloading(at("04:10")))
+  crowded = "the crane takes one turn at a time, and first turns first"
+  expect forcing("auk", auk.with_stage(:first, lifting)) is none
+  expect forcing("auk", auk.with_stage(:first, lifting), "ann", :skipper) is not none
+
+  var before = three_boats()
+  before.landings["auk"] = auk.with_stage(:first, :finished(at("04:00"), at("04:05")))
+  for boat in ["brent", "coot"] { before.enter_count(boat, 10) }
+  var early_second = copy before, two_at_once = copy before
+  early_second.landings["auk"] = before.landing("auk").with_stage(:second, lifting)
+  for boat in ["brent", "coot"] {
+    two_at_once.landings[boat] = before.landing(boat).with_stage(:first, lifting)
+  }
+
+  for after in [early_second, two_at_once] {
+    expect broken_rule("cy", :crew, db => db.mornings.put(day, after), morning: before) == crowded
+  }
 }

@@ -4,6 +4,7 @@ import locale
 import time
 import ../../src/board { Board }
 import ./board_totals { BoardTotals }
+import ./crane_panels { CranePanels }
 import ./first_steps { BoatWaiting, NoBoat, NothingPlanned }
 import ./layout { Shell }
 import ./line_table { LineTable }
@@ -62,6 +63,7 @@ view MorningBoard(board: Board) {
       }
     </div>
   }
+  if board.console is some(console) { <CranePanels board={board} console={console}/> }
   <BoardTotals board={board}/>
   <section>
     <h2>"The line"</h2>

@@ -1,0 +1,108 @@
+// The crew's controls: the turn that's on the crane, and the one that's next.
+import calls
+import icons { Icon }
+import locale
+import ../../src/board { Board }
+import ../../src/listed_turns { ListedTurn }
+import ../../src/quay { ConsoleTurn, CraneConsole }
+import ./turn_parts { AuctionBadge }
+import ./wording { boxes }
+
+pub view CranePanels(board: Board, console: CraneConsole) {
+  live is_busy = console.latest?.listed.status == :unloading
+
+  <div class="panels">
+    <article class="card stack crane-panel on-crane" class.is-busy={@is_busy}>
+      <h2>"On the crane"</h2>
+      if console.latest is some(latest) {
+        <LatestTurn turn={latest} key={latest.listed.id}/>
+      } else {
+        <p class="idle">"Nothing has been unloaded yet."</p>
+      }
+    </article>
+    <article class="card stack crane-panel next-up">
+      <h2>"Next up"</h2>
+      if console.next is some(next) {
+        <NextTurn board={board} turn={next} is_busy={@is_busy} key={next.listed.id}/>
+      } else {
+        <p class="idle">{why_nothing_is_next(board.turns)}</p>
+      }
+    </article>
+  </div>
+}
+
+view LatestTurn(turn: ConsoleTurn) {
+  live decision = calls.deciding_on(turn.seen)
+  live listed = turn.listed
+
+  if @listed.status is :unloading {
+    <TurnSummary
+      turn={@listed}
+      detail="since {@listed.start.text}, done by about {@listed.end.text}"
+    />
+    <div class="row panel-buttons">
+      <button class="primary large" on.click={await Server.quay.finish(@decision.seen)}>
+        <Icon name={icons.check}/>"Finish {@listed.boat}"
+      </button>
+      <button class="ghost" on.click={await Server.quay.undo(@decision.seen)}>
+        "Undo the start"
+      </button>
+    </div>
+  } else {
+    <p class="idle">"The crane is free. {@listed.boat} finished at {@listed.end.text}."</p>
+    // This is at the far end, where a second tap on Finish can't land on it.
+    <div class="row panel-buttons">
+      <button class="ghost end" on.click={await Server.quay.undo(@decision.seen)}>
+        "Undo the finish"
+      </button>
+    </div>
+  }
+}
+
+view NextTurn(board: Board, turn: ConsoleTurn, is_busy: Bool) {
+  live decision = calls.deciding_on(turn.seen)
+  live listed = turn.listed
+  live is_open = board.now.at >= board.opens.at
+  live passed_over =
+    board.turns.filter(it => it.status is :at_sea and (it.place else 0) < (@listed.place else 0))
+
+  <TurnSummary turn={@listed} detail=""/>
+  if not @passed_over.is_empty() {
+    <p class="muted">"It goes ahead of {names(@passed_over)}, still at sea."</p>
+  }
+  <div class="row panel-buttons">
+    <button
+      class="primary large"
+      disabled={is_busy or not @is_open}
+      on.click={await Server.quay.start(@decision.seen)}
+    >
+      <Icon name={icons.play}/>"Start {@listed.boat}"
+    </button>
+    if not @is_open {
+      <span class="muted">"The crane opens at {board.opens.text}."</span>
+    }
+  </div>
+}
+
+view TurnSummary(turn: ListedTurn, detail: Str) {
+  <div class="row">
+    <div>
+      <strong class="big-name">{turn.boat}</strong>
+      <p class="summary">
+        {boxes(turn.boxes)}
+        if turn.round is :second { ", second turn" }
+        if not detail.is_empty() { <span class="muted">" {detail}"</span> }
+      </p>
+    </div>
+    <span class="end"><AuctionBadge turn={turn}/></span>
+  </div>
+}
+
+fn why_nothing_is_next(turns: [ListedTurn]) -> Text {
+  at_sea = turns.filter(turn => turn.status is :at_sea)
+  if at_sea.is_empty() { return "No turn is waiting." }
+  if not turns.any(turn => turn.status is :at_quay) { return "No boat is waiting at the quay." }
+  "Second turns are waiting for {names(at_sea)}, still at sea. If a boat isn't coming, take it off the line."
+}
+
+fn names(turns: [ListedTurn]) -> Text { locale.list(turns.map(turn => copy turn.boat)) }

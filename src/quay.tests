@@ -1,0 +1,140 @@
+import tasks
+import test_tabs { css }
+import server/scenarios { TestClient, anonymous, becomes_true, kill, wait }
+import ./board { rows, totals, wait_until }
+import ./line { Skipper, three_in_line }
+import ./main { play }
+import ./mornings { march }
+import ./people { invited }
+
+pub fn console_of(crew: TestClient) -> CraneConsole {
+  crew.send(Server.board.on_date(march(1))).console else panic("not crew")
+}
+
+pub fn next_turn(crew: TestClient) -> Seen<CraneTurn> {
+  Seen.of((console_of(crew).next else panic("none is next")).seen)
+}
+
+pub fn latest_turn(crew: TestClient) -> Seen<CraneTurn> {
+  Seen.of((console_of(crew).latest else panic("none has started")).seen)
+}
+
+// It's just after 10:00, and Auk is in with 26 boxes. Returns the skippers, and Kit of the crew.
+pub fn crane_open() -> (Skipper, Skipper, Skipper, TestClient) {
+  ((ann, bo, cy), (crew, _)) = (three_in_line(), invited("kit", :crew))
+  ann.client.send(Server.line.enter_count(ann.seen(20), 26))
+  wait_until(crew, "10:00")
+  wait(2s)
+  (ann, bo, cy, crew)
+}
+
+test "the crew works through a morning, and sees what misses the auction"
+    with scenarios, test_tabs {
+  set_time_limit(120s)
+  play(() => {
+    (_, bo, cy, crew) = crane_open()
+    tab = crew.open_tab("/")
+    tab.click("Start Auk")
+    expect tab.texts(css(".on-crane .summary")) == ["20 boxes since 10:00, done by about 10:31"]
+    expect tab.has_text(
+      css(".next-up"),
+      "Second turns are waiting for Brent and Coot, still at sea.",
+    )
+
+    cy.client.send(Server.line.enter_count(cy.seen(30), 30))
+    wait(20m)
+    expect tab.is_disabled("Start Coot") and tab.is_visible("It goes ahead of Brent, still at sea.")
+    tab.click("Finish Auk")
+    tab.click("Start Coot")
+    bo.client.send(Server.line.enter_count(bo.seen(10), 10))
+    wait(55m)
+    tab.click("Finish Coot")
+    tab.click("Start Brent")
+    expect rows(tab) == [
+      "10:00-10:20 Auk 20 Finished, In time",
+      "10:20-11:15 Coot 30 Finished, In time",
+      "11:15-11:31 Brent 10 On the crane, Misses by 1 min",
+      "11:31-11:40 Auk 6 Next up, Misses by 10 min",
+    ]
+    expect totals(tab)[2..] == ["50 of 66", "11:40", "2 turns miss the auction"]
+
+    for button in ["Finish Brent", "Start Auk", "Finish Auk"] { tab.click(button) }
+    expect totals(tab)[2..] == ["66 of 66", "11:15", "All in time"]
+    expect tab.is_visible("No turn is waiting.")
+  })
+}
+
+test "a press by mistake is undone" with scenarios, test_tabs {
+  play(() => {
+    tab = crane_open().3.open_tab("/")
+    for button in ["Start Auk", "Finish Auk", "Undo the finish"] { tab.click(button) }
+    expect rows(tab)[0].contains("Auk 20 On the crane")
+    tab.click("Undo the start")
+    expect rows(tab)[0].contains("Auk 20 Next up")
+  })
+}
+
+test "the crane can't be started before it opens" with scenarios, test_tabs {
+  set_time_limit(120s)
+  play(() => {
+    ((ann, _, _), (crew, _)) = (three_in_line(), invited("kit", :crew))
+    ann.client.send(Server.line.enter_count(ann.seen(20), 20))
+    tab = crew.open_tab("/")
+    expect tab.is_disabled("Start Auk") and tab.is_visible("The crane opens at 10:00.")
+    expect crew.send(Server.quay.start(next_turn(crew))) fails e
+      and e.message == "The crane isn't open yet."
+    wait(1h)
+    expect becomes_true(30s, () => tab.is_enabled("Start Auk"))
+  })
+}
+
+test "a skipper can't work the crane, or change a count once unloading has begun" with scenarios {
+  play(() => {
+    (ann, _, _, crew) = crane_open()
+    expect ann.client.send(Server.board.on_date(march(1))).console is none
+    expect ann.client.send(Server.quay.start(next_turn(crew))) fails e and e.kind is :forbidden
+    crew.send(Server.quay.start(next_turn(crew)))
+    refused = [
+      Server.quay.finish(latest_turn(crew)),
+      Server.quay.undo(latest_turn(crew)),
+      Server.line.enter_count(ann.seen(20, 26), 30),
+    ]
+
+    for call in refused {
+      expect ann.client.send(call) fails e and e.kind is :forbidden
+      expect anonymous().send(call) fails e and e.kind is :signed_out
+    }
+
+    expect ann.client.send(Server.line.leave(ann.seen(20, 26))) fails e
+      and e.message.contains("has begun")
+    crew.send(Server.line.enter_count(ann.seen(20, 26), 30))
+  })
+}
+
+test "when two of the crew undo at once, only one step is undone" with scenarios {
+  play(() => {
+    (kit, (lu, _)) = (crane_open().3, invited("lu", :crew))
+    kit.send(Server.quay.start(next_turn(kit)))
+    kit.send(Server.quay.finish(latest_turn(kit)))
+    (crew, seen) = ([copy kit, lu], latest_turn(kit))
+    simulate(only: [], () => {
+      replies = tasks.map_index(2, i => crew[i].post_call(Server.quay.undo(seen)))
+      expect replies.count(reply => reply.contains("Someone else has just changed that turn.")) == 1
+      expect console_of(kit).latest?.listed.status == :unloading
+    })
+  })
+}
+
+test "a turn stays on the crane through a restart, and is finished once" with scenarios {
+  play(() => {
+    crew = crane_open().3
+    crew.send(Server.quay.start(next_turn(crew)))
+    kill()
+    scenarios.start([])
+    (same_call, finishing) =
+      (crew.with_header("idempotency-key", "k1"), Server.quay.finish(latest_turn(crew)))
+    _ = simulate(() => same_call.post_call(finishing))
+    same_call.send(finishing)
+    expect console_of(crew).latest?.listed.status == :finished
+  })
+}
