@@ -1,9 +1,10 @@
-// What skippers do through the page.
-import test_tabs { BrowserTab, css }
+// What skippers, and the crew on their behalf, do through the page.
+import test_tabs { BrowserTab, css, role }
 import server/scenarios { becomes_true, wait }
 import ./board { rows }
 import ./line { skipper_of, three_in_line }
 import ./main { play }
+import ./people { invited }
 
 fn own_turns(tab: BrowserTab) -> List<Text> { tab.texts(css(".own-turn strong, .own-turn p")) }
 
@@ -104,5 +105,55 @@ test "a skipper leaves the line, after being asked" with scenarios, test_tabs {
     expect rows(tab)
       == ["10:00-10:30 Auk 20 At sea, In time", "10:30-11:15 Coot 30 At sea, In time"]
     expect tab.is_visible("Reserve a turn")
+  })
+}
+
+// ## The crew
+
+test "the crew counts for a skipper, and clears the count of a boat that isn't there"
+    with scenarios, test_tabs {
+  play(() => {
+    _ = three_in_line()
+    tab = invited("kit", :crew).0.open_tab("/")
+    tab.click("Actions for Auk")
+    expect tab.texts(role(:menuitem)) == ["Enter the count", "Call 555 0100", "Take off the line"]
+    expect tab.attribute("Call 555 0100", "href") == "tel:5550100"
+    tab.click("Enter the count")
+    tab.type("Boxes aboard", "24")
+    tab.click("Save the count")
+    expect rows(tab)[3] == "11:30-11:36 Auk 4 At the quay, Misses by 6 min"
+
+    for button in ["Actions for Auk's second turn", "Not at the quay", "Clear the count"] {
+      tab.click(button)
+    }
+
+    expect rows(tab).size == 3 and rows(tab)[0] == "10:00-10:30 Auk 20 At sea, In time"
+  })
+}
+
+test "the crew takes a boat off the line, and adds it at the back when it turns up"
+    with scenarios, test_tabs {
+  play(() => {
+    (_, bo, _) = three_in_line()
+    bo.client.send(Server.line.enter_count(bo.seen(10), 0))
+    tab = invited("kit", :crew).0.open_tab("/")
+    expect tab.has_text(css("main"), "Brent came in empty.") and not tab.is_visible("Add a boat")
+    for button in ["Actions for Auk", "Take off the line", "Take it off", "Add a boat"] {
+      tab.click(button)
+    }
+
+    tab.type("Which boat", "Auk (Auk)")
+    tab.type("Boxes declared", "16")
+    tab.click("Add it at the back")
+    expect rows(tab)
+      == ["10:00-10:45 Coot 30 At sea, In time", "10:45-11:09 Auk 16 At sea, In time"]
+  })
+}
+
+test "a skipper's page has none of the crew's controls" with scenarios, test_tabs {
+  play(() => {
+    tab = three_in_line().1.client.open_tab("/")
+    expect tab.count(css(".line button")) == 0 and tab.count(css(".crane-panel")) == 0
+    expect not tab.is_visible("Change the plan") and not tab.received_text().contains("555 0100")
   })
 }

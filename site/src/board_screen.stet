@@ -5,6 +5,7 @@ import time
 import ../../src/board { Board }
 import ./board_totals { BoardTotals }
 import ./crane_panels { CranePanels }
+import ./crew_actions { AddBoatButton, EmptyBoats }
 import ./first_steps { BoatWaiting, NoBoat, NothingPlanned }
 import ./layout { Shell }
 import ./line_table { LineTable }
@@ -66,8 +67,12 @@ view MorningBoard(board: Board) {
   if board.console is some(console) { <CranePanels board={board} console={console}/> }
   <BoardTotals board={board}/>
   <section>
-    <h2>"The line"</h2>
+    <header>
+      <h2>"The line"</h2>
+      if board.console is not none { <AddBoatButton date={board.date} boats={board.boats}/> }
+    </header>
     <LineTable board={board}/>
+    if board.console is not none { <EmptyBoats boats={board.boats}/> }
   </section>
 }
 

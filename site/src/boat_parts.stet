@@ -11,6 +11,8 @@ pub view StandingBadge(standing: Standing) {
 
 pub view PhoneLink(phone: Str) {
   if not phone.is_blank() {
-    <a href="tel:{phone.replace(" ", "")}">{phone}</a>
+    <a href={phone_link(phone)}>{phone}</a>
   }
 }
+
+pub fn phone_link(phone: Str) -> Href { "tel:{phone.replace(" ", "")}" }

@@ -2,19 +2,12 @@
 import extra/data_table
 import ../../src/board { Board }
 import ../../src/listed_turns { ListedTurn }
+import ./crew_actions { BoatMenu }
 import ./turn_parts { AuctionBadge, StatusBadge }
 import ./wording { boxes_note }
 
 pub view LineTable(board: Board) {
-  // The order is the point, so no column sorts.
-  live columns = [
-    data_table.column("boat", "Boat", sortable: false),
-    data_table.column("start.text", "Starts", sortable: false),
-    data_table.column("end.text", "Ends", sortable: false),
-    data_table.column("boxes", "Boxes", sortable: false, has_data: false),
-    data_table.column("status", "Status", sortable: false),
-    data_table.column("auction", "Auction", has_data: false),
-  ]
+  live columns = line_columns(has_actions: board.console is not none)
   var query = data_table.Query { page_size: 200 }
   live table =
     data_table.table(board.turns, turn => turn.id, @columns, @query, on.query: @query = value)
@@ -29,11 +22,27 @@ pub view LineTable(board: Board) {
           <strong>"{turn.boxes}"</strong>" "<small class="muted">{boxes_note(turn)}</small>
         </span>
         "status" => <StatusBadge turn={turn}/>
-        else => <AuctionBadge turn={turn}/>
+        "auction" => <AuctionBadge turn={turn}/>
+        else => <ActionsCell board={board} turn={turn}/>
       }
     }
   </data_table.Table>
   if @table.page_count > 1 { <data_table.Footer table={@table}/> }
+}
+
+// The order is the point, so no column sorts.
+fn line_columns(has_actions: Bool) -> List<data_table.Column> {
+  var columns: List<data_table.Column> = [
+    data_table.column("boat", "Boat", sortable: false),
+    data_table.column("start.text", "Starts", sortable: false),
+    data_table.column("end.text", "Ends", sortable: false),
+    data_table.column("boxes", "Boxes", has_data: false),
+    data_table.column("status", "Status", sortable: false),
+    data_table.column("auction", "Auction", has_data: false),
+  ]
+
+  if has_actions { columns.push(data_table.actions_column("Actions")) }
+  columns
 }
 
 fn time_text(turn: ListedTurn, text: Str) -> Text {
@@ -54,4 +63,12 @@ view BoatCell(turn: ListedTurn) {
     if turn.round is :second { <span class="badge second-turn">"Second turn"</span> }
     if turn.is_own { <span class="badge primary">"Yours"</span> }
   </span>
+}
+
+view ActionsCell(board: Board, turn: ListedTurn) {
+  boat = board.boats.first_where(it => it.id == turn.boat_id) else return
+  figures = boat.figures else return
+  title = if turn.round is :second { "{boat.name}'s second turn" } else { boat.name }
+
+  <BoatMenu boat={boat} figures={figures} title={title}/>
 }

@@ -1,0 +1,99 @@
+// What the crew does for a boat whose skipper calls in, or doesn't turn up.
+import calls
+import icons { Icon }
+import time
+import widgets/dialog
+import widgets/menus
+import ../../src/line { Figures }
+import ../../src/listed_boats { BoardBoat }
+import ./boat_parts { phone_link }
+import ./figure_dialogs { CountDialog, confirm_leaving }
+import ./layout { Field }
+
+pub view BoatMenu(boat: BoardBoat, figures: Figures, title: Str) {
+  live decision = calls.deciding_on(figures)
+  var is_counting = false
+
+  fn take_back_count() {
+    detail = "Its count is cleared. It keeps its place, and is passed over until it has a new one."
+    if await dialog.confirm(
+      "Is {boat.name} not at the quay?",
+      detail: detail,
+      accept: "Clear the count",
+    ) {
+      await Server.line.take_back_count(@decision.seen)
+    }
+  }
+
+  fn take_off() {
+    if await confirm_leaving(boat.name) { await Server.line.leave(@decision.seen) }
+  }
+
+  <menus.Menu class="ghost icon" aria-label="Actions for {title}">
+    view label() { <Icon name={icons.ellipsis}/> }
+    if boat.offered.has(:enter_count) {
+      <menus.MenuItem on.click={@is_counting = true}>
+        if figures.count is none { "Enter the count" } else { "Correct the count" }
+      </menus.MenuItem>
+    }
+    if not boat.phone.is_blank() {
+      <menus.MenuLink href={phone_link(boat.phone)}>"Call {boat.phone}"</menus.MenuLink>
+    }
+    if boat.offered.has(:take_back_count) {
+      <menus.MenuItem on.click={await take_back_count()}>"Not at the quay"</menus.MenuItem>
+    }
+    if boat.offered.has(:leave) {
+      <menus.MenuItem on.click={await take_off()}>"Take off the line"</menus.MenuItem>
+    }
+  </menus.Menu>
+  if @is_counting {
+    <CountDialog boat={boat} figures={figures} on.close={@is_counting = false}/>
+  }
+}
+
+// A boat that came in empty has no row in the line, and its count may still need correcting.
+pub view EmptyBoats(boats: List<BoardBoat>) {
+  for boat in boats {
+    figures = boat.figures else continue
+    if figures.count != 0 { continue }
+    <div class="row muted">
+      "{boat.name} came in empty."
+      <BoatMenu boat={boat} figures={figures} title={boat.name}/>
+    </div>
+  }
+}
+
+pub view AddBoatButton(date: time.Date, boats: List<BoardBoat>) {
+  live absent = boats.filter(boat => boat.offered.has(:reserve)).sorted_by(boat => copy boat.name)
+  var is_open = false
+
+  if not @absent.is_empty() {
+    <button on.click={@is_open = true}><Icon name={icons.plus}/>"Add a boat"</button>
+  }
+  if @is_open {
+    <dialog.Dialog aria-label="Add a boat to the line" on.close={@is_open = false}>
+      <form
+        on.submit={
+          await Server.line.reserve(date, form)
+          @is_open = false
+        }
+      >
+        <h2>"Add a boat to the line"</h2>
+        <label>
+          "Which boat"
+          <select name="boat_id" required>
+            <option value="">"Choose…"</option>
+            for boat in @absent {
+              <option value={boat.id}>"{boat.name} ({boat.mark})"</option>
+            }
+          </select>
+        </label>
+        <Field label="Boxes declared" name="boxes" inputmode="numeric" autocomplete="off" required/>
+        <footer>
+          <button type="button" on.click={@is_open = false}>"Cancel"</button>
+          <button class="primary">"Add it at the back"</button>
+        </footer>
+      </form>
+    </dialog.Dialog>
+  }
+}
