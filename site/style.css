@@ -24,3 +24,5 @@ fieldset[name=code] { display: contents }
 .panel-buttons { margin-top: auto }
 .idle { color: var(--muted-foreground) }
 button.large { min-height: 3.25rem; padding-inline: 1.5rem; font-size: 1.1rem }
+.logbook ol { list-style: none; margin: 0; padding: 0; display: grid; grid-template-columns: max-content 1fr max-content; gap: .5rem 1rem }
+.logbook li { display: grid; grid-column: 1 / -1; grid-template-columns: subgrid; align-items: baseline }

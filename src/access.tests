@@ -21,7 +21,7 @@ test "each route keeps users apart" with scenarios {
     // A morning's row has every boat's turns. state.stet keeps them apart.
     :shared_table("mornings"),
     // Every skipper in the harbor sees the same mornings.
-    :shared_reply("/_calls/mornings/list /_calls/board/*"),
+    :shared_reply("/_calls/mornings/list /_calls/board/* /_calls/logbook/*"),
   ])
 }
 

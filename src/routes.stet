@@ -6,6 +6,7 @@ import ./account_mail
 import ./board
 import ./boats
 import ./line
+import ./logbook
 import ./mornings
 import ./people
 import ./quay
@@ -26,6 +27,7 @@ pub fn add(edit router: backend.Router) {
   board.add_routes(edit router)
   boats.add_routes(edit router)
   line.add_routes(edit router)
+  logbook.add_routes(edit router)
   mornings.add_routes(edit router)
   people.add_routes(edit router)
   quay.add_routes(edit router)

@@ -7,6 +7,7 @@ import server/saved_state
 import server/store
 import ./fair_play
 import ./landing { Landing }
+import ./log_entry { LogEntry }
 import ./morning { Morning }
 import ./roles { Role }
 
@@ -43,6 +44,7 @@ pub type State {
   // By boat id. Each belongs to the boat's skipper.
   pub contacts: store.Table<Text, Private<Contact>> = store.Table(),
   pub mornings: store.Table<time.Date, Morning> = store.Table(),
+  pub logbook: store.Table<(time.Date, Text), LogEntry> = store.Table(),
 }
 
 pub State is store.Tables
@@ -63,10 +65,25 @@ pub State is saved_state.Stored {
   keeps_jobs = true
   staff_role = Role.harbor_master.rank()  // An export that takes `Staff` is for harbor masters.
 
+  // Writing the logbook here means that no mutation can forget to.
+  fn add_to_change(before: State, edit after: State, edit tx: saved_state.Tx) {
+    var entries = List<(time.Date, LogEntry)>()
+    _ = after.mornings.all_changes(before.mornings, (date, was, morning) => {
+      for change in log_entry.changes(was, morning) {
+        entries.push((date, LogEntry { at: tx.now, user_id: tx.user_id, change }))
+      }
+
+      true
+    })
+
+    for (date, entry) in entries { after.logbook.insert((date, tx.new_id()), entry) }
+  }
+
   // This runs after every change, whichever mutation, job or sign-up made it. If a rule is broken,
   // nothing is saved. That a boat's turns add up is a `where` on Landing.
   fn rules(before: State, after: State, edit tx: saved_state.Tx) {
-    State { names: _, boats: _, contacts: _, mornings } = after  // A new table needs a rule.
+    // A new table needs a rule.
+    State { names: _, boats: _, contacts: _, mornings, logbook } = after
     guard_register(before, after, edit tx)
     guard_mornings(before, after, edit tx)
 
@@ -87,6 +104,7 @@ pub State is saved_state.Stored {
     })
 
     tx.guard_rule("the crane takes one turn at a time, and first turns first", crane_shared)
+    tx.guard_rule("the logbook is never edited", logbook.all_old_rows(before.logbook, _ => false))
   }
 }
 

@@ -18,6 +18,12 @@ fn sample_state(morning: Morning) -> State {
   sample.contacts.insert("tern", Private("ann", Contact { phone: "556" }))
   sample.boats.insert("auk", boat_of("ann", :admitted))
   sample.mornings.insert(day, morning)
+  sample.logbook.insert((day, "1"), LogEntry {
+    at: at("01:00"),
+    user_id: "bo",
+    change: :plan(none, morning.plan),
+  })
+
   sample
 }
 
@@ -128,4 +134,8 @@ test "the crane takes one turn at a time, and first turns first" {
   for after in [early_second, two_at_once] {
     expect broken_rule("cy", :crew, db => db.mornings.put(day, after), morning: before) == crowded
   }
+}
+
+test "the logbook is never edited" {
+  expect not is_allowed("bo", :harbor_master, db => db.logbook.remove((day, "1")))
 }

@@ -9,6 +9,7 @@ import ./crew_actions { AddBoatButton, EmptyBoats }
 import ./first_steps { BoatWaiting, NoBoat, NothingPlanned }
 import ./layout { Shell }
 import ./line_table { LineTable }
+import ./logbook_list { Logbook }
 import ./own_turns { OwnBoatPanel }
 import ./plan_forms { ChangePlanDialog }
 import ./wording { pace }
@@ -74,6 +75,7 @@ view MorningBoard(board: Board) {
     <LineTable board={board}/>
     if board.console is not none { <EmptyBoats boats={board.boats}/> }
   </section>
+  <Logbook date={board.date}/>
 }
 
 view Heading(board: Board) {

@@ -35,7 +35,7 @@ fn first_schedule() -> Schedule {
 }
 
 view NewMorningForm(date: time.Date, usual: Schedule, on.close) {
-  var draft = Draft.of(usual)
+  var draft = Draft<Schedule>.blank().preset((edit blank) => blank.set(usual))
 
   <form
     edits={edit @draft}

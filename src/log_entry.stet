@@ -1,0 +1,76 @@
+// What the logbook saves, and how it's put into words. An entry holds the facts before and after,
+// so it can't say anything but what happened.
+import ./fair_play
+import ./harbor_clock { HarborClock }
+import ./landing { Landing, Round, Turn }
+import ./morning { Morning, Plan }
+
+pub type Change =
+  | plan(was: Plan?, now: Plan?)
+  | landing(boat_id: Text, was: Landing?, now: Landing?)
+
+pub data LogEntry { at: Moment, user_id: Text, change: Change }
+
+pub fn changes(before: Morning?, after: Morning?) -> List<Change> {
+  var found = List<Change>()
+  if before?.plan != after?.plan { found.push(:plan(before?.plan, after?.plan)) }
+  if before is some(was) and after is some(now) {
+    for id in fair_play.changed_boats(was, now) {
+      found.push(:landing(id, was.landings.get(id), now.landings.get(id)))
+    }
+  }
+
+  found
+}
+
+pub fn describe_plan(was: Plan?, now: Plan?, clock: HarborClock) -> Text {
+  plan = now else return "The morning was called off."
+  if was is some(earlier) and plan == Plan { ..earlier, notice: plan.notice } {
+    return if plan.notice.is_blank() {
+      "The notice was taken down."
+    } else {
+      "Notice: {plan.notice}"
+    }
+  }
+
+  what = if was is none { "The morning was planned" } else { "The plan was changed" }
+  "{what}: crane at {clock.text(plan.opens_at)}, auction at {clock.text(plan.auction_at)}, {plan.minutes_per_box} minutes per box."
+}
+
+pub fn describe_landing(boat: Str, before: Landing?, after: Landing?) -> Text {
+  now = after else return "{boat} left the line."
+  was = before else return "{boat} reserved a turn for {boxes(now.declared)}."
+  if now.count != was.count { return describe_count(boat, was, now) }
+  if now.declared > was.declared {
+    return "{boat} raised its declaration from {was.declared} to {now.declared}, and went to the back."
+  }
+
+  if now.declared < was.declared {
+    return "{boat} lowered its declaration from {was.declared} to {now.declared}, and kept its place."
+  }
+
+  round: Round = if now.first != was.first { :first } else { :second }
+  "{boat}'s {round.name} turn {describe_stage(was.turn(round), now.turn(round))}."
+}
+
+fn describe_count(boat: Str, was: Landing, now: Landing) -> Text {
+  count = now.count else return "{boat} isn't at the quay, so its count was cleared."
+  fact = if was.count is some(earlier) {
+    "{boat}'s count was corrected from {earlier} to {count}"
+  } else {
+    "{boat} came in with {boxes(count)}, having declared {now.declared}"
+  }
+
+  if now.second is some(turn) { "{fact}. A second turn takes {turn.boxes}." } else { "{fact}." }
+}
+
+fn describe_stage(was: Turn?, now: Turn?) -> Str {
+  match (was?.stage, now?.stage) {
+    (some(:waiting), _) => "started"
+    (_, some(:finished(_, _))) => "was finished"
+    (_, some(:unloading(_))) => "went back on the crane"
+    else => "went back in the line"
+  }
+}
+
+fn boxes(count: Int) -> Text { count.with_noun("box", "boxes") }

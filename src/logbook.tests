@@ -1,0 +1,52 @@
+import calls { Edit }
+import test_tabs { css }
+import server/scenarios
+import ./account { joined, signed_in }
+import ./main { play }
+import ./mornings { Schedule, march, schedule }
+import ./quay { crane_open, latest_turn, next_turn }
+import ./line
+
+test "the logbook says who did what, newest first" with scenarios, test_tabs {
+  play(() => {
+    (ann, bo, cy, crew) = crane_open()
+    bo.client.send(Server.line.declare(bo.seen(10), 12))
+    cy.client.send(Server.line.declare(cy.seen(30), 25))
+    cy.client.send(Server.line.declare(cy.seen(25), 25))
+    cy.client.send(Server.line.enter_count(cy.seen(25), 1))
+    crew.send(Server.line.take_back_count(cy.seen(25, 1)))
+    crew.send(Server.line.leave(bo.seen(12)))
+    crew.send(Server.quay.start(next_turn(crew)))
+    crew.send(Server.line.enter_count(ann.seen(20, 26), 20))
+    crew.send(Server.quay.finish(latest_turn(crew)))
+    for _ in 0..2 { crew.send(Server.quay.undo(latest_turn(crew))) }
+    plan = schedule(opens: "10:00", auction: "11:30")
+    _ = signed_in("admin")
+      .send(Server.mornings.change(march(1), Edit.of(plan, Schedule { ..plan, notice: "Fog." })))
+
+    tab = bo.client.open_tab("/")
+    expect tab.texts(css(".logbook li p")) == [
+      "Notice: Fog.",
+      "Auk's first turn went back in the line.",
+      "Auk's first turn went back on the crane.",
+      "Auk's first turn was finished.",
+      "Auk's count was corrected from 26 to 20.",
+      "Auk's first turn started.",
+      "Brent left the line.",
+      "Coot isn't at the quay, so its count was cleared.",
+      "Coot came in with 1 box, having declared 25.",
+      "Coot lowered its declaration from 30 to 25, and kept its place.",
+      "Brent raised its declaration from 10 to 12, and went to the back.",
+      "Auk came in with 26 boxes, having declared 20. A second turn takes 6.",
+    ]
+    expect tab.texts(css(".logbook li small"))[7..] == ["kit", "cy", "cy", "bo", "ann"]
+    expect tab.texts(css(".logbook .clock"))[10..] == ["10:00", "09:00"]
+
+    tab.click("Earlier entries")
+    expect tab.texts(css(".logbook li p"))[2..] == [
+      "Auk reserved a turn for 20 boxes.",
+      "The morning was planned: crane at 10:00, auction at 11:30, 1.50 minutes per box.",
+    ]
+    expect joined("mal").send(Server.logbook.page(march(1), "")) fails e and e.kind is :forbidden
+  })
+}
