@@ -26,3 +26,9 @@ fieldset[name=code] { display: contents }
 button.large { min-height: 3.25rem; padding-inline: 1.5rem; font-size: 1.1rem }
 .logbook ol { list-style: none; margin: 0; padding: 0; display: grid; grid-template-columns: max-content 1fr max-content; gap: .5rem 1rem }
 .logbook li { display: grid; grid-column: 1 / -1; grid-template-columns: subgrid; align-items: baseline }
+
+:root {
+  --crane: #f5b417;
+  --second-turn: light-dark(#7a4bb0, #c5a3f0);
+  --on-second-turn: light-dark(#fff, #1e1033);
+}

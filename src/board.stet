@@ -9,6 +9,7 @@ import ./morning { Morning }
 import ./mornings { Schedule }
 import ./quay { CraneConsole }
 import ./state { State }
+import ./time_scale { TimeScale }
 import ./timetable
 
 pub data Board {
@@ -19,6 +20,7 @@ pub data Board {
   auction: ClockTime,
   now: ClockTime,
   is_over: Bool,
+  scale: TimeScale,
   turns: List<ListedTurn>,
   boats: List<BoardBoat>,
   console: CraneConsole?,  // Only the crew has one, and only until the morning is over.
@@ -62,6 +64,7 @@ fn board_of(db: State, user: User, date: time.Date, now: Moment) -> Board {
     auction: clock.reading(morning.plan.auction_at),
     now: clock.reading(now),
     is_over,
+    scale: TimeScale(morning.plan, turns, clock),
     turns,
     boats: listed_boats.list(db, user, date, morning, clock, now),
     console: if access.is_crew(user) and not is_over {

@@ -24,10 +24,12 @@ pub fn HarborClock.moment(self, time_of_day: time.TimeOfDay, field: Str) -> Mome
 
 pub fn HarborClock.time_of_day(self, at: Moment) -> time.TimeOfDay { @zone.to_local(at).time }
 
+pub fn HarborClock.hour_and_minute(self, at: Moment) -> Text { @zone.format("%H:%M", at) }
+
 // Gives "04:30", or "Mon 1 Mar 22:15" for a time on any day but the morning's.
 pub fn HarborClock.text(self, at: Moment) -> Text {
   if @zone.to_local(at).date == @date {
-    @zone.format("%H:%M", at)
+    @hour_and_minute(at)
   } else {
     @zone.format("%a %-d %b %H:%M", at)
   }

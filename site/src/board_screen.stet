@@ -12,6 +12,7 @@ import ./line_table { LineTable }
 import ./logbook_list { Logbook }
 import ./own_turns { OwnBoatPanel }
 import ./plan_forms { ChangePlanDialog }
+import ./timeline { Timeline }
 import ./wording { pace }
 
 view HomeScreen() at "/" in Shell {
@@ -72,6 +73,7 @@ view MorningBoard(board: Board) {
       <h2>"The line"</h2>
       if board.console is not none { <AddBoatButton date={board.date} boats={board.boats}/> }
     </header>
+    if not board.turns.is_empty() { <Timeline board={board}/> }
     <LineTable board={board}/>
     if board.console is not none { <EmptyBoats boats={board.boats}/> }
   </section>

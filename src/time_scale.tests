@@ -1,0 +1,32 @@
+import test_tabs { css }
+import server/scenarios
+import ./line { three_in_line }
+import ./main { play }
+import ./morning { at }
+import ./mornings { march }
+
+fn labels(from: Str, to: Str, zone: Str) -> List<Text> {
+  ticks(at(from), at(to), HarborClock(zone, march(2))).map(tick => copy tick.text)
+}
+
+test "ticks fall on the harbor's round times" {
+  expect labels("04:10", "06:00", "UTC") == ["04:30", "05:00", "05:30"]
+  expect labels("00:00", "04:00", "Asia/Kathmandu") == ["06:00", "07:00", "08:00", "09:00"]
+}
+
+test "each turn and the auction are drawn to scale" with scenarios, test_tabs {
+  play(() => {
+    // The line runs from 10:00 to 11:30, so the drawing spans 100 minutes.
+    tab = three_in_line().1.client.open_tab("/")
+    expect tab.texts(css(".tick")) == ["10:00", "10:30", "11:00", "11:30"]
+    track = tab.bounding_box(css(".track"))
+    drawn = tab.bounding_boxes(css(".block, .after-auction")).map(box => {
+      ((box.x - track.x) / track.width * 100.0).round().to_int() else -1
+    })
+
+    expect drawn == [0, 30, 45, 90]
+    widths = tab.bounding_boxes(css(".block"))
+      .map(box => (box.width / track.width * 100.0).round().to_int() else -1)
+    expect widths == [30, 15, 45]
+  })
+}
