@@ -27,7 +27,7 @@ test "each route keeps users apart" with scenarios {
 
 const crew_may_not = """
   /_calls/people/* /_calls/register/* /_calls/mornings/*
-  except /_calls/register/list /_calls/mornings/list
+  except /_calls/register/list /_calls/register/waiting_count /_calls/mornings/list
   """
 
 fn all_day() -> Schedule { schedule(opens: "08:00", auction: "20:00") }
@@ -53,7 +53,7 @@ fn set_up_users(name: Str) -> Customer {
     people: [skipper],
     staff: [copy master, copy crew],  // They may see every skipper's data.
     staff_only: [
-      "/_calls/people/* /_calls/register/* /_calls/mornings/* except /_calls/mornings/list",
+      "/_calls/people/* /_calls/register/* /_calls/mornings/* except /_calls/mornings/list /_calls/register/waiting_count",
       "/_calls/line/take_back_count /_calls/quay/*",
     ],
     refused: [(signed_out, "/_calls/account/me"), (crew, crew_may_not)],

@@ -59,6 +59,21 @@ test "a skipper is told what a count will do, and then sees both turns" with sce
   })
 }
 
+test "a skipper behind boats that are still at sea is told to be ready sooner"
+    with scenarios, test_tabs {
+  play(() => {
+    (_, _, cy) = three_in_line()
+    cy.client.send(Server.line.enter_count(cy.seen(30), 32))
+    tab = cy.client.open_tab("/")
+    expect own_turns(tab)[..3] == [
+      "10:45",
+      "First turn, 30 boxes",
+      "Be ready sooner: you're next if the boats ahead stay at sea",
+    ]
+    expect tab.texts(css(".own-turn .badge")) == ["Misses the auction by 3 min"]
+  })
+}
+
 test "a skipper lowers a declaration for nothing, and is warned before raising it"
     with scenarios, test_tabs {
   play(() => {

@@ -26,6 +26,12 @@ export query list(user: User, db: State) -> List<ListedBoat> {
   })
 }
 
+// It's 0 for anyone who couldn't admit them.
+export query waiting_count(user: User, db: State) -> Int {
+  if not access.is_master(user) { return 0 }
+  access.all_boats(db, user).count(((_, boat)) => boat.standing is :waiting)
+}
+
 export mutation admit(_: Staff, edit db: State, seen: Seen<Entry>) {
   boat = unchanged_boat(db, seen)
 

@@ -26,6 +26,8 @@ test "a harbor master admits one boat, turns another away, and suspends the firs
     expect office.texts(css(".boat-name")) == ["Auk", "Kittiwake"]
     expect office.is_visible("07700 900123")
     office.click("Admit Kittiwake")
+    expect office.texts(css(".waiting-count")) == ["1"]
+    expect ann.send(Server.register.waiting_count()) == 0
     office.click("Turn away Auk")
     office.click("Turn away")
     expect ann.send(Server.boats.mine()).map(boat => boat.standing) == [Standing.admitted]

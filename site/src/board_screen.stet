@@ -86,9 +86,7 @@ view Heading(board: Board) {
   <header>
     <hgroup>
       <h1>{locale.date(board.date, :full)}</h1>
-      <p>
-        "{pace(board.schedule.minutes_per_box)} · Times are {board.schedule.zone.replace("_", " ")}"
-      </p>
+      <p>"{pace(board.schedule.minutes_per_box)} · {board.schedule.zone.replace("_", " ")} time"</p>
     </hgroup>
     if board.is_master and not board.is_over {
       <button on.click={@is_changing = true}><Icon name={icons.pencil}/>"Change the plan"</button>

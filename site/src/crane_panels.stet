@@ -85,16 +85,16 @@ view NextTurn(board: Board, turn: ConsoleTurn, is_busy: Bool) {
 }
 
 view TurnSummary(turn: ListedTurn, detail: Str) {
-  <div class="row">
-    <div>
+  <div>
+    <div class="row">
       <strong class="big-name">{turn.boat}</strong>
-      <p class="summary">
-        {boxes(turn.boxes)}
-        if turn.round is :second { ", second turn" }
-        if not detail.is_empty() { <span class="muted">" {detail}"</span> }
-      </p>
+      <span class="end"><AuctionBadge turn={turn}/></span>
     </div>
-    <span class="end"><AuctionBadge turn={turn}/></span>
+    <p class="summary">
+      {boxes(turn.boxes)}
+      if turn.round is :second { ", second turn" }
+      if not detail.is_empty() { <span class="muted">" {detail}"</span> }
+    </p>
   </div>
 }
 

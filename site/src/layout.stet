@@ -4,6 +4,7 @@ import router
 import widgets/dialog
 import widgets/toasts
 import ../../src/account
+import ../../src/register
 import ./sign_in { SignInAgain }
 
 // Goes around every screen, including the sign-in form.
@@ -23,18 +24,25 @@ pub view Layout(children: view()) {
 // Goes around the screens that need an account.
 pub view Shell(children: view()) in Layout {
   live me = await Server.account.me()
+  live waiting = await Server.register.waiting_count()
 
   task live { await Server.follow_changes() }
 
   <div class="shell">
-    <header>
+    <header class="dark">
       <a class="brand" href="/"><Icon name={icons.anchor}/>"Landing Crane"</a>
       <nav>
         <NavLink href="/" section=""><Icon name={icons.list_ordered}/>"Line"</NavLink>
         <NavLink href="/mornings" section="mornings">
           <Icon name={icons.calendar_days}/>"Mornings"
         </NavLink>
-        <NavLink href="/boats" section="boats"><Icon name={icons.ship}/>"Boats"</NavLink>
+        <NavLink href="/boats" section="boats">
+          <Icon name={icons.ship}/>
+          "Boats"
+          if @waiting > 0 {
+            <span class="waiting-count" title="Waiting to be admitted">"{@waiting}"</span>
+          }
+        </NavLink>
         if @me.is_master {
           <NavLink href="/people" section="people"><Icon name={icons.users}/>"People"</NavLink>
         }

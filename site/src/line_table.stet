@@ -12,14 +12,24 @@ pub view LineTable(board: Board) {
   live table =
     data_table.table(board.turns, turn => turn.id, @columns, @query, on.query: @query = value)
 
-  <data_table.Table table={@table} label="The line" empty="No boat has a turn yet." class="line">
+  <data_table.Table
+    table={@table}
+    label="The line"
+    empty="No boat has a turn yet."
+    cards={false}
+    class="line"
+  >
     view cell(turn, field) {
       match field {
         "boat" => <BoatCell turn={turn}/>
         "start.text" => <strong class="clock start">{time_text(turn, turn.start.text)}</strong>
         "end.text" => <span class="clock end-time">{time_text(turn, turn.end.text)}</span>
         "boxes" => <span class="boxes">
-          <strong>"{turn.boxes}"</strong>" "<small class="muted">{boxes_note(turn)}</small>
+          <strong>"{turn.boxes}"</strong>
+          <span class="narrow-only">
+            if turn.boxes == 1 { " box" } else { " boxes" }
+          </span>" "
+          <small class="muted">{boxes_note(turn)}</small>
         </span>
         "status" => <StatusBadge turn={turn}/>
         "auction" => <AuctionBadge turn={turn}/>
@@ -50,11 +60,7 @@ fn time_text(turn: ListedTurn, text: Str) -> Text {
 }
 
 view BoatCell(turn: ListedTurn) {
-  <span
-    class="boat-cell is-{turn.status.name}"
-    class.is-own={turn.is_own}
-    class.is-late={turn.minutes_late > 0}
-  >
+  <span class="boat-cell is-{turn.status.name}" class.is-own={turn.is_own}>
     <span class="place">
       if turn.place is some(place) { "{place}" }
     </span>

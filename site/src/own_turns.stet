@@ -6,8 +6,7 @@ import ../../src/listed_boats { BoardBoat }
 import ../../src/listed_turns { ListedTurn }
 import ./figure_dialogs { CountDialog, DeclareDialog, confirm_leaving }
 import ./layout { Field }
-import ./turn_parts { AuctionBadge }
-import ./wording { boxes }
+import ./wording { boxes, lateness }
 
 pub view OwnBoatPanel(date: time.Date, boat: BoardBoat, turns: List<ListedTurn>) {
   <article class="card stack own-turns" aria-label={boat.name}>
@@ -30,8 +29,10 @@ view OwnTurn(turn: ListedTurn) {
         "{if turn.round is :first { "First" } else { "Second" }} turn, {boxes(turn.boxes)}"
       </strong>
       <p class="muted">{progress(turn)}</p>
+      if turn.minutes_late > 0 {
+        <span class="badge danger">{lateness(turn)}</span>
+      }
     </div>
-    <span class="end"><AuctionBadge turn={turn}/></span>
   </div>
 }
 
@@ -39,7 +40,8 @@ fn progress(turn: ListedTurn) -> Text {
   match turn.status {
     :finished => "Finished at {turn.end.text}"
     :unloading => "On the crane until about {turn.end.text}"
-    :next => "You're next. Done by about {turn.end.text}"
+    :next if turn.place == 1 => "You're next. Done by about {turn.end.text}"
+    :next => "Be ready sooner: you're next if the boats ahead stay at sea"
     else => "Number {turn.place else 0} in line. Done by about {turn.end.text}"
   }
 }

@@ -95,8 +95,8 @@ view ScheduleFields(edit schedule: Draft<Schedule>) {
       value={edit @schedule.minutes_per_box}
       required
     />
+    <ZoneField zone={edit @schedule.zone}/>
   </div>
-  <ZoneField zone={edit @schedule.zone}/>
   <div>
     <label>
       "Notice to skippers (optional)"

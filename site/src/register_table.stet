@@ -24,7 +24,7 @@ pub view RegisterTable(may_decide: Bool) {
   )
 
   <section>
-    <header><h2>"The harbor's register"</h2><data_table.Search table={@table}/></header>
+    <header><h2>"The harbor's register"</h2><div><data_table.Search table={@table}/></div></header>
     <data_table.Table table={@table} label="Boats" empty="No skipper has registered a boat yet.">
       view cell(boat, field) {
         match field {

@@ -4,8 +4,8 @@
 
 .block, .key { --fill: var(--primary); --ink: var(--primary-foreground) }
 .is-second { --fill: var(--second-turn); --ink: var(--on-second-turn) }
-.is-at_sea { --fill: color-mix(in oklab, var(--primary) 28%, var(--background)); --ink: var(--foreground) }
-.is-unloading { --fill: var(--crane); --ink: #2a1c00 }
+.is-at_sea { --fill: light-dark(#b5dcf5, #173f5c); --ink: var(--foreground) }
+.is-unloading { --fill: var(--crane); --ink: var(--on-crane) }
 .is-finished { --fill: color-mix(in oklab, var(--muted-foreground) 32%, var(--background)); --ink: var(--foreground) }
 
 .block {

@@ -29,3 +29,7 @@ pub fn boxes_note(turn: ListedTurn) -> Text {
 }
 
 pub fn boxes(count: Int) -> Text { count.with_noun("box", "boxes") }
+
+pub fn lateness(turn: ListedTurn) -> Text {
+  "{if turn.status is :finished { "Missed" } else { "Misses" }} the auction by {turn.minutes_late.with_commas()} min"
+}
