@@ -2,7 +2,7 @@
 // and don't call the code that made the change, so a slip in that code can't hide in them.
 import ./landing { Landing, Turn }
 import ./morning { Morning }
-import ./timetable { start_of }
+import ./timetable { delays_no_first_turn, start_of }
 
 pub fn changed_boats(before: Morning, after: Morning) -> List<Text> {
   gone = before.landings.keys().filter(boat => not after.landings.has(boat))
@@ -18,6 +18,17 @@ pub fn pushes_nobody_back(before: Morning, after: Morning, now: Moment) -> Bool 
         (other, _) => other == boat or starts_no_later(before, after, other, now)
       )
   })
+}
+
+// The same for proofs, and for every time of day.
+pub spec fn never_pushes_back(before: Morning, after: Morning) -> Bool {
+  every boat: Text {
+    (was, it_is) = (before.landings.get(boat), after.landings.get(boat))
+    if was?.declared != it_is?.declared or was?.count != it_is?.count {
+      after.plan == before.plan
+        and every now: Moment { delays_no_first_turn(before, after, boat, now) }
+    }
+  }
 }
 
 fn starts_no_later(before: Morning, after: Morning, boat: Str, now: Moment) -> Bool {

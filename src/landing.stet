@@ -41,6 +41,7 @@ pub fn has_started(turn: Turn?) -> Bool { turn is some(it) and it.stage is not :
 
 // `last_ticket` is behind everyone, and is what a raised declaration gets.
 pub fn Landing.with_declaration(self, declared: Boxes, last_ticket: Int) -> Landing {
+  claim never panics
   claim succeeds == (@count is none)
   claim if succeeds { result.declared == declared and result.count is none }
   claim if succeeds and declared > @declared { result.first?.ticket == last_ticket }
@@ -57,6 +58,7 @@ pub fn Landing.with_declaration(self, declared: Boxes, last_ticket: Int) -> Land
 // The first turn only ever shrinks. Were a correction to make it grow again, it would push back the
 // boats that it had brought forward.
 pub fn Landing.with_count(self, count: Count, last_ticket: Int) -> Landing {
+  claim never panics  // So the turns that it makes always add up.
   claim if not has_started(@second) { succeeds }
   claim if succeeds { result.count == count and result.declared == @declared }
   claim if succeeds {
@@ -92,6 +94,8 @@ fn cut_to(turn: Turn?, boxes: Count) -> Turn? { Turn { ..try turn, boxes: try Bo
 // Takes back the count of a boat that isn't at the quay after all. It keeps its place, for no more
 // boxes than it holds now.
 pub fn Landing.without_count(self) -> Landing {
+  claim never panics
+
   if @count is none { fail calls.invalid("That boat has no count to take back.") }
   if @has_begun() { fail calls.invalid("That boat has already begun unloading.") }
   turn = @first

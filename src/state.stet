@@ -76,7 +76,16 @@ pub State is saved_state.Stored {
       true
     })
 
-    for (date, entry) in entries { after.logbook.insert((date, tx.new_id()), entry) }
+    spec earlier = after.logbook
+    for (date, entry) in entries {
+      invariant every key: (time.Date, Text) {
+        if earlier.row(key) is some(row) {
+          after.logbook.row(key) is some(kept) and identical(kept, row)
+        }
+      }
+
+      after.logbook.insert((date, tx.new_id()), entry)
+    }
   }
 
   // This runs after every change, whichever mutation, job or sign-up made it. If a rule is broken,
@@ -92,19 +101,30 @@ pub State is saved_state.Stored {
     })
 
     tx.guard_rule("one boat's catch never pushes back another's first turn", nobody_pushed_back)
+    if not tx.skips_proof {
+      proved require every date: time.Date {
+        if before.mornings.row(date) is some(was) and mornings.row(date) is some(morning) {
+          fair_play.never_pushes_back(was, morning)
+        }
+      }
+    }
 
     places_kept = mornings.all_changes(before.mornings, (_, was, morning) => {
       fair_play.keeps_places(was else return true, morning else return true)
     })
 
-    tx.guard_rule("a boat gives up its place if, and only if, it asks for more", places_kept)
+    kept_places =
+      tx.keeps_rule("a boat gives up its place if, and only if, it asks for more", places_kept)
+    proved require kept_places
 
     crane_shared = mornings.all_changes(before.mornings, (_, was, morning) => {
       fair_play.shares_crane(was else return true, morning else return true)
     })
 
     tx.guard_rule("the crane takes one turn at a time, and first turns first", crane_shared)
-    tx.guard_rule("the logbook is never edited", logbook.all_old_rows(before.logbook, _ => false))
+    kept_logbook =
+      tx.keeps_rule("the logbook is never edited", logbook.all_old_rows(before.logbook, _ => false))
+    proved require kept_logbook
   }
 }
 
