@@ -1,3 +1,4 @@
+import tasks
 import extra/data_table { Query }
 import server/scenarios { TestClient, anonymous, wait }
 import ./account { joined, signed_in }
@@ -5,6 +6,8 @@ import ./main { play }
 import ./mornings { march, schedule }
 import ./people { invited }
 import ./register { admitted_boat, entry_of }
+import ./board
+import ./logbook
 
 pub data Skipper { client: TestClient, boat_id: Text }
 
@@ -112,5 +115,63 @@ test "a count isn't taken days ahead, and nothing is once the morning is over" w
     ann.client.send(Server.line.enter_count(later, 20))
     expect ann.client.send(Server.line.enter_count(ann.seen(20), 20)) fails e
       and e.message.contains("is over")
+  })
+}
+
+// ## Several at once
+
+// Each turn as "Auk 20", in order.
+fn turns_of(client: TestClient) -> List<Text> {
+  client.send(Server.board.on_date(march(1))).turns.map(turn => "{turn.boat} {turn.boxes}")
+}
+
+test "skippers who count and reserve at the same moment each get a time of their own"
+    with scenarios {
+  play(() => {
+    ((ann, bo, cy), di) = (three_in_line(), skipper_of("Dunlin", "di"))
+    simulate(only: [], () => {
+      _ = tasks.map_index(5, i => match i {
+        0 => ann.client.post_call(Server.line.enter_count(ann.seen(20), 26))
+        1 => bo.client.post_call(Server.line.enter_count(bo.seen(10), 4))
+        2 => cy.client.post_call(Server.line.enter_count(cy.seen(30), 32))
+        else => di.client.post_call(Server.line.reserve(march(1), di.boat_id, 8))
+      })
+
+      turns = turns_of(ann.client)
+      expect turns[..4] == ["Auk 20", "Brent 4", "Coot 30", "Dunlin 8"]
+      expect turns[4..].sorted() == ["Auk 6", "Coot 2"]
+      starts =
+        ann.client.send(Server.board.on_date(march(1))).turns.map(turn => copy turn.start.text)
+      expect starts[..5] == ["10:00", "10:30", "10:36", "11:21", "11:33"]
+      expect starts[5] == if turns[4] == "Auk 6" { "11:42" } else { "11:36" }
+    })
+  })
+}
+
+test "a boat isn't taken off the line at the moment that it comes in" with scenarios {
+  play(() => {
+    ((ann, _, _), (crew, _)) = (three_in_line(), invited("kit", :crew))
+    simulate(only: [], () => {
+      replies = tasks.map_index(2, i => match i {
+        0 => ann.client.post_call(Server.line.enter_count(ann.seen(20), 20))
+        else => crew.post_call(Server.line.leave(ann.seen(20)))
+      })
+
+      expect replies.count(reply => reply.status() == 200) == 1
+      expect turns_of(crew).has("Auk 20") == (replies[0].status() == 200)
+    })
+  })
+}
+
+test "a count is saved once, even if the server crashes or its disk fails" with scenarios {
+  set_time_limit(120s)
+  play(() => {
+    (ann, _, _) = three_in_line()
+    (same_call, counting) =
+      (ann.client.with_header("idempotency-key", "k1"), Server.line.enter_count(ann.seen(20), 26))
+    _ = simulate(() => same_call.post_call(counting))
+    same_call.send(counting)
+    expect turns_of(ann.client) == ["Auk 20", "Brent 10", "Coot 30", "Auk 6"]
+    expect ann.client.send(Server.logbook.page(march(1), "")).lines.size == 5
   })
 }

@@ -1,10 +1,13 @@
 // What skippers, and the crew on their behalf, do through the page.
+import calls { Seen }
 import test_tabs { BrowserTab, css, role }
-import server/scenarios { becomes_true, wait }
+import server/scenarios { TestClient, becomes_true, wait }
 import ./board { rows }
 import ./line { skipper_of, three_in_line }
 import ./main { play }
+import ./mornings { march }
 import ./people { invited }
+import ./quay { crane_open, next_turn }
 
 fn own_turns(tab: BrowserTab) -> List<Text> { tab.texts(css(".own-turn strong, .own-turn p")) }
 
@@ -120,6 +123,42 @@ test "a skipper leaves the line, after being asked" with scenarios, test_tabs {
     expect rows(tab)
       == ["10:00-10:30 Auk 20 At sea, In time", "10:30-11:15 Coot 30 At sea, In time"]
     expect tab.is_visible("Reserve a turn")
+  })
+}
+
+// ## What's offered
+
+fn attempt(client: TestClient, boat: BoardBoat, action: LineAction) {
+  seen = Seen.of(boat.figures
+    else Figures { date: march(1), boat_id: boat.id, declared: 1, count: none })
+  match action {
+    :reserve => client.send(Server.line.reserve(march(1), boat.id, 5))
+    :declare => client.send(Server.line.declare(seen, 5))
+    :enter_count => client.send(Server.line.enter_count(seen, 5))
+    :take_back_count => client.send(Server.line.take_back_count(seen))
+    :leave => client.send(Server.line.leave(seen))
+  }
+}
+
+test "the board offers each person just what the server allows them" with scenarios {
+  set_time_limit(120s)
+  play(() => {
+    // Auk is unloading, Brent is at the quay, Coot is at sea and Dunlin hasn't reserved.
+    ((ann, bo, cy, crew), di) = (crane_open(), skipper_of("Dunlin", "di"))
+    crew.send(Server.quay.start(next_turn(crew)))
+    bo.client.send(Server.line.enter_count(bo.seen(10), 10))
+
+    skipper = copy [ann, bo, cy, di][each(0..4)]
+    client = if each(true, false) { crew } else { copy skipper.client }
+    boats = client.send(Server.board.on_date(march(1))).boats
+    boat = boats.first_where(it => it.id == skipper.boat_id) else panic("not listed")
+    for action in LineAction.all {
+      if not boat.offered.has(action) {
+        expect attempt(client, boat, action) fails e and e.kind is not :failed
+      }
+    }
+
+    if boat.offered.get(each(0..3)) is some(action) { attempt(client, boat, action) }
   })
 }
 

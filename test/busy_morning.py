@@ -1,0 +1,68 @@
+#!/usr/bin/env python3
+"""Runs a morning of 200 boats through the built server, and reads it back after a kill."""
+import datetime
+import http.cookiejar
+import json
+import os
+import subprocess
+import time
+import urllib.request
+
+BOATS = 200
+URL = os.environ["URL"]
+EMAIL, PASSWORD = "master@example.com", "a-long-password"
+browser = urllib.request.build_opener(
+    urllib.request.ProxyHandler({}), urllib.request.HTTPCookieProcessor(http.cookiejar.CookieJar())
+)
+
+
+def call(export, **arguments):
+    headers = {"content-type": "application/json", "origin": URL}
+    request = urllib.request.Request(f"{URL}/_calls/{export}", json.dumps(arguments).encode(), headers)
+    return json.loads(browser.open(request, timeout=30).read() or "null")
+
+
+def start_server():
+    settings = {**os.environ, "ADMIN_EMAIL": EMAIL, "ADMIN_PASSWORD": PASSWORD}
+    server = subprocess.Popen([os.environ["PROGRAM"]], env=settings, stderr=subprocess.DEVNULL)
+    for _ in range(300):
+        try:
+            browser.open(f"{URL}/healthz", timeout=5)
+            return server
+        except OSError:
+            time.sleep(0.1)
+    server.kill()
+    raise SystemExit("the server didn't start")
+
+
+def fill_morning(date):
+    schedule = {"opens": "00:00", "auction": "23:59", "minutes_per_box": 0.1, "zone": "UTC"}
+    call("mornings/add", date=date, schedule=schedule)
+    for number in range(BOATS):
+        name = f"B{number}"
+        boat = call("boats/register", name=name, mark=name, phone="")
+        call("register/admit", seen={"id": boat, "name": name, "mark": name, "standing": "waiting"})
+        call("line/reserve", date=date, boat_id=boat, boxes=10)
+        call("line/enter_count", seen={"date": date, "boat_id": boat, "declared": 10}, count=13)
+
+
+def check_board(date):
+    began = time.monotonic()
+    turns = call("board/on_date", date=date)["turns"]
+    print(f"a board of {len(turns)} turns took {time.monotonic() - began:.3f} s")
+    expected = [(f"B{number}", boxes) for boxes in (10, 3) for number in range(BOATS)]
+    assert [(turn["boat"], turn["boxes"]) for turn in turns] == expected
+    assert all(turn["end"]["at"] == later["start"]["at"] for turn, later in zip(turns, turns[1:]))
+
+
+tomorrow = str(datetime.datetime.now(datetime.timezone.utc).date() + datetime.timedelta(days=1))
+server = start_server()
+try:
+    call("account/sign_in", email=EMAIL, password=PASSWORD)
+    fill_morning(tomorrow)
+    server.kill()
+    server.wait()
+    server = start_server()
+    check_board(tomorrow)
+finally:
+    server.kill()
