@@ -71,15 +71,14 @@ fn summarize(date: time.Date, morning: Morning, now: Moment) -> Summary {
   }
 }
 
-// What the form for a new morning starts with. There's no schedule until there's a morning to copy.
-pub data Suggestion { date: time.Date, schedule: Schedule? }
+// What the form for a new morning starts with. `date` follows the last morning, if that's still
+// open, and `schedule` is a copy of its own.
+pub data Suggestion { date: time.Date? = none, schedule: Schedule? = none }
 
 export query suggest(_: Staff, db: State, now: Now) -> Suggestion {
-  tomorrow = time.date(now + 24h)
-  (date, last) = db.mornings.all().reversed().limit(1).to_list().first()
-    else return Suggestion { date: tomorrow, schedule: none }
+  (date, last) = db.mornings.all().reversed().limit(1).to_list().first() else return Suggestion {}
   Suggestion {
-    date: if last.plan.is_over(now) { tomorrow } else { date.plus_days(1) else date },
+    date: if last.plan.is_over(now) { none } else { date.plus_days(1) },
     schedule: Schedule { ..Schedule.of(last.plan, date), notice: "" },
   }
 }

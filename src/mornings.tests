@@ -1,6 +1,6 @@
 import test_tabs { css }
 import server/scenarios { wait }
-import ./account { joined, signed_in }
+import ./account { joined, sign_in_by_form, signed_in }
 import ./main { play }
 import ./people { invited }
 import ./register { admitted_boat }
@@ -82,6 +82,19 @@ test "only a harbor master plans, and a newcomer can't see what's planned" with 
 }
 
 // ## Through the page
+
+test "the first morning is suggested for the harbor master's own tomorrow and zone"
+    with scenarios, test_tabs {
+  play(() => {
+    tab = test_tabs.open_blank_tab()
+    tab.set_time_zone("Pacific/Honolulu")  // It's still Sunday evening there.
+    tab.visit("/")
+    sign_in_by_form(tab, "admin", "a-password")
+    tab.click("Plan a morning")
+    expect tab.value("Date") == "2027-03-01"
+      and tab.value("Harbor's time zone") == "Pacific/Honolulu"
+  })
+}
 
 test "a harbor master plans a morning, and the next one starts as a copy of it"
     with scenarios, test_tabs {

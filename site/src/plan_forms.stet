@@ -11,12 +11,13 @@ import ./layout { Field }
 
 pub view NewMorningDialog(on.close) {
   live suggestion = Server.mornings.suggest()
+  var tomorrow = locale.local_date(Clock.now() + 24h) else time.date(Clock.now() + 24h)
 
   <dialog.Dialog aria-label="Plan a morning" on.close={on.close()}>
     <h2>"Plan a morning"</h2>
     if @suggestion is some(found) {
       <NewMorningForm
-        date={found.date}
+        date={found.date else @tomorrow}
         usual={found.schedule else first_schedule()}
         on.close={on.close()}
       />
