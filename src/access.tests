@@ -3,7 +3,7 @@ import server/access_test { Customer }
 import server/scenarios { TestClient, anonymous }
 import server/two_worlds
 import ./account { joined, signed_in }
-import ./line { Figures }
+import ./line { Figures, skipper_of }
 import ./main { play }
 import ./mornings { Schedule, march, schedule }
 import ./people { invited }
@@ -119,6 +119,24 @@ test "a skipper can't tell another boat's phone number" with scenarios {
 
     _ = bo.post_call(Server.boats.set_phone(auk, Edit.of("555 0100", "")))
     try_to_plan(bo)
+  })
+}
+
+test "someone who has only joined can't tell what a boat has caught" with scenarios {
+  set_time_limit(5m)
+  two_worlds.run(with_open_crane, worlds => {
+    (ann, mal) = (skipper_of("Auk", "ann"), joined("mal"))
+    _ = mal.send(Server.boats.register("Spy", "S1", ""))
+    ann.reserve(20)
+    _ = worlds.secretly_either(
+      owner: ann.client,
+      outsiders: [copy mal, anonymous()],
+      () => ann.client.post_call(Server.line.enter_count(ann.seen(20), 15)),
+      () => ann.client.post_call(Server.line.enter_count(ann.seen(20), 45)),
+    )
+
+    _ = mal.post_call(Server.line.leave(ann.seen(20, 15)))
+    try_to_plan(mal)
   })
 }
 
