@@ -71,6 +71,9 @@ test "the forecast slips while the crane stands idle, and ends with the morning"
     later = ann.client.open_tab("/mornings/2027-03-01")
     expect rows(later)[0] == "–-– Auk 20 Not finished, Missed"
     expect totals(later)[2..] == ["0 of 60", "–", "3 turns missed the auction"]
+    expect ann.client.send(Server.board.on_date(march(1))).boats[0].offered.is_empty()
+    later.click("Mornings")
+    expect later.count(css(".row-link")) == 1 and not later.is_visible("Open")
     later.click("Line")
     expect later.is_visible("No morning is open")
   })
@@ -92,6 +95,7 @@ test "a new plan moves everyone's times, and keeps their order" with scenarios, 
       "11:20-12:20 Coot 30 At sea, Misses by 50 min",
     ]
     tab.click("Mornings")
+    expect tab.is_visible("Open")
     expect tab.texts(css("tbody td"))[1..] == ["10:20", "11:30", "3", "60"]
   })
 }
@@ -136,5 +140,14 @@ test "times are the harbor's, and one on another day says so" with scenarios, te
     ann.client.send(Server.line.reserve(march(2), ann.boat_id, 1000))
     expect rows(ann.client.open_tab("/"))
       == ["04:00-Wed 3 Mar 05:00 Auk 1000 At sea, Misses by 1,380 min"]
+  })
+}
+
+test "the first screen stays on a morning that has turns left" with scenarios {
+  play(() => {
+    ((ann, _, _), master) = (three_in_line(), signed_in("admin"))
+    _ = master.send(Server.mornings.add(march(2), schedule()))
+    wait(6h)
+    expect ann.client.send(Server.board.home()) is :morning(shown) and shown.date == march(1)
   })
 }

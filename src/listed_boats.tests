@@ -2,10 +2,11 @@
 import calls { Seen }
 import test_tabs { BrowserTab, css, role }
 import server/scenarios { TestClient, becomes_true, wait }
+import ./account { signed_in }
 import ./board { rows }
 import ./line { skipper_of, three_in_line }
 import ./main { play }
-import ./mornings { march }
+import ./mornings { march, schedule }
 import ./people { invited }
 import ./quay { crane_open, next_turn }
 
@@ -59,6 +60,11 @@ test "a skipper is told what a count will do, and then sees both turns" with sce
     tab.click("Save the count")
     expect tab.is_visible("You came in empty, so you have no turn.")
     expect rows(tab)[0] == "10:00-10:15 Brent 10 At sea, In time"
+
+    tab.click("Correct the count")
+    tab.type("Boxes aboard", "20")
+    expect outcome(tab)
+      == "The first turn was given up, so these all go in a second turn, at the end."
   })
 }
 
@@ -109,6 +115,16 @@ test "a lowering that another device has turned into a raise isn't sent unread"
     expect becomes_true(10s, () => tab.has_text(css("dialog"), "numbers have just changed"))
     expect rows(ann.client.open_tab("/", browser: "phone"))[0]
       == "10:00-10:15 Auk 10 At sea, In time"
+  })
+}
+
+test "a skipper isn't offered a count days ahead" with scenarios, test_tabs {
+  play(() => {
+    ann = skipper_of("Auk", "ann")
+    _ = signed_in("admin").send(Server.mornings.add(march(3), schedule()))
+    ann.client.send(Server.line.reserve(march(3), ann.boat_id, 20))
+    tab = ann.client.open_tab("/")
+    expect tab.texts(css(".own-turns button")) == ["Change the declaration", "Leave the line"]
   })
 }
 

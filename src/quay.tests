@@ -64,6 +64,20 @@ test "the crew works through a morning, and sees what misses the auction"
   })
 }
 
+test "a skipper follows their own turn onto the crane and off it" with scenarios, test_tabs {
+  play(() => {
+    (ann, _, _, crew) = crane_open()
+    expect not crew.open_tab("/").has_text(css(".next-up"), "goes ahead of")
+    crew.send(Server.quay.start(next_turn(crew)))
+    tab = ann.client.open_tab("/", browser: "phone")
+    expect tab.texts(css(".own-turn p"))[0] == "On the crane until about 10:31"
+    expect tab.is_visible("If the count of 26 boxes is wrong, tell the crew.")
+    wait(4m)
+    crew.send(Server.quay.finish(latest_turn(crew)))
+    expect becomes_true(5s, () => tab.texts(css(".own-turn p"))[0] == "Finished at 10:04")
+  })
+}
+
 test "a press by mistake is undone" with scenarios, test_tabs {
   play(() => {
     tab = crane_open().3.open_tab("/")

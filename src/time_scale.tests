@@ -1,5 +1,6 @@
 import test_tabs { css }
 import server/scenarios
+import ./board { wait_until }
 import ./line { three_in_line }
 import ./main { play }
 import ./morning { at }
@@ -28,5 +29,18 @@ test "each turn and the auction are drawn to scale" with scenarios, test_tabs {
     widths = tab.bounding_boxes(css(".block"))
       .map(box => (box.width / track.width * 100.0).round().to_int() else -1)
     expect widths == [30, 15, 45]
+    expect tab.count(css(".now")) == 0
+  })
+}
+
+test "the present moment is marked once the crane is open" with scenarios, test_tabs {
+  play(() => {
+    (ann, bo, cy) = three_in_line()
+    bo.client.send(Server.line.leave(bo.seen(10)))
+    cy.client.send(Server.line.leave(cy.seen(30)))
+    wait_until(ann.client, "10:25")
+    tab = ann.client.open_tab("/")
+    (track, now) = (tab.bounding_box(css(".track")), tab.bounding_box(css(".now")))
+    expect ((now.x - track.x) / track.width * 100.0).round() == 25.0
   })
 }

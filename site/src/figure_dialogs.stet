@@ -49,6 +49,8 @@ pub view CountDialog(boat: BoardBoat, figures: Figures, on.close) {
 fn count_outcome(count: Int, held: Int) -> Text {
   if count == 0 {
     "With nothing aboard, the boat gives up its turn."
+  } else if held == 0 {
+    "The first turn was given up, so these all go in a second turn, at the end."
   } else if count < held {
     "The first turn shrinks to {boxes(count)}. Check the number, since it can't grow back."
   } else if count == held {
