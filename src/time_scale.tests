@@ -1,4 +1,4 @@
-import test_tabs { css }
+import test_tabs { becomes_true, css }
 import server/scenarios
 import ./board { wait_until }
 import ./line { three_in_line }
@@ -30,6 +30,8 @@ test "each turn and the auction are drawn to scale" with scenarios, test_tabs {
       .map(box => (box.width / track.width * 100.0).round().to_int() else -1)
     expect widths == [30, 15, 45]
     expect tab.count(css(".now")) == 0
+    tab.hover(css(".block", text: "Brent"))
+    expect becomes_true(2s, () => tab.is_visible("Brent, 10:30 to 10:45"))
   })
 }
 

@@ -3,6 +3,7 @@ import icons { Icon }
 import router
 import widgets/dialog
 import widgets/toasts
+import widgets/tooltips
 import ../../src/account
 import ../../src/register
 import ./sign_in { SignInAgain }
@@ -16,6 +17,7 @@ pub view Layout(children: view()) {
   <div class.signed-out={Server.session_ended}>children()</div>
   <dialog.ConfirmDialog/>
   <toasts.ToastList/>
+  <tooltips.Tooltips/>
 
   // The last title wins, and the screen's may be private.
   if Server.session_ended { <title>"Sign in again"</title> }
@@ -40,7 +42,7 @@ pub view Shell(children: view()) in Layout {
           <Icon name={icons.ship}/>
           "Boats"
           if @waiting > 0 {
-            <span class="waiting-count" title="Waiting to be admitted">"{@waiting}"</span>
+            <span class="waiting-count" data-tip="Waiting to be admitted">"{@waiting}"</span>
           }
         </NavLink>
         if @me.is_master {

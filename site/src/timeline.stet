@@ -37,7 +37,7 @@ view Block(board: Board, turn: ListedTurn) {
     class.is-own={turn.is_own}
     style.left="{percent(board, turn.start.at)}%"
     style.width="{percent_of(board, turn.end.at - turn.start.at)}%"
-    title="{turn.boat}, {turn.start.text} to {turn.end.text}"
+    data-tip="{turn.boat}, {turn.start.text} to {turn.end.text}"
   >
     <span>{turn.boat}</span>
   </div>
