@@ -6,6 +6,8 @@ Each has the answer that the app gives today.
 - **Does a boat that reserves late go ahead of second turns that were made earlier?** Yes. Otherwise another boat's larger catch would have made its first turn later.
 - **May a count that was entered too low be corrected?** Yes, but the first turn doesn't grow back, since the boats behind it have already been brought forward. The difference goes in the second turn.
 - **What if a boat is still at sea when its turn comes?** The next boat at the quay goes ahead, and the late one keeps its place. Second turns go on waiting, even with the crane idle, until that boat has unloaded or the crew has taken it off the line.
+- **Does declaring too much cost anything?** No. The turn shrinks when the count comes in. Everyone can see what each boat declared and what it landed.
+- **What if still more boxes turn up after a second turn has started?** There's no third turn. The crew undoes that turn, which they can until another has started, and corrects the count.
 - **When does a turn miss the auction?** When its last box is ashore after the auction's start. One that ends on the dot is in time.
 - **Can the crane open on the evening before?** No. It opens on the auction's date.
 
@@ -14,9 +16,9 @@ Each has the answer that the app gives today.
 2. Each boat's turns add up to exactly its real count.
 3. A skipper who raises a declaration gives up their place in line.
 4. A first turn covers only the boxes declared. Any extra goes to the end, in a second turn.
-5. A small catch, or a lowered declaration, brings the boats behind it forward and costs nobody their place.
+5. A small catch, or a lowered declaration, brings the boats behind it forward, and costs nobody their place.
 6. The crane takes one turn at a time, and no second turn goes on it while a first turn is waiting.
-7. The boxes of a finished turn never change.
+7. A first turn never grows without going to the back, and no turn grows once it has started.
 8. Only a boat that the harbor master has admitted can reserve, and it has one place each morning.
 9. The logbook is never edited, and neither is a morning that's over.
 10. Each person sees and does only what this table says.
@@ -24,9 +26,24 @@ Each has the answer that the app gives today.
 | Who | Sees | Does |
 |-|-|-|
 | A visitor | The sign-in form | Joins, as a skipper |
-| A skipper with no admitted boat | Their own boats | Registers a boat, and withdraws it while it waits |
+| A skipper whose boats have never been admitted | Their own boats | Registers a boat, and withdraws it while it waits |
 | A skipper | Also every morning's line and logbook, but no other boat's phone number | For their own boats: reserves, changes the declaration, enters the count, leaves the line, and sets the phone number |
 | Quay crew | Every line, logbook and boat, with phone numbers | Starts and finishes turns, and undoes that. For any boat: reserves, enters the count, marks it as not at the quay, and takes it off the line. Never changes another's declaration |
 | A harbor master | Also everyone's email address | What the crew does. Also plans mornings, admits and suspends boats, invites people and gives roles |
 
 ## Other rules
+- Times are a forecast. The line runs back to back from the crane's opening, or from now if that's later, and assumes that each boat at sea arrives in time. It slips while the crane is idle or a turn overruns.
+- Times are by the morning's own time zone, on a 24-hour clock. A forecast is rounded up to the minute.
+- Entering a count is what says that a boat is at the quay. Counts are taken from 24 hours before the crane opens, and a turn can't start without one.
+- A count of 0 gives up the turn. Declarations are from 1 to 9,999 boxes, and a box takes from 0.05 to 60 minutes.
+- Once there's a count, the declaration can't change. Once unloading has begun, only the crew can correct the count, and the boat can't leave the line.
+- Second turns go in the order that they were made. One that grows goes to the end again.
+- A boat that reserves while a second turn is on the crane waits for that turn to finish.
+- If the crew clears a count, the boat keeps its place, and its declaration becomes what its first turn holds.
+- The crew can undo only the latest turn, a step at a time. A finished second turn goes back in the line, and not on the crane, if a first turn is waiting.
+- There's one morning for each date. It can't be planned once its auction has started, and it's over 12 hours after that start. Boats can reserve until then.
+- A new plan keeps everyone's place and changes their times. A morning can be called off only while no boat is in its line.
+- The first screen shows the earliest open morning, and moves on an hour into its auction unless turns are left.
+- A skipper can have five boats waiting to be admitted. Two admitted boats can't have the same registration, ignoring case, spaces, dots and hyphens.
+- A suspended boat keeps its turns, and its skipper still sees the line, but it can't reserve. A boat that has been admitted can't be renamed or removed.
+- A phone number is optional. Nobody is sent mail or a message when their time changes.
