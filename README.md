@@ -17,11 +17,11 @@ Harbor masters can demote or disable each other.
 ## What's proved
 For every mutation, including any that's added later:
 - When one boat's declaration or count changes, no other boat's first turn has longer to wait.
-- A boat that reserves or raises its declaration goes behind every other first turn. Any other first turn keeps its place, and never grows.
+- A first turn that's new, that grows, or whose declaration is raised goes behind every other first turn. Any other keeps its place.
 - No entry in the logbook is changed or removed.
 
 For the functions that decide, which the mutations are only tested to call:
-- A count is always accepted from a boat in the line that hasn't begun unloading. Its turns then add up to exactly that count, with no more in the first than was declared.
+- The line can always take the count of a boat that's in it and hasn't begun unloading. Its turns then add up to exactly that count, with no more in the first than was declared.
 - A smaller count or declaration, before unloading begins, shortens the wait of each first turn behind it by all the time that's saved.
 - A waiting turn's wait includes the whole of each waiting turn ahead of it, and a second turn is behind every first turn.
 - A turn only starts on a crane that's open and free, with no boat at the quay ahead of it, and a second turn only if no first turn is waiting.
