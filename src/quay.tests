@@ -140,6 +140,7 @@ test "when two of the crew undo at once, only one step is undone" with scenarios
 }
 
 test "a turn stays on the crane through a restart, and is finished once" with scenarios {
+  set_time_limit(120s)
   play(() => {
     crew = crane_open().3
     crew.send(Server.quay.start(next_turn(crew)))

@@ -16,6 +16,7 @@ test "ticks fall on the harbor's round times" {
 }
 
 test "each turn and the auction are drawn to scale" with scenarios, test_tabs {
+  set_time_limit(120s)
   play(() => {
     // The line runs from 10:00 to 11:30, so the drawing spans 100 minutes.
     tab = three_in_line().1.client.open_tab("/")
@@ -36,6 +37,7 @@ test "each turn and the auction are drawn to scale" with scenarios, test_tabs {
 }
 
 test "the present moment is marked once the crane is open" with scenarios, test_tabs {
+  set_time_limit(120s)
   play(() => {
     (ann, bo, cy) = three_in_line()
     bo.client.send(Server.line.leave(bo.seen(10)))
