@@ -3,6 +3,7 @@
 ## Open questions about the spec
 Each has the answer that the app gives today.
 
+- **May a corrected count leave a turn that has started with no boxes?** No. That would erase the turn and its times, and the boat could then have it again, larger, or leave the line and reserve anew. The crew undoes the turn first, which they can until another has started. After that, the count can go no lower than leaves one box in that turn.
 - **Does a boat that reserves late go ahead of second turns that were made earlier?** Yes. Otherwise another boat's larger catch would have made its first turn later.
 - **May a count that was entered too low be corrected?** Yes, but the first turn doesn't grow back, since the boats behind it have already been brought forward. The difference goes in the second turn.
 - **What if a boat is still at sea when its turn comes?** The next boat at the quay goes ahead, and the late one keeps its place. Second turns go on waiting, even with the crane idle, until that boat has unloaded or the crew has taken it off the line.
@@ -35,7 +36,7 @@ Each has the answer that the app gives today.
 - Times are a forecast. The line runs back to back from the crane's opening, or from now if that's later, and assumes that each boat at sea arrives in time. It slips while the crane is idle or a turn overruns.
 - Times are by the morning's own time zone, on a 24-hour clock. A forecast is rounded up to the minute.
 - Entering a count is what says that a boat is at the quay. Counts are taken from 24 hours before the crane opens, and a turn can't start without one.
-- A count of 0 gives up the turn. Declarations are from 1 to 9,999 boxes, and a box takes from 0.05 to 60 minutes.
+- A count of 0 gives up a turn that hasn't started. Declarations are from 1 to 9,999 boxes, and a box takes from 0.05 to 60 minutes.
 - Once there's a count, the declaration can't change. Once unloading has begun, only the crew can correct the count, and the boat can't leave the line.
 - Second turns go in the order that they were made. One that grows goes to the end again.
 - A boat that reserves while a second turn is on the crane waits for that turn to finish.

@@ -56,10 +56,16 @@ pub fn Landing.with_declaration(self, declared: Boxes, last_ticket: Int) -> Land
 }
 
 // The first turn only ever shrinks. Were a correction to make it grow again, it would push back the
-// boats that it had brought forward.
+// boats that it had brought forward. A turn that has started keeps at least one box, since it's
+// the record that the boat has been on the crane.
 pub fn Landing.with_count(self, count: Count, last_ticket: Int) -> Landing {
   claim never panics  // So the turns that it makes always add up.
-  claim if not has_started(@second) { succeeds }
+  claim succeeds == match (has_started(@first), has_started(@second)) {
+    (_, true) => (@first?.boxes else 0) < count <= (@count else 0)
+    (true, false) => count > 0
+    (false, false) => true
+  }
+
   claim if succeeds { result.count == count and result.declared == @declared }
   claim if succeeds {
     (result.first?.boxes else 0) == min(count, @first?.boxes else 0)
@@ -70,12 +76,26 @@ pub fn Landing.with_count(self, count: Count, last_ticket: Int) -> Landing {
     turn.ticket == last_ticket
   }
 
+  // It neither starts nor undoes a turn, and leaves the recorded times alone.
+  claim every round: Round {
+    if succeeds {
+      (result.turn(round)?.stage else :waiting) == (@turn(round)?.stage else :waiting)
+    }
+  }
+
   covered: Count = min(count, @first?.boxes else 0)
   extra: Count = count - covered
   grows = extra > (@second?.boxes else 0)
   if grows and has_started(@second) {
     fail calls.invalid(
       "The second turn has already started, so it can't take more boxes.",
+      field: "count",
+    )
+  }
+
+  if (covered == 0 and has_started(@first)) or (extra == 0 and has_started(@second)) {
+    fail calls.invalid(
+      "That leaves no boxes for a turn that has already started. Undo that turn first.",
       field: "count",
     )
   }

@@ -38,6 +38,17 @@ test "a second turn that has started can shrink, but not grow" {
   expect begun.with_count(31, last) fails e and e.message.contains("already started")
 }
 
+test "a corrected count can't wipe out a turn that has started" {
+  stage = each(Stage.unloading(Moment.epoch()), Stage.finished(Moment.epoch(), Moment.epoch() + 1m))
+  begun = twenty().with_count(30, 5).with_stage(:first, stage)
+  expect begun.with_count(0, last) fails e and e.message.contains("Undo that turn first")
+  expect begun.with_count(1, last).first == Turn { boxes: 1, ticket: 1, stage }
+
+  both = begun.with_stage(:second, stage)
+  expect both.with_count(20, last) fails e and e.message.contains("Undo that turn first")
+  expect both.with_count(21, last).second == Turn { boxes: 1, ticket: 5, stage }
+}
+
 test "a count closes the declaration, and can be taken back until unloading begins" {
   counted = twenty().with_count(30, 5)
   expect counted.with_declaration(30, last) fails e and e.message.contains("already in")

@@ -125,6 +125,27 @@ test "a skipper can't work the crane, or change a count once unloading has begun
   })
 }
 
+test "the crew undoes a turn before counting it away" with scenarios, test_tabs {
+  play(() => {
+    tab = crane_open().3.open_tab("/")
+    for button in ["Start Auk", "Actions for Auk", "Correct the count"] { tab.click(button) }
+    tab.type("Boxes aboard", "0")
+    tab.click("Save the count")
+    expect tab.is_visible(
+      "That leaves no boxes for a turn that has already started. Undo that turn first."
+    )
+    expect rows(tab)[0].contains("Auk 20 On the crane")
+
+    for button in ["Cancel", "Undo the start", "Actions for Auk", "Correct the count"] {
+      tab.click(button)
+    }
+
+    tab.type("Boxes aboard", "0")
+    tab.click("Save the count")
+    expect tab.is_visible("Auk came in empty.")
+  })
+}
+
 test "when two of the crew undo at once, only one step is undone" with scenarios {
   play(() => {
     (kit, (lu, _)) = (crane_open().3, invited("lu", :crew))
