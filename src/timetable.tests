@@ -1,129 +1,260 @@
-// Compares the timetable with a plain model, which has no tickets and keeps its turns in two
-// queues.
+// Compares the line with a plain model, which is written from NOTES.md. It has no tickets: it keeps
+// its turns in two queues, and a stack of those that have been on the crane.
 import ./crane { TurnId }
-import ./morning { at }
+import ./morning { Pace, at }
 
 type Hull = auk | brent | coot | dunlin
 type Few = Int where 1 <= it <= 12
+type Minutes = Int where 0 <= it <= 40
 
 type Step =
   | reserve(Hull, Few)
   | declare(Hull, Few)
   | count(Hull, Few)
   | come_in_empty(Hull)
+  | clear_count(Hull)
   | leave(Hull)
-  | unload_next
+  | start(Hull, Round)
+  | finish(Hull, Round)
+  | undo(Hull, Round)
+  | replan(opens_after_four: Minutes, quarter_minutes_per_box: Few)
+  | wait(Minutes)
+  // These press the button that the crew is offered, so that more runs get far into a morning.
+  | start_next
+  | finish_latest
+  | undo_latest
 
-data Queued { boat: Text, boxes: Int }
+// A turn stays in its queue once it has started, so that it has its place if that's undone.
+data Queued { id: TurnId, boxes: Int }
+data Lift { id: TurnId, since: Moment, until: Moment? = none }
 
 type Model {
+  opens_at: Moment = at("04:00"),
+  per_box: Duration = 45s,
   firsts: List<Queued> = [],
   seconds: List<Queued> = [],
+  lifts: List<Lift> = [],
   declared: Map<Text, Int> = Map(),
-  counted: Set<Text> = Set(),
-  begun: Set<Text> = Set(),
+  counts: Map<Text, Int> = Map(),
 }
 
-fn Model.apply(edit self, step: Step) {
+// Each step returns whether it was allowed.
+fn Model.apply(edit self, step: Step, now: Moment) -> Bool {
   match step {
-    :reserve(hull, boxes) => if not @declared.has(hull.name) { @join(hull.name, boxes) }
+    :reserve(hull, boxes) => not @declared.has(hull.name) and @join(hull.name, boxes)
     :declare(hull, boxes) => @declare(hull.name, boxes)
     :count(hull, boxes) => @count(hull.name, boxes)
     :come_in_empty(hull) => @count(hull.name, 0)
-    :leave(hull) => if not @begun.has(hull.name) { @forget(hull.name) }
-    :unload_next => @unload_next()
+    :clear_count(hull) => @clear_count(hull.name)
+    :leave(hull) => @declared.has(hull.name) and not @has_begun(hull.name) and @forget(hull.name)
+    :start(hull, round) => @next() == TurnId { boat: hull.name, round } and @start(now)
+    :finish(hull, round) => @latest() == TurnId { boat: hull.name, round } and @finish(now)
+    :undo(hull, round) => @latest() == TurnId { boat: hull.name, round } and @undo()
+    :replan(minutes, quarters) => {
+      (@opens_at, @per_box) = (at("04:00") + 1m * minutes, 15s * quarters)
+      true
+    }
+    :wait(_) => true
+    :start_next => @start(now)
+    :finish_latest => @finish(now)
+    :undo_latest => @undo()
   }
 }
 
-fn Model.join(edit self, boat: Str, boxes: Int) {
+fn Model.join(edit self, boat: Str, boxes: Int) -> Bool {
   @declared[boat] = boxes
-  @firsts.push(Queued { boat, boxes })
+  @firsts.push(Queued { id: TurnId { boat, round: :first }, boxes })
+  true
 }
 
-fn Model.forget(edit self, boat: Str) {
-  @firsts.retain(it => it.boat != boat)
-  @seconds.retain(it => it.boat != boat)
+fn Model.forget(edit self, boat: Str) -> Bool {
+  cut(edit @firsts, boat, 0)
+  cut(edit @seconds, boat, 0)
   _ = @declared.swap_remove(boat)
-  _ = @counted.swap_remove(boat)
+  _ = @counts.swap_remove(boat)
+  true
 }
 
-fn Model.declare(edit self, boat: Str, boxes: Int) {
-  was = @declared.get(boat) else return
-  if @counted.has(boat) { return }
-  if boxes > was {
-    @forget(boat)
-    return @join(boat, boxes)
-  }
-
+fn Model.declare(edit self, boat: Str, boxes: Int) -> Bool {
+  was = @declared.get(boat) else return false
+  if @counts.has(boat) { return false }
+  if boxes > was { return @forget(boat) and @join(boat, boxes) }
   @declared[boat] = boxes
   cut(edit @firsts, boat, boxes)
+  true
 }
 
-fn Model.count(edit self, boat: Str, boxes: Int) {
-  if not @declared.has(boat) or @begun.has(boat) { return }
-  _ = @counted.add(boat)
-  cut(edit @firsts, boat, boxes)
+fn Model.count(edit self, boat: Str, boxes: Int) -> Bool {
+  if not @declared.has(boat) { return false }
+  (first, second) = (TurnId { boat, round: :first }, TurnId { boat, round: :second })
   extra = boxes - boxes_in(@firsts, boat)
-  if extra <= boxes_in(@seconds, boat) { return cut(edit @seconds, boat, extra) }
-  @seconds.retain(it => it.boat != boat)
-  @seconds.push(Queued { boat, boxes: extra })
+  if @has_started(first) and boxes == 0 { return false }
+  if @has_started(second) and not (1 <= extra <= boxes_in(@seconds, boat)) { return false }
+
+  @counts[boat] = boxes
+  cut(edit @firsts, boat, boxes)
+  if extra <= boxes_in(@seconds, boat) {
+    cut(edit @seconds, boat, extra)
+  } else {
+    cut(edit @seconds, boat, 0)
+    @seconds.push(Queued { id: second, boxes: extra })
+  }
+
+  true
 }
 
-fn Model.unload_next(edit self) {
-  edit queue = if @firsts.is_empty() { @seconds } else { @firsts }
-  position = queue.find_where(it => @counted.has(it.boat)) else return
-  _ = @begun.add(queue.remove(position).boat)
+fn Model.clear_count(edit self, boat: Str) -> Bool {
+  held = boxes_in(@firsts, boat)
+  if not @counts.has(boat) or @has_begun(boat) or held == 0 { return false }
+  _ = @counts.swap_remove(boat)
+  @declared[boat] = held
+  cut(edit @seconds, boat, 0)
+  true
+}
+
+fn Model.start(edit self, now: Moment) -> Bool {
+  id = @next() else return false
+  if now < @opens_at or @lifts.any(it => it.until is none) { return false }
+  @lifts.push(Lift { id, since: now })
+  true
+}
+
+fn Model.finish(edit self, now: Moment) -> Bool {
+  position = @lifts.find_where(it => it.until is none) else return false
+  @lifts[position].until = now
+  true
+}
+
+fn Model.undo(edit self) -> Bool {
+  lift = @lifts.pop() else return false
+  may_resume = lift.id.round is :first or @waiting(@firsts).is_empty()
+  if lift.until is not none and may_resume { @lifts.push(Lift { ..lift, until: none }) }
+  true
+}
+
+fn Model.has_started(self, id: TurnId) -> Bool { @lifts.any(it => it.id == id) }
+fn Model.has_begun(self, boat: Str) -> Bool { @lifts.any(it => it.id.boat == boat) }
+fn Model.latest(self) -> TurnId? { @lifts.last()?.id }
+
+fn Model.waiting(self, queue: [Queued]) -> List<Queued> {
+  queue.filter(it => not @has_started(it.id))
+}
+
+fn Model.next(self) -> TurnId? {
+  queue = if @waiting(@firsts).is_empty() { @waiting(@seconds) } else { @waiting(@firsts) }
+  queue.first_where(it => @counts.has(it.id.boat))?.id
 }
 
 fn boxes_in(queue: [Queued], boat: Str) -> Int {
-  queue.filter(it => it.boat == boat).sum(it => it.boxes)
+  queue.filter(it => it.id.boat == boat).sum(it => it.boxes)
 }
 
 fn cut(edit queue: List<Queued>, boat: Str, most: Int) {
   for edit queued in queue {
-    if queued.boat == boat { queued.boxes = min(queued.boxes, most) }
+    if queued.id.boat == boat { queued.boxes = min(queued.boxes, most) }
   }
 
   queue.retain(it => it.boxes > 0)
 }
 
-fn apply(edit morning: Morning, step: Step, now: Moment) {
-  match step {
-    :reserve(hull, boxes) => morning.reserve(hull.name, boxes)
-    :declare(hull, boxes) => morning.declare(hull.name, boxes)
-    :count(hull, boxes) => count_unless_begun(edit morning, hull.name, boxes)
-    :come_in_empty(hull) => count_unless_begun(edit morning, hull.name, 0)
-    :leave(hull) => morning.leave(hull.name)
-    :unload_next => {
-      id = crane.next_up(morning) else return
-      crane.start(edit morning, id, now)
-      crane.finish(edit morning, id, now)
+data Row { id: TurnId, boxes: Int, stage: Text, start: Moment, end: Moment }
+
+// What has been on the crane, and then the line, back to back.
+fn Model.rows(self, now: Moment) -> List<Row> {
+  var rows = List<Row>(), free_at = max(@opens_at, now)
+  for Lift { id, since, until } in @lifts {
+    boxes = boxes_in(if id.round is :first { @firsts } else { @seconds }, id.boat)
+    end = until else max(since + @per_box * boxes, now)
+    stage = if until is none { "unloading" } else { "finished" }
+    rows.push(Row { id, boxes, stage, start: since, end })
+    free_at = max(free_at, end)
+  }
+
+  for Queued { id, boxes } in @waiting(@firsts + @seconds) {
+    rows.push(Row { id, boxes, stage: "waiting", start: free_at, end: free_at + @per_box * boxes })
+    free_at += @per_box * boxes
+  }
+
+  rows
+}
+
+// ## The real line
+
+fn apply(edit morning: Morning, step: Step, now: Moment) -> Bool {
+  {
+    match step {
+      :reserve(hull, boxes) => morning.reserve(hull.name, boxes)
+      :declare(hull, boxes) => morning.declare(hull.name, boxes)
+      :count(hull, boxes) => morning.enter_count(hull.name, boxes)
+      :come_in_empty(hull) => morning.enter_count(hull.name, 0)
+      :clear_count(hull) => morning.take_back_count(hull.name)
+      :leave(hull) => morning.leave(hull.name)
+      :start(hull, round) => crane.start(edit morning, TurnId { boat: hull.name, round }, now)
+      :finish(hull, round) => crane.finish(edit morning, TurnId { boat: hull.name, round }, now)
+      :undo(hull, round) => crane.undo(edit morning, TurnId { boat: hull.name, round })
+      :replan(minutes, quarters) => morning.plan = plan_of(minutes, quarters)
+      :wait(_) => {}
+      :start_next => crane.start(edit morning, crane.next_up(morning) else return false, now)
+      :finish_latest => crane.finish(edit morning, crane.latest(morning) else return false, now)
+      :undo_latest => crane.undo(edit morning, crane.latest(morning) else return false)
     }
+  } catch _ {
+    return false
+  }
+
+  true
+}
+
+fn plan_of(opens_after_four: Minutes, quarter_minutes_per_box: Few) -> Plan {
+  Plan {
+    opens_at: at("04:00") + 1m * opens_after_four,
+    auction_at: at("06:00"),
+    minutes_per_box: Pace.units(25 * quarter_minutes_per_box),
   }
 }
 
-// The model has no finished turns to correct.
-fn count_unless_begun(edit morning: Morning, boat: Str, count: Int) {
-  if not morning.landing(boat).has_begun() { morning.enter_count(boat, count) }
+fn rows_of(morning: Morning, now: Moment) -> List<Row> {
+  slots(morning, now).map(slot => Row {
+    id: TurnId { boat: slot.boat, round: slot.round },
+    boxes: slot.turn.boxes,
+    stage: match slot.turn.stage {
+      :waiting => "waiting"
+      :unloading(_) => "unloading"
+      :finished(_, _) => "finished"
+    },
+    start: slot.start,
+    end: slot.end,
+  })
+}
+
+// Takes each step in both, a second after the last, and compares all that the board is drawn from.
+fn compare(steps: [Step]) {
+  var model = Model {}, morning = Morning { plan: plan_of(0, 3) }, now = at("04:10")
+  for step in steps {
+    now += if step is :wait(minutes) { 1m * minutes } else { 1s }
+    expect apply(edit morning, step, now) == model.apply(step, now)
+    expect rows_of(morning, now) == model.rows(now)
+    expect (crane.next_up(morning), crane.latest(morning)) == (model.next(), model.latest())
+    for hull in Hull.all {
+      landing = morning.landings.get(hull.name)
+      expect landing.map(it => Int(it.declared)) == model.declared.get(hull.name)
+      expect landing?.count.map(it => Int(it)) == model.counts.get(hull.name)
+    }
+  }
 }
 
 test "the line runs back to back, in the order of a plain pair of queues" (steps: List<Step>) {
-  now = at("04:10")
-  var model = Model {}
-  var morning = Morning {
-    plan: Plan { opens_at: at("04:00"), auction_at: at("06:00"), minutes_per_box: 0.75 },
-  }
+  compare(steps)
+}
 
-  for step in steps {
-    model.apply(step)
-    apply(edit morning, step, now) catch _ {}
-    var expected = List<(Text, Int, Moment, Moment)>(), free_at = now
-    for queued in model.firsts + model.seconds {
-      expected.push((queued.boat, queued.boxes, free_at, free_at + 45s * queued.boxes))
-      free_at += 45s * queued.boxes
-    }
+// Generated steps seldom get a second turn onto the crane by themselves. Here Auk and Brent each
+// have one.
+const whole_morning: List<Step> = [
+  :reserve(:auk, 5), :reserve(:brent, 4), :count(:brent, 7), :count(:auk, 9),
+  :start_next, :finish_latest, :start_next, :finish_latest,
+  :start_next, :finish_latest, :start_next, :finish_latest,
+]
 
-    waiting = slots(morning, now).filter(slot => slot.turn.stage is :waiting)
-    expect waiting.map(slot => (slot.boat, Int(slot.turn.boxes), slot.start, slot.end)) == expected
-  }
+test "the line agrees with the model from every point in a morning" (steps: List<Step>) {
+  for done in 1..=whole_morning.size { compare(whole_morning[..done] + steps) }
 }
