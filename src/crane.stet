@@ -1,6 +1,6 @@
 // Which turn the crane takes next, and how a turn starts and finishes.
 import calls
-import ./landing { Landing, Round, Stage, Turn }
+import ./landing { Landing, Round, Stage, Turn, has_started }
 import ./morning { Morning }
 
 pub data TurnId { boat: Text, round: Round }
@@ -24,6 +24,17 @@ fn has_first_turn_waiting(morning: Morning) -> Bool {
 // A boat that's still at sea is passed over, and keeps its place. Second turns wait even for such a
 // boat, since it might arrive while one was on the crane.
 pub fn next_up(morning: Morning) -> TurnId? {
+  // The crew is always offered a turn if there's one that may go.
+  claim every _, landing in morning.landings {
+    if landing.count is not none and landing.first?.stage == :waiting { result is not none }
+  }
+
+  claim every _, landing in morning.landings {
+    if landing.second?.stage == :waiting and not has_first_turn_waiting(morning) {
+      result is not none
+    }
+  }
+
   round: Round = if has_first_turn_waiting(morning) { :first } else { :second }
   ready = morning.landings.keys().filter(boat => is_ready(morning.landings.get(boat), round))
   boat = try ready.min_by(it => morning.landings.get(it)?.turn(round)?.ticket else 0)
@@ -37,6 +48,14 @@ fn is_ready(landing: Landing?, round: Round) -> Bool {
 pub fn start(edit morning: Morning, id: TurnId, now: Moment) {
   claim if succeeds { not is_busy(old morning) and now >= morning.plan.opens_at }
   claim if succeeds and id.round is :second { not has_first_turn_waiting(old morning) }
+  claim if succeeds { moves_only(old morning, morning, id, :unloading(now)) }
+
+  // A free crane doesn't refuse the turn that's next.
+  claim if next_up(old morning) == id
+      and not is_busy(old morning)
+      and now >= morning.plan.opens_at {
+    succeeds
+  }
 
   // Nobody who is at the quay, and ahead in the same round, is passed over.
   claim if succeeds {
@@ -57,6 +76,12 @@ pub fn start(edit morning: Morning, id: TurnId, now: Moment) {
 }
 
 pub fn finish(edit morning: Morning, id: TurnId, now: Moment) {
+  claim never panics
+  claim succeeds == is_unloading(turn_of(old morning, id))
+  claim if turn_of(old morning, id)?.stage is some(:unloading(since)) {
+    moves_only(old morning, morning, id, :finished(since, now))
+  }
+
   some(:unloading(since)) =
     turn_of(morning, id)?.stage else fail calls.invalid("That turn isn't on the crane.")
   set_stage(edit morning, id, :finished(since, now))
@@ -64,8 +89,20 @@ pub fn finish(edit morning: Morning, id: TurnId, now: Moment) {
 
 // The turn that `undo` applies to. It's the one on the crane, or else the last to be finished.
 pub fn latest(morning: Morning) -> TurnId? {
+  claim if result is some(id) {
+    is_latest(morning, id)
+  } else {
+    every _, landing in morning.landings { not landing.has_begun() }
+  }
+
   ids = morning.landings.keys().flat_map(boat => Round.all.map(round => TurnId { boat, round }))
   started = ids.filter(id => turn_of(morning, id) is some(turn) and turn.stage is not :waiting)
+  prove every boat, landing in morning.landings {
+    every round: Round {
+      if has_started(landing.turn(round)) { started.has(TurnId { boat, round }) }
+    }
+  }
+
   started.max_by(id => match turn_of(morning, id)?.stage {
     some(:finished(since, until)) => (false, until, since)
     else => (true, Moment.epoch(), Moment.epoch())
@@ -74,6 +111,18 @@ pub fn latest(morning: Morning) -> TurnId? {
 
 // Takes the latest turn one stage back, for a button that was pressed by mistake.
 pub fn undo(edit morning: Morning, id: TurnId) {
+  claim never panics
+  claim succeeds == (latest(old morning) == id)
+  claim if succeeds { is_latest(old morning, id) }
+  claim if succeeds {
+    if turn_of(old morning, id)?.stage is some(:finished(since, _))
+        and (id.round is :first or not has_first_turn_waiting(old morning)) {
+      moves_only(old morning, morning, id, :unloading(since))
+    } else {
+      moves_only(old morning, morning, id, :waiting)
+    }
+  }
+
   if latest(morning) != id { fail calls.invalid("Only the latest turn can be undone.") }
 
   // A boat may have reserved since a second turn was finished, and it goes first.
@@ -88,4 +137,37 @@ pub fn undo(edit morning: Morning, id: TurnId) {
 
 fn set_stage(edit morning: Morning, id: TurnId, stage: Stage) {
   morning.landings[id.boat] = morning.landing(id.boat).with_stage(id.round, stage)
+}
+
+// Whether this turn is on the crane, or else the crane is free and no turn was finished after it.
+spec fn is_latest(morning: Morning, id: TurnId) -> Bool {
+  match turn_of(morning, id)?.stage {
+    some(:unloading(_)) => true
+    some(:finished(_, until)) => every _, landing in morning.landings {
+      every round: Round {
+        match landing.turn(round)?.stage {
+          some(:unloading(_)) => false
+          some(:finished(_, other_until)) => other_until <= until
+          else => true
+        }
+      }
+    }
+    else => false
+  }
+}
+
+// Whether this turn is now at `stage`, and nothing else in the morning has changed.
+spec fn moves_only(before: Morning, after: Morning, id: TurnId, stage: Stage) -> Bool {
+  after.plan == before.plan
+    and (every boat: Text {
+      if boat != id.boat { after.landings.get(boat) == before.landings.get(boat) }
+    })
+    and before.landings.get(id.boat) is some(was)
+    and was.turn(id.round) is some(turn)
+    and after.landings.get(id.boat) is some(landing)
+    and (landing.declared, landing.count) == (was.declared, was.count)
+    and every round: Round {
+      landing.turn(round)
+        == if round == id.round { some(Turn { ..turn, stage }) } else { was.turn(round) }
+    }
 }
