@@ -57,6 +57,55 @@ fn asks_for_more(was: Landing, landing: Landing) -> Bool {
 
 fn is_before(other: Turn?, turn: Turn) -> Bool { (other else return true).ticket < turn.ticket }
 
+// A second turn that's new or that grows goes behind all the others. Any other stays where it is.
+pub fn keeps_second_places(before: Morning, after: Morning) -> Bool {
+  after.landings.all((boat, landing) => {
+    turn = landing.second else return true
+    if before.landings.get(boat)?.second is some(was) and turn.boxes <= was.boxes {
+      turn.ticket == was.ticket
+    } else {
+      after.landings.all((id, other) => id == boat or is_before(other.second, turn))
+    }
+  })
+}
+
+// A turn that has started is never removed and never grows. Without the first, it could be removed
+// by one change and come back larger in the next.
+pub fn keeps_started_turns(before: Morning, after: Morning) -> Bool {
+  all_started_turns(before, after, (was, turn, _) => turn is some(it) and it.boxes <= was.boxes)
+}
+
+// A corrected count leaves a started turn's stage alone, and nothing rewrites a recorded time. Only
+// an undo takes one away.
+pub fn keeps_recorded_times(before: Morning, after: Morning) -> Bool {
+  all_started_turns(before, after, (was, turn, is_recounted) => {
+    stage = turn?.stage else return false
+    match (was.stage, stage) {
+      _ if is_recounted => stage == was.stage
+      (_, :waiting) => true
+      (:unloading(since), :finished(kept, _)) | (:finished(since, _), :unloading(kept)) =>
+        kept == since
+      else => stage == was.stage
+    }
+  })
+}
+
+// Tests each turn that had started, as it was and as it is, and with whether its count has changed.
+fn all_started_turns(
+  before: Morning,
+  after: Morning,
+  holds: fn(Turn, Turn?, Bool) -> Bool,
+) -> Bool {
+  before.landings.all((boat, was) => {
+    landing = after.landings.get(boat)
+    is_recounted = landing?.count != was.count
+    [(was.first, landing?.first), (was.second, landing?.second)].all(((old_turn, turn)) => {
+      started = old_turn else return true
+      started.stage is :waiting or holds(started, turn, is_recounted)
+    })
+  })
+}
+
 // The crane has one turn at most, and a second turn only goes on it if no first turn is waiting.
 pub fn shares_crane(before: Morning, after: Morning) -> Bool {
   landings = after.landings.values()
@@ -67,6 +116,26 @@ pub fn shares_crane(before: Morning, after: Morning) -> Bool {
   })
 
   on_crane <= 1 and not (second_starts and landings.any(it => it.first?.stage == :waiting))
+}
+
+// The same for proofs, which can't assume that the crane had only one turn before. A turn only goes
+// on the crane if it's then alone there.
+pub spec fn never_crowds_crane(before: Morning, after: Morning) -> Bool {
+  every boat, landing in after.landings {
+    was = before.landings.get(boat)
+    first_starts = is_unloading(landing.first) and not is_unloading(was?.first)
+    second_starts = is_unloading(landing.second) and not is_unloading(was?.second)
+    every id, other in after.landings {
+      (if first_starts {
+        (id == boat or not is_unloading(other.first)) and not is_unloading(other.second)
+      })
+        and if second_starts {
+          (id == boat or not is_unloading(other.second))
+            and not is_unloading(other.first)
+            and other.first?.stage != :waiting
+        }
+    }
+  }
 }
 
 fn is_unloading(turn: Turn?) -> Bool { turn?.stage is some(:unloading(_)) }

@@ -92,40 +92,76 @@ pub State is saved_state.Stored {
   // nothing is saved. That a boat's turns add up is a `where` on Landing.
   fn rules(before: State, after: State, edit tx: saved_state.Tx) {
     // A new table needs a rule.
-    State { names: _, boats: _, contacts: _, mornings, logbook } = after
+    State { names: _, boats: _, contacts: _, mornings: _, logbook } = after
     guard_register(before, after, edit tx)
     guard_mornings(before, after, edit tx)
 
-    nobody_pushed_back = mornings.all_changes(before.mornings, (_, was, morning) => {
-      fair_play.pushes_nobody_back(was else return true, morning else return true, tx.now)
+    // The rules below compare a morning with what it was, so this is what they start from.
+    empty_lines = after.mornings.all_changes(before.mornings, (_, was, morning) => {
+      match (was, morning) {
+        (some(only), none) | (none, some(only)) => only.landings.is_empty()
+        else => true
+      }
+    })
+
+    kept_empty = tx.keeps_rule("a morning is only added or removed with an empty line", empty_lines)
+    proved require kept_empty
+
+    nobody_pushed_back = all_morning_edits(before, after, (was, morning) => {
+      fair_play.pushes_nobody_back(was, morning, tx.now)
     })
 
     tx.guard_rule("one boat's catch never pushes back another's first turn", nobody_pushed_back)
-    if not tx.skips_proof {
-      proved require every date: time.Date {
-        if before.mornings.row(date) is some(was) and mornings.row(date) is some(morning) {
-          fair_play.never_pushes_back(was, morning)
-        }
-      }
-    }
 
-    places_kept = mornings.all_changes(before.mornings, (_, was, morning) => {
-      fair_play.keeps_places(was else return true, morning else return true)
-    })
-
+    places_kept = all_morning_edits(before, after, fair_play.keeps_places)
     kept_places =
       tx.keeps_rule("a boat gives up its place if, and only if, it asks for more", places_kept)
     proved require kept_places
 
-    crane_shared = mornings.all_changes(before.mornings, (_, was, morning) => {
-      fair_play.shares_crane(was else return true, morning else return true)
-    })
+    seconds_kept = all_morning_edits(before, after, fair_play.keeps_second_places)
+    kept_seconds = tx.keeps_rule(
+      "a second turn goes to the end if, and only if, it's new or grows",
+      seconds_kept,
+    )
+    proved require kept_seconds
 
+    started_kept = all_morning_edits(before, after, fair_play.keeps_started_turns)
+    kept_started =
+      tx.keeps_rule("a turn that has started is never removed, and never grows", started_kept)
+    proved require kept_started
+
+    times_kept = all_morning_edits(before, after, fair_play.keeps_recorded_times)
+    kept_times = tx.keeps_rule("a turn's recorded times are never rewritten", times_kept)
+    proved require kept_times
+
+    crane_shared = all_morning_edits(before, after, fair_play.shares_crane)
     tx.guard_rule("the crane takes one turn at a time, and first turns first", crane_shared)
+
+    if not tx.skips_proof {
+      proved require every date: time.Date {
+        if before.mornings.row(date) is some(was) and after.mornings.row(date) is some(morning) {
+          fair_play.never_pushes_back(was, morning)
+        }
+      }
+
+      proved require every date: time.Date {
+        if before.mornings.row(date) is some(was) and after.mornings.row(date) is some(morning) {
+          fair_play.never_crowds_crane(was, morning)
+        }
+      }
+    }
+
     kept_logbook =
       tx.keeps_rule("the logbook is never edited", logbook.all_old_rows(before.logbook, _ => false))
     proved require kept_logbook
   }
+}
+
+// Tests each morning that was edited, as it was and as it is.
+fn all_morning_edits(before: State, after: State, holds: fn(Morning, Morning) -> Bool) -> Bool {
+  after.mornings.all_changes(before.mornings, (_, was, morning) => {
+    holds(was else return true, morning else return true)
+  })
 }
 
 fn guard_register(before: State, after: State, edit tx: saved_state.Tx) {
@@ -185,9 +221,7 @@ fn all_landing_changes(
   after: State,
   is_allowed: fn(Boat?, Landing?, Landing?) -> Bool,
 ) -> Bool {
-  after.mornings.all_changes(before.mornings, (_, old_morning, new_morning) => {
-    was = old_morning else return new_morning?.landings.is_empty() == true
-    morning = new_morning else return was.landings.is_empty()
+  all_morning_edits(before, after, (was, morning) => {
     fair_play.changed_boats(was, morning).all(id => {
       is_allowed(before.boats.get(id), was.landings.get(id), morning.landings.get(id))
     })

@@ -1,7 +1,7 @@
 // These tests break each rule in `State.rules` on purpose. The mutations never do, so nothing else
 // would notice if a rule were weakened or removed.
 
-import ./landing { Stage }
+import ./landing { Stage, Turn }
 import ./morning { at, three_boats }
 
 const day = time.Date { year: 2027, month: 3, day: 2 }
@@ -113,6 +113,13 @@ test "a skipper only acts for their own boats, and only an admitted boat can res
   expect forcing("tern", Landing.reserved(5, 4), "bo", :skipper)
     == "a skipper only acts for their own boats, until they unload"
   expect forcing("new", Landing.reserved(5, 4)) == "only an admitted boat can reserve"
+}
+
+test "a morning is only added or removed with an empty line" {
+  (next_day, empty) = (time.Date { ..day, day: 3 }, Morning { plan: three_boats().plan })
+  expect is_allowed("bo", :harbor_master, db => db.mornings.put(next_day, empty))
+  expect not is_allowed("bo", :harbor_master, db => db.mornings.put(next_day, three_boats()))
+  expect broken_rule("bo", :harbor_master, db => db.mornings.remove(day), morning: empty) is none
   expect not is_allowed("bo", :harbor_master, db => db.mornings.remove(day))
 }
 
@@ -133,6 +140,93 @@ test "the crane takes one turn at a time, and first turns first" {
 
   for after in [early_second, two_at_once] {
     expect broken_rule("cy", :crew, db => db.mornings.put(day, after), morning: before) == crowded
+  }
+}
+
+// Auk and Brent are the only boats. Their first turns are finished, and Auk's second turn, of 6
+// boxes, is at `stage`. Brent's second turn is waiting behind it.
+fn second_round(stage: Stage) -> Morning {
+  var morning = three_boats()
+  morning.leave("coot")
+  for (boat, count, since, until) in [
+    ("auk", 26, "04:00", "04:02"), ("brent", 12, "04:02", "04:04"),
+  ] {
+    morning.enter_count(boat, count)
+    morning.landings[boat] =
+      morning.landing(boat).with_stage(:first, :finished(at(since), at(until)))
+  }
+
+  morning.landings["auk"] = morning.landing("auk").with_stage(:second, stage)
+  morning
+}
+
+// Returns the rule that's broken by giving Auk this second turn, and the count to match.
+fn forcing_second(from: Stage, turn: Turn?) -> Text? {
+  before = second_round(from)
+  var after = copy before
+  after.landings["auk"] = Landing {
+    ..before.landing("auk"),
+    count: 20 + (turn?.boxes else 0),
+    second: turn,
+  }
+
+  broken_rule("cy", :crew, db => db.mornings.put(day, after), morning: before)
+}
+
+test "a second turn goes to the end if, and only if, it's new or grows" {
+  misplaced = "a second turn goes to the end if, and only if, it's new or grows"
+  expect second_round(:waiting).landings.values().map(it => it.second?.ticket else 0) == [3, 4]
+  expect forcing_second(:waiting, Turn { boxes: 7, ticket: 5 }) is none
+  expect forcing_second(:waiting, Turn { boxes: 5, ticket: 3 }) is none
+  expect forcing_second(:waiting, none) is none
+  expect forcing_second(:waiting, Turn { boxes: 7, ticket: each(3, 4) }) == misplaced
+  expect forcing_second(:waiting, Turn { boxes: each(5, 6), ticket: each(2, 5) }) == misplaced
+
+  var jumped = second_round(:waiting)
+  jumped.enter_count("brent", 10)
+  before = copy jumped
+  jumped.landings["brent"] = before.landing("brent").with_count(12, 0)
+  expect broken_rule("cy", :crew, db => db.mornings.put(day, jumped), morning: before) == misplaced
+}
+
+test "a turn that has started is never removed, and never grows" {
+  changed = "a turn that has started is never removed, and never grows"
+  stage = each(Stage.unloading(at("04:05")), Stage.finished(at("04:05"), at("04:08")))
+  expect forcing_second(stage, Turn { boxes: 5, ticket: 3, stage }) is none
+  expect forcing_second(stage, Turn { boxes: 7, ticket: 5, stage }) == changed
+  expect forcing_second(stage, none) == changed
+
+  // Auk is alone, so that there's nobody to push back.
+  var before = Morning { plan: three_boats().plan }
+  before.landings["auk"] = Landing.reserved(20, 1).with_count(15, 4).with_stage(:first, stage)
+  var grown = copy before, gone = copy before
+  grown.landings["auk"] = Landing.reserved(20, 4).with_count(16, 5).with_stage(:first, stage)
+  _ = gone.landings.swap_remove("auk")
+  for after in [grown, gone] {
+    expect broken_rule("cy", :crew, db => db.mornings.put(day, after), morning: before) == changed
+  }
+}
+
+test "a turn's recorded times are never rewritten" {
+  (since, until, wrong) = (at("04:05"), at("04:08"), at("04:06"))
+  (lifting, done) = (Stage.unloading(since), Stage.finished(since, until))
+  for (from, stage) in [
+    (lifting, done),
+    (done, lifting),
+    (lifting, Stage.waiting),
+    (done, Stage.waiting),
+  ] {
+    expect forcing_second(from, Turn { boxes: 6, ticket: 3, stage }) is none
+
+    // The same step is refused as part of a corrected count.
+    expect forcing_second(from, Turn { boxes: 5, ticket: 3, stage })
+      == "a turn's recorded times are never rewritten"
+  }
+
+  stage = each(Stage.unloading(wrong), Stage.finished(wrong, until))
+  for (from, to) in [(lifting, stage), (done, stage), (done, Stage.finished(since, wrong))] {
+    expect forcing_second(from, Turn { boxes: 6, ticket: 3, stage: to })
+      == "a turn's recorded times are never rewritten"
   }
 }
 
