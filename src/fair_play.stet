@@ -57,6 +57,13 @@ fn asks_for_more(was: Landing, landing: Landing) -> Bool {
 
 fn is_before(other: Turn?, turn: Turn) -> Bool { (other else return true).ticket < turn.ticket }
 
+// Clearing a count makes the declaration what the first turn holds, and doesn't count as changing
+// it.
+pub fn keeps_declaration(was: Landing, landing: Landing) -> Bool {
+  is_cleared = was.count is not none and landing.count is none
+  landing.declared == if is_cleared { was.first?.boxes } else { some(was.declared) }
+}
+
 // A second turn that's new or that grows goes behind all the others. Any other stays where it is.
 pub fn keeps_second_places(before: Morning, after: Morning) -> Bool {
   after.landings.all((boat, landing) => {

@@ -188,6 +188,7 @@ fn is_awaited_by(row: Boat?, user_id: Str) -> Bool {
 }
 
 fn guard_mornings(before: State, after: State, edit tx: saved_state.Tx) {
+  is_crew = tx.role >= Role.crew.rank()
   same_plans =
     after.mornings.all_changes(before.mornings, (_, was, morning) => was?.plan == morning?.plan)
   tx.guard_rule(
@@ -204,8 +205,24 @@ fn guard_mornings(before: State, after: State, edit tx: saved_state.Tx) {
 
   tx.guard_rule(
     "a skipper only acts for their own boats, until they unload",
-    only_own_landings or tx.role >= Role.crew.rank(),
+    only_own_landings or is_crew,
   )
+
+  only_own_declarations = all_landing_changes(before, after, (boat, was, landing) => {
+    boat?.skipper_id == tx.user_id
+      or fair_play.keeps_declaration(was else return true, landing else return true)
+  })
+
+  kept_declarations =
+    tx.keeps_rule("only its skipper changes a boat's declaration", only_own_declarations)
+  proved require kept_declarations
+
+  clears_no_count = all_landing_changes(before, after, (_, was, landing) => {
+    was?.count is none or landing is none or landing?.count is not none
+  })
+
+  kept_counts = tx.keeps_rule("only the crew clears a count", clears_no_count or is_crew)
+  proved require kept_counts
 
   only_admitted = all_landing_changes(
     before,

@@ -1,7 +1,7 @@
 // These tests break each rule in `State.rules` on purpose. The mutations never do, so nothing else
 // would notice if a rule were weakened or removed.
 
-import ./landing { Stage, Turn }
+import ./landing { Count, Stage, Turn }
 import ./morning { at, three_boats }
 
 const day = time.Date { year: 2027, month: 3, day: 2 }
@@ -85,8 +85,9 @@ test "a morning that's over never changes" {
   expect not is_allowed("bo", :harbor_master, db => db.mornings.put(day, slower()), now: "18:00")
 }
 
-// Returns the rule that's broken by forcing this landing into the morning.
-fn forcing(boat: Str, landing: Landing, user_id: Str = "cy", role: Role = :crew) -> Text? {
+// Returns the rule that's broken by forcing this landing into the morning. By default that's done
+// by Ann as one of the crew, who may both declare for her boats and work the crane.
+fn forcing(boat: Str, landing: Landing, user_id: Str = "ann", role: Role = :crew) -> Text? {
   var morning = three_boats()
   morning.landings[boat] = landing
   broken_rule(user_id, role, db => db.mornings.put(day, morning))
@@ -113,6 +114,36 @@ test "a skipper only acts for their own boats, and only an admitted boat can res
   expect forcing("tern", Landing.reserved(5, 4), "bo", :skipper)
     == "a skipper only acts for their own boats, until they unload"
   expect forcing("new", Landing.reserved(5, 4)) == "only an admitted boat can reserve"
+}
+
+// Returns the rule that's broken by forcing this landing on Ann's Auk, which declared 20 boxes and
+// has `count`.
+fn forcing_after(count: Count?, landing: Landing, user_id: Str, role: Role) -> Text? {
+  var before = three_boats()
+  if count is some(boxes) { before.enter_count("auk", boxes) }
+  var after = copy before
+  after.landings["auk"] = landing
+  broken_rule(user_id, role, db => db.mornings.put(day, after), morning: before)
+}
+
+test "only its skipper changes a boat's declaration" {
+  (refused, role) =
+    ("only its skipper changes a boat's declaration", each(Role.crew, Role.harbor_master))
+  changed = each(Landing.reserved(19, 1), Landing.reserved(21, 4))
+  expect forcing_after(none, changed, "ann", each(Role.skipper, role)) is none
+  expect forcing_after(none, changed, "cy", role) == refused
+  expect forcing_after(none, changed.with_count(19, 5), "cy", role) == refused
+
+  // A cleared count leaves the declaration at what the first turn holds, and at nothing else.
+  expect forcing_after(15, Landing.reserved(15, 1), "cy", role) is none
+  expect forcing_after(15, each(Landing.reserved(14, 1), Landing.reserved(20, 4)), "cy", role)
+    == refused
+}
+
+test "only the crew clears a count" {
+  expect forcing_after(25, Landing.reserved(20, 1), "cy", :crew) is none
+  expect forcing_after(25, Landing.reserved(20, 1), "ann", :skipper)
+    == "only the crew clears a count"
 }
 
 test "a morning is only added or removed with an empty line" {
