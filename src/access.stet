@@ -113,6 +113,10 @@ pub fn line(
   action: LineAction,
   now: Moment,
 ) -> Morning {
+  claim if succeeds and action is :enter_count and user.role < Role.crew.rank() {
+    result.landings.get(boat_id)?.has_begun() != true
+  }
+
   found = open_morning(db, user, date, now)
   boat = db.boats.get(boat_id) else fail calls.forbidden(not_yours)
   if line_refusal(user, boat, found.landings.get(boat_id), action) is some(reason) {
@@ -130,6 +134,13 @@ pub fn line_refusal(user: User, boat: Boat, landing: Landing?, action: LineActio
   }
 
   claim if action is :reserve and boat.standing is not :admitted { result is not none }
+
+  // The skipper of an admitted boat isn't turned away before it unloads.
+  claim if boat.skipper_id == user.id
+      and boat.standing is :admitted
+      and landing?.has_begun() != true {
+    action is :take_back_count or result is none
+  }
 
   line_rules(
     action,

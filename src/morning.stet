@@ -66,6 +66,7 @@ pub fn Morning.declare(edit self, boat: Str, boxes: Boxes) {
 pub fn Morning.enter_count(edit self, boat: Str, count: Count) {
   claim if (old @landings).get(boat) is some(was) and not was.has_begun() { succeeds }
   claim if succeeds { @landings.get(boat)?.count == count }
+  claim @landings.get(boat)?.has_begun() == (old @landings).get(boat)?.has_begun()
   claim if succeeds { brings_forward(old self, self, boat, count) }
   claim every now: Moment { delays_no_first_turn(old self, self, boat, now) }
 

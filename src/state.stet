@@ -165,6 +165,21 @@ fn all_morning_edits(before: State, after: State, holds: fn(Morning, Morning) ->
 }
 
 fn guard_register(before: State, after: State, edit tx: saved_state.Tx) {
+  // Past mornings name it, and the rules for its landings go by its skipper.
+  admitted_stay = after.boats.all_changes(before.boats, (_, old_boat, new_boat) => {
+    was = old_boat else return true
+    was.standing is :waiting
+      or (new_boat is some(boat)
+        and boat.standing is not :waiting
+        and boat == Boat { ..was, standing: boat.standing })
+  })
+
+  kept_admitted = tx.keeps_rule(
+    "a boat that was admitted is only ever suspended, or admitted again",
+    admitted_stay,
+  )
+  proved require kept_admitted
+
   if tx.role >= Role.harbor_master.rank() { return }
 
   only_own_name = after.names.all_changes(before.names, (id, _, _) => id == tx.user_id)
@@ -174,7 +189,9 @@ fn guard_register(before: State, after: State, edit tx: saved_state.Tx) {
     is_awaited_by(was, tx.user_id) and is_awaited_by(boat, tx.user_id)
   })
 
-  tx.guard_rule("a skipper can only change their own waiting boats", only_own_boats)
+  kept_own_boats =
+    tx.keeps_rule("a skipper can only change their own waiting boats", only_own_boats)
+  proved require kept_own_boats
 
   only_own_contacts = after.contacts.all_old_rows(before.contacts, row => row.owner == tx.user_id)
     and after.contacts.all_new_values(before.contacts, row => row.owner, id => id == tx.user_id)
@@ -191,22 +208,25 @@ fn guard_mornings(before: State, after: State, edit tx: saved_state.Tx) {
   is_crew = tx.role >= Role.crew.rank()
   same_plans =
     after.mornings.all_changes(before.mornings, (_, was, morning) => was?.plan == morning?.plan)
-  tx.guard_rule(
+  kept_plans = tx.keeps_rule(
     "only a harbor master plans a morning",
     same_plans or tx.role >= Role.harbor_master.rank(),
   )
+  proved require kept_plans
 
   only_open = after.mornings.all_old_rows(before.mornings, was => not was.plan.is_over(tx.now))
-  tx.guard_rule("a morning that's over never changes", only_open)
+  kept_open = tx.keeps_rule("a morning that's over never changes", only_open)
+  proved require kept_open
 
   only_own_landings = all_landing_changes(before, after, (boat, was, landing) => {
     boat?.skipper_id == tx.user_id and was?.has_begun() != true and landing?.has_begun() != true
   })
 
-  tx.guard_rule(
+  kept_own_landings = tx.keeps_rule(
     "a skipper only acts for their own boats, until they unload",
     only_own_landings or is_crew,
   )
+  proved require kept_own_landings
 
   only_own_declarations = all_landing_changes(before, after, (boat, was, landing) => {
     boat?.skipper_id == tx.user_id
@@ -229,7 +249,8 @@ fn guard_mornings(before: State, after: State, edit tx: saved_state.Tx) {
     after,
     (boat, was, _) => was is not none or boat?.standing == :admitted,
   )
-  tx.guard_rule("only an admitted boat can reserve", only_admitted)
+  kept_only_admitted = tx.keeps_rule("only an admitted boat can reserve", only_admitted)
+  proved require kept_only_admitted
 }
 
 // Tests each boat whose landing changed, with that landing as it was and as it is.

@@ -61,6 +61,20 @@ test "a skipper can only change their own waiting boats" {
   expect not is_allowed("bo", :skipper, db => db.boats.put("third", boat_of("ann", :waiting)))
 }
 
+test "a boat that was admitted is only ever suspended, or admitted again" {
+  tern = boat_of("ann", :admitted)
+  expect is_allowed("bo", :harbor_master, db => db.boats.put("tern", boat_of("ann", :suspended)))
+  expect is_allowed("bo", :harbor_master, db => db.boats.remove("new"))
+  expect not is_allowed("bo", :harbor_master, db => db.boats.remove("tern"))
+  changed = each(
+    Boat { ..tern, standing: :waiting },
+    Boat { ..tern, skipper_id: "bo" },
+    Boat { ..tern, name: "Skua" },
+    Boat { ..tern, mark: "T2" },
+  )
+  expect not is_allowed("bo", :harbor_master, db => db.boats.put("tern", changed))
+}
+
 test "a skipper can only change their own phone number" {
   anns = Private("ann", Contact { phone: "555" })
   expect is_allowed("ann", :skipper, db => db.contacts.put("new", anns))
