@@ -2,6 +2,7 @@
 import time
 import server/backend { Now, User }
 import ./access
+import ./board_claims { lists_truly }
 import ./harbor_clock { ClockTime, HarborClock }
 import ./listed_boats { BoardBoat }
 import ./listed_turns { ListedTurn }
@@ -31,6 +32,8 @@ pub data Board {
 pub type Home = no_boat | boat_waiting | nothing_planned(may_plan: Bool) | morning(Board)
 
 export query home(user: User, db: State, now: Now) -> Home {
+  claim if succeeds and result is :morning(board) { is_true_board(board, db, now) }
+
   if not access.may_see_mornings(db, user) {
     return if access.own_boats(db, user).is_empty() { :no_boat } else { :boat_waiting }
   }
@@ -48,10 +51,14 @@ fn is_current(morning: Morning, now: Moment) -> Bool {
 }
 
 export query on_date(user: User, db: State, now: Now, date: time.Date) -> Board {
+  claim if succeeds { result.date == date and is_true_board(result, db, now) }
+
   board_of(db, user, date, now)
 }
 
 fn board_of(db: State, user: User, date: time.Date, now: Moment) -> Board {
+  claim if succeeds { result.date == date and is_true_board(result, db, now) }
+
   morning = access.morning(db, user, date)
   clock = HarborClock(morning.plan.zone, date)
   is_over = morning.plan.is_over(now)
@@ -74,4 +81,11 @@ fn board_of(db: State, user: User, date: time.Date, now: Moment) -> Board {
     },
     is_master: access.is_master(user),
   }
+}
+
+// Whether it lists the turns that are saved for its date, by that morning's own clocks.
+spec fn is_true_board(board: Board, db: State, now: Moment) -> Bool {
+  morning = db.mornings.row(board.date) else return false
+  clock = HarborClock(morning.plan.zone, board.date) catch _ { return false }
+  lists_truly(board.turns, morning, clock, now)
 }

@@ -42,5 +42,12 @@ pub fn HarborClock.reading(self, at: Moment) -> ClockTime { ClockTime { at, text
 // Its text is rounded up to the minute, so a turn that's seconds late doesn't seem to be on the
 // dot.
 pub fn HarborClock.forecast(self, at: Moment) -> ClockTime {
-  ClockTime { at, text: @text(Moment.epoch() + (at - Moment.epoch()).round_up(1m)) }
+  ClockTime { at, text: @text(next_whole_minute(at)) }
+}
+
+// A whole minute is left as it is.
+pub fn next_whole_minute(at: Moment) -> Moment {
+  claim result.micros() == min(at.micros().ceil_div(60_000_000) * 60_000_000, 1 << 59)
+
+  Moment.epoch() + (at - Moment.epoch()).round_up(1m)
 }

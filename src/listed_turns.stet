@@ -2,6 +2,7 @@
 import fields
 import server/backend { User }
 import ./access
+import ./board_claims { lists_truly }
 import ./crane { TurnId }
 import ./harbor_clock { ClockTime, HarborClock }
 import ./landing { Round }
@@ -38,10 +39,18 @@ pub fn list(
   clock: HarborClock,
   now: Moment,
 ) -> List<ListedTurn> {
+  claim succeeds and lists_truly(result, morning, clock, now)
+
   next = crane.next_up(morning)
   is_over = morning.plan.is_over(now)
   var turns = List<ListedTurn>(), waiting = 0
-  for slot in timetable.slots(morning, now) {
+  slots = timetable.slots(morning, now)
+  for done, slot in slots {
+    invariant turns.size == done
+    invariant every i in 0..done {
+      turns[i].boat_id == slots[i].boat and turns[i].round == slots[i].round
+    }
+
     (boat, landing) = (access.boat_in_line(db, slot.boat), morning.landing(slot.boat))
     status = status_of(slot, is_counted: landing.count is not none, next, is_over)
     is_in_line = status is :at_sea | :at_quay | :next

@@ -11,8 +11,16 @@ pub fn unloading_ms(plan: Plan, boxes: Boxes) -> Int { boxes * plan.minutes_per_
 // When a waiting turn with this round and ticket starts. The crane finishes the turn that it's on,
 // and then takes every first turn before any second turn.
 pub fn start_of(morning: Morning, round: Round, ticket: Int, now: Moment) -> Moment {
+  claim result.micros() == start_micros(morning, round, ticket, now)
+
   earliest = max(morning.plan.opens_at, now)
   earliest + wait_ms(morning, round, ticket, earliest) * 1ms
+}
+
+// The same for claims. A Moment goes no further than 2^59 microseconds, some 18,000 years from now.
+pub spec fn start_micros(morning: Morning, round: Round, ticket: Int, now: Moment) -> Int {
+  earliest = max(morning.plan.opens_at, now)
+  min(earliest.micros() + 1000 * total_wait_ms(morning, round, ticket, earliest), 1 << 59)
 }
 
 fn wait_ms(morning: Morning, round: Round, ticket: Int, earliest: Moment) -> Int {
@@ -57,6 +65,14 @@ fn wait_for_turn(plan: Plan, other: Turn?, goes_ahead: Bool, earliest: Moment) -
 
 // Returns every turn: those that are finished, the one on the crane, and then the line.
 pub fn slots(morning: Morning, now: Moment) -> List<Slot> {
+  claim every slot in result { is_slot_of(morning, slot, now) }
+  claim every boat, landing in morning.landings {
+    every round: Round {
+      landing.turn(round) is none
+        or any slot in result { slot.boat == boat and slot.round == round }
+    }
+  }
+
   var found = List<Slot>()
   for boat, landing in morning.landings {
     for round in Round.all {
@@ -68,6 +84,18 @@ pub fn slots(morning: Morning, now: Moment) -> List<Slot> {
 
   found.sort_by(slot => (slot.turn.stage is :waiting, slot.start, slot.end))
   found
+}
+
+// Whether this is one of the morning's turns, with the right times.
+pub spec fn is_slot_of(morning: Morning, slot: Slot, now: Moment) -> Bool {
+  length = slot.turn.boxes * morning.plan.minutes_per_box.units * 600_000
+  due = min(slot.start.micros() + length, 1 << 59)
+  morning.landings.get(slot.boat)?.turn(slot.round) == slot.turn and match slot.turn.stage {
+    :waiting => slot.start.micros() == start_micros(morning, slot.round, slot.turn.ticket, now)
+      and slot.end.micros() == due
+    :unloading(since) => slot.start == since and slot.end.micros() == max(due, now.micros())
+    :finished(since, until) => slot.start == since and slot.end == until
+  }
 }
 
 fn times_of(morning: Morning, round: Round, turn: Turn, now: Moment) -> (Moment, Moment) {

@@ -1,0 +1,82 @@
+// What's proved of the times that a board shows. Nothing here runs.
+import ./fair_play
+import ./harbor_clock { HarborClock, next_whole_minute }
+import ./landing { Round }
+import ./listed_turns { ListedTurn }
+import ./morning { Morning }
+import ./timetable { Slot }
+
+// Whether these are all of the morning's turns and no others, each with its own boxes and times.
+pub spec fn lists_truly(
+  turns: [ListedTurn],
+  morning: Morning,
+  clock: HarborClock,
+  now: Moment,
+) -> Bool {
+  (every listed in turns { shows_truly(listed, morning, clock, now) })
+    and every boat, landing in morning.landings {
+      every round: Round {
+        landing.turn(round) is none
+          or any listed in turns { listed.boat_id == boat and listed.round == round }
+      }
+    }
+}
+
+pub spec fn shows_truly(
+  listed: ListedTurn,
+  morning: Morning,
+  clock: HarborClock,
+  now: Moment,
+) -> Bool {
+  turn = morning.landings.get(listed.boat_id)?.turn(listed.round) else return false
+  slot = Slot {
+    boat: listed.boat_id,
+    round: listed.round,
+    turn,
+    start: listed.start.at,
+    end: listed.end.at,
+  }
+
+  is_open = not morning.plan.is_over(now)
+  timetable.is_slot_of(morning, slot, now)
+    and listed.boxes == turn.boxes
+    and (if is_open {
+      (listed.minutes_late > 0) == (listed.end.at > morning.plan.auction_at)
+    })
+    and if is_open and turn.stage is :waiting {
+      listed.start.text == clock.text(next_whole_minute(listed.start.at))
+    }
+}
+
+// Rule 1, as a skipper sees it. Take a board from just before a boat's declaration or count
+// changes, and one from just after. Every other boat's waiting first turn is still listed, and
+// starts no later, both exactly and to the minute that's printed. `State.rules` proves
+// `never_pushes_back` of every change, and board.stet proves `lists_truly` of every board.
+pub proof fn no_listed_start_is_later(
+  before: Morning,
+  after: Morning,
+  changed: Str,
+  old_turns: [ListedTurn],
+  turns: [ListedTurn],
+  clock: HarborClock,
+  now: Moment,
+) {
+  require fair_play.never_pushes_back(before, after)
+  require before.landings.get(changed)?.declared != after.landings.get(changed)?.declared
+    or before.landings.get(changed)?.count != after.landings.get(changed)?.count
+  require lists_truly(old_turns, before, clock, now) and lists_truly(turns, after, clock, now)
+
+  claim every was in old_turns {
+    if was.boat_id != changed
+        and was.round is :first
+        and before.landings.get(was.boat_id)?.first?.stage == :waiting {
+      (any listed in turns { listed.boat_id == was.boat_id and listed.round is :first })
+        and every listed in turns {
+          if listed.boat_id == was.boat_id and listed.round is :first {
+            listed.start.at <= was.start.at
+              and next_whole_minute(listed.start.at) <= next_whole_minute(was.start.at)
+          }
+        }
+    }
+  }
+}
