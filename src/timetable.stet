@@ -175,3 +175,44 @@ pub proof fn turns_never_overlap(
         + unloading_ms(morning.plan, ahead.boxes)
   }
 }
+
+// No wait is longer than it has to be. A turn with nothing before it has none, and the one that's
+// directly behind `ahead` starts just as that ends.
+pub proof fn line_has_no_gaps(
+  morning: Morning,
+  boat: Str,
+  its_round: Round,
+  round: Round,
+  ticket: Int,
+  earliest: Moment,
+) {
+  claim if (every _, other in morning.landings {
+    every other_round: Round {
+      other.turn(other_round)?.stage is not some(:unloading(_))
+        and not waits_before(other, other_round, round, ticket)
+    }
+  }) {
+    total_wait_ms(morning, round, ticket, earliest) == 0
+  }
+
+  claim if morning.landings.get(boat) is some(landing)
+      and landing.turn(its_round) is some(ahead)
+      and waits_before(landing, its_round, round, ticket)
+      and (every id, other in morning.landings {
+        every other_round: Round {
+          (id == boat and other_round == its_round)
+            or waits_before(other, other_round, round, ticket)
+              == waits_before(other, other_round, its_round, ahead.ticket)
+        }
+      }) {
+    total_wait_ms(morning, round, ticket, earliest)
+      == total_wait_ms(morning, its_round, ahead.ticket, earliest)
+        + ahead.boxes * morning.plan.minutes_per_box.units * 600
+  }
+}
+
+spec fn waits_before(landing: Landing, its_round: Round, round: Round, ticket: Int) -> Bool {
+  landing.turn(its_round) is some(turn)
+    and turn.stage is :waiting
+    and (Int(its_round), turn.ticket) < (Int(round), ticket)
+}
