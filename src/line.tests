@@ -1,6 +1,8 @@
+import random
+import sim
 import tasks
 import extra/data_table { Query }
-import server/scenarios { TestClient, anonymous, wait }
+import server/scenarios { Reply, TestClient, anonymous, wait }
 import ./account { joined, signed_in }
 import ./main { play }
 import ./mornings { march, schedule }
@@ -120,46 +122,55 @@ test "a count isn't taken days ahead, and nothing is once the morning is over" w
 
 // ## Several at once
 
+// Makes `count` calls at once, and returns their replies. A scene is too long for one simulation to
+// try many orders, so a race takes a seed, which gives each call a head start of its own. A call
+// takes about 7 ms, so they still overlap.
+pub fn race(seed: sim.Seed, count: Int, call: concurrent fn(Int) -> Reply) -> List<Reply> {
+  var rng = random.new(seed)
+  delays = List.filled_by(count, _ => 1ms * rng.below(7))
+  simulate(only: [], () => tasks.map_index(count, i => {
+    sim.sleep(delays[i])
+    call(i)
+  }))
+}
+
 // Each turn as "Auk 20", in order.
-fn turns_of(client: TestClient) -> List<Text> {
+pub fn turns_of(client: TestClient) -> List<Text> {
   client.send(Server.board.on_date(march(1))).turns.map(turn => "{turn.boat} {turn.boxes}")
 }
 
-test "skippers who count and reserve at the same moment each get a time of their own"
-    with scenarios {
+test "skippers who count and reserve at the same moment each get a time of their own" (
+  seed: sim.Seed,
+) with scenarios {
   play(() => {
     ((ann, bo, cy), di) = (three_in_line(), skipper_of("Dunlin", "di"))
-    simulate(only: [], () => {
-      _ = tasks.map_index(5, i => match i {
-        0 => ann.client.post_call(Server.line.enter_count(ann.seen(20), 26))
-        1 => bo.client.post_call(Server.line.enter_count(bo.seen(10), 4))
-        2 => cy.client.post_call(Server.line.enter_count(cy.seen(30), 32))
-        else => di.client.post_call(Server.line.reserve(march(1), di.boat_id, 8))
-      })
-
-      turns = turns_of(ann.client)
-      expect turns[..4] == ["Auk 20", "Brent 4", "Coot 30", "Dunlin 8"]
-      expect turns[4..].sorted() == ["Auk 6", "Coot 2"]
-      starts =
-        ann.client.send(Server.board.on_date(march(1))).turns.map(turn => copy turn.start.text)
-      expect starts[..5] == ["10:00", "10:30", "10:36", "11:21", "11:33"]
-      expect starts[5] == if turns[4] == "Auk 6" { "11:42" } else { "11:36" }
+    _ = race(seed, 5, i => match i {
+      0 => ann.client.post_call(Server.line.enter_count(ann.seen(20), 26))
+      1 => bo.client.post_call(Server.line.enter_count(bo.seen(10), 4))
+      2 => cy.client.post_call(Server.line.enter_count(cy.seen(30), 32))
+      else => di.client.post_call(Server.line.reserve(march(1), di.boat_id, 8))
     })
+
+    turns = turns_of(ann.client)
+    expect turns[..4] == ["Auk 20", "Brent 4", "Coot 30", "Dunlin 8"]
+    expect turns[4..].sorted() == ["Auk 6", "Coot 2"]
+    starts = ann.client.send(Server.board.on_date(march(1))).turns.map(turn => copy turn.start.text)
+    expect starts[..5] == ["10:00", "10:30", "10:36", "11:21", "11:33"]
+    expect starts[5] == if turns[4] == "Auk 6" { "11:42" } else { "11:36" }
   })
 }
 
-test "a boat isn't taken off the line at the moment that it comes in" with scenarios {
+test "a boat isn't taken off the line at the moment that it comes in" (seed: sim.Seed)
+    with scenarios {
   play(() => {
     ((ann, _, _), (crew, _)) = (three_in_line(), invited("kit", :crew))
-    simulate(only: [], () => {
-      replies = tasks.map_index(2, i => match i {
-        0 => ann.client.post_call(Server.line.enter_count(ann.seen(20), 20))
-        else => crew.post_call(Server.line.leave(ann.seen(20)))
-      })
-
-      expect replies.count(reply => reply.status() == 200) == 1
-      expect turns_of(crew).has("Auk 20") == (replies[0].status() == 200)
+    replies = race(seed, 2, i => match i {
+      0 => ann.client.post_call(Server.line.enter_count(ann.seen(20), 20))
+      else => crew.post_call(Server.line.leave(ann.seen(20)))
     })
+
+    expect replies.count(reply => reply.status() == 200) == 1
+    expect turns_of(crew).has("Auk 20") == (replies[0].status() == 200)
   })
 }
 

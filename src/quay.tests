@@ -1,8 +1,9 @@
-import tasks
+import sim
 import test_tabs { css }
 import server/scenarios { TestClient, anonymous, becomes_true, kill, wait }
 import ./board { rows, totals, wait_until }
-import ./line { Skipper, three_in_line }
+import ./line { Skipper, race, three_in_line, turns_of }
+import ./logbook
 import ./main { play }
 import ./mornings { march }
 import ./people { invited }
@@ -146,17 +147,63 @@ test "the crew undoes a turn before counting it away" with scenarios, test_tabs 
   })
 }
 
-test "when two of the crew undo at once, only one step is undone" with scenarios {
+// ## Several at once
+
+test "when two of the crew undo at once, only one step is undone" (seed: sim.Seed) with scenarios {
   play(() => {
     (kit, (lu, _)) = (crane_open().3, invited("lu", :crew))
     kit.send(Server.quay.start(next_turn(kit)))
     kit.send(Server.quay.finish(latest_turn(kit)))
     (crew, seen) = ([copy kit, lu], latest_turn(kit))
-    simulate(only: [], () => {
-      replies = tasks.map_index(2, i => crew[i].post_call(Server.quay.undo(seen)))
-      expect replies.count(reply => reply.contains("Someone else has just changed that turn.")) == 1
-      expect console_of(kit).latest?.listed.status == :unloading
+    replies = race(seed, 2, i => crew[i].post_call(Server.quay.undo(seen)))
+    expect replies.count(reply => reply.contains("Someone else has just changed that turn.")) == 1
+    expect console_of(kit).latest?.listed.status == :unloading
+  })
+}
+
+test "a turn either starts or is counted away, and never both" (seed: sim.Seed) with scenarios {
+  play(() => {
+    (ann, _, _, crew) = crane_open()
+    seen = next_turn(crew)
+    replies = race(seed, 4, i => match i {
+      0 => crew.post_call(Server.quay.start(seen))
+      1 => crew.post_call(Server.line.enter_count(ann.seen(20, 26), 0))
+      2 => crew.post_call(Server.line.take_back_count(ann.seen(20, 26)))
+      else => ann.client.post_call(Server.line.leave(ann.seen(20, 26)))
     })
+
+    winner = replies.find_where(reply => reply.status() == 200)
+    expect replies.count(reply => reply.status() is 400 | 403 | 404) == 3
+    expect (console_of(crew).latest is not none) == (winner == 0)
+    expect turns_of(crew) == match winner {
+      some(0) => ["Auk 20", "Brent 10", "Coot 30", "Auk 6"]
+      some(2) => ["Auk 20", "Brent 10", "Coot 30"]
+      else => ["Brent 10", "Coot 30"]
+    }
+  })
+}
+
+test "a second turn doesn't start once a late boat has reserved" (seed: sim.Seed) with scenarios {
+  play(() => {
+    (_, bo, cy, crew) = crane_open()
+    crew.send(Server.line.leave(bo.seen(10)))
+    crew.send(Server.line.leave(cy.seen(30)))
+    crew.send(Server.quay.start(next_turn(crew)))
+    crew.send(Server.quay.finish(latest_turn(crew)))
+    seen = next_turn(crew)
+    replies = race(seed, 2, i => match i {
+      0 => crew.post_call(Server.quay.start(seen))
+      else => bo.client.post_call(Server.line.reserve(march(1), bo.boat_id, 8))
+    })
+
+    newest = copy crew.send(Server.logbook.page(march(1), "")).lines[0].text
+    expect newest == "Brent reserved a turn for 8 boxes."
+    if replies[0].status() == 200 {
+      expect turns_of(crew) == ["Auk 20", "Auk 6", "Brent 8"]
+    } else {
+      expect replies[0].contains("That turn isn't the next one.")
+      expect turns_of(crew) == ["Auk 20", "Brent 8", "Auk 6"]
+    }
   })
 }
 
