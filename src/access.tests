@@ -1,4 +1,4 @@
-import calls { Edit, Seen }
+import calls { Edit, ExportCall, Seen }
 import server/access_test { Customer }
 import server/scenarios { TestClient, anonymous }
 import server/two_worlds
@@ -6,9 +6,9 @@ import ./account { joined, signed_in }
 import ./line { Figures, skipper_of }
 import ./main { play }
 import ./mornings { Schedule, march, schedule }
-import ./people { invited }
+import ./people { id_of, invited }
 import ./quay { latest_turn, next_turn }
-import ./register { admitted_boat }
+import ./register { admitted_boat, entry_of }
 import ./boats
 
 // This fails if a user can see or change what's another's, or use what's only for a higher role. It
@@ -30,6 +30,17 @@ const crew_may_not = """
   except /_calls/register/list /_calls/register/waiting_count /_calls/mornings/list
   """
 
+// Someone who has been made a skipper, and has no boat.
+const demoted_may_not = """
+  /_calls/people/* /_calls/register/* /_calls/mornings/* /_calls/line/* /_calls/quay/*
+  /_calls/logbook/* /_calls/board/on_date except /_calls/register/waiting_count
+  """
+
+const needs_account = """
+  /_calls/* except /_calls/account/join /_calls/account/sign_in /_calls/reset/*
+  /_calls/session /_calls/sign_out
+  """
+
 fn all_day() -> Schedule { schedule(opens: "08:00", auction: "20:00") }
 
 fn with_open_crane(scene: fn()) {
@@ -45,8 +56,15 @@ fn set_up_users(name: Str) -> Customer {
   expect signed_out.post("/_calls/sign_out", "").status() == 204
   ((crew, _), (leaver, leaver_id)) =
     (invited("crew-{name}", :crew), invited("left-{name}", :harbor_master))
+  ((disabled, disabled_id), (demoted, demoted_id)) =
+    (invited("gone-{name}", :harbor_master), invited("was-{name}", :harbor_master))
+  master.send(Server.people.set_disabled(disabled_id, true))
+  master.send(Server.people.set_role(demoted_id, :skipper))
   reserve_and_stay_at_sea(skipper, crew, admitted_boat(skipper, name))
   unload(skipper, crew, admitted_boat(skipper, "{name} II"))
+
+  // This one is left waiting, so that `waiting_count` has something that it could leak.
+  _ = skipper.send(Server.boats.register("{name} III", "{name} 3", "{name} phone"))
   _ = master.send(Server.mornings.change(march(1), Edit.of(all_day(), all_day())))
   _ = master.send(Server.mornings.add(march(name.size), schedule()))
   Customer {
@@ -56,7 +74,12 @@ fn set_up_users(name: Str) -> Customer {
       "/_calls/people/* /_calls/register/* /_calls/mornings/* except /_calls/mornings/list /_calls/register/waiting_count",
       "/_calls/line/take_back_count /_calls/quay/*",
     ],
-    refused: [(signed_out, "/_calls/account/me"), (crew, crew_may_not)],
+    refused: [
+      (signed_out, "/_calls/account/me"),
+      (crew, crew_may_not),
+      (disabled, needs_account),
+      (demoted, demoted_may_not),
+    ],
     leavers: [(leaver, master.new_call(Server.people.set_disabled(leaver_id, true)))],
   }
 }
@@ -83,6 +106,76 @@ fn unload(skipper: TestClient, crew: TestClient, boat_id: Str) {
   crew.send(Server.quay.finish(latest_turn(crew)))
   crew.send(Server.quay.undo(latest_turn(crew)))
   crew.send(Server.quay.finish(latest_turn(crew)))
+}
+
+// ## People who have left
+// The access test only tries a leaver on reads that take an id, and this app has none. So these
+// send each call that takes one, and then show that it would have worked.
+
+test "a skipper who is disabled can't use their boats' ids, until they're enabled" with scenarios {
+  with_open_crane(() => {
+    (ann, master) = (skipper_of("Auk", "ann"), signed_in("admin"))
+    spare = ann.client.send(Server.boats.register("Tern", "T1", ""))
+    ann.reserve(20)
+    attempts = [
+      Server.line.declare(ann.seen(20), 15),
+      Server.line.enter_count(ann.seen(15), 15),
+      Server.line.leave(ann.seen(15, 15)),
+      Server.line.reserve(march(1), ann.boat_id, 5),
+      Server.boats.withdraw(spare),
+    ]
+
+    new_phone = Server.boats.set_phone(ann.boat_id, Edit.of("", "555 0100"))
+    master.send(Server.people.set_disabled(id_of(master, "ann"), true))
+    for call in attempts {
+      expect ann.client.send(call) fails e and e.kind is :signed_out
+    }
+
+    expect ann.client.send(new_phone) fails e and e.kind is :signed_out
+
+    master.send(Server.people.set_disabled(id_of(master, "ann"), false))
+    back = signed_in("ann")
+    for call in attempts { expect back.send(call) succeeds }
+    expect back.send(new_phone) == "555 0100"
+  })
+}
+
+type Removal = disabled | demoted
+
+test "a harbor master who is removed can't use the ids that they were shown" with scenarios {
+  removal = each(Removal.disabled, Removal.demoted)
+  with_open_crane(() => {
+    (ann, master, (max, max_id)) =
+      (skipper_of("Auk", "ann"), signed_in("admin"), invited("max", :harbor_master))
+    spare = ann.client.send(Server.boats.register("Tern", "T1", ""))
+    ann.reserve(20)
+    max.send(Server.line.enter_count(ann.seen(20), 20))
+    master.send(match removal {
+      :disabled => Server.people.set_disabled(max_id, true)
+      :demoted => Server.people.set_role(max_id, :skipper)
+    })
+
+    refuses_only(max, master, Server.quay.start(next_turn(master)))
+    refuses_only(max, master, Server.quay.finish(latest_turn(master)))
+    for _ in 0..2 {
+      refuses_only(max, master, Server.quay.undo(latest_turn(master)))
+    }
+
+    refuses_only(max, master, Server.line.enter_count(ann.seen(20, 20), 25))
+    refuses_only(max, master, Server.line.take_back_count(ann.seen(20, 25)))
+    refuses_only(max, master, Server.line.leave(ann.seen(20)))
+    refuses_only(max, master, Server.line.reserve(march(1), ann.boat_id, 5))
+    refuses_only(max, master, Server.register.suspend(Seen.of(entry_of(ann.boat_id))))
+    refuses_only(max, master, Server.register.admit(Seen.of(entry_of(ann.boat_id))))
+    refuses_only(max, master, Server.boats.withdraw(spare))
+    refuses_only(max, master, Server.people.set_role(id_of(master, "ann"), :crew))
+    refuses_only(max, master, Server.people.set_disabled(id_of(master, "ann"), true))
+  })
+}
+
+fn refuses_only(leaver: TestClient, master: TestClient, call: ExportCall<()>) {
+  expect leaver.send(call) fails e and e.kind is :signed_out | :forbidden | :not_found
+  expect master.send(call) succeeds
 }
 
 // ## Secrets
