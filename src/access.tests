@@ -1,8 +1,8 @@
 import calls { Edit, ExportCall, Seen }
 import server/access_test { Customer }
-import server/scenarios { TestClient, anonymous }
+import server/scenarios { TestClient, anonymous, checkpoint }
 import server/two_worlds
-import ./account { joined, signed_in }
+import ./account { joined, mailed_code, signed_in }
 import ./line { Figures, skipper_of }
 import ./main { play }
 import ./mornings { Schedule, march, schedule }
@@ -10,6 +10,7 @@ import ./people { id_of, invited }
 import ./quay { latest_turn, next_turn }
 import ./register { admitted_boat, entry_of }
 import ./boats
+import ./reset
 
 // This fails if a user can see or change what's another's, or use what's only for a higher role. It
 // finds each export by itself.
@@ -185,22 +186,22 @@ fn refuses_only(leaver: TestClient, master: TestClient, call: ExportCall<()>) {
 test "only a harbor master can tell what someone's email address is" with scenarios {
   set_time_limit(5m)
   two_worlds.run(play, worlds => {
-    (master, (bo, _)) = (signed_in("admin"), invited("bo"))
+    (master, (bo, _), (kit, _)) = (signed_in("admin"), invited("bo"), invited("kit", :crew))
     _ = worlds.secretly_either(
       owner: master,
-      outsiders: [copy bo, anonymous()],
+      outsiders: [copy bo, copy kit, anonymous()],
       () => master.post_call(Server.people.invite("Ann", "ann@example.com", :skipper)),
       () => master.post_call(Server.people.invite("Ann", "amy@example.com", :skipper)),
     )
 
-    try_to_plan(bo)
+    for outsider in [bo, kit] { try_to_plan(outsider) }
   })
 }
 
 test "a skipper can't tell another boat's phone number" with scenarios {
   set_time_limit(5m)
   two_worlds.run(play, worlds => {
-    (ann, bo) = (joined("ann"), joined("bo"))
+    (ann, bo, _) = (joined("ann"), joined("bo"), joined("spare"))
     (auk, _) = (admitted_boat(ann, "Auk"), admitted_boat(bo, "Brent"))
     _ = signed_in("admin").send(Server.mornings.add(march(2), schedule()))
     _ = worlds.secretly_either(
@@ -212,13 +213,14 @@ test "a skipper can't tell another boat's phone number" with scenarios {
 
     _ = bo.post_call(Server.boats.set_phone(auk, Edit.of("555 0100", "")))
     try_to_plan(bo)
+    for outsider in [bo, anonymous()] { try_to_set_password(outsider) }
   })
 }
 
 test "someone who has only joined can't tell what a boat has caught" with scenarios {
   set_time_limit(5m)
   two_worlds.run(with_open_crane, worlds => {
-    (ann, mal) = (skipper_of("Auk", "ann"), joined("mal"))
+    (ann, mal, _) = (skipper_of("Auk", "ann"), joined("mal"), joined("spare"))
     _ = mal.send(Server.boats.register("Spy", "S1", ""))
     ann.reserve(20)
     _ = worlds.secretly_either(
@@ -230,6 +232,22 @@ test "someone who has only joined can't tell what a boat has caught" with scenar
 
     _ = mal.post_call(Server.line.leave(ann.seen(20, 15)))
     try_to_plan(mal)
+    for outsider in [mal, anonymous()] { try_to_set_password(outsider) }
+  })
+}
+
+test "a skipper can't tell how many boats are waiting to be admitted" with scenarios {
+  set_time_limit(5m)
+  two_worlds.run(with_open_crane, worlds => {
+    (ann, bo, _) = (joined("ann"), skipper_of("Brent", "bo").client, joined("spare"))
+    _ = worlds.secretly(
+      owner: ann,
+      outsiders: [copy bo, anonymous()],
+      () => ann.post_call(Server.boats.register("Auk", "PD 9", "")),
+    )
+
+    try_to_plan(bo)
+    for outsider in [bo, anonymous()] { try_to_set_password(outsider) }
   })
 }
 
@@ -237,4 +255,11 @@ test "someone who has only joined can't tell what a boat has caught" with scenar
 fn try_to_plan(outsider: TestClient) {
   _ = outsider.post_call(Server.mornings.add(march(9), schedule()))
   _ = outsider.post_call(Server.mornings.change(march(2), Edit.of(schedule(), schedule())))
+}
+
+// Nor can it make up a mailed code, so this gets a real one for a spare account.
+fn try_to_set_password(outsider: TestClient) {
+  since = checkpoint()
+  outsider.send(Server.reset.send_link("spare@example.com"))
+  outsider.send(Server.reset.set_password(mailed_code("spare", since), "a-password"))
 }

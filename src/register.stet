@@ -5,6 +5,7 @@ import server/backend { Staff, User }
 import ./access
 import ./account
 import ./boats { mark_key }
+import ./roles { Role }
 import ./state { Boat, Standing, State }
 
 // What a harbor master's decision on a boat rests on.
@@ -28,6 +29,8 @@ export query list(user: User, db: State) -> List<ListedBoat> {
 
 // It's 0 for anyone who couldn't admit them.
 export query waiting_count(user: User, db: State) -> Int {
+  claim if user.role < Role.harbor_master.rank() { succeeds and result == 0 }
+
   if not access.is_master(user) { return 0 }
   access.all_boats(db, user).count(((_, boat)) => boat.standing is :waiting)
 }
