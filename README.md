@@ -17,28 +17,47 @@ Harbor masters can demote or disable each other.
 ## What's proved
 For every mutation, including any that's added later:
 - When one boat's declaration or count changes, no other boat's first turn has longer to wait.
-- A first turn that's new, that grows, or whose declaration is raised goes behind every other first turn. Any other keeps its place.
+- A first turn that's new, that grows, or whose declaration is raised goes behind every other first turn. A second turn that's new or that grows goes behind every other second turn. Any other turn keeps its place.
+- A turn that has started isn't removed and doesn't grow, unless it has first gone back in the line. A corrected count leaves its stage and times alone, and no recorded time is replaced by another.
+- A turn only goes on the crane if it's then alone there, and a second turn only if no first turn is waiting.
+- While a boat is in the line, only its skipper changes its declaration. The exception is a cleared count, which makes it what the first turn holds, and only the crew clears one.
+- A skipper changes only their own boats' turns, and only until they begin unloading. Only an admitted boat can reserve.
+- Only a harbor master plans a morning, admits a boat or suspends one. A morning is only added or called off with an empty line, and never changes once it's over.
+- A boat that was admitted is never removed, renamed or given to another skipper.
 - No entry in the logbook is changed or removed.
 
-For the functions that decide, which the mutations are only tested to call:
-- The line can always take the count of a boat that's in it and hasn't begun unloading. Its turns then add up to exactly that count, with no more in the first than was declared.
-- A smaller count or declaration, before unloading begins, shortens the wait of each first turn behind it by all the time that's saved.
-- A waiting turn's wait includes the whole of each waiting turn ahead of it, and a second turn is behind every first turn.
-- A turn only starts on a crane that's open and free, with no boat at the quay ahead of it, and a second turn only if no first turn is waiting.
-- Only a boat's skipper can change its declaration, and only they or the crew can do anything else for it. Only an admitted boat can reserve.
-- A saved phone number can be opened only for its skipper, the crew or a harbor master.
+For every board that the server sends:
+- It lists each of the morning's turns, and no other, with its boxes, its start and its end. A waiting turn starts when its wait is up, counting from the crane's opening or from now. Until the morning is over, that start is printed as the next whole minute, and a turn is marked as missing the auction exactly if it ends after the auction's start.
+- So between two boards for the same moment, one from before a boat's declaration or count changed and one from after, no other boat's waiting first turn starts later, exactly or to the minute.
 
-These proofs are about waits, as src/timetable.stet adds them up. That the sum is no longer than it should be, and the clock time that it becomes, are only tested, against a plain model and by hand.
+For the functions that decide, which the mutations are only tested to call:
+- The line takes any count for a boat that's in it, unless that would empty a turn that has started, or grow a second turn that has. Its turns then add up to exactly that count, with no more in the first than was declared.
+- A smaller count or declaration, before unloading begins, shortens the wait of each first turn behind it by all the time that's saved.
+- A waiting turn's wait includes the whole of each waiting turn ahead of it, and a second turn is behind every first turn. It starts just as the waiting turn directly ahead ends, and has no wait if the crane is free and none is ahead.
+- A turn only starts on a crane that's open and free, with no boat at the quay ahead of it. If a turn may go, one is offered, and an open, free crane takes it.
+- A turn can be finished exactly when it's on the crane. Only the turn on the crane can be undone, or else the one with the latest recorded finish. Starting, finishing and undoing each change that turn's stage, and nothing else.
+- The skipper of an admitted boat isn't refused permission to reserve, declare, count or leave before it begins unloading.
+- A saved phone number can be opened only for its skipper, the crew or a harbor master. The count of waiting boats is 0 for anyone but a harbor master.
+
+The proofs stop at the server's reply, and trust Stet's store. Those for every mutation are about changes, so they say nothing of rows that an earlier release saved. A start can still slip for other reasons than a catch, such as an idle crane, an overrun, an undo or a new plan.
 
 ## What's checked on every change
-A change saves nothing if a boat's turns wouldn't add up, the crane would hold two turns, a morning that's over would change, a skipper would act for another's boat, or anyone but a harbor master would plan a morning or admit a boat.
+The rules for every mutation are also checked before anything is saved. So are two that aren't proved: only a harbor master sets someone else's name, or changes someone else's phone number. That a boat's turns add up is a `where` on the saved type, so no other value can be saved.
 
 ## What's only tested
-Everything on the page, including its times, totals and drawing. Also time zones, which turns are shown as missing the auction, the logbook's wording, and that a newcomer can't see the line. The tests include stale screens, people acting at once, lost replies, crashes, and a morning of 200 boats.
+- Everything on the page, including its totals and drawing.
+- How a time is put into words, in the harbor's zone. Also the board's order, places and statuses, how many minutes a turn is late by, and the start that's offered to a boat before it reserves.
+- That each change is written in the logbook, and its wording.
+- Who may read what: that a newcomer can't see the line, that email addresses and waiting boats stay hidden, and that someone who is disabled or demoted loses their access.
+
+A plain model of the line has to agree with the real one through generated mornings, with turns on the crane, corrected and cleared counts, undos and new plans. Five races each run from 128 seeds under `--thorough`. Other tests have stale screens, lost replies, crashes, and a morning of 200 boats.
+
+The access test prints two "not tested" notes, since it looks for a name in `register/waiting_count`'s reply, which is a number, and for a read that takes an id, which this app doesn't have. src/access.tests has scenes for both.
 
 ## Reading the code
 - The rules of the line are plain functions, in src/landing.stet, morning.stet, timetable.stet and crane.stet.
 - src/state.stet has the saved data and what every change has to obey, with src/fair_play.stet. src/access.stet says who may see and do what.
+- src/board_claims.stet says what's proved of a board's times.
 - The page reads src/board.stet, and writes through line.stet, quay.stet and mornings.stet. It starts in site/src/app.stet.
 
 The page uses Stet's look, data tables, dialogs, menus, toasts, tooltips and combobox. It leaves out extra/sortable, since nobody may drag a boat up the line, and tabs, since each morning has an address and is reached by a link.
