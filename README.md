@@ -18,7 +18,7 @@ Harbor masters can demote or disable each other.
 For every mutation, including any that's added later:
 - When one boat's declaration or count changes, no other boat's first turn has longer to wait.
 - A first turn that's new, that grows, or whose declaration is raised goes behind every other first turn. A second turn that's new or that grows goes behind every other second turn. Any other turn keeps its place.
-- A turn that has started isn't removed and doesn't grow, unless it has first gone back in the line. A corrected count leaves its stage and times alone, and no recorded time is replaced by another.
+- A turn that has started isn't removed and doesn't grow, unless it has first gone back in the line. A corrected count leaves its stage and times alone, and a recorded time stays as it is until the turn is taken back a stage.
 - A turn only goes on the crane if it's then alone there, and a second turn only if no first turn is waiting.
 - While a boat is in the line, only its skipper changes its declaration. The exception is a cleared count, which makes it what the first turn holds, and only the crew clears one.
 - A skipper changes only their own boats' turns, and only until they begin unloading. Only an admitted boat can reserve.
