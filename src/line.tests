@@ -93,6 +93,20 @@ test "a suspended boat keeps its turn, but can't reserve another" with scenarios
   })
 }
 
+test "a boat that has passed to a new skipper doesn't get a second place" with scenarios {
+  play(() => {
+    ((ann, _, _), master) = (three_in_line(), signed_in("admin"))
+    master.send(Server.register.suspend(Seen.of(entry_of(ann.boat_id))))
+    di = skipper_of("AUK", "di")
+    expect di.reserve(20) fails e and e.message.contains("under another entry")
+    expect turns_of(master) == ["Auk 20", "Brent 10", "Coot 30"]
+
+    master.send(Server.line.leave(ann.seen(20)))
+    di.reserve(20)
+    expect turns_of(master) == ["Brent 10", "Coot 30", "AUK 20"]
+  })
+}
+
 test "a declaration from a screen that's out of date doesn't cost a place" with scenarios {
   play(() => {
     (ann, _, _) = three_in_line()
