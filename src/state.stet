@@ -5,6 +5,7 @@ import server/members
 import server/private_rows { Private }
 import server/saved_state
 import server/store
+import ./boats { mark_key }
 import ./fair_play
 import ./landing { Landing }
 import ./log_entry { LogEntry }
@@ -251,6 +252,24 @@ fn guard_mornings(before: State, after: State, edit tx: saved_state.Tx) {
   )
   kept_only_admitted = tx.keeps_rule("only an admitted boat can reserve", only_admitted)
   proved require kept_only_admitted
+
+  one_place = all_morning_edits(before, after, (was, morning) => {
+    morning.landings.all((id, _) => {
+      was.landings.has(id)
+        or morning.landings.all((other, _) => other == id or not is_same_hull(before, id, other))
+    })
+  })
+
+  kept_one_place =
+    tx.keeps_rule("a boat has one place each morning, under all of its entries", one_place)
+  proved require kept_one_place
+}
+
+// A boat that has changed hands has an entry in the register for each skipper.
+fn is_same_hull(db: State, id: Str, other_id: Str) -> Bool {
+  db.boats.get(id) is some(boat)
+    and db.boats.get(other_id) is some(other)
+    and mark_key(boat.mark) == mark_key(other.mark)
 }
 
 // Tests each boat whose landing changed, with that landing as it was and as it is.

@@ -10,13 +10,15 @@ fn boat_of(skipper_id: Str, standing: Standing) -> Boat {
   Boat { name: "Tern", mark: "T1", skipper_id, standing }
 }
 
-// Ann has two admitted boats, one of them in the line, and one that's waiting.
+// Ann has two admitted boats, one of them in the line, and one that's waiting. Bo has an entry for
+// the one that's in the line too.
 fn sample_state(morning: Morning) -> State {
   var sample = State {}
   sample.boats.insert("tern", boat_of("ann", :admitted))
   sample.boats.insert("new", boat_of("ann", :waiting))
   sample.contacts.insert("tern", Private("ann", Contact { phone: "556" }))
-  sample.boats.insert("auk", boat_of("ann", :admitted))
+  sample.boats.insert("auk", Boat { ..boat_of("ann", :admitted), mark: "A1" })
+  sample.boats.insert("sold", Boat { ..boat_of("bo", :admitted), mark: "a 1" })
   sample.mornings.insert(day, morning)
   sample.logbook.insert((day, "1"), LogEntry {
     at: at("01:00"),
@@ -128,6 +130,18 @@ test "a skipper only acts for their own boats, and only an admitted boat can res
   expect forcing("tern", Landing.reserved(5, 4), "bo", :skipper)
     == "a skipper only acts for their own boats, until they unload"
   expect forcing("new", Landing.reserved(5, 4)) == "only an admitted boat can reserve"
+}
+
+test "a boat has one place each morning, under all of its entries" {
+  expect forcing("sold", Landing.reserved(5, 4))
+    == "a boat has one place each morning, under all of its entries"
+
+  // A line that an earlier release let it into twice can still be worked.
+  var doubled = three_boats()
+  doubled.reserve("sold", 5)
+  var after = copy doubled
+  after.enter_count("sold", 5)
+  expect broken_rule("cy", :crew, db => db.mornings.put(day, after), morning: doubled) is none
 }
 
 // Returns the rule that's broken by forcing this landing on Ann's Auk, which declared 20 boxes and
