@@ -20,7 +20,7 @@ Each has the answer that the app gives today.
 5. A small catch, or a lowered declaration, brings the boats behind it forward, and costs nobody their place.
 6. The crane takes one turn at a time, and no second turn goes on it while a first turn is waiting.
 7. A first turn never grows without going to the back, and no turn grows or is removed once it has started.
-8. Only a boat that the harbor master has admitted can reserve, and it has one place each morning.
+8. Only a boat that the harbor master has admitted can reserve, and it has one place each morning, even if it has changed hands and is in the register twice.
 9. The logbook is never edited, and neither is a morning that's over.
 10. Each person sees and does only what this table says.
 
@@ -46,5 +46,5 @@ Each has the answer that the app gives today.
 - A new plan keeps everyone's place and changes their times. A morning can be called off only while no boat is in its line.
 - The first screen shows the earliest open morning, and moves on an hour into its auction unless turns are left.
 - A skipper can have five boats waiting to be admitted. Two admitted boats can't have the same registration, ignoring case, spaces, dots and hyphens.
-- A suspended boat keeps its turns, and its skipper still sees the line, but it can't reserve. A boat that has been admitted can't be renamed, removed or given to another skipper.
+- A suspended boat keeps its turns, and its skipper still sees the line, but it can't reserve. If its registration is admitted again for a new skipper, they can't reserve in a morning that has the old entry in its line. A boat that has been admitted can't be renamed, removed or given to another skipper.
 - A phone number is optional. Nobody is sent mail or a message when their time changes.

@@ -21,7 +21,7 @@ For every mutation, including any that's added later:
 - A turn that has started isn't removed and doesn't grow, unless it has first gone back in the line. A corrected count leaves its stage and times alone, and a recorded time stays as it is until the turn is taken back a stage.
 - A turn only goes on the crane if it's then alone there, and a second turn only if no first turn is waiting.
 - While a boat is in the line, only its skipper changes its declaration. The exception is a cleared count, which makes it what the first turn holds, and only the crew clears one.
-- A skipper changes only their own boats' turns, and only until they begin unloading. Only an admitted boat can reserve.
+- A skipper changes only their own boats' turns, and only until they begin unloading. Only an admitted boat can reserve, and not while a boat with the same registration is in that line.
 - Only a harbor master plans a morning, admits a boat or suspends one. A morning is only added or called off with an empty line, and never changes once it's over.
 - A boat that was admitted is never removed, renamed or given to another skipper.
 - No entry in the logbook is changed or removed.

@@ -3,6 +3,7 @@ import calls { Seen }
 import time
 import server/backend { Now, User }
 import ./access { LineAction }
+import ./boats { mark_key }
 import ./landing { Boxes, Count, Landing }
 import ./morning { Morning }
 import ./state { State }
@@ -24,8 +25,19 @@ export mutation reserve(
   boxes: Boxes,
 ) {
   var morning = access.line(db, user, date, boat_id, :reserve, now)
+  hull = mark_key(access.boat_in_line(db, boat_id).mark)
+  if not morning.landings.has(boat_id) and hulls_in(db, morning).has(hull) {
+    fail calls.invalid("That boat is already in the line, under another entry in the register.")
+  }
+
   morning.reserve(boat_id, boxes)
   db.mornings.put(date, morning)
+}
+
+// The `mark_key` of each boat in the line. A boat that has changed hands may be there under its old
+// entry, which keeps its turns when it's suspended.
+pub fn hulls_in(db: State, morning: Morning) -> Set<Text> {
+  Set.of(morning.landings.keys().map(id => mark_key(access.boat_in_line(db, id).mark)))
 }
 
 export mutation declare(user: User, edit db: State, now: Now, seen: Seen<Figures>, boxes: Boxes) {

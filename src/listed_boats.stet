@@ -2,6 +2,7 @@
 import time
 import server/backend { User }
 import ./access { LineAction }
+import ./boats { mark_key }
 import ./harbor_clock { ClockTime, HarborClock }
 import ./landing { Landing }
 import ./line { Figures }
@@ -29,6 +30,7 @@ pub fn list(
   clock: HarborClock,
   now: Moment,
 ) -> List<BoardBoat> {
+  hulls = line.hulls_in(db, morning)
   access.boats_to_act_for(db, user).filter_map(((id, boat)) => {
     landing = morning.landings.get(id)
     if landing is none and boat.standing is not :admitted { return none }
@@ -42,7 +44,7 @@ pub fn list(
       first_turn_boxes: landing?.first?.boxes else 0,
       start_at_back: clock.forecast(start_at_back(morning, id, now)),
       offered: LineAction.all.filter(action => {
-        applies(action, landing, morning.plan, now)
+        applies(action, landing, hulls.has(mark_key(boat.mark)), morning.plan, now)
           and access.line_refusal(user, boat, landing, action) is none
       }),
     }
@@ -55,9 +57,9 @@ fn start_at_back(morning: Morning, boat_id: Str, now: Moment) -> Moment {
   timetable.start_of(others, :first, others.last_ticket(), now)
 }
 
-fn applies(action: LineAction, found: Landing?, plan: Plan, now: Moment) -> Bool {
+fn applies(action: LineAction, found: Landing?, has_place: Bool, plan: Plan, now: Moment) -> Bool {
   if plan.is_over(now) { return false }
-  landing = found else return action is :reserve
+  landing = found else return action is :reserve and not has_place
   match action {
     :reserve => false
     :declare => landing.count is none

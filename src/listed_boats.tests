@@ -9,6 +9,7 @@ import ./main { play }
 import ./mornings { march, schedule }
 import ./people { invited }
 import ./quay { crane_open, next_turn }
+import ./register { entry_of }
 
 fn own_turns(tab: BrowserTab) -> List<Text> { tab.texts(css(".own-turn strong, .own-turn p")) }
 
@@ -175,6 +176,20 @@ test "the board offers each person just what the server allows them" with scenar
     }
 
     if boat.offered.get(each(0..3)) is some(action) { attempt(client, boat, action) }
+  })
+}
+
+test "a boat that's in the line under its old entry isn't offered another place"
+    with scenarios, test_tabs {
+  play(() => {
+    ((ann, _, _), master) = (three_in_line(), signed_in("admin"))
+    master.send(Server.register.suspend(Seen.of(entry_of(ann.boat_id))))
+    tab = skipper_of("AUK", "di").client.open_tab("/")
+    expect tab.has_text(css(".own-turns"), "already in the line")
+    expect not tab.is_visible("Reserve a turn")
+    expect not master.open_tab("/", browser: "office").is_visible("Add a boat")
+    ann.client.send(Server.line.leave(ann.seen(20)))
+    expect becomes_true(5s, () => tab.is_visible("Reserve a turn"))
   })
 }
 

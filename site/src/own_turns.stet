@@ -15,8 +15,10 @@ pub view OwnBoatPanel(date: time.Date, boat: BoardBoat, turns: List<ListedTurn>)
       for turn in turns { <OwnTurn turn={turn}/> }
       if turns.is_empty() { <p>"You came in empty, so you have no turn."</p> }
       <Choices boat={boat} figures={figures}/>
-    } else {
+    } else if boat.offered.has(:reserve) {
       <ReserveForm date={date} boat={boat}/>
+    } else {
+      <p>"This boat is already in the line, under another entry in the register. Ask the crew."</p>
     }
   </article>
 }
