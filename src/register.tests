@@ -48,6 +48,16 @@ test "one hull isn't admitted twice, but can pass to a new skipper" with scenari
   })
 }
 
+test "one hull isn't admitted twice for having its registration pasted in" with scenarios {
+  play(() => {
+    _ = admitted_boat(joined("ann"), "PD 340")
+    pasted = each("PD\u{a0}340", "PD\u{2011}340", "PD \u{2013} 340")
+    twin = joined("bo").send(Server.boats.register("Tern", pasted, ""))
+    expect signed_in("admin").send(Server.register.admit(Seen.of(entry_of(twin)))) fails e
+      and e.message.contains("is already admitted")
+  })
+}
+
 test "the crew reads the register but can't change it, and a skipper can do neither"
     with scenarios {
   play(() => {
