@@ -26,6 +26,33 @@ test "a boat isn't registered twice, however its mark is spelled" with scenarios
   })
 }
 
+// Unicode lists each property as the first and last code of each range.
+fn chars_with(property: Str) -> List<Char> {
+  ranges = unicode.property_ranges(property) else panic("not a property")
+  var chars = List<Char>()
+  for range in ranges.chunks(2) {
+    for code in range[0]..=range[1] { chars.push(Char(u32(code))) }
+  }
+
+  chars
+}
+
+test "no space, dash or invisible character makes a registration another boat's" {
+  for property in ["White_Space", "Dash", "Default_Ignorable_Code_Point"] {
+    for char in chars_with(property) {
+      expect mark_key("{char}PD{char}340{char}") == mark_key("PD340")
+    }
+  }
+}
+
+expect mark_key("ＰＤ．３４０") == mark_key("p.d. 340")
+
+test "a letter or a digit of any script does make it another boat's" (char: Char) {
+  if unicode.is_letter(char) and not unicode.is_default_ignorable(char) or unicode.is_digit(char) {
+    expect mark_key("PD{char}340") != mark_key("PD340")
+  }
+}
+
 test "a skipper can have only five boats waiting" with scenarios {
   play(() => {
     ann = joined("ann")
