@@ -45,6 +45,6 @@ Each has the answer that the app gives today.
 - There's one morning for each date. It can't be planned once its auction has started, and it's over 12 hours after that start. Boats can reserve until then.
 - A new plan keeps everyone's place and changes their times. A morning can be called off only while no boat is in its line.
 - The first screen shows the earliest open morning, and moves on an hour into its auction unless turns are left.
-- A skipper can have five boats waiting to be admitted. Two admitted boats can't have the same registration, ignoring case, spaces, dots and hyphens.
+- A skipper can have five boats waiting to be admitted. Two admitted boats can't have the same registration, ignoring case, character width, dots, invisible characters, and any kind of space or dash.
 - A suspended boat keeps its turns, and its skipper still sees the line, but it can't reserve. If its registration is admitted again for a new skipper, they can't reserve in a morning that has the old entry in its line. A boat that has been admitted can't be renamed, removed or given to another skipper.
 - A phone number is optional. Nobody is sent mail or a message when their time changes.

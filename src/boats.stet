@@ -67,7 +67,20 @@ export mutation withdraw(user: User, edit db: State, id: Text) {
   db.contacts.remove(id)
 }
 
-// "PD 340", "pd340" and "PD-340" are the same boat.
+// "PD 340", "pd340" and "PD-340" are the same boat, whichever keyboard or document they came from.
 pub fn mark_key(mark: Str) -> Text {
-  unicode.name_key(mark).replace(" ", "").replace("-", "").replace(".", "")
+  var key = ""
+  for char in unicode.name_key(unicode.nfkc(mark)).chars {
+    if not is_separator(char) { key.push_char(char) }
+  }
+
+  key
+}
+
+// Unicode doesn't file the minus sign or the swung dash under dashes.
+fn is_separator(char: Char) -> Bool {
+  char.is_space()
+    or char is '.' | '\u{2212}' | '\u{2053}'
+    or unicode.category(char) is :dash_punctuation
+    or unicode.is_default_ignorable(char)
 }
