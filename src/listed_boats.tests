@@ -103,6 +103,16 @@ test "a skipper lowers a declaration for nothing, and is warned before raising i
   })
 }
 
+test "a skipper is warned of a raise that's typed with a comma" with scenarios, test_tabs {
+  play(() => {
+    tab = three_in_line().0.client.open_tab("/")
+    tab.click("Change the declaration")
+    tab.type("Boxes you now expect", "1,000")
+    expect outcome(tab).starts_with("You'd give up your place")
+    expect not tab.is_visible("Save the declaration")
+  })
+}
+
 test "a lowering that another device has turned into a raise isn't sent unread"
     with scenarios, test_tabs {
   play(() => {
