@@ -2,9 +2,9 @@
 import calls { Seen }
 import test_tabs { BrowserTab, css, role }
 import server/scenarios { TestClient, becomes_true, wait }
-import ./account { signed_in }
+import ./account { sign_in_by_form, signed_in }
 import ./board { rows }
-import ./line { skipper_of, three_in_line }
+import ./line { skipper_of, three_in_line, turns_of }
 import ./main { play }
 import ./mornings { march, schedule }
 import ./people { invited }
@@ -110,6 +110,53 @@ test "a skipper is warned of a raise that's typed with a comma" with scenarios, 
     tab.type("Boxes you now expect", "1,000")
     expect outcome(tab).starts_with("You'd give up your place")
     expect not tab.is_visible("Save the declaration")
+  })
+}
+
+// Ways to type a number on either side of Auk's 20, and some that aren't a number of boxes.
+const spellings: List<Text> = [
+  "15", "25", " 015 ", "+25", "1,000", "1.000", "1 000", "１５", "２５", "١٥", "٢٥", "25\u{a0}",
+  "25.0", "1e2", "-25", "10000", "",
+]
+
+fn anns_tab_in(language: Str) -> BrowserTab {
+  tab = test_tabs.open_blank_tab()
+  tab.set_language(language)
+  tab.visit("/")
+  sign_in_by_form(tab, "ann", "a-password")
+  tab
+}
+
+test "however a declaration is typed, the dialog says just what saving it does"
+    with scenarios, test_tabs {
+  set_time_limit(120s)
+  play(() => {
+    ((ann, _, _), tab) = (three_in_line(), anns_tab_in(each("en-US", "de-DE")))
+    tab.click("Change the declaration")
+    tab.type("Boxes you now expect", spellings[each(0..spellings.size)])
+    (said, is_red) = (outcome(tab), tab.is_visible("Raise it and go to the back"))
+    tab.press_in("Boxes you now expect", "enter")
+    first = copy turns_of(ann.client)[0]
+    lost_place = first == "Brent 10"
+    expect said.starts_with("You'd give up your place") == lost_place and is_red == lost_place
+    expect said.is_empty() == (first == "Auk 20")
+  })
+}
+
+test "however a count is typed, the dialog says just what saving it does"
+    with scenarios, test_tabs {
+  set_time_limit(120s)
+  play(() => {
+    ((ann, _, _), tab) = (three_in_line(), anns_tab_in(each("en-US", "de-DE")))
+    tab.click("I'm in: enter the count")
+    tab.type("Boxes aboard", spellings[each(0..spellings.size)])
+    said = outcome(tab)
+    tab.press_in("Boxes aboard", "enter")
+    match ann.client.send(Server.board.on_date(march(1))).turns[0].count {
+      none => expect said == ""
+      some(count) if count < 20 => expect said.contains("shrinks to {count} boxes")
+      some(count) => expect said.ends_with("takes the other {count - 20}.")
+    }
   })
 }
 
