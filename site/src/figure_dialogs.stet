@@ -1,6 +1,8 @@
-// The dialogs that change a boat's numbers. Each says what will happen before it's saved.
+// The dialogs that change a boat's numbers. Each says what will happen before it's saved. Its
+// field is tied to a number, so that the dialog reads what's typed just as the form does.
 import calls
 import widgets/dialog
+import ../../src/landing { Boxes, Count }
 import ../../src/line { Figures }
 import ../../src/listed_boats { BoardBoat }
 import ./layout { Field }
@@ -8,7 +10,7 @@ import ./wording { boxes }
 
 pub view CountDialog(boat: BoardBoat, figures: Figures, on.close) {
   live decision = calls.deciding_on(figures)
-  var typed = ""
+  var typed: Count? = none
 
   <dialog.Dialog aria-label="{boat.name}'s real count" on.close={on.close()}>
     <form
@@ -32,7 +34,7 @@ pub view CountDialog(boat: BoardBoat, figures: Figures, on.close) {
         autofocus
       />
       <div role="status">
-        if @typed.trim().to_int() is some(count) and count >= 0 {
+        if @typed is some(count) {
           <p class="alert outcome" class.warning={count != boat.first_turn_boxes}>
             {count_outcome(count, boat.first_turn_boxes)}
           </p>
@@ -62,8 +64,8 @@ fn count_outcome(count: Int, held: Int) -> Text {
 
 pub view DeclareDialog(boat: BoardBoat, figures: Figures, on.close) {
   live decision = calls.deciding_on(figures)
-  var typed = ""
-  live declared = @typed.trim().to_int() else figures.declared
+  var typed: Boxes? = none
+  live declared = @typed else figures.declared
 
   <dialog.Dialog aria-label="{boat.name}'s declaration" on.close={on.close()}>
     <form
@@ -88,7 +90,7 @@ pub view DeclareDialog(boat: BoardBoat, figures: Figures, on.close) {
           <p class="alert warning outcome">
             "You'd give up your place, and start at about {boat.start_at_back.text}. To keep it, leave the declaration as it is, and the extra boxes will get a second turn."
           </p>
-        } else if 0 < @declared < figures.declared {
+        } else if @declared < figures.declared {
           <p class="alert outcome">
             "You keep your place. Raising it again later would cost you that."
           </p>
