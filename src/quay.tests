@@ -1,6 +1,6 @@
 import sim
 import test_tabs { css }
-import server/scenarios { TestClient, anonymous, becomes_true, kill, wait }
+import server/scenarios { TestClient, anonymous, becomes_true, kill, move_clock, wait }
 import ./board { rows, totals, wait_until }
 import ./line { Skipper, race, three_in_line, turns_of }
 import ./logbook
@@ -86,6 +86,26 @@ test "a press by mistake is undone" with scenarios, test_tabs {
     expect rows(tab)[0].contains("Auk 20 On the crane")
     tab.click("Undo the start")
     expect rows(tab)[0].contains("Auk 20 Next up")
+  })
+}
+
+test "undo takes back the turn that was just finished, though the clock was set back"
+    with scenarios, test_tabs {
+  play(() => {
+    (_, bo, _, crew) = crane_open()
+    bo.client.send(Server.line.enter_count(bo.seen(10), 10))
+    crew.send(Server.quay.start(next_turn(crew)))
+    wait(20m)
+    crew.send(Server.quay.finish(latest_turn(crew)))
+    move_clock(-10m)
+    crew.send(Server.quay.start(next_turn(crew)))
+    wait(5m)
+    tab = crew.open_tab("/")
+    tab.click("Finish Brent")
+    expect tab.is_visible("The crane is free. Brent finished at 10:15.")
+    tab.click("Undo the finish")
+    expect rows(tab)[..2]
+      == ["10:00-10:20 Auk 20 Finished, In time", "10:10-10:26 Brent 10 On the crane, In time"]
   })
 }
 
