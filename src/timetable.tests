@@ -19,6 +19,7 @@ type Step =
   | undo(Hull, Round)
   | replan(opens_after_four: Minutes, quarter_minutes_per_box: Few)
   | wait(Minutes)
+  | set_clock_back(Minutes)
   // These press the button that the crew is offered, so that more runs get far into a morning.
   | start_next
   | finish_latest
@@ -54,7 +55,7 @@ fn Model.apply(edit self, step: Step, now: Moment) -> Bool {
       (@opens_at, @per_box) = (at("04:00") + 1m * minutes, 15s * quarters)
       true
     }
-    :wait(_) => true
+    :wait(_) | :set_clock_back(_) => true
     :start_next => @start(now)
     :finish_latest => @finish(now)
     :undo_latest => @undo()
@@ -167,7 +168,7 @@ fn Model.rows(self, now: Moment) -> List<Row> {
     end = until else max(since + @per_box * boxes, now)
     stage = if until is none { "unloading" } else { "finished" }
     rows.push(Row { id, boxes, stage, start: since, end })
-    free_at = max(free_at, end)
+    if until is none { free_at = max(free_at, end) }
   }
 
   for Queued { id, boxes } in @waiting(@firsts + @seconds) {
@@ -193,7 +194,7 @@ fn apply(edit morning: Morning, step: Step, now: Moment) -> Bool {
       :finish(hull, round) => crane.finish(edit morning, TurnId { boat: hull.name, round }, now)
       :undo(hull, round) => crane.undo(edit morning, TurnId { boat: hull.name, round })
       :replan(minutes, quarters) => morning.plan = plan_of(minutes, quarters)
-      :wait(_) => {}
+      :wait(_) | :set_clock_back(_) => {}
       :start_next => crane.start(edit morning, crane.next_up(morning) else return false, now)
       :finish_latest => crane.finish(edit morning, crane.latest(morning) else return false, now)
       :undo_latest => crane.undo(edit morning, crane.latest(morning) else return false)
@@ -227,11 +228,17 @@ fn rows_of(morning: Morning, now: Moment) -> List<Row> {
   })
 }
 
-// Takes each step in both, a second after the last, and compares all that the board is drawn from.
-fn compare(steps: [Step]) {
+// Takes each step in both, `tick` after the last, and compares all that the board is drawn from.
+// The store's clock can stand still, so a tick may be 0.
+fn compare(steps: [Step], tick: Duration) {
   var model = Model {}, morning = Morning { plan: plan_of(0, 3) }, now = at("04:10")
   for step in steps {
-    now += if step is :wait(minutes) { 1m * minutes } else { 1s }
+    now += match step {
+      :wait(minutes) => 1m * minutes
+      :set_clock_back(minutes) => -1m * minutes
+      else => tick
+    }
+
     expect apply(edit morning, step, now) == model.apply(step, now)
     expect rows_of(morning, now) == model.rows(now)
     expect (crane.next_up(morning), crane.latest(morning)) == (model.next(), model.latest())
@@ -244,7 +251,7 @@ fn compare(steps: [Step]) {
 }
 
 test "the line runs back to back, in the order of a plain pair of queues" (steps: List<Step>) {
-  compare(steps)
+  for tick in [1s, 0s] { compare(steps, tick) }
 }
 
 // Generated steps seldom get a second turn onto the crane by themselves. Here Auk and Brent each
@@ -256,5 +263,7 @@ const whole_morning: List<Step> = [
 ]
 
 test "the line agrees with the model from every point in a morning" (steps: List<Step>) {
-  for done in 1..=whole_morning.size { compare(whole_morning[..done] + steps) }
+  for tick in [1s, 0s] {
+    for done in 1..=whole_morning.size { compare(whole_morning[..done] + steps, tick) }
+  }
 }
