@@ -41,7 +41,8 @@ Each has the answer that the app gives today.
 - Second turns go in the order that they were made. One that grows goes to the end again.
 - A boat that reserves while a second turn is on the crane waits for that turn to finish.
 - If the crew clears a count, the boat keeps its place, and its declaration becomes what its first turn holds.
-- The crew can undo only the latest turn, a step at a time. A finished second turn goes back in the line, and not on the crane, if a first turn is waiting.
+- A turn's recorded times are what the server's clock said. If that's set back, a turn can seem to end before it began, but the turns stay in the order that they went on the crane.
+- The crew can undo only the turn that was last on the crane, a step at a time. Once that's back in the line, they can undo the one before it. A finished second turn goes back in the line, and not on the crane, if a first turn is waiting.
 - There's one morning for each date. It can't be planned once its auction has started, and it's over 12 hours after that start. Boats can reserve until then.
 - A new plan keeps everyone's place and changes their times. A morning can be called off only while no boat is in its line.
 - The first screen shows the earliest open morning, and moves on an hour into its auction unless turns are left.

@@ -19,7 +19,7 @@ For every mutation, including any that's added later:
 - When one boat's declaration or count changes, no other boat's first turn has longer to wait.
 - A first turn that's new, that grows, or whose declaration is raised goes behind every other first turn. A second turn that's new or that grows goes behind every other second turn. Any other turn keeps its place.
 - A turn that has started isn't removed and doesn't grow, unless it has first gone back in the line. A corrected count leaves its stage and times alone, and a recorded time stays as it is until the turn is taken back a stage.
-- A turn only goes on the crane if it's then alone there, and a second turn only if no first turn is waiting.
+- A turn only goes on the crane if it's then alone there, and a second turn only if no first turn is waiting. Turns keep the order in which they went on it, whatever the clock says.
 - While a boat is in the line, only its skipper changes its declaration. The exception is a cleared count, which makes it what the first turn holds, and only the crew clears one.
 - A skipper changes only their own boats' turns, and only until they begin unloading. Only an admitted boat can reserve, and not while a boat with the same registration is in that line.
 - Only a harbor master plans a morning, admits a boat or suspends one. A morning is only added or called off with an empty line, and never changes once it's over.
@@ -35,7 +35,7 @@ For the functions that decide, which the mutations are only tested to call:
 - A smaller count or declaration, before unloading begins, shortens the wait of each first turn behind it by all the time that's saved.
 - A waiting turn's wait includes the whole of each waiting turn ahead of it, and a second turn is behind every first turn. It starts just as the waiting turn directly ahead ends, and has no wait if the crane is free and none is ahead.
 - A turn only starts on a crane that's open and free, with no boat at the quay ahead of it. If a turn may go, one is offered, and an open, free crane takes it.
-- A turn can be finished exactly when it's on the crane. Only the turn on the crane can be undone, or else the one with the latest recorded finish. Starting, finishing and undoing each change that turn's stage, and nothing else.
+- A turn can be finished exactly when it's on the crane. Only the turn on the crane can be undone, or else the one that was last on it. Starting, finishing and undoing each change that turn's stage and its place in the crane's order, and nothing else.
 - The skipper of an admitted boat isn't refused permission to reserve, declare, count or leave before it begins unloading.
 - A saved phone number can be opened only for its skipper, the crew or a harbor master. The count of waiting boats is 0 for anyone but a harbor master.
 
@@ -50,7 +50,7 @@ The rules for every mutation are also checked before anything is saved. So are t
 - That each change is written in the logbook, and its wording.
 - Who may read what: that a newcomer can't see the line, that email addresses and waiting boats stay hidden, and that someone who is disabled or demoted loses their access.
 
-A plain model of the line has to agree with the real one through generated mornings, with turns on the crane, corrected and cleared counts, undos and new plans. Five races each run from 128 seeds under `--thorough`. Other tests have stale screens, lost replies, crashes, and a morning of 200 boats.
+A plain model of the line has to agree with the real one through generated mornings, with turns on the crane, corrected and cleared counts, undos, new plans and a clock that's set back. Five races each run from 128 seeds under `--thorough`. Other tests have stale screens, lost replies, crashes, and a morning of 200 boats.
 
 The access test prints two "not tested" notes, since it looks for a name in `register/waiting_count`'s reply, which is a number, and for a read that takes an id, which this app doesn't have. src/access.tests has scenes for both.
 

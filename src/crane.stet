@@ -48,7 +48,9 @@ fn is_ready(landing: Landing?, round: Round) -> Bool {
 pub fn start(edit morning: Morning, id: TurnId, now: Moment) {
   claim if succeeds { not is_busy(old morning) and now >= morning.plan.opens_at }
   claim if succeeds and id.round is :second { not has_first_turn_waiting(old morning) }
-  claim if succeeds { moves_only(old morning, morning, id, :unloading(now)) }
+  claim if succeeds {
+    moves_only(old morning, morning, id, :unloading(now), next_lift(old morning))
+  }
 
   // A free crane doesn't refuse the turn that's next.
   claim if next_up(old morning) == id
@@ -72,22 +74,34 @@ pub fn start(edit morning: Morning, id: TurnId, now: Moment) {
   }
 
   if next_up(morning) != id { fail calls.invalid("That turn isn't the next one.") }
-  set_stage(edit morning, id, :unloading(now))
+  set_stage(edit morning, id, :unloading(now), next_lift(morning))
 }
+
+fn next_lift(morning: Morning) -> Int {
+  claim every _, other in morning.landings { highest_lift(other) < result }
+
+  (morning.landings.values().map(highest_lift).max() else 0) + 1
+}
+
+fn highest_lift(landing: Landing) -> Int {
+  max(landing.first?.lift else 0, landing.second?.lift else 0)
+}
+
+fn lift_of(morning: Morning, id: TurnId) -> Int { turn_of(morning, id)?.lift else 0 }
 
 pub fn finish(edit morning: Morning, id: TurnId, now: Moment) {
   claim never panics
   claim succeeds == is_unloading(turn_of(old morning, id))
   claim if turn_of(old morning, id)?.stage is some(:unloading(since)) {
-    moves_only(old morning, morning, id, :finished(since, now))
+    moves_only(old morning, morning, id, :finished(since, now), lift_of(old morning, id))
   }
 
   some(:unloading(since)) =
     turn_of(morning, id)?.stage else fail calls.invalid("That turn isn't on the crane.")
-  set_stage(edit morning, id, :finished(since, now))
+  set_stage(edit morning, id, :finished(since, now), lift_of(morning, id))
 }
 
-// The turn that `undo` applies to. It's the one on the crane, or else the last to be finished.
+// The turn that `undo` applies to. It's the one on the crane, or else the last that was on it.
 pub fn latest(morning: Morning) -> TurnId? {
   claim if result is some(id) {
     is_latest(morning, id)
@@ -104,8 +118,8 @@ pub fn latest(morning: Morning) -> TurnId? {
   }
 
   started.max_by(id => match turn_of(morning, id)?.stage {
-    some(:finished(since, until)) => (false, until, since)
-    else => (true, Moment.epoch(), Moment.epoch())
+    some(:finished(since, until)) => (false, lift_of(morning, id), until, since)
+    else => (true, 0, Moment.epoch(), Moment.epoch())
   })
 }
 
@@ -117,9 +131,9 @@ pub fn undo(edit morning: Morning, id: TurnId) {
   claim if succeeds {
     if turn_of(old morning, id)?.stage is some(:finished(since, _))
         and (id.round is :first or not has_first_turn_waiting(old morning)) {
-      moves_only(old morning, morning, id, :unloading(since))
+      moves_only(old morning, morning, id, :unloading(since), lift_of(old morning, id))
     } else {
-      moves_only(old morning, morning, id, :waiting)
+      moves_only(old morning, morning, id, :waiting, 0)
     }
   }
 
@@ -127,19 +141,19 @@ pub fn undo(edit morning: Morning, id: TurnId) {
 
   // A boat may have reserved since a second turn was finished, and it goes first.
   must_wait = id.round is :second and has_first_turn_waiting(morning)
-  stage: Stage = match turn_of(morning, id)?.stage {
-    some(:finished(since, _)) if not must_wait => :unloading(since)
-    else => :waiting
+  if turn_of(morning, id)?.stage is some(:finished(since, _)) and not must_wait {
+    set_stage(edit morning, id, :unloading(since), lift_of(morning, id))
+  } else {
+    set_stage(edit morning, id, :waiting, 0)
   }
-
-  set_stage(edit morning, id, stage)
 }
 
-fn set_stage(edit morning: Morning, id: TurnId, stage: Stage) {
-  morning.landings[id.boat] = morning.landing(id.boat).with_stage(id.round, stage)
+fn set_stage(edit morning: Morning, id: TurnId, stage: Stage, lift: Int) {
+  morning.landings[id.boat] = morning.landing(id.boat).with_stage(id.round, stage, lift)
 }
 
-// Whether this turn is on the crane, or else the crane is free and no turn was finished after it.
+// Whether this turn is on the crane, or else the crane is free and no turn went on it after this.
+// Turns that have no lift go by their times.
 spec fn is_latest(morning: Morning, id: TurnId) -> Bool {
   match turn_of(morning, id)?.stage {
     some(:unloading(_)) => true
@@ -147,7 +161,8 @@ spec fn is_latest(morning: Morning, id: TurnId) -> Bool {
       every round: Round {
         match landing.turn(round)?.stage {
           some(:unloading(_)) => false
-          some(:finished(_, other_until)) => other_until <= until
+          some(:finished(_, other_until)) =>
+            (landing.turn(round)?.lift else 0, other_until) <= (lift_of(morning, id), until)
           else => true
         }
       }
@@ -156,8 +171,8 @@ spec fn is_latest(morning: Morning, id: TurnId) -> Bool {
   }
 }
 
-// Whether this turn is now at `stage`, and nothing else in the morning has changed.
-spec fn moves_only(before: Morning, after: Morning, id: TurnId, stage: Stage) -> Bool {
+// Whether this turn is now at `stage` and `lift`, and nothing else in the morning has changed.
+spec fn moves_only(before: Morning, after: Morning, id: TurnId, stage: Stage, lift: Int) -> Bool {
   after.plan == before.plan
     and (every boat: Text {
       if boat != id.boat { after.landings.get(boat) == before.landings.get(boat) }
@@ -168,6 +183,6 @@ spec fn moves_only(before: Morning, after: Morning, id: TurnId, stage: Stage) ->
     and (landing.declared, landing.count) == (was.declared, was.count)
     and every round: Round {
       landing.turn(round)
-        == if round == id.round { some(Turn { ..turn, stage }) } else { was.turn(round) }
+        == if round == id.round { some(Turn { ..turn, stage, lift }) } else { was.turn(round) }
     }
 }

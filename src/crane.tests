@@ -76,3 +76,17 @@ test "a second turn that's undone goes behind a boat that has reserved since" {
   undo(edit morning, second("auk"))
   expect line(morning, "04:32") == ["04:00 auk 20", "04:32 dunlin 2", "04:35 auk +10"]
 }
+
+test "turns that started before lifts were numbered go by their times, and before any newer turn" {
+  var morning = three_boats()
+  for (boat, since, until) in [("auk", "04:20", "04:30"), ("brent", "04:00", "04:20")] {
+    morning.enter_count(boat, 10)
+    set_stage(edit morning, first(boat), :finished(at(since), at(until)), 0)
+  }
+
+  expect latest(morning) == first("auk")
+  morning.enter_count("coot", 30)
+  unload(edit morning, first("coot"), "04:10", "04:15")
+  expect latest(morning) == first("coot")
+  expect line(morning) == ["04:00 brent 10", "04:20 auk 10", "04:10 coot 30"]
+}

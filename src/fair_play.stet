@@ -97,6 +97,27 @@ pub fn keeps_recorded_times(before: Morning, after: Morning) -> Bool {
   })
 }
 
+// A turn that starts is numbered after every turn that had started, and it keeps that number unless
+// it goes back in the line.
+pub fn keeps_crane_order(before: Morning, after: Morning) -> Bool {
+  after.landings.all((boat, landing) => {
+    was = before.landings.get(boat)
+    [(was?.first, landing.first), (was?.second, landing.second)].all(((old_turn, new_turn)) => {
+      turn = new_turn else return true
+      if turn.stage is :waiting { return true }
+      if old_turn is some(it) and it.stage is not :waiting { return turn.lift == it.lift }
+      before.landings.all(
+        (_, other) => was_lifted_before(other.first, turn) and was_lifted_before(other.second, turn)
+      )
+    })
+  })
+}
+
+fn was_lifted_before(other: Turn?, turn: Turn) -> Bool {
+  earlier = other else return true
+  earlier.stage is :waiting or earlier.lift < turn.lift
+}
+
 // Tests each turn that had started, as it was and as it is, and with whether its count has changed.
 fn all_started_turns(
   before: Morning,

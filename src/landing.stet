@@ -12,8 +12,10 @@ pub type Round = first | second
 
 pub type Stage = waiting | unloading(since: Moment) | finished(since: Moment, until: Moment)
 
-// Within a round, the turn with the lower ticket goes first.
-pub data Turn { boxes: Boxes, ticket: Int, stage: Stage = :waiting }
+// Within a round, the turn with the lower ticket goes first. `lift` numbers the turns as they go on
+// the crane, since their times can't be relied on for that: a clock may be set back. It's 0 while a
+// turn waits, and for one that started before lifts were numbered.
+pub data Turn { boxes: Boxes, ticket: Int, stage: Stage = :waiting, lift: Int = 0 }
 
 // `count` is none until the boat is at the quay. A boat that came in empty has no turns.
 pub data Landing { declared: Boxes, count: Count? = none, first: Turn?, second: Turn? = none }
@@ -123,10 +125,10 @@ pub fn Landing.without_count(self) -> Landing {
   Landing.reserved(turn.boxes, turn.ticket)
 }
 
-pub fn Landing.with_stage(self, round: Round, stage: Stage) -> Landing {
+pub fn Landing.with_stage(self, round: Round, stage: Stage, lift: Int = 0) -> Landing {
   require @count is not none and @turn(round) is not none
 
-  turn = Turn { ..(@turn(round) else never), stage }
+  turn = Turn { ..(@turn(round) else never), stage, lift }
   match round {
     :first => Landing { ..self, first: turn }
     :second => Landing { ..self, second: turn }

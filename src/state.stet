@@ -138,6 +138,10 @@ pub State is saved_state.Stored {
     crane_shared = all_morning_edits(before, after, fair_play.shares_crane)
     tx.guard_rule("the crane takes one turn at a time, and first turns first", crane_shared)
 
+    order_kept = all_morning_edits(before, after, fair_play.keeps_crane_order)
+    kept_order = tx.keeps_rule("turns keep the order in which they went on the crane", order_kept)
+    proved require kept_order
+
     if not tx.skips_proof {
       proved require every date: time.Date {
         if before.mornings.row(date) is some(was) and after.mornings.row(date) is some(morning) {

@@ -289,6 +289,15 @@ test "a turn's recorded times are never rewritten" {
   }
 }
 
+test "turns keep the order in which they went on the crane" {
+  (reordered, lifting) =
+    ("turns keep the order in which they went on the crane", Stage.unloading(at("04:05")))
+  turn = Turn { boxes: 6, ticket: 3, stage: lifting, lift: 1 }
+  expect forcing_second(:waiting, turn) is none
+  expect forcing_second(:waiting, Turn { ..turn, lift: 0 }) == reordered
+  expect forcing_second(lifting, turn) == reordered
+}
+
 test "the logbook is never edited" {
   expect not is_allowed("bo", :harbor_master, db => db.logbook.remove((day, "1")))
 }

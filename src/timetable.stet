@@ -82,7 +82,7 @@ pub fn slots(morning: Morning, now: Moment) -> List<Slot> {
     }
   }
 
-  found.sort_by(slot => (slot.turn.stage is :waiting, slot.start, slot.end))
+  found.sort_by(slot => (slot.turn.stage is :waiting, slot.turn.lift, slot.start, slot.end))
   found
 }
 
