@@ -273,6 +273,16 @@ test "the crew counts for a skipper, and clears the count of a boat that isn't t
   })
 }
 
+test "the crew isn't promised a count that would be refused" with scenarios, test_tabs {
+  play(() => {
+    tab = crane_open().3.open_tab("/")
+    for button in ["Start Auk", "Actions for Auk", "Correct the count"] { tab.click(button) }
+    tab.type("Boxes aboard", "0")
+    expect outcome(tab)
+      == "Unloading has begun, so the count has to be from 1 to 9,999, unless a turn is undone."
+  })
+}
+
 test "the crew takes a boat off the line, and adds it at the back when it turns up"
     with scenarios, test_tabs {
   play(() => {
