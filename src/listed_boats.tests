@@ -8,7 +8,7 @@ import ./line { skipper_of, three_in_line, turns_of }
 import ./main { play }
 import ./mornings { march, schedule }
 import ./people { invited }
-import ./quay { crane_open, next_turn }
+import ./quay { crane_open, latest_turn, next_turn }
 import ./register { entry_of }
 
 fn own_turns(tab: BrowserTab) -> List<Text> { tab.texts(css(".own-turn strong, .own-turn p")) }
@@ -280,6 +280,47 @@ test "the crew isn't promised a count that would be refused" with scenarios, tes
     tab.type("Boxes aboard", "0")
     expect outcome(tab)
       == "Unloading has begun, so the count has to be from 1 to 9,999, unless a turn is undone."
+  })
+}
+
+// Auk has 26 boxes and Brent 14, so each has a second turn, and Auk's is ahead. The crew works the
+// crane for `presses` starts and finishes.
+fn crew_after(presses: Int) -> TestClient {
+  (_, bo, cy, crew) = crane_open()
+  crew.send(Server.line.leave(cy.seen(30)))
+  crew.send(Server.line.enter_count(bo.seen(10), 14))
+  for press in 0..presses {
+    crew.send(
+      if press % 2 == 0 {
+        Server.quay.start(next_turn(crew))
+      } else {
+        Server.quay.finish(latest_turn(crew))
+      }
+    )
+  }
+
+  crew
+}
+
+test "at every stage of a morning, the count dialog says just what saving does"
+    with scenarios, test_tabs {
+  set_time_limit(120s)
+  play(() => {
+    (crew, count) = (crew_after(each(0, 1, 2, 5, 7)), each(0, 1, 19, 20, 21, 25, 27))
+    tab = crew.open_tab("/")
+    for button in ["Actions for Auk", "Correct the count"] { tab.click(button) }
+    tab.type("Boxes aboard", "{count}")
+    said = outcome(tab)
+    tab.click("Save the count")
+
+    turns = crew.send(Server.board.on_date(march(1))).turns
+    auks = turns.filter(turn => turn.boat == "Auk")
+    is_saved = auks.sum(turn => turn.boxes) == count
+    expect said.contains("the count has to be") == not is_saved
+    expect said.contains("gives up its turn") == auks.is_empty()
+    expect said.contains("first turn shrinks") == (auks.size == 1 and auks[0].boxes < 20)
+    expect said.contains("at the end") == (turns.last()?.boat == "Auk")
+    if is_saved and auks.size == 2 { expect said.ends_with("the other {auks[1].boxes}.") }
   })
 }
 
