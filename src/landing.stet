@@ -57,6 +57,17 @@ pub fn Landing.with_declaration(self, declared: Boxes, last_ticket: Int) -> Land
   Landing.reserved(declared, if declared > @declared { last_ticket } else { turn.ticket })
 }
 
+pub data CountLimits { least: Int, most: Int }
+
+// The counts that `with_count` takes, so that the page can say so beforehand.
+pub fn Landing.count_limits(self) -> CountLimits {
+  if has_started(@second) {
+    CountLimits { least: (@first?.boxes else 0) + 1, most: @count else never }
+  } else {
+    CountLimits { least: if has_started(@first) { 1 } else { 0 }, most: 9_999 }
+  }
+}
+
 // The first turn only ever shrinks. Were a correction to make it grow again, it would push back the
 // boats that it had brought forward. A turn that has started keeps at least one box, since it's
 // the record that the boat has been on the crane.
@@ -68,6 +79,7 @@ pub fn Landing.with_count(self, count: Count, last_ticket: Int) -> Landing {
     (false, false) => true
   }
 
+  claim succeeds == (@count_limits().least <= count <= @count_limits().most)
   claim if succeeds { result.count == count and result.declared == @declared }
   claim if succeeds {
     (result.first?.boxes else 0) == min(count, @first?.boxes else 0)

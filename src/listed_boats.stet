@@ -4,7 +4,7 @@ import server/backend { User }
 import ./access { LineAction }
 import ./boats { mark_key }
 import ./harbor_clock { ClockTime, HarborClock }
-import ./landing { Landing }
+import ./landing { CountLimits, Landing }
 import ./line { Figures }
 import ./morning { Morning, Plan }
 import ./state { Boat, State }
@@ -18,6 +18,8 @@ pub data BoardBoat {
   is_own: Bool,
   figures: Figures?,  // It's none if the boat isn't in the line.
   first_turn_boxes: Int,
+  second_turn_boxes: Int,
+  count_limits: CountLimits?,
   start_at_back: ClockTime,  // When it would start if it reserved now, or raised its declaration.
   offered: List<LineAction>,
 }
@@ -42,6 +44,8 @@ pub fn list(
       is_own: access.is_own(user, boat),
       figures: landing.map(it => Figures(date, id, it)),
       first_turn_boxes: landing?.first?.boxes else 0,
+      second_turn_boxes: landing?.second?.boxes else 0,
+      count_limits: landing.map(it => it.count_limits()),
       start_at_back: clock.forecast(start_at_back(morning, id, now)),
       offered: LineAction.all.filter(action => {
         applies(action, landing, hulls.has(mark_key(boat.mark)), morning.plan, now)

@@ -35,9 +35,15 @@ pub view CountDialog(boat: BoardBoat, figures: Figures, on.close) {
       />
       <div role="status">
         if @typed is some(count) {
-          <p class="alert outcome" class.warning={count != boat.first_turn_boxes}>
-            {count_outcome(count, boat.first_turn_boxes)}
-          </p>
+          if boat.count_limits is some(limits) and not (limits.least <= count <= limits.most) {
+            <p class="alert warning outcome">
+              "Unloading has begun, so the count has to be from {limits.least.with_commas()} to {limits.most.with_commas()}, unless a turn is undone."
+            </p>
+          } else {
+            <p class="alert outcome" class.warning={count != boat.first_turn_boxes}>
+              {count_outcome(count, boat)}
+            </p>
+          }
         }
       </div>
       <footer>
@@ -48,17 +54,24 @@ pub view CountDialog(boat: BoardBoat, figures: Figures, on.close) {
   </dialog.Dialog>
 }
 
-fn count_outcome(count: Int, held: Int) -> Text {
+fn count_outcome(count: Int, boat: BoardBoat) -> Text {
+  held = boat.first_turn_boxes
+  second = if count - held > boat.second_turn_boxes {
+    "at the end"
+  } else {
+    "which keeps its place"
+  }
+
   if count == 0 {
     "With nothing aboard, the boat gives up its turn."
   } else if held == 0 {
-    "The first turn was given up, so these all go in a second turn, at the end."
+    "The first turn was given up, so these all go in a second turn, {second}."
   } else if count < held {
     "The first turn shrinks to {boxes(count)}. Check the number, since it can't grow back."
   } else if count == held {
     "It all fits in the first turn."
   } else {
-    "The first turn takes {boxes(held)}. A second turn, at the end, takes the other {count - held}."
+    "The first turn takes {boxes(held)}. A second turn, {second}, takes the other {count - held}."
   }
 }
 
