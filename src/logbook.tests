@@ -50,3 +50,17 @@ test "the logbook says who did what, newest first" with scenarios, test_tabs {
     expect joined("mal").send(Server.logbook.page(march(1), "")) fails e and e.kind is :forbidden
   })
 }
+
+test "the crew is told, and the logbook says, that clearing a count cuts the declaration"
+    with scenarios, test_tabs {
+  play(() => {
+    (_, _, cy, crew) = crane_open()
+    crew.send(Server.line.enter_count(cy.seen(30), 3))
+    tab = crew.open_tab("/")
+    for button in ["Actions for Coot", "Not at the quay"] { tab.click(button) }
+    expect tab.has_text(css("dialog"), "Its declaration drops from 30 to 3")
+    tab.click("Clear the count")
+    expect tab.texts(css(".logbook li p"))[0]
+      == "Coot isn't at the quay, so its count was cleared. Its declaration dropped from 30 to 3."
+  })
+}
