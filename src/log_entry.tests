@@ -1,0 +1,62 @@
+// The logbook settles arguments, so its words can't leave out anything that a change did.
+import time
+import ./landing { Boxes, Count }
+import ./morning { Pace, at }
+
+type Step = declare(Boxes) | count(Count) | clear_count
+
+fn after(landing: Landing, step: Step) -> Landing {
+  match step {
+    :declare(boxes) => landing.with_declaration(boxes, 9)
+    :count(count) => landing.with_count(count, 9)
+    :clear_count => landing.without_count()
+  }
+}
+
+fn numbers_in(text: Str) -> List<Int> {
+  text.replace(",", "").replace(".", "").words().list().filter_map(word => word.to_int())
+}
+
+test "an entry gives each of a boat's numbers that changed" (declared: Boxes, steps: List<Step>) {
+  var was = Landing.reserved(declared, 1)
+  for step in steps {
+    now = after(was, step) catch _ { continue }
+    told = numbers_in(describe_landing("Auk", was, now))
+    if now.declared != was.declared { expect told.has(was.declared) and told.has(now.declared) }
+    if now.count != was.count and now.count is some(count) { expect told.has(count) }
+    was = now
+  }
+}
+
+test "an entry gives each part of a plan that changed" {
+  earlier = Plan {
+    opens_at: at("04:00"),
+    auction_at: at("06:00"),
+    minutes_per_box: 1.5,
+    notice: "Fog.",
+  }
+
+  plan = Plan {
+    opens_at: at(each("04:00", "04:15")),
+    auction_at: at(each("06:00", "06:30")),
+    minutes_per_box: Pace.units(each(150, 225)),
+    zone: each("UTC", "Africa/Accra"),
+    notice: each("Fog.", "Ice.", ""),
+  }
+
+  was = each(some(earlier), none)
+  clock = HarborClock(plan.zone, time.date(plan.opens_at))
+  told = describe_plan(was, plan, clock)
+  for (has_changed, words) in [
+    (plan.opens_at != was?.opens_at, clock.text(plan.opens_at)),
+    (plan.auction_at != was?.auction_at, clock.text(plan.auction_at)),
+    (plan.minutes_per_box != was?.minutes_per_box, "{plan.minutes_per_box}"),
+    (plan.zone != (was?.zone else plan.zone), plan.zone),
+    (
+      plan.notice != (was?.notice else ""),
+      if plan.notice == "" { "taken down" } else { plan.notice },
+    ),
+  ] {
+    if has_changed { expect told.contains(words) }
+  }
+}
