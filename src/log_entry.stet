@@ -25,16 +25,22 @@ pub fn changes(before: Morning?, after: Morning?) -> List<Change> {
 
 pub fn describe_plan(was: Plan?, now: Plan?, clock: HarborClock) -> Text {
   plan = now else return "The morning was called off."
-  if was is some(earlier) and plan == Plan { ..earlier, notice: plan.notice } {
-    return if plan.notice.is_blank() {
-      "The notice was taken down."
-    } else {
-      "Notice: {plan.notice}"
-    }
+  notice = if plan.notice.is_blank() {
+    "The notice was taken down."
+  } else {
+    "Notice: {plan.notice}"
   }
 
+  if was is some(earlier) and plan == Plan { ..earlier, notice: plan.notice } { return notice }
+
   what = if was is none { "The morning was planned" } else { "The plan was changed" }
-  "{what}: crane at {clock.text(plan.opens_at)}, auction at {clock.text(plan.auction_at)}, {plan.minutes_per_box} minutes per box."
+  var text = "{what}: crane at {clock.text(plan.opens_at)}, auction at {clock.text(plan.auction_at)}, {plan.minutes_per_box} minutes per box."
+  if was is some(earlier) and earlier.zone != plan.zone {
+    text.add(" The time zone went from {earlier.zone} to {plan.zone}.")
+  }
+
+  if plan.notice != (was?.notice else "") { text.add(" {notice}") }
+  text
 }
 
 pub fn describe_landing(boat: Str, before: Landing?, after: Landing?) -> Text {
@@ -54,7 +60,7 @@ pub fn describe_landing(boat: Str, before: Landing?, after: Landing?) -> Text {
 }
 
 fn describe_count(boat: Str, was: Landing, now: Landing) -> Text {
-  count = now.count else return "{boat} isn't at the quay, so its count was cleared."
+  count = now.count else return describe_clearing(boat, was, now)
   fact = if was.count is some(earlier) {
     "{boat}'s count was corrected from {earlier} to {count}"
   } else {
@@ -62,6 +68,12 @@ fn describe_count(boat: Str, was: Landing, now: Landing) -> Text {
   }
 
   if now.second is some(turn) { "{fact}. A second turn takes {turn.boxes}." } else { "{fact}." }
+}
+
+fn describe_clearing(boat: Str, was: Landing, now: Landing) -> Text {
+  fact = "{boat} isn't at the quay, so its count was cleared."
+  if now.declared == was.declared { return fact }
+  "{fact} Its declaration dropped from {was.declared} to {now.declared}."
 }
 
 fn describe_stage(was: Turn?, now: Turn?) -> Str {

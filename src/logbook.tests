@@ -33,7 +33,7 @@ test "the logbook says who did what, newest first" with scenarios, test_tabs {
       "Auk's count was corrected from 26 to 20.",
       "Auk's first turn started.",
       "Brent left the line.",
-      "Coot isn't at the quay, so its count was cleared.",
+      "Coot isn't at the quay, so its count was cleared. Its declaration dropped from 25 to 1.",
       "Coot came in with 1 box, having declared 25.",
       "Coot lowered its declaration from 30 to 25, and kept its place.",
       "Brent raised its declaration from 10 to 12, and went to the back.",
