@@ -47,6 +47,7 @@ pub fn list(
   slots = timetable.slots(morning, now)
   for done, slot in slots {
     invariant turns.size == done
+    invariant every listed in turns { board_claims.shows_truly(listed, morning, clock, now) }
     invariant every i in 0..done {
       turns[i].boat_id == slots[i].boat and turns[i].round == slots[i].round
     }

@@ -15,7 +15,8 @@ pub view BoatMenu(boat: BoardBoat, figures: Figures, title: Str) {
   var is_counting = false
 
   fn take_back_count() {
-    var detail = "Its count is cleared. It keeps its place, and is passed over until it has a new one."
+    var detail =
+      "Its count is cleared. It keeps its place, and is passed over until it has a new one."
     if boat.first_turn_boxes < figures.declared {
       detail.add(
         " Its declaration drops from {figures.declared} to {boat.first_turn_boxes}, since a first turn can't grow back."
