@@ -19,10 +19,10 @@ For every mutation, including any that's added later:
 - When one boat's declaration or count changes, no other boat's first turn has longer to wait.
 - A first turn that's new, that grows, or whose declaration is raised goes behind every other first turn. A second turn that's new or that grows goes behind every other second turn. Any other turn keeps its place.
 - A turn that has started isn't removed and doesn't grow, unless it has first gone back in the line. A corrected count leaves its stage and times alone, and a recorded time stays as it is until the turn is taken back a stage.
-- A turn only goes on the crane if it's then alone there, and a second turn only if no first turn is waiting. Turns keep the order in which they went on it, whatever the clock says.
+- A turn only goes on the crane if no other turn of that morning is on it, and a second turn only if no first turn is waiting. Turns keep the order in which they went on it, whatever the clock says.
 - While a boat is in the line, only its skipper changes its declaration. The exception is a cleared count, which makes it what the first turn holds, and only the crew clears one.
 - A skipper changes only their own boats' turns, and only until they begin unloading. Only an admitted boat can reserve, and not while a boat with the same registration is in that line.
-- Only a harbor master plans a morning, admits a boat or suspends one. A morning is only added or called off with an empty line, and never changes once it's over.
+- Only a harbor master plans a morning, admits a boat or suspends one. A morning is only added or called off with an empty line, and never changes while the server's clock says that it's over.
 - A boat that was admitted is never removed, renamed or given to another skipper.
 - No entry in the logbook is changed or removed.
 
@@ -31,7 +31,7 @@ For every board that the server sends:
 - So between two boards for the same moment, one from before a boat's declaration or count changed and one from after, no other boat's waiting first turn starts later, exactly or to the minute.
 
 For the functions that decide, which the mutations are only tested to call:
-- The line takes any count for a boat that's in it, unless that would empty a turn that has started, or grow a second turn that has. Its turns then add up to exactly that count, with no more in the first than was declared.
+- The line takes any count for a boat that's in it, unless that would empty a turn that has started, or grow a second turn that has. Its turns then add up to exactly that count, with no more in the first than was declared. The limits that are worked out for the count dialog are just those.
 - A smaller count or declaration, before unloading begins, shortens the wait of each first turn behind it by all the time that's saved.
 - A waiting turn's wait includes the whole of each waiting turn ahead of it, and a second turn is behind every first turn. It starts just as the waiting turn directly ahead ends, and has no wait if the crane is free and none is ahead.
 - A turn only starts on a crane that's open and free, with no boat at the quay ahead of it. If a turn may go, one is offered, and an open, free crane takes it.
@@ -39,7 +39,7 @@ For the functions that decide, which the mutations are only tested to call:
 - The skipper of an admitted boat isn't refused permission to reserve, declare, count or leave before it begins unloading.
 - A saved phone number can be opened only for its skipper, the crew or a harbor master. The count of waiting boats is 0 for anyone but a harbor master.
 
-The proofs stop at the server's reply, and trust Stet's store. Those for every mutation are about changes, so they say nothing of rows that an earlier release saved. A start can still slip for other reasons than a catch, such as an idle crane, an overrun, an undo or a new plan.
+The proofs stop at the server's reply, and trust Stet's store. Those for every mutation are about changes, so they say nothing of rows that an earlier release saved. A start can still slip for other reasons than a catch, such as an idle crane, an overrun, an undo, a new plan, or a boat at the quay going ahead of one at sea.
 
 ## What's checked on every change
 The rules for every mutation are also checked before anything is saved. So are two that aren't proved: only a harbor master sets someone else's name, or changes someone else's phone number. That a boat's turns add up is a `where` on the saved type, so no other value can be saved.
@@ -48,6 +48,7 @@ The rules for every mutation are also checked before anything is saved. So are t
 - Everything on the page, including its totals and drawing.
 - How a time is put into words, in the harbor's zone. Also the board's order, places and statuses, how many minutes a turn is late by, and the start that's offered to a boat before it reserves.
 - That each change is written in the logbook, and its wording.
+- Which spellings count as the same registration.
 - Who may read what: that a newcomer can't see the line, that email addresses and waiting boats stay hidden, and that someone who is disabled or demoted loses their access.
 
 A plain model of the line has to agree with the real one through generated mornings, with turns on the crane, corrected and cleared counts, undos, new plans and a clock that's set back. Five races each run from 128 seeds under `--thorough`. Other tests have stale screens, lost replies, crashes, and a morning of 200 boats.
