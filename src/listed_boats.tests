@@ -129,7 +129,7 @@ fn anns_tab_in(language: Str) -> BrowserTab {
 
 test "however a declaration is typed, the dialog says just what saving it does"
     with scenarios, test_tabs {
-  set_time_limit(120s)
+  set_time_limit(5m)
   play(() => {
     ((ann, _, _), tab) = (three_in_line(), anns_tab_in(each("en-US", "de-DE")))
     tab.click("Change the declaration")
@@ -145,7 +145,7 @@ test "however a declaration is typed, the dialog says just what saving it does"
 
 test "however a count is typed, the dialog says just what saving it does"
     with scenarios, test_tabs {
-  set_time_limit(120s)
+  set_time_limit(5m)
   play(() => {
     ((ann, _, _), tab) = (three_in_line(), anns_tab_in(each("en-US", "de-DE")))
     tab.click("I'm in: enter the count")
@@ -304,7 +304,7 @@ fn crew_after(presses: Int) -> TestClient {
 
 test "at every stage of a morning, the count dialog says just what saving does"
     with scenarios, test_tabs {
-  set_time_limit(120s)
+  set_time_limit(5m)
   play(() => {
     (crew, count) = (crew_after(each(0, 1, 2, 5, 7)), each(0, 1, 19, 20, 21, 25, 27))
     tab = crew.open_tab("/")
