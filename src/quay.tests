@@ -1,4 +1,5 @@
 import sim
+import time
 import test_tabs { css }
 import server/scenarios { TestClient, anonymous, becomes_true, kill, move_clock, wait }
 import ./board { rows, totals, wait_until }
@@ -8,16 +9,18 @@ import ./main { play }
 import ./mornings { march }
 import ./people { invited }
 
-pub fn console_of(crew: TestClient) -> CraneConsole {
-  crew.send(Server.board.on_date(march(1))).console else panic("not crew")
+const first_day = march(1)
+
+pub fn console_of(crew: TestClient, date: time.Date = first_day) -> CraneConsole {
+  crew.send(Server.board.on_date(date)).console else panic("not crew")
 }
 
-pub fn next_turn(crew: TestClient) -> Seen<CraneTurn> {
-  Seen.of((console_of(crew).next else panic("none is next")).seen)
+pub fn next_turn(crew: TestClient, date: time.Date = first_day) -> Seen<CraneTurn> {
+  Seen.of((console_of(crew, date).next else panic("none is next")).seen)
 }
 
-pub fn latest_turn(crew: TestClient) -> Seen<CraneTurn> {
-  Seen.of((console_of(crew).latest else panic("none has started")).seen)
+pub fn latest_turn(crew: TestClient, date: time.Date = first_day) -> Seen<CraneTurn> {
+  Seen.of((console_of(crew, date).latest else panic("none has started")).seen)
 }
 
 // It's just after 10:00, and Auk is in with 26 boxes. Returns the skippers, and Kit of the crew.

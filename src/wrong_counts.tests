@@ -1,0 +1,189 @@
+// Mornings in which a count is mistyped, and then put right.
+import calls { Seen }
+import time
+import server/scenarios { TestClient, wait }
+import ./account { signed_in }
+import ./board
+import ./landing { Boxes, Count }
+import ./line { Figures, Skipper, skipper_of }
+import ./logbook
+import ./main { play }
+import ./mornings { Schedule, clock, march, schedule }
+import ./people { invited }
+import ./quay { latest_turn, next_turn }
+
+type Harbor { crew: TestClient }
+
+// It's 04:00 on 2 March. The crane opens at 05:00 and takes a minute for each box, and the auction
+// is at 07:00. Auk and Brent haven't reserved.
+fn new_morning() -> (Harbor, Skipper, Skipper) {
+  plan = Schedule { ..schedule(opens: "05:00", auction: "07:00"), minutes_per_box: 1 }
+  _ = signed_in("admin").send(Server.mornings.add(march(2), plan))
+  harbor = Harbor { crew: invited("kit", :crew).0 }
+  (auk, brent) = (skipper_of("Auk", "ann"), skipper_of("Brent", "bo"))
+  harbor.wait_until("04:00")
+  (harbor, auk, brent)
+}
+
+fn Harbor.board(self) -> board.Board { @crew.send(Server.board.on_date(march(2))) }
+
+fn Harbor.wait_until(self, text: Str) { wait(march(2).at(clock(text)) - @board().now.at) }
+
+fn Harbor.seen(self, boat: Skipper) -> Seen<Figures> {
+  listed = @board().boats.first_where(it => it.id == boat.boat_id)
+  Seen.of(listed?.figures else panic("not in the line"))
+}
+
+fn Harbor.count(self, boat: Skipper, count: Count) {
+  @crew.send(Server.line.enter_count(@seen(boat), count))
+}
+
+fn Harbor.start(self, at: Str) {
+  @wait_until(at)
+  @crew.send(Server.quay.start(next_turn(@crew, march(2))))
+}
+
+fn Harbor.finish(self, at: Str) {
+  @wait_until(at)
+  @crew.send(Server.quay.finish(latest_turn(@crew, march(2))))
+}
+
+// The crane takes a turn between each of these times and the next.
+fn Harbor.unload(self, times: [Str]) {
+  for i in 1..times.size {
+    @start(times[i - 1])
+    @finish(times[i])
+  }
+}
+
+fn Harbor.undo(self) { @crew.send(Server.quay.undo(latest_turn(@crew, march(2)))) }
+
+// Each turn as "05:00-05:20 Auk 20 finished", with a plus sign before the boxes of a second turn.
+// A call takes a few milliseconds, so these times aren't rounded up.
+fn Harbor.turns(self) -> List<Text> {
+  @board().turns.map(turn => {
+    sign = if turn.round is :second { "+" } else { "" }
+    "{minute(turn.start.at)}-{minute(turn.end.at)} {turn.boat} {sign}{turn.boxes} {turn.status.name}"
+  })
+}
+
+fn minute(at: Moment) -> Text {
+  read = time.time_of_day(at)
+  "{read.hour.zero_pad(2)}:{read.minute.zero_pad(2)}"
+}
+
+fn Harbor.last_entry(self) -> Text {
+  copy @crew.send(Server.logbook.page(march(2), "")).lines[0].text
+}
+
+fn reserve(boat: Skipper, boxes: Boxes) {
+  boat.client.send(Server.line.reserve(march(2), boat.boat_id, boxes))
+}
+
+// ## Once unloading has begun
+
+test "a finished turn follows its count down and back up, and keeps its times" with scenarios {
+  play(() => {
+    (harbor, auk, _) = new_morning()
+    reserve(auk, 20)
+    harbor.count(auk, 20)
+    harbor.unload(["05:00", "05:20"])
+
+    harbor.count(auk, 2)
+    expect harbor.turns() == ["05:00-05:20 Auk 2 finished"]
+    harbor.count(auk, 20)
+    expect harbor.turns() == ["05:00-05:20 Auk 20 finished"]
+    harbor.count(auk, 25)
+    expect harbor.turns() == ["05:00-05:20 Auk 20 finished", "05:20-05:25 Auk +5 next"]
+    harbor.count(auk, 0)
+    expect harbor.turns() == ["05:00-05:20 Auk 0 finished"]
+    expect auk.client.send(Server.line.leave(harbor.seen(auk))) fails e
+      and e.message.contains("can't leave")
+    expect reserve(auk, 20) fails e and e.message == "That boat is already in the line."
+    harbor.count(auk, 20)
+    expect harbor.turns() == ["05:00-05:20 Auk 20 finished"]
+  })
+}
+
+test "a recount is shared between two finished turns, and only the crew saves one" with scenarios {
+  play(() => {
+    (harbor, auk, brent) = new_morning()
+    for boat in [copy auk, brent] {
+      reserve(boat, 20)
+      harbor.count(boat, 22)
+    }
+
+    harbor.unload(["05:00", "05:20", "05:40", "05:42", "05:44"])
+    recounts: List<(Count, Int, Int)> = [(20, 20, 0), (23, 20, 3), (15, 15, 0), (22, 20, 2)]
+    for (count, first, second) in recounts {
+      expect auk.client.send(Server.line.enter_count(harbor.seen(auk), count)) fails e
+        and e.kind is :forbidden
+      harbor.count(auk, count)
+      expect harbor.turns() == [
+        "05:00-05:20 Auk {first} finished",
+        "05:20-05:40 Brent 20 finished",
+        "05:40-05:42 Auk +{second} finished",
+        "05:42-05:44 Brent +2 finished",
+      ]
+    }
+  })
+}
+
+test "a finished turn grows no larger than it started, whatever was declared" with scenarios {
+  play(() => {
+    (harbor, auk, _) = new_morning()
+    reserve(auk, 30)
+    harbor.count(auk, 20)
+    harbor.unload(["05:00", "05:20"])
+    harbor.count(auk, 28)
+    expect harbor.turns() == ["05:00-05:20 Auk 20 finished", "05:20-05:28 Auk +8 next"]
+  })
+}
+
+test "a turn that shrank on the crane grows back once it's finished, and not before"
+    with scenarios {
+  play(() => {
+    (harbor, auk, brent) = new_morning()
+    reserve(auk, 20)
+    reserve(brent, 10)
+    harbor.count(auk, 20)
+    harbor.start("05:00")
+    harbor.wait_until("05:01")
+    expect harbor.turns() == ["05:00-05:20 Auk 20 unloading", "05:20-05:30 Brent 10 at_sea"]
+
+    harbor.count(auk, 2)
+    shrunk: List<Text> = ["05:00-05:02 Auk 2 unloading", "05:02-05:12 Brent 10 at_sea"]
+    expect harbor.turns() == shrunk
+    harbor.count(auk, 20)
+    expect harbor.turns() == shrunk + ["05:12-05:30 Auk +18 at_quay"]
+    expect harbor.count(auk, 0) fails e and e.message.contains("Finish or undo that turn first")
+
+    harbor.finish("05:20")
+    harbor.count(auk, 20)
+    expect harbor.turns() == ["05:00-05:20 Auk 20 finished", "05:20-05:30 Brent 10 at_sea"]
+    expect harbor.last_entry()
+      == "Auk's count of 20 was saved again. Its first turn grew back from 2 to 20. Its second turn is gone."
+  })
+}
+
+test "a second turn isn't emptied on the crane, and undo removes one that's emptied later"
+    with scenarios {
+  play(() => {
+    (harbor, auk, _) = new_morning()
+    reserve(auk, 20)
+    harbor.count(auk, 22)
+    harbor.unload(["05:00", "05:20"])
+    harbor.start("05:20")
+    expect harbor.count(auk, 20) fails e and e.message.contains("Finish or undo that turn first")
+    expect harbor.count(auk, 23) fails e and e.message.contains("Finish or undo that turn first")
+
+    harbor.finish("05:22")
+    harbor.count(auk, 20)
+    expect harbor.turns() == ["05:00-05:20 Auk 20 finished", "05:20-05:22 Auk +0 finished"]
+    harbor.undo()
+    expect harbor.turns() == ["05:00-05:20 Auk 20 finished"]
+    expect harbor.last_entry() == "Auk's second turn had no boxes, so undoing it removed it."
+    harbor.undo()
+    expect harbor.turns() == ["05:00-05:22 Auk 20 unloading"]
+  })
+}
