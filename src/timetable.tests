@@ -1,6 +1,7 @@
 // Compares the line with a plain model, which is written from NOTES.md. It has no tickets: it keeps
 // its turns in two queues, and a stack of those that have been on the crane.
 import ./crane { TurnId }
+import ./landing { Count }
 import ./morning { Pace, at }
 
 type Hull = auk | brent | coot | dunlin
@@ -27,7 +28,7 @@ type Step =
 
 // A turn stays in its queue once it has started, so that it has its place if that's undone.
 data Queued { id: TurnId, boxes: Int }
-data Lift { id: TurnId, since: Moment, until: Moment? = none }
+data Lift { id: TurnId, started_with: Int, since: Moment, until: Moment? = none }
 
 type Model {
   opens_at: Moment = at("04:00"),
@@ -88,17 +89,25 @@ fn Model.declare(edit self, boat: Str, boxes: Int) -> Bool {
 fn Model.count(edit self, boat: Str, boxes: Int) -> Bool {
   if not @declared.has(boat) { return false }
   (first, second) = (TurnId { boat, round: :first }, TurnId { boat, round: :second })
-  extra = boxes - boxes_in(@firsts, boat)
-  if @has_started(first) and boxes == 0 { return false }
-  if @has_started(second) and not (1 <= extra <= boxes_in(@seconds, boat)) { return false }
+  in_first = min(boxes, @finished_lift(first)?.started_with else boxes_in(@firsts, boat))
+  (rest, in_second) = (boxes - in_first, boxes_in(@seconds, boat))
+  if @is_on_crane(first) and boxes == 0 { return false }
+  if @is_on_crane(second) and not (1 <= rest <= in_second) { return false }
 
   @counts[boat] = boxes
-  cut(edit @firsts, boat, boxes)
-  if extra <= boxes_in(@seconds, boat) {
-    cut(edit @seconds, boat, extra)
+  if @finished_lift(first) is not none {
+    refill(edit @firsts, boat, in_first)
+  } else {
+    cut(edit @firsts, boat, in_first)
+  }
+
+  if @finished_lift(second) is not none {
+    refill(edit @seconds, boat, rest)
+  } else if rest <= in_second {
+    cut(edit @seconds, boat, rest)
   } else {
     cut(edit @seconds, boat, 0)
-    @seconds.push(Queued { id: second, boxes: extra })
+    @seconds.push(Queued { id: second, boxes: rest })
   }
 
   true
@@ -116,7 +125,7 @@ fn Model.clear_count(edit self, boat: Str) -> Bool {
 fn Model.start(edit self, now: Moment) -> Bool {
   id = @next() else return false
   if now < @opens_at or @lifts.any(it => it.until is none) { return false }
-  @lifts.push(Lift { id, since: now })
+  @lifts.push(Lift { id, started_with: @boxes_of(id), since: now })
   true
 }
 
@@ -128,6 +137,12 @@ fn Model.finish(edit self, now: Moment) -> Bool {
 
 fn Model.undo(edit self) -> Bool {
   lift = @lifts.pop() else return false
+  if @boxes_of(lift.id) == 0 {
+    @firsts.retain(it => it.id != lift.id)
+    @seconds.retain(it => it.id != lift.id)
+    return true
+  }
+
   may_resume = lift.id.round is :first or @waiting(@firsts).is_empty()
   if lift.until is not none and may_resume { @lifts.push(Lift { ..lift, until: none }) }
   true
@@ -136,6 +151,18 @@ fn Model.undo(edit self) -> Bool {
 fn Model.has_started(self, id: TurnId) -> Bool { @lifts.any(it => it.id == id) }
 fn Model.has_begun(self, boat: Str) -> Bool { @lifts.any(it => it.id.boat == boat) }
 fn Model.latest(self) -> TurnId? { @lifts.last()?.id }
+
+fn Model.is_on_crane(self, id: TurnId) -> Bool {
+  @lifts.any(it => it.id == id and it.until is none)
+}
+
+fn Model.finished_lift(self, id: TurnId) -> Lift? {
+  @lifts.first_where(it => it.id == id and it.until is not none)
+}
+
+fn Model.boxes_of(self, id: TurnId) -> Int {
+  boxes_in(if id.round is :first { @firsts } else { @seconds }, id.boat)
+}
 
 fn Model.waiting(self, queue: [Queued]) -> List<Queued> {
   queue.filter(it => not @has_started(it.id))
@@ -155,7 +182,13 @@ fn cut(edit queue: List<Queued>, boat: Str, most: Int) {
     if queued.id.boat == boat { queued.boxes = min(queued.boxes, most) }
   }
 
-  queue.retain(it => it.boxes > 0)
+  queue.retain(it => it.id.boat != boat or it.boxes > 0)
+}
+
+fn refill(edit queue: List<Queued>, boat: Str, boxes: Int) {
+  for edit queued in queue {
+    if queued.id.boat == boat { queued.boxes = boxes }
+  }
 }
 
 data Row { id: TurnId, boxes: Int, stage: Text, start: Moment, end: Moment }
@@ -163,8 +196,8 @@ data Row { id: TurnId, boxes: Int, stage: Text, start: Moment, end: Moment }
 // What has been on the crane, and then the line, back to back.
 fn Model.rows(self, now: Moment) -> List<Row> {
   var rows = List<Row>(), free_at = max(@opens_at, now)
-  for Lift { id, since, until } in @lifts {
-    boxes = boxes_in(if id.round is :first { @firsts } else { @seconds }, id.boat)
+  for Lift { id, since, until, .. } in @lifts {
+    boxes = @boxes_of(id)
     end = until else max(since + @per_box * boxes, now)
     stage = if until is none { "unloading" } else { "finished" }
     rows.push(Row { id, boxes, stage, start: since, end })
@@ -265,5 +298,20 @@ const whole_morning: List<Step> = [
 test "the line agrees with the model from every point in a morning" (steps: List<Step>) {
   for tick in [1s, 0s] {
     for done in 1..=whole_morning.size { compare(whole_morning[..done] + steps, tick) }
+  }
+}
+
+// This doesn't use the model. It says what a slip must never cost.
+test "once a boat's turns are finished, its real count puts right any run of slips" (
+  slips: List<Count>,
+) {
+  for (done, real) in [(whole_morning.size, 9), (8, 5)] {
+    var morning = Morning { plan: plan_of(0, 3) }
+    for step in whole_morning[..done] { expect apply(edit morning, step, at("04:10")) }
+    morning.enter_count("auk", Count.of(real) else never)
+    right = rows_of(morning, at("04:20"))
+    for slip in slips { morning.enter_count("auk", slip) }
+    morning.enter_count("auk", Count.of(real) else never)
+    expect rows_of(morning, at("04:20")) == right
   }
 }
