@@ -3,17 +3,14 @@
 ## Open questions about the spec
 Each has the answer that the app gives today.
 
-- **May a mistyped count be put right once the first turn has finished?** Not fully. If a boat has unloaded 20 boxes and the crew corrects its count to 2 and then back to 20, the record says that 2 came ashore, and a second turn waits for the other 18. The crew has to start and finish that turn, which may be marked as missing the auction. Letting a finished turn grow back would delay nobody, but rule 7 forbids it.
 - **Should clearing a count give the boat its declaration back?** It doesn't. If the crew enters 3 against a boat that declared 30, and clears that, the boat is left with a declaration of 3, and after a count of 0 it has lost its first turn. So a slip by the crew can cost a skipper their turn. Giving it back would push back the boats that had been brought forward.
 - **May a second turn hold up a boat that reserves after it has started?** Yes, until it's finished, however large it is. The alternative is to stop a turn partway.
 - **May two mornings each have a turn on the crane?** Yes, since rule 6 is kept within a morning. That takes an auction after noon, so that its morning is still open when the next day's crane opens. Refusing would let a turn that nobody marked as finished block the next day.
 - **May a suspended boat raise its declaration?** Yes, by any amount, and it goes to the back like any other. It just can't reserve.
-- **May a corrected count leave a turn that has started with no boxes?** No. That would erase the turn and its times, and the boat could then have it again, larger, or leave the line and reserve anew. The crew undoes the turn first. If others have started since, they have to undo those too, which erases their times. Otherwise the count can go no lower than leaves one box in that turn.
 - **Does a boat that reserves late go ahead of second turns that were made earlier?** Yes. Otherwise another boat's larger catch would have made its first turn later.
-- **May a count that was entered too low be corrected?** Yes, but the first turn doesn't grow back, since the boats behind it have already been brought forward. The difference goes in the second turn.
+- **May a count that was entered too low be corrected?** Yes, but a first turn that's waiting or on the crane doesn't grow back, since the boats behind it have already been brought forward. The difference goes in the second turn.
 - **What if a boat is still at sea when its turn comes?** The next boat at the quay goes ahead, and the late one keeps its place. Second turns go on waiting, even with the crane idle, until that boat has unloaded or the crew has taken it off the line.
 - **Does declaring too much cost anything?** No. The turn shrinks when the count comes in. Everyone can see what each boat declared and what it landed.
-- **What if still more boxes turn up after a second turn has started?** There's no third turn. The crew undoes that turn, and any that have started since, and corrects the count.
 - **When does a turn miss the auction?** When its last box is ashore after the auction's start. One that ends on the dot is in time.
 - **Can the crane open on the evening before?** No. It opens on the auction's date.
 
@@ -24,7 +21,7 @@ Each has the answer that the app gives today.
 4. A first turn covers only the boxes declared. Any extra goes to the end, in a second turn.
 5. A small catch, or a lowered declaration, brings the boats behind it forward, and costs nobody their place.
 6. The crane takes one turn at a time, and no second turn goes on it while a first turn is waiting.
-7. A first turn never grows without going to the back, and no turn grows or is removed once it has started.
+7. A waiting first turn never grows without going to the back, and the turn on the crane never grows. A finished first turn never holds more than when it started. No count removes a started turn, or changes its times or its order on the crane.
 8. Only a boat that the harbor master has admitted can reserve, and it has one place each morning, even if it has changed hands and is in the register twice.
 9. The logbook is never edited, and neither is a morning that's over.
 10. Each person sees and does only what this table says.
@@ -43,7 +40,9 @@ Each has the answer that the app gives today.
 - Entering a count is what says that a boat is at the quay. Counts are taken from 24 hours before the crane opens, and a turn can't start without one.
 - A count of 0 gives up a turn that hasn't started. Declarations are from 1 to 9,999 boxes, and a box takes from 0.05 to 60 minutes.
 - Once there's a count, the declaration can't change. Once unloading has begun, only the crew can correct the count, and the boat can't leave the line.
-- Second turns go in the order that they were made. One that grows goes to the end again.
+- Second turns go in the order that they were made. One that grows before it has started goes to the end again. One that grows after it has finished keeps its place, should it be undone.
+- A finished turn that's left with no boxes stays on the board with its times, and doesn't miss the auction. Its boat can't leave or reserve again. Undo, on reaching such a turn, removes it.
+- A first turn that's undone back into the line keeps the boxes that it holds then, and can later grow back only to what it holds at its next start.
 - If the crew clears a count, the boat keeps its place, and its declaration becomes what its first turn holds.
 - A turn's recorded times are what the server's clock said. If that's set back, a turn can seem to end before it began, but the turns stay in the order that they went on the crane.
 - The crew can undo only the turn that was last on the crane, a step at a time. Once that's back in the line, they can undo the one before it. A finished second turn goes back in the line, and not on the crane, if a first turn is waiting.

@@ -2,6 +2,15 @@
 
 A fishing harbor's unloading order for the morning auction. Skippers reserve a turn for the boxes that they expect, and enter the real count on arrival. A small catch brings the boats behind it forward, and any extra gets a second turn at the end. The quay crew starts and finishes turns, and every screen shows which will miss the auction. NOTES.md has the rules, and who may do what.
 
+## Putting a wrong count right
+The app can't know whether recounted boxes are already ashore, so it goes by these rules, and they're its limit.
+- Until the morning is over, the crew can save any count from 0 to 9,999, unless it would empty or enlarge the turn that's on the crane. They finish or undo that turn first.
+- A count fills the first turn first. A finished first turn can grow back, up to what it held when it started, or for one that an earlier release saved, what it held at the upgrade. One that's waiting or on the crane only shrinks.
+- The rest is the second turn's. If that has finished, it takes all the rest, however many, and there's no third turn.
+- Saving the same count again shares it out by these rules too.
+
+So boxes that are added to a finished turn are recorded as ashore, even if they're still aboard. And a count above what the first turn can take queues a second turn, even if those boxes came ashore with the first.
+
 ## Starting it
 
     ADMIN_EMAIL=you@example.com ADMIN_PASSWORD=a-long-password stet run --watch
@@ -16,9 +25,9 @@ Harbor masters can demote or disable each other.
 
 ## What's proved
 For every mutation, including any that's added later:
-- When one boat's declaration or count changes, no other boat's first turn has longer to wait.
-- A first turn that's new, that grows, or whose declaration is raised goes behind every other first turn. A second turn that's new or that grows goes behind every other second turn. Any other turn keeps its place.
-- A turn that has started isn't removed and doesn't grow, unless it has first gone back in the line. A corrected count leaves its stage and times alone, and a recorded time stays as it is until the turn is taken back a stage.
+- When one boat's declaration or count changes, or its count is shared out again, no other boat's first turn has longer to wait.
+- A first turn that's new, that grows before it has finished, or whose declaration is raised goes behind every other first turn. A second turn that's new, or that grows before it has finished, goes behind every other second turn. Any other turn keeps its place.
+- A turn that has started only grows once it has finished, and a first turn no further than what it held when it started. It's only removed if it's finished and was already empty, and never by a count. A count leaves its stage and times alone, and a recorded time stays as it is until the turn is taken back a stage or removed.
 - A turn only goes on the crane if no other turn of that morning is on it, and a second turn only if no first turn is waiting. Turns keep the order in which they went on it, whatever the clock says.
 - While a boat is in the line, only its skipper changes its declaration. The exception is a cleared count, which makes it what the first turn holds, and only the crew clears one.
 - A skipper changes only their own boats' turns, and only until they begin unloading. Only an admitted boat can reserve, and not while a boat with the same registration is in that line.
@@ -27,15 +36,16 @@ For every mutation, including any that's added later:
 - No entry in the logbook is changed or removed.
 
 For every board that the server sends:
-- It lists each of the morning's turns, and no other, with its boxes, its start and its end. A waiting turn starts when its wait is up, counting from the crane's opening or from now. Until the morning is over, that start is printed as the next whole minute, and a turn is marked as missing the auction exactly if it ends after the auction's start.
+- It lists each of the morning's turns, and no other, with its boxes, its start and its end. A waiting turn starts when its wait is up, counting from the crane's opening or from now. Until the morning is over, that start is printed as the next whole minute, and a turn is marked as missing the auction exactly if it has boxes and ends after the auction's start.
 - So between two boards for the same moment, one from before a boat's declaration or count changed and one from after, no other boat's waiting first turn starts later, exactly or to the minute.
 
 For the functions that decide, which the mutations are only tested to call:
-- The line takes any count for a boat that's in it, unless that would empty a turn that has started, or grow a second turn that has. Its turns then add up to exactly that count, with no more in the first than was declared. The limits that are worked out for the count dialog are just those.
+- The line takes any count for a boat that's in it, unless that would empty or enlarge the turn on the crane. Its turns then add up to exactly that count, with the first filled first, and no more in it than was declared. The limits that are worked out for the count dialog are just those.
+- While a boat's first turn is finished and its second isn't on the crane, a wrong count and then the real one leave the same boxes in each turn as the real one alone.
 - A smaller count or declaration, before unloading begins, shortens the wait of each first turn behind it by all the time that's saved.
 - A waiting turn's wait includes the whole of each waiting turn ahead of it, and a second turn is behind every first turn. It starts just as the waiting turn directly ahead ends, and has no wait if the crane is free and none is ahead.
 - A turn only starts on a crane that's open and free, with no boat at the quay ahead of it. If a turn may go, one is offered, and an open, free crane takes it.
-- A turn can be finished exactly when it's on the crane. Only the turn on the crane can be undone, or else the one that was last on it. Starting, finishing and undoing each change that turn's stage and its place in the crane's order, and nothing else.
+- A turn can be finished exactly when it's on the crane. Only the turn on the crane can be undone, or else the one that was last on it. Starting, finishing and undoing each change that turn's stage and its place in the crane's order, and nothing else, except that undoing an empty turn removes it.
 - The skipper of an admitted boat isn't refused permission to reserve, declare, count or leave before it begins unloading.
 - A saved phone number can be opened only for its skipper, the crew or a harbor master. The count of waiting boats is 0 for anyone but a harbor master.
 

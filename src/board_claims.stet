@@ -40,7 +40,8 @@ pub spec fn shows_truly(
   is_open = not morning.plan.is_over(now)
   timetable.is_slot_of(morning, slot, now)
     and listed.boxes == turn.boxes
-    and (if is_open {
+    and (if turn.boxes == 0 { listed.minutes_late == 0 })
+    and (if is_open and turn.boxes > 0 {
       (listed.minutes_late > 0) == (listed.end.at > morning.plan.auction_at)
     })
     and if is_open and turn.stage is :waiting {
@@ -48,8 +49,8 @@ pub spec fn shows_truly(
     }
 }
 
-// Rule 1, as a skipper sees it. Take a board from just before a boat's declaration or count
-// changes, and one from just after. Every other boat's waiting first turn is still listed, and
+// Rule 1, as a skipper sees it. Take a board from just before a boat's numbers
+// change, and one from just after. Every other boat's waiting first turn is still listed, and
 // starts no later, both exactly and to the minute that's printed. `State.rules` proves
 // `never_pushes_back` of every change, and board.stet proves `lists_truly` of every board.
 pub proof fn no_listed_start_is_later(
@@ -62,8 +63,7 @@ pub proof fn no_listed_start_is_later(
   now: Moment,
 ) {
   require fair_play.never_pushes_back(before, after)
-  require before.landings.get(changed)?.declared != after.landings.get(changed)?.declared
-    or before.landings.get(changed)?.count != after.landings.get(changed)?.count
+  require fair_play.has_new_numbers(before.landings.get(changed), after.landings.get(changed))
   require lists_truly(old_turns, before, clock, now) and lists_truly(turns, after, clock, now)
 
   claim every was in old_turns {

@@ -1,6 +1,6 @@
 // Which turn the crane takes next, and how a turn starts and finishes.
 import calls
-import ./landing { Landing, Round, Stage, Turn, has_started }
+import ./landing { Landing, Round, Stage, Turn, has_started, is_unloading }
 import ./morning { Morning }
 
 pub data TurnId { boat: Text, round: Round }
@@ -10,8 +10,6 @@ pub fn turn_of(morning: Morning, id: TurnId) -> Turn? {
 }
 
 pub fn is_waiting(turn: Turn?) -> Bool { turn?.stage == :waiting }
-
-pub fn is_unloading(turn: Turn?) -> Bool { turn?.stage is some(:unloading(_)) }
 
 pub fn is_busy(morning: Morning) -> Bool {
   morning.landings.any((_, landing) => is_unloading(landing.first) or is_unloading(landing.second))
@@ -123,13 +121,16 @@ pub fn latest(morning: Morning) -> TurnId? {
   })
 }
 
-// Takes the latest turn one stage back, for a button that was pressed by mistake.
+// Takes the latest turn one stage back, for a button that was pressed by mistake. A finished turn
+// that has no boxes has nothing to go back for, and is removed.
 pub fn undo(edit morning: Morning, id: TurnId) {
   claim never panics
   claim succeeds == (latest(old morning) == id)
   claim if succeeds { is_latest(old morning, id) }
   claim if succeeds {
-    if turn_of(old morning, id)?.stage is some(:finished(since, _))
+    if turn_of(old morning, id)?.boxes == 0 {
+      changes_only(old morning, morning, id, none)
+    } else if turn_of(old morning, id)?.stage is some(:finished(since, _))
         and (id.round is :first or not has_first_turn_waiting(old morning)) {
       moves_only(old morning, morning, id, :unloading(since), lift_of(old morning, id))
     } else {
@@ -141,7 +142,9 @@ pub fn undo(edit morning: Morning, id: TurnId) {
 
   // A boat may have reserved since a second turn was finished, and it goes first.
   must_wait = id.round is :second and has_first_turn_waiting(morning)
-  if turn_of(morning, id)?.stage is some(:finished(since, _)) and not must_wait {
+  if turn_of(morning, id)?.boxes == 0 {
+    morning.landings[id.boat] = morning.landing(id.boat).without_empty_turn(id.round)
+  } else if turn_of(morning, id)?.stage is some(:finished(since, _)) and not must_wait {
     set_stage(edit morning, id, :unloading(since), lift_of(morning, id))
   } else {
     set_stage(edit morning, id, :waiting, 0)
@@ -171,18 +174,26 @@ spec fn is_latest(morning: Morning, id: TurnId) -> Bool {
   }
 }
 
-// Whether this turn is now at `stage` and `lift`, and nothing else in the morning has changed.
+// Whether this turn is now at `stage` and `lift`, and nothing else in the morning has changed. One
+// that's back in the line forgets what it held when it started.
 spec fn moves_only(before: Morning, after: Morning, id: TurnId, stage: Stage, lift: Int) -> Bool {
+  turn_of(before, id) is some(was)
+    and turn_of(after, id) is some(turn)
+    and (turn.boxes, turn.ticket, turn.stage, turn.lift) == (was.boxes, was.ticket, stage, lift)
+    and (stage is :waiting or turn.taken_off == was.taken_off)
+    and changes_only(before, after, id, turn)
+}
+
+// Whether this turn is now `turn`, and nothing else in the morning has changed.
+spec fn changes_only(before: Morning, after: Morning, id: TurnId, turn: Turn?) -> Bool {
   after.plan == before.plan
     and (every boat: Text {
       if boat != id.boat { after.landings.get(boat) == before.landings.get(boat) }
     })
     and before.landings.get(id.boat) is some(was)
-    and was.turn(id.round) is some(turn)
     and after.landings.get(id.boat) is some(landing)
     and (landing.declared, landing.count) == (was.declared, was.count)
     and every round: Round {
-      landing.turn(round)
-        == if round == id.round { some(Turn { ..turn, stage, lift }) } else { was.turn(round) }
+      landing.turn(round) == if round == id.round { turn } else { was.turn(round) }
     }
 }

@@ -9,11 +9,18 @@ pub fn changed_boats(before: Morning, after: Morning) -> List<Text> {
   gone + after.landings.keys().filter(boat => after.landings.get(boat) != before.landings.get(boat))
 }
 
-// When a boat's declaration or count changes, no other boat's first turn starts later.
+// Whether a boat's declaration or count has changed, or how the count is shared between its turns.
+pub fn has_new_numbers(was: Landing?, landing: Landing?) -> Bool {
+  was?.declared != landing?.declared
+    or was?.count != landing?.count
+    or (was?.first?.boxes else 0) != (landing?.first?.boxes else 0)
+}
+
+// When a boat's numbers change, no other boat's first turn starts later.
 pub fn pushes_nobody_back(before: Morning, after: Morning, now: Moment) -> Bool {
   changed_boats(before, after).all(boat => {
     (was, it_is) = (before.landings.get(boat), after.landings.get(boat))
-    (was?.declared == it_is?.declared and was?.count == it_is?.count)
+    not has_new_numbers(was, it_is)
       or before.landings.all(
         (other, _) => other == boat or starts_no_later(before, after, other, now)
       )
@@ -24,7 +31,7 @@ pub fn pushes_nobody_back(before: Morning, after: Morning, now: Moment) -> Bool 
 pub spec fn never_pushes_back(before: Morning, after: Morning) -> Bool {
   every boat: Text {
     (was, it_is) = (before.landings.get(boat), after.landings.get(boat))
-    if was?.declared != it_is?.declared or was?.count != it_is?.count {
+    if has_new_numbers(was, it_is) {
       after.plan == before.plan
         and every now: Moment { delays_no_first_turn(before, after, boat, now) }
     }
@@ -38,8 +45,8 @@ fn starts_no_later(before: Morning, after: Morning, boat: Str, now: Moment) -> B
   start_of(after, :first, turn.ticket, now) <= start_of(before, :first, was.ticket, now)
 }
 
-// A first turn that's new, that grows or whose declaration is raised goes behind all the others.
-// Any other stays where it is.
+// A first turn that's new, that grows before it has finished, or whose declaration is raised goes
+// behind all the others. Any other stays where it is.
 pub fn keeps_places(before: Morning, after: Morning) -> Bool {
   after.landings.all((boat, landing) => {
     turn = landing.first else return true
@@ -52,7 +59,12 @@ pub fn keeps_places(before: Morning, after: Morning) -> Bool {
 }
 
 fn asks_for_more(was: Landing, landing: Landing) -> Bool {
-  landing.declared > was.declared or (landing.first?.boxes else 0) > (was.first?.boxes else 0)
+  grows = (landing.first?.boxes else 0) > (was.first?.boxes else 0)
+  landing.declared > was.declared or (grows and not stays_finished(was.first, landing.first))
+}
+
+fn stays_finished(was: Turn?, turn: Turn?) -> Bool {
+  was?.stage is some(:finished(_, _)) and turn?.stage is some(:finished(_, _))
 }
 
 fn is_before(other: Turn?, turn: Turn) -> Bool { (other else return true).ticket < turn.ticket }
@@ -64,11 +76,13 @@ pub fn keeps_declaration(was: Landing, landing: Landing) -> Bool {
   landing.declared == if is_cleared { was.first?.boxes } else { some(was.declared) }
 }
 
-// A second turn that's new or that grows goes behind all the others. Any other stays where it is.
+// A second turn that's new, or that grows before it has finished, goes behind all the others. Any
+// other stays where it is.
 pub fn keeps_second_places(before: Morning, after: Morning) -> Bool {
   after.landings.all((boat, landing) => {
     turn = landing.second else return true
-    if before.landings.get(boat)?.second is some(was) and turn.boxes <= was.boxes {
+    if before.landings.get(boat)?.second is some(was)
+        and (turn.boxes <= was.boxes or stays_finished(was, turn)) {
       turn.ticket == was.ticket
     } else {
       after.landings.all((id, other) => id == boat or is_before(other.second, turn))
@@ -76,17 +90,35 @@ pub fn keeps_second_places(before: Morning, after: Morning) -> Bool {
   })
 }
 
-// A turn that has started is never removed and never grows. Without the first, it could be removed
-// by one change and come back larger in the next.
+// A turn that has started only grows once it has finished, and no count removes it. Otherwise it
+// could be removed by one change and come back larger in the next. Undo removes one that's empty.
 pub fn keeps_started_turns(before: Morning, after: Morning) -> Bool {
-  all_started_turns(before, after, (was, turn, _) => turn is some(it) and it.boxes <= was.boxes)
+  all_started_turns(before, after, (was, turn, is_recounted) => {
+    kept = turn else return was.boxes == 0 and not is_recounted
+    kept.boxes <= was.boxes or stays_finished(was, kept)
+  })
+}
+
+// A first turn's boxes and those taken off it add up to what it held when it started. So it never
+// grows past that.
+pub fn keeps_starting_sizes(before: Morning, after: Morning) -> Bool {
+  after.landings.all((boat, landing) => {
+    turn = landing.first else return true
+    if before.landings.get(boat)?.first is some(was)
+        and was.stage is not :waiting
+        and turn.stage is not :waiting {
+      turn.boxes + turn.taken_off == was.boxes + was.taken_off
+    } else {
+      turn.taken_off == 0
+    }
+  })
 }
 
 // A corrected count leaves a started turn's stage alone, and nothing rewrites a recorded time. Only
 // an undo takes one away.
 pub fn keeps_recorded_times(before: Morning, after: Morning) -> Bool {
   all_started_turns(before, after, (was, turn, is_recounted) => {
-    stage = turn?.stage else return false
+    stage = turn?.stage else return not is_recounted
     match (was.stage, stage) {
       _ if is_recounted => stage == was.stage
       (_, :waiting) => true
@@ -118,7 +150,8 @@ fn was_lifted_before(other: Turn?, turn: Turn) -> Bool {
   earlier.stage is :waiting or earlier.lift < turn.lift
 }
 
-// Tests each turn that had started, as it was and as it is, and with whether its count has changed.
+// Tests each turn that had started, as it was and as it is, and with whether its boat has new
+// numbers.
 fn all_started_turns(
   before: Morning,
   after: Morning,
@@ -126,7 +159,7 @@ fn all_started_turns(
 ) -> Bool {
   before.landings.all((boat, was) => {
     landing = after.landings.get(boat)
-    is_recounted = landing?.count != was.count
+    is_recounted = has_new_numbers(was, landing)
     [(was.first, landing?.first), (was.second, landing?.second)].all(((old_turn, turn)) => {
       started = old_turn else return true
       started.stage is :waiting or holds(started, turn, is_recounted)

@@ -15,14 +15,25 @@ pub type Stage = waiting | unloading(since: Moment) | finished(since: Moment, un
 // Within a round, the turn with the lower ticket goes first. `lift` numbers the turns as they go on
 // the crane, since their times can't be relied on for that: a clock may be set back. It's 0 while a
 // turn waits, and for one that started before lifts were numbered.
-pub data Turn { boxes: Boxes, ticket: Int, stage: Stage = :waiting, lift: Int = 0 }
+//
+// `taken_off` is how many boxes fewer a first turn holds than when it started. It can take those
+// back once it has finished.
+pub data Turn {
+  boxes: Count,
+  ticket: Int,
+  stage: Stage = :waiting,
+  lift: Int = 0,
+  taken_off: Count = 0,
+}
+  // Only a finished turn can be empty, since it's the record that the boat was on the crane.
+  where (boxes > 0 or stage is :finished(_, _)) and (taken_off == 0 or stage is not :waiting)
 
-// `count` is none until the boat is at the quay. A boat that came in empty has no turns.
+// `count` is none until the boat is at the quay. A boat that came in empty has no turn to wait for.
 pub data Landing { declared: Boxes, count: Count? = none, first: Turn?, second: Turn? = none }
   // Its turns add up to exactly its real count, and until there is one, to its declaration.
   where (first?.boxes else 0) + (second?.boxes else 0) == (count else declared)
     // A first turn covers only the boxes declared.
-    and (first?.boxes else 0) <= declared
+    and (first?.boxes else 0) + (first?.taken_off else 0) <= declared
     // Only a count makes a second turn, and no turn starts without one.
     and (count is not none or (second is none and first?.stage == :waiting))
 
@@ -41,6 +52,10 @@ pub fn Landing.has_begun(self) -> Bool { has_started(@first) or has_started(@sec
 
 pub fn has_started(turn: Turn?) -> Bool { turn is some(it) and it.stage is not :waiting }
 
+pub fn is_unloading(turn: Turn?) -> Bool { turn?.stage is some(:unloading(_)) }
+
+pub fn is_finished(turn: Turn?) -> Bool { turn?.stage is some(:finished(_, _)) }
+
 // `last_ticket` is behind everyone, and is what a raised declaration gets.
 pub fn Landing.with_declaration(self, declared: Boxes, last_ticket: Int) -> Landing {
   claim never panics
@@ -57,37 +72,41 @@ pub fn Landing.with_declaration(self, declared: Boxes, last_ticket: Int) -> Land
   Landing.reserved(declared, if declared > @declared { last_ticket } else { turn.ticket })
 }
 
+// The most of a count that the first turn takes. Until it has finished it only shrinks, since to
+// grow again would push back the boats that it had brought forward.
+pub fn Landing.first_turn_limit(self) -> Count {
+  turn = @first else return 0
+  if is_finished(turn) { turn.boxes + turn.taken_off } else { turn.boxes }
+}
+
 pub data CountLimits { least: Int, most: Int }
 
 // The counts that `with_count` takes, so that the page can say so beforehand.
 pub fn Landing.count_limits(self) -> CountLimits {
-  if has_started(@second) {
-    CountLimits { least: (@first?.boxes else 0) + 1, most: @count else never }
+  if @second is some(turn) and is_unloading(turn) {
+    CountLimits { least: @first_turn_limit() + 1, most: @first_turn_limit() + turn.boxes }
   } else {
-    CountLimits { least: if has_started(@first) { 1 } else { 0 }, most: 9_999 }
+    CountLimits { least: if is_unloading(@first) { 1 } else { 0 }, most: 9_999 }
   }
 }
 
-// The first turn only ever shrinks. Were a correction to make it grow again, it would push back the
-// boats that it had brought forward. A turn that has started keeps at least one box, since it's
-// the record that the boat has been on the crane.
+// Fills the first turn, and gives the rest to the second.
 pub fn Landing.with_count(self, count: Count, last_ticket: Int) -> Landing {
+  spec regained = if @first?.stage is some(:finished(_, _)) { @first?.taken_off else 0 } else { 0 }
+  spec in_first = min(count, (@first?.boxes else 0) + regained)
+
   claim never panics  // So the turns that it makes always add up.
-  claim succeeds == match (has_started(@first), has_started(@second)) {
-    (_, true) => (@first?.boxes else 0) < count <= (@count else 0)
-    (true, false) => count > 0
-    (false, false) => true
-  }
+  claim fails
+    == (@first?.stage is some(:unloading(_)) and count == 0
+      or @second?.stage is some(:unloading(_))
+        and not (0 < count - in_first <= (@second?.boxes else 0)))
 
   claim succeeds == (@count_limits().least <= count <= @count_limits().most)
   claim if succeeds { result.count == count and result.declared == @declared }
-  claim if succeeds {
-    (result.first?.boxes else 0) == min(count, @first?.boxes else 0)
-  }
-
+  claim if succeeds { (result.first?.boxes else 0) == in_first }
   claim if succeeds and result.first is some(turn) { turn.ticket == @first?.ticket }
   claim if succeeds and result.second is some(turn) and turn.boxes > (@second?.boxes else 0) {
-    turn.ticket == last_ticket
+    turn.ticket == if is_finished(@second) { @second?.ticket } else { some(last_ticket) }
   }
 
   // It neither starts nor undoes a turn, and leaves the recorded times alone.
@@ -97,33 +116,56 @@ pub fn Landing.with_count(self, count: Count, last_ticket: Int) -> Landing {
     }
   }
 
-  covered: Count = min(count, @first?.boxes else 0)
+  covered: Count = min(count, @first_turn_limit())
   extra: Count = count - covered
+  if (covered == 0 and is_unloading(@first)) or (extra == 0 and is_unloading(@second)) {
+    fail calls.invalid(
+      "That would empty the turn that's on the crane. Finish or undo that turn first.",
+      field: "count",
+    )
+  }
+
   grows = extra > (@second?.boxes else 0)
-  if grows and has_started(@second) {
+  if grows and is_unloading(@second) {
     fail calls.invalid(
-      "The second turn has already started, so it can't take more boxes.",
+      "That would enlarge the turn that's on the crane. Finish or undo that turn first.",
       field: "count",
     )
   }
 
-  if (covered == 0 and has_started(@first)) or (extra == 0 and has_started(@second)) {
-    fail calls.invalid(
-      "That leaves no boxes for a turn that has already started. Undo that turn first.",
-      field: "count",
-    )
+  first: Turn? = if @first is some(turn) and has_started(turn) {
+    Turn { ..turn, boxes: covered, taken_off: turn.boxes + turn.taken_off - covered }
+  } else {
+    resized(@first, covered)
   }
 
-  second: Turn? = if grows {
+  second: Turn? = if grows and not is_finished(@second) {
     Turn { boxes: extra, ticket: last_ticket }
   } else {
-    cut_to(@second, extra)
+    resized(@second, extra)
   }
 
-  Landing { declared: @declared, count, first: cut_to(@first, covered), second }
+  Landing { ..self, count, first, second }
 }
 
-fn cut_to(turn: Turn?, boxes: Count) -> Turn? { Turn { ..try turn, boxes: try Boxes.of(boxes) } }
+// A waiting turn that's left with no boxes is given up.
+fn resized(turn: Turn?, boxes: Count) -> Turn? {
+  if boxes == 0 and not has_started(turn) { return none }
+  Turn { ..try turn, boxes }
+}
+
+// Once a boat's first turn has finished, no slip changes how its real count is shared out.
+pub proof fn real_count_undoes_a_slip(landing: Landing, slip: Count, real: Count, ticket: Int) {
+  require is_finished(landing.first) and not is_unloading(landing.second)
+
+  claim {
+    (direct, mended) =
+      (landing.with_count(real, ticket), landing.with_count(slip, ticket).with_count(real, ticket))
+    mended.first == direct.first and mended.second?.boxes == direct.second?.boxes
+  } catch _ {
+    false
+  }
+}
 
 // Takes back the count of a boat that isn't at the quay after all. It keeps its place, for no more
 // boxes than it holds now.
@@ -138,11 +180,22 @@ pub fn Landing.without_count(self) -> Landing {
 }
 
 pub fn Landing.with_stage(self, round: Round, stage: Stage, lift: Int = 0) -> Landing {
-  require @count is not none and @turn(round) is not none
+  require @count is not none and (@turn(round)?.boxes else 0) > 0
 
-  turn = Turn { ..(@turn(round) else never), stage, lift }
+  was = @turn(round) else never
+  taken_off: Count = if stage is :waiting { 0 } else { was.taken_off }
+  turn = Turn { ..was, stage, lift, taken_off }
   match round {
     :first => Landing { ..self, first: turn }
     :second => Landing { ..self, second: turn }
+  }
+}
+
+pub fn Landing.without_empty_turn(self, round: Round) -> Landing {
+  require @turn(round)?.boxes == 0
+
+  match round {
+    :first => Landing { ..self, first: none }
+    :second => Landing { ..self, second: none }
   }
 }

@@ -18,7 +18,7 @@ test "raising a declaration costs the place, and lowering or repeating it doesn'
   expect twenty().with_declaration(5, last).with_declaration(20, last).first?.ticket == last
 }
 
-test "a corrected count never makes the first turn grow back" {
+test "a corrected count never makes a waiting first turn grow back" {
   expect split(twenty().with_count(2, 5).with_count(20, last)) == (2, 18)
   expect split(twenty().with_count(0, 5).with_count(20, last)) == (0, 20)
   expect split(twenty().with_count(2, 5).without_count().with_count(20, last)) == (2, 18)
@@ -32,21 +32,54 @@ test "a second turn goes to the end again if it grows, and stays put if it shrin
   expect over.with_count(15, last).second is none
 }
 
-test "a second turn that has started can shrink, but not grow" {
+test "a second turn that's on the crane can shrink, but not grow" {
   begun = twenty().with_count(30, 5).with_stage(:second, :unloading(Moment.epoch()))
   expect split(begun.with_count(28, last)) == (20, 8)
-  expect begun.with_count(31, last) fails e and e.message.contains("already started")
+  expect begun.with_count(31, last) fails e and e.message.contains("would enlarge")
 }
 
-test "a corrected count can't wipe out a turn that has started" {
-  stage = each(Stage.unloading(Moment.epoch()), Stage.finished(Moment.epoch(), Moment.epoch() + 1m))
-  begun = twenty().with_count(30, 5).with_stage(:first, stage)
-  expect begun.with_count(0, last) fails e and e.message.contains("Undo that turn first")
-  expect begun.with_count(1, last).first == Turn { boxes: 1, ticket: 1, stage }
+const lifting = Stage.unloading(Moment.epoch())
+const done = Stage.finished(Moment.epoch(), Moment.epoch() + 1m)
 
-  both = begun.with_stage(:second, stage)
-  expect both.with_count(20, last) fails e and e.message.contains("Undo that turn first")
-  expect both.with_count(21, last).second == Turn { boxes: 1, ticket: 5, stage }
+test "a corrected count can't empty the turn that's on the crane" {
+  begun = twenty().with_count(30, 5).with_stage(:first, lifting)
+  expect begun.with_count(0, last) fails e and e.message.contains("would empty")
+  expect begun.with_count(1, last).first
+    == Turn { boxes: 1, ticket: 1, stage: lifting, taken_off: 19 }
+
+  both = begun.with_stage(:first, done).with_stage(:second, lifting)
+  expect both.with_count(20, last) fails e and e.message.contains("would empty")
+  expect both.with_count(21, last).second == Turn { boxes: 1, ticket: 5, stage: lifting }
+}
+
+test "finished turns take any count, and keep their tickets" {
+  both = twenty().with_count(30, 5).with_stage(:first, done).with_stage(:second, done)
+  empty = both.with_count(0, last)
+  expect (empty.first?.stage, empty.second?.stage) == (some(done), some(done))
+  expect empty.with_count(9_999, last).second == Turn { boxes: 9_979, ticket: 5, stage: done }
+  expect empty.with_count(30, last) == both
+}
+
+test "the count that's saved is refused again if sharing it out would empty the turn on the crane" {
+  slipped =
+    twenty().with_count(20, 5).with_stage(:first, lifting).with_count(2, 5).with_count(20, 5)
+  both = slipped.with_stage(:first, done).with_stage(:second, lifting)
+  expect both.with_count(20, last) fails e and e.message.contains("would empty")
+  expect split(both.with_count(21, last)) == (20, 1)
+  expect both.with_count(39, last) fails e and e.message.contains("would enlarge")
+}
+
+test "a first turn that goes back in the line is measured from its next start" {
+  shrunk = twenty().with_count(20, 5).with_stage(:first, done).with_count(2, 5)
+  expect split(shrunk.with_stage(:first, lifting).with_stage(:first, done).with_count(20, last))
+    == (20, 0)
+  expect split(shrunk.with_stage(:first, :waiting).with_stage(:first, done).with_count(20, last))
+    == (2, 18)
+}
+
+test "a finished turn that an earlier release saved grows back to what it held then" {
+  saved = Landing { declared: 20, count: 15, first: Turn { boxes: 15, ticket: 1, stage: done } }
+  expect split(saved.with_count(2, last).with_count(20, last)) == (15, 5)
 }
 
 test "a count closes the declaration, and can be taken back until unloading begins" {

@@ -4,7 +4,7 @@ import server/backend { User }
 import ./access { LineAction }
 import ./boats { mark_key }
 import ./harbor_clock { ClockTime, HarborClock }
-import ./landing { CountLimits, Landing }
+import ./landing { CountLimits, Landing, Stage }
 import ./line { Figures }
 import ./morning { Morning, Plan }
 import ./state { Boat, State }
@@ -19,6 +19,9 @@ pub data BoardBoat {
   figures: Figures?,  // It's none if the boat isn't in the line.
   first_turn_boxes: Int,
   second_turn_boxes: Int,
+  first_turn_stage: Stage?,  // It's none if there's no such turn.
+  second_turn_stage: Stage?,
+  first_turn_limit: Int,  // The most of a count that the first turn would take.
   count_limits: CountLimits?,
   start_at_back: ClockTime,  // When it would start if it reserved now, or raised its declaration.
   offered: List<LineAction>,
@@ -45,6 +48,9 @@ pub fn list(
       figures: landing.map(it => Figures(date, id, it)),
       first_turn_boxes: landing?.first?.boxes else 0,
       second_turn_boxes: landing?.second?.boxes else 0,
+      first_turn_stage: landing?.first?.stage,
+      second_turn_stage: landing?.second?.stage,
+      first_turn_limit: landing?.first_turn_limit() else 0,
       count_limits: landing.map(it => it.count_limits()),
       start_at_back: clock.forecast(start_at_back(morning, id, now)),
       offered: LineAction.all.filter(action => {

@@ -279,7 +279,7 @@ test "the crew isn't promised a count that would be refused" with scenarios, tes
     for button in ["Start Auk", "Actions for Auk", "Correct the count"] { tab.click(button) }
     tab.type("Boxes aboard", "0")
     expect outcome(tab)
-      == "Unloading has begun, so the count has to be from 1 to 9,999, unless a turn is undone."
+      == "That would empty the turn that's on the crane, so it can't be saved until that turn is finished or undone."
   })
 }
 
@@ -316,11 +316,44 @@ test "at every stage of a morning, the count dialog says just what saving does"
     turns = crew.send(Server.board.on_date(march(1))).turns
     auks = turns.filter(turn => turn.boat == "Auk")
     is_saved = auks.sum(turn => turn.boxes) == count
-    expect said.contains("the count has to be") == not is_saved
+    expect said.contains("can't be saved") == not is_saved
     expect said.contains("gives up its turn") == auks.is_empty()
-    expect said.contains("first turn shrinks") == (auks.size == 1 and auks[0].boxes < 20)
+    expect said.contains("first turn shrinks") == (not auks.is_empty() and 0 < auks[0].boxes < 20)
+    expect said.contains("first turn is left with no boxes") == (auks.first()?.boxes == 0)
+    expect said.contains("second turn is left with no boxes") == (auks.get(1)?.boxes == 0)
+    expect said.contains("second turn is removed") == (auks.size < 2)
     expect said.contains("at the end") == (turns.last()?.boat == "Auk")
-    if is_saved and auks.size == 2 { expect said.ends_with("the other {auks[1].boxes}.") }
+    if is_saved and auks.size == 2 and auks[1].boxes > 0 {
+      expect said.ends_with("the other {auks[1].boxes}.")
+    }
+  })
+}
+
+test "the crew is told when a first turn can grow back, and that it will"
+    with scenarios, test_tabs {
+  play(() => {
+    tab = crane_open().3.open_tab("/")
+    for (press, count, expected) in [
+      (
+        "Start Auk",
+        "2",
+        "The first turn shrinks to 2 boxes, and can't grow back until it's finished. The second turn is removed.",
+      ),
+      ("", "20", "The first turn takes 2 boxes. A second turn, at the end, takes the other 18."),
+      (
+        "Finish Auk",
+        "20",
+        "The finished first turn grows back to 20 boxes. The second turn is removed.",
+      ),
+    ] {
+      if press != "" { tab.click(press) }
+      for button in ["Actions for Auk", "Correct the count"] { tab.click(button) }
+      tab.type("Boxes aboard", count)
+      expect outcome(tab) == expected
+      tab.click("Save the count")
+    }
+
+    expect turns_of(signed_in("admin")) == ["Auk 20", "Brent 10", "Coot 30"]
   })
 }
 

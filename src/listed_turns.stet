@@ -70,7 +70,7 @@ pub fn list(
       place: if is_in_line { waiting } else { none },
       start: if is_in_line { clock.forecast(slot.start) } else { clock.reading(slot.start) },
       end: if status is :finished { clock.reading(slot.end) } else { clock.forecast(slot.end) },
-      minutes_late: if status is :left_undone {
+      minutes_late: if status is :left_undone or slot.turn.boxes == 0 {
         0
       } else {
         timetable.minutes_late(morning.plan, slot.end)

@@ -2,7 +2,7 @@
 // so it can't say anything but what happened.
 import ./fair_play
 import ./harbor_clock { HarborClock }
-import ./landing { Landing, Round, Turn }
+import ./landing { Landing, Round, Turn, is_finished }
 import ./morning { Morning, Plan }
 
 pub type Change =
@@ -46,7 +46,10 @@ pub fn describe_plan(was: Plan?, now: Plan?, clock: HarborClock) -> Text {
 pub fn describe_landing(boat: Str, before: Landing?, after: Landing?) -> Text {
   now = after else return "{boat} left the line."
   was = before else return "{boat} reserved a turn for {boxes(now.declared)}."
-  if now.count != was.count { return describe_count(boat, was, now) }
+  if (now.count else was.count) is not none and fair_play.has_new_numbers(was, now) {
+    return describe_count(boat, was, now)
+  }
+
   if now.declared > was.declared {
     return "{boat} raised its declaration from {was.declared} to {now.declared}, and went to the back."
   }
@@ -61,14 +64,31 @@ pub fn describe_landing(boat: Str, before: Landing?, after: Landing?) -> Text {
 
 fn describe_count(boat: Str, was: Landing, now: Landing) -> Text {
   count = now.count else return describe_clearing(boat, was, now)
-  fact = if was.count is some(earlier) {
-    "{boat}'s count was corrected from {earlier} to {count}"
-  } else {
-    "{boat} came in with {boxes(count)}, having declared {now.declared}"
+  var text = match was.count {
+    none => "{boat} came in with {boxes(count)}, having declared {now.declared}."
+    some(earlier) if earlier == count => "{boat}'s count of {count} was saved again."
+    some(earlier) => "{boat}'s count was corrected from {earlier} to {count}."
   }
 
-  if now.second is some(turn) { "{fact}. A second turn takes {turn.boxes}." } else { "{fact}." }
+  for round in Round.all {
+    (held, holds) = (boxes_in(was.turn(round)), boxes_in(now.turn(round)))
+    if is_finished(now.turn(round)) and holds > held {
+      text.add(" Its finished {round.name} turn grew from {held} to {holds}.")
+    } else if is_finished(now.turn(round)) and holds == 0 and held > 0 {
+      text.add(" Its finished {round.name} turn is left with no boxes.")
+    } else if round is :second and holds > 0 {
+      text.add(" A second turn takes {holds}.")
+    }
+  }
+
+  if boxes_in(now.first) > boxes_in(was.first) and was.second is not none and now.second is none {
+    text.add(" Its second turn is gone.")
+  }
+
+  text
 }
+
+fn boxes_in(turn: Turn?) -> Int { turn?.boxes else 0 }
 
 fn describe_clearing(boat: Str, was: Landing, now: Landing) -> Text {
   fact = "{boat} isn't at the quay, so its count was cleared."
@@ -79,6 +99,7 @@ fn describe_clearing(boat: Str, was: Landing, now: Landing) -> Text {
 fn describe_stage(was: Turn?, now: Turn?) -> Str {
   match (was?.stage, now?.stage) {
     (some(:waiting), _) => "started"
+    (_, none) => "had no boxes, so undoing it removed it"
     (_, some(:finished(_, _))) => "was finished"
     (_, some(:unloading(_))) => "went back on the crane"
     else => "went back in the line"

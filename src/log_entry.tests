@@ -1,6 +1,6 @@
 // The logbook settles arguments, so its words can't leave out anything that a change did.
 import time
-import ./landing { Boxes, Count }
+import ./landing { Boxes, Count, Stage }
 import ./morning { Pace, at }
 
 type Step = declare(Boxes) | count(Count) | clear_count
@@ -24,6 +24,26 @@ test "an entry gives each of a boat's numbers that changed" (declared: Boxes, st
     told = numbers_in(describe_landing("Auk", was, now))
     if now.declared != was.declared { expect told.has(was.declared) and told.has(now.declared) }
     if now.count != was.count and now.count is some(count) { expect told.has(count) }
+    was = now
+  }
+}
+
+test "an entry says what a count did to a finished turn" {
+  done = Stage.finished(at("04:00"), at("04:20"))
+  var was =
+    Landing.reserved(20, 1).with_count(22, 2).with_stage(:first, done).with_stage(:second, done)
+  recounts: List<(Count, Text)> = [
+    (20, "22 to 20. Its finished second turn is left with no boxes."),
+    (0, "20 to 0. Its finished first turn is left with no boxes."),
+    (
+      23,
+      "0 to 23. Its finished first turn grew from 0 to 20. Its finished second turn grew from 0 to 3.",
+    ),
+  ]
+
+  for (count, told) in recounts {
+    now = was.with_count(count, 9)
+    expect describe_landing("Auk", was, now) == "Auk's count was corrected from {told}"
     was = now
   }
 }

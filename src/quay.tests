@@ -1,6 +1,6 @@
 import sim
-import time
 import test_tabs { css }
+import time
 import server/scenarios { TestClient, anonymous, becomes_true, kill, move_clock, wait }
 import ./board { rows, totals, wait_until }
 import ./line { Skipper, race, three_in_line, turns_of }
@@ -156,7 +156,7 @@ test "the crew undoes a turn before counting it away" with scenarios, test_tabs 
     tab.type("Boxes aboard", "0")
     tab.click("Save the count")
     expect tab.is_visible(
-      "That leaves no boxes for a turn that has already started. Undo that turn first."
+      "That would empty the turn that's on the crane. Finish or undo that turn first."
     )
     expect rows(tab)[0].contains("Auk 20 On the crane")
 
@@ -170,7 +170,58 @@ test "the crew undoes a turn before counting it away" with scenarios, test_tabs 
   })
 }
 
+test "a finished turn with no boxes stays on the board, misses nothing, and is removed by undo"
+    with scenarios, test_tabs {
+  play(() => {
+    (ann, bo, cy, crew) = crane_open()
+    crew.send(Server.line.leave(bo.seen(10)))
+    crew.send(Server.line.leave(cy.seen(30)))
+    crew.send(Server.quay.start(next_turn(crew)))
+    wait(100m)
+    crew.send(Server.quay.finish(latest_turn(crew)))
+    tab = crew.open_tab("/")
+    expect rows(tab)[0] == "10:00-11:40 Auk 20 Finished, Missed by 11 min"
+
+    crew.send(Server.line.enter_count(ann.seen(20, 26), 0))
+    expect becomes_true(5s, () => rows(tab) == ["10:00-11:40 Auk 0 Finished, No boxes"])
+    expect totals(tab)[2..] == ["0 of 0", "11:40", "All in time"]
+    expect not tab.has_text(css("main"), "came in empty")
+    expect tab.is_visible("That turn has no boxes, so undoing it removes it and its times.")
+    phone = ann.client.open_tab("/", browser: "phone")
+    expect phone.is_visible("First turn, 0 boxes") and phone.count(css(".own-turn .badge")) == 0
+    expect phone.count(css(".own-turns button")) == 0
+
+    // The count came from another device, so the first press is stopped.
+    tab.click("Undo the finish")
+    expect rows(tab).size == 1
+    tab.click("Undo the finish")
+    expect rows(tab).is_empty() and tab.has_text(css("main"), "Auk came in empty.")
+  })
+}
+
 // ## Several at once
+
+test "an undo isn't applied to a turn that's emptied at that moment" (seed: sim.Seed)
+    with scenarios {
+  play(() => {
+    (ann, _, _, crew) = crane_open()
+    crew.send(Server.quay.start(next_turn(crew)))
+    crew.send(Server.quay.finish(latest_turn(crew)))
+    seen = latest_turn(crew)
+    replies = race(seed, 2, i => match i {
+      0 => crew.post_call(Server.quay.undo(seen))
+      else => crew.post_call(Server.line.enter_count(ann.seen(20, 26), 0))
+    })
+
+    if replies[0].status() == 200 {
+      expect replies[1].contains("Finish or undo that turn first.")
+      expect turns_of(crew) == ["Auk 20", "Brent 10", "Coot 30", "Auk 6"]
+    } else {
+      expect replies[0].contains("Someone else has just changed that turn.")
+      expect turns_of(crew) == ["Auk 0", "Brent 10", "Coot 30"]
+    }
+  })
+}
 
 test "when two of the crew undo at once, only one step is undone" (seed: sim.Seed) with scenarios {
   play(() => {

@@ -127,9 +127,15 @@ pub State is saved_state.Stored {
     proved require kept_seconds
 
     started_kept = all_morning_edits(before, after, fair_play.keeps_started_turns)
-    kept_started =
-      tx.keeps_rule("a turn that has started is never removed, and never grows", started_kept)
+    kept_started = tx.keeps_rule(
+      "a started turn only grows once it's finished, and only goes once it's empty",
+      started_kept,
+    )
     proved require kept_started
+
+    sizes_kept = all_morning_edits(before, after, fair_play.keeps_starting_sizes)
+    kept_sizes = tx.keeps_rule("a first turn never grows past what it started with", sizes_kept)
+    proved require kept_sizes
 
     times_kept = all_morning_edits(before, after, fair_play.keeps_recorded_times)
     kept_times = tx.keeps_rule("a turn's recorded times are never rewritten", times_kept)

@@ -248,22 +248,47 @@ test "a second turn goes to the end if, and only if, it's new or grows" {
   expect broken_rule("cy", :crew, db => db.mornings.put(day, jumped), morning: before) == misplaced
 }
 
-test "a turn that has started is never removed, and never grows" {
-  changed = "a turn that has started is never removed, and never grows"
-  stage = each(Stage.unloading(at("04:05")), Stage.finished(at("04:05"), at("04:08")))
+test "a started turn only grows once it's finished, and only goes once it's empty" {
+  changed = "a started turn only grows once it's finished, and only goes once it's empty"
+  (lifting, done) = (Stage.unloading(at("04:05")), Stage.finished(at("04:05"), at("04:08")))
+  stage = each(lifting, done)
   expect forcing_second(stage, Turn { boxes: 5, ticket: 3, stage }) is none
-  expect forcing_second(stage, Turn { boxes: 7, ticket: 5, stage }) == changed
+  expect forcing_second(lifting, Turn { boxes: 7, ticket: 5, stage }) == changed
+  expect forcing_second(done, Turn { boxes: each(0, 7), ticket: 3, stage: done }) is none
   expect forcing_second(stage, none) == changed
 
-  // Auk is alone, so that there's nobody to push back.
+  begun = Landing.reserved(20, 1).with_count(15, 4).with_stage(:first, stage)
+  expect forcing_alone(begun, none) == changed
+  expect forcing_alone(begun, Landing.reserved(20, 4).with_count(16, 5).with_stage(:first, lifting))
+    == changed
+
+  empty = begun.with_stage(:first, done).with_count(0, 4)
+  expect forcing_alone(empty, empty.without_empty_turn(:first)) is none
+  expect forcing_alone(empty, empty.without_empty_turn(:first).with_count(5, 4)) == changed
+  expect forcing_alone(empty, none) == changed
+}
+
+// Returns the rule that's broken by this change to Auk, which is alone, so that there's nobody to
+// push back.
+fn forcing_alone(was: Landing, landing: Landing?) -> Text? {
   var before = Morning { plan: three_boats().plan }
-  before.landings["auk"] = Landing.reserved(20, 1).with_count(15, 4).with_stage(:first, stage)
-  var grown = copy before, gone = copy before
-  grown.landings["auk"] = Landing.reserved(20, 4).with_count(16, 5).with_stage(:first, stage)
-  _ = gone.landings.swap_remove("auk")
-  for after in [grown, gone] {
-    expect broken_rule("cy", :crew, db => db.mornings.put(day, after), morning: before) == changed
-  }
+  var after = copy before
+  before.landings["auk"] = was
+  if landing is some(it) { after.landings["auk"] = it }
+  broken_rule("cy", :crew, db => db.mornings.put(day, after), morning: before)
+}
+
+test "a first turn never grows past what it started with" {
+  (grown, done) =
+    ("a first turn never grows past what it started with", Stage.finished(at("04:05"), at("04:08")))
+  waiting = Landing.reserved(20, 1).with_count(15, 4)
+  finished = waiting.with_stage(:first, done)
+  expect forcing_alone(finished.with_count(2, 4), finished) is none
+  expect forcing_alone(finished, Landing.reserved(20, 1).with_count(16, 4).with_stage(:first, done))
+    == grown
+
+  padded = Turn { boxes: 15, ticket: 1, stage: :unloading(at("04:05")), taken_off: 5 }
+  expect forcing_alone(waiting, Landing { ..waiting, first: padded }) == grown
 }
 
 test "a turn's recorded times are never rewritten" {

@@ -1,12 +1,12 @@
 // When each turn starts and ends. No time is saved for a waiting turn, so none can be out of date.
-import ./landing { Boxes, Landing, Round, Turn }
+import ./landing { Count, Landing, Round, Turn }
 import ./morning { Morning, Plan }
 
 // A turn, with the times that it had or is expected to have.
 pub data Slot { boat: Text, round: Round, turn: Turn, start: Moment, end: Moment }
 
 // A hundredth of a minute is 600 ms.
-pub fn unloading_ms(plan: Plan, boxes: Boxes) -> Int { boxes * plan.minutes_per_box.units * 600 }
+pub fn unloading_ms(plan: Plan, boxes: Count) -> Int { boxes * plan.minutes_per_box.units * 600 }
 
 // When a waiting turn with this round and ticket starts. The crane finishes the turn that it's on,
 // and then takes every first turn before any second turn.

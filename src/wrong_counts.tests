@@ -162,7 +162,7 @@ test "a turn that shrank on the crane grows back once it's finished, and not bef
     harbor.count(auk, 20)
     expect harbor.turns() == ["05:00-05:20 Auk 20 finished", "05:20-05:30 Brent 10 at_sea"]
     expect harbor.last_entry()
-      == "Auk's count of 20 was saved again. Its first turn grew back from 2 to 20. Its second turn is gone."
+      == "Auk's count of 20 was saved again. Its finished first turn grew from 2 to 20. Its second turn is gone."
   })
 }
 

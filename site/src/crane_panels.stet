@@ -50,6 +50,9 @@ view LatestTurn(turn: ConsoleTurn) {
     </div>
   } else {
     <p class="idle">"The crane is free. {@listed.boat} finished at {@listed.end.text}."</p>
+    if @listed.boxes == 0 {
+      <p class="muted">"That turn has no boxes, so undoing it removes it and its times."</p>
+    }
     // This is at the far end, where a second tap on Finish can't land on it.
     <div class="row panel-buttons">
       <button class="ghost end" on.click={await Server.quay.undo(@decision.seen)}>

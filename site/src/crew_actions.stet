@@ -62,7 +62,7 @@ pub view BoatMenu(boat: BoardBoat, figures: Figures, title: Str) {
 pub view EmptyBoats(boats: List<BoardBoat>) {
   for boat in boats {
     figures = boat.figures else continue
-    if figures.count != 0 { continue }
+    if (boat.first_turn_stage else boat.second_turn_stage) is not none { continue }
     <div class="row muted">
       "{boat.name} came in empty."
       <BoatMenu boat={boat} figures={figures} title={boat.name}/>

@@ -2,7 +2,7 @@
 // field is tied to a number, so that the dialog reads what's typed just as the form does.
 import calls
 import widgets/dialog
-import ../../src/landing { Boxes, Count }
+import ../../src/landing { Boxes, Count, Stage }
 import ../../src/line { Figures }
 import ../../src/listed_boats { BoardBoat }
 import ./layout { Field }
@@ -37,7 +37,7 @@ pub view CountDialog(boat: BoardBoat, figures: Figures, on.close) {
         if @typed is some(count) {
           if boat.count_limits is some(limits) and not (limits.least <= count <= limits.most) {
             <p class="alert warning outcome">
-              "Unloading has begun, so the count has to be from {limits.least.with_commas()} to {limits.most.with_commas()}, unless a turn is undone."
+              "That would {if count < limits.least { "empty" } else { "enlarge" }} the turn that's on the crane, so it can't be saved until that turn is finished or undone."
             </p>
           } else {
             <p class="alert outcome" class.warning={count != boat.first_turn_boxes}>
@@ -55,25 +55,49 @@ pub view CountDialog(boat: BoardBoat, figures: Figures, on.close) {
 }
 
 fn count_outcome(count: Int, boat: BoardBoat) -> Text {
-  held = boat.first_turn_boxes
-  second = if count - held > boat.second_turn_boxes {
-    "at the end"
-  } else {
-    "which keeps its place"
+  covered = min(count, boat.first_turn_limit)
+  extra = count - covered
+  if boat.first_turn_stage is none and extra > 0 and not is_finished(boat.second_turn_stage) {
+    return "The first turn was given up, so these all go in a second turn, {second_place(extra, boat)}."
   }
 
-  if count == 0 {
-    "With nothing aboard, the boat gives up its turn."
-  } else if held == 0 {
-    "The first turn was given up, so these all go in a second turn, {second}."
-  } else if count < held {
-    "The first turn shrinks to {boxes(count)}. Check the number, since it can't grow back."
-  } else if count == held {
-    "It all fits in the first turn."
-  } else {
-    "The first turn takes {boxes(held)}. A second turn, {second}, takes the other {count - held}."
+  sentences = [first_outcome(covered, extra, boat), second_outcome(extra, boat)]
+  sentences.filter(it => not it.is_empty()).join(" ")
+}
+
+fn first_outcome(covered: Int, extra: Int, boat: BoardBoat) -> Text {
+  held = boat.first_turn_boxes
+  match boat.first_turn_stage {
+    none if is_finished(boat.second_turn_stage) => "The first turn was given up."
+    none | some(:waiting) if covered == 0 => "With nothing aboard, the boat gives up its turn."
+    _ if covered == 0 => "The finished first turn is left with no boxes, and keeps its times."
+    _ if covered > held => "The finished first turn grows back to {boxes(covered)}."
+    _ if covered == held and extra == 0 => "It all fits in the first turn."
+    _ if covered == held => "The first turn takes {boxes(held)}."
+    some(:finished(_, _)) => "The finished first turn shrinks to {boxes(covered)}."
+    some(:unloading(_)) =>
+      "The first turn shrinks to {boxes(covered)}, and can't grow back until it's finished."
+    else =>
+      "The first turn shrinks to {boxes(covered)}. Check the number, since it can't grow back."
   }
 }
+
+fn second_outcome(extra: Int, boat: BoardBoat) -> Text {
+  match boat.second_turn_stage {
+    some(:finished(_, _)) if extra == 0 =>
+      "The finished second turn is left with no boxes, and keeps its times."
+    some(:finished(_, _)) => "The finished second turn takes the other {extra}."
+    _ if extra > 0 => "A second turn, {second_place(extra, boat)}, takes the other {extra}."
+    some(_) => "The second turn is removed."
+    none => ""
+  }
+}
+
+fn second_place(extra: Int, boat: BoardBoat) -> Str {
+  if extra > boat.second_turn_boxes { "at the end" } else { "which keeps its place" }
+}
+
+fn is_finished(stage: Stage?) -> Bool { stage is some(:finished(_, _)) }
 
 pub view DeclareDialog(boat: BoardBoat, figures: Figures, on.close) {
   live decision = calls.deciding_on(figures)

@@ -15,6 +15,8 @@ pub view StatusBadge(turn: ListedTurn) {
 pub view AuctionBadge(turn: ListedTurn) {
   if turn.status is :left_undone {
     <span class="verdict badge danger">"Missed"</span>
+  } else if turn.boxes == 0 {
+    <span class="verdict muted">"No boxes"</span>
   } else if turn.minutes_late == 0 {
     <span class="verdict muted">"In time"</span>
   } else {
