@@ -1,7 +1,7 @@
 // Mornings in which a count is mistyped, and then put right.
 import calls { Seen }
 import time
-import server/scenarios { TestClient, wait }
+import server/scenarios { TestClient, kill, wait }
 import ./account { signed_in }
 import ./board
 import ./landing { Boxes, Count }
@@ -37,6 +37,8 @@ fn Harbor.seen(self, boat: Skipper) -> Seen<Figures> {
 fn Harbor.count(self, boat: Skipper, count: Count) {
   @crew.send(Server.line.enter_count(@seen(boat), count))
 }
+
+fn Harbor.clear(self, boat: Skipper) { @crew.send(Server.line.take_back_count(@seen(boat))) }
 
 fn Harbor.start(self, at: Str) {
   @wait_until(at)
@@ -185,5 +187,61 @@ test "a second turn isn't emptied on the crane, and undo removes one that's empt
     expect harbor.last_entry() == "Auk's second turn had no boxes, so undoing it removed it."
     harbor.undo()
     expect harbor.turns() == ["05:00-05:22 Auk 20 unloading"]
+  })
+}
+
+// ## Clearing a count
+
+test "a count against the wrong boat is cleared, and costs its skipper nothing" with scenarios {
+  play(() => {
+    (harbor, auk, brent) = new_morning()
+    reserve(auk, 30)
+    reserve(brent, 10)
+    reserved: List<Text> = ["05:00-05:30 Auk 30 at_sea", "05:30-05:40 Brent 10 at_sea"]
+    expect harbor.turns() == reserved
+    harbor.count(auk, 3)
+    expect harbor.turns() == ["05:00-05:03 Auk 3 next", "05:03-05:13 Brent 10 at_sea"]
+
+    harbor.clear(auk)
+    expect harbor.turns() == reserved and harbor.seen(auk).value.declared == 30
+    auk.client.send(Server.line.enter_count(harbor.seen(auk), 34))
+    expect harbor.turns()
+      == ["05:00-05:30 Auk 30 next", "05:30-05:40 Brent 10 at_sea", "05:40-05:44 Auk +4 at_quay"]
+  })
+}
+
+test "a count of 0 is cleared after a restart, and the boat is ahead of one that reserved since"
+    with scenarios {
+  play(() => {
+    (harbor, auk, brent) = new_morning()
+    reserve(auk, 30)
+    reserve(brent, 10)
+    harbor.count(brent, 0)
+    reserve(skipper_of("Cormorant", "cy"), 5)
+    expect harbor.turns() == ["05:00-05:30 Auk 30 at_sea", "05:30-05:35 Cormorant 5 at_sea"]
+
+    kill()
+    scenarios.start([])
+    harbor.clear(brent)
+    expect harbor.turns() == [
+      "05:00-05:30 Auk 30 at_sea",
+      "05:30-05:40 Brent 10 at_sea",
+      "05:40-05:45 Cormorant 5 at_sea",
+    ]
+  })
+}
+
+test "a turn that started while a count was wrong stands once that's cleared" with scenarios {
+  play(() => {
+    (harbor, auk, brent) = new_morning()
+    reserve(auk, 30)
+    reserve(brent, 10)
+    harbor.count(auk, 0)
+    harbor.count(auk, 4)
+    harbor.count(brent, 10)
+    harbor.start("05:00")
+    harbor.clear(auk)
+    expect harbor.turns() == ["05:00-05:10 Brent 10 unloading", "05:10-05:40 Auk 30 at_sea"]
+    expect harbor.clear(brent) fails e and e.message == "That boat has already begun unloading."
   })
 }
