@@ -26,7 +26,8 @@ type Step =
   | finish_latest
   | undo_latest
 
-// A turn stays in its queue once it has started, so that it has its place if that's undone.
+// A turn stays in its queue once it has started, so that it has its place if that's undone. A first
+// turn also stays when it has no boxes, so that it has its place if the count is cleared.
 data Queued { id: TurnId, boxes: Int }
 data Lift { id: TurnId, started_with: Int, since: Moment, until: Moment? = none }
 
@@ -70,8 +71,8 @@ fn Model.join(edit self, boat: Str, boxes: Int) -> Bool {
 }
 
 fn Model.forget(edit self, boat: Str) -> Bool {
-  cut(edit @firsts, boat, 0)
-  cut(edit @seconds, boat, 0)
+  drop(edit @firsts, boat)
+  drop(edit @seconds, boat)
   _ = @declared.swap_remove(boat)
   _ = @counts.swap_remove(boat)
   true
@@ -82,7 +83,7 @@ fn Model.declare(edit self, boat: Str, boxes: Int) -> Bool {
   if @counts.has(boat) { return false }
   if boxes > was { return @forget(boat) and @join(boat, boxes) }
   @declared[boat] = boxes
-  cut(edit @firsts, boat, boxes)
+  refill(edit @firsts, boat, boxes)
   true
 }
 
@@ -95,18 +96,11 @@ fn Model.count(edit self, boat: Str, boxes: Int) -> Bool {
   if @is_on_crane(second) and not (1 <= rest <= in_second) { return false }
 
   @counts[boat] = boxes
-  if @finished_lift(first) is not none {
-    refill(edit @firsts, boat, in_first)
-  } else {
-    cut(edit @firsts, boat, in_first)
-  }
-
-  if @finished_lift(second) is not none {
+  refill(edit @firsts, boat, in_first)
+  if @finished_lift(second) is not none or rest <= in_second {
     refill(edit @seconds, boat, rest)
-  } else if rest <= in_second {
-    cut(edit @seconds, boat, rest)
   } else {
-    cut(edit @seconds, boat, 0)
+    drop(edit @seconds, boat)
     @seconds.push(Queued { id: second, boxes: rest })
   }
 
@@ -114,11 +108,10 @@ fn Model.count(edit self, boat: Str, boxes: Int) -> Bool {
 }
 
 fn Model.clear_count(edit self, boat: Str) -> Bool {
-  held = boxes_in(@firsts, boat)
-  if not @counts.has(boat) or @has_begun(boat) or held == 0 { return false }
+  if not @counts.has(boat) or @has_begun(boat) { return false }
   _ = @counts.swap_remove(boat)
-  @declared[boat] = held
-  cut(edit @seconds, boat, 0)
+  refill(edit @firsts, boat, @declared.get(boat) else never)
+  drop(edit @seconds, boat)
   true
 }
 
@@ -137,12 +130,7 @@ fn Model.finish(edit self, now: Moment) -> Bool {
 
 fn Model.undo(edit self) -> Bool {
   lift = @lifts.pop() else return false
-  if @boxes_of(lift.id) == 0 {
-    @firsts.retain(it => it.id != lift.id)
-    @seconds.retain(it => it.id != lift.id)
-    return true
-  }
-
+  if @boxes_of(lift.id) == 0 { return true }
   may_resume = lift.id.round is :first or @waiting(@firsts).is_empty()
   if lift.until is not none and may_resume { @lifts.push(Lift { ..lift, until: none }) }
   true
@@ -165,7 +153,7 @@ fn Model.boxes_of(self, id: TurnId) -> Int {
 }
 
 fn Model.waiting(self, queue: [Queued]) -> List<Queued> {
-  queue.filter(it => not @has_started(it.id))
+  queue.filter(it => it.boxes > 0 and not @has_started(it.id))
 }
 
 fn Model.next(self) -> TurnId? {
@@ -177,13 +165,7 @@ fn boxes_in(queue: [Queued], boat: Str) -> Int {
   queue.filter(it => it.id.boat == boat).sum(it => it.boxes)
 }
 
-fn cut(edit queue: List<Queued>, boat: Str, most: Int) {
-  for edit queued in queue {
-    if queued.id.boat == boat { queued.boxes = min(queued.boxes, most) }
-  }
-
-  queue.retain(it => it.id.boat != boat or it.boxes > 0)
-}
+fn drop(edit queue: List<Queued>, boat: Str) { queue.retain(it => it.id.boat != boat) }
 
 fn refill(edit queue: List<Queued>, boat: Str, boxes: Int) {
   for edit queued in queue {
@@ -301,7 +283,9 @@ test "the line agrees with the model from every point in a morning" (steps: List
   }
 }
 
-// This doesn't use the model. It says what a slip must never cost.
+// ## What a slip must never cost
+// These don't use the model.
+
 test "once a boat's turns are finished, its real count puts right any run of slips" (
   slips: List<Count>,
 ) {
@@ -313,5 +297,31 @@ test "once a boat's turns are finished, its real count puts right any run of sli
     for slip in slips { morning.enter_count("auk", slip) }
     morning.enter_count("auk", Count.of(real) else never)
     expect rows_of(morning, at("04:20")) == right
+  }
+}
+
+test "once a count is cleared, the line is as if it had never been entered" (
+  earlier: List<Step>,
+  slip: Count,
+  corrections: List<Few>,
+  meanwhile: List<Step>,
+) {
+  var untouched = Morning { plan: plan_of(0, 3) }, now = at("04:10")
+  for step in earlier { _ = apply(edit untouched, step, now) }
+  untouched.reserve("eider", 10)  // No step names this boat.
+
+  for first_count in [slip, 0] {
+    var right = copy untouched, wrong = copy untouched
+    wrong.enter_count("eider", first_count)
+    for count in corrections { wrong.enter_count("eider", Count.of(count) else never) }
+
+    // A count changes whose turn is next, so the crane stands still.
+    for step in meanwhile {
+      if step is :start(_, _) | :start_next | :undo(_, _) | :undo_latest { continue }
+      expect apply(edit wrong, step, now) == apply(edit right, step, now)
+    }
+
+    wrong.take_back_count("eider")
+    expect rows_of(wrong, now) == rows_of(right, now)
   }
 }
