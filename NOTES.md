@@ -3,7 +3,6 @@
 ## Open questions about the spec
 Each has the answer that the app gives today.
 
-- **Should clearing a count give the boat its declaration back?** It doesn't. If the crew enters 3 against a boat that declared 30, and clears that, the boat is left with a declaration of 3, and after a count of 0 it has lost its first turn. So a slip by the crew can cost a skipper their turn. Giving it back would push back the boats that had been brought forward.
 - **May a second turn hold up a boat that reserves after it has started?** Yes, until it's finished, however large it is. The alternative is to stop a turn partway.
 - **May two mornings each have a turn on the crane?** Yes, since rule 6 is kept within a morning. That takes an auction after noon, so that its morning is still open when the next day's crane opens. Refusing would let a turn that nobody marked as finished block the next day.
 - **May a suspended boat raise its declaration?** Yes, by any amount, and it goes to the back like any other. It just can't reserve.
@@ -15,13 +14,13 @@ Each has the answer that the app gives today.
 - **Can the crane open on the evening before?** No. It opens on the auction's date.
 
 ## Rules that must always hold
-1. One boat's larger catch never pushes back another boat's first turn.
+1. One boat's larger catch never pushes back another boat's first turn, so entering or correcting a count never does. Clearing one may, as an undo may, but never gives a boat more boxes, or an earlier place, than it had before that count.
 2. Each boat's turns add up to exactly its real count.
 3. A skipper who raises a declaration gives up their place in line.
 4. A first turn covers only the boxes declared. Any extra goes to the end, in a second turn.
 5. A small catch, or a lowered declaration, brings the boats behind it forward, and costs nobody their place.
 6. The crane takes one turn at a time, and no second turn goes on it while a first turn is waiting.
-7. A waiting first turn never grows without going to the back, and the turn on the crane never grows. A finished first turn never holds more than when it started. No count removes a started turn, or changes its times or its order on the crane.
+7. A waiting first turn never grows without going to the back, unless a cleared count gives back what it had. The turn on the crane never grows. A finished first turn never holds more than when it started. No count removes a started turn, or changes its times or its order on the crane.
 8. Only a boat that the harbor master has admitted can reserve, and it has one place each morning, even if it has changed hands and is in the register twice.
 9. The logbook is never edited, and neither is a morning that's over.
 10. Each person sees and does only what this table says.
@@ -31,7 +30,7 @@ Each has the answer that the app gives today.
 | A visitor | The sign-in form | Joins, as a skipper |
 | A skipper whose boats have never been admitted | Their own boats | Registers a boat, and withdraws it while it waits |
 | A skipper | Also every morning's line and logbook, but no other boat's phone number | For their own boats: reserves, changes the declaration, enters the count, leaves the line, and sets the phone number |
-| Quay crew | Every line, logbook and boat, with phone numbers | Starts and finishes turns, and undoes that. For any boat: reserves, enters the count, marks it as not at the quay, and takes it off the line. Never changes another's declaration |
+| Quay crew | Every line, logbook and boat, with phone numbers | Starts and finishes turns, and undoes that. For any boat: reserves, enters the count, clears it, and takes it off the line. Never changes another's declaration |
 | A harbor master | Also everyone's email address | What the crew does. Also plans mornings, admits and suspends boats, invites people and gives roles |
 
 ## Other rules
@@ -43,7 +42,7 @@ Each has the answer that the app gives today.
 - Second turns go in the order that they were made. One that grows before it has started goes to the end again. One that grows after it has finished keeps its place, should it be undone.
 - A finished turn that's left with no boxes stays on the board with its times, and doesn't miss the auction. Its boat can't leave or reserve again. Undo, on reaching such a turn, removes it.
 - A first turn that's undone back into the line keeps the boxes that it holds then, and can later grow back only to what it holds at its next start.
-- If the crew clears a count, the boat keeps its place, and its declaration becomes what its first turn holds.
+- Clearing a count clears its corrections too, so the boat gets back its whole declaration. A boat whose turns have all been undone hasn't begun unloading, so its count can be cleared.
 - A turn's recorded times are what the server's clock said. If that's set back, a turn can seem to end before it began, but the turns stay in the order that they went on the crane.
 - The crew can undo only the turn that was last on the crane, a step at a time. Once that's back in the line, they can undo the one before it. A finished second turn goes back in the line, and not on the crane, if a first turn is waiting.
 - There's one morning for each date. It can't be planned once its auction has started, and it's over 12 hours after that start. Boats can reserve until then.

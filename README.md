@@ -11,6 +11,8 @@ The app can't know whether recounted boxes are already ashore, so it goes by the
 
 So boxes that are added to a finished turn are recorded as ashore, even if they're still aboard. And a count above what the first turn can take queues a second turn, even if those boxes came ashore with the first.
 
+Before a boat begins unloading, the crew can clear its count, even a 0, with "Not at the quay". The boat gets back its declaration and its place, and loses any second turn. The boats behind lose the time that the count gave them, and turns that have started meanwhile stand. A boat whose 0 was saved by an earlier release goes to the back.
+
 ## Starting it
 
     ADMIN_EMAIL=you@example.com ADMIN_PASSWORD=a-long-password stet run --watch
@@ -25,11 +27,11 @@ Harbor masters can demote or disable each other.
 
 ## What's proved
 For every mutation, including any that's added later:
-- When one boat's declaration or count changes, or its count is shared out again, no other boat's first turn has longer to wait.
-- A first turn that's new, that grows before it has finished, or whose declaration is raised goes behind every other first turn. A second turn that's new, or that grows before it has finished, goes behind every other second turn. Any other turn keeps its place.
+- When one boat's declaration or count changes, or its count is shared out again, no other boat's first turn has longer to wait. The only exception is a cleared count.
+- A first turn that's new, that grows before it has finished, or whose declaration is raised goes behind every other first turn. A second turn that's new, or that grows before it has finished, goes behind every other second turn. Any other turn keeps its place, and so does a first turn that's given back by clearing a count. That place is held through a count of 0, and new turns go behind it.
 - A turn that has started only grows once it has finished, and a first turn no further than what it held when it started. It's only removed if it's finished and was already empty, and never by a count. A count leaves its stage and times alone, and a recorded time stays as it is until the turn is taken back a stage or removed.
 - A turn only goes on the crane if no other turn of that morning is on it, and a second turn only if no first turn is waiting. Turns keep the order in which they went on it, whatever the clock says.
-- While a boat is in the line, only its skipper changes its declaration. The exception is a cleared count, which makes it what the first turn holds, and only the crew clears one.
+- While a boat is in the line, only its skipper changes its declaration. Nobody does from a count's entry to its clearing, so clearing gives back just the boxes and the place that the boat had. Only the crew clears a count.
 - A skipper changes only their own boats' turns, and only until they begin unloading. Only an admitted boat can reserve, and not while a boat with the same registration is in that line.
 - Only a harbor master plans a morning, admits a boat or suspends one. A morning is only added or called off with an empty line, and never changes while the server's clock says that it's over.
 - A boat that was admitted is never removed, renamed or given to another skipper.
@@ -37,11 +39,12 @@ For every mutation, including any that's added later:
 
 For every board that the server sends:
 - It lists each of the morning's turns, and no other, with its boxes, its start and its end. A waiting turn starts when its wait is up, counting from the crane's opening or from now. Until the morning is over, that start is printed as the next whole minute, and a turn is marked as missing the auction exactly if it has boxes and ends after the auction's start.
-- So between two boards for the same moment, one from before a boat's declaration or count changed and one from after, no other boat's waiting first turn starts later, exactly or to the minute.
+- So between two boards for the same moment, one from before a boat's declaration or count changed and one from after, no other boat's waiting first turn starts later, exactly or to the minute, unless that count was cleared.
 
 For the functions that decide, which the mutations are only tested to call:
 - The line takes any count for a boat that's in it, unless that would empty or enlarge the turn on the crane. Its turns then add up to exactly that count, with the first filled first, and no more in it than was declared. The limits that are worked out for the count dialog are just those.
 - While a boat's first turn is finished and its second isn't on the crane, a wrong count and then the real one leave the same boxes in each turn as the real one alone.
+- A count can be cleared exactly when the boat has one and hasn't begun unloading. Each first turn behind it then waits longer by just the boxes that are given back, and no other first turn does.
 - A smaller count or declaration, before unloading begins, shortens the wait of each first turn behind it by all the time that's saved.
 - A waiting turn's wait includes the whole of each waiting turn ahead of it, and a second turn is behind every first turn. It starts just as the waiting turn directly ahead ends, and has no wait if the crane is free and none is ahead.
 - A turn only starts on a crane that's open and free, with no boat at the quay ahead of it. If a turn may go, one is offered, and an open, free crane takes it.
@@ -49,7 +52,7 @@ For the functions that decide, which the mutations are only tested to call:
 - The skipper of an admitted boat isn't refused permission to reserve, declare, count or leave before it begins unloading.
 - A saved phone number can be opened only for its skipper, the crew or a harbor master. The count of waiting boats is 0 for anyone but a harbor master.
 
-The proofs stop at the server's reply, and trust Stet's store. Those for every mutation are about changes, so they say nothing of rows that an earlier release saved. A start can still slip for other reasons than a catch, such as an idle crane, an overrun, an undo, a new plan, or a boat at the quay going ahead of one at sea.
+The proofs stop at the server's reply, and trust Stet's store. Those for every mutation are about changes, so they say nothing of rows that an earlier release saved. A start can still slip for other reasons than a catch, such as an idle crane, an overrun, an undo, a cleared count, a new plan, or a boat at the quay going ahead of one at sea.
 
 ## What's checked on every change
 The rules for every mutation are also checked before anything is saved. So are two that aren't proved: only a harbor master sets someone else's name, or changes someone else's phone number. That a boat's turns add up is a `where` on the saved type, so no other value can be saved.

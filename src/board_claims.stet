@@ -49,9 +49,9 @@ pub spec fn shows_truly(
     }
 }
 
-// Rule 1, as a skipper sees it. Take a board from just before a boat's numbers
-// change, and one from just after. Every other boat's waiting first turn is still listed, and
-// starts no later, both exactly and to the minute that's printed. `State.rules` proves
+// Rule 1, as a skipper sees it. Take a board from just before a boat's numbers change, other than
+// by clearing its count, and one from just after. Every other boat's waiting first turn is still
+// listed, and starts no later, both exactly and to the minute that's printed. `State.rules` proves
 // `never_pushes_back` of every change, and board.stet proves `lists_truly` of every board.
 pub proof fn no_listed_start_is_later(
   before: Morning,
@@ -64,6 +64,7 @@ pub proof fn no_listed_start_is_later(
 ) {
   require fair_play.never_pushes_back(before, after)
   require fair_play.has_new_numbers(before.landings.get(changed), after.landings.get(changed))
+  require not fair_play.is_cleared(before.landings.get(changed), after.landings.get(changed))
   require lists_truly(old_turns, before, clock, now) and lists_truly(turns, after, clock, now)
 
   claim every was in old_turns {

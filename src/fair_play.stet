@@ -16,11 +16,17 @@ pub fn has_new_numbers(was: Landing?, landing: Landing?) -> Bool {
     or (was?.first?.boxes else 0) != (landing?.first?.boxes else 0)
 }
 
-// When a boat's numbers change, no other boat's first turn starts later.
+// Clearing a count takes back a mistake, as an undo does, and isn't a larger catch.
+pub fn is_cleared(was: Landing?, landing: Landing?) -> Bool {
+  was?.count is not none and landing is some(it) and it.count is none
+}
+
+// When a boat's numbers change, no other boat's first turn starts later, unless a count is cleared.
 pub fn pushes_nobody_back(before: Morning, after: Morning, now: Moment) -> Bool {
   changed_boats(before, after).all(boat => {
     (was, it_is) = (before.landings.get(boat), after.landings.get(boat))
     not has_new_numbers(was, it_is)
+      or is_cleared(was, it_is)
       or before.landings.all(
         (other, _) => other == boat or starts_no_later(before, after, other, now)
       )
@@ -31,7 +37,7 @@ pub fn pushes_nobody_back(before: Morning, after: Morning, now: Moment) -> Bool 
 pub spec fn never_pushes_back(before: Morning, after: Morning) -> Bool {
   every boat: Text {
     (was, it_is) = (before.landings.get(boat), after.landings.get(boat))
-    if has_new_numbers(was, it_is) {
+    if has_new_numbers(was, it_is) and not is_cleared(was, it_is) {
       after.plan == before.plan
         and every now: Moment { delays_no_first_turn(before, after, boat, now) }
     }
@@ -46,21 +52,26 @@ fn starts_no_later(before: Morning, after: Morning, boat: Str, now: Moment) -> B
 }
 
 // A first turn that's new, that grows before it has finished, or whose declaration is raised goes
-// behind all the others. Any other stays where it is.
+// behind all the others. Any other boat keeps its place, even while a count leaves it with no first
+// turn, and when that count is cleared.
 pub fn keeps_places(before: Morning, after: Morning) -> Bool {
   after.landings.all((boat, landing) => {
-    turn = landing.first else return true
     if before.landings.get(boat) is some(was) and not asks_for_more(was, landing) {
-      turn.ticket == was.first?.ticket
-    } else {
-      after.landings.all((id, other) => id == boat or is_before(other.first, turn))
+      return place_of(landing) == place_of(was)
     }
+
+    place = place_of(landing) else return true
+    after.landings.all((id, other) => id == boat or (place_of(other) else return true) < place)
   })
 }
 
+fn place_of(landing: Landing) -> Int? { (landing.first else return landing.kept_ticket).ticket }
+
 fn asks_for_more(was: Landing, landing: Landing) -> Bool {
   grows = (landing.first?.boxes else 0) > (was.first?.boxes else 0)
-  landing.declared > was.declared or (grows and not stays_finished(was.first, landing.first))
+  is_given_back = is_cleared(was, landing) and place_of(was) is not none
+  landing.declared > was.declared
+    or (grows and not is_given_back and not stays_finished(was.first, landing.first))
 }
 
 fn stays_finished(was: Turn?, turn: Turn?) -> Bool {
@@ -69,11 +80,13 @@ fn stays_finished(was: Turn?, turn: Turn?) -> Bool {
 
 fn is_before(other: Turn?, turn: Turn) -> Bool { (other else return true).ticket < turn.ticket }
 
-// Clearing a count makes the declaration what the first turn holds, and doesn't count as changing
-// it.
-pub fn keeps_declaration(was: Landing, landing: Landing) -> Bool {
-  is_cleared = was.count is not none and landing.count is none
-  landing.declared == if is_cleared { was.first?.boxes } else { some(was.declared) }
+// A declaration stays as it is from a count's entry to its clearing, so the boat gets back just the
+// boxes that it had.
+pub fn keeps_counted_declarations(before: Morning, after: Morning) -> Bool {
+  after.landings.all((boat, landing) => {
+    was = before.landings.get(boat) else return true
+    landing.declared == was.declared or (was.count is none and landing.count is none)
+  })
 }
 
 // A second turn that's new, or that grows before it has finished, goes behind all the others. Any

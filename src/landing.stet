@@ -29,7 +29,14 @@ pub data Turn {
   where (boxes > 0 or stage is :finished(_, _)) and (taken_off == 0 or stage is not :waiting)
 
 // `count` is none until the boat is at the quay. A boat that came in empty has no turn to wait for.
-pub data Landing { declared: Boxes, count: Count? = none, first: Turn?, second: Turn? = none }
+// `kept_ticket` is then the one that its first turn had, in case the count is cleared.
+pub data Landing {
+  declared: Boxes,
+  count: Count? = none,
+  first: Turn?,
+  second: Turn? = none,
+  kept_ticket: Int? = none,
+}
   // Its turns add up to exactly its real count, and until there is one, to its declaration.
   where (first?.boxes else 0) + (second?.boxes else 0) == (count else declared)
     // A first turn covers only the boxes declared.
@@ -46,6 +53,12 @@ pub fn Landing.turn(self, round: Round) -> Turn? {
     :first => @first
     :second => @second
   }
+}
+
+// Its first turn's ticket, even if a count has taken that turn away. It's none only if that count
+// was saved before tickets were kept.
+pub fn Landing.place(self) -> Int? {
+  if @first is some(turn) { turn.ticket } else { @kept_ticket }
 }
 
 pub fn Landing.has_begun(self) -> Bool { has_started(@first) or has_started(@second) }
@@ -105,6 +118,7 @@ pub fn Landing.with_count(self, count: Count, last_ticket: Int) -> Landing {
   claim if succeeds { result.count == count and result.declared == @declared }
   claim if succeeds { (result.first?.boxes else 0) == in_first }
   claim if succeeds and result.first is some(turn) { turn.ticket == @first?.ticket }
+  claim if succeeds { result.place() == @place() }
   claim if succeeds and result.second is some(turn) and turn.boxes > (@second?.boxes else 0) {
     turn.ticket == if is_finished(@second) { @second?.ticket } else { some(last_ticket) }
   }
@@ -145,7 +159,7 @@ pub fn Landing.with_count(self, count: Count, last_ticket: Int) -> Landing {
     resized(@second, extra)
   }
 
-  Landing { ..self, count, first, second }
+  Landing { ..self, count, first, second, kept_ticket: if first is none { @place() } else { none } }
 }
 
 // A waiting turn that's left with no boxes is given up.
@@ -167,16 +181,21 @@ pub proof fn real_count_undoes_a_slip(landing: Landing, slip: Count, real: Count
   }
 }
 
-// Takes back the count of a boat that isn't at the quay after all. It keeps its place, for no more
-// boxes than it holds now.
-pub fn Landing.without_count(self) -> Landing {
+// Takes back a count, with any corrections to it. The boat is at sea again, with the declaration
+// and the place that it had. If that place wasn't kept, it gets `last_ticket`.
+pub fn Landing.without_count(self, last_ticket: Int) -> Landing {
   claim never panics
+  claim succeeds == (@count is not none and not @has_begun())
+  claim if succeeds {
+    result.count is none
+      and result.declared == @declared
+      and result.first == Turn { boxes: @declared, ticket: @place() else last_ticket }
+      and result.second is none
+  }
 
   if @count is none { fail calls.invalid("That boat has no count to take back.") }
   if @has_begun() { fail calls.invalid("That boat has already begun unloading.") }
-  turn = @first
-    else fail calls.invalid("That boat has no first turn to keep. Take it off the line instead.")
-  Landing.reserved(turn.boxes, turn.ticket)
+  Landing.reserved(@declared, @place() else last_ticket)
 }
 
 pub fn Landing.with_stage(self, round: Round, stage: Stage, lift: Int = 0) -> Landing {
@@ -195,7 +214,7 @@ pub fn Landing.without_empty_turn(self, round: Round) -> Landing {
   require @turn(round)?.boxes == 0
 
   match round {
-    :first => Landing { ..self, first: none }
+    :first => Landing { ..self, first: none, kept_ticket: @place() }
     :second => Landing { ..self, second: none }
   }
 }

@@ -10,7 +10,9 @@ fn split(landing: Landing) -> (Int, Int) {
 expect split(twenty().with_count(20, last)) == (20, 0)
 expect split(twenty().with_count(21, last)) == (20, 1)
 expect split(twenty().with_count(19, last)) == (19, 0)
-expect twenty().with_count(0, last) == Landing { declared: 20, count: 0, first: none }
+
+expect twenty().with_count(0, last)
+  == Landing { declared: 20, count: 0, first: none, kept_ticket: 1 }
 
 test "raising a declaration costs the place, and lowering or repeating it doesn't" {
   expect twenty().with_declaration(21, last).first?.ticket == last
@@ -21,7 +23,6 @@ test "raising a declaration costs the place, and lowering or repeating it doesn'
 test "a corrected count never makes a waiting first turn grow back" {
   expect split(twenty().with_count(2, 5).with_count(20, last)) == (2, 18)
   expect split(twenty().with_count(0, 5).with_count(20, last)) == (0, 20)
-  expect split(twenty().with_count(2, 5).without_count().with_count(20, last)) == (2, 18)
 }
 
 test "a second turn goes to the end again if it grows, and stays put if it shrinks" {
@@ -85,8 +86,25 @@ test "a finished turn that an earlier release saved grows back to what it held t
 test "a count closes the declaration, and can be taken back until unloading begins" {
   counted = twenty().with_count(30, 5)
   expect counted.with_declaration(30, last) fails e and e.message.contains("already in")
-  expect counted.without_count() == twenty()
-  expect counted.with_stage(:first, :unloading(Moment.epoch())).without_count() fails _
-  expect twenty().without_count() fails _
-  expect twenty().with_count(0, last).without_count() fails _
+  expect counted.without_count(last) == twenty()
+  expect counted.with_stage(:first, :unloading(Moment.epoch())).without_count(last) fails _
+  expect twenty().without_count(last) fails _
+}
+
+test "clearing a count gives back the declaration and the place, however it was corrected" {
+  counted = twenty().with_count(Count.of(each(0, 2, 30)) else never, 5)
+  expect counted.without_count(last) == twenty()
+  expect counted.with_count(Count.of(each(0, 2, 30)) else never, 6).without_count(last) == twenty()
+}
+
+test "a boat whose empty first turn was undone gets its place back too" {
+  empty = twenty().with_count(20, 5).with_stage(:first, done).with_count(0, 5)
+  expect empty.without_count(last) fails e and e.message.contains("begun unloading")
+  expect empty.without_empty_turn(:first).without_count(last) == twenty()
+}
+
+test "a boat whose 0 was saved by an earlier release goes to the back when that's cleared" {
+  saved = Landing { declared: 20, count: 0, first: none }
+  expect each(saved, saved.with_count(0, 5), saved.with_count(7, 5)).without_count(last)
+    == Landing.reserved(20, last)
 }

@@ -23,6 +23,7 @@ pub data BoardBoat {
   second_turn_stage: Stage?,
   first_turn_limit: Int,  // The most of a count that the first turn would take.
   count_limits: CountLimits?,
+  is_place_kept: Bool,       // If it isn't, clearing the count sends the boat to the back.
   start_at_back: ClockTime,  // When it would start if it reserved now, or raised its declaration.
   offered: List<LineAction>,
 }
@@ -52,6 +53,7 @@ pub fn list(
       second_turn_stage: landing?.second?.stage,
       first_turn_limit: landing?.first_turn_limit() else 0,
       count_limits: landing.map(it => it.count_limits()),
+      is_place_kept: landing?.place() is not none,
       start_at_back: clock.forecast(start_at_back(morning, id, now)),
       offered: LineAction.all.filter(action => {
         applies(action, landing, hulls.has(mark_key(boat.mark)), morning.plan, now)
@@ -74,8 +76,7 @@ fn applies(action: LineAction, found: Landing?, has_place: Bool, plan: Plan, now
     :reserve => false
     :declare => landing.count is none
     :enter_count => plan.takes_counts(now)
-    :take_back_count =>
-      landing.count is not none and landing.first is not none and not landing.has_begun()
+    :take_back_count => landing.count is not none and not landing.has_begun()
     :leave => not landing.has_begun()
   }
 }

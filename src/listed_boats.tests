@@ -41,7 +41,10 @@ test "a skipper is told what a count will do, and then sees both turns" with sce
     tab.click("I'm in: enter the count")
     for (typed, expected) in [
       ("0", "With nothing aboard, the boat gives up its turn."),
-      ("19", "The first turn shrinks to 19 boxes. Check the number, since it can't grow back."),
+      (
+        "19",
+        "The first turn shrinks to 19 boxes. Check the number, since it only grows back if the crew clears the count.",
+      ),
       ("20", "It all fits in the first turn."),
       ("26", "The first turn takes 20 boxes. A second turn, at the end, takes the other 6."),
     ] {
@@ -270,6 +273,41 @@ test "the crew counts for a skipper, and clears the count of a boat that isn't t
     }
 
     expect rows(tab).size == 3 and rows(tab)[0] == "10:00-10:30 Auk 20 At sea, In time"
+  })
+}
+
+fn advice(tab: BrowserTab) -> Text { tab.texts(css(".advice")).join("") }
+
+test "the count dialog says where clearing would help, and nowhere else" with scenarios, test_tabs {
+  play(() => {
+    (ann, bo, _, crew) = crane_open()
+    crew.send(Server.line.enter_count(ann.seen(20, 26), 3))
+    crew.send(Server.line.enter_count(bo.seen(10), 10))
+    (tab, phone) = (crew.open_tab("/"), ann.client.open_tab("/", browser: "phone"))
+    helps = "The boat then has a first turn of 20 boxes again, in its old place."
+    phone.click("Correct the count")
+    phone.type("Boxes aboard", "4")
+    expect advice(phone)
+      == "If the count of 3 was a mistake, ask the crew to clear it first. {helps}"
+
+    for (button, boat, count, expected) in [
+      (
+        "",
+        "Auk",
+        "20",
+        "If the count of 3 was a mistake, clear it first, with “Not at the quay”. {helps}",
+      ),
+      ("", "Auk", "3", ""),
+      ("", "Brent", "12", ""),
+      ("Start Auk", "Auk", "20", ""),
+    ] {
+      if button != "" { tab.click(button) }
+      tab.click("Actions for {boat}")
+      tab.click("Correct the count")
+      tab.type("Boxes aboard", count)
+      expect advice(tab) == expected
+      tab.click("Cancel")
+    }
   })
 }
 

@@ -91,8 +91,16 @@ fn describe_count(boat: Str, was: Landing, now: Landing) -> Text {
 fn boxes_in(turn: Turn?) -> Int { turn?.boxes else 0 }
 
 fn describe_clearing(boat: Str, was: Landing, now: Landing) -> Text {
+  if boxes_in(now.first) > boxes_in(was.first) {
+    place = if was.place() is none { "at the back" } else { "in its old place" }
+    second = if was.second is none { "" } else { " Its second turn is gone." }
+    return "{boat}'s count of {was.count else never} was cleared. It has a first turn of {boxes(now.declared)} again, {place}.{second}"
+  }
+
   fact = "{boat} isn't at the quay, so its count was cleared."
   if now.declared == was.declared { return fact }
+
+  // Only an earlier release did this, and its entries are still read.
   "{fact} Its declaration dropped from {was.declared} to {now.declared}."
 }
 

@@ -9,7 +9,7 @@ fn after(landing: Landing, step: Step) -> Landing {
   match step {
     :declare(boxes) => landing.with_declaration(boxes, 9)
     :count(count) => landing.with_count(count, 9)
-    :clear_count => landing.without_count()
+    :clear_count => landing.without_count(9)
   }
 }
 
@@ -24,6 +24,10 @@ test "an entry gives each of a boat's numbers that changed" (declared: Boxes, st
     told = numbers_in(describe_landing("Auk", was, now))
     if now.declared != was.declared { expect told.has(was.declared) and told.has(now.declared) }
     if now.count != was.count and now.count is some(count) { expect told.has(count) }
+    if now.first?.boxes != was.first?.boxes and now.first is some(turn) and now.second is none {
+      expect told.has(turn.boxes)
+    }
+
     was = now
   }
 }
@@ -46,6 +50,14 @@ test "an entry says what a count did to a finished turn" {
     expect describe_landing("Auk", was, now) == "Auk's count was corrected from {told}"
     was = now
   }
+}
+
+test "an entry says what became of a count that an earlier release saved or cleared" {
+  saved = Landing { declared: 30, count: 0, first: none }.with_count(4, 2)
+  expect describe_landing("Auk", saved, saved.without_count(9))
+    == "Auk's count of 4 was cleared. It has a first turn of 30 boxes again, at the back. Its second turn is gone."
+  expect describe_landing("Auk", Landing.reserved(30, 1).with_count(3, 2), Landing.reserved(3, 1))
+    == "Auk isn't at the quay, so its count was cleared. Its declaration dropped from 30 to 3."
 }
 
 test "an entry gives each part of a plan that changed" {

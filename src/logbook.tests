@@ -2,6 +2,7 @@ import calls { Edit }
 import test_tabs { css }
 import server/scenarios
 import ./account { joined, signed_in }
+import ./landing { Count }
 import ./main { play }
 import ./mornings { Schedule, march, schedule }
 import ./quay { crane_open, latest_turn, next_turn }
@@ -33,7 +34,7 @@ test "the logbook says who did what, newest first" with scenarios, test_tabs {
       "Auk's count was corrected from 26 to 20.",
       "Auk's first turn started.",
       "Brent left the line.",
-      "Coot isn't at the quay, so its count was cleared. Its declaration dropped from 25 to 1.",
+      "Coot's count of 1 was cleared. It has a first turn of 25 boxes again, in its old place.",
       "Coot came in with 1 box, having declared 25.",
       "Coot lowered its declaration from 30 to 25, and kept its place.",
       "Brent raised its declaration from 10 to 12, and went to the back.",
@@ -51,16 +52,20 @@ test "the logbook says who did what, newest first" with scenarios, test_tabs {
   })
 }
 
-test "the crew is told, and the logbook says, that clearing a count cuts the declaration"
+test "the crew is told, and the logbook says, what clearing a count gives back"
     with scenarios, test_tabs {
   play(() => {
     (_, _, cy, crew) = crane_open()
-    crew.send(Server.line.enter_count(cy.seen(30), 3))
+    count = Count.of(each(0, 3)) else never
+    crew.send(Server.line.enter_count(cy.seen(30), count))
     tab = crew.open_tab("/")
     for button in ["Actions for Coot", "Not at the quay"] { tab.click(button) }
-    expect tab.has_text(css("dialog"), "Its declaration drops from 30 to 3")
+    expect tab.has_text(
+      css("dialog"),
+      "It gets back its first turn of 30 boxes, in its old place. The boats behind lose the time",
+    )
     tab.click("Clear the count")
     expect tab.texts(css(".logbook li p"))[0]
-      == "Coot isn't at the quay, so its count was cleared. Its declaration dropped from 30 to 3."
+      == "Coot's count of {count} was cleared. It has a first turn of 30 boxes again, in its old place."
   })
 }

@@ -1,7 +1,7 @@
 // One morning at the crane, and how boats join its line, change their numbers and leave it.
 import calls
 import ./landing { Boxes, Count, Landing }
-import ./timetable { brings_forward, delays_no_first_turn, wait_for_boat }
+import ./timetable { brings_forward, delays_no_first_turn, takes_back_time, wait_for_boat }
 
 pub type Pace = Decimal(2) where 0.05 <= it <= 60, "Enter from 0.05 to 60 minutes."
 
@@ -28,7 +28,7 @@ pub fn Morning.landing(self, boat: Str) -> Landing {
   @landings.get(boat) else fail calls.not_found("That boat isn't in the line.")
 }
 
-// Returns a ticket that's behind every turn.
+// Returns a ticket that's behind every turn, and every place that's kept.
 pub fn Morning.last_ticket(self) -> Int {
   claim every _, other in @landings { highest_ticket(other) < result }
 
@@ -36,7 +36,7 @@ pub fn Morning.last_ticket(self) -> Int {
 }
 
 fn highest_ticket(landing: Landing) -> Int {
-  max(landing.first?.ticket else 0, landing.second?.ticket else 0)
+  max(landing.place() else 0, landing.second?.ticket else 0)
 }
 
 pub fn Morning.reserve(edit self, boat: Str, boxes: Boxes) {
@@ -83,9 +83,9 @@ pub fn Morning.enter_count(edit self, boat: Str, count: Count) {
 }
 
 pub fn Morning.take_back_count(edit self, boat: Str) {
-  claim every now: Moment { delays_no_first_turn(old self, self, boat, now) }
+  claim if succeeds { takes_back_time(old self, self, boat) }
 
-  @landings[boat] = @landing(boat).without_count()
+  @landings[boat] = @landing(boat).without_count(@last_ticket())
 }
 
 pub fn Morning.leave(edit self, boat: Str) {

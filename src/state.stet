@@ -141,6 +141,10 @@ pub State is saved_state.Stored {
     kept_times = tx.keeps_rule("a turn's recorded times are never rewritten", times_kept)
     proved require kept_times
 
+    counted_kept = all_morning_edits(before, after, fair_play.keeps_counted_declarations)
+    kept_counted = tx.keeps_rule("a declaration only changes while there's no count", counted_kept)
+    proved require kept_counted
+
     crane_shared = all_morning_edits(before, after, fair_play.shares_crane)
     tx.guard_rule("the crane takes one turn at a time, and first turns first", crane_shared)
 
@@ -241,7 +245,7 @@ fn guard_mornings(before: State, after: State, edit tx: saved_state.Tx) {
 
   only_own_declarations = all_landing_changes(before, after, (boat, was, landing) => {
     boat?.skipper_id == tx.user_id
-      or fair_play.keeps_declaration(was else return true, landing else return true)
+      or (was else return true).declared == (landing else return true).declared
   })
 
   kept_declarations =

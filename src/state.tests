@@ -114,6 +114,14 @@ test "one boat's catch never pushes back another's first turn" {
   expect forcing("auk", Landing.reserved(20, 1).with_count(35, 4)) is none
   expect forcing("auk", Landing.reserved(35, 1).with_count(35, 4)) == pushed
   expect forcing("tern", Landing.reserved(5, 0)) == pushed
+
+  // Nor does a waiting first turn grow back, by a new count or by the same one.
+  regrown = Landing.reserved(20, 1).with_count(20, 4)
+  expect forcing_after(3, regrown, "cy", :crew) == pushed
+  var before = three_boats(), after = three_boats()
+  before.landings["auk"] = regrown.with_count(3, 4).with_count(20, 4)
+  after.landings["auk"] = regrown
+  expect broken_rule("cy", :crew, db => db.mornings.put(day, after), morning: before) == pushed
 }
 
 test "a boat gives up its place if, and only if, it asks for more" {
@@ -162,10 +170,43 @@ test "only its skipper changes a boat's declaration" {
   expect forcing_after(none, changed, "cy", role) == refused
   expect forcing_after(none, changed.with_count(19, 5), "cy", role) == refused
 
-  // A cleared count leaves the declaration at what the first turn holds, and at nothing else.
-  expect forcing_after(15, Landing.reserved(15, 1), "cy", role) is none
-  expect forcing_after(15, each(Landing.reserved(14, 1), Landing.reserved(20, 4)), "cy", role)
+  // A cleared count leaves the declaration as it was.
+  expect forcing_after(15, Landing.reserved(20, 1), "cy", role) is none
+  expect forcing_after(15, each(Landing.reserved(15, 1), Landing.reserved(21, 4)), "cy", role)
     == refused
+}
+
+test "a cleared count gives back no more than the boat had, even for its own skipper" {
+  (misplaced, count) = (
+    "a boat gives up its place if, and only if, it asks for more",
+    Count.of(each(0, 3, 25)) else never,
+  )
+  expect forcing_after(count, Landing.reserved(20, 1), "ann", :crew) is none
+  expect forcing_after(count, Landing.reserved(20, each(0, 5)), "ann", :crew) == misplaced
+  expect forcing_after(count, Landing.reserved(21, 1), "ann", :crew) == misplaced
+  expect forcing_after(count, Landing.reserved(21, 5), "ann", :crew)
+    == "a declaration only changes while there's no count"
+}
+
+test "a place is kept through a count of 0, and nobody is given it meanwhile" {
+  misplaced = "a boat gives up its place if, and only if, it asks for more"
+  empty = Landing.reserved(20, 1).with_count(0, 4)
+  expect forcing("auk", empty) is none
+  expect forcing("auk", Landing { ..empty, kept_ticket: each(none, some(0)) }) == misplaced
+
+  var before = three_boats()
+  before.enter_count("coot", 0)
+  var taken = copy before
+  taken.landings["tern"] = Landing.reserved(5, 3)
+  expect broken_rule("cy", :crew, db => db.mornings.put(day, taken), morning: before) == misplaced
+
+  // An earlier release kept no place, so that boat goes to the back.
+  before.landings["coot"] = Landing { declared: 30, count: 0, first: none }
+  var cleared = copy before, jumped = copy before
+  cleared.take_back_count("coot")
+  jumped.landings["coot"] = Landing.reserved(30, 2)
+  expect broken_rule("cy", :crew, db => db.mornings.put(day, cleared), morning: before) is none
+  expect broken_rule("cy", :crew, db => db.mornings.put(day, jumped), morning: before) == misplaced
 }
 
 test "only the crew clears a count" {

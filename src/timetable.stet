@@ -157,6 +157,25 @@ pub spec fn brings_forward(before: Morning, after: Morning, boat: Str, boxes: In
   }
 }
 
+// Whether, now that this boat's count is cleared, each first turn behind it waits longer by just
+// the boxes that the count had taken off its first turn. No other wait for a first turn changes,
+// and nor does any other boat's landing.
+pub spec fn takes_back_time(before: Morning, after: Morning, boat: Str) -> Bool {
+  was = before.landings.get(boat) else return false
+  turn = after.landings.get(boat)?.first else return false
+  lost = (was.declared - (was.first?.boxes else 0)) * before.plan.minutes_per_box.units * 600
+  (every other: Text {
+    other == boat or after.landings.get(other) == before.landings.get(other)
+  })
+    and every ticket: Int {
+      every now: Moment {
+        total_wait_ms(after, :first, ticket, now)
+          == total_wait_ms(before, :first, ticket, now)
+            + if ticket > turn.ticket { lost } else { 0 }
+      }
+    }
+}
+
 // A waiting turn never starts before one that's ahead of it has had all its time.
 pub proof fn turns_never_overlap(
   morning: Morning,

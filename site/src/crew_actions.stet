@@ -9,23 +9,16 @@ import ../../src/listed_boats { BoardBoat }
 import ./boat_parts { phone_link }
 import ./figure_dialogs { CountDialog, confirm_leaving }
 import ./layout { Field }
+import ./wording { boxes }
 
 pub view BoatMenu(boat: BoardBoat, figures: Figures, title: Str) {
   live decision = calls.deciding_on(figures)
   var is_counting = false
 
   fn take_back_count() {
-    var detail =
-      "Its count is cleared. It keeps its place, and is passed over until it has a new one."
-    if boat.first_turn_boxes < figures.declared {
-      detail.add(
-        " Its declaration drops from {figures.declared} to {boat.first_turn_boxes}, since a first turn can't grow back."
-      )
-    }
-
     if await dialog.confirm(
-      "Is {boat.name} not at the quay?",
-      detail: detail,
+      "Clear {boat.name}'s count?",
+      detail: clearing_outcome(boat, figures),
       accept: "Clear the count",
     ) {
       await Server.line.take_back_count(@decision.seen)
@@ -56,6 +49,19 @@ pub view BoatMenu(boat: BoardBoat, figures: Figures, title: Str) {
   if @is_counting {
     <CountDialog boat={boat} figures={figures} on.close={@is_counting = false}/>
   }
+}
+
+fn clearing_outcome(boat: BoardBoat, figures: Figures) -> Text {
+  var text = if not boat.is_place_kept {
+    "It gets a first turn of {boxes(figures.declared)} at the back, since its old place isn't on record."
+  } else if boat.first_turn_boxes < figures.declared {
+    "It gets back its first turn of {boxes(figures.declared)}, in its old place. The boats behind lose the time that this count gave them."
+  } else {
+    "It keeps its place."
+  }
+
+  if boat.second_turn_boxes > 0 { text.add(" Its second turn is removed.") }
+  "{text} It's passed over until it has a new count."
 }
 
 // A boat that came in empty has no row in the line, and its count may still need correcting.

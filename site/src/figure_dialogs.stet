@@ -43,6 +43,9 @@ pub view CountDialog(boat: BoardBoat, figures: Figures, on.close) {
             <p class="alert outcome" class.warning={count != boat.first_turn_boxes}>
               {count_outcome(count, boat)}
             </p>
+            if clearing_advice(count, boat, figures) is some(advice) {
+              <p class="alert advice">{advice}</p>
+            }
           }
         }
       </div>
@@ -77,8 +80,7 @@ fn first_outcome(covered: Int, extra: Int, boat: BoardBoat) -> Text {
     some(:finished(_, _)) => "The finished first turn shrinks to {boxes(covered)}."
     some(:unloading(_)) =>
       "The first turn shrinks to {boxes(covered)}, and can't grow back until it's finished."
-    else =>
-      "The first turn shrinks to {boxes(covered)}. Check the number, since it can't grow back."
+    else => "The first turn shrinks to {boxes(covered)}. Check the number, since it only grows back if the crew clears the count."
   }
 }
 
@@ -95,6 +97,23 @@ fn second_outcome(extra: Int, boat: BoardBoat) -> Text {
 
 fn second_place(extra: Int, boat: BoardBoat) -> Str {
   if extra > boat.second_turn_boxes { "at the end" } else { "which keeps its place" }
+}
+
+// It's none unless clearing the saved count is allowed, and would get more of this one into the
+// first turn.
+fn clearing_advice(count: Int, boat: BoardBoat, figures: Figures) -> Text? {
+  saved = try figures.count
+  has_begun =
+    [boat.first_turn_stage, boat.second_turn_stage].any(it => (it else :waiting) is not :waiting)
+  if has_begun or min(count, figures.declared) <= boat.first_turn_boxes { return none }
+  step = if boat.offered.has(:take_back_count) {
+    "clear it first, with “Not at the quay”"
+  } else {
+    "ask the crew to clear it first"
+  }
+
+  place = if boat.is_place_kept { "in its old place" } else { "at the back" }
+  "If the count of {saved} was a mistake, {step}. The boat then has a first turn of {boxes(figures.declared)} again, {place}."
 }
 
 fn is_finished(stage: Stage?) -> Bool { stage is some(:finished(_, _)) }
