@@ -1,4 +1,4 @@
-// Mornings in which a count is mistyped, and then put right.
+// Mornings in which a boat's numbers are changed, or are mistyped and then put right.
 import calls { Seen }
 import time
 import server/scenarios { TestClient, kill, wait }
@@ -11,6 +11,7 @@ import ./main { play }
 import ./mornings { Schedule, clock, march, schedule }
 import ./people { invited }
 import ./quay { latest_turn, next_turn }
+import ./register { entry_of }
 
 type Harbor { crew: TestClient }
 
@@ -243,5 +244,30 @@ test "a turn that started while a count was wrong stands once that's cleared" wi
     harbor.clear(auk)
     expect harbor.turns() == ["05:00-05:10 Brent 10 unloading", "05:10-05:40 Auk 30 at_sea"]
     expect harbor.clear(brent) fails e and e.message == "That boat has already begun unloading."
+  })
+}
+
+// ## A suspended boat
+
+test "a suspended boat can't raise its declaration, but lowers it and counts" with scenarios {
+  play(() => {
+    (harbor, auk, brent) = new_morning()
+    reserve(auk, 20)
+    reserve(brent, 10)
+    signed_in("admin").send(Server.register.suspend(Seen.of(entry_of(auk.boat_id))))
+    expect auk.client.send(Server.line.declare(harbor.seen(auk), 21)) fails e
+      and e.message.contains("is suspended")
+    auk.client.send(Server.line.declare(harbor.seen(auk), 20))
+    expect harbor.turns() == ["05:00-05:20 Auk 20 at_sea", "05:20-05:30 Brent 10 at_sea"]
+
+    // Nor can it pass off a raise as a lowering.
+    forged = Seen.of(Figures { ..harbor.seen(auk).value, declared: 600 })
+    expect auk.client.send(Server.line.declare(forged, 500)) fails e
+      and e.message.contains("numbers have just changed")
+
+    auk.client.send(Server.line.declare(harbor.seen(auk), 15))
+    auk.client.send(Server.line.enter_count(harbor.seen(auk), 18))
+    expect harbor.turns()
+      == ["05:00-05:15 Auk 15 next", "05:15-05:25 Brent 10 at_sea", "05:25-05:28 Auk +3 at_quay"]
   })
 }
