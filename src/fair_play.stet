@@ -65,6 +65,11 @@ pub fn keeps_places(before: Morning, after: Morning) -> Bool {
   })
 }
 
+// Whether a boat's declaration is raised, or it moves from the place that it held.
+pub fn takes_new_place(was: Landing, landing: Landing) -> Bool {
+  landing.declared > was.declared or (place_of(was) is some(held) and place_of(landing) != held)
+}
+
 fn place_of(landing: Landing) -> Int? { (landing.first else return landing.kept_ticket).ticket }
 
 fn asks_for_more(was: Landing, landing: Landing) -> Bool {

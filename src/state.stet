@@ -267,6 +267,14 @@ fn guard_mornings(before: State, after: State, edit tx: saved_state.Tx) {
   kept_only_admitted = tx.keeps_rule("only an admitted boat can reserve", only_admitted)
   proved require kept_only_admitted
 
+  suspended_stay = all_landing_changes(before, after, (boat, was, landing) => {
+    boat?.standing == :admitted
+      or not fair_play.takes_new_place(was else return true, landing else return true)
+  })
+
+  kept_suspended = tx.keeps_rule("only an admitted boat takes a new place", suspended_stay)
+  proved require kept_suspended
+
   one_place = all_morning_edits(before, after, (was, morning) => {
     morning.landings.all((id, _) => {
       was.landings.has(id)

@@ -11,7 +11,7 @@ fn boat_of(skipper_id: Str, standing: Standing) -> Boat {
 }
 
 // Ann has two admitted boats, one of them in the line, and one that's waiting. Bo has an entry for
-// the one that's in the line too.
+// the one that's in the line too, and his Brent is suspended. Cy's Coot is admitted.
 fn sample_state(morning: Morning) -> State {
   var sample = State {}
   sample.boats.insert("tern", boat_of("ann", :admitted))
@@ -19,6 +19,8 @@ fn sample_state(morning: Morning) -> State {
   sample.contacts.insert("tern", Private("ann", Contact { phone: "556" }))
   sample.boats.insert("auk", Boat { ..boat_of("ann", :admitted), mark: "A1" })
   sample.boats.insert("sold", Boat { ..boat_of("bo", :admitted), mark: "a 1" })
+  sample.boats.insert("brent", Boat { ..boat_of("bo", :suspended), mark: "B1" })
+  sample.boats.insert("coot", Boat { ..boat_of("cy", :admitted), mark: "C1" })
   sample.mornings.insert(day, morning)
   sample.logbook.insert((day, "1"), LogEntry {
     at: at("01:00"),
@@ -138,6 +140,17 @@ test "a skipper only acts for their own boats, and only an admitted boat can res
   expect forcing("tern", Landing.reserved(5, 4), "bo", :skipper)
     == "a skipper only acts for their own boats, until they unload"
   expect forcing("new", Landing.reserved(5, 4)) == "only an admitted boat can reserve"
+}
+
+test "only an admitted boat takes a new place" {
+  expect forcing("brent", Landing.reserved(11, 4), "bo", :skipper)
+    == "only an admitted boat takes a new place"
+  allowed = each(
+    Landing.reserved(9, 2),
+    Landing.reserved(10, 2).with_count(15, 4),
+    Landing.reserved(10, 2).with_count(0, 4),
+  )
+  expect forcing("brent", allowed, "bo", :skipper) is none
 }
 
 test "a boat has one place each morning, under all of its entries" {
