@@ -5,7 +5,6 @@ Each has the answer that the app gives today.
 
 - **May a second turn hold up a boat that reserves after it has started?** Yes, until it's finished, however large it is. The alternative is to stop a turn partway.
 - **May two mornings each have a turn on the crane?** Yes, since rule 6 is kept within a morning. That takes an auction after noon, so that its morning is still open when the next day's crane opens. Refusing would let a turn that nobody marked as finished block the next day.
-- **May a suspended boat raise its declaration?** Yes, by any amount, and it goes to the back like any other. It just can't reserve.
 - **Does a boat that reserves late go ahead of second turns that were made earlier?** Yes. Otherwise another boat's larger catch would have made its first turn later.
 - **May a count that was entered too low be corrected?** Yes, but a first turn that's waiting or on the crane doesn't grow back, since the boats behind it have already been brought forward. The difference goes in the second turn.
 - **What if a boat is still at sea when its turn comes?** The next boat at the quay goes ahead, and the late one keeps its place. Second turns go on waiting, even with the crane idle, until that boat has unloaded or the crew has taken it off the line.
@@ -21,7 +20,7 @@ Each has the answer that the app gives today.
 5. A small catch, or a lowered declaration, brings the boats behind it forward, and costs nobody their place.
 6. The crane takes one turn at a time, and no second turn goes on it while a first turn is waiting.
 7. A waiting first turn never grows without going to the back, unless a cleared count gives back what it had. The turn on the crane never grows. A finished first turn never holds more than when it started. No count removes a started turn, or changes its times or its order on the crane.
-8. Only a boat that the harbor master has admitted can reserve, and it has one place each morning, even if it has changed hands and is in the register twice.
+8. Only a boat that the harbor master has admitted can reserve or raise a declaration, and it has one place each morning, even if it has changed hands and is in the register twice.
 9. The logbook is never edited, and neither is a morning that's over.
 10. Each person sees and does only what this table says.
 
@@ -49,5 +48,5 @@ Each has the answer that the app gives today.
 - A new plan keeps everyone's place and changes their times. A morning can be called off only while no boat is in its line.
 - The first screen shows the earliest open morning, and moves on an hour into its auction unless turns are left.
 - A skipper can have five boats waiting to be admitted. Two admitted boats can't have the same registration, ignoring case, character width, dots, invisible characters, and any kind of space or dash.
-- A suspended boat keeps its turns, and its skipper still sees the line, but it can't reserve. If its registration is admitted again for a new skipper, they can't reserve in a morning that has the old entry in its line. A boat that has been admitted can't be renamed, removed or given to another skipper.
+- A suspended boat keeps its turns, and its skipper still sees the line. It may lower its declaration, enter its count and leave, and the crew can clear its count. If its registration is admitted again for a new skipper, they can't reserve in a morning that has the old entry in its line. A boat that has been admitted can't be renamed, removed or given to another skipper.
 - A phone number is optional. Nobody is sent mail or a message when their time changes.

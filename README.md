@@ -32,7 +32,7 @@ For every mutation, including any that's added later:
 - A turn that has started only grows once it has finished, and a first turn no further than what it held when it started. It's only removed if it's finished and was already empty, and never by a count. A count leaves its stage and times alone, and a recorded time stays as it is until the turn is taken back a stage or removed.
 - A turn only goes on the crane if no other turn of that morning is on it, and a second turn only if no first turn is waiting. Turns keep the order in which they went on it, whatever the clock says.
 - While a boat is in the line, only its skipper changes its declaration. Nobody does from a count's entry to its clearing, so clearing gives back just the boxes and the place that the boat had. Only the crew clears a count.
-- A skipper changes only their own boats' turns, and only until they begin unloading. Only an admitted boat can reserve, and not while a boat with the same registration is in that line.
+- A skipper changes only their own boats' turns, and only until they begin unloading. Only an admitted boat can reserve, and not while a boat with the same registration is in that line. A suspended boat's declaration is never raised, and it never moves from a place that it holds.
 - Only a harbor master plans a morning, admits a boat or suspends one. A morning is only added or called off with an empty line, and never changes while the server's clock says that it's over.
 - A boat that was admitted is never removed, renamed or given to another skipper.
 - No entry in the logbook is changed or removed.
@@ -49,7 +49,7 @@ For the functions that decide, which the mutations are only tested to call:
 - A waiting turn's wait includes the whole of each waiting turn ahead of it, and a second turn is behind every first turn. It starts just as the waiting turn directly ahead ends, and has no wait if the crane is free and none is ahead.
 - A turn only starts on a crane that's open and free, with no boat at the quay ahead of it. If a turn may go, one is offered, and an open, free crane takes it.
 - A turn can be finished exactly when it's on the crane. Only the turn on the crane can be undone, or else the one that was last on it. Starting, finishing and undoing each change that turn's stage and its place in the crane's order, and nothing else, except that undoing an empty turn removes it.
-- The skipper of an admitted boat isn't refused permission to reserve, declare, count or leave before it begins unloading.
+- The skipper of an admitted boat isn't refused permission to reserve, declare, count or leave before it begins unloading. A suspended boat's skipper may still lower, count and leave.
 - A saved phone number can be opened only for its skipper, the crew or a harbor master. The count of waiting boats is 0 for anyone but a harbor master.
 
 The proofs stop at the server's reply, and trust Stet's store. Those for every mutation are about changes, so they say nothing of rows that an earlier release saved. A start can still slip for other reasons than a catch, such as an idle crane, an overrun, an undo, a cleared count, a new plan, or a boat at the quay going ahead of one at sea.

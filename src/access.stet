@@ -102,7 +102,8 @@ pub fn morning_at_crane(db: State, user: User, date: time.Date, now: Moment) -> 
 
 // ## The line
 
-pub type LineAction = reserve | declare | enter_count | take_back_count | leave
+// To `raise` is to declare more than before, which takes a new place.
+pub type LineAction = reserve | declare | raise | enter_count | take_back_count | leave
 
 // Returns the morning, if the user may do `action` for this boat in it.
 pub fn line(
@@ -129,17 +130,23 @@ pub fn line(
 // Returns why the user may not, or none if they may. The board asks this too, so the page offers
 // only what the server allows.
 pub fn line_refusal(user: User, boat: Boat, landing: Landing?, action: LineAction) -> Str? {
-  claim if boat.skipper_id != user.id and (action is :declare or user.role < Role.crew.rank()) {
+  claim if boat.skipper_id != user.id
+      and (action is :declare | :raise or user.role < Role.crew.rank()) {
     result is not none
   }
 
-  claim if action is :reserve and boat.standing is not :admitted { result is not none }
+  claim if action is :reserve | :raise and boat.standing is not :admitted { result is not none }
 
   // The skipper of an admitted boat isn't turned away before it unloads.
   claim if boat.skipper_id == user.id
       and boat.standing is :admitted
       and landing?.has_begun() != true {
     action is :take_back_count or result is none
+  }
+
+  // Nor is the skipper of a suspended one, unless they ask for a new place.
+  claim if boat.skipper_id == user.id and landing?.has_begun() != true {
+    action is :reserve | :raise | :take_back_count or result is none
   }
 
   line_rules(
@@ -161,12 +168,13 @@ table line_rules(
   standing: Standing,
   has_begun: Bool,
 ) -> Str? {
-  _                | false | false | _                      | _    => not_yours
-  :declare         | _     | false | _                      | _    => "Only its skipper can change a boat's declaration."
-  :reserve         | _     | _     | :waiting or :suspended | _    => "That boat isn't admitted to the harbor."
-  :take_back_count | false | _     | _                      | _    => "Only the quay crew can do that."
-  :enter_count     | false | _     | _                      | true => "Unloading has begun, so ask the crew to correct it."
-  _                | _     | _     | _                      | _    => none
+  _                  | false | false | _                      | _    => not_yours
+  :declare or :raise | _     | false | _                      | _    => "Only its skipper can change a boat's declaration."
+  :raise             | _     | _     | :suspended             | _    => "That boat is suspended, so it can't raise its declaration."
+  :reserve or :raise | _     | _     | :waiting or :suspended | _    => "That boat isn't admitted to the harbor."
+  :take_back_count   | false | _     | _                      | _    => "Only the quay crew can do that."
+  :enter_count       | false | _     | _                      | true => "Unloading has begun, so ask the crew to correct it."
+  _                  | _     | _     | _                      | _    => none
 }
 
 // ## Phone numbers

@@ -41,7 +41,8 @@ pub fn hulls_in(db: State, morning: Morning) -> Set<Text> {
 }
 
 export mutation declare(user: User, edit db: State, now: Now, seen: Seen<Figures>, boxes: Boxes) {
-  var morning = as_seen(db, user, seen, :declare, now)
+  action: LineAction = if boxes > seen.value.declared { :raise } else { :declare }
+  var morning = as_seen(db, user, seen, action, now)
   morning.declare(seen.value.boat_id, boxes)
   db.mornings.put(seen.value.date, morning)
 }

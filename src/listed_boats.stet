@@ -74,7 +74,7 @@ fn applies(action: LineAction, found: Landing?, has_place: Bool, plan: Plan, now
   landing = found else return action is :reserve and not has_place
   match action {
     :reserve => false
-    :declare => landing.count is none
+    :declare | :raise => landing.count is none
     :enter_count => plan.takes_counts(now)
     :take_back_count => landing.count is not none and not landing.has_begun()
     :leave => not landing.has_begun()

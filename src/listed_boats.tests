@@ -106,6 +106,25 @@ test "a skipper lowers a declaration for nothing, and is warned before raising i
   })
 }
 
+test "a suspended boat's skipper is told beforehand that a raise won't be saved"
+    with scenarios, test_tabs {
+  play(() => {
+    (ann, _, _) = three_in_line()
+    signed_in("admin").send(Server.register.suspend(Seen.of(entry_of(ann.boat_id))))
+    tab = ann.client.open_tab("/")
+    tab.click("Change the declaration")
+    tab.type("Boxes you now expect", "500")
+    expect outcome(tab).starts_with("This boat is suspended, so a raise can't be saved.")
+    tab.click("Save the declaration")
+    expect tab.is_visible("That boat is suspended, so it can't raise its declaration.")
+    tab.type("Boxes you now expect", "15")
+    expect outcome(tab)
+      == "You keep your place. It can't be raised again while the boat is suspended."
+    tab.click("Save the declaration")
+    expect turns_of(ann.client) == ["Auk 15", "Brent 10", "Coot 30"]
+  })
+}
+
 test "a skipper is warned of a raise that's typed with a comma" with scenarios, test_tabs {
   play(() => {
     tab = three_in_line().0.client.open_tab("/")
@@ -211,6 +230,7 @@ fn attempt(client: TestClient, boat: BoardBoat, action: LineAction) {
   match action {
     :reserve => client.send(Server.line.reserve(march(1), boat.id, 5))
     :declare => client.send(Server.line.declare(seen, 5))
+    :raise => client.send(Server.line.declare(seen, 50))
     :enter_count => client.send(Server.line.enter_count(seen, 5))
     :take_back_count => client.send(Server.line.take_back_count(seen))
     :leave => client.send(Server.line.leave(seen))
@@ -235,7 +255,7 @@ test "the board offers each person just what the server allows them" with scenar
       }
     }
 
-    if boat.offered.get(each(0..3)) is some(action) { attempt(client, boat, action) }
+    if boat.offered.get(each(0..4)) is some(action) { attempt(client, boat, action) }
   })
 }
 

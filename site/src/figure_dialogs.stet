@@ -122,6 +122,7 @@ pub view DeclareDialog(boat: BoardBoat, figures: Figures, on.close) {
   live decision = calls.deciding_on(figures)
   var typed: Boxes? = none
   live declared = @typed else figures.declared
+  live gives_up_place = @declared > figures.declared and boat.offered.has(:raise)
 
   <dialog.Dialog aria-label="{boat.name}'s declaration" on.close={on.close()}>
     <form
@@ -142,19 +143,27 @@ pub view DeclareDialog(boat: BoardBoat, figures: Figures, on.close) {
         autofocus
       />
       <div role="status">
-        if @declared > figures.declared {
+        if @gives_up_place {
           <p class="alert warning outcome">
             "You'd give up your place, and start at about {boat.start_at_back.text}. To keep it, leave the declaration as it is, and the extra boxes will get a second turn."
           </p>
+        } else if @declared > figures.declared {
+          <p class="alert warning outcome">
+            "This boat is suspended, so a raise can't be saved. Any extra boxes will get a second turn."
+          </p>
         } else if @declared < figures.declared {
           <p class="alert outcome">
-            "You keep your place. Raising it again later would cost you that."
+            if boat.offered.has(:raise) {
+              "You keep your place. Raising it again later would cost you that."
+            } else {
+              "You keep your place. It can't be raised again while the boat is suspended."
+            }
           </p>
         }
       </div>
       <footer>
         <button type="button" on.click={on.close()}>"Cancel"</button>
-        if @declared > figures.declared {
+        if @gives_up_place {
           <button class="danger">"Raise it and go to the back"</button>
         } else {
           <button class="primary">"Save the declaration"</button>

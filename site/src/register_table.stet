@@ -44,7 +44,7 @@ view Decisions(entry: Entry) {
   live decision = calls.deciding_on(entry)
 
   fn suspend() {
-    detail = "It keeps the turns that it has, and can't reserve until you admit it again."
+    detail = "It keeps the turns that it has, and can't reserve or raise a declaration until you admit it again."
     if await dialog.confirm(
       "Suspend {entry.name}?",
       detail: detail,
