@@ -71,6 +71,7 @@ main > .alert { max-width: none; overflow-wrap: anywhere }
 .field-and-button input { min-height: 2.75rem }
 
 /* The line */
+.line dialog { text-align: start } /* It opens from a cell that is aligned to the end. */
 .line { margin-top: 1rem }
 .line th:first-child, .line td:first-child { padding-inline-start: .5rem }
 .line tr:has(.is-own) { --row-background: color-mix(in oklab, var(--primary) 8%, var(--background)) }
