@@ -43,7 +43,11 @@ def fill_morning(date):
         boat = call("boats/register", name=name, mark=name, phone="")
         call("register/admit", seen={"id": boat, "name": name, "mark": name, "standing": "waiting"})
         call("line/reserve", date=date, boat_id=boat, boxes=10)
-        call("line/enter_count", seen={"date": date, "boat_id": boat, "declared": 10}, count=13)
+        at_sea = {"date": date, "boat_id": boat, "declared": 10}
+        for slip in (0, 9999):
+            call("line/enter_count", seen=at_sea, count=slip)
+            call("line/take_back_count", seen={**at_sea, "count": slip})
+        call("line/enter_count", seen=at_sea, count=13)
 
 
 def check_board(date):
