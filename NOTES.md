@@ -1,16 +1,7 @@
 # Notes
 
 ## Open questions about the spec
-Each has the answer that the app gives today.
-
-- **May a second turn hold up a boat that reserves after it has started?** Yes, until it's finished, however large it is. The alternative is to stop a turn partway.
-- **May two mornings each have a turn on the crane?** Yes, since rule 6 is kept within a morning. That takes an auction after noon, so that its morning is still open when the next day's crane opens. Refusing would let a turn that nobody marked as finished block the next day.
-- **Does a boat that reserves late go ahead of second turns that were made earlier?** Yes. Otherwise another boat's larger catch would have made its first turn later.
-- **May a count that was entered too low be corrected?** Yes, but a first turn that's waiting or on the crane doesn't grow back, since the boats behind it have already been brought forward. The difference goes in the second turn.
-- **What if a boat is still at sea when its turn comes?** The next boat at the quay goes ahead, and the late one keeps its place. Second turns go on waiting, even with the crane idle, until that boat has unloaded or the crew has taken it off the line.
-- **Does declaring too much cost anything?** No. The turn shrinks when the count comes in. Everyone can see what each boat declared and what it landed.
-- **When does a turn miss the auction?** When its last box is ashore after the auction's start. One that ends on the dot is in time.
-- **Can the crane open on the evening before?** No. It opens on the auction's date.
+- **May the crew enter a count over a day before the crane opens?** No. They can save any count "until the morning is over", which is read as leaving the earliest time as it was.
 
 ## Rules that must always hold
 1. One boat's larger catch never pushes back another boat's first turn, so entering or correcting a count never does. Clearing one may, as an undo may, but never gives a boat more boxes, or an earlier place, than it had before that count.
@@ -18,7 +9,7 @@ Each has the answer that the app gives today.
 3. A skipper who raises a declaration gives up their place in line.
 4. A first turn covers only the boxes declared. Any extra goes to the end, in a second turn.
 5. A small catch, or a lowered declaration, brings the boats behind it forward, and costs nobody their place.
-6. The crane takes one turn at a time, and no second turn goes on it while a first turn is waiting.
+6. Within a morning, the crane takes one turn at a time, and no second turn goes on it while a first turn is waiting.
 7. A waiting first turn never grows without going to the back, unless a cleared count gives back what it had. The turn on the crane never grows. A finished first turn never holds more than when it started. No count removes a started turn, or changes its times or its order on the crane.
 8. Only a boat that the harbor master has admitted can reserve or raise a declaration, and it has one place each morning, even if it has changed hands and is in the register twice.
 9. The logbook is never edited, and neither is a morning that's over.
@@ -35,8 +26,13 @@ Each has the answer that the app gives today.
 ## Other rules
 - Times are a forecast. The line runs back to back from the crane's opening, or from now if that's later, and assumes that each boat at sea arrives in time. It slips while the crane is idle or a turn overruns.
 - Times are by the morning's own time zone, on a 24-hour clock. A forecast is rounded up to the minute.
+- A turn misses the auction if its last box is ashore after the auction's start. One that ends on the dot is in time.
+- If a boat is still at sea when its turn comes, the next boat at the quay goes ahead, and the late one keeps its place. Second turns go on waiting, even with the crane idle, until that boat has unloaded or the crew has taken it off the line.
+- A boat that reserves late goes ahead of every waiting second turn. One that's already on the crane holds it up until it's finished, however large it is.
+- Declaring too much costs nothing, since the turn shrinks when the count comes in. Everyone can see what each boat declared and what it landed.
+- A count that was too low can be corrected, but a first turn that's waiting or on the crane doesn't grow back. The difference goes in the second turn.
 - Entering a count is what says that a boat is at the quay. Counts are taken from 24 hours before the crane opens, and a turn can't start without one.
-- A count of 0 gives up a turn that hasn't started. Declarations are from 1 to 9,999 boxes, and a box takes from 0.05 to 60 minutes.
+- A count of 0 gives up a turn that hasn't started, unless it's cleared. Declarations are from 1 to 9,999 boxes, and a box takes from 0.05 to 60 minutes.
 - Once there's a count, the declaration can't change. Once unloading has begun, only the crew can correct the count, and the boat can't leave the line.
 - Second turns go in the order that they were made. One that grows before it has started goes to the end again. One that grows after it has finished keeps its place, should it be undone.
 - A finished turn that's left with no boxes stays on the board with its times, and doesn't miss the auction. Its boat can't leave or reserve again. Undo, on reaching such a turn, removes it.
@@ -45,6 +41,8 @@ Each has the answer that the app gives today.
 - A turn's recorded times are what the server's clock said. If that's set back, a turn can seem to end before it began, but the turns stay in the order that they went on the crane.
 - The crew can undo only the turn that was last on the crane, a step at a time. Once that's back in the line, they can undo the one before it. A finished second turn goes back in the line, and not on the crane, if a first turn is waiting.
 - There's one morning for each date. It can't be planned once its auction has started, and it's over 12 hours after that start. Boats can reserve until then.
+- The crane opens on the auction's date, and never on the evening before.
+- Two open mornings may each have a turn on the crane, so a turn that nobody marked as finished doesn't block the next day.
 - A new plan keeps everyone's place and changes their times. A morning can be called off only while no boat is in its line.
 - The first screen shows the earliest open morning, and moves on an hour into its auction unless turns are left.
 - A skipper can have five boats waiting to be admitted. Two admitted boats can't have the same registration, ignoring case, character width, dots, invisible characters, and any kind of space or dash.

@@ -28,10 +28,10 @@ Harbor masters can demote or disable each other.
 ## What's proved
 For every mutation, including any that's added later:
 - When one boat's declaration or count changes, or its count is shared out again, no other boat's first turn has longer to wait. The only exception is a cleared count.
-- A first turn that's new, that grows before it has finished, or whose declaration is raised goes behind every other first turn. A second turn that's new, or that grows before it has finished, goes behind every other second turn. Any other turn keeps its place, and so does a first turn that's given back by clearing a count. That place is held through a count of 0, and new turns go behind it.
+- A first turn that's new, that grows before it has finished, or whose declaration is raised goes behind every other first turn. A second turn that's new, or that grows before it has finished, goes behind every other second turn. Any other turn keeps its place, and so does a first turn that's given back by clearing a count. That place is held through a count of 0, and new turns go behind it. If an earlier release kept none, the boat goes to the back.
 - A turn that has started only grows once it has finished, and a first turn no further than what it held when it started. It's only removed if it's finished and was already empty, and never by a count. A count leaves its stage and times alone, and a recorded time stays as it is until the turn is taken back a stage or removed.
 - A turn only goes on the crane if no other turn of that morning is on it, and a second turn only if no first turn is waiting. Turns keep the order in which they went on it, whatever the clock says.
-- While a boat is in the line, only its skipper changes its declaration. Nobody does from a count's entry to its clearing, so clearing gives back just the boxes and the place that the boat had. Only the crew clears a count.
+- While a boat is in the line, only its skipper changes its declaration. Nobody does from a count's entry to its clearing, so clearing never gives a boat more boxes, or an earlier place, than it had. Only the crew clears a count.
 - A skipper changes only their own boats' turns, and only until they begin unloading. Only an admitted boat can reserve, and not while a boat with the same registration is in that line. A suspended boat's declaration is never raised, and it never moves from a place that it holds.
 - Only a harbor master plans a morning, admits a boat or suspends one. A morning is only added or called off with an empty line, and never changes while the server's clock says that it's over.
 - A boat that was admitted is never removed, renamed or given to another skipper.
@@ -44,12 +44,12 @@ For every board that the server sends:
 For the functions that decide, which the mutations are only tested to call:
 - The line takes any count for a boat that's in it, unless that would empty or enlarge the turn on the crane. Its turns then add up to exactly that count, with the first filled first, and no more in it than was declared. The limits that are worked out for the count dialog are just those.
 - While a boat's first turn is finished and its second isn't on the crane, a wrong count and then the real one leave the same boxes in each turn as the real one alone.
-- A count can be cleared exactly when the boat has one and hasn't begun unloading. Each first turn behind it then waits longer by just the boxes that are given back, and no other first turn does.
+- A count can be cleared exactly when the boat has one and hasn't begun unloading. It gets back its whole declaration and any place that was kept, and has no second turn. Each first turn behind it then waits longer by just the boxes that are given back, and no other first turn does.
 - A smaller count or declaration, before unloading begins, shortens the wait of each first turn behind it by all the time that's saved.
 - A waiting turn's wait includes the whole of each waiting turn ahead of it, and a second turn is behind every first turn. It starts just as the waiting turn directly ahead ends, and has no wait if the crane is free and none is ahead.
 - A turn only starts on a crane that's open and free, with no boat at the quay ahead of it. If a turn may go, one is offered, and an open, free crane takes it.
 - A turn can be finished exactly when it's on the crane. Only the turn on the crane can be undone, or else the one that was last on it. Starting, finishing and undoing each change that turn's stage and its place in the crane's order, and nothing else, except that undoing an empty turn removes it.
-- The skipper of an admitted boat isn't refused permission to reserve, declare, count or leave before it begins unloading. A suspended boat's skipper may still lower, count and leave.
+- The skipper of an admitted boat isn't refused permission to reserve, declare, count or leave before it begins unloading. Nor is a suspended boat's, to lower, count or leave.
 - A saved phone number can be opened only for its skipper, the crew or a harbor master. The count of waiting boats is 0 for anyone but a harbor master.
 
 The proofs stop at the server's reply, and trust Stet's store. Those for every mutation are about changes, so they say nothing of rows that an earlier release saved. A start can still slip for other reasons than a catch, such as an idle crane, an overrun, an undo, a cleared count, a new plan, or a boat at the quay going ahead of one at sea.
@@ -60,11 +60,12 @@ The rules for every mutation are also checked before anything is saved. So are t
 ## What's only tested
 - Everything on the page, including its totals and drawing.
 - How a time is put into words, in the harbor's zone. Also the board's order, places and statuses, how many minutes a turn is late by, and the start that's offered to a boat before it reserves.
+- That data from an earlier release follows the rules for putting a count right. Tests build such rows by hand.
 - That each change is written in the logbook, and its wording.
 - Which spellings count as the same registration.
 - Who may read what: that a newcomer can't see the line, that email addresses and waiting boats stay hidden, and that someone who is disabled or demoted loses their access.
 
-A plain model of the line has to agree with the real one through generated mornings, with turns on the crane, corrected and cleared counts, undos, new plans and a clock that's set back. Five races each run from 128 seeds under `--thorough`. Other tests have stale screens, lost replies, crashes, and a morning of 200 boats.
+A plain model of the line has to agree with the real one through generated mornings, with turns on the crane, corrected and cleared counts, undos, new plans and a clock that's set back. Six races each run from 128 seeds under `--thorough`. Other tests have stale screens, lost replies, crashes, and a morning of 200 boats.
 
 The access test prints two "not tested" notes, since it looks for a name in `register/waiting_count`'s reply, which is a number, and for a read that takes an id, which this app doesn't have. src/access.tests has scenes for both.
 

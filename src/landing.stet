@@ -29,7 +29,7 @@ pub data Turn {
   where (boxes > 0 or stage is :finished(_, _)) and (taken_off == 0 or stage is not :waiting)
 
 // `count` is none until the boat is at the quay. A boat that came in empty has no turn to wait for.
-// `kept_ticket` is then the one that its first turn had, in case the count is cleared.
+// If a count has cost it its first turn, `kept_ticket` holds that place until it's cleared.
 pub data Landing {
   declared: Boxes,
   count: Count? = none,
