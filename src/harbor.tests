@@ -1,0 +1,82 @@
+// A morning at the times that the owner's cases use, and what the crew does in it.
+import calls { Seen }
+import time
+import server/scenarios { TestClient, wait }
+import ./account { signed_in }
+import ./board
+import ./landing { Boxes, Count }
+import ./line { Figures, Skipper, skipper_of }
+import ./logbook
+import ./mornings { Schedule, clock, march, schedule }
+import ./people { invited }
+import ./quay { latest_turn, next_turn }
+
+pub data Harbor { crew: TestClient }
+
+// It's 04:00 on 2 March. The crane opens at 05:00 and takes a minute for each box, and the auction
+// is at 07:00. Auk and Brent haven't reserved.
+pub fn new_morning() -> (Harbor, Skipper, Skipper) {
+  plan = Schedule { ..schedule(opens: "05:00", auction: "07:00"), minutes_per_box: 1 }
+  _ = signed_in("admin").send(Server.mornings.add(march(2), plan))
+  harbor = Harbor { crew: invited("kit", :crew).0 }
+  (auk, brent) = (skipper_of("Auk", "ann"), skipper_of("Brent", "bo"))
+  harbor.wait_until("04:00")
+  (harbor, auk, brent)
+}
+
+pub fn Harbor.board(self) -> board.Board { @crew.send(Server.board.on_date(march(2))) }
+
+pub fn Harbor.wait_until(self, text: Str) { wait(march(2).at(clock(text)) - @board().now.at) }
+
+pub fn Harbor.seen(self, boat: Skipper) -> Seen<Figures> {
+  listed = @board().boats.first_where(it => it.id == boat.boat_id)
+  Seen.of(listed?.figures else panic("not in the line"))
+}
+
+pub fn Harbor.count(self, boat: Skipper, count: Count) {
+  @crew.send(Server.line.enter_count(@seen(boat), count))
+}
+
+pub fn Harbor.clear(self, boat: Skipper) { @crew.send(Server.line.take_back_count(@seen(boat))) }
+
+pub fn Harbor.start(self, at: Str) {
+  @wait_until(at)
+  @crew.send(Server.quay.start(next_turn(@crew, march(2))))
+}
+
+pub fn Harbor.finish(self, at: Str) {
+  @wait_until(at)
+  @crew.send(Server.quay.finish(latest_turn(@crew, march(2))))
+}
+
+// The crane takes a turn between each of these times and the next.
+pub fn Harbor.unload(self, times: [Str]) {
+  for i in 1..times.size {
+    @start(times[i - 1])
+    @finish(times[i])
+  }
+}
+
+pub fn Harbor.undo(self) { @crew.send(Server.quay.undo(latest_turn(@crew, march(2)))) }
+
+// Each turn as "05:00-05:20 Auk 20 finished", with a plus sign before the boxes of a second turn.
+// A call takes a few milliseconds, so these times aren't rounded up.
+pub fn Harbor.turns(self) -> List<Text> {
+  @board().turns.map(turn => {
+    sign = if turn.round is :second { "+" } else { "" }
+    "{minute(turn.start.at)}-{minute(turn.end.at)} {turn.boat} {sign}{turn.boxes} {turn.status.name}"
+  })
+}
+
+fn minute(at: Moment) -> Text {
+  read = time.time_of_day(at)
+  "{read.hour.zero_pad(2)}:{read.minute.zero_pad(2)}"
+}
+
+pub fn Harbor.last_entry(self) -> Text {
+  copy @crew.send(Server.logbook.page(march(2), "")).lines[0].text
+}
+
+pub fn reserve(boat: Skipper, boxes: Boxes) {
+  boat.client.send(Server.line.reserve(march(2), boat.boat_id, boxes))
+}
