@@ -103,7 +103,14 @@ pub fn morning_at_crane(db: State, user: User, date: time.Date, now: Moment) -> 
 // ## The line
 
 // To `raise` is to declare more than before, which takes a new place.
-pub type LineAction = reserve | declare | raise | enter_count | take_back_count | leave
+pub type LineAction =
+  | reserve
+  | declare
+  | raise
+  | set_expected_time
+  | enter_count
+  | take_back_count
+  | leave
 
 // Returns the morning, if the user may do `action` for this boat in it.
 pub fn line(

@@ -3,9 +3,9 @@ import server/access_test { Customer }
 import server/scenarios { TestClient, anonymous, checkpoint }
 import server/two_worlds
 import ./account { joined, mailed_code, signed_in }
-import ./line { Figures, skipper_of }
+import ./line { ExpectedTime, Figures, skipper_of }
 import ./main { play }
-import ./mornings { Schedule, march, schedule }
+import ./mornings { Schedule, clock, march, schedule }
 import ./people { id_of, invited }
 import ./quay { latest_turn, next_turn }
 import ./register { admitted_boat, entry_of }
@@ -91,6 +91,8 @@ fn reserve_and_stay_at_sea(skipper: TestClient, crew: TestClient, boat_id: Str) 
   figures = Figures { date: march(1), boat_id, declared: 20, count: none }
   skipper.send(Server.line.reserve(march(1), boat_id, 20))
   skipper.send(Server.line.declare(Seen.of(figures), 20))
+  no_time = ExpectedTime { date: march(1), boat_id, at: none }
+  skipper.send(Server.line.set_expected_time(Seen.of(no_time), clock("19:00")))
   skipper.send(Server.line.enter_count(Seen.of(figures), 25))
   crew.send(Server.line.take_back_count(Seen.of(Figures { ..figures, count: 25 })))
 }
@@ -120,6 +122,7 @@ test "a skipper who is disabled can't use their boats' ids, until they're enable
     ann.reserve(20)
     attempts = [
       Server.line.declare(ann.seen(20), 15),
+      Server.line.set_expected_time(ann.seen_time(), clock("19:00")),
       Server.line.enter_count(ann.seen(15), 15),
       Server.line.leave(ann.seen(15, 15)),
       Server.line.reserve(march(1), ann.boat_id, 5),
@@ -164,6 +167,7 @@ test "a harbor master who is removed can't use the ids that they were shown" wit
 
     refuses_only(max, master, Server.line.enter_count(ann.seen(20, 20), 25))
     refuses_only(max, master, Server.line.take_back_count(ann.seen(20, 25)))
+    refuses_only(max, master, Server.line.set_expected_time(ann.seen_time(), clock("19:00")))
     refuses_only(max, master, Server.line.leave(ann.seen(20)))
     refuses_only(max, master, Server.line.reserve(march(1), ann.boat_id, 5))
     refuses_only(max, master, Server.register.suspend(Seen.of(entry_of(ann.boat_id))))
@@ -194,7 +198,10 @@ test "only a harbor master can tell what someone's email address is" with scenar
       () => master.post_call(Server.people.invite("Ann", "amy@example.com", :skipper)),
     )
 
-    for outsider in [bo, kit] { try_to_plan(outsider) }
+    for outsider in [bo, kit] {
+      try_to_plan(outsider)
+      try_to_give_time(outsider, "no-boat")
+    }
   })
 }
 
@@ -212,6 +219,7 @@ test "a skipper can't tell another boat's phone number" with scenarios {
     )
 
     _ = bo.post_call(Server.boats.set_phone(auk, Edit.of("555 0100", "")))
+    try_to_give_time(bo, auk)
     try_to_plan(bo)
     for outsider in [bo, anonymous()] { try_to_set_password(outsider) }
   })
@@ -231,6 +239,7 @@ test "someone who has only joined can't tell what a boat has caught" with scenar
     )
 
     _ = mal.post_call(Server.line.leave(ann.seen(20, 15)))
+    try_to_give_time(mal, ann.boat_id)
     try_to_plan(mal)
     for outsider in [mal, anonymous()] { try_to_set_password(outsider) }
   })
@@ -255,6 +264,13 @@ test "a skipper can't tell how many boats are waiting to be admitted" with scena
 fn try_to_plan(outsider: TestClient) {
   _ = outsider.post_call(Server.mornings.add(march(9), schedule()))
   _ = outsider.post_call(Server.mornings.change(march(2), Edit.of(schedule(), schedule())))
+}
+
+// Nor can it make up a time of day.
+fn try_to_give_time(outsider: TestClient, boat_id: Str) {
+  no_time = ExpectedTime { date: march(1), boat_id, at: none }
+  _ = outsider.post_call(Server.line.reserve(march(1), boat_id, 5, clock("19:00")))
+  _ = outsider.post_call(Server.line.set_expected_time(Seen.of(no_time), clock("19:00")))
 }
 
 // Nor can it make up a mailed code, so this gets a real one for a spare account.

@@ -5,7 +5,7 @@ import server/scenarios { TestClient, wait }
 import ./account { signed_in }
 import ./board
 import ./landing { Boxes, Count }
-import ./line { Figures, Skipper, skipper_of }
+import ./line { ExpectedTime, Figures, Skipper, skipper_of }
 import ./logbook
 import ./mornings { Schedule, clock, march, schedule }
 import ./people { invited }
@@ -31,6 +31,17 @@ pub fn Harbor.wait_until(self, text: Str) { wait(march(2).at(clock(text)) - @boa
 pub fn Harbor.seen(self, boat: Skipper) -> Seen<Figures> {
   listed = @board().boats.first_where(it => it.id == boat.boat_id)
   Seen.of(listed?.figures else panic("not in the line"))
+}
+
+pub fn Harbor.seen_time(self, boat: Skipper) -> Seen<ExpectedTime> {
+  Seen.of(
+    @board().boats.first_where(it => it.id == boat.boat_id)?.expected else panic("not listed")
+  )
+}
+
+// The boat's skipper does this, unless it's `by` someone else.
+pub fn Harbor.set_time(self, boat: Skipper, expected: Str?, by: TestClient? = none) {
+  (by else boat.client).send(Server.line.set_expected_time(@seen_time(boat), expected.map(clock)))
 }
 
 pub fn Harbor.count(self, boat: Skipper, count: Count) {
@@ -77,6 +88,6 @@ pub fn Harbor.last_entry(self) -> Text {
   copy @crew.send(Server.logbook.page(march(2), "")).lines[0].text
 }
 
-pub fn reserve(boat: Skipper, boxes: Boxes) {
-  boat.client.send(Server.line.reserve(march(2), boat.boat_id, boxes))
+pub fn reserve(boat: Skipper, boxes: Boxes, expected: Str? = none) {
+  boat.client.send(Server.line.reserve(march(2), boat.boat_id, boxes, expected.map(clock)))
 }

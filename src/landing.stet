@@ -30,12 +30,14 @@ pub data Turn {
 
 // `count` is none until the boat is at the quay. A boat that came in empty has no turn to wait for.
 // If a count has cost it its first turn, `kept_ticket` holds that place until it's cleared.
+// `expected_at` is when it said that it would be in. A count leaves that here, for if it's cleared.
 pub data Landing {
   declared: Boxes,
   count: Count? = none,
   first: Turn?,
   second: Turn? = none,
   kept_ticket: Int? = none,
+  expected_at: Moment? = none,
 }
   // Its turns add up to exactly its real count, and until there is one, to its declaration.
   where (first?.boxes else 0) + (second?.boxes else 0) == (count else declared)
@@ -44,8 +46,8 @@ pub data Landing {
     // Only a count makes a second turn, and no turn starts without one.
     and (count is not none or (second is none and first?.stage == :waiting))
 
-pub fn Landing.reserved(declared: Boxes, ticket: Int) -> Landing {
-  Landing { declared, first: Turn { boxes: declared, ticket } }
+pub fn Landing.reserved(declared: Boxes, ticket: Int, expected_at: Moment? = none) -> Landing {
+  Landing { declared, first: Turn { boxes: declared, ticket }, expected_at }
 }
 
 pub fn Landing.turn(self, round: Round) -> Turn? {
@@ -82,7 +84,19 @@ pub fn Landing.with_declaration(self, declared: Boxes, last_ticket: Int) -> Land
   }
 
   turn = @first else panic("a boat at sea has a first turn")
-  Landing.reserved(declared, if declared > @declared { last_ticket } else { turn.ticket })
+  ticket = if declared > @declared { last_ticket } else { turn.ticket }
+  Landing.reserved(declared, ticket, expected_at: @expected_at)
+}
+
+pub fn Landing.with_expected_time(self, expected_at: Moment?) -> Landing {
+  claim succeeds == (@count is none)
+  claim if succeeds { result == Landing { ..self, expected_at } }
+
+  if @count is not none {
+    fail calls.invalid("That boat is already in, so its expected time can't change.")
+  }
+
+  Landing { ..self, expected_at }
 }
 
 // The most of a count that the first turn takes. Until it has finished it only shrinks, since to
@@ -181,8 +195,8 @@ pub proof fn real_count_undoes_a_slip(landing: Landing, slip: Count, real: Count
   }
 }
 
-// Takes back a count, with any corrections to it. The boat is at sea again, with the declaration
-// and the place that it had. If that place wasn't kept, it gets `last_ticket`.
+// Takes back a count, with any corrections to it. The boat is at sea again, with the declaration,
+// the place and the expected time that it had. If that place wasn't kept, it gets `last_ticket`.
 pub fn Landing.without_count(self, last_ticket: Int) -> Landing {
   claim never panics
   claim succeeds == (@count is not none and not @has_begun())
@@ -195,7 +209,7 @@ pub fn Landing.without_count(self, last_ticket: Int) -> Landing {
 
   if @count is none { fail calls.invalid("That boat has no count to take back.") }
   if @has_begun() { fail calls.invalid("That boat has already begun unloading.") }
-  Landing.reserved(@declared, @place() else last_ticket)
+  Landing.reserved(@declared, @place() else last_ticket, expected_at: @expected_at)
 }
 
 pub fn Landing.with_stage(self, round: Round, stage: Stage, lift: Int = 0) -> Landing {

@@ -1,11 +1,13 @@
-// How a boat joins a morning's line, changes its numbers and leaves. morning.stet has the rules.
+// How a boat joins a morning's line, changes its numbers or its expected time, and leaves.
+// morning.stet has the rules.
 import calls { Seen }
 import time
 import server/backend { Now, User }
 import ./access { LineAction }
 import ./boats { mark_key }
+import ./harbor_clock { HarborClock }
 import ./landing { Boxes, Count, Landing }
-import ./morning { Morning }
+import ./morning { Morning, Plan }
 import ./state { State }
 
 // A boat's numbers as someone saw them. A change is refused if they're out of date, so that a
@@ -16,6 +18,10 @@ pub fn Figures.new(date: time.Date, boat_id: Str, landing: Landing) -> Figures {
   Figures { date, boat_id, declared: landing.declared, count: landing.count }
 }
 
+// A boat's expected time as someone saw it. It's apart from its Figures, so that a new time doesn't
+// stop a count that's being entered.
+pub data ExpectedTime { date: time.Date, boat_id: Text, at: Moment? }
+
 export mutation reserve(
   user: User,
   edit db: State,
@@ -23,6 +29,7 @@ export mutation reserve(
   date: time.Date,
   boat_id: Text,
   boxes: Boxes,
+  expected: time.TimeOfDay? = none,
 ) {
   var morning = access.line(db, user, date, boat_id, :reserve, now)
   hull = mark_key(access.boat_in_line(db, boat_id).mark)
@@ -30,7 +37,7 @@ export mutation reserve(
     fail calls.invalid("That boat is already in the line, under another entry in the register.")
   }
 
-  morning.reserve(boat_id, boxes)
+  morning.reserve(boat_id, boxes, expected_at: read_expected(expected, date, morning.plan, now))
   db.mornings.put(date, morning)
 }
 
@@ -45,6 +52,37 @@ export mutation declare(user: User, edit db: State, now: Now, seen: Seen<Figures
   var morning = as_seen(db, user, seen, action, now)
   morning.declare(seen.value.boat_id, boxes)
   db.mornings.put(seen.value.date, morning)
+}
+
+// With no `expected`, it removes the time.
+export mutation set_expected_time(
+  user: User,
+  edit db: State,
+  now: Now,
+  seen: Seen<ExpectedTime>,
+  expected: time.TimeOfDay?,
+) {
+  ExpectedTime { date, boat_id, .. } = seen.value
+  var morning = access.line(db, user, date, boat_id, :set_expected_time, now)
+  seen.check_unchanged(
+    ExpectedTime { date, boat_id, at: morning.landing(boat_id).expected_at },
+    message: "That boat's expected time has just changed. Check it, and try again.",
+  )
+  morning.set_expected_time(boat_id, read_expected(expected, date, morning.plan, now))
+  db.mornings.put(date, morning)
+}
+
+fn read_expected(typed: time.TimeOfDay?, date: time.Date, plan: Plan, now: Moment) -> Moment? {
+  at = HarborClock(plan.zone, date).moment(try typed, "expected")
+  if at <= now {
+    fail calls.invalid("Give a time that's still to come.", field: "expected")
+  }
+
+  if plan.is_over(at) {
+    fail calls.invalid("The morning is over by then.", field: "expected")
+  }
+
+  at
 }
 
 export mutation enter_count(

@@ -5,7 +5,7 @@ import extra/data_table { Query }
 import server/scenarios { Reply, TestClient, anonymous, wait }
 import ./account { joined, signed_in }
 import ./main { play }
-import ./mornings { march, schedule }
+import ./mornings { clock, march, schedule }
 import ./people { invited }
 import ./register { admitted_boat, entry_of }
 import ./board
@@ -24,6 +24,14 @@ pub fn Skipper.reserve(self, boxes: Boxes) {
 
 pub fn Skipper.seen(self, declared: Boxes, count: Count? = none) -> Seen<Figures> {
   Seen.of(Figures { date: march(1), boat_id: @boat_id, declared, count })
+}
+
+pub fn Skipper.seen_time(self, at: Str? = none) -> Seen<ExpectedTime> {
+  Seen.of(ExpectedTime {
+    date: march(1),
+    boat_id: @boat_id,
+    at: at.map(it => march(1).at(clock(it))),
+  })
 }
 
 // It's just after 09:00. The crane opens at 10:00 and takes a minute and a half for each box, and
@@ -55,6 +63,7 @@ test "a skipper can't act for another's boat, and nor can a stranger" with scena
       attempts = [
         Server.line.reserve(march(1), ann.boat_id, 5),
         Server.line.declare(ann.seen(20), 25),
+        Server.line.set_expected_time(ann.seen_time(), clock("10:30")),
         Server.line.enter_count(ann.seen(20), 1),
         Server.line.take_back_count(ann.seen(20)),
         Server.line.leave(ann.seen(20)),
@@ -124,6 +133,8 @@ test "a count isn't taken days ahead, and nothing is once the morning is over" w
     later = Seen.of(Figures { ..ann.seen(20).value, date: march(3) })
     expect ann.client.send(Server.line.enter_count(later, 20)) fails e
       and e.message.contains("over a day away")
+    expect master.send(Server.line.enter_count(later, 20)) fails e
+      and e.message.contains("over a day away")
     expect master.send(Server.mornings.call_off(march(3))) fails e
       and e.message.starts_with("Boats have reserved.")
 
@@ -185,6 +196,22 @@ test "a boat isn't taken off the line at the moment that it comes in" (seed: sim
 
     expect replies.count(reply => reply.status() == 200) == 1
     expect turns_of(crew).has("Auk 20") == (replies[0].status() == 200)
+  })
+}
+
+test "of two expected times that are given at once, the later is refused" (seed: sim.Seed)
+    with scenarios {
+  play(() => {
+    ((ann, _, _), (crew, _)) = (three_in_line(), invited("kit", :crew))
+    replies = race(seed, 2, i => match i {
+      0 => ann.client.post_call(Server.line.set_expected_time(ann.seen_time(), clock("10:20")))
+      else => crew.post_call(Server.line.set_expected_time(ann.seen_time(), clock("10:40")))
+    })
+
+    expect replies.count(reply => reply.contains("expected time has just changed")) == 1
+    saved = if replies[0].status() == 200 { "10:20" } else { "10:40" }
+    expect ann.client.send(Server.board.on_date(march(1))).boats[0].expected
+      == ann.seen_time(saved).value
   })
 }
 

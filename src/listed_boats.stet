@@ -5,7 +5,7 @@ import ./access { LineAction }
 import ./boats { mark_key }
 import ./harbor_clock { ClockTime, HarborClock }
 import ./landing { CountLimits, Landing, Stage }
-import ./line { Figures }
+import ./line { ExpectedTime, Figures }
 import ./morning { Morning, Plan }
 import ./state { Boat, State }
 import ./timetable
@@ -17,6 +17,7 @@ pub data BoardBoat {
   phone: Text,
   is_own: Bool,
   figures: Figures?,  // It's none if the boat isn't in the line.
+  expected: ExpectedTime,
   first_turn_boxes: Int,
   second_turn_boxes: Int,
   first_turn_stage: Stage?,  // It's none if there's no such turn.
@@ -47,6 +48,7 @@ pub fn list(
       phone: access.phone(db, user, id),
       is_own: access.is_own(user, boat),
       figures: landing.map(it => Figures(date, id, it)),
+      expected: ExpectedTime { date, boat_id: id, at: landing?.expected_at },
       first_turn_boxes: landing?.first?.boxes else 0,
       second_turn_boxes: landing?.second?.boxes else 0,
       first_turn_stage: landing?.first?.stage,
@@ -74,7 +76,7 @@ fn applies(action: LineAction, found: Landing?, has_place: Bool, plan: Plan, now
   landing = found else return action is :reserve and not has_place
   match action {
     :reserve => false
-    :declare | :raise => landing.count is none
+    :declare | :raise | :set_expected_time => landing.count is none
     :enter_count => plan.takes_counts(now)
     :take_back_count => landing.count is not none and not landing.has_begun()
     :leave => not landing.has_begun()

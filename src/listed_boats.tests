@@ -6,7 +6,7 @@ import ./account { sign_in_by_form, signed_in }
 import ./board { rows }
 import ./line { skipper_of, three_in_line, turns_of }
 import ./main { play }
-import ./mornings { march, schedule }
+import ./mornings { clock, march, schedule }
 import ./people { invited }
 import ./quay { crane_open, latest_turn, next_turn }
 import ./register { entry_of }
@@ -231,6 +231,8 @@ fn attempt(client: TestClient, boat: BoardBoat, action: LineAction) {
     :reserve => client.send(Server.line.reserve(march(1), boat.id, 5))
     :declare => client.send(Server.line.declare(seen, 5))
     :raise => client.send(Server.line.declare(seen, 50))
+    :set_expected_time =>
+      client.send(Server.line.set_expected_time(Seen.of(boat.expected), clock("11:00")))
     :enter_count => client.send(Server.line.enter_count(seen, 5))
     :take_back_count => client.send(Server.line.take_back_count(seen))
     :leave => client.send(Server.line.leave(seen))
@@ -255,7 +257,7 @@ test "the board offers each person just what the server allows them" with scenar
       }
     }
 
-    if boat.offered.get(each(0..4)) is some(action) { attempt(client, boat, action) }
+    if boat.offered.get(each(0..5)) is some(action) { attempt(client, boat, action) }
   })
 }
 

@@ -43,9 +43,10 @@ pub fn describe_plan(was: Plan?, now: Plan?, clock: HarborClock) -> Text {
   text
 }
 
-pub fn describe_landing(boat: Str, before: Landing?, after: Landing?) -> Text {
+pub fn describe_landing(boat: Str, before: Landing?, after: Landing?, clock: HarborClock) -> Text {
   now = after else return "{boat} left the line."
-  was = before else return "{boat} reserved a turn for {boxes(now.declared)}."
+  was = before else return describe_reservation(boat, now, clock)
+  if now.expected_at != was.expected_at { return describe_expected_time(boat, was, now, clock) }
   if (now.count else was.count) is not none and fair_play.has_new_numbers(was, now) {
     return describe_count(boat, was, now)
   }
@@ -60,6 +61,20 @@ pub fn describe_landing(boat: Str, before: Landing?, after: Landing?) -> Text {
 
   round: Round = if now.first != was.first { :first } else { :second }
   "{boat}'s {round.name} turn {describe_stage(was.turn(round), now.turn(round))}."
+}
+
+fn describe_reservation(boat: Str, now: Landing, clock: HarborClock) -> Text {
+  expected = if now.expected_at is some(at) { ", and is expected at {clock.text(at)}" } else { "" }
+  "{boat} reserved a turn for {boxes(now.declared)}{expected}."
+}
+
+fn describe_expected_time(boat: Str, was: Landing, now: Landing, clock: HarborClock) -> Text {
+  match (was.expected_at, now.expected_at) {
+    (some(earlier), some(at)) =>
+      "{boat}'s expected time was changed from {clock.text(earlier)} to {clock.text(at)}."
+    (none, some(at)) => "{boat} is expected at {clock.text(at)}."
+    (earlier, none) => "{boat}'s expected time of {clock.text(earlier else never)} was removed."
+  }
 }
 
 fn describe_count(boat: Str, was: Landing, now: Landing) -> Text {

@@ -13,6 +13,10 @@ fn after(landing: Landing, step: Step) -> Landing {
   }
 }
 
+fn entry(was: Landing, now: Landing) -> Text {
+  describe_landing("Auk", was, now, HarborClock("UTC", time.date(at("04:00"))))
+}
+
 fn numbers_in(text: Str) -> List<Int> {
   text.replace(",", "").replace(".", "").words().list().filter_map(word => word.to_int())
 }
@@ -21,7 +25,7 @@ test "an entry gives each of a boat's numbers that changed" (declared: Boxes, st
   var was = Landing.reserved(declared, 1)
   for step in steps {
     now = after(was, step) catch _ { continue }
-    told = numbers_in(describe_landing("Auk", was, now))
+    told = numbers_in(entry(was, now))
     if now.declared != was.declared { expect told.has(was.declared) and told.has(now.declared) }
     if now.count != was.count and now.count is some(count) { expect told.has(count) }
     if now.first?.boxes != was.first?.boxes and now.first is some(turn) and now.second is none {
@@ -47,16 +51,16 @@ test "an entry says what a count did to a finished turn" {
 
   for (count, told) in recounts {
     now = was.with_count(count, 9)
-    expect describe_landing("Auk", was, now) == "Auk's count was corrected from {told}"
+    expect entry(was, now) == "Auk's count was corrected from {told}"
     was = now
   }
 }
 
 test "an entry says what became of a count that an earlier release saved or cleared" {
   saved = Landing { declared: 30, count: 0, first: none }.with_count(4, 2)
-  expect describe_landing("Auk", saved, saved.without_count(9))
+  expect entry(saved, saved.without_count(9))
     == "Auk's count of 4 was cleared. It has a first turn of 30 boxes again, at the back. Its second turn is gone."
-  expect describe_landing("Auk", Landing.reserved(30, 1).with_count(3, 2), Landing.reserved(3, 1))
+  expect entry(Landing.reserved(30, 1).with_count(3, 2), Landing.reserved(3, 1))
     == "Auk isn't at the quay, so its count was cleared. Its declaration dropped from 30 to 3."
 }
 

@@ -33,6 +33,7 @@ export query page(user: User, db: State, date: time.Date, cursor: Text) -> LogPa
 fn describe(db: State, change: Change, clock: HarborClock) -> Text {
   match change {
     :plan(was, now) => log_entry.describe_plan(was, now, clock)
-    :landing(id, was, now) => log_entry.describe_landing(access.boat_in_line(db, id).name, was, now)
+    :landing(id, was, now) =>
+      log_entry.describe_landing(access.boat_in_line(db, id).name, was, now, clock)
   }
 }

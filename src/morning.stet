@@ -39,7 +39,7 @@ fn highest_ticket(landing: Landing) -> Int {
   max(landing.place() else 0, landing.second?.ticket else 0)
 }
 
-pub fn Morning.reserve(edit self, boat: Str, boxes: Boxes) {
+pub fn Morning.reserve(edit self, boat: Str, boxes: Boxes, expected_at: Moment? = none) {
   claim succeeds == not (old @landings).has(boat)
   claim if succeeds {
     @landings.get(boat)?.declared == boxes and is_last(self, boat)
@@ -48,7 +48,7 @@ pub fn Morning.reserve(edit self, boat: Str, boxes: Boxes) {
   claim every now: Moment { delays_no_first_turn(old self, self, boat, now) }
 
   if @landings.has(boat) { fail calls.invalid("That boat is already in the line.") }
-  @landings[boat] = Landing.reserved(boxes, @last_ticket())
+  @landings[boat] = Landing.reserved(boxes, @last_ticket(), expected_at: expected_at)
 }
 
 pub fn Morning.declare(edit self, boat: Str, boxes: Boxes) {
@@ -61,6 +61,10 @@ pub fn Morning.declare(edit self, boat: Str, boxes: Boxes) {
   claim every now: Moment { delays_no_first_turn(old self, self, boat, now) }
 
   @landings[boat] = @landing(boat).with_declaration(boxes, @last_ticket())
+}
+
+pub fn Morning.set_expected_time(edit self, boat: Str, expected_at: Moment?) {
+  @landings[boat] = @landing(boat).with_expected_time(expected_at)
 }
 
 pub fn Morning.enter_count(edit self, boat: Str, count: Count) {
