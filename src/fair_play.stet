@@ -94,6 +94,27 @@ pub fn keeps_counted_declarations(before: Morning, after: Morning) -> Bool {
   })
 }
 
+// A boat's expected time only changes while it has no count, and nothing else in the morning changes
+// with it. So it also outlasts every other change, for as long as the boat is in the line.
+pub fn changes_expected_times_alone(before: Morning, after: Morning) -> Bool {
+  after.landings.all((boat, landing) => {
+    was = before.landings.get(boat) else return true
+    landing.expected_at == was.expected_at
+      or (was.count is none
+        and landing == Landing { ..was, expected_at: landing.expected_at }
+        and after.plan == before.plan
+        and changed_boats(before, after).all(id => id == boat))
+  })
+}
+
+// An expected time that's new is after now, and before the morning is over.
+pub fn gives_times_to_come(before: Morning, after: Morning, now: Moment) -> Bool {
+  after.landings.all((boat, landing) => {
+    at = landing.expected_at else return true
+    before.landings.get(boat)?.expected_at == at or now < at < after.plan.auction_at + 12h
+  })
+}
+
 // A second turn that's new, or that grows before it has finished, goes behind all the others. Any
 // other stays where it is.
 pub fn keeps_second_places(before: Morning, after: Morning) -> Bool {

@@ -145,6 +145,20 @@ pub State is saved_state.Stored {
     kept_counted = tx.keeps_rule("a declaration only changes while there's no count", counted_kept)
     proved require kept_counted
 
+    changed_alone = all_morning_edits(before, after, fair_play.changes_expected_times_alone)
+    kept_alone = tx.keeps_rule(
+      "an expected time only changes by itself, while there's no count",
+      changed_alone,
+    )
+    proved require kept_alone
+
+    to_come = all_morning_edits(before, after, (was, morning) => {
+      fair_play.gives_times_to_come(was, morning, tx.now)
+    })
+
+    kept_to_come = tx.keeps_rule("a new expected time is still to come that morning", to_come)
+    proved require kept_to_come
+
     crane_shared = all_morning_edits(before, after, fair_play.shares_crane)
     tx.guard_rule("the crane takes one turn at a time, and first turns first", crane_shared)
 

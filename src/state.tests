@@ -228,6 +228,39 @@ test "only the crew clears a count" {
     == "only the crew clears a count"
 }
 
+test "an expected time only changes by itself, while there's no count" {
+  mixed = "an expected time only changes by itself, while there's no count"
+  timed = Landing.reserved(20, 1, expected_at: at("05:00"))
+  expect forcing("auk", timed, "ann", :skipper) is none
+  expect forcing("auk", timed, "bo", :skipper) is not none
+  expect forcing("auk", each(timed.with_declaration(19, 4), timed.with_count(20, 4))) == mixed
+  expect forcing_after(20, timed.with_count(20, 4), "cy", :crew) == mixed
+
+  // Nor is it lost to another change.
+  expect forcing_alone(timed, Landing.reserved(20, 1).with_count(20, 2)) == mixed
+  expect forcing_alone(timed.with_count(20, 2), Landing.reserved(20, 1)) == mixed
+
+  var replanned = slower(), both = three_boats()
+  replanned.set_expected_time("auk", at("05:00"))
+  for boat in ["auk", "coot"] { both.set_expected_time(boat, at("05:00")) }
+  for after in [replanned, both] {
+    expect broken_rule("cy", :harbor_master, db => db.mornings.put(day, after)) == mixed
+  }
+}
+
+test "a new expected time is still to come that morning" {
+  (boat, declared, ticket): (Str, landing.Boxes, Int) = each(("auk", 20, 1), ("tern", 5, 4))
+  for (expected, is_taken) in [
+    ("04:10", false), ("04:11", true), ("17:59", true), ("18:00", false),
+  ] {
+    expect forcing(boat, Landing.reserved(declared, ticket, expected_at: at(expected)))
+      == if is_taken { none } else { some("a new expected time is still to come that morning") }
+  }
+
+  overdue = Landing.reserved(20, 1, expected_at: at("04:00"))
+  expect forcing_alone(overdue, overdue.with_count(20, 2)) is none
+}
+
 test "a morning is only added or removed with an empty line" {
   (next_day, empty) = (time.Date { ..day, day: 3 }, Morning { plan: three_boats().plan })
   expect is_allowed("bo", :harbor_master, db => db.mornings.put(next_day, empty))
