@@ -75,7 +75,7 @@ fn board_of(db: State, user: User, date: time.Date, now: Moment) -> Board {
     turns,
     boats: listed_boats.list(db, user, date, morning, clock, now),
     console: if access.is_crew(user) and not is_over {
-      quay.console(date, morning, turns)
+      quay.console(date, morning, turns, now)
     } else {
       none
     },

@@ -1,7 +1,9 @@
 // Which turn the crane takes next, and how a turn starts and finishes.
 import calls
-import ./landing { Landing, Round, Stage, Turn, has_started, is_unloading }
+import ./fair_play { fits_gap }
+import ./landing { Count, Landing, Round, Stage, Turn, has_started, is_unloading }
 import ./morning { Morning }
+import ./timetable { free_at }
 
 pub data TurnId { boat: Text, round: Round }
 
@@ -15,52 +17,73 @@ pub fn is_busy(morning: Morning) -> Bool {
   morning.landings.any((_, landing) => is_unloading(landing.first) or is_unloading(landing.second))
 }
 
-fn has_first_turn_waiting(morning: Morning) -> Bool {
-  morning.landings.any((_, landing) => is_waiting(landing.first))
+// Whether a second turn of `boxes` that starts at `since` ends before any first turn needs the
+// crane.
+fn fits(morning: Morning, boxes: Count, since: Moment, now: Moment) -> Bool {
+  end = since + timetable.unloading_ms(morning.plan, boxes) * 1ms
+  morning.landings.all((_, landing) => {
+    not is_waiting(landing.first) or (landing.awaited_at(now) is some(at) and end <= at)
+  })
 }
 
-// A boat that's still at sea is passed over, and keeps its place. Second turns wait even for such a
-// boat, since it might arrive while one was on the crane.
-pub fn next_up(morning: Morning) -> TurnId? {
+// A boat that's still at sea is passed over, and so is a second turn that doesn't fit. Each keeps
+// its place.
+pub fn next_up(morning: Morning, now: Moment) -> TurnId? {
   // The crew is always offered a turn if there's one that may go.
   claim every _, landing in morning.landings {
     if landing.count is not none and landing.first?.stage == :waiting { result is not none }
   }
 
   claim every _, landing in morning.landings {
-    if landing.second?.stage == :waiting and not has_first_turn_waiting(morning) {
+    if landing.second is some(turn)
+        and turn.stage is :waiting
+        and fits_gap(morning, turn, free_at(morning, now), now) {
       result is not none
     }
   }
 
-  round: Round = if has_first_turn_waiting(morning) { :first } else { :second }
-  ready = morning.landings.keys().filter(boat => is_ready(morning.landings.get(boat), round))
+  has_boat_in = morning.landings.any((_, landing) => is_ready(landing, :first))
+  round: Round = if has_boat_in { :first } else { :second }
+  since = free_at(morning, now)
+  ready = morning.landings.keys().filter(boat => {
+    landing = morning.landings.get(boat) else never
+    is_ready(landing, round)
+      and (round is :first or fits(morning, landing.second?.boxes else 0, since, now))
+  })
+
   boat = try ready.min_by(it => morning.landings.get(it)?.turn(round)?.ticket else 0)
   TurnId { boat, round }
 }
 
-fn is_ready(landing: Landing?, round: Round) -> Bool {
-  landing is some(it) and it.count is not none and is_waiting(it.turn(round))
+fn is_ready(landing: Landing, round: Round) -> Bool {
+  landing.count is not none and is_waiting(landing.turn(round))
 }
 
 pub fn start(edit morning: Morning, id: TurnId, now: Moment) {
   claim if succeeds { not is_busy(old morning) and now >= morning.plan.opens_at }
-  claim if succeeds and id.round is :second { not has_first_turn_waiting(old morning) }
+  claim if succeeds and id.round is :second {
+    turn_of(old morning, id) is some(turn) and fits_gap(old morning, turn, now, now)
+  }
+
   claim if succeeds {
     moves_only(old morning, morning, id, :unloading(now), next_lift(old morning))
   }
 
   // A free crane doesn't refuse the turn that's next.
-  claim if next_up(old morning) == id
+  claim if next_up(old morning, now) == id
       and not is_busy(old morning)
       and now >= morning.plan.opens_at {
     succeeds
   }
 
-  // Nobody who is at the quay, and ahead in the same round, is passed over.
+  // Nobody who is at the quay, and ahead in the same round, is passed over, except for a second
+  // turn that doesn't fit.
   claim if succeeds {
     every _, other in (old morning).landings {
-      if other.count is not none and other.turn(id.round) is some(turn) and turn.stage is :waiting {
+      if other.count is not none
+          and other.turn(id.round) is some(turn)
+          and turn.stage is :waiting
+          and (id.round is :first or fits_gap(old morning, turn, now, now)) {
         turn_of(old morning, id) is some(own) and own.ticket <= turn.ticket
       }
     }
@@ -71,7 +94,7 @@ pub fn start(edit morning: Morning, id: TurnId, now: Moment) {
     fail calls.invalid("Another turn is on the crane. Finish that first.")
   }
 
-  if next_up(morning) != id { fail calls.invalid("That turn isn't the next one.") }
+  if next_up(morning, now) != id { fail calls.invalid("That turn isn't the next one.") }
   set_stage(edit morning, id, :unloading(now), next_lift(morning))
 }
 
@@ -123,15 +146,16 @@ pub fn latest(morning: Morning) -> TurnId? {
 
 // Takes the latest turn one stage back, for a button that was pressed by mistake. A finished turn
 // that has no boxes has nothing to go back for, and is removed.
-pub fn undo(edit morning: Morning, id: TurnId) {
+pub fn undo(edit morning: Morning, id: TurnId, now: Moment) {
   claim never panics
   claim succeeds == (latest(old morning) == id)
   claim if succeeds { is_latest(old morning, id) }
   claim if succeeds {
     if turn_of(old morning, id)?.boxes == 0 {
       changes_only(old morning, morning, id, none)
-    } else if turn_of(old morning, id)?.stage is some(:finished(since, _))
-        and (id.round is :first or not has_first_turn_waiting(old morning)) {
+    } else if turn_of(old morning, id) is some(turn)
+        and turn.stage is :finished(since, _)
+        and (id.round is :first or fits_gap(old morning, turn, since, now)) {
       moves_only(old morning, morning, id, :unloading(since), lift_of(old morning, id))
     } else {
       moves_only(old morning, morning, id, :waiting, 0)
@@ -140,11 +164,12 @@ pub fn undo(edit morning: Morning, id: TurnId) {
 
   if latest(morning) != id { fail calls.invalid("Only the latest turn can be undone.") }
 
-  // A boat may have reserved since a second turn was finished, and it goes first.
-  must_wait = id.round is :second and has_first_turn_waiting(morning)
-  if turn_of(morning, id)?.boxes == 0 {
+  // A boat may have reserved or come in since a second turn was finished, and it goes first.
+  turn = turn_of(morning, id) else never
+  if turn.boxes == 0 {
     morning.landings[id.boat] = morning.landing(id.boat).without_empty_turn(id.round)
-  } else if turn_of(morning, id)?.stage is some(:finished(since, _)) and not must_wait {
+  } else if turn.stage is :finished(since, _)
+      and (id.round is :first or fits(morning, turn.boxes, since, now)) {
     set_stage(edit morning, id, :unloading(since), lift_of(morning, id))
   } else {
     set_stage(edit morning, id, :waiting, 0)
@@ -193,6 +218,7 @@ spec fn changes_only(before: Morning, after: Morning, id: TurnId, turn: Turn?) -
     and before.landings.get(id.boat) is some(was)
     and after.landings.get(id.boat) is some(landing)
     and (landing.declared, landing.count, landing.place()) == (was.declared, was.count, was.place())
+    and landing.expected_at == was.expected_at
     and every round: Round {
       landing.turn(round) == if round == id.round { turn } else { was.turn(round) }
     }

@@ -22,7 +22,7 @@ test "the line follows the crane as it runs on time, overruns and finishes" {
 
 test "a boat that's still at sea is passed over, and keeps its place" {
   var morning = three_boats()
-  expect next_up(morning) is none
+  expect next_up(morning, at("04:00")) is none
   morning.enter_count("coot", 30)
   morning.enter_count("brent", 10)
   expect start(edit morning, first(each("auk", "coot")), at("04:00")) fails _
@@ -38,9 +38,9 @@ test "a second turn waits for boats at sea, until they're taken off the line" {
   morning.enter_count("auk", 25)
   unload(edit morning, first("auk"), "04:00", "04:30")
   morning.leave("brent")
-  expect next_up(morning) is none
+  expect next_up(morning, at("04:30")) is none
   morning.leave("coot")
-  expect next_up(morning) == second("auk")
+  expect next_up(morning, at("04:30")) == second("auk")
   expect morning.leave("auk") fails e and e.message.contains("has begun unloading")
 }
 
@@ -59,10 +59,11 @@ test "undo steps back through the latest turn, and no other" {
   morning.enter_count("brent", 10)
   unload(edit morning, first("auk"), "04:00", "04:30")
   start(edit morning, first("brent"), at("04:30"))
-  expect undo(edit morning, first("auk")) fails e and e.message.contains("Only the latest")
-  undo(edit morning, first("brent"))
-  expect next_up(morning) == first("brent")
-  undo(edit morning, first("auk"))
+  expect undo(edit morning, first("auk"), at("04:30")) fails e
+    and e.message.contains("Only the latest")
+  undo(edit morning, first("brent"), at("04:30"))
+  expect next_up(morning, at("04:30")) == first("brent")
+  undo(edit morning, first("auk"), at("04:30"))
   expect turn_of(morning, first("auk"))?.stage == :unloading(at("04:00"))
 }
 
@@ -73,7 +74,7 @@ test "a second turn that's undone goes behind a boat that has reserved since" {
   unload(edit morning, first("auk"), "04:00", "04:30")
   unload(edit morning, second("auk"), "04:30", "04:31")
   morning.reserve("dunlin", 2)
-  undo(edit morning, second("auk"))
+  undo(edit morning, second("auk"), at("04:32"))
   expect line(morning, "04:32") == ["04:00 auk 20", "04:32 dunlin 2", "04:35 auk +10"]
 }
 
@@ -89,4 +90,57 @@ test "turns that started before lifts were numbered go by their times, and befor
   unload(edit morning, first("coot"), "04:10", "04:15")
   expect latest(morning) == first("coot")
   expect line(morning) == ["04:00 brent 10", "04:20 auk 10", "04:10 coot 30"]
+}
+
+// ## Gaps
+
+// The first turns of Auk and Brent are finished at 04:45. Auk's second turn takes 30 minutes, and
+// Brent's, behind it, takes 6. Coot is at sea.
+fn waiting_for_coot(expected: Str) -> Morning {
+  var morning = three_boats()
+  morning.enter_count("auk", 40)
+  morning.enter_count("brent", 14)
+  morning.set_expected_time("coot", at(expected))
+  unload(edit morning, first("auk"), "04:00", "04:30")
+  unload(edit morning, first("brent"), "04:30", "04:45")
+  morning
+}
+
+test "the earliest second turn that fits is offered, even one that ends on the dot" {
+  morning = waiting_for_coot("05:15")
+  expect next_up(morning, at("04:45")) == second("auk")
+  expect next_up(morning, at("04:45") + 1us) == second("brent")
+  expect next_up(morning, at("05:09")) == second("brent")
+  expect next_up(morning, each(at("05:09") + 1us, at("05:15"), at("05:16"))) is none
+}
+
+test "a gap is counted from when the crane is next free" {
+  var morning = waiting_for_coot("05:15")
+  undo(edit morning, first("brent"), at("04:31"))
+  expect next_up(morning, at("04:31")) == second("auk")
+  morning.set_expected_time("coot", at("05:14"))
+  expect next_up(morning, at("04:31")) == second("brent")
+}
+
+test "a second turn that's passed over keeps its place" {
+  var morning = waiting_for_coot("05:00")
+  expect start(edit morning, second("auk"), at("04:45")) fails _
+  start(edit morning, second("brent"), at("04:45"))
+  undo(edit morning, second("brent"), at("04:46"))
+  expect line(morning, "04:46")[2..] == ["04:46 coot 30", "05:31 auk +20", "06:01 brent +4"]
+}
+
+test "an undone second turn stays off the crane if it has grown, or a boat is overdue" {
+  for (count, now, stage) in [
+    (14, "05:00", Stage.unloading(at("04:45"))),
+    (14, "05:01", Stage.waiting),
+    (20, "04:52", Stage.unloading(at("04:45"))),
+    (21, "04:52", Stage.waiting),
+  ] {
+    var morning = waiting_for_coot("05:00")
+    unload(edit morning, second("brent"), "04:45", "04:51")
+    morning.enter_count("brent", Count.of(count) else never)
+    undo(edit morning, second("brent"), at(now))
+    expect turn_of(morning, second("brent"))?.stage == stage
+  }
 }

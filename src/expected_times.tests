@@ -1,13 +1,15 @@
 // Mornings in which boats say when they'll be in.
 import calls { Edit, Seen }
+import sim
 import server/scenarios { kill }
 import ./account { signed_in }
 import ./harbor { Harbor, new_morning, reserve }
-import ./line { Skipper, skipper_of }
+import ./line { Skipper, race, skipper_of }
 import ./logbook
 import ./main { play }
 import ./morning { at }
 import ./mornings { Schedule, clock, march, schedule }
+import ./quay { console_of, next_turn }
 import ./register { entry_of }
 
 fn saved_time(harbor: Harbor, boat: Skipper) -> Moment? { harbor.seen_time(boat).value.at }
@@ -96,5 +98,69 @@ test "a time can't change while there's a count, and comes back when that's clea
       and e.message == "That boat is already in, so its expected time can't change."
     harbor.clear(auk)
     expect saved_time(harbor, auk) == at("05:40")
+  })
+}
+
+// ## Second turns in a gap
+
+// It's 05:21. Auk has unloaded 20 of its 30 boxes, and Brent is expected at 05:45 with 10.
+pub fn gap_before_brent() -> (Harbor, Skipper, Skipper) {
+  (harbor, auk, brent) = new_morning()
+  reserve(auk, 20)
+  reserve(brent, 10, expected: "05:45")
+  harbor.count(auk, 30)
+  harbor.unload(["05:00", "05:20"])
+  harbor.wait_until("05:21")
+  (harbor, auk, brent)
+}
+
+fn offered(harbor: Harbor) -> Text? {
+  console_of(harbor.crew, march(2)).next.map(it => "{it.listed.boat}'s {it.listed.round.name}")
+}
+
+test "a second turn is offered while it fits, and Start checks again" with scenarios {
+  play(() => {
+    (harbor, _, brent) = gap_before_brent()
+    expect offered(harbor) == "Auk's second"
+    seen = next_turn(harbor.crew, march(2))
+    harbor.wait_until("05:36")
+    expect harbor.crew.send(Server.quay.start(seen)) fails e
+      and e.message == "That turn isn't the next one."
+
+    harbor.wait_until("05:46")
+    expect offered(harbor) is none
+    harbor.set_time(brent, "06:30", by: harbor.crew)
+    expect offered(harbor) == "Auk's second"
+    reserve(skipper_of("Coot", "cy"), 5)
+    expect offered(harbor) is none
+  })
+}
+
+test "undo puts a second turn back on the crane only while it fits" with scenarios {
+  play(() => {
+    (harbor, _, brent) = gap_before_brent()
+    harbor.unload(["05:21", "05:23"])
+    harbor.undo()
+    expect harbor.turns()[1] == "05:21-05:31 Auk +10 unloading"
+    harbor.finish("05:31")
+    harbor.count(brent, 10)
+    harbor.undo()
+    expect harbor.turns()[1..] == ["05:31-05:41 Brent 10 next", "05:41-05:51 Auk +10 at_quay"]
+  })
+}
+
+test "a second turn doesn't start once an earlier time has closed its gap" (seed: sim.Seed)
+    with scenarios {
+  play(() => {
+    (harbor, _, brent) = gap_before_brent()
+    (turn, time_in) = (next_turn(harbor.crew, march(2)), harbor.seen_time(brent))
+    replies = race(seed, 2, i => match i {
+      0 => harbor.crew.post_call(Server.quay.start(turn))
+      else => brent.client.post_call(Server.line.set_expected_time(time_in, clock("05:25")))
+    })
+
+    expect harbor.last_entry() == "Brent's expected time was changed from 05:45 to 05:25."
+    expect replies[0].status() == 200 or replies[0].contains("That turn isn't the next one.")
+    expect harbor.turns().has("05:21-05:31 Auk +10 unloading") == (replies[0].status() == 200)
   })
 }

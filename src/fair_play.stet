@@ -94,8 +94,8 @@ pub fn keeps_counted_declarations(before: Morning, after: Morning) -> Bool {
   })
 }
 
-// A boat's expected time only changes while it has no count, and nothing else in the morning changes
-// with it. So it also outlasts every other change, for as long as the boat is in the line.
+// A boat's expected time only changes while it has no count, and nothing else in the morning
+// changes with it. So it also outlasts every other change, for as long as the boat is in the line.
 pub fn changes_expected_times_alone(before: Morning, after: Morning) -> Bool {
   after.landings.all((boat, landing) => {
     was = before.landings.get(boat) else return true
@@ -206,35 +206,53 @@ fn all_started_turns(
   })
 }
 
-// The crane has one turn at most, and a second turn only goes on it if no first turn is waiting.
-pub fn shares_crane(before: Morning, after: Morning) -> Bool {
+// Whether every waiting first turn's boat is at sea, isn't overdue, and is expected no earlier than
+// this second turn would end if it started at `since`.
+pub fn fits_gap(morning: Morning, turn: Turn, since: Moment, now: Moment) -> Bool {
+  end = since + turn.boxes * morning.plan.minutes_per_box.units * 600ms
+  morning.landings.all((_, other) => {
+    other.first?.stage != :waiting
+      or (other.count is none and other.expected_at is some(at) and at >= now and at >= end)
+  })
+}
+
+// The crane has one turn at most, and a second turn only goes on it if it fits.
+pub fn shares_crane(before: Morning, after: Morning, now: Moment) -> Bool {
   landings = after.landings.values()
   on_crane =
     landings.count(it => is_unloading(it.first)) + landings.count(it => is_unloading(it.second))
-  second_starts = after.landings.any((boat, landing) => {
-    is_unloading(landing.second) and not is_unloading(before.landings.get(boat)?.second)
+  on_crane <= 1 and after.landings.all((boat, landing) => {
+    goes_on_only_in_gap(before.landings.get(boat)?.second, landing.second, after, now)
   })
+}
 
-  on_crane <= 1 and not (second_starts and landings.any(it => it.first?.stage == :waiting))
+// A turn that's put back on the crane counts from its recorded start, and any other from now.
+fn goes_on_only_in_gap(was: Turn?, second: Turn?, after: Morning, now: Moment) -> Bool {
+  turn = second else return true
+  :unloading(since) = turn.stage else return true
+  match was?.stage {
+    some(:unloading(_)) => true
+    some(:finished(_, _)) => fits_gap(after, turn, since, now)
+    else => fits_gap(after, turn, max(since, now), now)
+  }
 }
 
 // The same for proofs, which can't assume that the crane had only one turn before. A turn only goes
 // on the crane if it's then alone there.
-pub spec fn never_crowds_crane(before: Morning, after: Morning) -> Bool {
+pub spec fn never_crowds_crane(before: Morning, after: Morning, now: Moment) -> Bool {
   every boat, landing in after.landings {
     was = before.landings.get(boat)
     first_starts = is_unloading(landing.first) and not is_unloading(was?.first)
     second_starts = is_unloading(landing.second) and not is_unloading(was?.second)
-    every id, other in after.landings {
-      (if first_starts {
-        (id == boat or not is_unloading(other.first)) and not is_unloading(other.second)
-      })
-        and if second_starts {
-          (id == boat or not is_unloading(other.second))
-            and not is_unloading(other.first)
-            and other.first?.stage != :waiting
-        }
-    }
+    goes_on_only_in_gap(was?.second, landing.second, after, now)
+      and every id, other in after.landings {
+        (if first_starts {
+          (id == boat or not is_unloading(other.first)) and not is_unloading(other.second)
+        })
+          and if second_starts {
+            (id == boat or not is_unloading(other.second)) and not is_unloading(other.first)
+          }
+      }
   }
 }
 

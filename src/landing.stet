@@ -63,6 +63,12 @@ pub fn Landing.place(self) -> Int? {
   if @first is some(turn) { turn.ticket } else { @kept_ticket }
 }
 
+// When a boat at sea is expected. It's none if the boat is in, gave no time or is overdue.
+pub fn Landing.awaited_at(self, now: Moment) -> Moment? {
+  at = try @expected_at
+  if @count is none and at >= now { at } else { none }
+}
+
 pub fn Landing.has_begun(self) -> Bool { has_started(@first) or has_started(@second) }
 
 pub fn has_started(turn: Turn?) -> Bool { turn is some(it) and it.stage is not :waiting }

@@ -41,7 +41,7 @@ pub fn list(
 ) -> List<ListedTurn> {
   claim succeeds and lists_truly(result, morning, clock, now)
 
-  next = crane.next_up(morning)
+  next = crane.next_up(morning, now)
   is_over = morning.plan.is_over(now)
   var turns = List<ListedTurn>(), waiting = 0
   slots = timetable.slots(morning, now)

@@ -17,10 +17,15 @@ pub data ConsoleTurn { seen: CraneTurn, listed: ListedTurn }
 // `latest` is on the crane, or else is the last turn that was finished.
 pub data CraneConsole { latest: ConsoleTurn?, next: ConsoleTurn? }
 
-pub fn console(date: time.Date, morning: Morning, turns: [ListedTurn]) -> CraneConsole {
+pub fn console(
+  date: time.Date,
+  morning: Morning,
+  turns: [ListedTurn],
+  now: Moment,
+) -> CraneConsole {
   CraneConsole {
     latest: console_turn(date, morning, turns, crane.latest(morning)),
-    next: console_turn(date, morning, turns, crane.next_up(morning)),
+    next: console_turn(date, morning, turns, crane.next_up(morning, now)),
   }
 }
 
@@ -51,7 +56,7 @@ export mutation finish(user: User, edit db: State, now: Now, seen: Seen<CraneTur
 
 export mutation undo(user: User, edit db: State, now: Now, seen: Seen<CraneTurn>) {
   var morning = as_seen(db, user, seen, now)
-  crane.undo(edit morning, seen.value.id)
+  crane.undo(edit morning, seen.value.id, now)
   db.mornings.put(seen.value.date, morning)
 }
 

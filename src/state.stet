@@ -159,8 +159,14 @@ pub State is saved_state.Stored {
     kept_to_come = tx.keeps_rule("a new expected time is still to come that morning", to_come)
     proved require kept_to_come
 
-    crane_shared = all_morning_edits(before, after, fair_play.shares_crane)
-    tx.guard_rule("the crane takes one turn at a time, and first turns first", crane_shared)
+    crane_shared = all_morning_edits(before, after, (was, morning) => {
+      fair_play.shares_crane(was, morning, tx.now)
+    })
+
+    tx.guard_rule(
+      "the crane takes one turn at a time, and a second turn only if it fits",
+      crane_shared,
+    )
 
     order_kept = all_morning_edits(before, after, fair_play.keeps_crane_order)
     kept_order = tx.keeps_rule("turns keep the order in which they went on the crane", order_kept)
@@ -175,7 +181,7 @@ pub State is saved_state.Stored {
 
       proved require every date: time.Date {
         if before.mornings.row(date) is some(was) and after.mornings.row(date) is some(morning) {
-          fair_play.never_crowds_crane(was, morning)
+          fair_play.never_crowds_crane(was, morning, tx.now)
         }
       }
     }

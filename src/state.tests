@@ -250,10 +250,10 @@ test "an expected time only changes by itself, while there's no count" {
 
 test "a new expected time is still to come that morning" {
   (boat, declared, ticket): (Str, landing.Boxes, Int) = each(("auk", 20, 1), ("tern", 5, 4))
-  for (expected, is_taken) in [
+  for (time_in, is_taken) in [
     ("04:10", false), ("04:11", true), ("17:59", true), ("18:00", false),
   ] {
-    expect forcing(boat, Landing.reserved(declared, ticket, expected_at: at(expected)))
+    expect forcing(boat, Landing.reserved(declared, ticket, expected_at: at(time_in)))
       == if is_taken { none } else { some("a new expected time is still to come that morning") }
   }
 
@@ -269,9 +269,9 @@ test "a morning is only added or removed with an empty line" {
   expect not is_allowed("bo", :harbor_master, db => db.mornings.remove(day))
 }
 
-test "the crane takes one turn at a time, and first turns first" {
+test "the crane takes one turn at a time, and a second turn only if it fits" {
   (auk, lifting) = (Landing.reserved(20, 1).with_count(25, 4), Stage.unloading(at("04:10")))
-  crowded = "the crane takes one turn at a time, and first turns first"
+  crowded = "the crane takes one turn at a time, and a second turn only if it fits"
   expect forcing("auk", auk.with_stage(:first, lifting)) is none
   expect forcing("auk", auk.with_stage(:first, lifting), "ann", :skipper) is not none
 
@@ -287,6 +287,32 @@ test "the crane takes one turn at a time, and first turns first" {
   for after in [early_second, two_at_once] {
     expect broken_rule("cy", :crew, db => db.mornings.put(day, after), morning: before) == crowded
   }
+}
+
+// Returns the rule that's broken, at 04:10, by putting Auk's second turn on the crane `since` then.
+// It takes 9 minutes, and Coot has reserved behind it.
+fn forcing_into_gap(from: Stage, since: Str, coot: Landing) -> Text? {
+  var before = second_round(from)
+  before.landings["coot"] = coot
+  var after = copy before
+  lift = if from is :waiting { 1 } else { 0 }
+  after.landings["auk"] =
+    before.landing("auk").with_stage(:second, :unloading(at(since)), lift: lift)
+  broken_rule("cy", :crew, db => db.mornings.put(day, after), morning: before)
+}
+
+fn expected(time_in: Str) -> Landing { Landing.reserved(30, 5, expected_at: at(time_in)) }
+
+test "a second turn only goes ahead of a boat that's expected after it ends" {
+  crowded = "the crane takes one turn at a time, and a second turn only if it fits"
+  expect forcing_into_gap(:waiting, "04:10", expected("04:19")) is none
+  expect forcing_into_gap(:waiting, each("04:10", "04:05"), expected("04:18")) == crowded
+  expect forcing_into_gap(:waiting, "04:10", expected("05:00").with_count(30, 6)) == crowded
+  expect forcing_into_gap(:waiting, "04:10", Landing.reserved(30, 5)) == crowded
+
+  done = Stage.finished(at("04:00"), at("04:08"))
+  expect forcing_into_gap(done, "04:00", expected("04:10")) is none
+  expect forcing_into_gap(done, "04:00", expected("04:09")) == crowded
 }
 
 // Auk and Brent are the only boats. Their first turns are finished, and Auk's second turn, of 6

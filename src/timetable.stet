@@ -23,6 +23,11 @@ pub spec fn start_micros(morning: Morning, round: Round, ticket: Int, now: Momen
   min(earliest.micros() + 1000 * total_wait_ms(morning, round, ticket, earliest), 1 << 59)
 }
 
+// When the crane is next open and free, which is when a turn ahead of all the others would start.
+pub fn free_at(morning: Morning, now: Moment) -> Moment {
+  start_of(morning, :first, Int.min_value(), now)
+}
+
 fn wait_ms(morning: Morning, round: Round, ticket: Int, earliest: Moment) -> Int {
   claim result == total_wait_ms(morning, round, ticket, earliest)
 

@@ -11,6 +11,7 @@ type Minutes = Int where 0 <= it <= 40
 type Step =
   | reserve(Hull, Few)
   | declare(Hull, Few)
+  | expect_in(Hull, Minutes?)
   | count(Hull, Few)
   | come_in_empty(Hull)
   | clear_count(Hull)
@@ -39,6 +40,7 @@ type Model {
   lifts: List<Lift> = [],
   declared: Map<Text, Int> = Map(),
   counts: Map<Text, Int> = Map(),
+  expected: Map<Text, Moment> = Map(),
 }
 
 // Each step returns whether it was allowed.
@@ -46,13 +48,14 @@ fn Model.apply(edit self, step: Step, now: Moment) -> Bool {
   match step {
     :reserve(hull, boxes) => not @declared.has(hull.name) and @join(hull.name, boxes)
     :declare(hull, boxes) => @declare(hull.name, boxes)
+    :expect_in(hull, minutes) => @expect_at(hull.name, minutes.map(it => now + 1m * it))
     :count(hull, boxes) => @count(hull.name, boxes)
     :come_in_empty(hull) => @count(hull.name, 0)
     :clear_count(hull) => @clear_count(hull.name)
     :leave(hull) => @declared.has(hull.name) and not @has_begun(hull.name) and @forget(hull.name)
-    :start(hull, round) => @next() == TurnId { boat: hull.name, round } and @start(now)
+    :start(hull, round) => @next(now) == TurnId { boat: hull.name, round } and @start(now)
     :finish(hull, round) => @latest() == TurnId { boat: hull.name, round } and @finish(now)
-    :undo(hull, round) => @latest() == TurnId { boat: hull.name, round } and @undo()
+    :undo(hull, round) => @latest() == TurnId { boat: hull.name, round } and @undo(now)
     :replan(minutes, quarters) => {
       (@opens_at, @per_box) = (at("04:00") + 1m * minutes, 15s * quarters)
       true
@@ -60,7 +63,7 @@ fn Model.apply(edit self, step: Step, now: Moment) -> Bool {
     :wait(_) | :set_clock_back(_) => true
     :start_next => @start(now)
     :finish_latest => @finish(now)
-    :undo_latest => @undo()
+    :undo_latest => @undo(now)
   }
 }
 
@@ -75,15 +78,26 @@ fn Model.forget(edit self, boat: Str) -> Bool {
   drop(edit @seconds, boat)
   _ = @declared.swap_remove(boat)
   _ = @counts.swap_remove(boat)
+  _ = @expected.swap_remove(boat)
   true
 }
 
 fn Model.declare(edit self, boat: Str, boxes: Int) -> Bool {
   was = @declared.get(boat) else return false
   if @counts.has(boat) { return false }
-  if boxes > was { return @forget(boat) and @join(boat, boxes) }
+  if boxes > was {
+    drop(edit @firsts, boat)
+    return @join(boat, boxes)
+  }
+
   @declared[boat] = boxes
   refill(edit @firsts, boat, boxes)
+  true
+}
+
+fn Model.expect_at(edit self, boat: Str, expected: Moment?) -> Bool {
+  if not @declared.has(boat) or @counts.has(boat) { return false }
+  if expected is some(moment) { @expected[boat] = moment } else { _ = @expected.swap_remove(boat) }
   true
 }
 
@@ -116,7 +130,7 @@ fn Model.clear_count(edit self, boat: Str) -> Bool {
 }
 
 fn Model.start(edit self, now: Moment) -> Bool {
-  id = @next() else return false
+  id = @next(now) else return false
   if now < @opens_at or @lifts.any(it => it.until is none) { return false }
   @lifts.push(Lift { id, started_with: @boxes_of(id), since: now })
   true
@@ -128,10 +142,11 @@ fn Model.finish(edit self, now: Moment) -> Bool {
   true
 }
 
-fn Model.undo(edit self) -> Bool {
+fn Model.undo(edit self, now: Moment) -> Bool {
   lift = @lifts.pop() else return false
   if @boxes_of(lift.id) == 0 { return true }
-  may_resume = lift.id.round is :first or @waiting(@firsts).is_empty()
+  may_resume = lift.id.round is :first
+    or @fits(lift.since + @per_box * @boxes_of(lift.id), @waiting(@firsts), now)
   if lift.until is not none and may_resume { @lifts.push(Lift { ..lift, until: none }) }
   true
 }
@@ -156,9 +171,26 @@ fn Model.waiting(self, queue: [Queued]) -> List<Queued> {
   queue.filter(it => it.boxes > 0 and not @has_started(it.id))
 }
 
-fn Model.next(self) -> TurnId? {
-  queue = if @waiting(@firsts).is_empty() { @waiting(@seconds) } else { @waiting(@firsts) }
-  queue.first_where(it => @counts.has(it.id.boat))?.id
+// It's none for a boat that's in, that gave no time or that's overdue.
+fn Model.due(self, boat: Str, now: Moment) -> Moment? {
+  expected = try @expected.get(boat)
+  if @counts.has(boat) or now > expected { none } else { expected }
+}
+
+fn Model.fits(self, end: Moment, firsts: [Queued], now: Moment) -> Bool {
+  firsts.all(it => @due(it.id.boat, now) is some(expected) and expected >= end)
+}
+
+fn Model.next_free(self, now: Moment) -> Moment {
+  lift = @lifts.first_where(it => it.until is none) else return max(@opens_at, now)
+  max(max(@opens_at, now), lift.since + @per_box * @boxes_of(lift.id))
+}
+
+fn Model.next(self, now: Moment) -> TurnId? {
+  firsts = @waiting(@firsts)
+  if firsts.first_where(it => @counts.has(it.id.boat)) is some(queued) { return queued.id }
+  @waiting(@seconds)
+    .first_where(it => @fits(@next_free(now) + @per_box * it.boxes, firsts, now))?.id
 }
 
 fn boxes_in(queue: [Queued], boat: Str) -> Int {
@@ -177,18 +209,17 @@ data Row { id: TurnId, boxes: Int, stage: Text, start: Moment, end: Moment }
 
 // What has been on the crane, and then the line, back to back.
 fn Model.rows(self, now: Moment) -> List<Row> {
-  var rows = List<Row>(), free_at = max(@opens_at, now)
+  var rows = List<Row>(), start = @next_free(now)
   for Lift { id, since, until, .. } in @lifts {
     boxes = @boxes_of(id)
     end = until else max(since + @per_box * boxes, now)
     stage = if until is none { "unloading" } else { "finished" }
     rows.push(Row { id, boxes, stage, start: since, end })
-    if until is none { free_at = max(free_at, end) }
   }
 
   for Queued { id, boxes } in @waiting(@firsts + @seconds) {
-    rows.push(Row { id, boxes, stage: "waiting", start: free_at, end: free_at + @per_box * boxes })
-    free_at += @per_box * boxes
+    rows.push(Row { id, boxes, stage: "waiting", start, end: start + @per_box * boxes })
+    start += @per_box * boxes
   }
 
   rows
@@ -201,18 +232,20 @@ fn apply(edit morning: Morning, step: Step, now: Moment) -> Bool {
     match step {
       :reserve(hull, boxes) => morning.reserve(hull.name, boxes)
       :declare(hull, boxes) => morning.declare(hull.name, boxes)
+      :expect_in(hull, minutes) =>
+        morning.set_expected_time(hull.name, minutes.map(it => now + 1m * it))
       :count(hull, boxes) => morning.enter_count(hull.name, boxes)
       :come_in_empty(hull) => morning.enter_count(hull.name, 0)
       :clear_count(hull) => morning.take_back_count(hull.name)
       :leave(hull) => morning.leave(hull.name)
       :start(hull, round) => crane.start(edit morning, TurnId { boat: hull.name, round }, now)
       :finish(hull, round) => crane.finish(edit morning, TurnId { boat: hull.name, round }, now)
-      :undo(hull, round) => crane.undo(edit morning, TurnId { boat: hull.name, round })
+      :undo(hull, round) => crane.undo(edit morning, TurnId { boat: hull.name, round }, now)
       :replan(minutes, quarters) => morning.plan = plan_of(minutes, quarters)
       :wait(_) | :set_clock_back(_) => {}
-      :start_next => crane.start(edit morning, crane.next_up(morning) else return false, now)
+      :start_next => crane.start(edit morning, crane.next_up(morning, now) else return false, now)
       :finish_latest => crane.finish(edit morning, crane.latest(morning) else return false, now)
-      :undo_latest => crane.undo(edit morning, crane.latest(morning) else return false)
+      :undo_latest => crane.undo(edit morning, crane.latest(morning) else return false, now)
     }
   } catch _ {
     return false
@@ -256,11 +289,12 @@ fn compare(steps: [Step], tick: Duration) {
 
     expect apply(edit morning, step, now) == model.apply(step, now)
     expect rows_of(morning, now) == model.rows(now)
-    expect (crane.next_up(morning), crane.latest(morning)) == (model.next(), model.latest())
+    expect (crane.next_up(morning, now), crane.latest(morning)) == (model.next(now), model.latest())
     for hull in Hull.all {
       landing = morning.landings.get(hull.name)
       expect landing.map(it => Int(it.declared)) == model.declared.get(hull.name)
       expect landing?.count.map(it => Int(it)) == model.counts.get(hull.name)
+      expect landing?.expected_at == model.expected.get(hull.name)
     }
   }
 }
@@ -280,6 +314,21 @@ const whole_morning: List<Step> = [
 test "the line agrees with the model from every point in a morning" (steps: List<Step>) {
   for tick in [1s, 0s] {
     for done in 1..=whole_morning.size { compare(whole_morning[..done] + steps, tick) }
+  }
+}
+
+// Here Coot and Dunlin are still at sea, with gaps before each. Auk's second turn is too long for
+// the first gap, and Brent's goes ahead of it.
+const morning_with_gaps: List<Step> = [
+  :reserve(:coot, 3), :reserve(:auk, 2), :reserve(:dunlin, 4), :reserve(:brent, 2),
+  :expect_in(:coot, 8), :expect_in(:dunlin, 25), :count(:auk, 12), :count(:brent, 6),
+  :start_next, :finish_latest, :start_next, :finish_latest, :wait(2), :start_next, :finish_latest,
+  :count(:coot, 4), :start_next, :finish_latest, :start_next, :finish_latest,
+]
+
+test "the line agrees with the model from every point in a morning with gaps" (steps: List<Step>) {
+  for tick in [1s, 0s] {
+    for done in 4..=morning_with_gaps.size { compare(morning_with_gaps[..done] + steps, tick) }
   }
 }
 
