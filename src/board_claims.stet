@@ -1,5 +1,6 @@
 // What's proved of the times that a board shows. Nothing here runs.
 import ./fair_play
+import ./forecast { Forecast }
 import ./harbor_clock { HarborClock, next_whole_minute }
 import ./landing { Round }
 import ./listed_turns { ListedTurn }
@@ -38,7 +39,12 @@ pub spec fn shows_truly(
   }
 
   is_open = not morning.plan.is_over(now)
-  timetable.is_slot_of(morning, slot, now)
+  (if turn.stage is :waiting {
+    listed.line_start.at.micros() == timetable.start_micros(morning, listed.round, turn.ticket, now)
+      and Forecast(morning, now).slot(listed.boat_id, listed.round) == slot
+  } else {
+    timetable.is_slot_of(morning, slot, now) and listed.line_start == listed.start
+  })
     and listed.boxes == turn.boxes
     and (if turn.boxes == 0 { listed.minutes_late == 0 })
     and (if is_open and turn.boxes > 0 {
@@ -46,13 +52,15 @@ pub spec fn shows_truly(
     })
     and if is_open and turn.stage is :waiting {
       listed.start.text == clock.text(next_whole_minute(listed.start.at))
+        and listed.line_start.text == clock.text(next_whole_minute(listed.line_start.at))
     }
 }
 
 // Rule 1, as a skipper sees it. Take a board from just before a boat's numbers change, other than
 // by clearing its count, and one from just after. Every other boat's waiting first turn is still
-// listed, and starts no later, both exactly and to the minute that's printed. `State.rules` proves
-// `never_pushes_back` of every change, and board.stet proves `lists_truly` of every board.
+// listed, and its line start is no later, both exactly and to the minute that's printed.
+// `State.rules` proves `never_pushes_back` of every change, and board.stet proves `lists_truly` of
+// every board.
 pub proof fn no_listed_start_is_later(
   before: Morning,
   after: Morning,
@@ -74,8 +82,8 @@ pub proof fn no_listed_start_is_later(
       (any listed in turns { listed.boat_id == was.boat_id and listed.round is :first })
         and every listed in turns {
           if listed.boat_id == was.boat_id and listed.round is :first {
-            listed.start.at <= was.start.at
-              and next_whole_minute(listed.start.at) <= next_whole_minute(was.start.at)
+            listed.line_start.at <= was.line_start.at
+              and next_whole_minute(listed.line_start.at) <= next_whole_minute(was.line_start.at)
           }
         }
     }

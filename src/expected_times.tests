@@ -32,7 +32,7 @@ test "a time is still to come and within the morning, and the logbook says who g
     expect harbor.set_time(auk, "19:00") fails e and e.message == "The morning is over by then."
     harbor.set_time(auk, "18:59")
     harbor.set_time(auk, "04:30")
-    expect harbor.turns()[0] == "05:00-05:20 Auk 20 at_sea"
+    expect harbor.starts() == ["Auk 05:00", "Brent 05:20"]
 
     expect harbor.set_time(auk, "05:40", by: brent.client) fails e and e.kind is :forbidden
     harbor.set_time(auk, "05:40", by: harbor.crew)
@@ -60,10 +60,12 @@ test "a time survives a raise, a restart and a new plan, but not leaving the lin
     expect harbor.last_entry() == "Auk reserved a turn for 20 boxes, and is expected at 05:40."
     reserve(brent, 10)
     auk.client.send(Server.line.declare(harbor.seen(auk), 25))
+    expect harbor.starts() == ["Brent 05:00", "Auk 05:40, in line 05:10"]
 
     kill()
     scenarios.start([])
     replan(harbor, was => Schedule { ..was, opens: clock("05:35") })
+    expect harbor.starts() == ["Brent 05:35", "Auk 05:45"]
     expect saved_time(harbor, auk) == at("05:40")
 
     auk.client.send(Server.line.leave(harbor.seen(auk)))
@@ -101,6 +103,69 @@ test "a time can't change while there's a count, and comes back when that's clea
   })
 }
 
+// ## Likely times
+
+// Auk has declared 30 and is expected at 06:40, Brent 20 with no time, and Coot 10 at 05:30.
+pub fn two_boats_late() -> (Harbor, Skipper, Skipper, Skipper) {
+  ((harbor, auk, brent), coot) = (new_morning(), skipper_of("Coot", "cy"))
+  reserve(auk, 30, expected: "06:40")
+  reserve(brent, 20)
+  reserve(coot, 10, expected: "05:30")
+  (harbor, auk, brent, coot)
+}
+
+test "boats keep their places and line starts, and miss the auction by their likely times"
+    with scenarios {
+  play(() => {
+    (harbor, auk, _, coot) = two_boats_late()
+    expect harbor.starts()
+      == ["Auk 06:40, in line 05:00", "Brent 05:00, in line 05:30", "Coot 05:30, in line 05:50"]
+    expect harbor.board().turns.map(it => (it.place else 0, it.minutes_late))
+      == [(1, 10), (2, 0), (3, 0)]
+    harbor.set_time(auk, "06:30")
+    expect harbor.board().turns.all(it => it.minutes_late == 0)
+    for boat in [auk, coot] { harbor.set_time(boat, none) }
+    expect harbor.starts() == ["Auk 05:00", "Brent 05:30", "Coot 05:50"]
+  })
+}
+
+test "a boat that comes in early gets its line start" with scenarios {
+  play(() => {
+    ((harbor, auk, brent), coot) = (new_morning(), skipper_of("Coot", "cy"))
+    reserve(auk, 30, expected: "05:10")
+    reserve(brent, 40)
+    harbor.count(brent, 40)
+    reserve(coot, 10)
+    harbor.count(coot, 10)
+    expect harbor.starts()
+      == ["Auk 05:40, in line 05:00", "Brent 05:00, in line 05:30", "Coot 06:10"]
+    harbor.wait_until("04:50")
+    harbor.count(auk, 30)
+    expect harbor.starts() == ["Auk 05:00", "Brent 05:30", "Coot 06:10"]
+  })
+}
+
+test "a gap goes to the earliest second turn that fits, even on the dot" with scenarios {
+  play(() => {
+    ((harbor, auk, brent), coot) = (new_morning(), skipper_of("Coot", "cy"))
+    reserve(auk, 20)
+    harbor.count(auk, 45)
+    reserve(brent, 10)
+    harbor.count(brent, 15)
+    reserve(coot, 30, expected: "05:50")
+    expect harbor.starts() == [
+      "Auk 05:00", "Brent 05:20", "Coot 05:50, in line 05:30",
+      "Auk+ 06:20, in line 06:00", "Brent+ 05:30, in line 06:25",
+    ]
+    harbor.set_time(coot, "05:55")
+    expect harbor.starts()[2..]
+      == ["Coot 05:55, in line 05:30", "Auk+ 05:30, in line 06:00", "Brent+ 06:25"]
+    harbor.count(auk, 46)
+    expect harbor.starts()[2..]
+      == ["Coot 05:55, in line 05:30", "Brent+ 05:30, in line 06:00", "Auk+ 06:25, in line 06:05"]
+  })
+}
+
 // ## Second turns in a gap
 
 // It's 05:21. Auk has unloaded 20 of its 30 boxes, and Brent is expected at 05:45 with 10.
@@ -129,10 +194,26 @@ test "a second turn is offered while it fits, and Start checks again" with scena
 
     harbor.wait_until("05:46")
     expect offered(harbor) is none
+    expect harbor.starts() == ["Brent 05:46", "Auk+ 05:56"] and harbor.board().turns[1].is_overdue
     harbor.set_time(brent, "06:30", by: harbor.crew)
     expect offered(harbor) == "Auk's second"
     reserve(skipper_of("Coot", "cy"), 5)
     expect offered(harbor) is none
+  })
+}
+
+test "a boat that comes in early waits for the second turn on the crane" with scenarios {
+  play(() => {
+    (harbor, _, brent) = gap_before_brent()
+    harbor.start("05:21")
+    expect harbor.starts() == ["Brent 05:45, in line 05:31"]
+    harbor.wait_until("05:25")
+    harbor.count(brent, 10)
+    expect harbor.starts() == ["Brent 05:31"] and harbor.board().turns[2].expected is none
+    expect harbor.set_time(brent, "06:00") fails e and e.kind is :invalid
+    harbor.clear(brent)
+    expect harbor.starts() == ["Brent 05:45, in line 05:31"]
+    expect harbor.board().turns[2].expected?.text == "05:45"
   })
 }
 

@@ -79,6 +79,21 @@ pub fn Harbor.turns(self) -> List<Text> {
   })
 }
 
+// Each waiting turn in the line's order, as "Auk 05:00", or as "Auk 06:40, in line 05:00" if its
+// likely start isn't its line start.
+pub fn Harbor.starts(self) -> List<Text> {
+  @board().turns.filter(turn => turn.place is not none).map(turn => {
+    sign = if turn.round is :second { "+" } else { "" }
+    in_line = if turn.line_start == turn.start {
+      ""
+    } else {
+      ", in line {minute(turn.line_start.at)}"
+    }
+
+    "{turn.boat}{sign} {minute(turn.start.at)}{in_line}"
+  })
+}
+
 fn minute(at: Moment) -> Text {
   read = time.time_of_day(at)
   "{read.hour.zero_pad(2)}:{read.minute.zero_pad(2)}"

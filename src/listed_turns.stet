@@ -4,6 +4,7 @@ import server/backend { User }
 import ./access
 import ./board_claims { lists_truly }
 import ./crane { TurnId }
+import ./forecast { Forecast }
 import ./harbor_clock { ClockTime, HarborClock }
 import ./landing { Round }
 import ./morning { Morning }
@@ -13,6 +14,8 @@ import ./timetable { Slot }
 // A turn is `left_undone` if the morning ended before it was finished.
 pub type Status = at_sea | at_quay | next | unloading | finished | left_undone
 
+// A waiting turn's `start` and `end` are its likely times, and `line_start` is what its place gives
+// it. For any other turn the two starts are the same.
 pub data ListedTurn {
   key id: Text,
   boat_id: Text,
@@ -27,7 +30,10 @@ pub data ListedTurn {
   place: Int?,  // It counts the waiting turns, from 1.
   start: ClockTime,
   end: ClockTime,
+  line_start: ClockTime,
   minutes_late: Int,
+  expected: ClockTime?,  // Only a boat at sea has one.
+  is_overdue: Bool,
 }
 
 pub ListedTurn is fields.Fields
@@ -44,7 +50,7 @@ pub fn list(
   next = crane.next_up(morning, now)
   is_over = morning.plan.is_over(now)
   var turns = List<ListedTurn>(), waiting = 0
-  slots = timetable.slots(morning, now)
+  (slots, forecast) = (timetable.slots(morning, now), Forecast(morning, now))
   for done, slot in slots {
     invariant turns.size == done
     invariant every listed in turns { board_claims.shows_truly(listed, morning, clock, now) }
@@ -56,6 +62,13 @@ pub fn list(
     status = status_of(slot, is_counted: landing.count is not none, next, is_over)
     is_in_line = status is :at_sea | :at_quay | :next
     if is_in_line { waiting += 1 }
+    likely = if slot.turn.stage is :waiting {
+      forecast.slot(slot.boat, slot.round) else never
+    } else {
+      slot
+    }
+
+    expected = if status is :at_sea { landing.expected_at } else { none }
     turns.push(ListedTurn {
       id: "{slot.boat}-{slot.round.name}",
       boat_id: slot.boat,
@@ -68,13 +81,16 @@ pub fn list(
       count: landing.count,
       status,
       place: if is_in_line { waiting } else { none },
-      start: if is_in_line { clock.forecast(slot.start) } else { clock.reading(slot.start) },
-      end: if status is :finished { clock.reading(slot.end) } else { clock.forecast(slot.end) },
+      start: if is_in_line { clock.forecast(likely.start) } else { clock.reading(likely.start) },
+      end: if status is :finished { clock.reading(likely.end) } else { clock.forecast(likely.end) },
+      line_start: if is_in_line { clock.forecast(slot.start) } else { clock.reading(slot.start) },
       minutes_late: if status is :left_undone or slot.turn.boxes == 0 {
         0
       } else {
-        timetable.minutes_late(morning.plan, slot.end)
+        timetable.minutes_late(morning.plan, likely.end)
       },
+      expected: expected.map(at => clock.reading(at)),
+      is_overdue: expected is not none and landing.awaited_at(now) is none,
     })
   }
 

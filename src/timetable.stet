@@ -1,4 +1,5 @@
-// When each turn starts and ends. No time is saved for a waiting turn, so none can be out of date.
+// When each turn starts and ends by its place in line. forecast.stet has the likely times. No time
+// is saved for a waiting turn, so none can be out of date.
 import ./landing { Count, Landing, Round, Turn }
 import ./morning { Morning, Plan }
 

@@ -1,6 +1,7 @@
 // Compares the line with a plain model, which is written from NOTES.md. It has no tickets: it keeps
 // its turns in two queues, and a stack of those that have been on the crane.
 import ./crane { TurnId }
+import ./forecast { Forecast }
 import ./landing { Count }
 import ./morning { Pace, at }
 
@@ -225,6 +226,25 @@ fn Model.rows(self, now: Moment) -> List<Row> {
   rows
 }
 
+// Plays the morning forward, and gives the waiting turns as the crane would take them.
+fn Model.likely_rows(self, now: Moment) -> List<Row> {
+  var firsts = @waiting(@firsts), seconds = @waiting(@seconds)
+  var rows = List<Row>(), start = @next_free(now)
+  while firsts.size + seconds.size > 0 {
+    taken = firsts.first_where(it => (@due(it.id.boat, now) else start) <= start)
+      else seconds.first_where(it => @fits(start + @per_box * it.boxes, firsts, now))
+    if copy taken is some(Queued { id, boxes }) {
+      rows.push(Row { id, boxes, stage: "waiting", start, end: start + @per_box * boxes })
+      start += @per_box * boxes
+      if id.round is :first { drop(edit firsts, id.boat) } else { drop(edit seconds, id.boat) }
+    } else {
+      start = firsts.filter_map(it => @due(it.id.boat, now)).min() else never
+    }
+  }
+
+  rows
+}
+
 // ## The real line
 
 fn apply(edit morning: Morning, step: Step, now: Moment) -> Bool {
@@ -262,8 +282,15 @@ fn plan_of(opens_after_four: Minutes, quarter_minutes_per_box: Few) -> Plan {
   }
 }
 
-fn rows_of(morning: Morning, now: Moment) -> List<Row> {
-  slots(morning, now).map(slot => Row {
+fn rows_of(morning: Morning, now: Moment) -> List<Row> { as_rows(slots(morning, now)) }
+
+fn likely_rows_of(morning: Morning, now: Moment) -> List<Row> {
+  Forecast { firsts, seconds } = Forecast(morning, now)
+  as_rows(firsts + seconds).sorted_by(row => row.start)
+}
+
+fn as_rows(found: [Slot]) -> List<Row> {
+  found.map(slot => Row {
     id: TurnId { boat: slot.boat, round: slot.round },
     boxes: slot.turn.boxes,
     stage: match slot.turn.stage {
@@ -289,6 +316,7 @@ fn compare(steps: [Step], tick: Duration) {
 
     expect apply(edit morning, step, now) == model.apply(step, now)
     expect rows_of(morning, now) == model.rows(now)
+    expect likely_rows_of(morning, now) == model.likely_rows(now)
     expect (crane.next_up(morning, now), crane.latest(morning)) == (model.next(now), model.latest())
     for hull in Hull.all {
       landing = morning.landings.get(hull.name)
@@ -330,6 +358,65 @@ test "the line agrees with the model from every point in a morning with gaps" (s
   for tick in [1s, 0s] {
     for done in 4..=morning_with_gaps.size { compare(morning_with_gaps[..done] + steps, tick) }
   }
+}
+
+// ## What a gap must never cost
+// These don't use the model. Each morning has as many boats as were generated, and runs for a
+// while.
+
+data Arrival { declared: Few, count: Few?, minutes_out: Minutes? }
+
+fn crowded_morning(arrivals: [Arrival], presses: Few) -> Morning {
+  var morning = Morning { plan: plan_of(0, 3) }
+  for i, Arrival { declared, count, minutes_out } in arrivals {
+    morning.reserve("{i}", declared, expected_at: minutes_out.map(it => at("04:00") + 3m * it))
+    if count is some(boxes) { morning.enter_count("{i}", boxes) }
+  }
+
+  for press in 1..presses {
+    _ = apply(edit morning, if press % 2 == 1 { :start_next } else { :finish_latest }, at("04:05"))
+  }
+
+  morning
+}
+
+test "no first turn's likely start depends on second turns, whether they wait or start" (
+  arrivals: List<Arrival>,
+  presses: Few,
+) {
+  (morning, now) = (crowded_morning(arrivals, presses), at("04:10") + 1500us)
+  var trimmed = copy morning, started = copy morning
+  for boat, landing in morning.landings {
+    if landing.second?.stage == :waiting { trimmed.enter_count(boat, landing.declared) }
+  }
+
+  if crane.next_up(morning, now)?.round == :second { _ = apply(edit started, :start_next, now) }
+  for other in [trimmed, started] {
+    expect Forecast(other, now).firsts == Forecast(morning, now).firsts
+  }
+}
+
+test "likely times never overlap, or come before a boat does" (
+  arrivals: List<Arrival>,
+  presses: Few,
+) {
+  (morning, now) = (crowded_morning(arrivals, presses), at("04:10") + 1500us)
+  var free = rows_of(morning, now).first_where(it => it.stage == "unloading")?.end else now
+  for row in likely_rows_of(morning, now) {
+    landing = morning.landing(row.id.boat)
+    expect row.start >= free
+    if landing.count is none { expect row.start >= (landing.expected_at else now) }
+    free = row.end
+  }
+}
+
+test "with no expected times, the likely times are the line's" (
+  arrivals: List<Arrival>,
+  presses: Few,
+) {
+  morning = crowded_morning(arrivals.map(it => Arrival { ..it, minutes_out: none }), presses)
+  now = at(each("03:00", "04:10")) + 1500us
+  expect likely_rows_of(morning, now) == rows_of(morning, now).filter(it => it.stage == "waiting")
 }
 
 // ## What a slip must never cost
