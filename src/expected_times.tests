@@ -129,6 +129,16 @@ test "boats keep their places and line starts, and miss the auction by their lik
   })
 }
 
+test "the start that's offered before reserving or raising is a likely one" with scenarios {
+  play(() => {
+    (harbor, _, _, _) = two_boats_late()
+    _ = skipper_of("Dunlin", "di")
+    expect harbor.board().boats
+        .map(it => "{it.name} {it.start_at_back.text} {it.line_start_at_back.text}")
+      == ["Auk 06:40 05:30", "Brent 05:00 05:40", "Coot 05:30 05:50", "Dunlin 05:20 06:00"]
+  })
+}
+
 test "a boat that comes in early gets its line start" with scenarios {
   play(() => {
     ((harbor, auk, brent), coot) = (new_morning(), skipper_of("Coot", "cy"))

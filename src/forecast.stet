@@ -21,6 +21,28 @@ pub fn Forecast.slot(self, boat: Str, round: Round) -> Slot? {
   }
 }
 
+// The waiting first turns in the order that their boats are in. The crane is busy with them at the
+// same times whichever it takes first, so a start at the back can be read from this without
+// playing the morning again for each boat.
+pub type Arrivals { plan: Plan, free_at: Moment, firsts: List<Queued> }
+
+pub fn Arrivals.new(morning: Morning, now: Moment) -> Arrivals {
+  firsts = queue(morning, :first, now).sorted_by(it => it.ready_at)
+  Arrivals { plan: morning.plan, free_at: free_at(morning, now), firsts }
+}
+
+// The likely start of this boat's first turn, if that went behind all the others.
+pub fn Arrivals.start_at_back(self, boat: Str, awaited_at: Moment?) -> Moment {
+  var free = @free_at
+  for other in @firsts {
+    if other.boat == boat { continue }
+    if other.ready_at > max(free, awaited_at else free) { break }
+    free = end_of(@plan, other.turn, max(free, other.ready_at))
+  }
+
+  max(free, awaited_at else free)
+}
+
 // A waiting turn, with when it could start if no other were waiting.
 data Queued { boat: Text, turn: Turn, ready_at: Moment }
 

@@ -3,6 +3,7 @@ import time
 import server/backend { User }
 import ./access { LineAction }
 import ./boats { mark_key }
+import ./forecast { Arrivals }
 import ./harbor_clock { ClockTime, HarborClock }
 import ./landing { CountLimits, Landing, Stage }
 import ./line { ExpectedTime, Figures }
@@ -25,7 +26,8 @@ pub data BoardBoat {
   first_turn_limit: Int,  // The most of a count that the first turn would take.
   count_limits: CountLimits?,
   is_place_kept: Bool,       // If it isn't, clearing the count sends the boat to the back.
-  start_at_back: ClockTime,  // When it would start if it reserved now, or raised its declaration.
+  start_at_back: ClockTime,  // Its likely start if it reserved now, or raised its declaration.
+  line_start_at_back: ClockTime,
   offered: List<LineAction>,
 }
 
@@ -37,7 +39,7 @@ pub fn list(
   clock: HarborClock,
   now: Moment,
 ) -> List<BoardBoat> {
-  hulls = line.hulls_in(db, morning)
+  (hulls, arrivals) = (line.hulls_in(db, morning), Arrivals(morning, now))
   access.boats_to_act_for(db, user).filter_map(((id, boat)) => {
     landing = morning.landings.get(id)
     if landing is none and boat.standing is not :admitted { return none }
@@ -56,7 +58,8 @@ pub fn list(
       first_turn_limit: landing?.first_turn_limit() else 0,
       count_limits: landing.map(it => it.count_limits()),
       is_place_kept: landing?.place() is not none,
-      start_at_back: clock.forecast(start_at_back(morning, id, now)),
+      start_at_back: clock.forecast(arrivals.start_at_back(id, landing?.awaited_at(now))),
+      line_start_at_back: clock.forecast(line_start_at_back(morning, id, now)),
       offered: LineAction.all.filter(action => {
         applies(action, landing, hulls.has(mark_key(boat.mark)), morning.plan, now)
           and access.line_refusal(user, boat, landing, action) is none
@@ -65,7 +68,7 @@ pub fn list(
   })
 }
 
-fn start_at_back(morning: Morning, boat_id: Str, now: Moment) -> Moment {
+fn line_start_at_back(morning: Morning, boat_id: Str, now: Moment) -> Moment {
   var others = copy morning
   _ = others.landings.swap_remove(boat_id)
   timetable.start_of(others, :first, others.last_ticket(), now)

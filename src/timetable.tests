@@ -1,7 +1,7 @@
 // Compares the line with a plain model, which is written from NOTES.md. It has no tickets: it keeps
 // its turns in two queues, and a stack of those that have been on the crane.
 import ./crane { TurnId }
-import ./forecast { Forecast }
+import ./forecast { Arrivals, Forecast }
 import ./landing { Count }
 import ./morning { Pace, at }
 
@@ -407,6 +407,21 @@ test "likely times never overlap, or come before a boat does" (
     expect row.start >= free
     if landing.count is none { expect row.start >= (landing.expected_at else now) }
     free = row.end
+  }
+}
+
+test "the start that's offered at the back is the one that reserving or raising gives" (
+  arrivals: List<Arrival>,
+  presses: Few,
+) {
+  (morning, now) = (crowded_morning(arrivals, presses), at("04:10"))
+  for boat in morning.landings.keys() + ["new"] {
+    landing = morning.landings.get(boat)
+    if landing?.count is not none { continue }
+    var after = copy morning
+    if landing is none { after.reserve(boat, 13) } else { after.declare(boat, 13) }
+    expect Arrivals(morning, now).start_at_back(boat, landing?.awaited_at(now))
+      == Forecast(after, now).slot(boat, :first)?.start
   }
 }
 
