@@ -39,7 +39,9 @@ fieldset[name=code] { display: contents }
 .list > li { align-items: center; gap: .5rem }
 .row-actions { justify-content: end; flex-wrap: nowrap; --gap: .25rem }
 .field-row { display: grid; grid-template-columns: 1fr 1fr; gap: 1rem }
-.call-off { margin-inline-end: auto }
+.call-off, .remove-time { margin-inline-end: auto }
+.expected-field { --gap: .35rem }
+.expected-field input { max-width: 12rem; min-height: 2.75rem }
 
 /* A morning's heading */
 .open-dates { display: flex; gap: .5rem; overflow-x: auto; padding-block: .15rem }

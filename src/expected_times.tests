@@ -1,6 +1,7 @@
 // Mornings in which boats say when they'll be in.
 import calls { Edit, Seen }
 import sim
+import test_tabs { css, role }
 import server/scenarios { kill }
 import ./account { signed_in }
 import ./harbor { Harbor, new_morning, reserve }
@@ -253,5 +254,63 @@ test "a second turn doesn't start once an earlier time has closed its gap" (seed
     expect harbor.last_entry() == "Brent's expected time was changed from 05:45 to 05:25."
     expect replies[0].status() == 200 or replies[0].contains("That turn isn't the next one.")
     expect harbor.turns().has("05:21-05:31 Auk +10 unloading") == (replies[0].status() == 200)
+  })
+}
+
+// ## On the page
+
+const warning = "A boat that comes in early waits for the turn on the crane"
+
+test "a skipper gives a time when reserving, then changes it and removes it"
+    with scenarios, test_tabs {
+  play(() => {
+    (harbor, auk, _) = new_morning()
+    tab = auk.client.open_tab("/")
+    expect tab.has_text(css(".own-turns form"), warning)
+    tab.type("Boxes you expect", "20")
+    tab.type("Expected in at (optional)", "03:30")
+    tab.click("Reserve a turn")
+    expect tab.texts(css(".field-error")) == ["Give a time that's still to come."]
+    tab.type("Expected in at (optional)", "05:40")
+    tab.click("Reserve a turn")
+    expect saved_time(harbor, auk) == at("05:40")
+
+    tab.click("Change the expected time")
+    expect tab.has_text(css("dialog"), "Given so far: 05:40.")
+      and tab.has_text(css("dialog"), warning)
+    tab.type("Expected in at", "06:10")
+    tab.click("Save the time")
+    expect saved_time(harbor, auk) == at("06:10")
+    for button in ["Change the expected time", "Remove the time"] { tab.click(button) }
+    expect saved_time(harbor, auk) is none and tab.is_visible("Give an expected time")
+  })
+}
+
+test "the crew gives a boat's time, as it's added or later, until it's in"
+    with scenarios, test_tabs {
+  play(() => {
+    (harbor, auk, _) = new_morning()
+    tab = harbor.crew.open_tab("/")
+    tab.click("Add a boat")
+    expect tab.has_text(css("dialog"), warning)
+    tab.type("Which boat", "Auk (Auk)")
+    tab.type("Boxes declared", "20")
+    tab.type("Expected in at (optional)", "05:40")
+    tab.click("Add it at the back")
+    expect saved_time(harbor, auk) == at("05:40")
+
+    for button in ["Actions for Auk", "Change the expected time"] { tab.click(button) }
+    tab.type("Expected in at", "19:00")
+    tab.click("Save the time")
+    expect tab.texts(css(".field-error")) == ["The morning is over by then."]
+    tab.type("Expected in at", "06:10")
+    tab.click("Save the time")
+    expect saved_time(harbor, auk) == at("06:10")
+
+    harbor.count(auk, 20)
+    tab.reload()
+    tab.click("Actions for Auk")
+    expect tab.texts(role(:menuitem))
+      == ["Correct the count", "Not at the quay", "Take off the line"]
   })
 }

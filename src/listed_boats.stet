@@ -19,6 +19,7 @@ pub data BoardBoat {
   is_own: Bool,
   figures: Figures?,  // It's none if the boat isn't in the line.
   expected: ExpectedTime,
+  expected_text: Text?,
   first_turn_boxes: Int,
   second_turn_boxes: Int,
   first_turn_stage: Stage?,  // It's none if there's no such turn.
@@ -51,6 +52,7 @@ pub fn list(
       is_own: access.is_own(user, boat),
       figures: landing.map(it => Figures(date, id, it)),
       expected: ExpectedTime { date, boat_id: id, at: landing?.expected_at },
+      expected_text: landing?.expected_at.map(at => clock.text(at)),
       first_turn_boxes: landing?.first?.boxes else 0,
       second_turn_boxes: landing?.second?.boxes else 0,
       first_turn_stage: landing?.first?.stage,

@@ -204,7 +204,8 @@ test "a skipper isn't offered a count days ahead" with scenarios, test_tabs {
     _ = signed_in("admin").send(Server.mornings.add(march(3), schedule()))
     ann.client.send(Server.line.reserve(march(3), ann.boat_id, 20))
     tab = ann.client.open_tab("/")
-    expect tab.texts(css(".own-turns button")) == ["Change the declaration", "Leave the line"]
+    expect tab.texts(css(".own-turns button"))
+      == ["Give an expected time", "Change the declaration", "Leave the line"]
   })
 }
 
@@ -283,7 +284,8 @@ test "the crew counts for a skipper, and clears the count of a boat that isn't t
     _ = three_in_line()
     tab = invited("kit", :crew).0.open_tab("/")
     tab.click("Actions for Auk")
-    expect tab.texts(role(:menuitem)) == ["Enter the count", "Call 555 0100", "Take off the line"]
+    expect tab.texts(role(:menuitem))
+      == ["Enter the count", "Give an expected time", "Call 555 0100", "Take off the line"]
     expect tab.attribute("Call 555 0100", "href") == "tel:5550100"
     tab.click("Enter the count")
     tab.type("Boxes aboard", "24")

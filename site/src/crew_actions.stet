@@ -7,6 +7,7 @@ import widgets/menus
 import ../../src/line { Figures }
 import ../../src/listed_boats { BoardBoat }
 import ./boat_parts { phone_link }
+import ./expected_time { ExpectedField, ExpectedTimeDialog, expected_action }
 import ./figure_dialogs { CountDialog, confirm_leaving }
 import ./layout { Field }
 import ./wording { boxes }
@@ -14,6 +15,7 @@ import ./wording { boxes }
 pub view BoatMenu(boat: BoardBoat, figures: Figures, title: Str) {
   live decision = calls.deciding_on(figures)
   var is_counting = false
+  var is_giving_time = false
 
   fn take_back_count() {
     if await dialog.confirm(
@@ -36,6 +38,9 @@ pub view BoatMenu(boat: BoardBoat, figures: Figures, title: Str) {
         if figures.count is none { "Enter the count" } else { "Correct the count" }
       </menus.MenuItem>
     }
+    if boat.offered.has(:set_expected_time) {
+      <menus.MenuItem on.click={@is_giving_time = true}>{expected_action(boat)}</menus.MenuItem>
+    }
     if not boat.phone.is_blank() {
       <menus.MenuLink href={phone_link(boat.phone)}>"Call {boat.phone}"</menus.MenuLink>
     }
@@ -48,6 +53,9 @@ pub view BoatMenu(boat: BoardBoat, figures: Figures, title: Str) {
   </menus.Menu>
   if @is_counting {
     <CountDialog boat={boat} figures={figures} on.close={@is_counting = false}/>
+  }
+  if @is_giving_time {
+    <ExpectedTimeDialog boat={boat} on.close={@is_giving_time = false}/>
   }
 }
 
@@ -102,6 +110,7 @@ pub view AddBoatButton(date: time.Date, boats: List<BoardBoat>) {
           </select>
         </label>
         <Field label="Boxes declared" name="boxes" inputmode="numeric" autocomplete="off" required/>
+        <ExpectedField/>
         <footer>
           <button type="button" on.click={@is_open = false}>"Cancel"</button>
           <button class="primary">"Add it at the back"</button>

@@ -4,6 +4,7 @@ import time
 import ../../src/line { Figures }
 import ../../src/listed_boats { BoardBoat }
 import ../../src/listed_turns { ListedTurn }
+import ./expected_time { ExpectedField, ExpectedTimeDialog, expected_action }
 import ./figure_dialogs { CountDialog, DeclareDialog, confirm_leaving }
 import ./layout { Field }
 import ./wording { boxes, lateness }
@@ -52,8 +53,9 @@ view ReserveForm(date: time.Date, boat: BoardBoat) {
   <form on.submit={await Server.line.reserve(date, boat.id, form)}>
     <p>
       "Reserve now, and you'd start at about "
-      <strong class="clock">{boat.start_at_back.text}</strong> "."
+      <strong class="clock">{boat.start_at_back.text}</strong> " if you're in by then."
     </p>
+    <ExpectedField/>
     <div class="field-and-button">
       <Field label="Boxes you expect" name="boxes" inputmode="numeric" autocomplete="off" required/>
       <button class="primary">"Reserve a turn"</button>
@@ -64,7 +66,7 @@ view ReserveForm(date: time.Date, boat: BoardBoat) {
   </form>
 }
 
-type OpenDialog = count | declaration
+type OpenDialog = count | declaration | expected_time
 
 view Choices(boat: BoardBoat, figures: Figures) {
   live decision = calls.deciding_on(figures)
@@ -75,6 +77,9 @@ view Choices(boat: BoardBoat, figures: Figures) {
       <button class.primary={figures.count is none} on.click={@open = :count}>
         if figures.count is none { "I'm in: enter the count" } else { "Correct the count" }
       </button>
+    }
+    if boat.offered.has(:set_expected_time) {
+      <button on.click={@open = :expected_time}>{expected_action(boat)}</button>
     }
     if boat.offered.has(:declare) {
       <button on.click={@open = :declaration}>"Change the declaration"</button>
@@ -100,6 +105,7 @@ view Choices(boat: BoardBoat, figures: Figures) {
   match @open {
     some(:count) => <CountDialog boat={boat} figures={figures} on.close={@open = none}/>
     some(:declaration) => <DeclareDialog boat={boat} figures={figures} on.close={@open = none}/>
+    some(:expected_time) => <ExpectedTimeDialog boat={boat} on.close={@open = none}/>
     none => {}
   }
 }
