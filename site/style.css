@@ -80,6 +80,7 @@ main > .alert { max-width: none; overflow-wrap: anywhere }
 .line tr:has(.is-unloading) { --row-background: color-mix(in oklab, var(--crane) 16%, var(--background)) }
 .line tr:has(.is-finished) td { color: var(--muted-foreground) }
 .line small { display: inline }
+.line :is(.line-start, .expected) { display: block }
 .boat-cell { display: flex; flex-wrap: wrap; align-items: center; gap: 0 .5rem }
 .boat-cell .badge { margin: 0 }
 .place { width: 1.25rem; color: var(--muted-foreground); font-variant-numeric: tabular-nums }
@@ -91,12 +92,14 @@ main > .alert { max-width: none; overflow-wrap: anywhere }
   .line thead, .line colgroup, .line .place, .line .verdict.muted, .line .boxes small, .line .boat-cell small { display: none }
   .line tbody tr {
     display: grid; gap: .1rem .6rem; align-items: center; height: auto; padding: .6rem .5rem;
-    grid-template: "start boat boat menu" "end boxes status menu" ". verdict verdict menu" / 3.1rem 4.6rem 1fr auto;
+    grid-template: "start boat boat menu" "end boxes status menu" ". note note menu" ". verdict verdict menu" / 3.1rem 4.6rem 1fr auto;
     border-bottom: 1px solid var(--border); background: var(--row-background);
   }
   .line tbody td, .line tbody td:first-child { display: block; width: auto; height: auto; padding: 0; border: 0; background: none; box-shadow: none; white-space: normal }
   .line td:nth-child(1) { grid-area: boat }
-  .line td:nth-child(2) { grid-area: start }
+  .line tbody td:nth-child(2) { display: contents }
+  .line .start { grid-area: start }
+  .line .line-start { grid-area: note }
   .line td:nth-child(3) { grid-area: end; color: var(--muted-foreground) }
   .line td:nth-child(4) { grid-area: boxes }
   .line td:nth-child(5) { grid-area: status }

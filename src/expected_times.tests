@@ -1,9 +1,10 @@
 // Mornings in which boats say when they'll be in.
 import calls { Edit, Seen }
 import sim
-import test_tabs { css, role }
-import server/scenarios { kill }
+import test_tabs { BrowserTab, css, role }
+import server/scenarios { becomes_true, kill, wait }
 import ./account { signed_in }
+import ./board { rows, totals }
 import ./harbor { Harbor, new_morning, reserve }
 import ./line { Skipper, race, skipper_of }
 import ./logbook
@@ -312,5 +313,79 @@ test "the crew gives a boat's time, as it's added or later, until it's in"
     tab.click("Actions for Auk")
     expect tab.texts(role(:menuitem))
       == ["Correct the count", "Not at the quay", "Take off the line"]
+  })
+}
+
+fn notes(tab: BrowserTab) -> List<Text> { tab.texts(css(".line .line-start, .line .expected")) }
+
+test "the line and its totals lead with likely times, and add a line start that differs"
+    with scenarios, test_tabs {
+  play(() => {
+    (harbor, auk, _, coot) = two_boats_late()
+    tab = harbor.crew.open_tab("/")
+    expect rows(tab) == [
+      "06:40-07:10 Auk 30 At sea, Misses by 10 min",
+      "05:00-05:20 Brent 20 At sea, In time",
+      "05:30-05:40 Coot 10 At sea, In time",
+    ]
+    expect tab.texts(css(".place")) == ["1", "2", "3"]
+    expect notes(tab) == [
+      "05:00 if every boat is in", "expected 06:40",
+      "05:30 if every boat is in",
+      "05:50 if every boat is in", "expected 05:30",
+    ]
+    expect totals(tab)[3..] == ["07:10", "1 turn misses the auction"]
+
+    harbor.set_time(auk, "06:30")
+    expect becomes_true(5s, () => totals(tab)[3..] == ["07:00", "All in time"])
+    for boat in [auk, coot] { harbor.set_time(boat, none) }
+    expect becomes_true(5s, () => notes(tab).is_empty())
+    expect tab.texts(css(".line .start")) == ["05:00", "05:30", "05:50"]
+  })
+}
+
+test "a skipper's own panel leads with the likely start" with scenarios, test_tabs {
+  play(() => {
+    (harbor, auk, brent, _) = two_boats_late()
+    harbor.count(brent, 20)
+    (anns, bos) = (auk.client.open_tab("/"), brent.client.open_tab("/", browser: "phone"))
+    expect anns.texts(css(".big-time, .own-turn p, .own-turn .badge")) == [
+      "06:40",
+      "Number 1 in line. Done by about 07:10",
+      "Your place gives you 05:00 if every boat is in.",
+      "You're expected in at 06:40.",
+      "Misses the auction by 10 min",
+    ]
+    expect bos.texts(css(".big-time, .own-turn p"))[..2]
+      == ["05:00", "You're next. Done by about 05:20"]
+
+    anns.click("Change the declaration")
+    anns.type("Boxes you now expect", "31")
+    expect anns.has_text(css(".outcome"), "start at about 06:40 (05:30 if every boat is in). To")
+    expect skipper_of("Dunlin", "di").client
+        .open_tab("/", browser: "tablet")
+        .texts(css(".own-turns p"))
+      == [
+        "Reserve now, and you'd start at about 05:20 if you're in by then. Your place would give you 06:00 if every boat is in.",
+      ]
+  })
+}
+
+test "a boat is shown as overdue once its time has passed, until the morning is over"
+    with scenarios, test_tabs {
+  play(() => {
+    (harbor, _, brent) = gap_before_brent()
+    harbor.wait_until("05:44")
+    tab = brent.client.open_tab("/mornings/2027-03-02")
+    expect rows(tab)[1] == "05:45-05:55 Brent 10 At sea, In time"
+    wait(90s)
+    expect rows(tab)[1..]
+      == ["05:46-05:56 Brent 10 Overdue, In time", "05:56-06:06 Auk 10 At the quay, In time"]
+    expect notes(tab) == ["was expected 05:45"]
+    expect tab.is_visible("Overdue: you were expected at 05:45.")
+    tab.close()
+
+    harbor.wait_until("19:00")
+    expect notes(brent.client.open_tab("/mornings/2027-03-02")).is_empty()
   })
 }

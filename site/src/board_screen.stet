@@ -62,6 +62,9 @@ view MorningBoard(board: Board) {
           date={board.date}
           boat={boat}
           turns={board.turns.filter(turn => turn.boat_id == boat.id)}
+          soonest={
+            board.turns.filter(turn => turn.place is not none).min_by(turn => turn.start.at)?.id
+          }
         />
       }
     </div>

@@ -5,7 +5,8 @@ pub view BoardTotals(board: Board) {
   live boxes = board.turns.sum(turn => turn.boxes)
   live ashore = board.turns.filter(turn => turn.status is :finished).sum(turn => turn.boxes)
   live missing = board.turns.filter(turn => turn.minutes_late > 0 or turn.status is :left_undone)
-  live last = board.turns.last_where(turn => turn.status is not :left_undone)
+  live last = board.turns.filter(turn => turn.place is not none).max_by(turn => turn.end.at)
+    else board.turns.last_where(turn => turn.status is not :left_undone)
 
   <dl class="stats">
     <div><dt>"Crane opens"</dt><dd>{board.opens.text}</dd></div>

@@ -6,7 +6,7 @@ import ../../src/landing { Boxes, Count, Stage }
 import ../../src/line { Figures }
 import ../../src/listed_boats { BoardBoat }
 import ./layout { Field }
-import ./wording { boxes }
+import ./wording { boxes, line_start_note }
 
 pub view CountDialog(boat: BoardBoat, figures: Figures, on.close) {
   live decision = calls.deciding_on(figures)
@@ -144,8 +144,9 @@ pub view DeclareDialog(boat: BoardBoat, figures: Figures, on.close) {
       />
       <div role="status">
         if @gives_up_place {
+          note = line_start_note(boat.start_at_back, boat.line_start_at_back).map(it => " ({it})")
           <p class="alert warning outcome">
-            "You'd give up your place, and start at about {boat.start_at_back.text}. To keep it, leave the declaration as it is, and the extra boxes will get a second turn."
+            "You'd give up your place, and start at about {boat.start_at_back.text}{note else ""}. To keep it, leave the declaration as it is, and the extra boxes will get a second turn."
           </p>
         } else if @declared > figures.declared {
           <p class="alert warning outcome">

@@ -1,10 +1,10 @@
-// Every turn of a morning, in the order that the crane takes them.
+// Every turn of a morning, in the line's order.
 import extra/data_table
 import ../../src/board { Board }
 import ../../src/listed_turns { ListedTurn }
 import ./crew_actions { BoatMenu }
 import ./turn_parts { AuctionBadge, StatusBadge }
-import ./wording { boxes_note }
+import ./wording { boxes_note, line_start_note }
 
 pub view LineTable(board: Board) {
   live columns = line_columns(has_actions: board.console is not none)
@@ -22,7 +22,7 @@ pub view LineTable(board: Board) {
     view cell(turn, field) {
       match field {
         "boat" => <BoatCell turn={turn}/>
-        "start.text" => <strong class="clock start">{time_text(turn, turn.start.text)}</strong>
+        "start.text" => <StartCell turn={turn}/>
         "end.text" => <span class="clock end-time">{time_text(turn, turn.end.text)}</span>
         "boxes" => <span class="boxes">
           <strong>"{turn.boxes}"</strong>
@@ -69,6 +69,13 @@ view BoatCell(turn: ListedTurn) {
     if turn.round is :second { <span class="badge second-turn">"Second turn"</span> }
     if turn.is_own { <span class="badge primary">"Yours"</span> }
   </span>
+}
+
+view StartCell(turn: ListedTurn) {
+  <strong class="clock start">{time_text(turn, turn.start.text)}</strong>
+  if turn.place is not none and line_start_note(turn.start, turn.line_start) is some(note) {
+    <small class="clock muted line-start">{note}</small>
+  }
 }
 
 view ActionsCell(board: Board, turn: ListedTurn) {

@@ -7,13 +7,14 @@ import ../../src/listed_turns { ListedTurn }
 import ./expected_time { ExpectedField, ExpectedTimeDialog, expected_action }
 import ./figure_dialogs { CountDialog, DeclareDialog, confirm_leaving }
 import ./layout { Field }
-import ./wording { boxes, lateness }
+import ./wording { boxes, lateness, line_start_note }
 
-pub view OwnBoatPanel(date: time.Date, boat: BoardBoat, turns: List<ListedTurn>) {
+// `soonest` is the id of the morning's waiting turn that's likely to start first.
+pub view OwnBoatPanel(date: time.Date, boat: BoardBoat, turns: List<ListedTurn>, soonest: Text?) {
   <article class="card stack own-turns" aria-label={boat.name}>
     <h2>"{boat.name} " <small class="muted">{boat.mark}</small></h2>
     if boat.figures is some(figures) {
-      for turn in turns { <OwnTurn turn={turn}/> }
+      for turn in turns { <OwnTurn turn={turn} is_soonest={turn.id == soonest}/> }
       if turns.is_empty() { <p>"You came in empty, so you have no turn."</p> }
       <Choices boat={boat} figures={figures}/>
     } else if boat.offered.has(:reserve) {
@@ -24,14 +25,24 @@ pub view OwnBoatPanel(date: time.Date, boat: BoardBoat, turns: List<ListedTurn>)
   </article>
 }
 
-view OwnTurn(turn: ListedTurn) {
+view OwnTurn(turn: ListedTurn, is_soonest: Bool) {
   <div class="own-turn">
     <strong class="clock big-time">{turn.start.text}</strong>
     <div>
       <strong>
         "{if turn.round is :first { "First" } else { "Second" }} turn, {boxes(turn.boxes)}"
       </strong>
-      <p class="muted">{progress(turn)}</p>
+      <p class="muted">{progress(turn, is_soonest)}</p>
+      if line_start_note(turn.start, turn.line_start) is some(note) {
+        <p class="muted">"Your place gives you {note}."</p>
+      }
+      if turn.expected is some(expected) {
+        if turn.is_overdue {
+          <p class="danger">"Overdue: you were expected at {expected.text}."</p>
+        } else {
+          <p class="muted">"You're expected in at {expected.text}."</p>
+        }
+      }
       if turn.minutes_late > 0 {
         <span class="badge danger">{lateness(turn)}</span>
       }
@@ -39,11 +50,11 @@ view OwnTurn(turn: ListedTurn) {
   </div>
 }
 
-fn progress(turn: ListedTurn) -> Text {
+fn progress(turn: ListedTurn, is_soonest: Bool) -> Text {
   match turn.status {
     :finished => "Finished at {turn.end.text}"
     :unloading => "On the crane until about {turn.end.text}"
-    :next if turn.place == 1 => "You're next. Done by about {turn.end.text}"
+    :next if is_soonest => "You're next. Done by about {turn.end.text}"
     :next => "Be ready sooner: you're next if the boats ahead stay at sea"
     else => "Number {turn.place else 0} in line. Done by about {turn.end.text}"
   }
@@ -54,6 +65,9 @@ view ReserveForm(date: time.Date, boat: BoardBoat) {
     <p>
       "Reserve now, and you'd start at about "
       <strong class="clock">{boat.start_at_back.text}</strong> " if you're in by then."
+      if line_start_note(boat.start_at_back, boat.line_start_at_back) is some(note) {
+        <span class="muted">" Your place would give you {note}."</span>
+      }
     </p>
     <ExpectedField/>
     <div class="field-and-button">

@@ -3,12 +3,18 @@ import ../../src/listed_turns { ListedTurn }
 
 pub view StatusBadge(turn: ListedTurn) {
   match turn.status {
+    :at_sea if turn.is_overdue => <span class="status danger">"Overdue"</span>
     :at_sea => <span class="status">"At sea"</span>
     :at_quay => <span class="status primary">"At the quay"</span>
     :next => <span class="status primary"><strong>"Next up"</strong></span>
     :unloading => <span class="status warning"><strong>"On the crane"</strong></span>
     :finished => <span class="status success">"Finished"</span>
     :left_undone => <span class="status danger">"Not finished"</span>
+  }
+  if turn.expected is some(expected) {
+    <small class="muted expected">
+      "{if turn.is_overdue { "was " } else { "" }}expected {expected.text}"
+    </small>
   }
 }
 

@@ -1,5 +1,6 @@
 // How the page words things that several screens show.
 import locale
+import ../../src/harbor_clock { ClockTime }
 import ../../src/listed_turns { ListedTurn }
 import ../../src/morning { Pace }
 import ../../src/roles { Role }
@@ -29,6 +30,11 @@ pub fn boxes_note(turn: ListedTurn) -> Text {
 }
 
 pub fn boxes(count: Int) -> Text { count.with_noun("box", "boxes") }
+
+// It's none if the two read the same, so that the time is shown once.
+pub fn line_start_note(likely: ClockTime, line_start: ClockTime) -> Text? {
+  if line_start.text == likely.text { none } else { "{line_start.text} if every boat is in" }
+}
 
 pub fn lateness(turn: ListedTurn) -> Text {
   "{if turn.status is :finished { "Missed" } else { "Misses" }} the auction by {turn.minutes_late.with_commas()} min"
