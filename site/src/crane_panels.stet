@@ -66,12 +66,16 @@ view NextTurn(board: Board, turn: ConsoleTurn, is_busy: Bool) {
   live decision = calls.deciding_on(turn.seen)
   live listed = turn.listed
   live is_open = board.now.at >= board.opens.at
-  live passed_over =
-    board.turns.filter(it => it.status is :at_sea and (it.place else 0) < (@listed.place else 0))
+  live ahead = board.turns.filter(it => it.place is some(place) and place < (@listed.place else 0))
+  live at_sea = @ahead.filter(it => it.status is :at_sea)
+  live too_long = @ahead.filter(it => it.round is :second)
 
   <TurnSummary turn={@listed} detail=""/>
-  if not @passed_over.is_empty() {
-    <p class="muted">"It goes ahead of {names(@passed_over)}, still at sea."</p>
+  if not @at_sea.is_empty() {
+    <p class="muted">"It goes ahead of {names(@at_sea)}, still at sea.{when_awaited(@at_sea)}"</p>
+  }
+  if not @too_long.is_empty() {
+    <p class="muted">"The gap is too short for the extra boxes of {names(@too_long)}."</p>
   }
   <div class="row panel-buttons">
     <button
@@ -105,7 +109,22 @@ fn why_nothing_is_next(turns: [ListedTurn]) -> Text {
   at_sea = turns.filter(turn => turn.status is :at_sea)
   if at_sea.is_empty() { return "No turn is waiting." }
   if not turns.any(turn => turn.status is :at_quay) { return "No boat is waiting at the quay." }
-  "Second turns are waiting for {names(at_sea)}, still at sea. If a boat isn't coming, take it off the line."
+  "Second turns are waiting for {names(at_sea)}, still at sea.{when_awaited(at_sea)} If a boat isn't coming, take it off the line."
+}
+
+// Sentences to follow a list of these boats, soonest first. It's empty if none has given a time.
+fn when_awaited(at_sea: [ListedTurn]) -> Text {
+  if at_sea.all(turn => turn.expected is none) { return "" }
+  var text = ""
+  for turn in at_sea.sorted_by(it => it.expected?.at else Moment.epoch()) {
+    expected = turn.expected else continue
+    verb = if turn.is_overdue { "is overdue, and was awaited" } else { "is awaited" }
+    text.add(" {turn.boat} {verb} at {expected.text}.")
+  }
+
+  untimed = at_sea.filter(turn => turn.expected is none)
+  if not untimed.is_empty() { text.add(" There's no expected time for {names(untimed)}.") }
+  text
 }
 
 fn names(turns: [ListedTurn]) -> Text { locale.list(turns.map(turn => copy turn.boat)) }
