@@ -100,6 +100,7 @@ main > .alert { max-width: none; overflow-wrap: anywhere }
   .line tbody td:nth-child(2) { display: contents }
   .line .start { grid-area: start }
   .line .line-start { grid-area: note }
+  .line .line-start::before { content: "Starts " }
   .line td:nth-child(3) { grid-area: end; color: var(--muted-foreground) }
   .line td:nth-child(4) { grid-area: boxes }
   .line td:nth-child(5) { grid-area: status }

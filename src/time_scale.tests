@@ -1,10 +1,11 @@
-import test_tabs { becomes_true, css }
+import test_tabs { BrowserTab, becomes_true, css }
 import server/scenarios
 import ./board { wait_until }
+import ./expected_times { two_boats_late }
 import ./line { three_in_line }
 import ./main { play }
 import ./morning { at }
-import ./mornings { march }
+import ./mornings { clock, march }
 
 fn labels(from: Str, to: Str, zone: Str) -> List<Text> {
   ticks(at(from), at(to), HarborClock(zone, march(2))).map(tick => copy tick.text)
@@ -46,5 +47,47 @@ test "the present moment is marked once the crane is open" with scenarios, test_
     tab = ann.client.open_tab("/")
     (track, now) = (tab.bounding_box(css(".track")), tab.bounding_box(css(".now")))
     expect ((now.x - track.x) / track.width * 100.0).round() == 25.0
+  })
+}
+
+fn left_edges(tab: BrowserTab) -> List<Int> {
+  track = tab.bounding_box(css(".track"))
+  tab.bounding_boxes(css(".block")).map(box => {
+    ((box.x - track.x) / track.width * 100.0).round().to_int() else -1
+  })
+}
+
+test "turns are drawn at their likely times" with scenarios, test_tabs {
+  set_time_limit(120s)
+  play(() => {
+    // The drawing runs from 05:00 to 07:20.
+    tab = two_boats_late().1.client.open_tab("/")
+    expect left_edges(tab) == [71, 0, 21]
+    expect tab.texts(css(".key")).last() == "Yours"
+  })
+}
+
+test "on a phone no label is cut off, and the needle crosses no name" with scenarios, test_tabs {
+  set_time_limit(120s)
+  play(() => {
+    (ann, _, cy) = three_in_line()
+    wait_until(ann.client, "10:05")
+    tab = ann.client.open_tab("/")
+    tab.resize(320, 700)
+
+    // The last label is at the very end, and then the auction's is near the start.
+    for (was, expected) in [(none, "11:06"), (some("11:06"), "22:00")] {
+      cy.client.send(Server.line.set_expected_time(cy.seen_time(was), clock(expected)))
+      tab.reload()
+      whole = tab.bounding_box(css(".timeline"))
+      words = tab.bounding_boxes(css(".tick, .after-auction span"))
+      for i, box in words {
+        expect box.x >= whole.x and box.x + box.width <= whole.x + whole.width
+        expect not words[..i].any(other => other.overlaps(box))
+      }
+
+      needle = tab.bounding_box(css(".now"))
+      expect needle.y + needle.height <= tab.bounding_box(css(".track")).y + 0.5
+    }
   })
 }

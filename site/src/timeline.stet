@@ -14,7 +14,12 @@ pub view Timeline(board: Board) {
       for tick in board.scale.ticks key tick.at {
         <span class="tick clock" style.left="{percent(board, tick.at)}%">{tick.text}</span>
       }
-      <div class="after-auction" style.left="{percent(board, board.auction.at)}%">
+      // A boat that's expected hours late leaves no room for the label before the auction's line.
+      <div
+        class="after-auction"
+        class.is-wide={percent(board, board.auction.at) < 50.0}
+        style.left="{percent(board, board.auction.at)}%"
+      >
         <span>"Auction {board.auction.text}"</span>
       </div>
       if board.scale.from <= board.now.at <= board.scale.to {
@@ -27,6 +32,7 @@ pub view Timeline(board: Board) {
       <span class="key is-at_sea">"Boat at sea"</span>
       <span class="key is-unloading">"On the crane"</span>
       <span class="key is-finished">"Finished"</span>
+      if board.turns.any(turn => turn.is_own) { <span class="key is-own">"Yours"</span> }
     </figcaption>
   </figure>
 }
