@@ -2,7 +2,7 @@
 import ./fair_play
 import ./forecast { Forecast }
 import ./harbor_clock { HarborClock, next_whole_minute }
-import ./landing { Round }
+import ./landing { Round, Stage }
 import ./listed_turns { ListedTurn }
 import ./morning { Morning }
 import ./timetable { Slot }
@@ -41,6 +41,7 @@ pub spec fn shows_truly(
   is_open = not morning.plan.is_over(now)
   (if turn.stage is :waiting {
     listed.line_start.at.micros() == timetable.start_micros(morning, listed.round, turn.ticket, now)
+      and Forecast(morning, now) returns _
       and Forecast(morning, now).slot(listed.boat_id, listed.round) == slot
   } else {
     timetable.is_slot_of(morning, slot, now) and listed.line_start == listed.start
@@ -88,4 +89,37 @@ pub proof fn no_listed_start_is_later(
         }
     }
   }
+}
+
+// Take any waiting turn on a board. It has all its time between its likely start and end. That
+// comes after the crane's opening, now, the turn on the crane and the time that a boat at sea gave,
+// and it overlaps no other waiting turn's.
+pub proof fn likely_times_never_overlap(
+  morning: Morning,
+  listed: ListedTurn,
+  other: ListedTurn,
+  clock: HarborClock,
+  now: Moment,
+) {
+  require shows_truly(listed, morning, clock, now) and shows_truly(other, morning, clock, now)
+  require stage_of(morning, listed) == :waiting
+
+  spec length = listed.boxes * morning.plan.minutes_per_box.units * 600_000
+  claim listed.end.at.micros() == min(listed.start.at.micros() + length, 1 << 59)
+  claim listed.start.at >= max(morning.plan.opens_at, now)
+  claim if morning.landings.get(listed.boat_id) is some(landing)
+      and landing.count is none
+      and landing.expected_at is some(at) {
+    listed.start.at >= at
+  }
+
+  claim if stage_of(morning, other) is some(:unloading(_)) { other.end.at <= listed.start.at }
+  claim if stage_of(morning, other) == :waiting
+      and (listed.boat_id, listed.round) != (other.boat_id, other.round) {
+    other.end.at <= listed.start.at or listed.end.at <= other.start.at
+  }
+}
+
+spec fn stage_of(morning: Morning, listed: ListedTurn) -> Stage? {
+  morning.landings.get(listed.boat_id)?.turn(listed.round)?.stage
 }

@@ -1,6 +1,7 @@
 // Each waiting turn's likely times, from playing the morning forward. The first turns are played by
 // themselves, and the second turns then fill the gaps, so extra boxes can't delay a first turn.
-import ./landing { Landing, Round, Turn }
+import ./crane
+import ./landing { Round, Turn, is_unloading }
 import ./morning { Morning, Plan }
 import ./timetable { Slot, free_at, unloading_ms }
 
@@ -8,6 +9,18 @@ import ./timetable { Slot, free_at, unloading_ms }
 pub data Forecast { firsts: List<Slot>, seconds: List<Slot> }
 
 pub fn Forecast.new(morning: Morning, now: Moment) -> Forecast {
+  claim every slot in result.firsts { slot.round is :first and is_possible(morning, slot, now) }
+  claim every slot in result.seconds { slot.round is :second and is_possible(morning, slot, now) }
+  claim are_in_order(result.firsts) and are_in_order(result.seconds)
+  claim every second in result.seconds { is_clear_of(second, result.firsts) }
+  claim every boat, landing in morning.landings {
+    every round: Round {
+      if landing.turn(round)?.stage == :waiting { result.slot(boat, round) is not none }
+    }
+  }
+
+  claim result.firsts == take_as_they_come(morning.plan, queue(morning, :first, now), now)
+
   firsts = take_as_they_come(morning.plan, queue(morning, :first, now), now)
   seconds = fill_gaps(morning.plan, queue(morning, :second, now), firsts, free_at(morning, now))
   Forecast { firsts, seconds }
@@ -48,15 +61,30 @@ data Queued { boat: Text, turn: Turn, ready_at: Moment }
 
 // The waiting turns of one round, in the line's order.
 fn queue(morning: Morning, round: Round, now: Moment) -> List<Queued> {
-  free = free_at(morning, now)
-  waiting = morning.landings.keys().filter_map(boat => {
-    landing = try morning.landings.get(boat)
-    turn = try landing.turn(round)
-    if turn.stage is not :waiting { return none }
-    Queued { boat, turn, ready_at: max(free, landing.awaited_at(now) else free) }
-  })
+  claim every queued in result {
+    morning.landings.get(queued.boat) is some(landing)
+      and landing.turn(round) == queued.turn
+      and queued.turn.stage is :waiting
+      and queued.ready_at >= free_at(morning, now)
+      and if landing.count is none and landing.expected_at is some(at) { queued.ready_at >= at }
+  }
 
+  claim every boat, landing in morning.landings {
+    if landing.turn(round)?.stage == :waiting {
+      any queued in result { queued.boat == boat }
+    }
+  }
+
+  free = free_at(morning, now)
+  waiting = morning.landings.keys().filter_map(boat => as_queued(morning, boat, round, free, now))
   waiting.sorted_by(it => it.turn.ticket)
+}
+
+fn as_queued(morning: Morning, boat: Str, round: Round, free: Moment, now: Moment) -> Queued? {
+  landing = try morning.landings.get(boat)
+  turn = try landing.turn(round)
+  if turn.stage is not :waiting { return none }
+  Queued { boat, turn, ready_at: max(free, landing.awaited_at(now) else free) }
 }
 
 fn end_of(plan: Plan, turn: Turn, start: Moment) -> Moment {
@@ -65,8 +93,29 @@ fn end_of(plan: Plan, turn: Turn, start: Moment) -> Moment {
 
 // A free crane takes the earliest in line of the boats that are in, or else waits for the next.
 fn take_as_they_come(plan: Plan, firsts: [Queued], now: Moment) -> List<Slot> {
+  claim are_in_order(result)
+  claim every slot in result {
+    slot.round is :first
+      and any queued in firsts { is_for(plan, slot, queued) and slot.start >= queued.ready_at }
+  }
+
+  claim every queued in firsts {
+    any slot in result { slot.boat == queued.boat }
+  }
+
   var waiting = firsts.list(), slots = List<Slot>(), free = now
   while waiting.min_by(it => it.ready_at)?.ready_at is some(soonest) {
+    invariant are_in_order(slots) and every slot in slots { slot.end <= free }
+    invariant every queued in waiting { firsts.has(queued) }
+    invariant every slot in slots {
+      slot.round is :first
+        and any queued in firsts { is_for(plan, slot, queued) and slot.start >= queued.ready_at }
+    }
+
+    invariant every queued in firsts {
+      waiting.has(queued) or any slot in slots { slot.boat == queued.boat }
+    }
+
     start = max(free, soonest)
     Queued { boat, turn, .. } =
       waiting.remove(waiting.find_where(it => it.ready_at <= start) else never)
@@ -80,8 +129,40 @@ fn take_as_they_come(plan: Plan, firsts: [Queued], now: Moment) -> List<Slot> {
 // Before each first turn, the crane takes the earliest second turn that fits until none does. The
 // rest follow the last first turn.
 fn fill_gaps(plan: Plan, seconds: [Queued], firsts: [Slot], from: Moment) -> List<Slot> {
+  proved require are_in_order(firsts) and every first in firsts { from <= first.start <= first.end }
+
+  claim are_in_order(result)
+  claim every slot in result {
+    slot.round is :second
+      and slot.start >= from
+      and is_clear_of(slot, firsts)
+      and any queued in seconds { is_for(plan, slot, queued) }
+  }
+
+  claim every queued in seconds {
+    any slot in result { slot.boat == queued.boat }
+  }
+
   var waiting = seconds.list(), slots = List<Slot>(), free = from, passed = 0
   while not waiting.is_empty() {
+    invariant 0 <= passed <= firsts.size and free >= from
+    invariant every i, first in firsts {
+      if i < passed { first.end <= free } else { free <= first.start }
+    }
+
+    invariant are_in_order(slots) and every slot in slots { slot.end <= free }
+    invariant every queued in waiting { seconds.has(queued) }
+    invariant every slot in slots {
+      slot.round is :second
+        and slot.start >= from
+        and is_clear_of(slot, firsts)
+        and any queued in seconds { is_for(plan, slot, queued) }
+    }
+
+    invariant every queued in seconds {
+      waiting.has(queued) or any slot in slots { slot.boat == queued.boat }
+    }
+
     next = firsts.get(passed)
     if waiting.find_where(it => end_of(plan, it.turn, free) <= (next else return true).start)
         is some(i) {
@@ -95,4 +176,110 @@ fn fill_gaps(plan: Plan, seconds: [Queued], firsts: [Slot], from: Moment) -> Lis
   }
 
   slots
+}
+
+// ## For the claims
+
+// Adding, changing or removing second turns that aren't on the crane changes no first turn's likely
+// times.
+pub proof fn waiting_seconds_delay_no_first_turn(before: Morning, after: Morning, now: Moment) {
+  require differ_only_in_second_turns(before, after)
+  require every boat, was in before.landings {
+    if is_unloading(was.second) or is_unloading(after.landings.get(boat)?.second) {
+      after.landings.get(boat)?.second == was.second
+    }
+  }
+
+  claim Forecast(after, now).firsts == Forecast(before, now).firsts
+
+  prove free_at(after, now) == free_at(before, now)
+
+  same_first_turns(before, after, now)
+}
+
+// Nor does starting one.
+pub proof fn starting_a_second_delays_no_first_turn(before: Morning, boat: Str, now: Moment) {
+  claim if with_second_started(before, boat, now) is some(after) {
+    Forecast(after, now).firsts == Forecast(before, now).firsts
+  }
+
+  if with_second_started(before, boat, now) is some(after) {
+    prove differ_only_in_second_turns(before, after)
+    prove free_at(before, now) == now
+    prove every _, landing in before.landings {
+      if landing.first?.stage == :waiting {
+        landing.awaited_at(now) is some(at) and at >= free_at(after, now)
+      }
+    }
+
+    same_first_turns(before, after, now)
+  }
+}
+
+spec fn with_second_started(before: Morning, boat: Str, now: Moment) -> Morning? {
+  var after = copy before
+  crane.start(edit after, crane.TurnId { boat, round: :second }, now) catch _ { return none }
+  after
+}
+
+proof fn same_first_turns(before: Morning, after: Morning, now: Moment) {
+  require differ_only_in_second_turns(before, after)
+  require free_at(after, now) == free_at(before, now) or every _, landing in before.landings {
+    if landing.first?.stage == :waiting {
+      landing.awaited_at(now) is some(at) and at >= max(free_at(before, now), free_at(after, now))
+    }
+  }
+
+  claim Forecast(after, now).firsts == Forecast(before, now).firsts
+
+  (free, was_free) = (free_at(after, now), free_at(before, now))
+  prove every boat in before.landings.keys() {
+    identical(
+      as_queued(after, boat, :first, free, now),
+      as_queued(before, boat, :first, was_free, now),
+    )
+  }
+
+  prove identical(
+    after.landings.keys().filter_map(boat => as_queued(after, boat, :first, free, now)),
+    before.landings.keys().filter_map(boat => as_queued(before, boat, :first, was_free, now)),
+  )
+  prove queue(after, :first, now) == queue(before, :first, now)
+}
+
+spec fn differ_only_in_second_turns(before: Morning, after: Morning) -> Bool {
+  after.plan == before.plan
+    and after.landings.keys() == before.landings.keys()
+    and every boat, was in before.landings {
+      after.landings.get(boat) is some(landing)
+        and (landing.first, landing.expected_at) == (was.first, was.expected_at)
+        and (landing.count is none) == (was.count is none)
+    }
+}
+
+// Whether this is one of the morning's waiting turns, at its full length, and no sooner than the
+// crane is free and its boat is expected.
+pub spec fn is_possible(morning: Morning, slot: Slot, now: Moment) -> Bool {
+  length = slot.turn.boxes * morning.plan.minutes_per_box.units * 600_000
+  morning.landings.get(slot.boat) is some(landing)
+    and landing.turn(slot.round) == slot.turn
+    and slot.turn.stage is :waiting
+    and slot.end.micros() == min(slot.start.micros() + length, 1 << 59)
+    and slot.start >= free_at(morning, now)
+    and if landing.count is none and landing.expected_at is some(at) { slot.start >= at }
+}
+
+spec fn is_for(plan: Plan, slot: Slot, queued: Queued) -> Bool {
+  (slot.boat, slot.turn, slot.end)
+    == (queued.boat, queued.turn, end_of(plan, queued.turn, slot.start))
+}
+
+spec fn are_in_order(slots: [Slot]) -> Bool {
+  every j, later in slots {
+    every i in 0..j { slots[i].end <= later.start }
+  }
+}
+
+spec fn is_clear_of(slot: Slot, others: [Slot]) -> Bool {
+  every other in others { slot.end <= other.start or other.end <= slot.start }
 }

@@ -1,7 +1,9 @@
 // One morning at the crane, and how boats join its line, change their numbers and leave it.
 import calls
-import ./landing { Boxes, Count, Landing }
-import ./timetable { brings_forward, delays_no_first_turn, takes_back_time, wait_for_boat }
+import ./landing { Boxes, Count, Landing, Round }
+import ./timetable {
+  brings_forward, delays_no_first_turn, start_micros, takes_back_time, wait_for_boat,
+}
 
 pub type Pace = Decimal(2) where 0.05 <= it <= 60, "Enter from 0.05 to 60 minutes."
 
@@ -64,6 +66,15 @@ pub fn Morning.declare(edit self, boat: Str, boxes: Boxes) {
 }
 
 pub fn Morning.set_expected_time(edit self, boat: Str, expected_at: Moment?) {
+  claim if succeeds { @landings.get(boat)?.expected_at == expected_at }
+  claim every round: Round {
+    every ticket: Int {
+      every now: Moment {
+        start_micros(self, round, ticket, now) == start_micros(old self, round, ticket, now)
+      }
+    }
+  }
+
   @landings[boat] = @landing(boat).with_expected_time(expected_at)
 }
 

@@ -26,6 +26,15 @@ pub spec fn start_micros(morning: Morning, round: Round, ticket: Int, now: Momen
 
 // When the crane is next open and free, which is when a turn ahead of all the others would start.
 pub fn free_at(morning: Morning, now: Moment) -> Moment {
+  claim result >= max(morning.plan.opens_at, now)
+  claim every _, landing in morning.landings {
+    every round: Round {
+      if landing.turn(round) is some(turn) and turn.stage is :unloading(since) {
+        result >= since + unloading_ms(morning.plan, turn.boxes) * 1ms
+      }
+    }
+  }
+
   start_of(morning, :first, Int.min_value(), now)
 }
 
