@@ -32,18 +32,23 @@ export mutation reserve(
   expected: time.TimeOfDay? = none,
 ) {
   var morning = access.line(db, user, date, boat_id, :reserve, now)
+  expected_at = read_expected(expected, date, morning.plan, now)
   hull = mark_key(access.boat_in_line(db, boat_id).mark)
   if not morning.landings.has(boat_id) and hulls_in(db, morning).has(hull) {
     fail calls.invalid("That boat is already in the line, under another entry in the register.")
   }
 
-  morning.reserve(boat_id, boxes, expected_at: read_expected(expected, date, morning.plan, now))
+  morning.reserve(boat_id, boxes, expected_at: expected_at)
   db.mornings.put(date, morning)
 }
 
 // The `mark_key` of each boat in the line. A boat that has changed hands may be there under its old
 // entry, which keeps its turns when it's suspended.
 pub fn hulls_in(db: State, morning: Morning) -> Set<Text> {
+  claim every id, _ in morning.landings {
+    if db.boats.get(id) is some(boat) { result.has(mark_key(boat.mark)) }
+  }
+
   Set.of(morning.landings.keys().map(id => mark_key(access.boat_in_line(db, id).mark)))
 }
 
