@@ -1,5 +1,5 @@
 #!/usr/bin/env python3
-"""Runs a morning of 200 boats through the built server, and reads it back after a kill."""
+"""Runs a morning of 200 boats through the built server, and reads it back after each kill."""
 import datetime
 import http.cookiejar
 import json
@@ -59,14 +59,43 @@ def check_board(date):
     assert all(turn["end"]["at"] == later["start"]["at"] for turn, later in zip(turns, turns[1:]))
 
 
+def send_half_to_sea(date):
+    """They're expected five minutes apart from 02:00, and the last in line comes in first."""
+    boats = call("board/on_date", date=date)["boats"]
+    for number, boat in enumerate(reversed(boats[::2])):
+        call("line/take_back_count", seen=boat["figures"])
+        hour, minute = divmod(120 + 5 * number, 60)
+        call("line/set_expected_time", seen=boat["expected"], expected=f"{hour:02}:{minute:02}")
+
+
+def check_likely_times(date):
+    began = time.monotonic()
+    turns = call("board/on_date", date=date)["turns"]
+    print(f"a board with expected times took {time.monotonic() - began:.3f} s")
+    assert [turn["boat"] for turn in turns[:BOATS]] == [f"B{number}" for number in range(BOATS)]
+    at_sea = [turn for turn in turns if turn["status"] == "at_sea"]
+    assert len(at_sea) == BOATS // 2
+    assert all(turn["start"]["at"] == turn["expected"]["at"] for turn in at_sea)
+    played = sorted(turns, key=lambda turn: turn["start"]["at"])
+    assert all(turn["end"]["at"] <= later["start"]["at"] for turn, later in zip(played, played[1:]))
+    assert played[-1]["boat"] == "B0", "every second turn should have found a gap"
+
+
+def restarted(server):
+    server.kill()
+    server.wait()
+    return start_server()
+
+
 tomorrow = str(datetime.datetime.now(datetime.timezone.utc).date() + datetime.timedelta(days=1))
 server = start_server()
 try:
     call("account/sign_in", email=EMAIL, password=PASSWORD)
     fill_morning(tomorrow)
-    server.kill()
-    server.wait()
-    server = start_server()
+    server = restarted(server)
     check_board(tomorrow)
+    send_half_to_sea(tomorrow)
+    server = restarted(server)
+    check_likely_times(tomorrow)
 finally:
     server.kill()
