@@ -6,7 +6,7 @@ None.
 ## Rules that must always hold
 A waiting turn has two starts. Its *line start* is what its place gives it, and is the one that rules 1 and 5 are about. Its *likely start* allows for when boats are expected, and can move either way.
 
-1. One boat's larger catch never pushes back another boat's first turn, so entering or correcting a count never does. Clearing one may, as an undo may, but never gives a boat more boxes, or an earlier place, than it had before that count.
+1. One boat's larger catch never pushes back another boat's first turn, so entering or correcting a count never does. Clearing one may, as an undo may, but never gives a boat more boxes, or an earlier place, than it had before that count. A second turn that has started holds the crane like any other, even from a boat that comes in early.
 2. Each boat's turns add up to exactly its real count.
 3. A skipper who raises a declaration gives up their place in line.
 4. A first turn covers only the boxes declared. Any extra goes to the end, in a second turn.
@@ -31,7 +31,8 @@ A waiting turn has two starts. Its *line start* is what its place gives it, and 
 ## Other rules
 - Times are a forecast, and slip while the crane is idle or a turn overruns. Line starts run back to back from the crane's opening, or from now if that's later, and assume that each boat at sea arrives in time.
 - Likely times come from playing the morning forward. Whenever the crane would be open and free, it takes the first turn that's earliest in line among the boats that are in by then, where one with no expected time counts as in. Failing that it takes the earliest second turn that fits, and failing that it waits for the next boat.
-- Likely times lead on every screen, including the start that's offered before reserving or raising. The drawing, the totals and missing the auction go by them. A line start is shown too if it reads differently. The list's order and place numbers are the line's.
+- Likely times lead on every screen. The drawing, the totals and missing the auction go by them. A line start is shown too if it reads differently. The list's order and place numbers are the line's.
+- The start that's offered before reserving is for a boat that's in by then. The one before raising allows for the boat's expected time.
 - A boat at sea may have an expected time, given when it reserves or later. It's a time on the morning's date, read as a plan's times are, and has to be after now and before the morning is over.
 - An expected time stays the same moment through a changed declaration or plan, even one that ends the morning before it. Leaving the line drops it. While there's a count it's ignored and can't change, and clearing the count brings it back.
 - Once its expected time has passed, a boat at sea is shown as overdue, and treated as having given none.
