@@ -1,7 +1,7 @@
 # Notes
 
 ## Open questions about the spec
-None.
+- **Should a boat's last few boxes ever go ahead of a first turn that needs the crane?** The ticket "Take a boat's last few boxes while it's alongside" makes no exception for that. But SPEC.md says that a larger catch never pushes back another boat's first turn, as do rules 1, 4, 6 and 10, and the ticket names none of them. So they stand, and the few boxes only go early if they fit. While any first turn's boat is at the quay, is overdue, gave no time or is due too soon, the boat casts off as before. To change that, those rules have to allow a delay of up to 5 boxes for each boat ahead.
 
 ## Rules that must always hold
 A waiting turn has two starts. Its *line start* is what its place gives it, and is the one that rules 1 and 5 are about. Its *likely start* allows for when boats are expected, and can move either way.
@@ -18,7 +18,9 @@ A waiting turn has two starts. Its *line start* is what its place gives it, and 
 10. Extra boxes never delay a first turn's likely start. It's the same as if no second turn were waiting, and starting one doesn't change it.
 11. Waiting turns' likely times never overlap each other or the turn on the crane, and no boat at sea is likely to start before its expected time.
 12. Giving, changing or removing an expected time changes nobody's place, boxes or line start.
-13. Each person sees and does only what this table says.
+13. Taking a boat's few boxes early changes no other turn's boxes, and the turns that it passes keep their order in the line.
+14. Until a turn starts, the list's order, place numbers and line starts take no account of who's alongside.
+15. Each person sees and does only what this table says.
 
 | Who | Sees | Does |
 |-|-|-|
@@ -30,16 +32,19 @@ A waiting turn has two starts. Its *line start* is what its place gives it, and 
 
 ## Other rules
 - Times are a forecast, and slip while the crane is idle or a turn overruns. Line starts run back to back from the crane's opening, or from now if that's later, and assume that each boat at sea arrives in time.
-- Likely times come from playing the morning forward. Whenever the crane would be open and free, it takes the first turn that's earliest in line among the boats that are in by then, where one with no expected time counts as in. Failing that it takes the earliest second turn that fits, and failing that it waits for the next boat.
-- Likely times lead on every screen. The drawing, the totals and missing the auction go by them. A line start is shown too if it reads differently. The list's order and place numbers are the line's.
+- Likely times come from playing the morning forward. Whenever the crane would be open and free, it takes the first turn that's earliest in line among the boats that are in by then, where one with no expected time counts as in. Failing that it takes the few boxes of the boat that would be alongside if they fit, or else the earliest second turn that fits, and failing that it waits for the next boat.
+- Likely times lead on every screen. The drawing, the totals and missing the auction go by them. A line start is shown too if it reads differently, as "05:30 if every boat is in". While some boat is likely to stay alongside, a second turn's says "if turns go in order" instead, since having every boat in may not bring it about. The list's order and place numbers are the line's.
 - The start that's offered before reserving is for a boat that's in by then. The one before raising allows for the boat's expected time.
-- A boat at sea may have an expected time, given when it reserves or later. It's a time on the morning's date, read as a plan's times are, and has to be after now and before the morning is over.
+- A boat at sea may have an expected time, given when it reserves or later. It's a time on the morning's date, read as a plan's times are, and has to be after now and before the morning is over. The form that changes it starts at the time given so far.
 - An expected time stays the same moment through a changed declaration or plan, even one that ends the morning before it. Leaving the line drops it. While there's a count it's ignored and can't change, and clearing the count brings it back.
 - Once its expected time has passed, a boat at sea is shown as overdue, and treated as having given none.
 - Times are by the morning's own time zone, on a 24-hour clock. A forecast is rounded up to the minute.
 - A turn misses the auction if its last box is ashore after the auction's start. One that ends on the dot is in time.
 - If a boat is still at sea when its turn comes, the next boat at the quay goes ahead, and the late one keeps its place. If it has no expected time, second turns go on waiting, even with the crane idle, until it gets one, has unloaded or is taken off the line.
-- The crew is offered the earliest second turn in line that fits, counting from when the crane is next free, and Start checks that again. Those passed over keep their places. If none fits, the crew is told which boats are awaited, and until when.
+- A boat is *alongside* while its first turn is on the crane, or was the last turn on it, and that follows any undo. A boat with only a second turn never is. Its *few boxes* are a waiting second turn of 5 boxes or fewer, by the count as it stands.
+- Of the second turns that fit, counting from when the crane is next free, the crew is offered the few boxes of the boat that's alongside, or else the earliest in line. Start checks that again. Those passed over keep their places, though one may no longer fit what's left of a gap. If none fits, the crew is told which boats are awaited, and until when.
+- "Next up" says that a boat is alongside only where another turn would otherwise have been offered, and then says nothing of a gap that's too short.
+- A skipper is told to stay alongside whenever their few boxes are likely to follow straight on from their first turn, even if they pass nobody.
 - A boat that comes in early waits for the turn on the crane. Every form that takes an expected time says so.
 - A boat that reserves late goes ahead of every waiting second turn. One that's already on the crane holds it up until it's finished, however large it is.
 - Declaring too much costs nothing, since the turn shrinks when the count comes in. Everyone can see what each boat declared and what it landed.
@@ -47,7 +52,7 @@ A waiting turn has two starts. Its *line start* is what its place gives it, and 
 - Entering a count is what says that a boat is at the quay. Nobody enters one over 24 hours before the crane opens, and a turn can't start without one.
 - A count of 0 gives up a turn that hasn't started, unless it's cleared. Declarations are from 1 to 9,999 boxes, and a box takes from 0.05 to 60 minutes.
 - Once there's a count, the declaration can't change. Once unloading has begun, only the crew can correct the count, and the boat can't leave the line.
-- Second turns go in the order that they were made. One that grows before it has started goes to the end again. One that grows after it has finished keeps its place, should it be undone.
+- Second turns stand in line in the order that they were made. One that grows before it has started goes to the end again. One that grows after it has finished keeps its place, should it be undone.
 - A finished turn that's left with no boxes stays on the board with its times, and doesn't miss the auction. Its boat can't leave or reserve again. Undo, on reaching such a turn, removes it.
 - A first turn that's undone back into the line keeps the boxes that it holds then, and can later grow back only to what it holds at its next start.
 - Clearing a count clears its corrections too, so the boat gets back its whole declaration. A boat whose turns have all been undone hasn't begun unloading, so its count can be cleared.
