@@ -26,8 +26,26 @@ fn fits(morning: Morning, boxes: Count, since: Moment, now: Moment) -> Bool {
   })
 }
 
-// A boat that's still at sea is passed over, and so is a second turn that doesn't fit. Each keeps
-// its place.
+// A boat is alongside while its first turn is on the crane, or was the last turn on it.
+pub fn alongside(morning: Morning) -> Text? {
+  id = try latest(morning)
+  if id.round is :first { id.boat } else { none }
+}
+
+// Casting off and tying up again would take longer than lifting this many.
+pub fn has_few_boxes(second: Turn) -> Bool { second.boxes <= 5 }
+
+// The second turn of the boat that's alongside, if it's only a few boxes. Like any second turn it
+// has to fit, so that it pushes back no first turn.
+pub fn few_boxes_alongside(morning: Morning, now: Moment) -> TurnId? {
+  id = TurnId { boat: try alongside(morning), round: :second }
+  turn = try turn_of(morning, id)
+  may_go = turn.stage is :waiting
+    and has_few_boxes(turn)
+    and fits(morning, turn.boxes, free_at(morning, now), now)
+  if may_go { id } else { none }
+}
+
 pub fn next_up(morning: Morning, now: Moment) -> TurnId? {
   // The crew is always offered a turn if there's one that may go.
   claim every _, landing in morning.landings {
@@ -42,6 +60,12 @@ pub fn next_up(morning: Morning, now: Moment) -> TurnId? {
     }
   }
 
+  few_boxes_alongside(morning, now) else next_in_line(morning, now)
+}
+
+// A boat that's still at sea is passed over, and so is a second turn that doesn't fit. Each keeps
+// its place.
+fn next_in_line(morning: Morning, now: Moment) -> TurnId? {
   has_boat_in = morning.landings.any((_, landing) => is_ready(landing, :first))
   round: Round = if has_boat_in { :first } else { :second }
   since = free_at(morning, now)
@@ -77,8 +101,8 @@ pub fn start(edit morning: Morning, id: TurnId, now: Moment) {
   }
 
   // Nobody who is at the quay, and ahead in the same round, is passed over, except for a second
-  // turn that doesn't fit.
-  claim if succeeds {
+  // turn that doesn't fit, or by the few boxes of the boat that's alongside.
+  claim if succeeds and not is_few_boxes_alongside(old morning, id) {
     every _, other in (old morning).landings {
       if other.count is not none
           and other.turn(id.round) is some(turn)
@@ -178,6 +202,16 @@ pub fn undo(edit morning: Morning, id: TurnId, now: Moment) {
 
 fn set_stage(edit morning: Morning, id: TurnId, stage: Stage, lift: Int) {
   morning.landings[id.boat] = morning.landing(id.boat).with_stage(id.round, stage, lift)
+}
+
+// Whether this is a waiting second turn of 5 boxes or fewer, and its boat's first turn is the
+// latest.
+spec fn is_few_boxes_alongside(morning: Morning, id: TurnId) -> Bool {
+  id.round is :second
+    and latest(morning) == TurnId { boat: id.boat, round: :first }
+    and turn_of(morning, id) is some(turn)
+    and turn.stage is :waiting
+    and turn.boxes <= 5
 }
 
 // Whether this turn is on the crane, or else the crane is free and no turn went on it after this.

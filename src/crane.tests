@@ -95,11 +95,11 @@ test "turns that started before lifts were numbered go by their times, and befor
 // ## Gaps
 
 // The first turns of Auk and Brent are finished at 04:45. Auk's second turn takes 30 minutes, and
-// Brent's, behind it, takes 6. Coot is at sea.
+// Brent's, behind it, takes 9, which is more than a few boxes. Coot is at sea.
 fn waiting_for_coot(expected: Str) -> Morning {
   var morning = three_boats()
   morning.enter_count("auk", 40)
-  morning.enter_count("brent", 14)
+  morning.enter_count("brent", 16)
   morning.set_expected_time("coot", at(expected))
   unload(edit morning, first("auk"), "04:00", "04:30")
   unload(edit morning, first("brent"), "04:30", "04:45")
@@ -110,8 +110,8 @@ test "the earliest second turn that fits is offered, even one that ends on the d
   morning = waiting_for_coot("05:15")
   expect next_up(morning, at("04:45")) == second("auk")
   expect next_up(morning, at("04:45") + 1us) == second("brent")
-  expect next_up(morning, at("05:09")) == second("brent")
-  expect next_up(morning, each(at("05:09") + 1us, at("05:15"), at("05:16"))) is none
+  expect next_up(morning, at("05:06")) == second("brent")
+  expect next_up(morning, each(at("05:06") + 1us, at("05:15"), at("05:16"))) is none
 }
 
 test "a gap is counted from when the crane is next free" {
@@ -127,13 +127,13 @@ test "a second turn that's passed over keeps its place" {
   expect start(edit morning, second("auk"), at("04:45")) fails _
   start(edit morning, second("brent"), at("04:45"))
   undo(edit morning, second("brent"), at("04:46"))
-  expect line(morning, "04:46")[2..] == ["04:46 coot 30", "05:31 auk +20", "06:01 brent +4"]
+  expect line(morning, "04:46")[2..] == ["04:46 coot 30", "05:31 auk +20", "06:01 brent +6"]
 }
 
 test "an undone second turn stays off the crane if it has grown, or a boat is overdue" {
   for (count, now, stage) in [
-    (14, "05:00", Stage.unloading(at("04:45"))),
-    (14, "05:01", Stage.waiting),
+    (16, "05:00", Stage.unloading(at("04:45"))),
+    (16, "05:01", Stage.waiting),
     (20, "04:52", Stage.unloading(at("04:45"))),
     (21, "04:52", Stage.waiting),
   ] {
@@ -143,4 +143,43 @@ test "an undone second turn stays off the crane if it has grown, or a boat is ov
     undo(edit morning, second("brent"), at(now))
     expect turn_of(morning, second("brent"))?.stage == stage
   }
+}
+
+// ## A boat's last few boxes
+
+// As `waiting_for_coot`, but Coot has left the line, and Brent has 4 boxes left, which take 6
+// minutes.
+fn brent_alongside() -> Morning {
+  var morning = waiting_for_coot("05:15")
+  morning.leave("coot")
+  morning.enter_count("brent", 14)
+  morning
+}
+
+test "a boat's few boxes never go ahead of a first turn that needs the crane" {
+  var morning = brent_alongside()
+  expect next_up(morning, at("04:45")) == second("brent")
+  morning.reserve("dunlin", 5, expected_at: at("04:51"))
+  expect next_up(morning, at("04:45")) == second("brent")
+  for expected in [some(at("04:51") - 1us), some(at("04:44")), none] {
+    morning.set_expected_time("dunlin", expected)
+    expect next_up(morning, at("04:45")) is none
+  }
+
+  morning.enter_count("dunlin", 5)
+  expect start(edit morning, second("brent"), at("04:45")) fails _
+  unload(edit morning, first("dunlin"), "04:45", "04:50")
+  expect next_up(morning, at("04:50")) == second("auk")
+}
+
+test "undoing a later first turn puts a boat alongside again" {
+  var morning = brent_alongside()
+  morning.reserve("dunlin", 5)
+  morning.enter_count("dunlin", 5)
+  unload(edit morning, first("dunlin"), "04:45", "04:50")
+  undo(edit morning, first("dunlin"), at("04:50"))
+  expect alongside(morning) == "dunlin"
+  undo(edit morning, first("dunlin"), at("04:50"))
+  morning.leave("dunlin")
+  expect next_up(morning, at("04:50")) == second("brent")
 }

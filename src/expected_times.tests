@@ -191,7 +191,7 @@ pub fn gap_before_brent() -> (Harbor, Skipper, Skipper) {
   (harbor, auk, brent)
 }
 
-fn offered(harbor: Harbor) -> Text? {
+pub fn offered(harbor: Harbor) -> Text? {
   console_of(harbor.crew, march(2)).next.map(it => "{it.listed.boat}'s {it.listed.round.name}")
 }
 

@@ -345,12 +345,12 @@ test "the crew isn't promised a count that would be refused" with scenarios, tes
   })
 }
 
-// Auk has 26 boxes and Brent 14, so each has a second turn, and Auk's is ahead. The crew works the
-// crane for `presses` starts and finishes.
+// Auk has 26 boxes and Brent 16, so each has a second turn, and Auk's goes first. The crew works
+// the crane for `presses` starts and finishes.
 fn crew_after(presses: Int) -> TestClient {
   (_, bo, cy, crew) = crane_open()
   crew.send(Server.line.leave(cy.seen(30)))
-  crew.send(Server.line.enter_count(bo.seen(10), 14))
+  crew.send(Server.line.enter_count(bo.seen(10), 16))
   for press in 0..presses {
     crew.send(
       if press % 2 == 0 {

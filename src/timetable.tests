@@ -190,8 +190,14 @@ fn Model.next_free(self, now: Moment) -> Moment {
 fn Model.next(self, now: Moment) -> TurnId? {
   firsts = @waiting(@firsts)
   if firsts.first_where(it => @counts.has(it.id.boat)) is some(queued) { return queued.id }
-  @waiting(@seconds)
-    .first_where(it => @fits(@next_free(now) + @per_box * it.boxes, firsts, now))?.id
+  fitting =
+    @waiting(@seconds).filter(it => @fits(@next_free(now) + @per_box * it.boxes, firsts, now))
+  (fitting.first_where(it => follows_on(it, @latest())) else fitting.first())?.id
+}
+
+// Whether this second turn is 5 boxes or fewer, and the crane's last turn was its boat's first.
+fn follows_on(second: Queued, last: TurnId?) -> Bool {
+  second.boxes < 6 and last == TurnId { boat: second.id.boat, round: :first }
 }
 
 fn boxes_in(queue: [Queued], boat: Str) -> Int {
@@ -357,6 +363,25 @@ const morning_with_gaps: List<Step> = [
 test "the line agrees with the model from every point in a morning with gaps" (steps: List<Step>) {
   for tick in [1s, 0s] {
     for done in 4..=morning_with_gaps.size { compare(morning_with_gaps[..done] + steps, tick) }
+  }
+}
+
+// Here every boat has extra boxes. Coot's few pass Auk's and Brent's in the gap before Dunlin, and
+// Dunlin's pass them at the end.
+const morning_with_few_boxes: List<Step> = [
+  :reserve(:auk, 2), :reserve(:brent, 2), :reserve(:coot, 2), :reserve(:dunlin, 2),
+  :count(:auk, 8), :count(:brent, 3), :count(:coot, 7), :expect_in(:dunlin, 12),
+  :start_next, :finish_latest, :start_next, :finish_latest, :start_next, :finish_latest,
+  :start_next, :finish_latest, :count(:dunlin, 4), :start_next, :finish_latest, :start_next,
+]
+
+test "the line agrees with the model from every point in a morning with few boxes" (
+  steps: List<Step>,
+) {
+  for tick in [1s, 0s] {
+    for done in 7..=morning_with_few_boxes.size {
+      compare(morning_with_few_boxes[..done] + steps, tick)
+    }
   }
 }
 

@@ -50,8 +50,8 @@ test "a recount is shared between two finished turns, and only the crew saves on
       expect harbor.turns() == [
         "05:00-05:20 Auk {first} finished",
         "05:20-05:40 Brent 20 finished",
-        "05:40-05:42 Auk +{second} finished",
-        "05:42-05:44 Brent +2 finished",
+        "05:40-05:42 Brent +2 finished",
+        "05:42-05:44 Auk +{second} finished",
       ]
     }
   })
