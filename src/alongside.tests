@@ -1,12 +1,12 @@
 // Mornings in which a boat has only a few boxes left while it's alongside.
 import sim
 import server/scenarios
-import ./expected_times { offered }
+import ./expected_times { offered, replan }
 import ./harbor { Harbor, new_morning, reserve }
 import ./landing { Count }
-import ./line { Skipper, race }
+import ./line { Skipper, race, skipper_of }
 import ./main { play }
-import ./mornings { march }
+import ./mornings { Schedule, clock, march }
 import ./quay { next_turn }
 
 // It's 04:00. Auk has declared 20 and counted 40, and then Brent has declared 10.
@@ -54,10 +54,13 @@ test "a correction changes the offer" with scenarios {
     (harbor, _, brent) = both_unloaded()
     harbor.count(brent, 15)
     expect offered(harbor) == "Brent's second"
+    expect harbor.starts() == ["Auk+ 05:35, in line 05:30", "Brent+ 05:30, in line 05:50"]
     harbor.count(brent, 16)
     expect offered(harbor) == "Auk's second"
+    expect harbor.starts() == ["Auk+ 05:30", "Brent+ 05:50"]
     harbor.count(brent, 14)
     expect offered(harbor) == "Brent's second"
+    expect harbor.starts() == ["Auk+ 05:34, in line 05:30", "Brent+ 05:30, in line 05:50"]
   })
 }
 
@@ -70,6 +73,7 @@ test "a boat has cast off once another turn starts, unless that's undone" with s
     expect harbor.starts() == ["Brent+ 05:50"]
     harbor.undo()
     expect offered(harbor) == "Brent's second"
+    expect harbor.starts() == ["Auk+ 05:34, in line 05:31", "Brent+ 05:31, in line 05:51"]
   })
 }
 
@@ -87,5 +91,64 @@ test "a Start and a correction at the same moment go by whichever came first" (s
     expect replies[0].status() == 200 or replies[0].contains("That turn isn't the next one.")
     expect harbor.turns().has("05:30-05:50 Auk +20 unloading") == (replies[0].status() == 200)
     expect offered(harbor) == "Brent's second"
+  })
+}
+
+// ## Likely times
+
+test "likely times allow for a boat's few boxes, and places and line starts don't" with scenarios {
+  play(() => {
+    (harbor, _, _) = both_in()
+    expect harbor.starts()
+      == ["Auk 05:00", "Brent 05:20", "Auk+ 05:33, in line 05:30", "Brent+ 05:30, in line 05:50"]
+    replan(harbor, was => Schedule { ..was, auction: clock("05:40") })
+    expect harbor.board().turns.map(it => (it.place else 0, it.minutes_late))
+      == [(1, 0), (2, 0), (3, 13), (4, 0)]
+  })
+}
+
+test "a boat's few boxes go first in a gap, and the boat at sea is no later" with scenarios {
+  play(() => {
+    (harbor, _, _) = both_in()
+    reserve(skipper_of("Coot", "cy"), 10, expected: "06:30")
+    expect harbor.starts() == [
+      "Auk 05:00", "Brent 05:20", "Coot 06:30, in line 05:30",
+      "Auk+ 05:33, in line 05:40", "Brent+ 05:30, in line 06:00",
+    ]
+    harbor.unload(["05:00", "05:20", "05:30"])
+    expect offered(harbor) == "Brent's second"
+    harbor.start("05:30")
+    expect harbor.starts() == ["Coot 06:30, in line 05:33", "Auk+ 05:33, in line 05:43"]
+  })
+}
+
+test "a turn that's passed may no longer fit its gap" with scenarios {
+  play(() => {
+    (harbor, _, _) = both_in()
+    reserve(skipper_of("Coot", "cy"), 10, expected: "05:52")
+    expect harbor.starts()[2..]
+      == ["Coot 05:52, in line 05:30", "Auk+ 06:02, in line 05:40", "Brent+ 05:30, in line 06:00"]
+  })
+}
+
+test "a boat's few boxes wait their turn if another boat is at the quay" with scenarios {
+  play(() => {
+    ((harbor, _, _), coot) = (both_in(), skipper_of("Coot", "cy"))
+    reserve(coot, 10)
+    harbor.count(coot, 10)
+    expect harbor.starts()
+      == ["Auk 05:00", "Brent 05:20", "Coot 05:30", "Auk+ 05:40", "Brent+ 06:00"]
+    harbor.unload(["05:00", "05:20", "05:30"])
+    expect offered(harbor) == "Coot's first"
+  })
+}
+
+test "a boat that has only a second turn is never alongside" with scenarios {
+  play(() => {
+    (harbor, _, brent) = both_in(brent_counts: 0)
+    harbor.count(brent, 3)
+    expect harbor.starts() == ["Auk 05:00", "Auk+ 05:20", "Brent+ 05:40"]
+    harbor.unload(["05:00", "05:20"])
+    expect offered(harbor) == "Auk's second"
   })
 }

@@ -16,7 +16,7 @@ import ./register { entry_of }
 
 fn saved_time(harbor: Harbor, boat: Skipper) -> Moment? { harbor.seen_time(boat).value.at }
 
-fn replan(harbor: Harbor, change: fn(Schedule) -> Schedule) {
+pub fn replan(harbor: Harbor, change: fn(Schedule) -> Schedule) {
   was = harbor.board().schedule
   _ = signed_in("admin").send(Server.mornings.change(march(2), Edit.of(was, change(was))))
 }
@@ -163,7 +163,7 @@ test "a gap goes to the earliest second turn that fits, even on the dot" with sc
     reserve(auk, 20)
     harbor.count(auk, 45)
     reserve(brent, 10)
-    harbor.count(brent, 15)
+    harbor.count(brent, 16)
     reserve(coot, 30, expected: "05:50")
     expect harbor.starts() == [
       "Auk 05:00", "Brent 05:20", "Coot 05:50, in line 05:30",
@@ -174,7 +174,7 @@ test "a gap goes to the earliest second turn that fits, even on the dot" with sc
       == ["Coot 05:55, in line 05:30", "Auk+ 05:30, in line 06:00", "Brent+ 06:25"]
     harbor.count(auk, 46)
     expect harbor.starts()[2..]
-      == ["Coot 05:55, in line 05:30", "Brent+ 05:30, in line 06:00", "Auk+ 06:25, in line 06:05"]
+      == ["Coot 05:55, in line 05:30", "Brent+ 05:30, in line 06:00", "Auk+ 06:25, in line 06:06"]
   })
 }
 

@@ -24,7 +24,8 @@ pub fn Forecast.new(morning: Morning, now: Moment) -> Forecast {
   claim result.firsts == take_as_they_come(morning.plan, queue(morning, :first, now), now)
 
   firsts = take_as_they_come(morning.plan, queue(morning, :first, now), now)
-  seconds = fill_gaps(morning.plan, queue(morning, :second, now), firsts, free_at(morning, now))
+  (from, alongside) = (free_at(morning, now), crane.alongside(morning))
+  seconds = fill_gaps(morning.plan, queue(morning, :second, now), firsts, from, alongside)
   Forecast { firsts, seconds }
 }
 
@@ -128,9 +129,15 @@ fn take_as_they_come(plan: Plan, firsts: [Queued], now: Moment) -> List<Slot> {
   slots
 }
 
-// Before each first turn, the crane takes the earliest second turn that fits until none does. The
-// rest follow the last first turn.
-fn fill_gaps(plan: Plan, seconds: [Queued], firsts: [Slot], from: Moment) -> List<Slot> {
+// Before each first turn, the crane takes second turns that fit until none does. The rest follow
+// the last first turn.
+fn fill_gaps(
+  plan: Plan,
+  seconds: [Queued],
+  firsts: [Slot],
+  from: Moment,
+  alongside_now: Text?,
+) -> List<Slot> {
   proved require are_in_order(firsts) and every first in firsts { from <= first.start <= first.end }
 
   claim are_in_order(result)
@@ -146,6 +153,7 @@ fn fill_gaps(plan: Plan, seconds: [Queued], firsts: [Slot], from: Moment) -> Lis
   }
 
   var waiting = seconds.list(), slots = List<Slot>(), free = from, passed = 0
+  var alongside = alongside_now
   while not waiting.is_empty() {
     invariant 0 <= passed <= firsts.size and free >= from
     invariant every i, first in firsts {
@@ -165,19 +173,37 @@ fn fill_gaps(plan: Plan, seconds: [Queued], firsts: [Slot], from: Moment) -> Lis
       waiting.has(queued) or any slot in slots { slot.boat == queued.boat }
     }
 
-    next = firsts.get(passed)
-    if waiting.find_where(it => end_of(plan, it.turn, free) <= (next else return true).start)
-        is some(i) {
+    if next_in_gap(plan, waiting, alongside, free, firsts.get(passed)?.start) is some(i) {
       Queued { boat, turn, .. } = waiting.remove(i)
       slots.push(Slot { boat, round: :second, turn, start: free, end: end_of(plan, turn, free) })
       free = end_of(plan, turn, free)
+      alongside = none
     } else {
       free = firsts[passed].end
+      alongside = firsts[passed].boat
       passed += 1
     }
   }
 
   slots
+}
+
+// Of the second turns that fit, it finds the few boxes of the boat that's alongside, or else the
+// earliest.
+fn next_in_gap(
+  plan: Plan,
+  seconds: [Queued],
+  alongside: Text?,
+  from: Moment,
+  until: Moment?,
+) -> Int? {
+  own = seconds.find_where(it => it.boat == alongside and crane.has_few_boxes(it.turn))
+  if own is some(i) and fits(plan, seconds[i].turn, from, until) { return i }
+  seconds.find_where(it => fits(plan, it.turn, from, until))
+}
+
+fn fits(plan: Plan, turn: Turn, from: Moment, until: Moment?) -> Bool {
+  end_of(plan, turn, from) <= (until else return true)
 }
 
 // ## For the claims

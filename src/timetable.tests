@@ -237,8 +237,10 @@ fn Model.likely_rows(self, now: Moment) -> List<Row> {
   var firsts = @waiting(@firsts), seconds = @waiting(@seconds)
   var rows = List<Row>(), start = @next_free(now)
   while firsts.size + seconds.size > 0 {
+    fitting = seconds.filter(it => @fits(start + @per_box * it.boxes, firsts, now))
     taken = firsts.first_where(it => (@due(it.id.boat, now) else start) <= start)
-      else seconds.first_where(it => @fits(start + @per_box * it.boxes, firsts, now))
+      else fitting.first_where(it => follows_on(it, rows.last()?.id else @latest()))
+      else fitting.first()
     if copy taken is some(Queued { id, boxes }) {
       rows.push(Row { id, boxes, stage: "waiting", start, end: start + @per_box * boxes })
       start += @per_box * boxes
@@ -450,13 +452,49 @@ test "the start that's offered at the back is the one that reserving or raising 
   }
 }
 
-test "with no expected times, the likely times are the line's" (
+test "with no expected times, the likely times are the line's, but for the last boat's few boxes" (
   arrivals: List<Arrival>,
   presses: Few,
 ) {
   morning = crowded_morning(arrivals.map(it => Arrival { ..it, minutes_out: none }), presses)
   now = at(each("03:00", "04:10")) + 1500us
-  expect likely_rows_of(morning, now) == rows_of(morning, now).filter(it => it.stage == "waiting")
+  var line = rows_of(morning, now)
+
+  // They go straight after its first turn, and each turn that they pass is later by just their
+  // time.
+  if line.find_last_where(it => it.id.round is :first) is some(last)
+      and line[last + 1..].all(it => it.stage == "waiting")
+      and line.find_last_where(it => it.id.boat == line[last].id.boat) is some(own)
+      and own > last + 1
+      and line[own].boxes <= 5 {
+    (few, start) = (line.remove(own), line[last + 1].start)
+    length = few.end - few.start
+    for i in last + 1..own {
+      line[i].start += length
+      line[i].end += length
+    }
+
+    line.insert(last + 1, Row { ..few, start, end: start + length })
+  }
+
+  expect likely_rows_of(morning, now) == line.filter(it => it.stage == "waiting")
+}
+
+test "if every boat comes in on time, the crew is offered each turn at its likely start" (
+  arrivals: List<Arrival>,
+) {
+  var morning = crowded_morning(arrivals, 1)
+  for row in likely_rows_of(morning, at("04:10")) {
+    for boat, landing in copy morning.landings {
+      if landing.count is none and (landing.expected_at else row.start) <= row.start {
+        morning.enter_count(boat, landing.declared)
+      }
+    }
+
+    expect crane.next_up(morning, row.start) == row.id
+    crane.start(edit morning, row.id, row.start)
+    crane.finish(edit morning, row.id, row.end)
+  }
 }
 
 // ## What a slip must never cost
