@@ -1,7 +1,8 @@
 // Mornings in which a boat has only a few boxes left while it's alongside.
 import sim
-import server/scenarios
-import ./expected_times { offered, replan }
+import test_tabs { BrowserTab, css }
+import server/scenarios { becomes_true, kill, wait }
+import ./expected_times { next_up, offered, replan }
 import ./harbor { Harbor, new_morning, reserve }
 import ./landing { Count }
 import ./line { Skipper, race, skipper_of }
@@ -150,5 +151,109 @@ test "a boat that has only a second turn is never alongside" with scenarios {
     expect harbor.starts() == ["Auk 05:00", "Auk+ 05:20", "Brent+ 05:40"]
     harbor.unload(["05:00", "05:20"])
     expect offered(harbor) == "Auk's second"
+  })
+}
+
+// ## On the page
+
+const reason = "Brent is alongside, with only 3 boxes left."
+const advice = "Stay alongside for your second turn."
+
+fn speaks_of_alongside(tab: BrowserTab) -> Bool {
+  tab.texts(css(".panels")).any(it => it.contains("alongside"))
+}
+
+test "the crew is told why a boat's few boxes are next, and takes them after its first turn"
+    with scenarios, test_tabs {
+  play(() => {
+    (harbor, _, _) = both_in()
+    harbor.unload(["05:00", "05:20"])
+    harbor.start("05:20")
+    tab = harbor.crew.open_tab("/")
+    expect next_up(tab) == ["Brent", "3 boxes, second turn", reason]
+    expect tab.is_disabled("Start Brent")
+    expect harbor.crew.send(Server.quay.start(next_turn(harbor.crew, march(2)))) fails e
+      and e.message.contains("Finish that first")
+
+    for (at, button) in [
+      ("05:30", "Finish Brent"), ("05:30", "Start Brent"), ("05:33", "Finish Brent"),
+    ] {
+      harbor.wait_until(at)
+      tab.click(button)
+    }
+
+    expect harbor.turns()[2] == "05:30-05:33 Brent +3 finished"
+    expect next_up(tab) == ["Auk", "20 boxes, second turn"]
+  })
+}
+
+test "the reason is only given where being alongside changes the offer" with scenarios, test_tabs {
+  play(() => {
+    (harbor, auk, brent) = both_unloaded(brent_counts: 11)
+    reserve(skipper_of("Coot", "cy"), 10, expected: "06:30")
+    tab = harbor.crew.open_tab("/")
+    awaited = "It goes ahead of Coot, still at sea. Coot is awaited at 06:30."
+    expect next_up(tab)[2..] == [awaited, "Brent is alongside, with only 1 box left."]
+
+    // Auk's second turn grows, which puts it behind Brent's.
+    harbor.count(auk, 41)
+    expect becomes_true(5s, () => next_up(tab) == ["Brent", "1 box, second turn", awaited])
+    expect brent.client.open_tab("/", browser: "phone").is_visible(advice)
+  })
+}
+
+test "a Start is refused once a correction has changed the offer, which outlasts a restart"
+    with scenarios, test_tabs {
+  play(() => {
+    (harbor, _, brent) = both_unloaded(brent_counts: 16)
+    tab = harbor.crew.open_tab("/")
+    tab.set_network(:late_request(2s))
+    tab.click("Start Auk")
+    harbor.count(brent, 13)
+    wait(5s)
+    expect tab.has_text(css("body"), "That turn isn't the next one.")
+    expect next_up(tab) == ["Brent", "3 boxes, second turn", reason]
+
+    kill()
+    scenarios.start([])
+    tab.set_network(:ok)
+    tab.reload()
+    expect next_up(tab) == ["Brent", "3 boxes, second turn", reason]
+  })
+}
+
+test "a skipper is told to stay alongside until their few boxes start" with scenarios, test_tabs {
+  play(() => {
+    (harbor, auk, brent) = both_in()
+    (anns, bos) = (auk.client.open_tab("/"), brent.client.open_tab("/", browser: "phone"))
+    expect bos.is_visible(advice) and not speaks_of_alongside(anns)
+    anns.close()
+
+    harbor.unload(["05:00", "05:20", "05:30"])
+    bos.reload()
+    expect bos.is_visible(advice)
+    harbor.start("05:30")
+    expect becomes_true(5s, () => not bos.is_visible(advice))
+  })
+}
+
+test "nothing says that a boat is alongside once it has cast off" with scenarios, test_tabs {
+  play(() => {
+    (harbor, _, brent) = both_unloaded(brent_counts: 16)
+    harbor.start("05:30")
+    harbor.wait_until("05:31")
+    harbor.count(brent, 13)
+    (kits, bos) = (harbor.crew.open_tab("/"), brent.client.open_tab("/", browser: "phone"))
+    for tab in [kits, bos] { expect not speaks_of_alongside(tab) }
+    kits.click("Undo the start")
+    expect kits.is_visible(reason) and becomes_true(5s, () => bos.is_visible(advice))
+  })
+}
+
+test "nobody is told to stay alongside once the morning is over" with scenarios {
+  play(() => {
+    (harbor, _, _) = both_unloaded()
+    harbor.wait_until("19:00")
+    expect not harbor.board().turns.any(it => it.stays_alongside)
   })
 }

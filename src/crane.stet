@@ -63,6 +63,11 @@ pub fn next_up(morning: Morning, now: Moment) -> TurnId? {
   few_boxes_alongside(morning, now) else next_in_line(morning, now)
 }
 
+// Whether the turn that's offered is only next because its boat is alongside.
+pub fn is_next_out_of_order(morning: Morning, now: Moment) -> Bool {
+  next_up(morning, now) != next_in_line(morning, now)
+}
+
 // A boat that's still at sea is passed over, and so is a second turn that doesn't fit. Each keeps
 // its place.
 fn next_in_line(morning: Morning, now: Moment) -> TurnId? {

@@ -390,7 +390,7 @@ test "a boat is shown as overdue once its time has passed, until the morning is 
   })
 }
 
-fn next_up(tab: BrowserTab) -> List<Text> { tab.texts(css(".next-up .big-name, .next-up p")) }
+pub fn next_up(tab: BrowserTab) -> List<Text> { tab.texts(css(".next-up .big-name, .next-up p")) }
 
 test "the crew is told which boats are awaited, and until when" with scenarios, test_tabs {
   play(() => {

@@ -37,6 +37,17 @@ pub fn Forecast.slot(self, boat: Str, round: Round) -> Slot? {
   }
 }
 
+// The boats whose few boxes are likely to follow straight on from their first turn.
+pub fn Forecast.staying_alongside(self, morning: Morning, now: Moment) -> List<Text> {
+  offered = crane.few_boxes_alongside(morning, now)
+  staying = @seconds.filter(it => {
+    it.boat == offered?.boat
+      or (crane.has_few_boxes(it.turn) and @slot(it.boat, :first)?.end == it.start)
+  })
+
+  staying.map(it => copy it.boat)
+}
+
 // The waiting first turns in the order that their boats are in. The crane is busy with them at the
 // same times whichever it takes first, so a start at the back can be read from this without
 // playing the morning again for each boat.

@@ -34,6 +34,7 @@ pub data ListedTurn {
   minutes_late: Int,
   expected: ClockTime?,  // Only a boat at sea has one.
   is_overdue: Bool,
+  stays_alongside: Bool,  // It's a few boxes, which are likely to follow straight on.
 }
 
 pub ListedTurn is fields.Fields
@@ -51,6 +52,7 @@ pub fn list(
   is_over = morning.plan.is_over(now)
   var turns = List<ListedTurn>(), waiting = 0
   (slots, forecast) = (timetable.slots(morning, now), Forecast(morning, now))
+  staying = forecast.staying_alongside(morning, now)
   for done, slot in slots {
     invariant turns.size == done
     invariant every listed in turns { board_claims.shows_truly(listed, morning, clock, now) }
@@ -91,6 +93,7 @@ pub fn list(
       },
       expected: expected.map(at => clock.reading(at)),
       is_overdue: expected is not none and landing.awaited_at(now) is none,
+      stays_alongside: is_in_line and slot.round is :second and staying.has(slot.boat),
     })
   }
 

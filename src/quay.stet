@@ -15,7 +15,11 @@ pub data CraneTurn { date: time.Date, id: TurnId, turn: Turn }
 pub data ConsoleTurn { seen: CraneTurn, listed: ListedTurn }
 
 // `latest` is on the crane, or else is the last turn that was finished.
-pub data CraneConsole { latest: ConsoleTurn?, next: ConsoleTurn? }
+pub data CraneConsole {
+  latest: ConsoleTurn?,
+  next: ConsoleTurn?,
+  is_next_out_of_order: Bool,  // It's only next because its boat is alongside.
+}
 
 pub fn console(
   date: time.Date,
@@ -26,6 +30,7 @@ pub fn console(
   CraneConsole {
     latest: console_turn(date, morning, turns, crane.latest(morning)),
     next: console_turn(date, morning, turns, crane.next_up(morning, now)),
+    is_next_out_of_order: crane.is_next_out_of_order(morning, now),
   }
 }
 

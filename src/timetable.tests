@@ -253,6 +253,16 @@ fn Model.likely_rows(self, now: Moment) -> List<Row> {
   rows
 }
 
+fn Model.staying_alongside(self, now: Moment) -> List<Text> {
+  var boats = List<Text>(), last = @latest()
+  for Row { id, boxes, .. } in @likely_rows(now) {
+    if id.round is :second and follows_on(Queued { id, boxes }, last) { boats.push(id.boat) }
+    last = id
+  }
+
+  boats
+}
+
 // ## The real line
 
 fn apply(edit morning: Morning, step: Step, now: Moment) -> Bool {
@@ -325,6 +335,7 @@ fn compare(steps: [Step], tick: Duration) {
     expect apply(edit morning, step, now) == model.apply(step, now)
     expect rows_of(morning, now) == model.rows(now)
     expect likely_rows_of(morning, now) == model.likely_rows(now)
+    expect Forecast(morning, now).staying_alongside(morning, now) == model.staying_alongside(now)
     expect (crane.next_up(morning, now), crane.latest(morning)) == (model.next(now), model.latest())
     for hull in Hull.all {
       landing = morning.landings.get(hull.name)

@@ -23,7 +23,13 @@ pub view CranePanels(board: Board, console: CraneConsole) {
     <article class="card stack crane-panel next-up">
       <h2>"Next up"</h2>
       if console.next is some(next) {
-        <NextTurn board={board} turn={next} is_busy={@is_busy} key={next.listed.id}/>
+        <NextTurn
+          board={board}
+          turn={next}
+          is_busy={@is_busy}
+          is_out_of_order={console.is_next_out_of_order}
+          key={next.listed.id}
+        />
       } else {
         <p class="idle">{why_nothing_is_next(board.turns)}</p>
       }
@@ -62,7 +68,7 @@ view LatestTurn(turn: ConsoleTurn) {
   }
 }
 
-view NextTurn(board: Board, turn: ConsoleTurn, is_busy: Bool) {
+view NextTurn(board: Board, turn: ConsoleTurn, is_busy: Bool, is_out_of_order: Bool) {
   live decision = calls.deciding_on(turn.seen)
   live listed = turn.listed
   live is_open = board.now.at >= board.opens.at
@@ -74,7 +80,9 @@ view NextTurn(board: Board, turn: ConsoleTurn, is_busy: Bool) {
   if not @at_sea.is_empty() {
     <p class="muted">"It goes ahead of {names(@at_sea)}, still at sea.{when_awaited(@at_sea)}"</p>
   }
-  if not @too_long.is_empty() {
+  if is_out_of_order {
+    <p class="muted">"{@listed.boat} is alongside, with only {boxes(@listed.boxes)} left."</p>
+  } else if not @too_long.is_empty() {
     <p class="muted">"The gap is too short for the extra boxes of {names(@too_long)}."</p>
   }
   <div class="row panel-buttons">

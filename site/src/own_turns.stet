@@ -33,6 +33,9 @@ view OwnTurn(turn: ListedTurn, is_soonest: Bool) {
         "{if turn.round is :first { "First" } else { "Second" }} turn, {boxes(turn.boxes)}"
       </strong>
       <p class="muted">{progress(turn, is_soonest)}</p>
+      if turn.stays_alongside {
+        <p><strong>"Stay alongside for your second turn."</strong></p>
+      }
       if line_start_note(turn.start, turn.line_start) is some(note) {
         <p class="muted">"Your place gives you {note}."</p>
       }
