@@ -237,6 +237,23 @@ test "a skipper is told to stay alongside until their few boxes start" with scen
   })
 }
 
+test "a line start that a boat's few boxes have moved isn't put down to boats at sea"
+    with scenarios, test_tabs {
+  play(() => {
+    (_, _, brent) = both_in()
+    reserve(skipper_of("Coot", "cy"), 10, expected: "06:30")
+    tab = brent.client.open_tab("/")
+    expect tab.texts(css(".line .start")) == ["05:00", "05:20", "06:30", "05:33", "05:30"]
+    expect tab.texts(css(".line .line-start"))
+      == ["05:30 if every boat is in", "05:40 if turns go in order", "06:00 if turns go in order"]
+    expect tab.texts(css(".own-turn p"))[1..] == [
+      "Number 5 in line. Done by about 05:33",
+      advice,
+      "Your place gives you 06:00 if turns go in order.",
+    ]
+  })
+}
+
 test "nothing says that a boat is alongside once it has cast off" with scenarios, test_tabs {
   play(() => {
     (harbor, _, brent) = both_unloaded(brent_counts: 16)

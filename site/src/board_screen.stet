@@ -35,6 +35,8 @@ view MorningScreen(date: time.Date) at "/mornings/{date}" in Shell {
 }
 
 view MorningBoard(board: Board) {
+  live is_anyone_staying = board.turns.any(turn => turn.stays_alongside)
+
   // The forecast moves with the clock, even while nobody saves anything.
   task follow_clock {
     run while not board.is_over
@@ -65,6 +67,7 @@ view MorningBoard(board: Board) {
           soonest={
             board.turns.filter(turn => turn.place is not none).min_by(turn => turn.start.at)?.id
           }
+          is_anyone_staying={@is_anyone_staying}
         />
       }
     </div>
@@ -77,7 +80,7 @@ view MorningBoard(board: Board) {
       if board.console is not none { <AddBoatButton date={board.date} boats={board.boats}/> }
     </header>
     if not board.turns.is_empty() { <Timeline board={board}/> }
-    <LineTable board={board}/>
+    <LineTable board={board} is_anyone_staying={@is_anyone_staying}/>
     if board.console is not none { <EmptyBoats boats={board.boats}/> }
   </section>
   <Logbook date={board.date}/>

@@ -7,14 +7,14 @@ import ../../src/listed_turns { ListedTurn }
 import ./expected_time { ExpectedField, ExpectedTimeDialog, expected_action }
 import ./figure_dialogs { CountDialog, DeclareDialog, confirm_leaving }
 import ./layout { Field }
-import ./wording { boxes, lateness, line_start_note }
+import ./wording { boxes, lateness, line_start_note, turn_start_note }
 
 // `soonest` is the id of the morning's waiting turn that's likely to start first.
-pub view OwnBoatPanel(date: time.Date, boat: BoardBoat, turns: List<ListedTurn>, soonest: Text?) {
+pub view OwnBoatPanel(date: time.Date, boat: BoardBoat, turns: List<ListedTurn>, soonest: Text?, is_anyone_staying: Bool) {
   <article class="card stack own-turns" aria-label={boat.name}>
     <h2>"{boat.name} " <small class="muted">{boat.mark}</small></h2>
     if boat.figures is some(figures) {
-      for turn in turns { <OwnTurn turn={turn} is_soonest={turn.id == soonest}/> }
+      for turn in turns { <OwnTurn turn={turn} is_soonest={turn.id == soonest} is_anyone_staying={is_anyone_staying}/> }
       if turns.is_empty() { <p>"You came in empty, so you have no turn."</p> }
       <Choices boat={boat} figures={figures}/>
     } else if boat.offered.has(:reserve) {
@@ -25,7 +25,7 @@ pub view OwnBoatPanel(date: time.Date, boat: BoardBoat, turns: List<ListedTurn>,
   </article>
 }
 
-view OwnTurn(turn: ListedTurn, is_soonest: Bool) {
+view OwnTurn(turn: ListedTurn, is_soonest: Bool, is_anyone_staying: Bool) {
   <div class="own-turn">
     <strong class="clock big-time">{turn.start.text}</strong>
     <div>
@@ -36,7 +36,7 @@ view OwnTurn(turn: ListedTurn, is_soonest: Bool) {
       if turn.stays_alongside {
         <p><strong>"Stay alongside for your second turn."</strong></p>
       }
-      if line_start_note(turn.start, turn.line_start) is some(note) {
+      if turn_start_note(turn, is_anyone_staying) is some(note) {
         <p class="muted">"Your place gives you {note}."</p>
       }
       if turn.expected is some(expected) {

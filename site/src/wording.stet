@@ -36,6 +36,16 @@ pub fn line_start_note(likely: ClockTime, line_start: ClockTime) -> Text? {
   if line_start.text == likely.text { none } else { "{line_start.text} if every boat is in" }
 }
 
+// A boat that stays alongside moves second turns off their line starts even with every boat in.
+pub fn turn_start_note(turn: ListedTurn, is_anyone_staying: Bool) -> Text? {
+  note = try line_start_note(turn.start, turn.line_start)
+  if is_anyone_staying and turn.round is :second {
+    "{turn.line_start.text} if turns go in order"
+  } else {
+    note
+  }
+}
+
 pub fn lateness(turn: ListedTurn) -> Text {
   "{if turn.status is :finished { "Missed" } else { "Misses" }} the auction by {turn.minutes_late.with_commas()} min"
 }
