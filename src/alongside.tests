@@ -237,6 +237,20 @@ test "a skipper is told to stay alongside until their few boxes start" with scen
   })
 }
 
+test "the crew's form for a boat that's still awaited starts at its time"
+    with scenarios, test_tabs {
+  play(() => {
+    (harbor, _, _) = both_unloaded()
+    reserve(skipper_of("Coot", "cy"), 10, expected: "06:30")
+    tab = harbor.crew.open_tab("/")
+    for button in ["Start Brent", "Actions for Coot", "Change the expected time"] {
+      tab.click(button)
+    }
+
+    expect tab.value("Expected in at") == "06:30"
+  })
+}
+
 test "a line start that a boat's few boxes have moved isn't put down to boats at sea"
     with scenarios, test_tabs {
   play(() => {

@@ -316,6 +316,33 @@ test "the crew gives a boat's time, as it's added or later, until it's in"
   })
 }
 
+test "the form that changes a time starts at the one given so far, by the harbor's clocks"
+    with scenarios, test_tabs {
+  play(() => {
+    (harbor, auk, _) = new_morning()
+    reserve(auk, 20, expected: "06:30")
+    tab = auk.client.open_tab("/")
+    tab.click("Change the expected time")
+    expect tab.value("Expected in at") == "06:30"
+    tab.type("Expected in at", "06:10")
+    for button in ["Cancel", "Change the expected time"] { tab.click(button) }
+    expect tab.value("Expected in at") == "06:30"
+    tab.click("Save the time")
+    expect saved_time(harbor, auk) == at("06:30")
+
+    // In this zone, that moment is on the evening before.
+    harbor.set_time(auk, "06:45")
+    replan(harbor, was => Schedule { ..was, zone: "America/Los_Angeles" })
+    tab.reload()
+    tab.click("Change the expected time")
+    expect tab.has_text(css("dialog"), "Given so far: Mon 1 Mar 22:45.")
+    expect tab.value("Expected in at") == "22:45"
+
+    for button in ["Remove the time", "Give an expected time"] { tab.click(button) }
+    expect tab.value("Expected in at") == ""
+  })
+}
+
 fn notes(tab: BrowserTab) -> List<Text> { tab.texts(css(".line .line-start, .line .expected")) }
 
 test "the line and its totals lead with likely times, and add a line start that differs"

@@ -20,6 +20,7 @@ pub data BoardBoat {
   figures: Figures?,  // It's none if the boat isn't in the line.
   expected: ExpectedTime,
   expected_text: Text?,
+  expected_hour_and_minute: Text?,  // For a time field. `expected_text` may have a day too.
   first_turn_boxes: Int,
   second_turn_boxes: Int,
   first_turn_stage: Stage?,  // It's none if there's no such turn.
@@ -53,6 +54,7 @@ pub fn list(
       figures: landing.map(it => Figures(date, id, it)),
       expected: ExpectedTime { date, boat_id: id, at: landing?.expected_at },
       expected_text: landing?.expected_at.map(at => clock.text(at)),
+      expected_hour_and_minute: landing?.expected_at.map(at => clock.hour_and_minute(at)),
       first_turn_boxes: landing?.first?.boxes else 0,
       second_turn_boxes: landing?.second?.boxes else 0,
       first_turn_stage: landing?.first?.stage,

@@ -6,12 +6,13 @@ import ../../src/listed_boats { BoardBoat }
 import ./layout { Field }
 
 // Every form that takes a time uses this, so that none is without the warning.
-pub view ExpectedField(is_required: Bool = false) {
+pub view ExpectedField(is_required: Bool = false, given: Str = "") {
   <div class="stack expected-field">
     <Field
       label={if is_required { "Expected in at" } else { "Expected in at (optional)" }}
       name="expected"
       type="time"
+      value={given}
       required={is_required}
     />
     <small class="muted">
@@ -44,7 +45,7 @@ pub view ExpectedTimeDialog(boat: BoardBoat, on.close) {
         if boat.expected_text is some(text) { "Given so far: {text}. " }
         "The boat keeps its place, whatever the time."
       </p>
-      <ExpectedField is_required={true}/>
+      <ExpectedField is_required={true} given={boat.expected_hour_and_minute else ""}/>
       <footer>
         if boat.expected_text is not none {
           <button type="button" class="link danger remove-time" on.click={await remove()}>
