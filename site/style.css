@@ -89,7 +89,7 @@ main > .alert { max-width: none; overflow-wrap: anywhere }
 /* On a phone each turn takes two lines, under its times, as on a departure board. */
 @media (width < 46rem) {
   .line table, .line tbody { display: block; min-width: 0 }
-  .line thead, .line colgroup, .line .place, .line .verdict.muted, .line .boxes small, .line .boat-cell small { display: none }
+  .line thead, .line colgroup, .line .place:empty, .line .verdict.muted, .line .boxes small, .line .boat-cell small { display: none }
   .line tbody tr {
     display: grid; gap: .1rem .6rem; align-items: center; height: auto; padding: .6rem .5rem;
     grid-template: "start boat boat menu" "end boxes status menu" ". note note menu" ". verdict verdict menu" / 3.1rem 4.6rem 1fr auto;
@@ -98,6 +98,8 @@ main > .alert { max-width: none; overflow-wrap: anywhere }
   .line tbody td, .line tbody td:first-child { display: block; width: auto; height: auto; padding: 0; border: 0; background: none; box-shadow: none; white-space: normal }
   .line td:nth-child(1) { grid-area: boat }
   .line tbody td:nth-child(2) { display: contents }
+  .line .place { width: auto }
+  .line .place::before { content: "No. " }
   .line .start { grid-area: start }
   .line .line-start { grid-area: note }
   .line .line-start::before { content: "Starts " }

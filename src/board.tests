@@ -26,6 +26,21 @@ pub fn wait_until(client: TestClient, text: Str) {
   wait(march(1).at(mornings.clock(text)) - 1s - now)
 }
 
+test "on a phone, each waiting turn has its place number" with scenarios, test_tabs {
+  set_time_limit(120s)
+  play(() => {
+    tab = three_in_line().1.client.open_tab("/")
+    tab.resize(320, 700)
+    (places, names) = (tab.bounding_boxes(css(".place")), tab.bounding_boxes(css(".boat-name")))
+    expect tab.texts(css(".place")) == ["1", "2", "3"] and places.size == 3
+    for i, place in places {
+      expect place.width > 0.0 and place.x + place.width <= names[i].x
+    }
+
+    expect not tab.overflows_horizontally(css(".line"))
+  })
+}
+
 test "the board shows everyone's times, and follows a count from another device"
     with scenarios, test_tabs {
   play(() => {
