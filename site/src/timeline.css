@@ -1,6 +1,6 @@
 .timeline { --track-height: 2.75rem; margin: 0; display: grid; gap: .5rem }
 /* Its margins leave room for half of an hour's label at each end. */
-.scale { position: relative; margin-inline: 1rem; padding-block: 2.1rem 1.6rem }
+.scale { position: relative; margin-inline: 1rem; padding-block: 2.1rem 1.6rem; isolation: isolate }
 .track { position: relative; height: var(--track-height); border-radius: .375rem; background: var(--muted) }
 
 .block, .key { --fill: var(--primary); --ink: var(--primary-foreground) }
@@ -11,13 +11,15 @@
 .is-finished { --fill: color-mix(in oklab, var(--muted-foreground) 32%, var(--background)); --ink: var(--foreground) }
 
 .block {
-  position: absolute; inset-block: 0; min-width: 3px; container-type: inline-size;
+  position: absolute; inset-block: 0; min-width: 3px;
   display: flex; align-items: center;
   border-radius: .375rem; box-shadow: inset -2px 0 var(--background);
   background: var(--fill); color: var(--ink); font-size: .8rem; font-weight: 600;
   print-color-adjust: exact;
 }
-.block span { padding-inline: .45rem; overflow: hidden; text-overflow: ellipsis; white-space: nowrap }
+/* A name lies over the auction's line and hatching, on a patch of its block's color. */
+.block-name { z-index: 1; flex: 1; display: flex; container-type: inline-size }
+.block span { margin-inline: .25rem; padding-inline: .2rem; border-radius: .2rem; background: var(--fill); overflow: hidden; text-overflow: ellipsis; white-space: nowrap }
 /* The underline has the color of the name, which stands out on any fill and means no stage. */
 .block.is-own, .key.is-own::before { background: linear-gradient(var(--ink) 0 0) 0 85% / 100% 3px no-repeat, var(--fill) }
 @container (width < 2.9rem) { .block span { display: none } }

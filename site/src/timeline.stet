@@ -45,7 +45,7 @@ view Block(board: Board, turn: ListedTurn) {
     style.width="{percent_of(board, turn.end.at - turn.start.at)}%"
     data-tip="{turn.boat}, {turn.start.text} to {turn.end.text}"
   >
-    <span>{turn.boat}</span>
+    <div class="block-name"><span>{turn.boat}</span></div>
   </div>
 }
 
