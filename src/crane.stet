@@ -38,6 +38,12 @@ pub fn has_few_boxes(second: Turn) -> Bool { second.boxes <= 5 }
 // The second turn of the boat that's alongside, if it's only a few boxes. Like any second turn it
 // has to fit, so that it pushes back no first turn.
 pub fn few_boxes_alongside(morning: Morning, now: Moment) -> TurnId? {
+  claim if result is some(id) {
+    is_few_boxes_alongside(morning, id)
+      and turn_of(morning, id) is some(turn)
+      and fits_gap(morning, turn, free_at(morning, now), now)
+  }
+
   id = TurnId { boat: try alongside(morning), round: :second }
   turn = try turn_of(morning, id)
   may_go = turn.stage is :waiting
@@ -60,6 +66,20 @@ pub fn next_up(morning: Morning, now: Moment) -> TurnId? {
     }
   }
 
+  // The few boxes of the boat that's alongside come first, if they fit.
+  claim every id: TurnId {
+    if is_few_boxes_alongside(morning, id)
+        and turn_of(morning, id) is some(turn)
+        and fits_gap(morning, turn, free_at(morning, now), now) {
+      result == id
+    }
+  }
+
+  // However few its boxes, no second turn is offered while a boat at the quay waits for its first.
+  claim every _, landing in morning.landings {
+    if landing.count is not none and landing.first?.stage == :waiting { result?.round == :first }
+  }
+
   few_boxes_alongside(morning, now) else next_in_line(morning, now)
 }
 
@@ -71,6 +91,10 @@ pub fn is_next_out_of_order(morning: Morning, now: Moment) -> Bool {
 // A boat that's still at sea is passed over, and so is a second turn that doesn't fit. Each keeps
 // its place.
 fn next_in_line(morning: Morning, now: Moment) -> TurnId? {
+  claim if result is some(id) {
+    is_waiting(turn_of(morning, id)) and is_earliest(morning, id, free_at(morning, now), now)
+  }
+
   has_boat_in = morning.landings.any((_, landing) => is_ready(landing, :first))
   round: Round = if has_boat_in { :first } else { :second }
   since = free_at(morning, now)
@@ -98,6 +122,10 @@ pub fn start(edit morning: Morning, id: TurnId, now: Moment) {
     moves_only(old morning, morning, id, :unloading(now), next_lift(old morning))
   }
 
+  claim if succeeds {
+    next_up(old morning, now) == id and is_waiting(turn_of(old morning, id))
+  }
+
   // A free crane doesn't refuse the turn that's next.
   claim if next_up(old morning, now) == id
       and not is_busy(old morning)
@@ -107,15 +135,8 @@ pub fn start(edit morning: Morning, id: TurnId, now: Moment) {
 
   // Nobody who is at the quay, and ahead in the same round, is passed over, except for a second
   // turn that doesn't fit, or by the few boxes of the boat that's alongside.
-  claim if succeeds and not is_few_boxes_alongside(old morning, id) {
-    every _, other in (old morning).landings {
-      if other.count is not none
-          and other.turn(id.round) is some(turn)
-          and turn.stage is :waiting
-          and (id.round is :first or fits_gap(old morning, turn, now, now)) {
-        turn_of(old morning, id) is some(own) and own.ticket <= turn.ticket
-      }
-    }
+  claim if succeeds {
+    is_earliest(old morning, id, now, now) or is_few_boxes_alongside(old morning, id)
   }
 
   if now < morning.plan.opens_at { fail calls.invalid("The crane isn't open yet.") }
@@ -124,6 +145,8 @@ pub fn start(edit morning: Morning, id: TurnId, now: Moment) {
   }
 
   if next_up(morning, now) != id { fail calls.invalid("That turn isn't the next one.") }
+  prove free_at(morning, now) == now
+
   set_stage(edit morning, id, :unloading(now), next_lift(morning))
 }
 
@@ -207,6 +230,18 @@ pub fn undo(edit morning: Morning, id: TurnId, now: Moment) {
 
 fn set_stage(edit morning: Morning, id: TurnId, stage: Stage, lift: Int) {
   morning.landings[id.boat] = morning.landing(id.boat).with_stage(id.round, stage, lift)
+}
+
+// Whether no turn that could start at `since` is ahead of this one in its round.
+spec fn is_earliest(morning: Morning, id: TurnId, since: Moment, now: Moment) -> Bool {
+  every _, other in morning.landings {
+    if other.count is not none
+        and other.turn(id.round) is some(turn)
+        and turn.stage is :waiting
+        and (id.round is :first or fits_gap(morning, turn, since, now)) {
+      turn_of(morning, id) is some(own) and own.ticket <= turn.ticket
+    }
+  }
 }
 
 // Whether this is a waiting second turn of 5 boxes or fewer, and its boat's first turn is the

@@ -27,6 +27,8 @@ pub proof fn starting_a_second_delays_no_first_turn(before: Morning, boat: Str, 
   if with_second_started(before, boat, now) is some(after) {
     prove differ_only_in_second_turns(before, after)
     prove free_at(before, now) == now
+    turn = before.landings.get(boat)?.second else never
+    prove free_at(after, now) == now + unloading_ms(before.plan, turn.boxes) * 1ms
     prove every _, landing in before.landings {
       if landing.first?.stage == :waiting {
         landing.awaited_at(now) is some(at) and at >= free_at(after, now)

@@ -10,11 +10,19 @@ import ./layout { Field }
 import ./wording { boxes, lateness, line_start_note, turn_start_note }
 
 // `soonest` is the id of the morning's waiting turn that's likely to start first.
-pub view OwnBoatPanel(date: time.Date, boat: BoardBoat, turns: List<ListedTurn>, soonest: Text?, is_anyone_staying: Bool) {
+pub view OwnBoatPanel(
+  date: time.Date,
+  boat: BoardBoat,
+  turns: List<ListedTurn>,
+  soonest: Text?,
+  is_anyone_staying: Bool,
+) {
   <article class="card stack own-turns" aria-label={boat.name}>
     <h2>"{boat.name} " <small class="muted">{boat.mark}</small></h2>
     if boat.figures is some(figures) {
-      for turn in turns { <OwnTurn turn={turn} is_soonest={turn.id == soonest} is_anyone_staying={is_anyone_staying}/> }
+      for turn in turns {
+        <OwnTurn turn={turn} is_soonest={turn.id == soonest} is_anyone_staying={is_anyone_staying}/>
+      }
       if turns.is_empty() { <p>"You came in empty, so you have no turn."</p> }
       <Choices boat={boat} figures={figures}/>
     } else if boat.offered.has(:reserve) {
