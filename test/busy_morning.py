@@ -56,7 +56,12 @@ def check_board(date):
     print(f"a board of {len(turns)} turns took {time.monotonic() - began:.3f} s")
     expected = [(f"B{number}", boxes) for boxes in (10, 3) for number in range(BOATS)]
     assert [(turn["boat"], turn["boxes"]) for turn in turns] == expected
-    assert all(turn["end"]["at"] == later["start"]["at"] for turn, later in zip(turns, turns[1:]))
+
+    # Only the last boat's few boxes can follow straight on, since they hold up no first turn.
+    assert [turn for turn in turns if turn["stays_alongside"]] == turns[-1:]
+    played = turns[:BOATS] + turns[-1:] + turns[BOATS:-1]
+    assert all(turn["end"]["at"] == later["start"]["at"] for turn, later in zip(played, played[1:]))
+    assert [turn["line_start"] for turn in turns[: BOATS + 1]] == [turn["start"] for turn in played[: BOATS + 1]]
 
 
 def send_half_to_sea(date):
