@@ -9,6 +9,11 @@ A likely start is only a forecast, and that's its limit: **it can move either wa
 
 A second turn may start while first turns wait, if it would end before any of their boats is expected. A boat that then comes in early waits for it, as does one whose time is brought forward, or that reserves meanwhile.
 
+## A boat's last few boxes
+A boat is *alongside* while its first turn is on the crane, or was the last turn on it. If its second turn is 5 boxes or fewer, that's offered ahead of the other second turns, so the boat needn't cast off. Likely times allow for this, and its skipper is told to stay alongside. Places and line starts don't change until it starts, and a second turn's line start meanwhile reads "05:30 if turns go in order".
+
+**The few boxes never go ahead of a first turn that needs the crane,** since a larger catch mustn't push one back. So they follow straight on only after the last first turn, or in a gap before a boat is expected. NOTES.md asks whether that's what is wanted.
+
 ## Putting a wrong count right
 The app can't know whether recounted boxes are already ashore, so it goes by these rules, and they're its limit.
 - Until the morning is over, the crew can save any count from 0 to 9,999, unless it would empty or enlarge the turn that's on the crane. They finish or undo that turn first.
@@ -57,26 +62,28 @@ For the functions that decide, which the mutations are only tested to call:
 - A count can be cleared exactly when the boat has one and hasn't begun unloading. It gets back its whole declaration and any place that was kept, and has no second turn. Each first turn behind it then waits longer by just the boxes that are given back, and no other first turn does.
 - A smaller count or declaration, before unloading begins, shortens the wait in line of each first turn behind it by all the time that's saved.
 - A waiting turn's wait in line includes the whole of each waiting turn ahead of it, and a second turn is behind every first turn. It starts just as the waiting turn directly ahead ends, and has no wait if the crane is free and none is ahead.
-- A turn only starts on a crane that's open and free, with no boat at the quay ahead of it, apart from second turns that don't fit. If a turn may go, one is offered, and an open, free crane takes it.
+- A turn only starts on a crane that's open and free, with no boat at the quay ahead of it, apart from second turns that don't fit, or that a boat's few boxes pass while it's alongside. If a turn may go, one is offered, and an open, free crane takes that one and no other.
+- If a boat that's alongside has a second turn of 5 boxes or fewer waiting, and it fits, that's the one that's offered. No second turn is offered while a boat at the quay waits for its first. Starting the few boxes changes no other turn's boxes or order in line, as with any start.
 - A turn can be finished exactly when it's on the crane. Only the turn on the crane can be undone, or else the one that was last on it. Starting, finishing and undoing each change that turn's stage and its place in the crane's order, and nothing else, except that undoing an empty turn removes it. Undoing a second turn's finish puts it back on the crane exactly if it still fits, counting from its recorded start.
 - The skipper of an admitted boat isn't refused permission to reserve, declare, give a time, count or leave before it begins unloading. Nor is a suspended boat's, to lower, give a time, count or leave.
 - A saved phone number can be opened only for its skipper, the crew or a harbor master. The count of waiting boats is 0 for anyone but a harbor master.
 
-The proofs stop at the server's reply, and trust Stet's store. Those for every mutation are about changes, so they say nothing of rows that an earlier release saved. A line start can still slip for other reasons than a count, such as an idle crane, an overrun, an undo, a cleared count, a new plan, or a first or second turn going ahead of a boat at sea.
+The proofs stop at the server's reply, and trust Stet's store. Those for every mutation are about changes, so they say nothing of rows that an earlier release saved. A line start can still slip for other reasons than a count, such as an idle crane, an overrun, an undo, a cleared count, a new plan, a first or second turn going ahead of a boat at sea, or a boat's few boxes going ahead of other second turns.
 
 ## What's checked on every change
 The rules for every mutation are also checked before anything is saved. So are two that aren't proved: only a harbor master sets someone else's name, or changes someone else's phone number. That a boat's turns add up is a `where` on the saved type, so no other value can be saved.
 
 ## What's only tested
-- Everything on the page, including its totals and drawing.
-- That likely times are just those of playing the morning forward, and are the line's if no boat has an expected time.
+- Everything on the page, including its totals and drawing. That a name is drawn over the auction's line was only checked in pictures.
+- That likely times are just those of playing the morning forward, and are the line's if no boat has an expected time, but for the last boat's few boxes.
+- Who's told to stay alongside, and when the crew is given that as the reason.
 - How a time is read and put into words, in the harbor's zone. Also the board's order, places and statuses, who's shown as overdue, how many minutes a turn is late by, and the start that's offered to a boat before it reserves or raises.
 - That data from an earlier release follows the rules for putting a count right. Tests build such rows by hand.
 - That each change is written in the logbook, and its wording.
 - Which spellings count as the same registration.
 - Who may read what: that a newcomer can't see the line, that email addresses and waiting boats stay hidden, and that someone who is disabled or demoted loses their access.
 
-A plain model of the line has to agree with the real one through generated mornings, with turns on the crane, expected times, gaps, corrected and cleared counts, undos, new plans and a clock that's set back. Eight races each run from 128 seeds under `--thorough`. Other tests have stale screens, lost replies, crashes, and a morning of 200 boats.
+A plain model of the line has to agree with the real one through generated mornings, with turns on the crane, expected times, gaps, boats alongside, corrected and cleared counts, undos, new plans and a clock that's set back. Nine races each run from 128 seeds under `--thorough`. Other tests have stale screens, lost replies, crashes, and a morning of 200 boats.
 
 The access test prints two "not tested" notes, since it looks for a name in `register/waiting_count`'s reply, which is a number, and for a read that takes an id, which this app doesn't have. src/access.tests has scenes for both.
 
