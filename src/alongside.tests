@@ -227,13 +227,13 @@ test "a skipper is told to stay alongside until their few boxes start" with scen
     (harbor, auk, brent) = both_in()
     (anns, bos) = (auk.client.open_tab("/"), brent.client.open_tab("/", browser: "phone"))
     expect bos.is_visible(advice) and not speaks_of_alongside(anns)
-    anns.close()
+    for tab in [anns, bos] { tab.close() }
 
     harbor.unload(["05:00", "05:20", "05:30"])
-    bos.reload()
-    expect bos.is_visible(advice)
+    later = brent.client.open_tab("/", browser: "phone")
+    expect later.is_visible(advice)
     harbor.start("05:30")
-    expect becomes_true(5s, () => not bos.is_visible(advice))
+    expect becomes_true(5s, () => not later.is_visible(advice))
   })
 }
 
