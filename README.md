@@ -3,7 +3,7 @@
 A fishing harbor's unloading order for the morning auction. Skippers reserve a turn for the boxes that they expect, and enter the real count on arrival. A small catch brings the boats behind it forward, and any extra gets a second turn at the end. A boat at sea can say when it'll be in, and second turns use the gaps that leaves. The quay crew starts and finishes turns, and every screen shows which will miss the auction. NOTES.md has the rules, and who may do what.
 
 ## Likely times and line starts
-Every screen leads with a turn's *likely start*, from playing the morning forward with each boat in at its expected time. A boat that gave no time, or is overdue, counts as in. Where it differs, the *line start* is shown too, as "05:30 if every boat is in". That's what the turn's place gives it, and it's the start that no count pushes back.
+Every screen leads with a turn's *likely start*, from playing the morning forward with each boat in at its expected time. A boat that gave no time, or is overdue, counts as in. Where it differs, the *line start* is shown too, as "05:30 if every boat is in". That's what the turn's place gives it, and for a first turn it's the start that no count pushes back.
 
 A likely start is only a forecast, and that's its limit: **it can move either way.** A boat ahead may come in early or change its time, or a small catch may free the crane before a boat is in, and let a longer turn go ahead of it.
 
@@ -38,46 +38,60 @@ Harbor masters can demote or disable each other.
     stet accept            # records the saved types, after they change
 
 ## What's proved
-For every mutation, including any that's added later:
-- When one boat's declaration or count changes, or its count is shared out again, no other boat's first turn has longer to wait for its line start. The only exception is a cleared count.
-- A first turn that's new, that grows before it has finished, or whose declaration is raised goes behind every other first turn. A second turn that's new, or that grows before it has finished, goes behind every other second turn. Any other turn keeps its place, and so does a first turn that's given back by clearing a count. That place is held through a count of 0, and new turns go behind it. If an earlier release kept none, the boat goes to the back.
-- A turn that has started only grows once it has finished, and a first turn no further than what it held when it started. It's only removed if it's finished and was already empty, and never by a count. A count leaves its stage and times alone, and a recorded time stays as it is until the turn is taken back a stage or removed.
-- A turn only goes on the crane if no other turn of that morning is on it, and a second turn only if it fits: every waiting first turn's boat is at sea, isn't overdue, and is expected no earlier than it would end. Turns keep the order in which they went on it, whatever the clock says.
-- A new expected time is after now, and before the morning is over. While a boat is in the line, its time only changes if it has no count, and nothing else in the morning changes with it. So it outlasts a declaration, a count, a clearing and a new plan, and moves no place, box or line start.
-- While a boat is in the line, only its skipper changes its declaration. Nobody does from a count's entry to its clearing, so clearing never gives a boat more boxes, or an earlier place, than it had. Only the crew clears a count.
-- A skipper changes only their own boats' turns and expected times, and only until they begin unloading. Only an admitted boat can reserve, and not while a boat with the same registration is in that line. A suspended boat's declaration is never raised, and it never moves from a place that it holds.
-- Only a harbor master plans a morning, admits a boat or suspends one. A morning is only added or called off with an empty line, and never changes while the server's clock says that it's over.
-- A boat that was admitted is never removed, renamed or given to another skipper.
+**The promises about waiting are about line starts,** unless they name likely times. A line start can still slip for other reasons than a count: an idle crane, an overrun, an undo, a cleared count, a new plan, a turn going ahead of a boat at sea, or a boat's few boxes going ahead of other second turns. In particular, a second turn that's on the crane holds up a boat that then reserves or comes in early.
+
+A second turn *fits* if every boat that's waiting for its first turn is at sea, isn't overdue, and is expected no earlier than that second turn would end.
+
+The proofs stop at the server's reply, and trust Stet's store.
+
+### Of every change that's saved
+These also cover any kind of change that's added later. They say what can't happen, and say nothing of rows that an earlier release saved.
+- One boat's declaration or count never makes another boat's first turn wait longer, unless that count is being cleared.
+- A first turn goes behind all the other first turns if it's new, if its declaration is raised, or if it grows before it has finished, other than by clearing a count. A second turn goes behind all the other second turns if it's new, or grows before it has finished. Every other turn keeps its place.
+- A boat's place is held through a count of 0, and clearing a count gives back its first turn in that place. If an earlier release held none, the boat goes to the back.
+- Only the crew clears a count, and that never gives a boat more boxes, or an earlier place, than it had before the count.
+- A turn never grows while it's on the crane. A finished first turn never grows past what it held when it started.
+- A count never removes, finishes or undoes a turn that has started. Nothing else removes one either, unless it's finished and empty. Its recorded times stay until it's undone or removed.
+- A morning has one turn on the crane at a time, and a second turn only goes on if it fits. Turns keep the order in which they went on, whatever the clock says.
+- A new expected time is after now, and before the morning is over. While a boat is in the line, its time only changes if it has no count, and nothing else changes with it. So it moves no place, box or line start, and it outlasts a declaration, a count and a new plan.
+- While a boat is in the line, only its skipper changes its declaration, and only while it has no count.
+- A skipper changes only their own boats' turns and expected times, and only until they begin unloading.
+- Only an admitted boat can reserve, and not while a boat with the same registration is in that line. A suspended boat never raises its declaration, and its first turn never moves from a place that it holds.
+- Only a harbor master plans a morning, admits a boat or suspends one. A boat that was admitted is never removed, renamed or given to another skipper.
+- A morning is only added or called off with an empty line. It never changes while the server's clock says that it's over.
 - No entry in the logbook is changed or removed.
 
-For every board that the server sends:
-- It lists each of the morning's turns, and no other, with its boxes, its start and its end. A waiting turn's line start is when its wait is up, counting from the crane's opening or from now. Until the morning is over, both of its starts are printed as the next whole minute, and a turn is marked as missing the auction exactly if it has boxes and ends, or is likely to, after the auction's start.
-- So between two boards for the same moment, one from before a boat's declaration or count changed and one from after, no other boat's waiting first turn has a later line start, exactly or to the minute, unless that count was cleared.
-- A waiting turn's likely times span all of its boxes, and overlap no other waiting turn's. They come after the crane's opening, now, the turn on the crane, and the time that its boat gave if that's at sea.
-- At any one moment, every first turn's likely times are the same whichever second turns are waiting, and the same just after one has started as just before. That they're as early as they can be is only tested.
+### Of every board that the server sends
+- It lists all of the morning's turns and no others, each with its boxes, start and end.
+- A waiting turn's line start is when its wait is up, counting from the crane's opening, or from now if that's later. So at the moment that one boat's declaration or count changes, no other boat's first turn is shown a later line start, unless that count is being cleared.
+- A waiting turn's likely times allow for all of its boxes, and overlap no other waiting turn's. They're never before the crane opens, before now, before the turn on the crane ends, or before a boat at sea said that it would be in. That they're no later than they should be is only tested.
+- Waiting second turns make no difference to any first turn's likely times. Starting one doesn't change them at that moment either.
+- Until the morning is over, a turn is marked as missing the auction exactly if it has boxes and ends, or is likely to, after the auction's start. A waiting turn's starts are shown rounded up to the minute.
 
-For the functions that decide, which the mutations are only tested to call:
-- The line takes any count for a boat that's in it, unless that would empty or enlarge the turn on the crane. Its turns then add up to exactly that count, with the first filled first, and no more in it than was declared. The limits that are worked out for the count dialog are just those.
-- While a boat's first turn is finished and its second isn't on the crane, a wrong count and then the real one leave the same boxes in each turn as the real one alone.
-- A count can be cleared exactly when the boat has one and hasn't begun unloading. It gets back its whole declaration and any place that was kept, and has no second turn. Each first turn behind it then waits longer by just the boxes that are given back, and no other first turn does.
-- A smaller count or declaration, before unloading begins, shortens the wait in line of each first turn behind it by all the time that's saved.
-- A waiting turn's wait in line includes the whole of each waiting turn ahead of it, and a second turn is behind every first turn. It starts just as the waiting turn directly ahead ends, and has no wait if the crane is free and none is ahead.
-- A turn only starts on a crane that's open and free, with no boat at the quay ahead of it, apart from second turns that don't fit, or that a boat's few boxes pass while it's alongside. If a turn may go, one is offered, and an open, free crane takes that one and no other.
-- If a boat that's alongside has a second turn of 5 boxes or fewer waiting, and it fits, that's the one that's offered. No second turn is offered while a boat at the quay waits for its first. Starting the few boxes changes no other turn's boxes or order in line, as with any start.
-- A turn can be finished exactly when it's on the crane. Only the turn on the crane can be undone, or else the one that was last on it. Starting, finishing and undoing each change that turn's stage and its place in the crane's order, and nothing else, except that undoing an empty turn removes it. Undoing a second turn's finish puts it back on the crane exactly if it still fits, counting from its recorded start.
-- The skipper of an admitted boat isn't refused permission to reserve, declare, give a time, count or leave before it begins unloading. Nor is a suspended boat's, to lower, give a time, count or leave.
-- A saved phone number can be opened only for its skipper, the crew or a harbor master. The count of waiting boats is 0 for anyone but a harbor master.
-
-The proofs stop at the server's reply, and trust Stet's store. Those for every mutation are about changes, so they say nothing of rows that an earlier release saved. A line start can still slip for other reasons than a count, such as an idle crane, an overrun, an undo, a cleared count, a new plan, a first or second turn going ahead of a boat at sea, or a boat's few boxes going ahead of other second turns.
+### Of the functions that decide
+It's only tested that each request goes through these functions, and that "Next up" shows the turn that they offer.
+- A boat in the line can be given any count, unless that would empty or enlarge the turn on the crane. The count dialog's limits are worked out to be just those.
+- The boat's turns then add up to exactly that count. The first turn takes as much as "Putting a wrong count right" allows, and never more than was declared.
+- If a boat's first turn has finished and its second isn't on the crane, a wrong count followed by the real one leaves the same boxes in each turn as the real one alone. The second turn may have lost its place.
+- A count can be cleared exactly when the boat has one and hasn't begun unloading. The boat gets back its whole declaration, and has no second turn. The first turns behind it wait longer by just the boxes that are given back, and no other first turn does.
+- When a count or a lower declaration shrinks a waiting first turn, the first turns behind it gain all the time that's saved.
+- A turn waits for the whole of each waiting turn ahead of it, and a second turn is behind every first turn. It's due just as the one directly ahead ends, or at once if the crane is free and none is ahead.
+- If any turn may go, one is offered. Only that turn can start, and it can exactly when the crane is open and free.
+- The turn that starts is the earliest first turn whose boat is at the quay. If there's none, it's the few boxes of the boat that's alongside, if they fit, or else the earliest second turn that fits.
+- Starting, finishing or undoing a turn changes no turn's boxes or order in line. A turn that a few boxes have passed may no longer fit its gap, though, and a shorter one behind it may then go first.
+- A turn can be finished exactly when it's on the crane. Only the turn on the crane can be undone, or else the one that was last on it.
+- Undoing an empty turn removes it. Undoing a second turn's finish puts it back on the crane if it still fits, counting from its recorded start, and otherwise in the line.
+- Until their boat begins unloading, a skipper who can see the morning has permission to lower its declaration, give a time, enter its count and leave. If it's admitted, they may also reserve and raise.
+- A phone number is only ever looked up for the skipper who saved it, the crew or a harbor master. The menu's count of boats waiting to be admitted is 0 for anyone but a harbor master.
 
 ## What's checked on every change
-The rules for every mutation are also checked before anything is saved. So are two that aren't proved: only a harbor master sets someone else's name, or changes someone else's phone number. That a boat's turns add up is a `where` on the saved type, so no other value can be saved.
+The rules for every change are also checked before anything is saved. So are two that aren't proved: only a harbor master sets someone else's name, or changes someone else's phone number. That a boat's turns add up is a `where` on the saved type, so no other value can be saved.
 
 ## What's only tested
 - Everything on the page, including its totals and drawing. That a name is drawn over the auction's line was only checked in pictures.
 - That likely times are just those of playing the morning forward, and are the line's if no boat has an expected time, but for the last boat's few boxes.
 - Who's told to stay alongside, and when the crew is given that as the reason.
-- How a time is read and put into words, in the harbor's zone. Also the board's order, places and statuses, who's shown as overdue, how many minutes a turn is late by, and the start that's offered to a boat before it reserves or raises.
+- How a time is read and put into words, in the harbor's zone. Also the board's order, places, statuses and boat names, who's shown as overdue, how many minutes a turn is late by, and the start that's offered to a boat before it reserves or raises.
 - That data from an earlier release follows the rules for putting a count right. Tests build such rows by hand.
 - That each change is written in the logbook, and its wording.
 - Which spellings count as the same registration.
