@@ -1,0 +1,88 @@
+// The crew is asked before a finish is undone, and told what that will do.
+import test_tabs { BrowserTab, css }
+import server/scenarios { becomes_true, wait }
+import ./board { totals }
+import ./harbor { Harbor, new_morning, reserve }
+import ./line { Skipper, skipper_of }
+import ./main { play }
+
+// It's 05:10. Golden Harvest has landed 10 boxes, and its second turn of 20 is on the crane. Brent
+// hasn't reserved.
+fn second_turn_on_crane() -> (Harbor, Skipper, Skipper) {
+  ((harbor, _, brent), harvest) = (new_morning(), skipper_of("Golden Harvest", "gus"))
+  reserve(harvest, 10)
+  harbor.count(harvest, 30)
+  harbor.unload(["05:00", "05:10"])
+  harbor.start("05:10")
+  (harbor, harvest, brent)
+}
+
+fn come_in(harbor: Harbor, boat: Skipper) {
+  reserve(boat, 10)
+  harbor.count(boat, 10)
+}
+
+fn question(tab: BrowserTab) -> Text { tab.texts(css("dialog .outcome")).join("") }
+
+const back_on_crane = "Golden Harvest's turn would go back on the crane."
+const back_in_line = "Golden Harvest's turn would go back in the line and lose its times."
+
+test "a second tap after Finish only asks, and the turn is undone once the crew agrees"
+    with scenarios, test_tabs {
+  play(() => {
+    (harbor, _, brent) = second_turn_on_crane()
+    harbor.wait_until("05:11")
+    come_in(harbor, brent)
+    harbor.wait_until("05:30")
+    tab = harbor.crew.open_tab("/")
+    tab.resize(390, 800)
+    tab.click("Finish Golden Harvest")
+    wait(600ms)
+    tab.click("Undo the finish")
+    expect harbor.turns()[1] == "05:10-05:30 Golden Harvest +20 finished"
+    expect question(tab) == back_in_line
+
+    tab.click("Cancel")
+    expect harbor.turns()[1] == "05:10-05:30 Golden Harvest +20 finished"
+    expect totals(tab)[2] == "30 of 40"
+    expect harbor.last_entry() == "Golden Harvest's second turn finished."
+
+    for button in ["Undo the finish", "Undo it"] { tab.click(button) }
+    expect totals(tab)[2] == "10 of 40" and tab.is_enabled("Start Brent")
+    expect harbor.starts() == ["Brent 05:30", "Golden Harvest+ 05:40"]
+    expect tab.count(css("dialog")) == 0
+  })
+}
+
+test "the question follows a boat that comes in while it's open" with scenarios, test_tabs {
+  play(() => {
+    (harbor, _, brent) = second_turn_on_crane()
+    harbor.finish("05:30")
+    tab = harbor.crew.open_tab("/")
+    tab.click("Undo the finish")
+    expect question(tab) == back_on_crane
+    come_in(harbor, brent)
+    expect becomes_true(5s, () => question(tab) == back_in_line)
+  })
+}
+
+test "a first turn would go back on the crane, or be removed once it's empty"
+    with scenarios, test_tabs {
+  play(() => {
+    (harbor, auk, _) = new_morning()
+    reserve(auk, 20)
+    harbor.count(auk, 20)
+    harbor.unload(["05:00", "05:20"])
+    tab = harbor.crew.open_tab("/")
+    tab.click("Undo the finish")
+    expect question(tab) == "Auk's turn would go back on the crane."
+    tab.click("Undo it")
+    expect tab.texts(css(".on-crane .summary"))[0].starts_with("20 boxes since 05:00,")
+
+    tab.click("Finish Auk")
+    harbor.count(auk, 0)
+    wait(5s)
+    tab.click("Undo the finish")
+    expect question(tab) == "Auk's turn has no boxes, so it would be removed."
+  })
+}
