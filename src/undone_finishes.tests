@@ -3,6 +3,7 @@ import test_tabs { BrowserTab, css }
 import server/scenarios { becomes_true, wait }
 import ./board { totals }
 import ./harbor { Harbor, new_morning, reserve }
+import ./landing { Round }
 import ./line { Skipper, skipper_of }
 import ./main { play }
 
@@ -84,5 +85,77 @@ test "a first turn would go back on the crane, or be removed once it's empty"
     wait(5s)
     tab.click("Undo the finish")
     expect question(tab) == "Auk's turn has no boxes, so it would be removed."
+  })
+}
+
+// ## Whatever happens while the question is open
+
+type Meanwhile =
+  | nothing
+  | boat_comes_in
+  | boat_leaves
+  | boat_falls_overdue
+  | turn_grows
+  | turn_empties
+
+fn happen(meanwhile: Meanwhile, harbor: Harbor, harvest: Skipper, brent: Skipper) {
+  match meanwhile {
+    :nothing => {}
+    :boat_comes_in => harbor.count(brent, 10)
+    :boat_leaves => harbor.crew.send(Server.line.leave(harbor.seen(brent)))
+    :boat_falls_overdue => wait(3s)
+    :turn_grows => harbor.count(harvest, 50)
+    :turn_empties => harbor.count(harvest, 0)
+  }
+}
+
+// What has become of Golden Harvest's turn, in the question's words. It's none if it's still
+// finished.
+fn fate(harbor: Harbor, round: Round) -> Text? {
+  match harbor.board().turns.first_where(it => it.boat != "Brent" and it.round == round)?.status {
+    some(:finished) => none
+    some(:unloading) => back_on_crane
+    some(_) => back_in_line
+    none => "Golden Harvest's turn has no boxes, so it would be removed."
+  }
+}
+
+test "a finish is only undone by agreeing to a question that says just what then happens"
+    with scenarios, test_tabs {
+  set_time_limit(5m)
+  play(() => {
+    ((harbor, harvest, brent), round) = (second_turn_on_crane(), each(Round.first, Round.second))
+    if round is :first { harbor.undo() } else { harbor.finish("05:30") }
+    meanwhile = Meanwhile.all[each(0..Meanwhile.all.size)]
+    awaited = if meanwhile is :boat_falls_overdue { "05:31" } else { "05:40" }
+    reserve(brent, 10, expected: each(some(awaited), none))
+    harbor.wait_until("05:30:58")
+    tab = harbor.crew.open_tab("/")
+    tab.click("Undo the finish")
+    expect fate(harbor, round) is none
+
+    // It happens either before they agree, or while their answer is on its way.
+    is_in_time = each(true, false)
+    if is_in_time {
+      happen(meanwhile, harbor, harvest, brent)
+      wait(1s)
+    } else {
+      tab.set_network(:late_request(4s), only: "undo")
+    }
+
+    var told = question(tab)
+    tab.click("Undo it")
+    if not is_in_time { happen(meanwhile, harbor, harvest, brent) }
+    wait(6s)
+
+    // A press that a change has stopped works the next time.
+    if fate(harbor, round) is none {
+      expect meanwhile is not :nothing
+      if not is_in_time { told = question(tab) }
+      tab.click("Undo it")
+      wait(6s)
+    }
+
+    expect fate(harbor, round) == told
   })
 }
