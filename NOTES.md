@@ -20,7 +20,8 @@ A waiting turn has two starts. Its *line start* is what its place gives it, and 
 12. Giving, changing or removing an expected time changes nobody's place, boxes or line start.
 13. Taking a boat's few boxes early changes no other turn's boxes, and the turns that it passes keep their order in the line.
 14. Until a turn starts, the list's order, place numbers and line starts take no account of who's alongside.
-15. Each person sees and does only what this table says.
+15. A finished turn is only undone by someone who has been told what that will do, and has agreed.
+16. Each person sees and does only what this table says.
 
 | Who | Sees | Does |
 |-|-|-|
@@ -58,6 +59,7 @@ A waiting turn has two starts. Its *line start* is what its place gives it, and 
 - Clearing a count clears its corrections too, so the boat gets back its whole declaration. A boat whose turns have all been undone hasn't begun unloading, so its count can be cleared.
 - A turn's recorded times are what the server's clock said. If that's set back, a turn can seem to end before it began, but the turns stay in the order that they went on the crane.
 - The crew can undo only the turn that was last on the crane, a step at a time. Once that's back in the line, they can undo the one before it. A finished second turn goes back on the crane if it still fits, counting from its recorded start, and otherwise in the line.
+- "Undo the finish" asks first, naming the boat and saying whether its turn would go back on the crane, go back in the line and lose its times, or be removed. The question follows the morning while it's open. If the answer or the turn has changed since it opened, the next press undoes nothing, and the crew can press again. Start, Finish and "Undo the start" take one tap.
 - There's one morning for each date. It can't be planned once its auction has started, and it's over 12 hours after that start. Boats can reserve until then.
 - The crane opens on the auction's date, and never on the evening before.
 - Two open mornings may each have a turn on the crane, so a turn that nobody marked as finished doesn't block the next day.

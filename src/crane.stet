@@ -196,8 +196,22 @@ pub fn latest(morning: Morning) -> TurnId? {
   })
 }
 
-// Takes the latest turn one stage back, for a button that was pressed by mistake. A finished turn
-// that has no boxes has nothing to go back for, and is removed.
+pub type UndoneFinish = back_on_crane(since: Moment) | back_in_line | removed
+
+// What undoing this turn's finish would do. It's none unless the turn has finished.
+pub fn undone_finish(morning: Morning, id: TurnId, now: Moment) -> UndoneFinish? {
+  turn = try turn_of(morning, id)
+  :finished(since, _) = turn.stage else return none
+
+  // A turn that has no boxes has nothing to go back for.
+  if turn.boxes == 0 { return :removed }
+
+  // A boat may have reserved or come in since a second turn was finished, and it goes first.
+  may_resume = id.round is :first or fits(morning, turn.boxes, since, now)
+  if may_resume { :back_on_crane(since) } else { :back_in_line }
+}
+
+// Takes the latest turn one stage back, for a button that was pressed by mistake.
 pub fn undo(edit morning: Morning, id: TurnId, now: Moment) {
   claim never panics
   claim succeeds == (latest(old morning) == id)
@@ -215,16 +229,12 @@ pub fn undo(edit morning: Morning, id: TurnId, now: Moment) {
   }
 
   if latest(morning) != id { fail calls.invalid("Only the latest turn can be undone.") }
-
-  // A boat may have reserved or come in since a second turn was finished, and it goes first.
-  turn = turn_of(morning, id) else never
-  if turn.boxes == 0 {
-    morning.landings[id.boat] = morning.landing(id.boat).without_empty_turn(id.round)
-  } else if turn.stage is :finished(since, _)
-      and (id.round is :first or fits(morning, turn.boxes, since, now)) {
-    set_stage(edit morning, id, :unloading(since), lift_of(morning, id))
-  } else {
-    set_stage(edit morning, id, :waiting, 0)
+  match undone_finish(morning, id, now) {
+    some(:removed) =>
+      morning.landings[id.boat] = morning.landing(id.boat).without_empty_turn(id.round)
+    some(:back_on_crane(since)) =>
+      set_stage(edit morning, id, :unloading(since), lift_of(morning, id))
+    some(:back_in_line) | none => set_stage(edit morning, id, :waiting, 0)
   }
 }
 

@@ -3,14 +3,20 @@ import calls { Seen }
 import time
 import server/backend { Now, User }
 import ./access
-import ./crane { TurnId }
+import ./crane { TurnId, UndoneFinish }
 import ./landing { Turn }
 import ./listed_turns { ListedTurn }
 import ./morning { Morning }
 import ./state { State }
 
-// A turn as one of the crew saw it. If two of them press the same button, the second is refused.
-pub data CraneTurn { date: time.Date, id: TurnId, turn: Turn }
+// A turn as one of the crew saw it. If two of them press the same button, the second is refused. So
+// is an undo that would no longer do what they agreed to.
+pub data CraneTurn { date: time.Date, id: TurnId, turn: Turn, if_undone: UndoneFinish? }
+
+fn crane_turn(date: time.Date, morning: Morning, id: TurnId, now: Moment) -> CraneTurn? {
+  turn = try crane.turn_of(morning, id)
+  CraneTurn { date, id, turn, if_undone: crane.undone_finish(morning, id, now) }
+}
 
 pub data ConsoleTurn { seen: CraneTurn, listed: ListedTurn }
 
@@ -28,8 +34,8 @@ pub fn console(
   now: Moment,
 ) -> CraneConsole {
   CraneConsole {
-    latest: console_turn(date, morning, turns, crane.latest(morning)),
-    next: console_turn(date, morning, turns, crane.next_up(morning, now)),
+    latest: console_turn(date, morning, turns, crane.latest(morning), now),
+    next: console_turn(date, morning, turns, crane.next_up(morning, now), now),
     is_next_out_of_order: crane.is_next_out_of_order(morning, now),
   }
 }
@@ -39,10 +45,11 @@ fn console_turn(
   morning: Morning,
   turns: [ListedTurn],
   wanted: TurnId?,
+  now: Moment,
 ) -> ConsoleTurn? {
   id = try wanted
   ConsoleTurn {
-    seen: CraneTurn { date, id, turn: try crane.turn_of(morning, id) },
+    seen: try crane_turn(date, morning, id, now),
     listed: try turns.first_where(it => it.boat_id == id.boat and it.round == id.round),
   }
 }
@@ -60,6 +67,16 @@ export mutation finish(user: User, edit db: State, now: Now, seen: Seen<CraneTur
 }
 
 export mutation undo(user: User, edit db: State, now: Now, seen: Seen<CraneTurn>) {
+  // A finished turn is only undone in the way that the caller was told.
+  claim if succeeds and saved_turn(old db, seen.value)?.stage is some(:finished(_, _)) {
+    match seen.value.if_undone {
+      some(:back_on_crane(since)) => saved_turn(db, seen.value)?.stage == :unloading(since)
+      some(:back_in_line) => saved_turn(db, seen.value)?.stage == :waiting
+      some(:removed) => saved_turn(db, seen.value) is none
+      none => false
+    }
+  }
+
   var morning = as_seen(db, user, seen, now)
   crane.undo(edit morning, seen.value.id, now)
   db.mornings.put(seen.value.date, morning)
@@ -68,10 +85,18 @@ export mutation undo(user: User, edit db: State, now: Now, seen: Seen<CraneTurn>
 fn as_seen(db: State, user: User, seen: Seen<CraneTurn>, now: Moment) -> Morning {
   CraneTurn { date, id, .. } = seen.value
   morning = access.morning_at_crane(db, user, date, now)
-  turn = crane.turn_of(morning, id) else fail calls.not_found("That turn is no longer in the line.")
-  seen.check_unchanged(
-    CraneTurn { date, id, turn },
-    message: "Someone else has just changed that turn.",
-  )
+  current = crane_turn(date, morning, id, now)
+    else fail calls.not_found("That turn is no longer in the line.")
+  message = if current.turn == seen.value.turn {
+    "Undoing that finish would now do something else. Check it, and try again."
+  } else {
+    "Someone else has just changed that turn."
+  }
+
+  seen.check_unchanged(current, message: message)
   morning
+}
+
+spec fn saved_turn(db: State, seen: CraneTurn) -> Turn? {
+  crane.turn_of(try db.mornings.row(seen.date), seen.id)
 }

@@ -85,7 +85,7 @@ test "a skipper follows their own turn onto the crane and off it" with scenarios
 test "a press by mistake is undone" with scenarios, test_tabs {
   play(() => {
     tab = crane_open().3.open_tab("/")
-    for button in ["Start Auk", "Finish Auk", "Undo the finish"] { tab.click(button) }
+    for button in ["Start Auk", "Finish Auk", "Undo the finish", "Undo it"] { tab.click(button) }
     expect rows(tab)[0].contains("Auk 20 On the crane")
     tab.click("Undo the start")
     expect rows(tab)[0].contains("Auk 20 Next up")
@@ -106,7 +106,7 @@ test "undo takes back the turn that was just finished, though the clock was set 
     tab = crew.open_tab("/")
     tab.click("Finish Brent")
     expect tab.is_visible("The crane is free. Brent finished at 10:15.")
-    tab.click("Undo the finish")
+    for button in ["Undo the finish", "Undo it"] { tab.click(button) }
     expect rows(tab)[..2]
       == ["10:00-10:20 Auk 20 Finished, In time", "10:10-10:26 Brent 10 On the crane, In time"]
   })
@@ -191,10 +191,9 @@ test "a finished turn with no boxes stays on the board, misses nothing, and is r
     expect phone.is_visible("First turn, 0 boxes") and phone.count(css(".own-turn .badge")) == 0
     expect phone.count(css(".own-turns button")) == 0
 
-    // The count came from another device, so the first press is stopped.
     tab.click("Undo the finish")
     expect rows(tab).size == 1
-    tab.click("Undo the finish")
+    tab.click("Undo it")
     expect rows(tab).is_empty() and tab.has_text(css("main"), "Auk came in empty.")
   })
 }

@@ -46,7 +46,7 @@ test "a second tap after Finish only asks, and the turn is undone once the crew 
     tab.click("Cancel")
     expect harbor.turns()[1] == "05:10-05:30 Golden Harvest +20 finished"
     expect totals(tab)[2] == "30 of 40"
-    expect harbor.last_entry() == "Golden Harvest's second turn finished."
+    expect harbor.last_entry() == "Golden Harvest's second turn was finished."
 
     for button in ["Undo the finish", "Undo it"] { tab.click(button) }
     expect totals(tab)[2] == "10 of 40" and tab.is_enabled("Start Brent")

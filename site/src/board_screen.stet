@@ -36,6 +36,7 @@ view MorningScreen(date: time.Date) at "/mornings/{date}" in Shell {
 
 view MorningBoard(board: Board) {
   live is_anyone_staying = board.turns.any(turn => turn.stays_alongside)
+  live deadline = next_deadline(board)
 
   // The forecast moves with the clock, even while nobody saves anything.
   task follow_clock {
@@ -43,6 +44,16 @@ view MorningBoard(board: Board) {
 
     loop {
       await sleep(20s)
+      Server.refresh()
+    }
+  }
+
+  // What an open question says can't wait for the next of those.
+  task follow_deadline {
+    restart on @deadline
+
+    if @deadline is some(at) {
+      await sleep(at - board.now.at + 1ms)
       Server.refresh()
     }
   }
@@ -84,6 +95,11 @@ view MorningBoard(board: Board) {
     if board.console is not none { <EmptyBoats boats={board.boats}/> }
   </section>
   <Logbook date={board.date}/>
+}
+
+// When a boat next falls overdue, which can change what an undo does.
+fn next_deadline(board: Board) -> Moment? {
+  board.turns.filter_map(turn => turn.expected?.at).filter(at => at >= board.now.at).min()
 }
 
 view Heading(board: Board) {

@@ -2,7 +2,9 @@
 import calls
 import icons { Icon }
 import locale
+import widgets/dialog
 import ../../src/board { Board }
+import ../../src/crane { UndoneFinish }
 import ../../src/listed_turns { ListedTurn }
 import ../../src/quay { ConsoleTurn, CraneConsole }
 import ./turn_parts { AuctionBadge }
@@ -15,7 +17,11 @@ pub view CranePanels(board: Board, console: CraneConsole) {
     <article class="card stack crane-panel on-crane" class.is-busy={@is_busy}>
       <h2>"On the crane"</h2>
       if console.latest is some(latest) {
-        <LatestTurn turn={latest} key={latest.listed.id}/>
+        if latest.seen.if_undone is some(if_undone) {
+          <FinishedTurn turn={latest} if_undone={if_undone} key={latest.listed.id}/>
+        } else {
+          <UnloadingTurn turn={latest} key={latest.listed.id}/>
+        }
       } else {
         <p class="idle">"Nothing has been unloaded yet."</p>
       }
@@ -37,35 +43,66 @@ pub view CranePanels(board: Board, console: CraneConsole) {
   </div>
 }
 
-view LatestTurn(turn: ConsoleTurn) {
+view UnloadingTurn(turn: ConsoleTurn) {
   live decision = calls.deciding_on(turn.seen)
   live listed = turn.listed
 
-  if @listed.status is :unloading {
-    <TurnSummary
-      turn={@listed}
-      detail="since {@listed.start.text}, done by about {@listed.end.text}"
-    />
-    <div class="row panel-buttons">
-      <button class="primary large" on.click={await Server.quay.finish(@decision.seen)}>
-        <Icon name={icons.check}/>"Finish {@listed.boat}"
-      </button>
-      <button class="ghost" on.click={await Server.quay.undo(@decision.seen)}>
-        "Undo the start"
-      </button>
-    </div>
-  } else {
-    <p class="idle">"The crane is free. {@listed.boat} finished at {@listed.end.text}."</p>
-    if @listed.boxes == 0 {
-      <p class="muted">"That turn has no boxes, so undoing it removes it and its times."</p>
-    }
-    // This is at the far end, where a second tap on Finish can't land on it.
-    <div class="row panel-buttons">
-      <button class="ghost end" on.click={await Server.quay.undo(@decision.seen)}>
-        "Undo the finish"
-      </button>
-    </div>
+  <TurnSummary
+    turn={@listed}
+    detail="since {@listed.start.text}, done by about {@listed.end.text}"
+  />
+  <div class="row panel-buttons">
+    <button class="primary large" on.click={await Server.quay.finish(@decision.seen)}>
+      <Icon name={icons.check}/>"Finish {@listed.boat}"
+    </button>
+    <button class="ghost" on.click={await Server.quay.undo(@decision.seen)}>
+      "Undo the start"
+    </button>
+  </div>
+}
+
+view FinishedTurn(turn: ConsoleTurn, if_undone: UndoneFinish) {
+  live listed = turn.listed
+  var is_asking = false
+
+  <p class="idle">"The crane is free. {@listed.boat} finished at {@listed.end.text}."</p>
+  if @listed.boxes == 0 {
+    <p class="muted">"That turn has no boxes, so undoing it removes it and its times."</p>
   }
+  <div class="row panel-buttons">
+    <button class="ghost end" on.click={@is_asking = true}>"Undo the finish"</button>
+  </div>
+  if @is_asking {
+    <UndoFinishDialog turn={turn} if_undone={if_undone} on.close={@is_asking = false}/>
+  }
+}
+
+// The words of `dialog.confirm` are fixed once it's open, and these have to follow the morning.
+view UndoFinishDialog(turn: ConsoleTurn, if_undone: UndoneFinish, on.close) {
+  live decision = calls.deciding_on(turn.seen)
+  live boat = turn.listed.boat
+
+  <dialog.AlertDialog aria-label="Undo {@boat}'s finish?" on.close={on.close()}>
+    <form
+      on.submit={
+        await Server.quay.undo(@decision.seen)
+        on.close()
+      }
+    >
+      <h2>"Undo {@boat}'s finish?"</h2>
+      <p class="alert warning outcome" role="status">"{@boat}'s turn {undo_outcome(if_undone)}."</p>
+      <footer>
+        <button type="button" autofocus on.click={on.close()}>"Cancel"</button>
+        <button class="danger">"Undo it"</button>
+      </footer>
+    </form>
+  </dialog.AlertDialog>
+}
+
+table undo_outcome(if_undone: UndoneFinish) -> Str {
+  :back_on_crane(_) => "would go back on the crane"
+  :back_in_line     => "would go back in the line and lose its times"
+  :removed          => "has no boxes, so it would be removed"
 }
 
 view NextTurn(board: Board, turn: ConsoleTurn, is_busy: Bool, is_out_of_order: Bool) {
