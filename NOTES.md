@@ -21,7 +21,8 @@ A waiting turn has two starts. Its *line start* is what its place gives it, and 
 13. Taking a boat's few boxes early changes no other turn's boxes, and the turns that it passes keep their order in the line.
 14. Until a turn starts, the list's order, place numbers and line starts take no account of who's alongside.
 15. A finished turn is only undone by someone who has been told what that will do, and has agreed.
-16. Each person sees and does only what this table says.
+16. No form reserves for a morning whose auction has started without saying so.
+17. Each person sees and does only what this table says.
 
 | Who | Sees | Does |
 |-|-|-|
@@ -64,7 +65,8 @@ A waiting turn has two starts. Its *line start* is what its place gives it, and 
 - The crane opens on the auction's date, and never on the evening before.
 - Two open mornings may each have a turn on the crane, so a turn that nobody marked as finished doesn't block the next day.
 - A new plan keeps everyone's place and changes their times. A morning can be called off only while no boat is in its line.
-- The first screen shows the earliest open morning, and moves on an hour into its auction unless turns are left.
+- The first screen shows the earliest open morning, and moves on to the next, if there's one, an hour into its auction. It stays for a skipper while one of their own boats has a turn left, and for the crew and harbor masters while any boat has.
+- From the auction's start, every form that reserves warns of that, names the day, and links to the next open morning if there's one. If the auction starts after a form with no warning is sent, nothing is reserved until it's sent again.
 - A skipper can have five boats waiting to be admitted. Two admitted boats can't have the same registration, ignoring case, character width, dots, invisible characters, and any kind of space or dash.
 - A suspended boat keeps its turns, and its skipper still sees the line. It may lower its declaration, change its expected time, enter its count and leave, and the crew can clear its count. If its registration is admitted again for a new skipper, they can't reserve in a morning that has the old entry in its line. A boat that has been admitted can't be renamed, removed or given to another skipper.
 - A phone number is optional. Nobody is sent mail or a message when their time changes.

@@ -6,12 +6,10 @@ import ./board_claims { lists_truly }
 import ./harbor_clock { ClockTime, HarborClock }
 import ./listed_boats { BoardBoat }
 import ./listed_turns { ListedTurn }
-import ./morning { Morning }
 import ./mornings { Schedule }
 import ./quay { CraneConsole }
 import ./state { State }
 import ./time_scale { TimeScale }
-import ./timetable
 
 pub data Board {
   date: time.Date,
@@ -39,15 +37,18 @@ export query home(user: User, db: State, now: Now) -> Home {
   }
 
   open = access.open_dates(db, user, now)
-  date = (open.first_where(it => is_current(access.morning(db, user, it), now)) else open.last())
+  date = (open.first_where(it => is_current(db, user, it, now)) else open.last())
     else return :nothing_planned(access.is_master(user))
   :morning(board_of(db, user, date, now))
 }
 
-// A morning gives way to the next an hour into its auction, unless it has turns left.
-fn is_current(morning: Morning, now: Moment) -> Bool {
+// A morning gives way to the next an hour into its auction, unless a boat that the user acts for
+// has a turn left.
+fn is_current(db: State, user: User, date: time.Date, now: Moment) -> Bool {
+  morning = access.morning(db, user, date)
   now < morning.plan.auction_at + 1h
-    or timetable.slots(morning, now).any(slot => slot.turn.stage is not :finished(_, _))
+    or access.boats_to_act_for(db, user)
+      .any(((id, _)) => morning.landings.get(id)?.has_turn_left() == true)
 }
 
 export query on_date(user: User, db: State, now: Now, date: time.Date) -> Board {

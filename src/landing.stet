@@ -71,6 +71,10 @@ pub fn Landing.awaited_at(self, now: Moment) -> Moment? {
 
 pub fn Landing.has_begun(self) -> Bool { has_started(@first) or has_started(@second) }
 
+pub fn Landing.has_turn_left(self) -> Bool {
+  [@first, @second].any(turn => turn is not none and not is_finished(turn))
+}
+
 pub fn has_started(turn: Turn?) -> Bool { turn is some(it) and it.stage is not :waiting }
 
 pub fn is_unloading(turn: Turn?) -> Bool { turn?.stage is some(:unloading(_)) }

@@ -22,6 +22,7 @@ pub fn Figures.new(date: time.Date, boat_id: Str, landing: Landing) -> Figures {
 // stop a count that's being entered.
 pub data ExpectedTime { date: time.Date, boat_id: Text, at: Moment? }
 
+// `is_warned` is whether the form said that the auction has started.
 export mutation reserve(
   user: User,
   edit db: State,
@@ -30,8 +31,17 @@ export mutation reserve(
   boat_id: Text,
   boxes: Boxes,
   expected: time.TimeOfDay? = none,
+  is_warned: Bool = false,
 ) {
+  claim if succeeds and not is_warned {
+    db.mornings.row(date) is some(saved) and now < saved.plan.auction_at
+  }
+
   var morning = access.line(db, user, date, boat_id, :reserve, now)
+  if now >= morning.plan.auction_at and not is_warned {
+    fail calls.invalid("That morning's auction has just started. Check the day, and try again.")
+  }
+
   expected_at = read_expected(expected, date, morning.plan, now)
   hull = mark_key(access.boat_in_line(db, boat_id).mark)
   if not morning.landings.has(boat_id) and hulls_in(db, morning).has(hull) {

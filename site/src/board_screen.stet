@@ -48,7 +48,7 @@ view MorningBoard(board: Board) {
     }
   }
 
-  // What an open question says can't wait for the next of those.
+  // What a question or a warning says can't wait for the next of those.
   task follow_deadline {
     restart on @deadline
 
@@ -72,7 +72,7 @@ view MorningBoard(board: Board) {
     <div class="panels">
       for boat in board.boats if boat.is_own {
         <OwnBoatPanel
-          date={board.date}
+          board={board}
           boat={boat}
           turns={board.turns.filter(turn => turn.boat_id == boat.id)}
           soonest={
@@ -88,7 +88,7 @@ view MorningBoard(board: Board) {
   <section>
     <header>
       <h2>"The line"</h2>
-      if board.console is not none { <AddBoatButton date={board.date} boats={board.boats}/> }
+      if board.console is not none { <AddBoatButton board={board}/> }
     </header>
     if not board.turns.is_empty() { <Timeline board={board}/> }
     <LineTable board={board} is_anyone_staying={@is_anyone_staying}/>
@@ -97,9 +97,11 @@ view MorningBoard(board: Board) {
   <Logbook date={board.date}/>
 }
 
-// When a boat next falls overdue, which can change what an undo does.
+// When the auction starts, or if it's sooner, when a boat falls overdue, which can change what an
+// undo does.
 fn next_deadline(board: Board) -> Moment? {
-  board.turns.filter_map(turn => turn.expected?.at).filter(at => at >= board.now.at).min()
+  expected = board.turns.filter_map(turn => turn.expected?.at)
+  (expected + [board.auction.at]).filter(at => at >= board.now.at).min()
 }
 
 view Heading(board: Board) {

@@ -1,11 +1,12 @@
 // What the crew does for a boat whose skipper calls in, or doesn't turn up.
 import calls
 import icons { Icon }
-import time
 import widgets/dialog
 import widgets/menus
+import ../../src/board { Board }
 import ../../src/line { Figures }
 import ../../src/listed_boats { BoardBoat }
+import ./auction_warning { AuctionWarning }
 import ./boat_parts { phone_link }
 import ./expected_time { ExpectedField, ExpectedTimeDialog, expected_action }
 import ./figure_dialogs { CountDialog, confirm_leaving }
@@ -84,8 +85,9 @@ pub view EmptyBoats(boats: List<BoardBoat>) {
   }
 }
 
-pub view AddBoatButton(date: time.Date, boats: List<BoardBoat>) {
-  live absent = boats.filter(boat => boat.offered.has(:reserve)).sorted_by(boat => copy boat.name)
+pub view AddBoatButton(board: Board) {
+  live absent =
+    board.boats.filter(boat => boat.offered.has(:reserve)).sorted_by(boat => copy boat.name)
   var is_open = false
 
   if not @absent.is_empty() {
@@ -95,11 +97,12 @@ pub view AddBoatButton(date: time.Date, boats: List<BoardBoat>) {
     <dialog.Dialog aria-label="Add a boat to the line" on.close={@is_open = false}>
       <form
         on.submit={
-          await Server.line.reserve(date, form)
+          await Server.line.reserve(board.date, form)
           @is_open = false
         }
       >
         <h2>"Add a boat to the line"</h2>
+        <AuctionWarning board={board}/>
         <label>
           "Which boat"
           <select name="boat_id" required>

@@ -1,9 +1,10 @@
 // A skipper's own boats in a morning: when each unloads, and what they can do about it.
 import calls
-import time
+import ../../src/board { Board }
 import ../../src/line { Figures }
 import ../../src/listed_boats { BoardBoat }
 import ../../src/listed_turns { ListedTurn }
+import ./auction_warning { AuctionWarning }
 import ./expected_time { ExpectedField, ExpectedTimeDialog, expected_action }
 import ./figure_dialogs { CountDialog, DeclareDialog, confirm_leaving }
 import ./layout { Field }
@@ -11,7 +12,7 @@ import ./wording { boxes, lateness, line_start_note, turn_start_note }
 
 // `soonest` is the id of the morning's waiting turn that's likely to start first.
 pub view OwnBoatPanel(
-  date: time.Date,
+  board: Board,
   boat: BoardBoat,
   turns: List<ListedTurn>,
   soonest: Text?,
@@ -26,7 +27,7 @@ pub view OwnBoatPanel(
       if turns.is_empty() { <p>"You came in empty, so you have no turn."</p> }
       <Choices boat={boat} figures={figures}/>
     } else if boat.offered.has(:reserve) {
-      <ReserveForm date={date} boat={boat}/>
+      <ReserveForm board={board} boat={boat}/>
     } else {
       <p>"This boat is already in the line, under another entry in the register. Ask the crew."</p>
     }
@@ -71,8 +72,9 @@ fn progress(turn: ListedTurn, is_soonest: Bool) -> Text {
   }
 }
 
-view ReserveForm(date: time.Date, boat: BoardBoat) {
-  <form on.submit={await Server.line.reserve(date, boat.id, form)}>
+view ReserveForm(board: Board, boat: BoardBoat) {
+  <form on.submit={await Server.line.reserve(board.date, boat.id, form)}>
+    <AuctionWarning board={board}/>
     <p>
       "Reserve now, and you'd start at about "
       <strong class="clock">{boat.start_at_back.text}</strong> " if you're in by then."
