@@ -1,0 +1,41 @@
+// What the count's dialog says of the boxes that have already been landed.
+import test_tabs { BrowserTab, css }
+import server/scenarios
+import ./harbor { Harbor, new_morning, reserve }
+import ./main { play }
+
+const include = "Include the boxes that are ashore."
+const too_few = "That's fewer than are already ashore."
+
+fn correcting_auk(harbor: Harbor) -> BrowserTab {
+  tab = harbor.crew.open_tab("/")
+  for button in ["Actions for Auk", "Correct the count"] { tab.click(button) }
+  tab
+}
+
+fn reminder(tab: BrowserTab) -> Text { tab.texts(css("dialog .ashore")).join("") }
+
+test "a correction asks for the boxes ashore too, and warns of fewer, which can still be saved"
+    with scenarios, test_tabs {
+  play(() => {
+    (harbor, auk, _) = new_morning()
+    reserve(auk, 20)
+    harbor.count(auk, 30)
+    harbor.unload(["05:00", "05:20"])
+    tab = correcting_auk(harbor)
+    expect reminder(tab) == "{include} Auk has landed 20 boxes in finished turns."
+    for (typed, is_warned) in [("12", true), ("19", true), ("20", false), ("32", false)] {
+      tab.type("Boxes in all", typed)
+      expect tab.is_visible(too_few) == is_warned
+    }
+
+    count = each(32, 12)
+    tab.type("Boxes in all", "{count}")
+    tab.click("Save the count")
+    if count == 32 {
+      expect harbor.turns() == ["05:00-05:20 Auk 20 finished", "05:20-05:32 Auk +12 next"]
+    } else {
+      expect harbor.turns() == ["05:00-05:20 Auk 12 finished"]
+    }
+  })
+}
