@@ -1,6 +1,7 @@
 // What the count's dialog says of the boxes that have already been landed.
 import test_tabs { BrowserTab, css }
 import server/scenarios
+import ./board { totals }
 import ./harbor { Harbor, new_morning, reserve }
 import ./main { play }
 
@@ -36,6 +37,39 @@ test "a correction asks for the boxes ashore too, and warns of fewer, which can 
       expect harbor.turns() == ["05:00-05:20 Auk 20 finished", "05:20-05:32 Auk +12 next"]
     } else {
       expect harbor.turns() == ["05:00-05:20 Auk 12 finished"]
+    }
+  })
+}
+
+test "at every stage, a count is warned of just if it's below what the totals have ashore"
+    with scenarios, test_tabs {
+  set_time_limit(5m)
+  play(() => {
+    (harbor, auk, brent) = new_morning()
+    for boat in [copy brent, copy auk] { reserve(boat, 20) }
+
+    // Brent's boxes are ashore as well, and aren't Auk's. A 0 leaves Auk only a second turn.
+    harbor.count(brent, 7)
+    harbor.unload(["05:00", "05:07"])
+    has_first_turn = each(true, false)
+    if not has_first_turn { harbor.count(auk, 0) }
+    harbor.count(auk, 30)
+    presses = each(0..if has_first_turn { 5 } else { 3 })
+    for press in 0..presses {
+      if press % 2 == 0 { harbor.start("05:1{press}") } else { harbor.finish("05:1{press}") }
+    }
+
+    tab = correcting_auk(harbor)
+    ashore = (totals(tab)[2].cut(' ').0.to_int() else never) - 7
+    expect reminder(tab) == match (presses, ashore) {
+      (0, _) => ""
+      (_, 0) => include
+      else => "{include} Auk has landed {ashore} boxes in finished turns."
+    }
+
+    for count in [0, 1, 19, 20, 21, 29, 30, 31] {
+      tab.type(css("dialog input"), "{count}")
+      expect tab.is_visible(too_few) == (count < ashore)
     }
   })
 }
