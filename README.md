@@ -15,6 +15,8 @@ A boat is *alongside* while its first turn is on the crane, or was the last turn
 **The few boxes never go ahead of a first turn that needs the crane,** since a larger catch mustn't push one back. So they follow straight on only after the last first turn, or in a gap before a boat is expected. NOTES.md asks whether that's what is wanted.
 
 ## Putting a wrong count right
+A count is the whole catch, so its field is "Boxes in all". Once unloading has begun, the dialog says to include the boxes that are ashore, and how many the boat's finished turns hold. It warns of a number below that, which can still be saved.
+
 The app can't know whether recounted boxes are already ashore, so it goes by these rules, and they're its limit.
 - Until the morning is over, the crew can save any count from 0 to 9,999, unless it would empty or enlarge the turn that's on the crane. They finish or undo that turn first.
 - A count fills the first turn first. A finished first turn can grow back, up to what it held when it started, or for one that an earlier release saved, what it held at the upgrade. One that's waiting or on the crane only shrinks.

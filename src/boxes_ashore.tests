@@ -8,9 +8,9 @@ import ./main { play }
 const include = "Include the boxes that are ashore."
 const too_few = "That's fewer than are already ashore."
 
-fn correcting_auk(harbor: Harbor) -> BrowserTab {
+fn correcting(harbor: Harbor, row: Str) -> BrowserTab {
   tab = harbor.crew.open_tab("/")
-  for button in ["Actions for Auk", "Correct the count"] { tab.click(button) }
+  for button in ["Actions for {row}", "Correct the count"] { tab.click(button) }
   tab
 }
 
@@ -23,7 +23,7 @@ test "a correction asks for the boxes ashore too, and warns of fewer, which can 
     reserve(auk, 20)
     harbor.count(auk, 30)
     harbor.unload(["05:00", "05:20"])
-    tab = correcting_auk(harbor)
+    tab = correcting(harbor, "Auk")
     expect reminder(tab) == "{include} Auk has landed 20 boxes in finished turns."
     for (typed, is_warned) in [("12", true), ("19", true), ("20", false), ("32", false)] {
       tab.type("Boxes in all", typed)
@@ -59,7 +59,7 @@ test "at every stage, a count is warned of just if it's below what the totals ha
       if press % 2 == 0 { harbor.start("05:1{press}") } else { harbor.finish("05:1{press}") }
     }
 
-    tab = correcting_auk(harbor)
+    tab = correcting(harbor, "Auk's second turn")
     ashore = (totals(tab)[2].cut(' ').0.to_int() else never) - 7
     expect reminder(tab) == match (presses, ashore) {
       (0, _) => ""

@@ -48,7 +48,7 @@ test "a skipper is told what a count will do, and then sees both turns" with sce
       ("20", "It all fits in the first turn."),
       ("26", "The first turn takes 20 boxes. A second turn, at the end, takes the other 6."),
     ] {
-      tab.type("Boxes aboard", typed)
+      tab.type("Boxes in all", typed)
       expect outcome(tab) == expected
     }
 
@@ -60,13 +60,13 @@ test "a skipper is told what a count will do, and then sees both turns" with sce
     expect not tab.is_visible("Change the declaration")
 
     tab.click("Correct the count")
-    tab.type("Boxes aboard", "0")
+    tab.type("Boxes in all", "0")
     tab.click("Save the count")
     expect tab.is_visible("You came in empty, so you have no turn.")
     expect rows(tab)[0] == "10:00-10:15 Brent 10 At sea, In time"
 
     tab.click("Correct the count")
-    tab.type("Boxes aboard", "20")
+    tab.type("Boxes in all", "20")
     expect outcome(tab)
       == "The first turn was given up, so these all go in a second turn, at the end."
   })
@@ -171,9 +171,9 @@ test "however a count is typed, the dialog says just what saving it does"
   play(() => {
     ((ann, _, _), tab) = (three_in_line(), anns_tab_in(each("en-US", "de-DE")))
     tab.click("I'm in: enter the count")
-    tab.type("Boxes aboard", spellings[each(0..spellings.size)])
+    tab.type("Boxes in all", spellings[each(0..spellings.size)])
     said = outcome(tab)
-    tab.press_in("Boxes aboard", "enter")
+    tab.press_in("Boxes in all", "enter")
     match ann.client.send(Server.board.on_date(march(1))).turns[0].count {
       none => expect said == ""
       some(count) if count < 20 => expect said.contains("shrinks to {count} boxes")
@@ -288,7 +288,7 @@ test "the crew counts for a skipper, and clears the count of a boat that isn't t
       == ["Enter the count", "Give an expected time", "Call 555 0100", "Take off the line"]
     expect tab.attribute("Call 555 0100", "href") == "tel:5550100"
     tab.click("Enter the count")
-    tab.type("Boxes aboard", "24")
+    tab.type("Boxes in all", "24")
     tab.click("Save the count")
     expect rows(tab)[3] == "11:30-11:36 Auk 4 At the quay, Misses by 6 min"
 
@@ -310,7 +310,7 @@ test "the count dialog says where clearing would help, and nowhere else" with sc
     (tab, phone) = (crew.open_tab("/"), ann.client.open_tab("/", browser: "phone"))
     helps = "The boat then has a first turn of 20 boxes again, in its old place."
     phone.click("Correct the count")
-    phone.type("Boxes aboard", "4")
+    phone.type("Boxes in all", "4")
     expect advice(phone)
       == "If the count of 3 was a mistake, ask the crew to clear it first. {helps}"
 
@@ -328,7 +328,7 @@ test "the count dialog says where clearing would help, and nowhere else" with sc
       if button != "" { tab.click(button) }
       tab.click("Actions for {boat}")
       tab.click("Correct the count")
-      tab.type("Boxes aboard", count)
+      tab.type("Boxes in all", count)
       expect advice(tab) == expected
       tab.click("Cancel")
     }
@@ -339,7 +339,7 @@ test "the crew isn't promised a count that would be refused" with scenarios, tes
   play(() => {
     tab = crane_open().3.open_tab("/")
     for button in ["Start Auk", "Actions for Auk", "Correct the count"] { tab.click(button) }
-    tab.type("Boxes aboard", "0")
+    tab.type("Boxes in all", "0")
     expect outcome(tab)
       == "That would empty the turn that's on the crane, so it can't be saved until that turn is finished or undone."
   })
@@ -371,7 +371,7 @@ test "at every stage of a morning, the count dialog says just what saving does"
     (crew, count) = (crew_after(each(0, 1, 2, 5, 7)), each(0, 1, 19, 20, 21, 25, 27))
     tab = crew.open_tab("/")
     for button in ["Actions for Auk", "Correct the count"] { tab.click(button) }
-    tab.type("Boxes aboard", "{count}")
+    tab.type("Boxes in all", "{count}")
     said = outcome(tab)
     tab.click("Save the count")
 
@@ -410,7 +410,7 @@ test "the crew is told when a first turn can grow back, and that it will"
     ] {
       if press != "" { tab.click(press) }
       for button in ["Actions for Auk", "Correct the count"] { tab.click(button) }
-      tab.type("Boxes aboard", count)
+      tab.type("Boxes in all", count)
       expect outcome(tab) == expected
       tab.click("Save the count")
     }

@@ -153,7 +153,7 @@ test "the crew undoes a turn before counting it away" with scenarios, test_tabs 
   play(() => {
     tab = crane_open().3.open_tab("/")
     for button in ["Start Auk", "Actions for Auk", "Correct the count"] { tab.click(button) }
-    tab.type("Boxes aboard", "0")
+    tab.type("Boxes in all", "0")
     tab.click("Save the count")
     expect tab.is_visible(
       "That would empty the turn that's on the crane. Finish or undo that turn first."
@@ -164,7 +164,7 @@ test "the crew undoes a turn before counting it away" with scenarios, test_tabs 
       tab.click(button)
     }
 
-    tab.type("Boxes aboard", "0")
+    tab.type("Boxes in all", "0")
     tab.click("Save the count")
     expect tab.is_visible("Auk came in empty.")
   })

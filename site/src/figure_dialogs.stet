@@ -11,6 +11,7 @@ import ./wording { boxes, line_start_note }
 pub view CountDialog(boat: BoardBoat, figures: Figures, on.close) {
   live decision = calls.deciding_on(figures)
   var typed: Count? = none
+  live ashore = boxes_ashore(boat)
 
   <dialog.Dialog aria-label="{boat.name}'s real count" on.close={on.close()}>
     <form
@@ -24,8 +25,14 @@ pub view CountDialog(boat: BoardBoat, figures: Figures, on.close) {
         "Declared: {boxes(figures.declared)}."
         if figures.count is some(count) { " Counted so far: {count}." }
       </p>
+      if has_begun(boat) {
+        <p class="ashore">
+          "Include the boxes that are ashore."
+          if @ashore > 0 { " {boat.name} has landed {boxes(@ashore)} in finished turns." }
+        </p>
+      }
       <Field
-        label="Boxes aboard"
+        label="Boxes in all"
         name="count"
         value={edit @typed}
         inputmode="numeric"
@@ -35,6 +42,9 @@ pub view CountDialog(boat: BoardBoat, figures: Figures, on.close) {
       />
       <div role="status">
         if @typed is some(count) {
+          if count < @ashore {
+            <p class="alert danger">"That's fewer than are already ashore."</p>
+          }
           if boat.count_limits is some(limits) and not (limits.least <= count <= limits.most) {
             <p class="alert warning outcome">
               "That would {if count < limits.least { "empty" } else { "enlarge" }} the turn that's on the crane, so it can't be saved until that turn is finished or undone."
@@ -103,9 +113,7 @@ fn second_place(extra: Int, boat: BoardBoat) -> Str {
 // first turn.
 fn clearing_advice(count: Int, boat: BoardBoat, figures: Figures) -> Text? {
   saved = try figures.count
-  has_begun =
-    [boat.first_turn_stage, boat.second_turn_stage].any(it => (it else :waiting) is not :waiting)
-  if has_begun or min(count, figures.declared) <= boat.first_turn_boxes { return none }
+  if has_begun(boat) or min(count, figures.declared) <= boat.first_turn_boxes { return none }
   step = if boat.offered.has(:take_back_count) {
     "clear it first, with “Not at the quay”"
   } else {
@@ -114,6 +122,16 @@ fn clearing_advice(count: Int, boat: BoardBoat, figures: Figures) -> Text? {
 
   place = if boat.is_place_kept { "in its old place" } else { "at the back" }
   "If the count of {saved} was a mistake, {step}. The boat then has a first turn of {boxes(figures.declared)} again, {place}."
+}
+
+fn has_begun(boat: BoardBoat) -> Bool {
+  [boat.first_turn_stage, boat.second_turn_stage].any(it => (it else :waiting) is not :waiting)
+}
+
+fn boxes_ashore(boat: BoardBoat) -> Int {
+  first = if is_finished(boat.first_turn_stage) { boat.first_turn_boxes } else { 0 }
+  second = if is_finished(boat.second_turn_stage) { boat.second_turn_boxes } else { 0 }
+  first + second
 }
 
 fn is_finished(stage: Stage?) -> Bool { stage is some(:finished(_, _)) }
