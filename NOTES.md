@@ -69,4 +69,5 @@ A waiting turn has two starts. Its *line start* is what its place gives it, and 
 - From the auction's start, every form that reserves warns of that, names the day, and links to the next open morning if there's one. If the auction starts after a form with no warning is sent, nothing is reserved until it's sent again.
 - A skipper can have five boats waiting to be admitted. Two admitted boats can't have the same registration, ignoring case, character width, dots, invisible characters, and any kind of space or dash.
 - A suspended boat keeps its turns, and its skipper still sees the line. It may lower its declaration, change its expected time, enter its count and leave, and the crew can clear its count. If its registration is admitted again for a new skipper, they can't reserve in a morning that has the old entry in its line. A boat that has been admitted can't be renamed, removed or given to another skipper.
+- Whatever a boat's name, buttons stay inside their panels and dialogs, and a morning's page doesn't scroll sideways. A long name wraps, and is never cut short on a button.
 - A phone number is optional. Nobody is sent mail or a message when their time changes.

@@ -43,6 +43,10 @@ fieldset[name=code] { display: contents }
 .expected-field { --gap: .35rem }
 .expected-field input { max-width: 12rem; min-height: 2.75rem }
 
+/* A boat's name can be 40 characters with no space in them, so whatever may hold one wraps anywhere. */
+.card, dialog, .boat-name, .came-in-empty { overflow-wrap: anywhere }
+.panel-buttons button, .own-boat button.link { max-width: 100%; height: auto; white-space: normal }
+
 /* A morning's heading */
 .open-dates { display: flex; gap: .5rem; overflow-x: auto; padding-block: .15rem }
 .open-dates a {
@@ -55,9 +59,9 @@ main > .alert { max-width: none; overflow-wrap: anywhere }
 /* The panels above the line. They're used with cold hands, so their buttons are large. */
 .panels { display: grid; grid-template-columns: repeat(auto-fit, minmax(min(24rem, 100%), 1fr)); gap: 1rem }
 .panels button { min-height: 2.75rem }
-.panels button.large { min-height: 3.25rem; padding-inline: 1.5rem; font-size: 1.1rem }
+.panels button.large { min-height: 3.25rem; padding: .5rem 1.5rem; font-size: 1.1rem }
 .panel-buttons { margin-top: auto; padding-top: .4rem }
-.big-name { font-size: 1.75rem; line-height: 1.15; overflow-wrap: anywhere }
+.big-name { font-size: 1.75rem; line-height: 1.15 }
 .crane-panel { --gap: .6rem }
 .crane-panel p { margin: 0 }
 .idle { color: var(--muted-foreground) }

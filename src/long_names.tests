@@ -101,9 +101,9 @@ test "whatever a boat's name, its whole morning fits the screen" with scenarios,
     harbor.clear(boat)
     harbor.count(boat, 13)
     expect_both_to_fit(own, kits)
-    harbor.start("05:02")
+    kits.click("Start {name}")
     expect_both_to_fit(own, kits)
-    harbor.finish("05:03")
+    kits.click("Finish {name}")
     expect_both_to_fit(own, kits)
     expect_dialog_to_fit(kits, ["Actions for {name}", "Correct the count"])
     expect_dialog_to_fit(kits, ["Undo the finish"])

@@ -78,7 +78,7 @@ pub view EmptyBoats(boats: List<BoardBoat>) {
   for boat in boats {
     figures = boat.figures else continue
     if (boat.first_turn_stage else boat.second_turn_stage) is not none { continue }
-    <div class="row muted">
+    <div class="row muted came-in-empty">
       "{boat.name} came in empty."
       <BoatMenu boat={boat} figures={figures} title={boat.name}/>
     </div>
