@@ -40,6 +40,7 @@ fieldset[name=code] { display: contents }
 .row-actions { justify-content: end; flex-wrap: nowrap; --gap: .25rem }
 .field-row { display: grid; grid-template-columns: 1fr 1fr; gap: 1rem }
 .call-off, .remove-time { margin-inline-end: auto }
+.auction-started { flex-direction: column; align-items: start; gap: .35rem }
 .expected-field { --gap: .35rem }
 .expected-field input { max-width: 12rem; min-height: 2.75rem }
 
@@ -65,7 +66,7 @@ main > .alert { max-width: none; overflow-wrap: anywhere }
 .crane-panel { --gap: .6rem }
 .crane-panel p { margin: 0 }
 .idle { color: var(--muted-foreground) }
-.crane-panel h2 { color: var(--muted-foreground); font-size: .8rem; letter-spacing: .06em; text-transform: uppercase }
+.crane-panel > h2 { color: var(--muted-foreground); font-size: .8rem; letter-spacing: .06em; text-transform: uppercase }
 .on-crane.is-busy { border-color: var(--crane); background: color-mix(in oklab, var(--crane) 13%, var(--card)) }
 
 .own-turns { border-color: color-mix(in oklab, var(--primary) 35%, var(--card)); background: color-mix(in oklab, var(--primary) 6%, var(--card)) }
