@@ -45,7 +45,8 @@ fieldset[name=code] { display: contents }
 .expected-field input { max-width: 12rem; min-height: 2.75rem }
 
 /* A boat's name can be 40 characters with no space in them, so whatever may hold one wraps anywhere. */
-.card, dialog, .boat-name, .came-in-empty { overflow-wrap: anywhere }
+.card, dialog, .came-in-empty { overflow-wrap: anywhere }
+@media (width >= 46rem) { .line .boat-name { width: max-content; max-width: 16rem; white-space: normal; overflow-wrap: anywhere } }
 .panel-buttons button, .own-boat button.link { max-width: 100%; height: auto; white-space: normal }
 
 /* A morning's heading */

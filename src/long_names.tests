@@ -124,3 +124,21 @@ test "whatever a boat's name, it can be withdrawn or turned away on a phone"
     expect_dialog_to_fit(office, ["Turn away {name}"])
   })
 }
+
+// The line scrolls by itself, so it can hide these with the page none the wider.
+test "whatever a boat's name, the crew's menus in the line are on the screen"
+    with scenarios, test_tabs {
+  set_time_limit(5m)
+  play(() => {
+    ((harbor, auk, _), boat) = (new_morning(), skipper_of(longest_name(), "nuria"))
+    reserve(auk, 10, expected: "08:30")  // This fills every column.
+    reserve(boat, 10)
+    harbor.count(boat, 30)
+    tab = harbor.crew.open_tab("/")
+    for width in [320, 390, 1280] {
+      tab.resize(width, 800)
+      menus = tab.bounding_boxes(css(".line button"))
+      expect menus.size == 3 and menus.all(it => it.x + it.width <= F64(width))
+    }
+  })
+}
