@@ -268,6 +268,31 @@ test "a line start that a boat's few boxes have moved isn't put down to boats at
   })
 }
 
+fn place_gives(boat: Skipper) -> List<Text> {
+  tab = boat.client.open_tab("/", browser: boat.boat_id)
+  tab.texts(css(".own-turn p"))
+    .filter_map(it => it.strip_prefix("Your place gives you ").map(rest => copy rest))
+}
+
+test "a second turn's line start is if turns go in order, even while nobody is to stay alongside"
+    with scenarios, test_tabs {
+  play(() => {
+    ((harbor, auk, brent), coot) = (new_morning(), skipper_of("Coot", "cy"))
+    reserve(coot, 10, expected: "05:31")
+    reserve(auk, 20)
+    harbor.count(auk, 40)
+    reserve(brent, 10)
+    harbor.count(brent, 13)
+    expect harbor.crew.open_tab("/").texts(css(".line .line-start")) == [
+      "05:00 if every boat is in", "05:10 if every boat is in", "05:30 if every boat is in",
+      "05:40 if turns go in order", "06:00 if turns go in order",
+    ]
+    expect place_gives(coot) == ["05:00 if every boat is in."]
+    expect place_gives(auk) == ["05:10 if every boat is in.", "05:40 if turns go in order."]
+    expect place_gives(brent) == ["05:30 if every boat is in.", "06:00 if turns go in order."]
+  })
+}
+
 test "nothing says that a boat is alongside once it has cast off" with scenarios, test_tabs {
   play(() => {
     (harbor, _, brent) = both_unloaded(brent_counts: 16)
