@@ -293,6 +293,30 @@ test "a second turn's line start is if turns go in order, even while nobody is t
   })
 }
 
+test "each time that's given for when every boat is in comes true once they are"
+    with scenarios, test_tabs {
+  set_time_limit(5m)
+  play(() => {
+    ((harbor, auk, brent), coot) = (new_morning(), skipper_of("Coot", "cy"))
+    var boats: List<Skipper> = [copy auk, copy brent]
+    boats.insert(each(0..=2), copy coot)
+    for boat in boats { reserve(boat, 10) }
+    harbor.count(auk, each(13, 30))
+    harbor.count(brent, each(13, 30))
+    harbor.set_time(coot, each("05:21", "05:25", "06:30"))
+    tab = harbor.crew.open_tab("/")
+    notes =
+      List.filled_by(5, i => tab.texts(css(".line tr:nth-child({i + 1}) .line-start")).join(""))
+    expect notes.any(it => it.ends_with("if every boat is in"))
+
+    harbor.count(coot, 10)
+    wait(2s)
+    for i, start in tab.texts(css(".line .start")) {
+      if notes[i].strip_suffix(" if every boat is in") is some(given) { expect given == start }
+    }
+  })
+}
+
 test "nothing says that a boat is alongside once it has cast off" with scenarios, test_tabs {
   play(() => {
     (harbor, _, brent) = both_unloaded(brent_counts: 16)
