@@ -35,7 +35,7 @@ A waiting turn has two starts. Its *line start* is what its place gives it, and 
 ## Other rules
 - Times are a forecast, and slip while the crane is idle or a turn overruns. Line starts run back to back from the crane's opening, or from now if that's later, and assume that each boat at sea arrives in time.
 - Likely times come from playing the morning forward. Whenever the crane would be open and free, it takes the first turn that's earliest in line among the boats that are in by then, where one with no expected time counts as in. Failing that it takes the few boxes of the boat that would be alongside if they fit, or else the earliest second turn that fits, and failing that it waits for the next boat.
-- Likely times lead on every screen. The drawing, the totals and missing the auction go by them. A line start is shown too if it reads differently, as "05:30 if every boat is in". While some boat is likely to stay alongside, a second turn's says "if turns go in order" instead, since having every boat in may not bring it about. The list's order and place numbers are the line's.
+- Likely times lead on every screen. The drawing, the totals and missing the auction go by them. A line start is shown too if it reads differently, as "05:30 if every boat is in" for a first turn. A second turn's says "if turns go in order" instead, since having every boat in may not bring it about. The list's order and place numbers are the line's.
 - The start that's offered before reserving is for a boat that's in by then. The one before raising allows for the boat's expected time.
 - A boat at sea may have an expected time, given when it reserves or later. It's a time on the morning's date, read as a plan's times are, and has to be after now and before the morning is over. The form that changes it starts at the time given so far.
 - An expected time stays the same moment through a changed declaration or plan, even one that ends the morning before it. Leaving the line drops it. While there's a count it's ignored and can't change, and clearing the count brings it back.

@@ -3,14 +3,14 @@
 A fishing harbor's unloading order for the morning auction. Skippers reserve a turn for the boxes that they expect, and enter the real count on arrival. A small catch brings the boats behind it forward, and any extra gets a second turn at the end. A boat at sea can say when it'll be in, and second turns use the gaps that leaves. The quay crew starts and finishes turns, and every screen shows which will miss the auction. NOTES.md has the rules, and who may do what.
 
 ## Likely times and line starts
-Every screen leads with a turn's *likely start*, from playing the morning forward with each boat in at its expected time. A boat that gave no time, or is overdue, counts as in. Where it differs, the *line start* is shown too, as "05:30 if every boat is in". That's what the turn's place gives it, and for a first turn it's the start that no count pushes back.
+Every screen leads with a turn's *likely start*, from playing the morning forward with each boat in at its expected time. A boat that gave no time, or is overdue, counts as in. Where it differs, the *line start* is shown too, as "05:30 if every boat is in", or for a second turn, "05:30 if turns go in order". That's what the turn's place gives it, and for a first turn it's the start that no count pushes back.
 
 A likely start is only a forecast, and that's its limit: **it can move either way.** A boat ahead may come in early or change its time, or a small catch may free the crane before a boat is in, and let a longer turn go ahead of it.
 
 A second turn may start while first turns wait, if it would end before any of their boats is expected. A boat that then comes in early waits for it, as does one whose time is brought forward, or that reserves meanwhile.
 
 ## A boat's last few boxes
-A boat is *alongside* while its first turn is on the crane, or was the last turn on it. If its second turn is 5 boxes or fewer, that's offered ahead of the other second turns, so the boat needn't cast off. Likely times allow for this, and its skipper is told to stay alongside. Places and line starts don't change until it starts, and a second turn's line start meanwhile reads "05:30 if turns go in order".
+A boat is *alongside* while its first turn is on the crane, or was the last turn on it. If its second turn is 5 boxes or fewer, that's offered ahead of the other second turns, so the boat needn't cast off. Likely times allow for this, and its skipper is told to stay alongside. Places and line starts don't change until it starts.
 
 **The few boxes never go ahead of a first turn that needs the crane,** since a larger catch mustn't push one back. So they follow straight on only after the last first turn, or in a gap before a boat is expected. NOTES.md asks whether that's what is wanted.
 

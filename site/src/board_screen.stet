@@ -35,7 +35,6 @@ view MorningScreen(date: time.Date) at "/mornings/{date}" in Shell {
 }
 
 view MorningBoard(board: Board) {
-  live is_anyone_staying = board.turns.any(turn => turn.stays_alongside)
   live deadline = next_deadline(board)
 
   // The forecast moves with the clock, even while nobody saves anything.
@@ -78,7 +77,6 @@ view MorningBoard(board: Board) {
           soonest={
             board.turns.filter(turn => turn.place is not none).min_by(turn => turn.start.at)?.id
           }
-          is_anyone_staying={@is_anyone_staying}
         />
       }
     </div>
@@ -91,7 +89,7 @@ view MorningBoard(board: Board) {
       if board.console is not none { <AddBoatButton board={board}/> }
     </header>
     if not board.turns.is_empty() { <Timeline board={board}/> }
-    <LineTable board={board} is_anyone_staying={@is_anyone_staying}/>
+    <LineTable board={board}/>
     if board.console is not none { <EmptyBoats boats={board.boats}/> }
   </section>
   <Logbook date={board.date}/>

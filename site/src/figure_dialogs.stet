@@ -28,7 +28,9 @@ pub view CountDialog(boat: BoardBoat, figures: Figures, on.close) {
       if has_begun(boat) {
         <p class="ashore">
           "Include the boxes that are ashore."
-          if @ashore > 0 { " {boat.name} has landed {boxes(@ashore)} in finished turns." }
+          if @ashore > 0 {
+            " {boat.name} has landed {boxes(@ashore)} in finished turns."
+          }
         </p>
       }
       <Field
@@ -162,7 +164,8 @@ pub view DeclareDialog(boat: BoardBoat, figures: Figures, on.close) {
       />
       <div role="status">
         if @gives_up_place {
-          note = line_start_note(boat.start_at_back, boat.line_start_at_back).map(it => " ({it})")
+          note = line_start_note(:first, boat.start_at_back, boat.line_start_at_back)
+            .map(it => " ({it})")
           <p class="alert warning outcome">
             "You'd give up your place, and start at about {boat.start_at_back.text}{note else ""}. To keep it, leave the declaration as it is, and the extra boxes will get a second turn."
           </p>

@@ -4,9 +4,9 @@ import ../../src/board { Board }
 import ../../src/listed_turns { ListedTurn }
 import ./crew_actions { BoatMenu }
 import ./turn_parts { AuctionBadge, StatusBadge }
-import ./wording { boxes_note, turn_start_note }
+import ./wording { boxes_note, line_start_note }
 
-pub view LineTable(board: Board, is_anyone_staying: Bool) {
+pub view LineTable(board: Board) {
   live columns = line_columns(has_actions: board.console is not none)
   var query = data_table.Query { page_size: 200 }
   live table =
@@ -22,7 +22,7 @@ pub view LineTable(board: Board, is_anyone_staying: Bool) {
     view cell(turn, field) {
       match field {
         "boat" => <BoatCell turn={turn}/>
-        "start.text" => <StartCell turn={turn} is_anyone_staying={is_anyone_staying}/>
+        "start.text" => <StartCell turn={turn}/>
         "end.text" => <span class="clock end-time">{time_text(turn, turn.end.text)}</span>
         "boxes" => <span class="boxes">
           <strong>"{turn.boxes}"</strong>
@@ -71,9 +71,10 @@ view BoatCell(turn: ListedTurn) {
   </span>
 }
 
-view StartCell(turn: ListedTurn, is_anyone_staying: Bool) {
+view StartCell(turn: ListedTurn) {
   <strong class="clock start">{time_text(turn, turn.start.text)}</strong>
-  if turn.place is not none and turn_start_note(turn, is_anyone_staying) is some(note) {
+  if turn.place is not none
+      and line_start_note(turn.round, turn.start, turn.line_start) is some(note) {
     <small class="clock muted line-start">{note}</small>
   }
 }

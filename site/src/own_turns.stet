@@ -8,21 +8,15 @@ import ./auction_warning { AuctionWarning }
 import ./expected_time { ExpectedField, ExpectedTimeDialog, expected_action }
 import ./figure_dialogs { CountDialog, DeclareDialog, confirm_leaving }
 import ./layout { Field }
-import ./wording { boxes, lateness, line_start_note, turn_start_note }
+import ./wording { boxes, lateness, line_start_note }
 
 // `soonest` is the id of the morning's waiting turn that's likely to start first.
-pub view OwnBoatPanel(
-  board: Board,
-  boat: BoardBoat,
-  turns: List<ListedTurn>,
-  soonest: Text?,
-  is_anyone_staying: Bool,
-) {
+pub view OwnBoatPanel(board: Board, boat: BoardBoat, turns: List<ListedTurn>, soonest: Text?) {
   <article class="card stack own-turns" aria-label={boat.name}>
     <h2>"{boat.name} " <small class="muted">{boat.mark}</small></h2>
     if boat.figures is some(figures) {
       for turn in turns {
-        <OwnTurn turn={turn} is_soonest={turn.id == soonest} is_anyone_staying={is_anyone_staying}/>
+        <OwnTurn turn={turn} is_soonest={turn.id == soonest}/>
       }
       if turns.is_empty() { <p>"You came in empty, so you have no turn."</p> }
       <Choices boat={boat} figures={figures}/>
@@ -34,7 +28,7 @@ pub view OwnBoatPanel(
   </article>
 }
 
-view OwnTurn(turn: ListedTurn, is_soonest: Bool, is_anyone_staying: Bool) {
+view OwnTurn(turn: ListedTurn, is_soonest: Bool) {
   <div class="own-turn">
     <strong class="clock big-time">{turn.start.text}</strong>
     <div>
@@ -45,7 +39,7 @@ view OwnTurn(turn: ListedTurn, is_soonest: Bool, is_anyone_staying: Bool) {
       if turn.stays_alongside {
         <p><strong>"Stay alongside for your second turn."</strong></p>
       }
-      if turn_start_note(turn, is_anyone_staying) is some(note) {
+      if line_start_note(turn.round, turn.start, turn.line_start) is some(note) {
         <p class="muted">"Your place gives you {note}."</p>
       }
       if turn.expected is some(expected) {
@@ -78,7 +72,7 @@ view ReserveForm(board: Board, boat: BoardBoat) {
     <p>
       "Reserve now, and you'd start at about "
       <strong class="clock">{boat.start_at_back.text}</strong> " if you're in by then."
-      if line_start_note(boat.start_at_back, boat.line_start_at_back) is some(note) {
+      if line_start_note(:first, boat.start_at_back, boat.line_start_at_back) is some(note) {
         <span class="muted">" Your place would give you {note}."</span>
       }
     </p>

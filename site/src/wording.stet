@@ -1,6 +1,7 @@
 // How the page words things that several screens show.
 import locale
 import ../../src/harbor_clock { ClockTime }
+import ../../src/landing { Round }
 import ../../src/listed_turns { ListedTurn }
 import ../../src/morning { Pace }
 import ../../src/roles { Role }
@@ -31,18 +32,13 @@ pub fn boxes_note(turn: ListedTurn) -> Text {
 
 pub fn boxes(count: Int) -> Text { count.with_noun("box", "boxes") }
 
-// It's none if the two read the same, so that the time is shown once.
-pub fn line_start_note(likely: ClockTime, line_start: ClockTime) -> Text? {
-  if line_start.text == likely.text { none } else { "{line_start.text} if every boat is in" }
-}
-
-// A boat that stays alongside moves second turns off their line starts even with every boat in.
-pub fn turn_start_note(turn: ListedTurn, is_anyone_staying: Bool) -> Text? {
-  note = try line_start_note(turn.start, turn.line_start)
-  if is_anyone_staying and turn.round is :second {
-    "{turn.line_start.text} if turns go in order"
-  } else {
-    note
+// It's none if the two read the same, so that the time is shown once. A boat that stays alongside
+// moves second turns off their line starts even with every boat in.
+pub fn line_start_note(round: Round, likely: ClockTime, line_start: ClockTime) -> Text? {
+  if line_start.text == likely.text { return none }
+  match round {
+    :first => "{line_start.text} if every boat is in"
+    :second => "{line_start.text} if turns go in order"
   }
 }
 
