@@ -1,7 +1,7 @@
 # Notes
 
 ## Open questions about the spec
-- **Should a boat's last few boxes ever go ahead of a first turn that needs the crane?** The ticket "Take a boat's last few boxes while it's alongside" makes no exception for that. But SPEC.md says that a larger catch never pushes back another boat's first turn, as do rules 1, 4, 6 and 10, and the ticket names none of them. So they stand, and the few boxes only go early if they fit. While any first turn's boat is at the quay, is overdue, gave no time or is due too soon, the boat casts off as before. To change that, those rules have to allow a delay of up to 5 boxes for each boat ahead.
+None.
 
 ## Rules that must always hold
 A waiting turn has two starts. Its *line start* is what its place gives it, and is the one that rules 1 and 5 are about. Its *likely start* allows for when boats are expected, and can move either way.
@@ -18,7 +18,7 @@ A waiting turn has two starts. Its *line start* is what its place gives it, and 
 10. Extra boxes never delay a first turn's likely start. It's the same as if no second turn were waiting, and starting one doesn't change it.
 11. Waiting turns' likely times never overlap each other or the turn on the crane, and no boat at sea is likely to start before its expected time.
 12. Giving, changing or removing an expected time changes nobody's place, boxes or line start.
-13. Taking a boat's few boxes early changes no other turn's boxes, and the turns that it passes keep their order in the line.
+13. A boat's few boxes never go ahead of a first turn that needs the crane. Taking them early changes no other turn's boxes, and the turns that it passes keep their order in the line.
 14. Until a turn starts, the list's order, place numbers and line starts take no account of who's alongside.
 15. A finished turn is only undone by someone who has been told what that will do, and has agreed.
 16. No form reserves for a morning whose auction has started without saying so.

@@ -12,7 +12,7 @@ A second turn may start while first turns wait, if it would end before any of th
 ## A boat's last few boxes
 A boat is *alongside* while its first turn is on the crane, or was the last turn on it. If its second turn is 5 boxes or fewer, that's offered ahead of the other second turns, so the boat needn't cast off. Likely times allow for this, and its skipper is told to stay alongside. Places and line starts don't change until it starts.
 
-**The few boxes never go ahead of a first turn that needs the crane,** since a larger catch mustn't push one back. So they follow straight on only after the last first turn, or in a gap before a boat is expected. NOTES.md asks whether that's what is wanted.
+**The few boxes never go ahead of a first turn that needs the crane,** since a larger catch mustn't push one back. So they follow straight on only after the last first turn, or in a gap before a boat is expected.
 
 ## Putting a wrong count right
 A count is the whole catch, so its field is "Boxes in all". Once unloading has begun, the dialog says to include the boxes that are ashore, and how many the boat's finished turns hold. It warns of a number below that, which can still be saved.

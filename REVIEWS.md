@@ -25,7 +25,7 @@ I saw each of these. README.md or NOTES.md allows the first eight, but they coul
 3. **Boxes that are still aboard can be recorded as ashore.** Brent's turns of 10 and 3 have finished, and the crew corrects its count to 60. The finished second turn holds 50, and the other 47 boxes get no time on the crane.
 4. **One boat with no expected time stops every second turn.** Auk counts 40 of 20 declared, and Brent 13 of 10. Coot reserves, gives no time and doesn't come. The crane is idle from 05:30, and at 06:55 the crew still can't start either second turn unless they take Coot off the line or give it a time.
 5. **A boat's few boxes can change the order in which the turns that they pass go on the crane,** though their place numbers stay. The ticket says that they keep their order. With the auction at 06:10, Auk counts 40 of 20 declared, and Dunlin 11 of 5. Brent declares 10, and Coot 10, expected at 05:56. If Brent counts 10, Auk's second is likely at 05:35 and Dunlin's at 06:06. If it counts 13, Dunlin's is at 05:38 and Auk's at 06:06, which misses the auction by 16 minutes.
-6. **A boat with a few boxes left still casts off if another waits for its first turn.** That's the open question in NOTES.md. Add Coot, at the quay with 10, to the ticket's case 2, and Brent's 3 boxes are likely at 06:00, and not at 05:30.
+6. **A boat with a few boxes left still casts off if another waits for its first turn.** That's rule 13 in NOTES.md. Add Coot, at the quay with 10, to the ticket's case 2, and Brent's 3 boxes are likely at 06:00, and not at 05:30.
 7. **Declaring too much costs nothing,** so a skipper need never raise a declaration. Auk declares 9,999, and Brent, behind it, is told that it misses the auction by 9,889 minutes. Auk then counts 60, and still goes first.
 8. **Undoing a mistaken Finish can lose a turn's start.** Auk's second turn of 120 starts at 05:20, and Brent, expected at 07:30, comes in at 05:21. The crew presses Finish by mistake and undoes it. All 120 boxes go back in the line, the crane is shown as free, and Brent is offered.
 9. **On a phone, two boats with the same name look alike.** The line hides registrations there, and "Next up", the count dialog and the logbook never show them. So the crew could count or start the wrong Auk.
