@@ -70,6 +70,11 @@ These also cover any kind of change that's added later. They say what can't happ
 - Waiting second turns make no difference to any first turn's likely times. Starting one doesn't change them at that moment either.
 - Until the morning is over, a turn is marked as missing the auction exactly if it has boxes and ends, or is likely to, after the auction's start. A waiting turn's starts are shown rounded up to the minute.
 
+### Of undoing a finish, and reserving late
+The page sends what it told the person, and the server holds it to that. That the page says so truly, and that a request which is up to date goes through, are only tested.
+- A request to undo a finish only succeeds if it says whether the turn would go back on the crane, go back in the line or be removed, and that's what then happens.
+- From the auction's start, a reservation is only saved if its request says that the form gave the warning.
+
 ### Of the functions that decide
 It's only tested that each request goes through these functions, and that "Next up" shows the turn that they offer.
 - A boat in the line can be given any count, unless that would empty or enlarge the turn on the crane. The count dialog's limits are worked out to be just those.
@@ -92,6 +97,9 @@ The rules for every change are also checked before anything is saved. So are two
 ## What's only tested
 - Everything on the page, including its totals and drawing. That a name is drawn over the auction's line was only checked in pictures.
 - That likely times are just those of playing the morning forward, and are the line's if no boat has an expected time, but for the last boat's few boxes.
+- That "Undo the finish" asks first, that each form warns of an auction that has started, and that both keep up while they're open. Also what the count's dialog says is ashore.
+- Which morning is on each person's first screen.
+- That long names fit, which is tried in Chromium with five names, on screens from 320 to 1,280 pixels wide.
 - Who's told to stay alongside, and when the crew is given that as the reason.
 - How a time is read and put into words, in the harbor's zone. Also the board's order, places, statuses and boat names, who's shown as overdue, how many minutes a turn is late by, and the start that's offered to a boat before it reserves or raises.
 - That data from an earlier release follows the rules for putting a count right. Tests build such rows by hand.
