@@ -97,6 +97,7 @@ pub view AddBoatButton(board: Board) {
     <dialog.Dialog aria-label="Add a boat to the line" on.close={@is_open = false}>
       <form
         on.submit={
+          // allow(unchecked-edit): it only adds, and the warning's field holds no saved value
           await Server.line.reserve(board.date, form)
           @is_open = false
         }

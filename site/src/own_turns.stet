@@ -67,6 +67,7 @@ fn progress(turn: ListedTurn, is_soonest: Bool) -> Text {
 }
 
 view ReserveForm(board: Board, boat: BoardBoat) {
+  // allow(unchecked-edit): it only adds, and the warning's field holds no saved value
   <form on.submit={await Server.line.reserve(board.date, boat.id, form)}>
     <AuctionWarning board={board}/>
     <p>
