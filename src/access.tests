@@ -2,15 +2,16 @@ import calls { Edit, ExportCall, Seen }
 import server/access_test { Customer }
 import server/scenarios { TestClient, anonymous, checkpoint }
 import server/two_worlds
-import ./account { joined, mailed_code, signed_in }
+import ./kit/accounts { id_of, invited, joined, mailed_code, signed_in }
+import ./kit/times { clock, march, schedule }
 import ./line { ExpectedTime, Figures, skipper_of }
 import ./main { play }
-import ./mornings { Schedule, clock, march, schedule }
-import ./people { id_of, invited }
+import ./mornings { Schedule }
 import ./quay { latest_turn, next_turn }
 import ./register { admitted_boat, entry_of }
 import ./boats
 import ./reset
+import ./people
 
 // This fails if a user can see or change what's another's, or use what's only for a higher role. It
 // finds each export by itself.

@@ -2,12 +2,15 @@
 import sim
 import test_tabs { BrowserTab, css }
 import server/scenarios { becomes_true, kill, wait }
-import ./expected_times { next_up, offered, replan }
+import ./expected_times { offered, replan }
 import ./harbor { Harbor, new_morning, reserve }
+import ./kit/page { next_up }
+import ./kit/races { race }
+import ./kit/times { clock, march }
 import ./landing { Count }
-import ./line { Skipper, race, skipper_of }
+import ./line { Skipper, skipper_of }
 import ./main { play }
-import ./mornings { Schedule, clock, march }
+import ./mornings { Schedule }
 import ./quay { next_turn }
 
 // It's 04:00. Auk has declared 20 and counted 40, and then Brent has declared 10.

@@ -1,29 +1,17 @@
 import test_tabs { BrowserTab, css }
 import server/scenarios { TestClient, becomes_true, wait }
-import ./account { joined, signed_in }
+import ./kit/accounts { joined, signed_in }
+import ./kit/page { rows, totals }
+import ./kit/times { clock, march, schedule }
 import ./line { skipper_of, three_in_line }
 import ./main { play }
-import ./mornings { march, schedule }
 import ./boats
-
-// Each row of the line, as "10:00-10:30 Auk 20 At sea, In time".
-pub fn rows(tab: BrowserTab) -> List<Text> {
-  [starts, ends, boats, boxes, statuses, verdicts] = [
-    ".start", ".end-time", ".boat-name", ".boxes strong", ".status", ".verdict",
-  ].map(it => tab.texts(css(".line {it}"))) else never
-  List.filled_by(
-    boats.size,
-    i => "{starts[i]}-{ends[i]} {boats[i]} {boxes[i]} {statuses[i]}, {verdicts[i]}",
-  )
-}
-
-pub fn totals(tab: BrowserTab) -> List<Text> { tab.texts(css(".stats dd")) }
 
 // Waits until the harbor's clocks are a second short of this time on 1 March, since a forecast is
 // rounded up to the minute.
 pub fn wait_until(client: TestClient, text: Str) {
   now = client.send(Server.board.on_date(march(1))).now.at
-  wait(march(1).at(mornings.clock(text)) - 1s - now)
+  wait(march(1).at(clock(text)) - 1s - now)
 }
 
 test "on a phone, each waiting turn has its place number" with scenarios, test_tabs {

@@ -1,6 +1,6 @@
 import test_tabs { css, open_tab }
 import server/scenarios { anonymous }
-import ./account { join_by_form, joined }
+import ./kit/accounts { join_by_form, joined }
 import ./main { play }
 
 test "a skipper joins and registers a boat, which waits to be admitted" with scenarios, test_tabs {

@@ -1,8 +1,8 @@
 // What the count's dialog says of the boxes that have already been landed.
 import test_tabs { BrowserTab, css }
 import server/scenarios
-import ./board { totals }
 import ./harbor { Harbor, new_morning, reserve }
+import ./kit/page { totals }
 import ./main { play }
 
 const include = "Include the boxes that are ashore."

@@ -1,4 +1,5 @@
-import ./morning { at, line, three_boats }
+import ./kit/plain_morning { line, three_boats }
+import ./kit/times { at }
 
 fn first(boat: Str) -> TurnId { TurnId { boat, round: :first } }
 fn second(boat: Str) -> TurnId { TurnId { boat, round: :second } }

@@ -3,14 +3,15 @@ import calls { Edit, Seen }
 import sim
 import test_tabs { BrowserTab, css, role }
 import server/scenarios { becomes_true, kill, wait }
-import ./account { signed_in }
-import ./board { rows, totals }
 import ./harbor { Harbor, new_morning, reserve }
-import ./line { Skipper, race, skipper_of }
+import ./kit/accounts { signed_in }
+import ./kit/page { next_up, rows, totals }
+import ./kit/races { race }
+import ./kit/times { at, clock, march, schedule }
+import ./line { Skipper, skipper_of }
 import ./logbook
 import ./main { play }
-import ./morning { at }
-import ./mornings { Schedule, clock, march, schedule }
+import ./mornings { Schedule }
 import ./quay { console_of, next_turn }
 import ./register { entry_of }
 
@@ -416,8 +417,6 @@ test "a boat is shown as overdue once its time has passed, until the morning is 
     expect notes(brent.client.open_tab("/mornings/2027-03-02")).is_empty()
   })
 }
-
-pub fn next_up(tab: BrowserTab) -> List<Text> { tab.texts(css(".next-up .big-name, .next-up p")) }
 
 test "the crew is told which boats are awaited, and until when" with scenarios, test_tabs {
   play(() => {

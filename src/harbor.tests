@@ -2,13 +2,13 @@
 import calls { Seen }
 import time
 import server/scenarios { TestClient, wait }
-import ./account { signed_in }
 import ./board
+import ./kit/accounts { invited, signed_in }
+import ./kit/times { clock, march, schedule }
 import ./landing { Boxes, Count }
 import ./line { ExpectedTime, Figures, Skipper, skipper_of }
 import ./logbook
-import ./mornings { Schedule, clock, march, schedule }
-import ./people { invited }
+import ./mornings { Schedule }
 import ./quay { latest_turn, next_turn }
 
 pub data Harbor { crew: TestClient }

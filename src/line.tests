@@ -1,15 +1,15 @@
-import random
 import sim
 import tasks
 import extra/data_table { Query }
 import server/scenarios { Reply, TestClient, anonymous, wait }
-import ./account { joined, signed_in }
+import ./kit/accounts { invited, joined, signed_in }
+import ./kit/races { race }
+import ./kit/times { clock, march, schedule }
 import ./main { play }
-import ./mornings { clock, march, schedule }
-import ./people { invited }
 import ./register { admitted_boat, entry_of }
 import ./board
 import ./logbook
+import ./mornings
 
 pub data Skipper { client: TestClient, boat_id: Text }
 
@@ -146,18 +146,6 @@ test "a count isn't taken days ahead, and nothing is once the morning is over" w
 }
 
 // ## Several at once
-
-// Makes `count` calls at once, and returns their replies. A scene is too long for one simulation to
-// try many orders, so a race takes a seed, which gives each call a head start of its own. A call
-// takes about 7 ms, so they still overlap.
-pub fn race(seed: sim.Seed, count: Int, call: concurrent fn(Int) -> Reply) -> List<Reply> {
-  var rng = random.new(seed)
-  delays = List.filled_by(count, _ => 1ms * rng.below(7))
-  simulate(only: [], () => tasks.map_index(count, i => {
-    sim.sleep(delays[i])
-    call(i)
-  }))
-}
 
 // Each turn as "Auk 20", in order.
 pub fn turns_of(client: TestClient) -> List<Text> {

@@ -2,18 +2,15 @@
 import calls { Seen }
 import test_tabs { BrowserTab, css, role }
 import server/scenarios { TestClient, becomes_true, wait }
-import ./account { sign_in_by_form, signed_in }
-import ./board { rows }
+import ./kit/accounts { invited, sign_in_by_form, signed_in }
+import ./kit/page { outcome, own_turns, rows }
+import ./kit/times { clock, march, schedule }
 import ./line { skipper_of, three_in_line, turns_of }
 import ./main { play }
-import ./mornings { clock, march, schedule }
-import ./people { invited }
 import ./quay { crane_open, latest_turn, next_turn }
 import ./register { entry_of }
-
-fn own_turns(tab: BrowserTab) -> List<Text> { tab.texts(css(".own-turn strong, .own-turn p")) }
-
-fn outcome(tab: BrowserTab) -> Text { tab.texts(css(".outcome")).join("") }
+import ./board
+import ./mornings
 
 test "a skipper reserves the time that they were offered, once, whatever the network does"
     with scenarios, test_tabs {

@@ -1,10 +1,11 @@
 import calls { Edit }
 import test_tabs { css }
 import server/scenarios
-import ./account { joined, signed_in }
+import ./kit/accounts { joined, signed_in }
+import ./kit/times { march, schedule }
 import ./landing { Count }
 import ./main { play }
-import ./mornings { Schedule, march, schedule }
+import ./mornings { Schedule }
 import ./quay { crane_open, latest_turn, next_turn }
 import ./line
 

@@ -1,31 +1,6 @@
-import time
+import ./kit/plain_morning { line, three_boats }
+import ./kit/times { at }
 import ./timetable { minutes_late, slots }
-
-pub fn at(clock: Str) -> Moment {
-  time.parse("2027-03-02T{clock}:00Z") else panic("not a time")
-}
-
-// The crane opens at 04:00 and takes a minute and a half for each box. The auction is at 06:00.
-// Auk has declared 20 boxes, Brent 10 and Coot 30.
-pub fn three_boats() -> Morning {
-  var morning = Morning {
-    plan: Plan { opens_at: at("04:00"), auction_at: at("06:00"), minutes_per_box: 1.5 },
-  }
-
-  morning.reserve("auk", 20)
-  morning.reserve("brent", 10)
-  morning.reserve("coot", 30)
-  morning
-}
-
-// Each turn as "04:00 auk 20", with a plus sign before the boxes of a second turn.
-pub fn line(morning: Morning, now: Str = "03:00") -> List<Text> {
-  slots(morning, at(now)).map(slot => {
-    start = time.time_of_day(slot.start)
-    sign = if slot.round is :second { "+" } else { "" }
-    "{start.hour.zero_pad(2)}:{start.minute.zero_pad(2)} {slot.boat} {sign}{slot.turn.boxes}"
-  })
-}
 
 expect line(three_boats()) == ["04:00 auk 20", "04:30 brent 10", "04:45 coot 30"]
 expect line(three_boats(), "04:10") == ["04:10 auk 20", "04:40 brent 10", "04:55 coot 30"]

@@ -1,19 +1,10 @@
 import test_tabs { css }
 import server/scenarios { wait }
-import ./account { joined, sign_in_by_form, signed_in }
+import ./kit/accounts { invited, joined, sign_in_by_form, signed_in }
+import ./kit/times { clock, march, schedule }
 import ./main { play }
-import ./people { invited }
 import ./register { admitted_boat }
 import ./boats
-
-// A scene starts on Monday 1 March, just after 09:00 UTC.
-pub fn march(day: Int) -> time.Date { time.Date.of(2027, 3, day) else panic("not a day") }
-
-pub fn clock(text: Str) -> time.TimeOfDay { time.TimeOfDay.parse(text) else panic("not a time") }
-
-pub fn schedule(opens: Str = "04:00", auction: Str = "06:00", zone: Str = "UTC") -> Schedule {
-  Schedule { opens: clock(opens), auction: clock(auction), minutes_per_box: 1.5, zone }
-}
 
 test "a plan's times are the harbor's, on either side of a change of the clocks" {
   oslo = schedule(zone: "Europe/Oslo")

@@ -2,12 +2,14 @@ import sim
 import test_tabs { css }
 import time
 import server/scenarios { TestClient, anonymous, becomes_true, kill, move_clock, wait }
-import ./board { rows, totals, wait_until }
-import ./line { Skipper, race, three_in_line, turns_of }
+import ./board { wait_until }
+import ./kit/accounts { invited }
+import ./kit/page { rows, totals }
+import ./kit/races { race }
+import ./kit/times { march }
+import ./line { Skipper, three_in_line, turns_of }
 import ./logbook
 import ./main { play }
-import ./mornings { march }
-import ./people { invited }
 
 const first_day = march(1)
 

@@ -1,8 +1,7 @@
 import test_tabs { css }
 import server/scenarios { TestClient }
-import ./account { joined, signed_in }
+import ./kit/accounts { invited, joined, signed_in }
 import ./main { play }
-import ./people { invited }
 
 pub fn entry_of(id: Str) -> Entry {
   listed = signed_in("admin").send(Server.register.list())

@@ -1,14 +1,16 @@
 // Which morning someone is led to, and what they're told, once an auction has started.
 import test_tabs { BrowserTab, css }
 import server/scenarios { wait }
-import ./account { signed_in }
-import ./board { rows }
 import ./expected_times { replan }
 import ./harbor { Harbor, new_morning, reserve }
+import ./kit/accounts { signed_in }
+import ./kit/page { rows }
+import ./kit/times { clock, march }
 import ./line { Skipper }
 import ./main { play }
-import ./mornings { Schedule, clock, march }
+import ./mornings { Schedule }
 import ./register { admitted_boat }
+import ./board
 
 const tuesday = "Tuesday, March 2, 2027"
 const wednesday = "Wednesday, March 3, 2027"

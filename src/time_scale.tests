@@ -2,10 +2,9 @@ import test_tabs { BrowserTab, becomes_true, css }
 import server/scenarios
 import ./board { wait_until }
 import ./expected_times { two_boats_late }
+import ./kit/times { at, clock, march }
 import ./line { three_in_line }
 import ./main { play }
-import ./morning { at }
-import ./mornings { clock, march }
 
 fn labels(from: Str, to: Str, zone: Str) -> List<Text> {
   ticks(at(from), at(to), HarborClock(zone, march(2))).map(tick => copy tick.text)

@@ -2,8 +2,9 @@
 // its turns in two queues, and a stack of those that have been on the crane.
 import ./crane { TurnId }
 import ./forecast { Arrivals, Forecast }
+import ./kit/times { at }
 import ./landing { Count }
-import ./morning { Pace, at }
+import ./morning { Pace }
 
 type Hull = auk | brent | coot | dunlin
 type Few = Int where 1 <= it <= 12

@@ -1,8 +1,8 @@
 // The crew is asked before a finish is undone, and told what that will do.
 import test_tabs { BrowserTab, css }
 import server/scenarios { becomes_true, wait }
-import ./board { totals }
 import ./harbor { Harbor, new_morning, reserve }
+import ./kit/page { totals }
 import ./landing { Round }
 import ./line { Skipper, skipper_of }
 import ./main { play }

@@ -1,8 +1,8 @@
 // Mornings in which a boat's numbers are changed, or are mistyped and then put right.
 import calls { Seen }
 import server/scenarios { kill }
-import ./account { signed_in }
 import ./harbor { new_morning, reserve }
+import ./kit/accounts { signed_in }
 import ./landing { Count }
 import ./line { Figures, skipper_of }
 import ./main { play }
