@@ -3,15 +3,16 @@ import server/access_test { Customer }
 import server/scenarios { TestClient, anonymous, checkpoint }
 import server/two_worlds
 import ./kit/accounts { id_of, invited, joined, mailed_code, signed_in }
+import ./kit/skippers { admitted_boat, entry_of, skipper_of }
 import ./kit/times { clock, march, schedule }
-import ./line { ExpectedTime, Figures, skipper_of }
+import ./line { ExpectedTime, Figures }
 import ./main { play }
 import ./mornings { Schedule }
 import ./quay { latest_turn, next_turn }
-import ./register { admitted_boat, entry_of }
 import ./boats
 import ./reset
 import ./people
+import ./register
 
 // This fails if a user can see or change what's another's, or use what's only for a higher role. It
 // finds each export by itself.

@@ -2,16 +2,16 @@
 import sim
 import test_tabs { BrowserTab, css }
 import server/scenarios { becomes_true, kill, wait }
-import ./expected_times { offered, replan }
-import ./harbor { Harbor, new_morning, reserve }
+import ./kit/harbor { Harbor, new_morning, reserve }
 import ./kit/page { next_up }
 import ./kit/races { race }
+import ./kit/skippers { Skipper, skipper_of }
 import ./kit/times { clock, march }
 import ./landing { Count }
-import ./line { Skipper, skipper_of }
 import ./main { play }
 import ./mornings { Schedule }
 import ./quay { next_turn }
+import ./line
 
 // It's 04:00. Auk has declared 20 and counted 40, and then Brent has declared 10.
 fn both_in(brent_counts: Count = 13) -> (Harbor, Skipper, Skipper) {
@@ -47,7 +47,7 @@ test "a boat's few boxes are a turn of their own, which is started, finished, un
     harbor.undo()
     expect harbor.turns()[2] == "05:30-05:33 Brent +3 unloading"
     harbor.undo()
-    expect offered(harbor) == "Brent's second"
+    expect harbor.offered() == "Brent's second"
     expect harbor.board().turns[2..].map(it => "{it.place else 0} {it.boat}")
       == ["1 Auk", "2 Brent"]
   })
@@ -57,13 +57,13 @@ test "a correction changes the offer" with scenarios {
   play(() => {
     (harbor, _, brent) = both_unloaded()
     harbor.count(brent, 15)
-    expect offered(harbor) == "Brent's second"
+    expect harbor.offered() == "Brent's second"
     expect harbor.starts() == ["Auk+ 05:35, in line 05:30", "Brent+ 05:30, in line 05:50"]
     harbor.count(brent, 16)
-    expect offered(harbor) == "Auk's second"
+    expect harbor.offered() == "Auk's second"
     expect harbor.starts() == ["Auk+ 05:30", "Brent+ 05:50"]
     harbor.count(brent, 14)
-    expect offered(harbor) == "Brent's second"
+    expect harbor.offered() == "Brent's second"
     expect harbor.starts() == ["Auk+ 05:34, in line 05:30", "Brent+ 05:30, in line 05:50"]
   })
 }
@@ -76,7 +76,7 @@ test "a boat has cast off once another turn starts, unless that's undone" with s
     harbor.count(brent, 13)
     expect harbor.starts() == ["Brent+ 05:50"]
     harbor.undo()
-    expect offered(harbor) == "Brent's second"
+    expect harbor.offered() == "Brent's second"
     expect harbor.starts() == ["Auk+ 05:34, in line 05:31", "Brent+ 05:31, in line 05:51"]
   })
 }
@@ -94,7 +94,7 @@ test "a Start and a correction at the same moment go by whichever came first" (s
     expect replies[1].status() == 200 and harbor.last_entry().starts_with("Brent's count")
     expect replies[0].status() == 200 or replies[0].contains("That turn isn't the next one.")
     expect harbor.turns().has("05:30-05:50 Auk +20 unloading") == (replies[0].status() == 200)
-    expect offered(harbor) == "Brent's second"
+    expect harbor.offered() == "Brent's second"
   })
 }
 
@@ -105,7 +105,7 @@ test "likely times allow for a boat's few boxes, and places and line starts don'
     (harbor, _, _) = both_in()
     expect harbor.starts()
       == ["Auk 05:00", "Brent 05:20", "Auk+ 05:33, in line 05:30", "Brent+ 05:30, in line 05:50"]
-    replan(harbor, was => Schedule { ..was, auction: clock("05:40") })
+    harbor.replan(was => Schedule { ..was, auction: clock("05:40") })
     expect harbor.board().turns.map(it => (it.place else 0, it.minutes_late))
       == [(1, 0), (2, 0), (3, 13), (4, 0)]
   })
@@ -120,7 +120,7 @@ test "a boat's few boxes go first in a gap, and the boat at sea is no later" wit
       "Auk+ 05:33, in line 05:40", "Brent+ 05:30, in line 06:00",
     ]
     harbor.unload(["05:00", "05:20", "05:30"])
-    expect offered(harbor) == "Brent's second"
+    expect harbor.offered() == "Brent's second"
     harbor.start("05:30")
     expect harbor.starts() == ["Coot 06:30, in line 05:33", "Auk+ 05:33, in line 05:43"]
   })
@@ -143,7 +143,7 @@ test "a boat's few boxes wait their turn if another boat is at the quay" with sc
     expect harbor.starts()
       == ["Auk 05:00", "Brent 05:20", "Coot 05:30", "Auk+ 05:40", "Brent+ 06:00"]
     harbor.unload(["05:00", "05:20", "05:30"])
-    expect offered(harbor) == "Coot's first"
+    expect harbor.offered() == "Coot's first"
   })
 }
 
@@ -153,7 +153,7 @@ test "a boat that has only a second turn is never alongside" with scenarios {
     harbor.count(brent, 3)
     expect harbor.starts() == ["Auk 05:00", "Auk+ 05:20", "Brent+ 05:40"]
     harbor.unload(["05:00", "05:20"])
-    expect offered(harbor) == "Auk's second"
+    expect harbor.offered() == "Auk's second"
   })
 }
 

@@ -2,8 +2,9 @@ import test_tabs { BrowserTab, css }
 import server/scenarios { TestClient, becomes_true, wait }
 import ./kit/accounts { joined, signed_in }
 import ./kit/page { rows, totals }
+import ./kit/skippers { skipper_of }
 import ./kit/times { clock, march, schedule }
-import ./line { skipper_of, three_in_line }
+import ./line { three_in_line }
 import ./main { play }
 import ./boats
 

@@ -1,7 +1,7 @@
 // What the count's dialog says of the boxes that have already been landed.
 import test_tabs { BrowserTab, css }
 import server/scenarios
-import ./harbor { Harbor, new_morning, reserve }
+import ./kit/harbor { Harbor, new_morning, reserve }
 import ./kit/page { totals }
 import ./main { play }
 

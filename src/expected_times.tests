@@ -3,24 +3,18 @@ import calls { Edit, Seen }
 import sim
 import test_tabs { BrowserTab, css, role }
 import server/scenarios { becomes_true, kill, wait }
-import ./harbor { Harbor, new_morning, reserve }
 import ./kit/accounts { signed_in }
+import ./kit/harbor { new_morning, reserve }
+import ./kit/setups { gap_before_brent, two_boats_late }
 import ./kit/page { next_up, rows, totals }
 import ./kit/races { race }
+import ./kit/skippers { skipper_of, suspend }
 import ./kit/times { at, clock, march, schedule }
-import ./line { Skipper, skipper_of }
 import ./logbook
 import ./main { play }
 import ./mornings { Schedule }
 import ./quay { console_of, next_turn }
-import ./register { entry_of }
-
-fn saved_time(harbor: Harbor, boat: Skipper) -> Moment? { harbor.seen_time(boat).value.at }
-
-pub fn replan(harbor: Harbor, change: fn(Schedule) -> Schedule) {
-  was = harbor.board().schedule
-  _ = signed_in("admin").send(Server.mornings.change(march(2), Edit.of(was, change(was))))
-}
+import ./line
 
 // ## Giving a time
 
@@ -39,7 +33,7 @@ test "a time is still to come and within the morning, and the logbook says who g
 
     expect harbor.set_time(auk, "05:40", by: brent.client) fails e and e.kind is :forbidden
     harbor.set_time(auk, "05:40", by: harbor.crew)
-    signed_in("admin").send(Server.register.suspend(Seen.of(entry_of(auk.boat_id))))
+    suspend(auk.boat_id)
     harbor.set_time(auk, none)
 
     expect reserve(skipper_of("Coot", "cy"), 5, expected: "03:30") fails e
@@ -67,13 +61,13 @@ test "a time survives a raise, a restart and a new plan, but not leaving the lin
 
     kill()
     scenarios.start([])
-    replan(harbor, was => Schedule { ..was, opens: clock("05:35") })
+    harbor.replan(was => Schedule { ..was, opens: clock("05:35") })
     expect harbor.starts() == ["Brent 05:35", "Auk 05:45"]
-    expect saved_time(harbor, auk) == at("05:40")
+    expect harbor.expected_at(auk) == at("05:40")
 
     auk.client.send(Server.line.leave(harbor.seen(auk)))
     reserve(auk, 20)
-    expect saved_time(harbor, auk) is none
+    expect harbor.expected_at(auk) is none
   })
 }
 
@@ -82,10 +76,10 @@ test "a time is read by the harbor's clocks, and stays the same moment in a new 
   play(() => {
     (harbor, auk, _) = new_morning()
     reserve(auk, 20, expected: "05:40")
-    replan(harbor, was => Schedule { ..was, zone: "Europe/Oslo" })
-    expect saved_time(harbor, auk) == at("05:40")
+    harbor.replan(was => Schedule { ..was, zone: "Europe/Oslo" })
+    expect harbor.expected_at(auk) == at("05:40")
     harbor.set_time(auk, "05:40")
-    expect saved_time(harbor, auk) == at("04:40")
+    expect harbor.expected_at(auk) == at("04:40")
 
     _ = signed_in("admin").send(Server.mornings.add(march(28), schedule(zone: "Europe/Oslo")))
     expect auk.client.send(Server.line.reserve(march(28), auk.boat_id, 5, clock("02:30"))) fails e
@@ -102,20 +96,11 @@ test "a time can't change while there's a count, and comes back when that's clea
     expect harbor.set_time(auk, each(some("06:00"), none), by: harbor.crew) fails e
       and e.message == "That boat is already in, so its expected time can't change."
     harbor.clear(auk)
-    expect saved_time(harbor, auk) == at("05:40")
+    expect harbor.expected_at(auk) == at("05:40")
   })
 }
 
 // ## Likely times
-
-// Auk has declared 30 and is expected at 06:40, Brent 20 with no time, and Coot 10 at 05:30.
-pub fn two_boats_late() -> (Harbor, Skipper, Skipper, Skipper) {
-  ((harbor, auk, brent), coot) = (new_morning(), skipper_of("Coot", "cy"))
-  reserve(auk, 30, expected: "06:40")
-  reserve(brent, 20)
-  reserve(coot, 10, expected: "05:30")
-  (harbor, auk, brent, coot)
-}
 
 test "boats keep their places and line starts, and miss the auction by their likely times"
     with scenarios {
@@ -181,37 +166,22 @@ test "a gap goes to the earliest second turn that fits, even on the dot" with sc
 
 // ## Second turns in a gap
 
-// It's 05:21. Auk has unloaded 20 of its 30 boxes, and Brent is expected at 05:45 with 10.
-pub fn gap_before_brent() -> (Harbor, Skipper, Skipper) {
-  (harbor, auk, brent) = new_morning()
-  reserve(auk, 20)
-  reserve(brent, 10, expected: "05:45")
-  harbor.count(auk, 30)
-  harbor.unload(["05:00", "05:20"])
-  harbor.wait_until("05:21")
-  (harbor, auk, brent)
-}
-
-pub fn offered(harbor: Harbor) -> Text? {
-  console_of(harbor.crew, march(2)).next.map(it => "{it.listed.boat}'s {it.listed.round.name}")
-}
-
 test "a second turn is offered while it fits, and Start checks again" with scenarios {
   play(() => {
     (harbor, _, brent) = gap_before_brent()
-    expect offered(harbor) == "Auk's second"
+    expect harbor.offered() == "Auk's second"
     seen = next_turn(harbor.crew, march(2))
     harbor.wait_until("05:36")
     expect harbor.crew.send(Server.quay.start(seen)) fails e
       and e.message == "That turn isn't the next one."
 
     harbor.wait_until("05:46")
-    expect offered(harbor) is none
+    expect harbor.offered() is none
     expect harbor.starts() == ["Brent 05:46", "Auk+ 05:56"] and harbor.board().turns[1].is_overdue
     harbor.set_time(brent, "06:30", by: harbor.crew)
-    expect offered(harbor) == "Auk's second"
+    expect harbor.offered() == "Auk's second"
     reserve(skipper_of("Coot", "cy"), 5)
-    expect offered(harbor) is none
+    expect harbor.offered() is none
   })
 }
 
@@ -275,16 +245,16 @@ test "a skipper gives a time when reserving, then changes it and removes it"
     expect tab.texts(css(".field-error")) == ["Give a time that's still to come."]
     tab.type("Expected in at (optional)", "05:40")
     tab.click("Reserve a turn")
-    expect saved_time(harbor, auk) == at("05:40")
+    expect harbor.expected_at(auk) == at("05:40")
 
     tab.click("Change the expected time")
     expect tab.has_text(css("dialog"), "Given so far: 05:40.")
       and tab.has_text(css("dialog"), warning)
     tab.type("Expected in at", "06:10")
     tab.click("Save the time")
-    expect saved_time(harbor, auk) == at("06:10")
+    expect harbor.expected_at(auk) == at("06:10")
     for button in ["Change the expected time", "Remove the time"] { tab.click(button) }
-    expect saved_time(harbor, auk) is none and tab.is_visible("Give an expected time")
+    expect harbor.expected_at(auk) is none and tab.is_visible("Give an expected time")
   })
 }
 
@@ -299,7 +269,7 @@ test "the crew gives a boat's time, as it's added or later, until it's in"
     tab.type("Boxes declared", "20")
     tab.type("Expected in at (optional)", "05:40")
     tab.click("Add it at the back")
-    expect saved_time(harbor, auk) == at("05:40")
+    expect harbor.expected_at(auk) == at("05:40")
 
     for button in ["Actions for Auk", "Change the expected time"] { tab.click(button) }
     tab.type("Expected in at", "19:00")
@@ -307,7 +277,7 @@ test "the crew gives a boat's time, as it's added or later, until it's in"
     expect tab.texts(css(".field-error")) == ["The morning is over by then."]
     tab.type("Expected in at", "06:10")
     tab.click("Save the time")
-    expect saved_time(harbor, auk) == at("06:10")
+    expect harbor.expected_at(auk) == at("06:10")
 
     harbor.count(auk, 20)
     tab.reload()
@@ -329,11 +299,11 @@ test "the form that changes a time starts at the one given so far, by the harbor
     for button in ["Cancel", "Change the expected time"] { tab.click(button) }
     expect tab.value("Expected in at") == "06:30"
     tab.click("Save the time")
-    expect saved_time(harbor, auk) == at("06:30")
+    expect harbor.expected_at(auk) == at("06:30")
 
     // In this zone, that moment is on the evening before.
     harbor.set_time(auk, "06:45")
-    replan(harbor, was => Schedule { ..was, zone: "America/Los_Angeles" })
+    harbor.replan(was => Schedule { ..was, zone: "America/Los_Angeles" })
     tab.reload()
     tab.click("Change the expected time")
     expect tab.has_text(css("dialog"), "Given so far: Mon 1 Mar 22:45.")

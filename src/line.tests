@@ -4,35 +4,12 @@ import extra/data_table { Query }
 import server/scenarios { Reply, TestClient, anonymous, wait }
 import ./kit/accounts { invited, joined, signed_in }
 import ./kit/races { race }
+import ./kit/skippers { Skipper, skipper_of, suspend }
 import ./kit/times { clock, march, schedule }
 import ./main { play }
-import ./register { admitted_boat, entry_of }
 import ./board
 import ./logbook
 import ./mornings
-
-pub data Skipper { client: TestClient, boat_id: Text }
-
-pub fn skipper_of(boat: Str, name: Str, phone: Str = "") -> Skipper {
-  client = joined(name)
-  Skipper { boat_id: admitted_boat(client, boat, phone), client }
-}
-
-pub fn Skipper.reserve(self, boxes: Boxes) {
-  @client.send(Server.line.reserve(march(1), @boat_id, boxes))
-}
-
-pub fn Skipper.seen(self, declared: Boxes, count: Count? = none) -> Seen<Figures> {
-  Seen.of(Figures { date: march(1), boat_id: @boat_id, declared, count })
-}
-
-pub fn Skipper.seen_time(self, at: Str? = none) -> Seen<ExpectedTime> {
-  Seen.of(ExpectedTime {
-    date: march(1),
-    boat_id: @boat_id,
-    at: at.map(it => march(1).at(clock(it))),
-  })
-}
 
 // It's just after 09:00. The crane opens at 10:00 and takes a minute and a half for each box, and
 // the auction is at 11:30. Ann's Auk has declared 20 boxes, Bo's Brent 10 and Cy's Coot 30, which
@@ -95,7 +72,7 @@ test "the crew acts for any boat, but never changes its declaration" with scenar
 test "a suspended boat keeps its turn, but can't reserve another" with scenarios {
   play(() => {
     (ann, _, _) = three_in_line()
-    signed_in("admin").send(Server.register.suspend(Seen.of(entry_of(ann.boat_id))))
+    suspend(ann.boat_id)
     ann.client.send(Server.line.enter_count(ann.seen(20), 20))
     ann.client.send(Server.line.leave(ann.seen(20, 20)))
     expect ann.reserve(20) fails e and e.message == "That boat isn't admitted to the harbor."
@@ -105,7 +82,7 @@ test "a suspended boat keeps its turn, but can't reserve another" with scenarios
 test "a boat that has passed to a new skipper doesn't get a second place" with scenarios {
   play(() => {
     ((ann, _, _), master) = (three_in_line(), signed_in("admin"))
-    master.send(Server.register.suspend(Seen.of(entry_of(ann.boat_id))))
+    suspend(ann.boat_id)
     di = skipper_of("AUK", "di")
     expect di.reserve(20) fails e and e.message.contains("under another entry")
     expect turns_of(master) == ["Auk 20", "Brent 10", "Coot 30"]

@@ -4,11 +4,11 @@ import test_tabs { BrowserTab, css, role }
 import server/scenarios { TestClient, becomes_true, wait }
 import ./kit/accounts { invited, sign_in_by_form, signed_in }
 import ./kit/page { outcome, own_turns, rows }
+import ./kit/skippers { skipper_of, suspend }
 import ./kit/times { clock, march, schedule }
-import ./line { skipper_of, three_in_line, turns_of }
+import ./line { three_in_line, turns_of }
 import ./main { play }
 import ./quay { crane_open, latest_turn, next_turn }
-import ./register { entry_of }
 import ./board
 import ./mornings
 
@@ -107,7 +107,7 @@ test "a suspended boat's skipper is told beforehand that a raise won't be saved"
     with scenarios, test_tabs {
   play(() => {
     (ann, _, _) = three_in_line()
-    signed_in("admin").send(Server.register.suspend(Seen.of(entry_of(ann.boat_id))))
+    suspend(ann.boat_id)
     tab = ann.client.open_tab("/")
     tab.click("Change the declaration")
     tab.type("Boxes you now expect", "500")
@@ -263,7 +263,7 @@ test "a boat that's in the line under its old entry isn't offered another place"
     with scenarios, test_tabs {
   play(() => {
     ((ann, _, _), master) = (three_in_line(), signed_in("admin"))
-    master.send(Server.register.suspend(Seen.of(entry_of(ann.boat_id))))
+    suspend(ann.boat_id)
     tab = skipper_of("AUK", "di").client.open_tab("/")
     expect tab.has_text(css(".own-turns"), "already in the line")
     expect not tab.is_visible("Reserve a turn")

@@ -1,9 +1,9 @@
 // A boat's name can be 40 characters of any kind, and the page has to make room for it.
 import test_tabs { BrowserTab, css }
 import server/scenarios { wait }
-import ./harbor { new_morning, reserve }
 import ./kit/accounts { joined, signed_in }
-import ./line { skipper_of }
+import ./kit/harbor { new_morning, reserve }
+import ./kit/skippers { skipper_of }
 import ./main { play }
 import ./boats
 

@@ -1,9 +1,9 @@
 import test_tabs { css }
 import server/scenarios { wait }
 import ./kit/accounts { invited, joined, sign_in_by_form, signed_in }
+import ./kit/skippers { admitted_boat }
 import ./kit/times { clock, march, schedule }
 import ./main { play }
-import ./register { admitted_boat }
 import ./boats
 
 test "a plan's times are the harbor's, on either side of a change of the clocks" {

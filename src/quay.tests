@@ -6,8 +6,9 @@ import ./board { wait_until }
 import ./kit/accounts { invited }
 import ./kit/page { rows, totals }
 import ./kit/races { race }
+import ./kit/skippers { Skipper }
 import ./kit/times { march }
-import ./line { Skipper, three_in_line, turns_of }
+import ./line { three_in_line, turns_of }
 import ./logbook
 import ./main { play }
 

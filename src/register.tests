@@ -1,19 +1,8 @@
 import test_tabs { css }
 import server/scenarios { TestClient }
 import ./kit/accounts { invited, joined, signed_in }
+import ./kit/skippers { admitted_boat, entry_of, suspend }
 import ./main { play }
-
-pub fn entry_of(id: Str) -> Entry {
-  listed = signed_in("admin").send(Server.register.list())
-  copy (listed.first_where(it => it.entry.id == id) else panic("not listed")).entry
-}
-
-// Registers a boat, has the harbor master admit it, and returns its id.
-pub fn admitted_boat(skipper: TestClient, name: Str, phone: Str = "") -> Text {
-  id = skipper.send(Server.boats.register(name, name.first_bytes(16), phone))
-  signed_in("admin").send(Server.register.admit(Seen.of(entry_of(id))))
-  id
-}
 
 test "a harbor master admits one boat, turns another away, and suspends the first"
     with scenarios, test_tabs {
@@ -42,7 +31,7 @@ test "one hull isn't admitted twice, but can pass to a new skipper" with scenari
     bought = joined("bo").send(Server.boats.register("Tern", "pd-340", ""))
     expect master.send(Server.register.admit(Seen.of(entry_of(bought)))) fails e
       and e.message.contains("is already admitted")
-    master.send(Server.register.suspend(Seen.of(entry_of(sold))))
+    suspend(sold)
     master.send(Server.register.admit(Seen.of(entry_of(bought))))
   })
 }

@@ -1,15 +1,13 @@
 // Which morning someone is led to, and what they're told, once an auction has started.
 import test_tabs { BrowserTab, css }
 import server/scenarios { wait }
-import ./expected_times { replan }
-import ./harbor { Harbor, new_morning, reserve }
 import ./kit/accounts { signed_in }
+import ./kit/harbor { Harbor, new_morning, reserve }
 import ./kit/page { rows }
+import ./kit/skippers { Skipper, admitted_boat }
 import ./kit/times { clock, march }
-import ./line { Skipper }
 import ./main { play }
 import ./mornings { Schedule }
-import ./register { admitted_boat }
 import ./board
 
 const tuesday = "Tuesday, March 2, 2027"
@@ -164,7 +162,7 @@ test "however its auction comes to start, no form reserves for a morning without
       tab.set_network(:late_request(4s), only: "reserve")
       tab.click(button)
       if starts is :by_new_plan_while_sent {
-        replan(harbor, was => Schedule { ..was, auction: clock("06:00") })
+        harbor.replan(was => Schedule { ..was, auction: clock("06:00") })
       }
 
       wait(6s)

@@ -1,7 +1,7 @@
 import test_tabs { BrowserTab, becomes_true, css }
 import server/scenarios
 import ./board { wait_until }
-import ./expected_times { two_boats_late }
+import ./kit/setups { two_boats_late }
 import ./kit/times { at, clock, march }
 import ./line { three_in_line }
 import ./main { play }

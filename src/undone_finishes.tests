@@ -1,11 +1,12 @@
 // The crew is asked before a finish is undone, and told what that will do.
 import test_tabs { BrowserTab, css }
 import server/scenarios { becomes_true, wait }
-import ./harbor { Harbor, new_morning, reserve }
+import ./kit/harbor { Harbor, new_morning, reserve }
 import ./kit/page { totals }
+import ./kit/skippers { Skipper, skipper_of }
 import ./landing { Round }
-import ./line { Skipper, skipper_of }
 import ./main { play }
+import ./line
 
 // It's 05:10. Golden Harvest has landed 10 boxes, and its second turn of 20 is on the crane. Brent
 // hasn't reserved.

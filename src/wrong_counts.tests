@@ -1,12 +1,11 @@
 // Mornings in which a boat's numbers are changed, or are mistyped and then put right.
 import calls { Seen }
 import server/scenarios { kill }
-import ./harbor { new_morning, reserve }
-import ./kit/accounts { signed_in }
+import ./kit/harbor { new_morning, reserve }
+import ./kit/skippers { skipper_of, suspend }
 import ./landing { Count }
-import ./line { Figures, skipper_of }
+import ./line { Figures }
 import ./main { play }
-import ./register { entry_of }
 
 // ## Once unloading has begun
 
@@ -179,7 +178,7 @@ test "a suspended boat can't raise its declaration, but lowers it and counts" wi
     (harbor, auk, brent) = new_morning()
     reserve(auk, 20)
     reserve(brent, 10)
-    signed_in("admin").send(Server.register.suspend(Seen.of(entry_of(auk.boat_id))))
+    suspend(auk.boat_id)
     expect auk.client.send(Server.line.declare(harbor.seen(auk), 21)) fails e
       and e.message.contains("is suspended")
     auk.client.send(Server.line.declare(harbor.seen(auk), 20))

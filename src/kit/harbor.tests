@@ -1,15 +1,16 @@
 // A morning at the times that the owner's cases use, and what the crew does in it.
-import calls { Seen }
+import calls { Edit, Seen }
 import time
 import server/scenarios { TestClient, wait }
-import ./board
-import ./kit/accounts { invited, signed_in }
-import ./kit/times { clock, march, schedule }
-import ./landing { Boxes, Count }
-import ./line { ExpectedTime, Figures, Skipper, skipper_of }
-import ./logbook
-import ./mornings { Schedule }
-import ./quay { latest_turn, next_turn }
+import ../board
+import ../landing { Boxes, Count }
+import ../line { ExpectedTime, Figures }
+import ../logbook
+import ../mornings { Schedule }
+import ../quay { console_of, latest_turn, next_turn }
+import ./accounts { invited, signed_in }
+import ./skippers { Skipper, skipper_of }
+import ./times { clock, march, schedule }
 
 pub data Harbor { crew: TestClient }
 
@@ -69,6 +70,19 @@ pub fn Harbor.unload(self, times: [Str]) {
 }
 
 pub fn Harbor.undo(self) { @crew.send(Server.quay.undo(latest_turn(@crew, march(2)))) }
+
+// A harbor master does this.
+pub fn Harbor.replan(self, change: fn(Schedule) -> Schedule) {
+  was = @board().schedule
+  _ = signed_in("admin").send(Server.mornings.change(march(2), Edit.of(was, change(was))))
+}
+
+// The turn that's next up, as "Auk's second".
+pub fn Harbor.offered(self) -> Text? {
+  console_of(@crew, march(2)).next.map(it => "{it.listed.boat}'s {it.listed.round.name}")
+}
+
+pub fn Harbor.expected_at(self, boat: Skipper) -> Moment? { @seen_time(boat).value.at }
 
 // Each turn as "05:00-05:20 Auk 20 finished", with a plus sign before the boxes of a second turn.
 // A call takes a few milliseconds, so these times aren't rounded up.
