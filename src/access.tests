@@ -3,16 +3,17 @@ import server/access_test { Customer }
 import server/scenarios { TestClient, anonymous, checkpoint }
 import server/two_worlds
 import ./kit/accounts { id_of, invited, joined, mailed_code, signed_in }
+import ./kit/harbor { Harbor }
 import ./kit/skippers { admitted_boat, entry_of, skipper_of }
-import ./kit/times { clock, march, schedule }
+import ./kit/times { clock, harbor_day, march, schedule }
 import ./line { ExpectedTime, Figures }
 import ./main { play }
 import ./mornings { Schedule }
-import ./quay { latest_turn, next_turn }
 import ./boats
 import ./reset
 import ./people
 import ./register
+import ./quay
 
 // This fails if a user can see or change what's another's, or use what's only for a higher role. It
 // finds each export by itself.
@@ -48,7 +49,9 @@ fn all_day() -> Schedule { schedule(opens: "08:00", auction: "20:00") }
 
 fn with_open_crane(scene: fn()) {
   play(() => {
-    _ = signed_in("admin").send(Server.mornings.add(march(1), all_day()))
+    master = signed_in("admin")
+    _ = master.send(Server.mornings.add(harbor_day, all_day()))
+    Harbor { crew: master }.wait_until("09:00")
     scene()
   })
 }
@@ -68,7 +71,7 @@ fn set_up_users(name: Str) -> Customer {
 
   // This one is left waiting, so that `waiting_count` has something that it could leak.
   _ = skipper.send(Server.boats.register("{name} III", "{name} 3", "{name} phone"))
-  _ = master.send(Server.mornings.change(march(1), Edit.of(all_day(), all_day())))
+  _ = master.send(Server.mornings.change(harbor_day, Edit.of(all_day(), all_day())))
   _ = master.send(Server.mornings.add(march(name.size), schedule()))
   Customer {
     people: [skipper],
@@ -90,27 +93,28 @@ fn set_up_users(name: Str) -> Customer {
 // These send the requests that the access test can't make up by itself.
 
 fn reserve_and_stay_at_sea(skipper: TestClient, crew: TestClient, boat_id: Str) {
-  figures = Figures { date: march(1), boat_id, declared: 20, count: none }
-  skipper.send(Server.line.reserve(march(1), boat_id, 20))
+  figures = Figures { date: harbor_day, boat_id, declared: 20, count: none }
+  skipper.send(Server.line.reserve(harbor_day, boat_id, 20))
   skipper.send(Server.line.declare(Seen.of(figures), 20))
-  no_time = ExpectedTime { date: march(1), boat_id, at: none }
+  no_time = ExpectedTime { date: harbor_day, boat_id, at: none }
   skipper.send(Server.line.set_expected_time(Seen.of(no_time), clock("19:00")))
   skipper.send(Server.line.enter_count(Seen.of(figures), 25))
   crew.send(Server.line.take_back_count(Seen.of(Figures { ..figures, count: 25 })))
 }
 
 fn unload(skipper: TestClient, crew: TestClient, boat_id: Str) {
-  skipper.send(Server.line.reserve(march(1), boat_id, 5))
+  skipper.send(Server.line.reserve(harbor_day, boat_id, 5))
   skipper.send(
     Server.line.enter_count(
-      Seen.of(Figures { date: march(1), boat_id, declared: 5, count: none }),
+      Seen.of(Figures { date: harbor_day, boat_id, declared: 5, count: none }),
       5,
     )
   )
-  crew.send(Server.quay.start(next_turn(crew)))
-  crew.send(Server.quay.finish(latest_turn(crew)))
-  crew.send(Server.quay.undo(latest_turn(crew)))
-  crew.send(Server.quay.finish(latest_turn(crew)))
+  harbor = Harbor { crew }
+  harbor.start()
+  harbor.finish()
+  harbor.undo()
+  harbor.finish()
 }
 
 // ## People who have left
@@ -127,7 +131,7 @@ test "a skipper who is disabled can't use their boats' ids, until they're enable
       Server.line.set_expected_time(ann.seen_time(), clock("19:00")),
       Server.line.enter_count(ann.seen(15), 15),
       Server.line.leave(ann.seen(15, 15)),
-      Server.line.reserve(march(1), ann.boat_id, 5),
+      Server.line.reserve(harbor_day, ann.boat_id, 5),
       Server.boats.withdraw(spare),
     ]
 
@@ -161,17 +165,18 @@ test "a harbor master who is removed can't use the ids that they were shown" wit
       :demoted => Server.people.set_role(max_id, :skipper)
     })
 
-    refuses_only(max, master, Server.quay.start(next_turn(master)))
-    refuses_only(max, master, Server.quay.finish(latest_turn(master)))
+    harbor = Harbor { crew: master }
+    refuses_only(max, master, Server.quay.start(harbor.next_turn()))
+    refuses_only(max, master, Server.quay.finish(harbor.latest_turn()))
     for _ in 0..2 {
-      refuses_only(max, master, Server.quay.undo(latest_turn(master)))
+      refuses_only(max, master, Server.quay.undo(harbor.latest_turn()))
     }
 
     refuses_only(max, master, Server.line.enter_count(ann.seen(20, 20), 25))
     refuses_only(max, master, Server.line.take_back_count(ann.seen(20, 25)))
     refuses_only(max, master, Server.line.set_expected_time(ann.seen_time(), clock("19:00")))
     refuses_only(max, master, Server.line.leave(ann.seen(20)))
-    refuses_only(max, master, Server.line.reserve(march(1), ann.boat_id, 5))
+    refuses_only(max, master, Server.line.reserve(harbor_day, ann.boat_id, 5))
     refuses_only(max, master, Server.register.suspend(Seen.of(entry_of(ann.boat_id))))
     refuses_only(max, master, Server.register.admit(Seen.of(entry_of(ann.boat_id))))
     refuses_only(max, master, Server.boats.withdraw(spare))
@@ -212,7 +217,7 @@ test "a skipper can't tell another boat's phone number" with scenarios {
   two_worlds.run(play, worlds => {
     (ann, bo, _) = (joined("ann"), joined("bo"), joined("spare"))
     (auk, _) = (admitted_boat(ann, "Auk"), admitted_boat(bo, "Brent"))
-    _ = signed_in("admin").send(Server.mornings.add(march(2), schedule()))
+    _ = signed_in("admin").send(Server.mornings.add(harbor_day, schedule()))
     _ = worlds.secretly_either(
       owner: ann,
       outsiders: [copy bo, anonymous()],
@@ -265,13 +270,13 @@ test "a skipper can't tell how many boats are waiting to be admitted" with scena
 // two_worlds can't make up a schedule by itself.
 fn try_to_plan(outsider: TestClient) {
   _ = outsider.post_call(Server.mornings.add(march(9), schedule()))
-  _ = outsider.post_call(Server.mornings.change(march(2), Edit.of(schedule(), schedule())))
+  _ = outsider.post_call(Server.mornings.change(harbor_day, Edit.of(schedule(), schedule())))
 }
 
 // Nor can it make up a time of day.
 fn try_to_give_time(outsider: TestClient, boat_id: Str) {
-  no_time = ExpectedTime { date: march(1), boat_id, at: none }
-  _ = outsider.post_call(Server.line.reserve(march(1), boat_id, 5, clock("19:00")))
+  no_time = ExpectedTime { date: harbor_day, boat_id, at: none }
+  _ = outsider.post_call(Server.line.reserve(harbor_day, boat_id, 5, clock("19:00")))
   _ = outsider.post_call(Server.line.set_expected_time(Seen.of(no_time), clock("19:00")))
 }
 

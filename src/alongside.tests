@@ -6,12 +6,12 @@ import ./kit/harbor { Harbor, new_morning, reserve }
 import ./kit/page { next_up }
 import ./kit/races { race }
 import ./kit/skippers { Skipper, skipper_of }
-import ./kit/times { clock, march }
+import ./kit/times { clock }
 import ./landing { Count }
 import ./main { play }
 import ./mornings { Schedule }
-import ./quay { next_turn }
 import ./line
+import ./quay
 
 // It's 04:00. Auk has declared 20 and counted 40, and then Brent has declared 10.
 fn both_in(brent_counts: Count = 13) -> (Harbor, Skipper, Skipper) {
@@ -85,7 +85,7 @@ test "a Start and a correction at the same moment go by whichever came first" (s
     with scenarios {
   play(() => {
     (harbor, _, brent) = both_unloaded(brent_counts: 16)
-    (turn, figures) = (next_turn(harbor.crew, march(2)), harbor.seen(brent))
+    (turn, figures) = (harbor.next_turn(), harbor.seen(brent))
     replies = race(seed, 2, i => match i {
       0 => harbor.crew.post_call(Server.quay.start(turn))
       else => harbor.crew.post_call(Server.line.enter_count(figures, 13))
@@ -175,7 +175,7 @@ test "the crew is told why a boat's few boxes are next, and takes them after its
     tab = harbor.crew.open_tab("/")
     expect next_up(tab) == ["Brent", "3 boxes, second turn", reason]
     expect tab.is_disabled("Start Brent")
-    expect harbor.crew.send(Server.quay.start(next_turn(harbor.crew, march(2)))) fails e
+    expect harbor.crew.send(Server.quay.start(harbor.next_turn())) fails e
       and e.message.contains("Finish that first")
 
     for (at, button) in [

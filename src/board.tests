@@ -2,23 +2,16 @@ import test_tabs { BrowserTab, css }
 import server/scenarios { TestClient, becomes_true, wait }
 import ./kit/accounts { joined, signed_in }
 import ./kit/page { rows, totals }
+import ./kit/setups { three_in_line }
 import ./kit/skippers { skipper_of }
-import ./kit/times { clock, march, schedule }
-import ./line { three_in_line }
+import ./kit/times { harbor_day, march, schedule }
 import ./main { play }
 import ./boats
-
-// Waits until the harbor's clocks are a second short of this time on 1 March, since a forecast is
-// rounded up to the minute.
-pub fn wait_until(client: TestClient, text: Str) {
-  now = client.send(Server.board.on_date(march(1))).now.at
-  wait(march(1).at(clock(text)) - 1s - now)
-}
 
 test "on a phone, each waiting turn has its place number" with scenarios, test_tabs {
   set_time_limit(120s)
   play(() => {
-    tab = three_in_line().1.client.open_tab("/")
+    tab = three_in_line().2.client.open_tab("/")
     tab.resize(320, 700)
     (places, names) = (tab.bounding_boxes(css(".place")), tab.bounding_boxes(css(".boat-name")))
     expect tab.texts(css(".place")) == ["1", "2", "3"] and places.size == 3
@@ -33,8 +26,8 @@ test "on a phone, each waiting turn has its place number" with scenarios, test_t
 test "the board shows everyone's times, and follows a count from another device"
     with scenarios, test_tabs {
   play(() => {
-    (ann, bo, cy) = three_in_line()
-    tab = bo.client.open_tab("/")
+    (_, auk, brent, coot) = three_in_line()
+    tab = brent.client.open_tab("/")
     expect rows(tab) == [
       "10:00-10:30 Auk 20 At sea, In time",
       "10:30-10:45 Brent 10 At sea, In time",
@@ -42,8 +35,8 @@ test "the board shows everyone's times, and follows a count from another device"
     ]
     expect totals(tab) == ["10:00", "11:30", "0 of 60", "11:30", "All in time"]
 
-    cy.client.send(Server.line.enter_count(cy.seen(30), 37))
-    ann.client.send(Server.line.enter_count(ann.seen(20), 18))
+    coot.count(37)
+    auk.count(18)
     expect becomes_true(
       5s,
       () => rows(tab) == [
@@ -64,18 +57,18 @@ test "the board shows everyone's times, and follows a count from another device"
 test "the forecast slips while the crane stands idle, and ends with the morning"
     with scenarios, test_tabs {
   play(() => {
-    (ann, _, _) = three_in_line()
-    wait_until(ann.client, "10:05")
-    tab = ann.client.open_tab("/mornings/2027-03-01")
+    (harbor, auk, _, _) = three_in_line()
+    harbor.wait_until("10:04:59")
+    tab = auk.client.open_tab("/mornings/2027-03-02")
     wait(5m - 10s)
     expect rows(tab)[2] == "10:55-11:40 Coot 30 At sea, Misses by 10 min"
     tab.close()
 
     wait(14h)
-    later = ann.client.open_tab("/mornings/2027-03-01")
+    later = auk.client.open_tab("/mornings/2027-03-02")
     expect rows(later)[0] == "–-– Auk 20 Not finished, Missed"
     expect totals(later)[2..] == ["0 of 60", "–", "3 turns missed the auction"]
-    expect ann.client.send(Server.board.on_date(march(1))).boats[0].offered.is_empty()
+    expect auk.shown_to(auk.client).offered.is_empty()
     later.click("Mornings")
     expect later.count(css(".row-link")) == 1 and not later.is_visible("Open")
     later.click("Line")
@@ -112,7 +105,7 @@ test "the first screen leads a newcomer on, and shows them no line" with scenari
     expect tab.is_visible("Start with your boat")
     _ = di.send(Server.boats.register("Dunlin", "D1", ""))
     expect becomes_true(5s, () => tab.is_visible("Your boat is waiting to be admitted"))
-    tab.visit("/mornings/2027-03-01")
+    tab.visit("/mornings/2027-03-02")
     expect tab.is_visible("You'll see the line once the harbor master has admitted your boat.")
   })
 }
@@ -139,19 +132,19 @@ test "the first screen moves on an hour into the auction, and a morning can be c
 
 test "times are the harbor's, and one on another day says so" with scenarios, test_tabs {
   play(() => {
-    (master, ann) = (signed_in("admin"), skipper_of("Auk", "ann"))
-    _ = master.send(Server.mornings.add(march(2), schedule(zone: "Pacific/Auckland")))
-    ann.client.send(Server.line.reserve(march(2), ann.boat_id, 1000))
-    expect rows(ann.client.open_tab("/"))
+    (master, auk) = (signed_in("admin"), skipper_of("Auk", "ann"))
+    _ = master.send(Server.mornings.add(harbor_day, schedule(zone: "Pacific/Auckland")))
+    auk.reserve(1000)
+    expect rows(auk.client.open_tab("/"))
       == ["04:00-Wed 3 Mar 05:00 Auk 1000 At sea, Misses by 1,380 min"]
   })
 }
 
 test "the first screen stays on a morning that has turns left" with scenarios {
   play(() => {
-    ((ann, _, _), master) = (three_in_line(), signed_in("admin"))
-    _ = master.send(Server.mornings.add(march(2), schedule()))
+    ((_, auk, _, _), master) = (three_in_line(), signed_in("admin"))
+    _ = master.send(Server.mornings.add(march(3), schedule()))
     wait(6h)
-    expect ann.client.send(Server.board.home()) is :morning(shown) and shown.date == march(1)
+    expect auk.client.send(Server.board.home()) is :morning(shown) and shown.date == harbor_day
   })
 }

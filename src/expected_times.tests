@@ -5,16 +5,16 @@ import test_tabs { BrowserTab, css, role }
 import server/scenarios { becomes_true, kill, wait }
 import ./kit/accounts { signed_in }
 import ./kit/harbor { new_morning, reserve }
-import ./kit/setups { gap_before_brent, two_boats_late }
 import ./kit/page { next_up, rows, totals }
 import ./kit/races { race }
+import ./kit/setups { gap_before_brent, two_boats_late }
 import ./kit/skippers { skipper_of, suspend }
-import ./kit/times { at, clock, march, schedule }
+import ./kit/times { at, clock, harbor_day, march, schedule }
 import ./logbook
 import ./main { play }
 import ./mornings { Schedule }
-import ./quay { console_of, next_turn }
 import ./line
+import ./quay
 
 // ## Giving a time
 
@@ -39,7 +39,7 @@ test "a time is still to come and within the morning, and the logbook says who g
     expect reserve(skipper_of("Coot", "cy"), 5, expected: "03:30") fails e
       and e.message == "Give a time that's still to come."
     expect harbor.turns() == ["05:00-05:20 Auk 20 at_sea", "05:20-05:30 Brent 10 at_sea"]
-    lines = harbor.crew.send(Server.logbook.page(march(2), "")).lines
+    lines = harbor.crew.send(Server.logbook.page(harbor_day, "")).lines
     expect lines[..5].map(it => "{it.by}: {it.text}") == [
       "ann: Auk's expected time of 05:40 was removed.",
       "kit: Auk's expected time was changed from 04:30 to 05:40.",
@@ -170,7 +170,7 @@ test "a second turn is offered while it fits, and Start checks again" with scena
   play(() => {
     (harbor, _, brent) = gap_before_brent()
     expect harbor.offered() == "Auk's second"
-    seen = next_turn(harbor.crew, march(2))
+    seen = harbor.next_turn()
     harbor.wait_until("05:36")
     expect harbor.crew.send(Server.quay.start(seen)) fails e
       and e.message == "That turn isn't the next one."
@@ -217,7 +217,7 @@ test "a second turn doesn't start once an earlier time has closed its gap" (seed
     with scenarios {
   play(() => {
     (harbor, _, brent) = gap_before_brent()
-    (turn, time_in) = (next_turn(harbor.crew, march(2)), harbor.seen_time(brent))
+    (turn, time_in) = (harbor.next_turn(), harbor.seen_time(brent))
     replies = race(seed, 2, i => match i {
       0 => harbor.crew.post_call(Server.quay.start(turn))
       else => brent.client.post_call(Server.line.set_expected_time(time_in, clock("05:25")))

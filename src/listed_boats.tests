@@ -2,13 +2,13 @@
 import calls { Seen }
 import test_tabs { BrowserTab, css, role }
 import server/scenarios { TestClient, becomes_true, wait }
-import ./kit/accounts { invited, sign_in_by_form, signed_in }
+import ./kit/accounts { sign_in_by_form, signed_in }
+import ./kit/harbor { Harbor }
 import ./kit/page { outcome, own_turns, rows }
+import ./kit/setups { crane_open, three_in_line }
 import ./kit/skippers { skipper_of, suspend }
-import ./kit/times { clock, march, schedule }
-import ./line { three_in_line, turns_of }
+import ./kit/times { clock, harbor_day, march, schedule }
 import ./main { play }
-import ./quay { crane_open, latest_turn, next_turn }
 import ./board
 import ./mornings
 
@@ -34,7 +34,7 @@ test "a skipper reserves the time that they were offered, once, whatever the net
 
 test "a skipper is told what a count will do, and then sees both turns" with scenarios, test_tabs {
   play(() => {
-    tab = three_in_line().0.client.open_tab("/")
+    tab = three_in_line().1.client.open_tab("/")
     tab.click("I'm in: enter the count")
     for (typed, expected) in [
       ("0", "With nothing aboard, the boat gives up its turn."),
@@ -72,9 +72,9 @@ test "a skipper is told what a count will do, and then sees both turns" with sce
 test "a skipper behind boats that are still at sea is told to be ready sooner"
     with scenarios, test_tabs {
   play(() => {
-    (_, _, cy) = three_in_line()
-    cy.client.send(Server.line.enter_count(cy.seen(30), 32))
-    tab = cy.client.open_tab("/")
+    (_, _, _, coot) = three_in_line()
+    coot.count(32)
+    tab = coot.client.open_tab("/")
     expect own_turns(tab)[..3] == [
       "10:45",
       "First turn, 30 boxes",
@@ -87,7 +87,7 @@ test "a skipper behind boats that are still at sea is told to be ready sooner"
 test "a skipper lowers a declaration for nothing, and is warned before raising it"
     with scenarios, test_tabs {
   play(() => {
-    tab = three_in_line().0.client.open_tab("/")
+    tab = three_in_line().1.client.open_tab("/")
     tab.click("Change the declaration")
     tab.type("Boxes you now expect", "12")
     tab.click("Save the declaration")
@@ -106,9 +106,9 @@ test "a skipper lowers a declaration for nothing, and is warned before raising i
 test "a suspended boat's skipper is told beforehand that a raise won't be saved"
     with scenarios, test_tabs {
   play(() => {
-    (ann, _, _) = three_in_line()
-    suspend(ann.boat_id)
-    tab = ann.client.open_tab("/")
+    (harbor, auk, _, _) = three_in_line()
+    suspend(auk.boat_id)
+    tab = auk.client.open_tab("/")
     tab.click("Change the declaration")
     tab.type("Boxes you now expect", "500")
     expect outcome(tab).starts_with("This boat is suspended, so a raise can't be saved.")
@@ -118,13 +118,13 @@ test "a suspended boat's skipper is told beforehand that a raise won't be saved"
     expect outcome(tab)
       == "You keep your place. It can't be raised again while the boat is suspended."
     tab.click("Save the declaration")
-    expect turns_of(ann.client) == ["Auk 15", "Brent 10", "Coot 30"]
+    expect harbor.order() == ["Auk 15", "Brent 10", "Coot 30"]
   })
 }
 
 test "a skipper is warned of a raise that's typed with a comma" with scenarios, test_tabs {
   play(() => {
-    tab = three_in_line().0.client.open_tab("/")
+    tab = three_in_line().1.client.open_tab("/")
     tab.click("Change the declaration")
     tab.type("Boxes you now expect", "1,000")
     expect outcome(tab).starts_with("You'd give up your place")
@@ -150,12 +150,12 @@ test "however a declaration is typed, the dialog says just what saving it does"
     with scenarios, test_tabs {
   set_time_limit(5m)
   play(() => {
-    ((ann, _, _), tab) = (three_in_line(), anns_tab_in(each("en-US", "de-DE")))
+    ((harbor, auk, _, _), tab) = (three_in_line(), anns_tab_in(each("en-US", "de-DE")))
     tab.click("Change the declaration")
     tab.type("Boxes you now expect", spellings[each(0..spellings.size)])
     (said, is_red) = (outcome(tab), tab.is_visible("Raise it and go to the back"))
     tab.press_in("Boxes you now expect", "enter")
-    first = copy turns_of(ann.client)[0]
+    first = copy harbor.order()[0]
     lost_place = first == "Brent 10"
     expect said.starts_with("You'd give up your place") == lost_place and is_red == lost_place
     expect said.is_empty() == (first == "Auk 20")
@@ -166,12 +166,12 @@ test "however a count is typed, the dialog says just what saving it does"
     with scenarios, test_tabs {
   set_time_limit(5m)
   play(() => {
-    ((ann, _, _), tab) = (three_in_line(), anns_tab_in(each("en-US", "de-DE")))
+    ((_, auk, _, _), tab) = (three_in_line(), anns_tab_in(each("en-US", "de-DE")))
     tab.click("I'm in: enter the count")
     tab.type("Boxes in all", spellings[each(0..spellings.size)])
     said = outcome(tab)
     tab.press_in("Boxes in all", "enter")
-    match ann.client.send(Server.board.on_date(march(1))).turns[0].count {
+    match auk.client.send(Server.board.on_date(harbor_day)).turns[0].count {
       none => expect said == ""
       some(count) if count < 20 => expect said.contains("shrinks to {count} boxes")
       some(count) => expect said.ends_with("takes the other {count - 20}.")
@@ -182,25 +182,25 @@ test "however a count is typed, the dialog says just what saving it does"
 test "a lowering that another device has turned into a raise isn't sent unread"
     with scenarios, test_tabs {
   play(() => {
-    (ann, _, _) = three_in_line()
-    tab = ann.client.open_tab("/")
+    (_, auk, _, _) = three_in_line()
+    tab = auk.client.open_tab("/")
     tab.click("Change the declaration")
     tab.type("Boxes you now expect", "15")
     tab.set_network(:late_request(2s))
     tab.click("Save the declaration")
-    ann.client.send(Server.line.declare(ann.seen(20), 10))
+    auk.declare(10)
     expect becomes_true(10s, () => tab.has_text(css("dialog"), "numbers have just changed"))
-    expect rows(ann.client.open_tab("/", browser: "phone"))[0]
+    expect rows(auk.client.open_tab("/", browser: "phone"))[0]
       == "10:00-10:15 Auk 10 At sea, In time"
   })
 }
 
 test "a skipper isn't offered a count days ahead" with scenarios, test_tabs {
   play(() => {
-    ann = skipper_of("Auk", "ann")
+    auk = skipper_of("Auk", "ann")
     _ = signed_in("admin").send(Server.mornings.add(march(3), schedule()))
-    ann.client.send(Server.line.reserve(march(3), ann.boat_id, 20))
-    tab = ann.client.open_tab("/")
+    auk.client.send(Server.line.reserve(march(3), auk.boat_id, 20))
+    tab = auk.client.open_tab("/")
     expect tab.texts(css(".own-turns button"))
       == ["Give an expected time", "Change the declaration", "Leave the line"]
   })
@@ -208,7 +208,7 @@ test "a skipper isn't offered a count days ahead" with scenarios, test_tabs {
 
 test "a skipper leaves the line, after being asked" with scenarios, test_tabs {
   play(() => {
-    tab = three_in_line().1.client.open_tab("/")
+    tab = three_in_line().2.client.open_tab("/")
     tab.click("Leave the line")
     tab.click("Cancel")
     expect rows(tab).size == 3
@@ -224,9 +224,9 @@ test "a skipper leaves the line, after being asked" with scenarios, test_tabs {
 
 fn attempt(client: TestClient, boat: BoardBoat, action: LineAction) {
   seen = Seen.of(boat.figures
-    else Figures { date: march(1), boat_id: boat.id, declared: 1, count: none })
+    else Figures { date: harbor_day, boat_id: boat.id, declared: 1, count: none })
   match action {
-    :reserve => client.send(Server.line.reserve(march(1), boat.id, 5))
+    :reserve => client.send(Server.line.reserve(harbor_day, boat.id, 5))
     :declare => client.send(Server.line.declare(seen, 5))
     :raise => client.send(Server.line.declare(seen, 50))
     :set_expected_time =>
@@ -241,14 +241,13 @@ test "the board offers each person just what the server allows them" with scenar
   set_time_limit(120s)
   play(() => {
     // Auk is unloading, Brent is at the quay, Coot is at sea and Dunlin hasn't reserved.
-    ((ann, bo, cy, crew), di) = (crane_open(), skipper_of("Dunlin", "di"))
-    crew.send(Server.quay.start(next_turn(crew)))
-    bo.client.send(Server.line.enter_count(bo.seen(10), 10))
+    ((harbor, auk, brent, coot), dunlin) = (crane_open(), skipper_of("Dunlin", "di"))
+    harbor.start()
+    brent.count(10)
 
-    skipper = copy [ann, bo, cy, di][each(0..4)]
-    client = if each(true, false) { crew } else { copy skipper.client }
-    boats = client.send(Server.board.on_date(march(1))).boats
-    boat = boats.first_where(it => it.id == skipper.boat_id) else panic("not listed")
+    skipper = copy [auk, brent, coot, dunlin][each(0..4)]
+    client = if each(true, false) { copy harbor.crew } else { copy skipper.client }
+    boat = skipper.shown_to(client)
     for action in LineAction.all {
       if not boat.offered.has(action) {
         expect attempt(client, boat, action) fails e and e.kind is not :failed
@@ -262,13 +261,13 @@ test "the board offers each person just what the server allows them" with scenar
 test "a boat that's in the line under its old entry isn't offered another place"
     with scenarios, test_tabs {
   play(() => {
-    ((ann, _, _), master) = (three_in_line(), signed_in("admin"))
-    suspend(ann.boat_id)
+    ((_, auk, _, _), master) = (three_in_line(), signed_in("admin"))
+    suspend(auk.boat_id)
     tab = skipper_of("AUK", "di").client.open_tab("/")
     expect tab.has_text(css(".own-turns"), "already in the line")
     expect not tab.is_visible("Reserve a turn")
     expect not master.open_tab("/", browser: "office").is_visible("Add a boat")
-    ann.client.send(Server.line.leave(ann.seen(20)))
+    auk.leave()
     expect becomes_true(5s, () => tab.is_visible("Reserve a turn"))
   })
 }
@@ -278,8 +277,7 @@ test "a boat that's in the line under its old entry isn't offered another place"
 test "the crew counts for a skipper, and clears the count of a boat that isn't there"
     with scenarios, test_tabs {
   play(() => {
-    _ = three_in_line()
-    tab = invited("kit", :crew).0.open_tab("/")
+    tab = three_in_line().0.crew.open_tab("/")
     tab.click("Actions for Auk")
     expect tab.texts(role(:menuitem))
       == ["Enter the count", "Give an expected time", "Call 555 0100", "Take off the line"]
@@ -301,10 +299,10 @@ fn advice(tab: BrowserTab) -> Text { tab.texts(css(".advice")).join("") }
 
 test "the count dialog says where clearing would help, and nowhere else" with scenarios, test_tabs {
   play(() => {
-    (ann, bo, _, crew) = crane_open()
-    crew.send(Server.line.enter_count(ann.seen(20, 26), 3))
-    crew.send(Server.line.enter_count(bo.seen(10), 10))
-    (tab, phone) = (crew.open_tab("/"), ann.client.open_tab("/", browser: "phone"))
+    (harbor, auk, brent, _) = crane_open()
+    harbor.count(auk, 3)
+    harbor.count(brent, 10)
+    (tab, phone) = (harbor.crew.open_tab("/"), auk.client.open_tab("/", browser: "phone"))
     helps = "The boat then has a first turn of 20 boxes again, in its old place."
     phone.click("Correct the count")
     phone.type("Boxes in all", "4")
@@ -334,7 +332,7 @@ test "the count dialog says where clearing would help, and nowhere else" with sc
 
 test "the crew isn't promised a count that would be refused" with scenarios, test_tabs {
   play(() => {
-    tab = crane_open().3.open_tab("/")
+    tab = crane_open().0.crew.open_tab("/")
     for button in ["Start Auk", "Actions for Auk", "Correct the count"] { tab.click(button) }
     tab.type("Boxes in all", "0")
     expect outcome(tab)
@@ -344,35 +342,29 @@ test "the crew isn't promised a count that would be refused" with scenarios, tes
 
 // Auk has 26 boxes and Brent 16, so each has a second turn, and Auk's goes first. The crew works
 // the crane for `presses` starts and finishes.
-fn crew_after(presses: Int) -> TestClient {
-  (_, bo, cy, crew) = crane_open()
-  crew.send(Server.line.leave(cy.seen(30)))
-  crew.send(Server.line.enter_count(bo.seen(10), 16))
+fn harbor_after(presses: Int) -> Harbor {
+  (harbor, _, brent, coot) = crane_open()
+  harbor.take_off(coot)
+  harbor.count(brent, 16)
   for press in 0..presses {
-    crew.send(
-      if press % 2 == 0 {
-        Server.quay.start(next_turn(crew))
-      } else {
-        Server.quay.finish(latest_turn(crew))
-      }
-    )
+    if press % 2 == 0 { harbor.start() } else { harbor.finish() }
   }
 
-  crew
+  harbor
 }
 
 test "at every stage of a morning, the count dialog says just what saving does"
     with scenarios, test_tabs {
   set_time_limit(5m)
   play(() => {
-    (crew, count) = (crew_after(each(0, 1, 2, 5, 7)), each(0, 1, 19, 20, 21, 25, 27))
-    tab = crew.open_tab("/")
+    (harbor, count) = (harbor_after(each(0, 1, 2, 5, 7)), each(0, 1, 19, 20, 21, 25, 27))
+    tab = harbor.crew.open_tab("/")
     for button in ["Actions for Auk", "Correct the count"] { tab.click(button) }
     tab.type("Boxes in all", "{count}")
     said = outcome(tab)
     tab.click("Save the count")
 
-    turns = crew.send(Server.board.on_date(march(1))).turns
+    turns = harbor.board().turns
     auks = turns.filter(turn => turn.boat == "Auk")
     is_saved = auks.sum(turn => turn.boxes) == count
     expect said.contains("can't be saved") == not is_saved
@@ -391,7 +383,8 @@ test "at every stage of a morning, the count dialog says just what saving does"
 test "the crew is told when a first turn can grow back, and that it will"
     with scenarios, test_tabs {
   play(() => {
-    tab = crane_open().3.open_tab("/")
+    harbor = crane_open().0
+    tab = harbor.crew.open_tab("/")
     for (press, count, expected) in [
       (
         "Start Auk",
@@ -412,16 +405,16 @@ test "the crew is told when a first turn can grow back, and that it will"
       tab.click("Save the count")
     }
 
-    expect turns_of(signed_in("admin")) == ["Auk 20", "Brent 10", "Coot 30"]
+    expect harbor.order() == ["Auk 20", "Brent 10", "Coot 30"]
   })
 }
 
 test "the crew takes a boat off the line, and adds it at the back when it turns up"
     with scenarios, test_tabs {
   play(() => {
-    (_, bo, _) = three_in_line()
-    bo.client.send(Server.line.enter_count(bo.seen(10), 0))
-    tab = invited("kit", :crew).0.open_tab("/")
+    (harbor, _, brent, _) = three_in_line()
+    brent.count(0)
+    tab = harbor.crew.open_tab("/")
     expect tab.has_text(css("main"), "Brent came in empty.") and not tab.is_visible("Add a boat")
     for button in ["Actions for Auk", "Take off the line", "Take it off", "Add a boat"] {
       tab.click(button)
@@ -437,7 +430,7 @@ test "the crew takes a boat off the line, and adds it at the back when it turns 
 
 test "a skipper's page has none of the crew's controls" with scenarios, test_tabs {
   play(() => {
-    tab = three_in_line().1.client.open_tab("/")
+    tab = three_in_line().2.client.open_tab("/")
     expect tab.count(css(".line button")) == 0 and tab.count(css(".crane-panel")) == 0
     expect not tab.is_visible("Change the plan") and not tab.received_text().contains("555 0100")
   })

@@ -2,31 +2,30 @@ import calls { Edit }
 import test_tabs { css }
 import server/scenarios
 import ./kit/accounts { joined, signed_in }
-import ./kit/times { march, schedule }
+import ./kit/setups { crane_open }
+import ./kit/times { harbor_day, schedule }
 import ./landing { Count }
 import ./main { play }
 import ./mornings { Schedule }
-import ./quay { crane_open, latest_turn, next_turn }
-import ./line
 
 test "the logbook says who did what, newest first" with scenarios, test_tabs {
   play(() => {
-    (ann, bo, cy, crew) = crane_open()
-    bo.client.send(Server.line.declare(bo.seen(10), 12))
-    cy.client.send(Server.line.declare(cy.seen(30), 25))
-    cy.client.send(Server.line.declare(cy.seen(25), 25))
-    cy.client.send(Server.line.enter_count(cy.seen(25), 1))
-    crew.send(Server.line.take_back_count(cy.seen(25, 1)))
-    crew.send(Server.line.leave(bo.seen(12)))
-    crew.send(Server.quay.start(next_turn(crew)))
-    crew.send(Server.line.enter_count(ann.seen(20, 26), 20))
-    crew.send(Server.quay.finish(latest_turn(crew)))
-    for _ in 0..2 { crew.send(Server.quay.undo(latest_turn(crew))) }
+    (harbor, auk, brent, coot) = crane_open()
+    brent.declare(12)
+    coot.declare(25)
+    coot.declare(25)
+    coot.count(1)
+    harbor.clear(coot)
+    harbor.take_off(brent)
+    harbor.start()
+    harbor.count(auk, 20)
+    harbor.finish()
+    for _ in 0..2 { harbor.undo() }
     plan = schedule(opens: "10:00", auction: "11:30")
     _ = signed_in("admin")
-      .send(Server.mornings.change(march(1), Edit.of(plan, Schedule { ..plan, notice: "Fog." })))
+      .send(Server.mornings.change(harbor_day, Edit.of(plan, Schedule { ..plan, notice: "Fog." })))
 
-    tab = bo.client.open_tab("/")
+    tab = brent.client.open_tab("/")
     expect tab.texts(css(".logbook li p")) == [
       "Notice: Fog.",
       "Auk's first turn went back in the line.",
@@ -49,17 +48,17 @@ test "the logbook says who did what, newest first" with scenarios, test_tabs {
       "Auk reserved a turn for 20 boxes.",
       "The morning was planned: crane at 10:00, auction at 11:30, 1.50 minutes per box.",
     ]
-    expect joined("mal").send(Server.logbook.page(march(1), "")) fails e and e.kind is :forbidden
+    expect joined("mal").send(Server.logbook.page(harbor_day, "")) fails e and e.kind is :forbidden
   })
 }
 
 test "the crew is told, and the logbook says, what clearing a count gives back"
     with scenarios, test_tabs {
   play(() => {
-    (_, _, cy, crew) = crane_open()
+    (harbor, _, _, coot) = crane_open()
     count = Count.of(each(0, 3)) else never
-    crew.send(Server.line.enter_count(cy.seen(30), count))
-    tab = crew.open_tab("/")
+    harbor.count(coot, count)
+    tab = harbor.crew.open_tab("/")
     for button in ["Actions for Coot", "Not at the quay"] { tab.click(button) }
     expect tab.has_text(
       css("dialog"),

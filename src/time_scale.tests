@@ -1,10 +1,9 @@
 import test_tabs { BrowserTab, becomes_true, css }
 import server/scenarios
-import ./board { wait_until }
-import ./kit/setups { two_boats_late }
+import ./kit/setups { three_in_line, two_boats_late }
 import ./kit/times { at, clock, march }
-import ./line { three_in_line }
 import ./main { play }
+import ./line
 
 fn labels(from: Str, to: Str, zone: Str) -> List<Text> {
   ticks(at(from), at(to), HarborClock(zone, march(2))).map(tick => copy tick.text)
@@ -19,7 +18,7 @@ test "each turn and the auction are drawn to scale" with scenarios, test_tabs {
   set_time_limit(120s)
   play(() => {
     // The line runs from 10:00 to 11:30, so the drawing spans 100 minutes.
-    tab = three_in_line().1.client.open_tab("/")
+    tab = three_in_line().2.client.open_tab("/")
     expect tab.texts(css(".tick")) == ["10:00", "10:30", "11:00", "11:30"]
     track = tab.bounding_box(css(".track"))
     drawn = tab.bounding_boxes(css(".block, .after-auction")).map(box => {
@@ -39,11 +38,11 @@ test "each turn and the auction are drawn to scale" with scenarios, test_tabs {
 test "the present moment is marked once the crane is open" with scenarios, test_tabs {
   set_time_limit(120s)
   play(() => {
-    (ann, bo, cy) = three_in_line()
-    bo.client.send(Server.line.leave(bo.seen(10)))
-    cy.client.send(Server.line.leave(cy.seen(30)))
-    wait_until(ann.client, "10:25")
-    tab = ann.client.open_tab("/")
+    (harbor, auk, brent, coot) = three_in_line()
+    brent.leave()
+    coot.leave()
+    harbor.wait_until("10:24:59")
+    tab = auk.client.open_tab("/")
     (track, now) = (tab.bounding_box(css(".track")), tab.bounding_box(css(".now")))
     expect ((now.x - track.x) / track.width * 100.0).round() == 25.0
   })
@@ -69,14 +68,14 @@ test "turns are drawn at their likely times" with scenarios, test_tabs {
 test "on a phone no label is cut off, and the needle crosses no name" with scenarios, test_tabs {
   set_time_limit(120s)
   play(() => {
-    (ann, _, cy) = three_in_line()
-    wait_until(ann.client, "10:05")
-    tab = ann.client.open_tab("/")
+    (harbor, auk, _, coot) = three_in_line()
+    harbor.wait_until("10:04:59")
+    tab = auk.client.open_tab("/")
     tab.resize(320, 700)
 
     // The last label is at the very end, and then the auction's is near the start.
     for (was, expected) in [(none, "11:06"), (some("11:06"), "22:00")] {
-      cy.client.send(Server.line.set_expected_time(cy.seen_time(was), clock(expected)))
+      coot.client.send(Server.line.set_expected_time(coot.seen_time(was), clock(expected)))
       tab.reload()
       whole = tab.bounding_box(css(".timeline"))
       words = tab.bounding_boxes(css(".tick, .after-auction span"))

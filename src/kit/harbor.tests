@@ -5,29 +5,32 @@ import server/scenarios { TestClient, wait }
 import ../board
 import ../landing { Boxes, Count }
 import ../line { ExpectedTime, Figures }
+import ../listed_turns { ListedTurn }
 import ../logbook
 import ../mornings { Schedule }
-import ../quay { console_of, latest_turn, next_turn }
+import ../quay { CraneConsole, CraneTurn }
 import ./accounts { invited, signed_in }
 import ./skippers { Skipper, skipper_of }
-import ./times { clock, march, schedule }
+import ./times { clock, harbor_day, schedule }
 
 pub data Harbor { crew: TestClient }
 
-// It's 04:00 on 2 March. The crane opens at 05:00 and takes a minute for each box, and the auction
-// is at 07:00. Auk and Brent haven't reserved.
-pub fn new_morning() -> (Harbor, Skipper, Skipper) {
-  plan = Schedule { ..schedule(opens: "05:00", auction: "07:00"), minutes_per_box: 1 }
-  _ = signed_in("admin").send(Server.mornings.add(march(2), plan))
+// By default it's 04:00 on 2 March. The crane opens at 05:00 and takes a minute for each box, and
+// the auction is at 07:00. Kit is the crew. Ann's Auk and Bo's Brent haven't reserved.
+pub fn new_morning(plan: Schedule? = none, now: Str = "04:00") -> (Harbor, Skipper, Skipper) {
+  usual = Schedule { ..schedule(opens: "05:00", auction: "07:00"), minutes_per_box: 1 }
+  _ = signed_in("admin").send(Server.mornings.add(harbor_day, plan else usual))
   harbor = Harbor { crew: invited("kit", :crew).0 }
   (auk, brent) = (skipper_of("Auk", "ann"), skipper_of("Brent", "bo"))
-  harbor.wait_until("04:00")
+  harbor.wait_until(now)
   (harbor, auk, brent)
 }
 
-pub fn Harbor.board(self) -> board.Board { @crew.send(Server.board.on_date(march(2))) }
+// The next call comes a few milliseconds after this time, which a board may round up to the next
+// minute.
+pub fn Harbor.wait_until(self, text: Str) { wait(harbor_day.at(clock(text)) - @board().now.at) }
 
-pub fn Harbor.wait_until(self, text: Str) { wait(march(2).at(clock(text)) - @board().now.at) }
+pub fn Harbor.board(self) -> board.Board { @crew.send(Server.board.on_date(harbor_day)) }
 
 pub fn Harbor.seen(self, boat: Skipper) -> Seen<Figures> {
   listed = @board().boats.first_where(it => it.id == boat.boat_id)
@@ -51,15 +54,22 @@ pub fn Harbor.count(self, boat: Skipper, count: Count) {
 
 pub fn Harbor.clear(self, boat: Skipper) { @crew.send(Server.line.take_back_count(@seen(boat))) }
 
-pub fn Harbor.start(self, at: Str) {
-  @wait_until(at)
-  @crew.send(Server.quay.start(next_turn(@crew, march(2))))
+pub fn Harbor.take_off(self, boat: Skipper) {
+  @crew.send(Server.line.leave(boat.figures_shown_to(@crew)))
 }
 
-pub fn Harbor.finish(self, at: Str) {
-  @wait_until(at)
-  @crew.send(Server.quay.finish(latest_turn(@crew, march(2))))
+// Starts the turn that's next up, either now or `at` that time.
+pub fn Harbor.start(self, at: Str? = none) {
+  if at is some(text) { @wait_until(text) }
+  @crew.send(Server.quay.start(@next_turn()))
 }
+
+pub fn Harbor.finish(self, at: Str? = none) {
+  if at is some(text) { @wait_until(text) }
+  @crew.send(Server.quay.finish(@latest_turn()))
+}
+
+pub fn Harbor.undo(self) { @crew.send(Server.quay.undo(@latest_turn())) }
 
 // The crane takes a turn between each of these times and the next.
 pub fn Harbor.unload(self, times: [Str]) {
@@ -69,17 +79,25 @@ pub fn Harbor.unload(self, times: [Str]) {
   }
 }
 
-pub fn Harbor.undo(self) { @crew.send(Server.quay.undo(latest_turn(@crew, march(2)))) }
-
 // A harbor master does this.
 pub fn Harbor.replan(self, change: fn(Schedule) -> Schedule) {
   was = @board().schedule
-  _ = signed_in("admin").send(Server.mornings.change(march(2), Edit.of(was, change(was))))
+  _ = signed_in("admin").send(Server.mornings.change(harbor_day, Edit.of(was, change(was))))
+}
+
+pub fn Harbor.console(self) -> CraneConsole { @board().console else panic("not crew") }
+
+pub fn Harbor.next_turn(self) -> Seen<CraneTurn> {
+  Seen.of((@console().next else panic("none is next")).seen)
+}
+
+pub fn Harbor.latest_turn(self) -> Seen<CraneTurn> {
+  Seen.of((@console().latest else panic("none has started")).seen)
 }
 
 // The turn that's next up, as "Auk's second".
 pub fn Harbor.offered(self) -> Text? {
-  console_of(@crew, march(2)).next.map(it => "{it.listed.boat}'s {it.listed.round.name}")
+  @console().next.map(it => "{it.listed.boat}'s {it.listed.round.name}")
 }
 
 pub fn Harbor.expected_at(self, boat: Skipper) -> Moment? { @seen_time(boat).value.at }
@@ -88,24 +106,31 @@ pub fn Harbor.expected_at(self, boat: Skipper) -> Moment? { @seen_time(boat).val
 // A call takes a few milliseconds, so these times aren't rounded up.
 pub fn Harbor.turns(self) -> List<Text> {
   @board().turns.map(turn => {
-    sign = if turn.round is :second { "+" } else { "" }
-    "{minute(turn.start.at)}-{minute(turn.end.at)} {turn.boat} {sign}{turn.boxes} {turn.status.name}"
+    "{minute(turn.start.at)}-{minute(turn.end.at)} {turn.boat} {sign(turn)}{turn.boxes} {turn.status.name}"
   })
+}
+
+// The same with no times or statuses, as "Auk 20".
+pub fn Harbor.order(self) -> List<Text> {
+  @board().turns.map(turn => "{turn.boat} {sign(turn)}{turn.boxes}")
 }
 
 // Each waiting turn in the line's order, as "Auk 05:00", or as "Auk 06:40, in line 05:00" if its
 // likely start isn't its line start.
 pub fn Harbor.starts(self) -> List<Text> {
   @board().turns.filter(turn => turn.place is not none).map(turn => {
-    sign = if turn.round is :second { "+" } else { "" }
     in_line = if turn.line_start == turn.start {
       ""
     } else {
       ", in line {minute(turn.line_start.at)}"
     }
 
-    "{turn.boat}{sign} {minute(turn.start.at)}{in_line}"
+    "{turn.boat}{sign(turn)} {minute(turn.start.at)}{in_line}"
   })
+}
+
+fn sign(turn: ListedTurn) -> Str {
+  if turn.round is :second { "+" } else { "" }
 }
 
 fn minute(at: Moment) -> Text {
@@ -114,9 +139,9 @@ fn minute(at: Moment) -> Text {
 }
 
 pub fn Harbor.last_entry(self) -> Text {
-  copy @crew.send(Server.logbook.page(march(2), "")).lines[0].text
+  copy @crew.send(Server.logbook.page(harbor_day, "")).lines[0].text
 }
 
 pub fn reserve(boat: Skipper, boxes: Boxes, expected: Str? = none) {
-  boat.client.send(Server.line.reserve(march(2), boat.boat_id, boxes, expected.map(clock)))
+  boat.client.send(Server.line.reserve(harbor_day, boat.boat_id, boxes, expected.map(clock)))
 }

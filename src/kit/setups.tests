@@ -1,6 +1,31 @@
-// Mornings that several features' scenes start from.
+import calls { Edit }
+import ../boats
 import ./harbor { Harbor, new_morning, reserve }
 import ./skippers { Skipper, skipper_of }
+import ./times { schedule }
+
+// Mornings that several features' scenes start from.
+
+// It's just after 09:00. The crane opens at 10:00 and takes a minute and a half for each box, and
+// the auction is at 11:30. Auk has declared 20 boxes, Brent 10 and Coot 30, which just fills that
+// time. Only Auk has a phone number.
+pub fn three_in_line() -> (Harbor, Skipper, Skipper, Skipper) {
+  (harbor, auk, brent) = new_morning(plan: schedule(opens: "10:00", auction: "11:30"), now: "09:00")
+  coot = skipper_of("Coot", "cy")
+  _ = auk.client.send(Server.boats.set_phone(auk.boat_id, Edit.of("", "555 0100")))
+  auk.reserve(20)
+  brent.reserve(10)
+  coot.reserve(30)
+  (harbor, auk, brent, coot)
+}
+
+// The same just after 10:00, with Auk in with 26 boxes.
+pub fn crane_open() -> (Harbor, Skipper, Skipper, Skipper) {
+  (harbor, auk, brent, coot) = three_in_line()
+  auk.count(26)
+  harbor.wait_until("10:00:01")
+  (harbor, auk, brent, coot)
+}
 
 // Auk has declared 30 and is expected at 06:40, Brent 20 with no time, and Coot 10 at 05:30.
 pub fn two_boats_late() -> (Harbor, Skipper, Skipper, Skipper) {

@@ -1,23 +1,25 @@
 // Skippers and their boats, and what a harbor master decides about those.
 import calls { Seen }
 import server/scenarios { TestClient }
+import ../board
 import ../boats
 import ../landing { Boxes, Count }
 import ../line { ExpectedTime, Figures }
+import ../listed_boats { BoardBoat }
 import ../register { Entry }
 import ./accounts { joined, signed_in }
-import ./times { clock, march }
+import ./times { at, clock, harbor_day }
 
 pub data Skipper { client: TestClient, boat_id: Text }
 
-pub fn skipper_of(boat: Str, name: Str, phone: Str = "") -> Skipper {
+pub fn skipper_of(boat: Str, name: Str) -> Skipper {
   client = joined(name)
-  Skipper { boat_id: admitted_boat(client, boat, phone), client }
+  Skipper { boat_id: admitted_boat(client, boat), client }
 }
 
 // Registers a boat, has the harbor master admit it, and returns its id.
-pub fn admitted_boat(skipper: TestClient, name: Str, phone: Str = "") -> Text {
-  id = skipper.send(Server.boats.register(name, name.first_bytes(16), phone))
+pub fn admitted_boat(skipper: TestClient, name: Str) -> Text {
+  id = skipper.send(Server.boats.register(name, name.first_bytes(16), ""))
   signed_in("admin").send(Server.register.admit(Seen.of(entry_of(id))))
   id
 }
@@ -31,18 +33,38 @@ pub fn suspend(boat_id: Str) {
   signed_in("admin").send(Server.register.suspend(Seen.of(entry_of(boat_id))))
 }
 
-pub fn Skipper.reserve(self, boxes: Boxes) {
-  @client.send(Server.line.reserve(march(1), @boat_id, boxes))
+// ## What a skipper does in the morning
+
+pub fn Skipper.reserve(self, boxes: Boxes, expected: Str? = none) {
+  @client.send(Server.line.reserve(harbor_day, @boat_id, boxes, expected.map(clock)))
 }
+
+pub fn Skipper.declare(self, boxes: Boxes) {
+  @client.send(Server.line.declare(@figures_shown_to(@client), boxes))
+}
+
+pub fn Skipper.count(self, count: Count) {
+  @client.send(Server.line.enter_count(@figures_shown_to(@client), count))
+}
+
+pub fn Skipper.leave(self) { @client.send(Server.line.leave(@figures_shown_to(@client))) }
+
+// The boat's numbers, as this person's board has them now.
+pub fn Skipper.figures_shown_to(self, client: TestClient) -> Seen<Figures> {
+  Seen.of(@shown_to(client).figures else panic("not in the line"))
+}
+
+pub fn Skipper.shown_to(self, client: TestClient) -> BoardBoat {
+  boats = client.send(Server.board.on_date(harbor_day)).boats
+  copy (boats.first_where(it => it.id == @boat_id) else panic("not listed"))
+}
+
+// These two are for a call that a test makes by hand, which may be late or forged.
 
 pub fn Skipper.seen(self, declared: Boxes, count: Count? = none) -> Seen<Figures> {
-  Seen.of(Figures { date: march(1), boat_id: @boat_id, declared, count })
+  Seen.of(Figures { date: harbor_day, boat_id: @boat_id, declared, count })
 }
 
-pub fn Skipper.seen_time(self, at: Str? = none) -> Seen<ExpectedTime> {
-  Seen.of(ExpectedTime {
-    date: march(1),
-    boat_id: @boat_id,
-    at: at.map(it => march(1).at(clock(it))),
-  })
+pub fn Skipper.seen_time(self, given: Str? = none) -> Seen<ExpectedTime> {
+  Seen.of(ExpectedTime { date: harbor_day, boat_id: @boat_id, at: given.map(at) })
 }

@@ -5,6 +5,9 @@ import ../mornings { Schedule }
 // A scene starts on Monday 1 March, just after 09:00 UTC.
 pub fn march(day: Int) -> time.Date { time.Date.of(2027, 3, day) else panic("not a day") }
 
+// The date of the morning that scenes and plain tests play.
+pub const harbor_day = march(2)
+
 pub fn clock(text: Str) -> time.TimeOfDay { time.TimeOfDay.parse(text) else panic("not a time") }
 
 // That time on 2 March, in UTC.
