@@ -2,7 +2,7 @@
 import sim
 import test_tabs { BrowserTab, css }
 import server/scenarios { becomes_true, kill, wait }
-import ./kit/harbor { Harbor, new_morning, reserve }
+import ./kit/harbor { Harbor, new_morning }
 import ./kit/page { next_up }
 import ./kit/races { race }
 import ./kit/skippers { Skipper, skipper_of }
@@ -16,9 +16,9 @@ import ./quay
 // It's 04:00. Auk has declared 20 and counted 40, and then Brent has declared 10.
 fn both_in(brent_counts: Count = 13) -> (Harbor, Skipper, Skipper) {
   (harbor, auk, brent) = new_morning()
-  reserve(auk, 20)
+  auk.reserve(20)
   harbor.count(auk, 40)
-  reserve(brent, 10)
+  brent.reserve(10)
   harbor.count(brent, brent_counts)
   (harbor, auk, brent)
 }
@@ -85,7 +85,7 @@ test "a Start and a correction at the same moment go by whichever came first" (s
     with scenarios {
   play(() => {
     (harbor, _, brent) = both_unloaded(brent_counts: 16)
-    (turn, figures) = (harbor.next_turn(), harbor.seen(brent))
+    (turn, figures) = (harbor.next_turn(), brent.seen(10, 16))
     replies = race(seed, 2, i => match i {
       0 => harbor.crew.post_call(Server.quay.start(turn))
       else => harbor.crew.post_call(Server.line.enter_count(figures, 13))
@@ -114,7 +114,7 @@ test "likely times allow for a boat's few boxes, and places and line starts don'
 test "a boat's few boxes go first in a gap, and the boat at sea is no later" with scenarios {
   play(() => {
     (harbor, _, _) = both_in()
-    reserve(skipper_of("Coot", "cy"), 10, expected: "06:30")
+    skipper_of("Coot", "cy").reserve(10, expected: "06:30")
     expect harbor.starts() == [
       "Auk 05:00", "Brent 05:20", "Coot 06:30, in line 05:30",
       "Auk+ 05:33, in line 05:40", "Brent+ 05:30, in line 06:00",
@@ -129,7 +129,7 @@ test "a boat's few boxes go first in a gap, and the boat at sea is no later" wit
 test "a turn that's passed may no longer fit its gap" with scenarios {
   play(() => {
     (harbor, _, _) = both_in()
-    reserve(skipper_of("Coot", "cy"), 10, expected: "05:52")
+    skipper_of("Coot", "cy").reserve(10, expected: "05:52")
     expect harbor.starts()[2..]
       == ["Coot 05:52, in line 05:30", "Auk+ 06:02, in line 05:40", "Brent+ 05:30, in line 06:00"]
   })
@@ -138,7 +138,7 @@ test "a turn that's passed may no longer fit its gap" with scenarios {
 test "a boat's few boxes wait their turn if another boat is at the quay" with scenarios {
   play(() => {
     ((harbor, _, _), coot) = (both_in(), skipper_of("Coot", "cy"))
-    reserve(coot, 10)
+    coot.reserve(10)
     harbor.count(coot, 10)
     expect harbor.starts()
       == ["Auk 05:00", "Brent 05:20", "Coot 05:30", "Auk+ 05:40", "Brent+ 06:00"]
@@ -193,7 +193,7 @@ test "the crew is told why a boat's few boxes are next, and takes them after its
 test "the reason is only given where being alongside changes the offer" with scenarios, test_tabs {
   play(() => {
     (harbor, auk, brent) = both_unloaded(brent_counts: 11)
-    reserve(skipper_of("Coot", "cy"), 10, expected: "06:30")
+    skipper_of("Coot", "cy").reserve(10, expected: "06:30")
     tab = harbor.crew.open_tab("/")
     awaited = "It goes ahead of Coot, still at sea. Coot is awaited at 06:30."
     expect next_up(tab)[2..] == [awaited, "Brent is alongside, with only 1 box left."]
@@ -244,7 +244,7 @@ test "the crew's form for a boat that's still awaited starts at its time"
     with scenarios, test_tabs {
   play(() => {
     (harbor, _, _) = both_unloaded()
-    reserve(skipper_of("Coot", "cy"), 10, expected: "06:30")
+    skipper_of("Coot", "cy").reserve(10, expected: "06:30")
     tab = harbor.crew.open_tab("/")
     for button in ["Start Brent", "Actions for Coot", "Change the expected time"] {
       tab.click(button)
@@ -258,7 +258,7 @@ test "a line start that a boat's few boxes have moved isn't put down to boats at
     with scenarios, test_tabs {
   play(() => {
     (_, _, brent) = both_in()
-    reserve(skipper_of("Coot", "cy"), 10, expected: "06:30")
+    skipper_of("Coot", "cy").reserve(10, expected: "06:30")
     tab = brent.client.open_tab("/")
     expect tab.texts(css(".line .start")) == ["05:00", "05:20", "06:30", "05:33", "05:30"]
     expect tab.texts(css(".line .line-start"))
@@ -281,10 +281,10 @@ test "a second turn's line start is if turns go in order, even while nobody is t
     with scenarios, test_tabs {
   play(() => {
     ((harbor, auk, brent), coot) = (new_morning(), skipper_of("Coot", "cy"))
-    reserve(coot, 10, expected: "05:31")
-    reserve(auk, 20)
+    coot.reserve(10, expected: "05:31")
+    auk.reserve(20)
     harbor.count(auk, 40)
-    reserve(brent, 10)
+    brent.reserve(10)
     harbor.count(brent, 13)
     expect harbor.crew.open_tab("/").texts(css(".line .line-start")) == [
       "05:00 if every boat is in", "05:10 if every boat is in", "05:30 if every boat is in",
@@ -303,10 +303,10 @@ test "each time that's given for when every boat is in comes true once they are"
     ((harbor, auk, brent), coot) = (new_morning(), skipper_of("Coot", "cy"))
     var boats: List<Skipper> = [copy auk, copy brent]
     boats.insert(each(0..=2), copy coot)
-    for boat in boats { reserve(boat, 10) }
+    for boat in boats { boat.reserve(10) }
     harbor.count(auk, each(13, 30))
     harbor.count(brent, each(13, 30))
-    harbor.set_time(coot, each("05:21", "05:25", "06:30"))
+    coot.set_time(each("05:21", "05:25", "06:30"))
     tab = harbor.crew.open_tab("/")
     notes =
       List.filled_by(5, i => tab.texts(css(".line tr:nth-child({i + 1}) .line-start")).join(""))

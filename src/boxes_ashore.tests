@@ -1,7 +1,7 @@
 // What the count's dialog says of the boxes that have already been landed.
 import test_tabs { BrowserTab, css }
 import server/scenarios
-import ./kit/harbor { Harbor, new_morning, reserve }
+import ./kit/harbor { Harbor, new_morning }
 import ./kit/page { totals }
 import ./main { play }
 
@@ -20,7 +20,7 @@ test "a correction asks for the boxes ashore too, and warns of fewer, which can 
     with scenarios, test_tabs {
   play(() => {
     (harbor, auk, _) = new_morning()
-    reserve(auk, 20)
+    auk.reserve(20)
     harbor.count(auk, 30)
     harbor.unload(["05:00", "05:20"])
     tab = correcting(harbor, "Auk")
@@ -46,7 +46,7 @@ test "at every stage, a count is warned of just if it's below what the totals ha
   set_time_limit(5m)
   play(() => {
     (harbor, auk, brent) = new_morning()
-    for boat in [copy brent, copy auk] { reserve(boat, 20) }
+    for boat in [copy brent, copy auk] { boat.reserve(20) }
 
     // Brent's boxes are ashore as well, and aren't Auk's. A 0 leaves Auk only a second turn.
     harbor.count(brent, 7)

@@ -4,7 +4,7 @@ import sim
 import test_tabs { BrowserTab, css, role }
 import server/scenarios { becomes_true, kill, wait }
 import ./kit/accounts { signed_in }
-import ./kit/harbor { new_morning, reserve }
+import ./kit/harbor { new_morning }
 import ./kit/page { next_up, rows, totals }
 import ./kit/races { race }
 import ./kit/setups { gap_before_brent, two_boats_late }
@@ -22,21 +22,21 @@ test "a time is still to come and within the morning, and the logbook says who g
     with scenarios {
   play(() => {
     (harbor, auk, brent) = new_morning()
-    reserve(auk, 20)
-    reserve(brent, 10)
-    expect harbor.set_time(auk, "03:59") fails e
-      and e.message == "Give a time that's still to come."
-    expect harbor.set_time(auk, "19:00") fails e and e.message == "The morning is over by then."
-    harbor.set_time(auk, "18:59")
-    harbor.set_time(auk, "04:30")
+    auk.reserve(20)
+    brent.reserve(10)
+    expect auk.set_time("03:59") fails e and e.message == "Give a time that's still to come."
+    expect auk.set_time("19:00") fails e and e.message == "The morning is over by then."
+    auk.set_time("18:59")
+    auk.set_time("04:30")
     expect harbor.starts() == ["Auk 05:00", "Brent 05:20"]
 
-    expect harbor.set_time(auk, "05:40", by: brent.client) fails e and e.kind is :forbidden
-    harbor.set_time(auk, "05:40", by: harbor.crew)
+    meddling = Server.line.set_expected_time(auk.seen_time("04:30"), clock("05:40"))
+    expect brent.client.send(meddling) fails e and e.kind is :forbidden
+    harbor.set_time(auk, "05:40")
     suspend(auk.boat_id)
-    harbor.set_time(auk, none)
+    auk.set_time(none)
 
-    expect reserve(skipper_of("Coot", "cy"), 5, expected: "03:30") fails e
+    expect skipper_of("Coot", "cy").reserve(5, expected: "03:30") fails e
       and e.message == "Give a time that's still to come."
     expect harbor.turns() == ["05:00-05:20 Auk 20 at_sea", "05:20-05:30 Brent 10 at_sea"]
     lines = harbor.crew.send(Server.logbook.page(harbor_day, "")).lines
@@ -53,10 +53,10 @@ test "a time is still to come and within the morning, and the logbook says who g
 test "a time survives a raise, a restart and a new plan, but not leaving the line" with scenarios {
   play(() => {
     (harbor, auk, brent) = new_morning()
-    reserve(auk, 20, expected: "05:40")
+    auk.reserve(20, expected: "05:40")
     expect harbor.last_entry() == "Auk reserved a turn for 20 boxes, and is expected at 05:40."
-    reserve(brent, 10)
-    auk.client.send(Server.line.declare(harbor.seen(auk), 25))
+    brent.reserve(10)
+    auk.declare(25)
     expect harbor.starts() == ["Brent 05:00", "Auk 05:40, in line 05:10"]
 
     kill()
@@ -65,8 +65,8 @@ test "a time survives a raise, a restart and a new plan, but not leaving the lin
     expect harbor.starts() == ["Brent 05:35", "Auk 05:45"]
     expect harbor.expected_at(auk) == at("05:40")
 
-    auk.client.send(Server.line.leave(harbor.seen(auk)))
-    reserve(auk, 20)
+    auk.leave()
+    auk.reserve(20)
     expect harbor.expected_at(auk) is none
   })
 }
@@ -75,10 +75,10 @@ test "a time is read by the harbor's clocks, and stays the same moment in a new 
     with scenarios {
   play(() => {
     (harbor, auk, _) = new_morning()
-    reserve(auk, 20, expected: "05:40")
+    auk.reserve(20, expected: "05:40")
     harbor.replan(was => Schedule { ..was, zone: "Europe/Oslo" })
     expect harbor.expected_at(auk) == at("05:40")
-    harbor.set_time(auk, "05:40")
+    auk.set_time("05:40")
     expect harbor.expected_at(auk) == at("04:40")
 
     _ = signed_in("admin").send(Server.mornings.add(march(28), schedule(zone: "Europe/Oslo")))
@@ -91,9 +91,9 @@ test "a time can't change while there's a count, and comes back when that's clea
     with scenarios {
   play(() => {
     (harbor, auk, _) = new_morning()
-    reserve(auk, 20, expected: "05:40")
+    auk.reserve(20, expected: "05:40")
     harbor.count(auk, each(0, 25))
-    expect harbor.set_time(auk, each(some("06:00"), none), by: harbor.crew) fails e
+    expect harbor.set_time(auk, each(some("06:00"), none)) fails e
       and e.message == "That boat is already in, so its expected time can't change."
     harbor.clear(auk)
     expect harbor.expected_at(auk) == at("05:40")
@@ -110,9 +110,9 @@ test "boats keep their places and line starts, and miss the auction by their lik
       == ["Auk 06:40, in line 05:00", "Brent 05:00, in line 05:30", "Coot 05:30, in line 05:50"]
     expect harbor.board().turns.map(it => (it.place else 0, it.minutes_late))
       == [(1, 10), (2, 0), (3, 0)]
-    harbor.set_time(auk, "06:30")
+    auk.set_time("06:30")
     expect harbor.board().turns.all(it => it.minutes_late == 0)
-    for boat in [auk, coot] { harbor.set_time(boat, none) }
+    for boat in [auk, coot] { boat.set_time(none) }
     expect harbor.starts() == ["Auk 05:00", "Brent 05:30", "Coot 05:50"]
   })
 }
@@ -130,10 +130,10 @@ test "the start that's offered before reserving or raising is a likely one" with
 test "a boat that comes in early gets its line start" with scenarios {
   play(() => {
     ((harbor, auk, brent), coot) = (new_morning(), skipper_of("Coot", "cy"))
-    reserve(auk, 30, expected: "05:10")
-    reserve(brent, 40)
+    auk.reserve(30, expected: "05:10")
+    brent.reserve(40)
     harbor.count(brent, 40)
-    reserve(coot, 10)
+    coot.reserve(10)
     harbor.count(coot, 10)
     expect harbor.starts()
       == ["Auk 05:40, in line 05:00", "Brent 05:00, in line 05:30", "Coot 06:10"]
@@ -146,16 +146,16 @@ test "a boat that comes in early gets its line start" with scenarios {
 test "a gap goes to the earliest second turn that fits, even on the dot" with scenarios {
   play(() => {
     ((harbor, auk, brent), coot) = (new_morning(), skipper_of("Coot", "cy"))
-    reserve(auk, 20)
+    auk.reserve(20)
     harbor.count(auk, 45)
-    reserve(brent, 10)
+    brent.reserve(10)
     harbor.count(brent, 16)
-    reserve(coot, 30, expected: "05:50")
+    coot.reserve(30, expected: "05:50")
     expect harbor.starts() == [
       "Auk 05:00", "Brent 05:20", "Coot 05:50, in line 05:30",
       "Auk+ 06:20, in line 06:00", "Brent+ 05:30, in line 06:25",
     ]
-    harbor.set_time(coot, "05:55")
+    coot.set_time("05:55")
     expect harbor.starts()[2..]
       == ["Coot 05:55, in line 05:30", "Auk+ 05:30, in line 06:00", "Brent+ 06:25"]
     harbor.count(auk, 46)
@@ -178,9 +178,9 @@ test "a second turn is offered while it fits, and Start checks again" with scena
     harbor.wait_until("05:46")
     expect harbor.offered() is none
     expect harbor.starts() == ["Brent 05:46", "Auk+ 05:56"] and harbor.board().turns[1].is_overdue
-    harbor.set_time(brent, "06:30", by: harbor.crew)
+    harbor.set_time(brent, "06:30")
     expect harbor.offered() == "Auk's second"
-    reserve(skipper_of("Coot", "cy"), 5)
+    skipper_of("Coot", "cy").reserve(5)
     expect harbor.offered() is none
   })
 }
@@ -193,7 +193,7 @@ test "a boat that comes in early waits for the second turn on the crane" with sc
     harbor.wait_until("05:25")
     harbor.count(brent, 10)
     expect harbor.starts() == ["Brent 05:31"] and harbor.board().turns[2].expected is none
-    expect harbor.set_time(brent, "06:00") fails e and e.kind is :invalid
+    expect brent.set_time("06:00") fails e and e.kind is :invalid
     harbor.clear(brent)
     expect harbor.starts() == ["Brent 05:45, in line 05:31"]
     expect harbor.board().turns[2].expected?.text == "05:45"
@@ -217,7 +217,7 @@ test "a second turn doesn't start once an earlier time has closed its gap" (seed
     with scenarios {
   play(() => {
     (harbor, _, brent) = gap_before_brent()
-    (turn, time_in) = (harbor.next_turn(), harbor.seen_time(brent))
+    (turn, time_in) = (harbor.next_turn(), brent.seen_time("05:45"))
     replies = race(seed, 2, i => match i {
       0 => harbor.crew.post_call(Server.quay.start(turn))
       else => brent.client.post_call(Server.line.set_expected_time(time_in, clock("05:25")))
@@ -291,7 +291,7 @@ test "the form that changes a time starts at the one given so far, by the harbor
     with scenarios, test_tabs {
   play(() => {
     (harbor, auk, _) = new_morning()
-    reserve(auk, 20, expected: "06:30")
+    auk.reserve(20, expected: "06:30")
     tab = auk.client.open_tab("/")
     tab.click("Change the expected time")
     expect tab.value("Expected in at") == "06:30"
@@ -302,7 +302,7 @@ test "the form that changes a time starts at the one given so far, by the harbor
     expect harbor.expected_at(auk) == at("06:30")
 
     // In this zone, that moment is on the evening before.
-    harbor.set_time(auk, "06:45")
+    auk.set_time("06:45")
     harbor.replan(was => Schedule { ..was, zone: "America/Los_Angeles" })
     tab.reload()
     tab.click("Change the expected time")
@@ -334,9 +334,9 @@ test "the line and its totals lead with likely times, and add a line start that 
     ]
     expect totals(tab)[3..] == ["07:10", "1 turn misses the auction"]
 
-    harbor.set_time(auk, "06:30")
+    auk.set_time("06:30")
     expect becomes_true(5s, () => totals(tab)[3..] == ["07:00", "All in time"])
-    for boat in [auk, coot] { harbor.set_time(boat, none) }
+    for boat in [auk, coot] { boat.set_time(none) }
     expect becomes_true(5s, () => notes(tab).is_empty())
     expect tab.texts(css(".line .start")) == ["05:00", "05:30", "05:50"]
   })
@@ -412,9 +412,9 @@ test "the crew is told which boats are awaited, and until when" with scenarios, 
     expect next_up(tab)
       == ["{waiting}, still at sea. Brent is overdue, and was awaited at 05:45. {advice}"]
 
-    harbor.set_time(brent, "06:30", by: harbor.crew)
+    harbor.set_time(brent, "06:30")
     expect becomes_true(5s, () => tab.is_visible("Start Auk"))
-    reserve(skipper_of("Coot", "cy"), 5)
+    skipper_of("Coot", "cy").reserve(5)
     expect becomes_true(
       5s,
       () => next_up(tab) == [
@@ -428,11 +428,11 @@ test "the crew starts a second turn ahead of one that's too long for the gap"
     with scenarios, test_tabs {
   play(() => {
     ((harbor, auk, brent), coot) = (new_morning(), skipper_of("Coot", "cy"))
-    reserve(auk, 20)
+    auk.reserve(20)
     harbor.count(auk, 45)
-    reserve(brent, 10)
+    brent.reserve(10)
     harbor.count(brent, 15)
-    reserve(coot, 30, expected: "05:50")
+    coot.reserve(30, expected: "05:50")
     harbor.unload(["05:00", "05:20", "05:30"])
     tab = harbor.crew.open_tab("/")
     expect next_up(tab)[3] == "The gap is too short for the extra boxes of Auk."

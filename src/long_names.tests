@@ -2,7 +2,7 @@
 import test_tabs { BrowserTab, css }
 import server/scenarios { wait }
 import ./kit/accounts { joined, signed_in }
-import ./kit/harbor { new_morning, reserve }
+import ./kit/harbor { new_morning }
 import ./kit/skippers { skipper_of }
 import ./main { play }
 import ./boats
@@ -34,7 +34,7 @@ test "on a phone, a long name leaves Finish, Start and the question on the scree
   play(() => {
     name = each("Nuestra Señora de la Esperanza", "MMMMMMMMMMMMMMMMMMMMMMMMMMMMMMMMMMMMMMMM")
     ((harbor, _, _), boat) = (new_morning(), skipper_of(name, "nuria"))
-    reserve(boat, 10)
+    boat.reserve(10)
     harbor.count(boat, 30)
     harbor.start("05:00")
     tab = harbor.crew.open_tab("/")
@@ -81,8 +81,8 @@ test "whatever a boat's name, its whole morning fits the screen" with scenarios,
     expect_both_to_fit(own, kits)
 
     // It's at sea, and Auk goes ahead of it.
-    reserve(boat, 10, expected: "06:00")
-    reserve(auk, 10)
+    boat.reserve(10, expected: "06:00")
+    auk.reserve(10)
     harbor.count(auk, 10)
     expect_both_to_fit(own, kits)
     for button in [
@@ -131,8 +131,8 @@ test "whatever a boat's name, the crew's menus in the line are on the screen"
   set_time_limit(5m)
   play(() => {
     ((harbor, auk, _), boat) = (new_morning(), skipper_of(longest_name(), "nuria"))
-    reserve(auk, 10, expected: "08:30")  // This fills every column.
-    reserve(boat, 10)
+    auk.reserve(10, expected: "08:30")  // This fills every column.
+    boat.reserve(10)
     harbor.count(boat, 30)
     tab = harbor.crew.open_tab("/")
     for width in [320, 390, 1280] {

@@ -2,7 +2,7 @@
 import test_tabs { BrowserTab, css }
 import server/scenarios { wait }
 import ./kit/accounts { signed_in }
-import ./kit/harbor { Harbor, new_morning, reserve }
+import ./kit/harbor { Harbor, new_morning }
 import ./kit/page { rows }
 import ./kit/skippers { Skipper, admitted_boat }
 import ./kit/times { clock, march }
@@ -22,7 +22,7 @@ fn plan_day(harbor: Harbor, day: Int) {
 // Auk has reserved for Tuesday, and never comes.
 fn auk_never_comes() -> (Harbor, Skipper, Skipper) {
   (harbor, auk, brent) = new_morning()
-  reserve(auk, 20)
+  auk.reserve(20)
   (harbor, auk, brent)
 }
 
@@ -93,7 +93,7 @@ table Progress     | has_turn_left: Bool {
 
 fn get_as_far_as(progress: Progress, harbor: Harbor, boat: Skipper) {
   if progress is :not_reserved { return }
-  reserve(boat, 10)
+  boat.reserve(10)
   if progress is :at_sea { return }
   if progress is :came_in_empty { return harbor.count(boat, 0) }
   harbor.count(boat, if progress is :second_turn_left { 30 } else { 10 })
@@ -108,7 +108,7 @@ test "a morning only stays on the first screen of someone who still has business
     (harbor, auk, brent) = new_morning()
     (is_auk_awaited, next_day) = (each(true, false), each(none, some(3), some(5)))
     progress = Progress.all[each(0..Progress.all.size)]
-    if is_auk_awaited { reserve(auk, 20) }
+    if is_auk_awaited { auk.reserve(20) }
     if next_day is some(day) {
       for later in [day, day + 1] { plan_day(harbor, later) }
     }

@@ -1,9 +1,8 @@
 import test_tabs { BrowserTab, becomes_true, css }
 import server/scenarios
 import ./kit/setups { three_in_line, two_boats_late }
-import ./kit/times { at, clock, march }
+import ./kit/times { at, march }
 import ./main { play }
-import ./line
 
 fn labels(from: Str, to: Str, zone: Str) -> List<Text> {
   ticks(at(from), at(to), HarborClock(zone, march(2))).map(tick => copy tick.text)
@@ -74,8 +73,8 @@ test "on a phone no label is cut off, and the needle crosses no name" with scena
     tab.resize(320, 700)
 
     // The last label is at the very end, and then the auction's is near the start.
-    for (was, expected) in [(none, "11:06"), (some("11:06"), "22:00")] {
-      coot.client.send(Server.line.set_expected_time(coot.seen_time(was), clock(expected)))
+    for expected in ["11:06", "22:00"] {
+      coot.set_time(expected)
       tab.reload()
       whole = tab.bounding_box(css(".timeline"))
       words = tab.bounding_boxes(css(".tick, .after-auction span"))

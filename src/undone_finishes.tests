@@ -1,18 +1,17 @@
 // The crew is asked before a finish is undone, and told what that will do.
 import test_tabs { BrowserTab, css }
 import server/scenarios { becomes_true, wait }
-import ./kit/harbor { Harbor, new_morning, reserve }
+import ./kit/harbor { Harbor, new_morning }
 import ./kit/page { totals }
 import ./kit/skippers { Skipper, skipper_of }
 import ./landing { Round }
 import ./main { play }
-import ./line
 
 // It's 05:10. Golden Harvest has landed 10 boxes, and its second turn of 20 is on the crane. Brent
 // hasn't reserved.
 fn second_turn_on_crane() -> (Harbor, Skipper, Skipper) {
   ((harbor, _, brent), harvest) = (new_morning(), skipper_of("Golden Harvest", "gus"))
-  reserve(harvest, 10)
+  harvest.reserve(10)
   harbor.count(harvest, 30)
   harbor.unload(["05:00", "05:10"])
   harbor.start("05:10")
@@ -20,7 +19,7 @@ fn second_turn_on_crane() -> (Harbor, Skipper, Skipper) {
 }
 
 fn come_in(harbor: Harbor, boat: Skipper) {
-  reserve(boat, 10)
+  boat.reserve(10)
   harbor.count(boat, 10)
 }
 
@@ -72,7 +71,7 @@ test "a first turn would go back on the crane, or be removed once it's empty"
     with scenarios, test_tabs {
   play(() => {
     (harbor, auk, _) = new_morning()
-    reserve(auk, 20)
+    auk.reserve(20)
     harbor.count(auk, 20)
     harbor.unload(["05:00", "05:20"])
     tab = harbor.crew.open_tab("/")
@@ -103,7 +102,7 @@ fn happen(meanwhile: Meanwhile, harbor: Harbor, harvest: Skipper, brent: Skipper
   match meanwhile {
     :nothing => {}
     :boat_comes_in => harbor.count(brent, 10)
-    :boat_leaves => harbor.crew.send(Server.line.leave(harbor.seen(brent)))
+    :boat_leaves => harbor.take_off(brent)
     :boat_falls_overdue => wait(3s)
     :turn_grows => harbor.count(harvest, 50)
     :turn_empties => harbor.count(harvest, 0)
@@ -129,7 +128,7 @@ test "a finish is only undone by agreeing to a question that says just what then
     if round is :first { harbor.undo() } else { harbor.finish("05:30") }
     meanwhile = Meanwhile.all[each(0..Meanwhile.all.size)]
     awaited = if meanwhile is :boat_falls_overdue { "05:31" } else { "05:40" }
-    reserve(brent, 10, expected: each(some(awaited), none))
+    brent.reserve(10, expected: each(some(awaited), none))
     harbor.wait_until("05:30:58")
     tab = harbor.crew.open_tab("/")
     tab.click("Undo the finish")

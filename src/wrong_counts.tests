@@ -1,7 +1,7 @@
 // Mornings in which a boat's numbers are changed, or are mistyped and then put right.
 import calls { Seen }
 import server/scenarios { kill }
-import ./kit/harbor { new_morning, reserve }
+import ./kit/harbor { new_morning }
 import ./kit/skippers { skipper_of, suspend }
 import ./landing { Count }
 import ./line { Figures }
@@ -12,7 +12,7 @@ import ./main { play }
 test "a finished turn follows its count down and back up, and keeps its times" with scenarios {
   play(() => {
     (harbor, auk, _) = new_morning()
-    reserve(auk, 20)
+    auk.reserve(20)
     harbor.count(auk, 20)
     harbor.unload(["05:00", "05:20"])
 
@@ -24,9 +24,8 @@ test "a finished turn follows its count down and back up, and keeps its times" w
     expect harbor.turns() == ["05:00-05:20 Auk 20 finished", "05:20-05:25 Auk +5 next"]
     harbor.count(auk, 0)
     expect harbor.turns() == ["05:00-05:20 Auk 0 finished"]
-    expect auk.client.send(Server.line.leave(harbor.seen(auk))) fails e
-      and e.message.contains("can't leave")
-    expect reserve(auk, 20) fails e and e.message == "That boat is already in the line."
+    expect auk.leave() fails e and e.message.contains("can't leave")
+    expect auk.reserve(20) fails e and e.message == "That boat is already in the line."
     harbor.count(auk, 20)
     expect harbor.turns() == ["05:00-05:20 Auk 20 finished"]
   })
@@ -36,15 +35,14 @@ test "a recount is shared between two finished turns, and only the crew saves on
   play(() => {
     (harbor, auk, brent) = new_morning()
     for boat in [copy auk, brent] {
-      reserve(boat, 20)
+      boat.reserve(20)
       harbor.count(boat, 22)
     }
 
     harbor.unload(["05:00", "05:20", "05:40", "05:42", "05:44"])
     recounts: List<(Count, Int, Int)> = [(20, 20, 0), (23, 20, 3), (15, 15, 0), (22, 20, 2)]
     for (count, first, second) in recounts {
-      expect auk.client.send(Server.line.enter_count(harbor.seen(auk), count)) fails e
-        and e.kind is :forbidden
+      expect auk.count(count) fails e and e.kind is :forbidden
       harbor.count(auk, count)
       expect harbor.turns() == [
         "05:00-05:20 Auk {first} finished",
@@ -59,7 +57,7 @@ test "a recount is shared between two finished turns, and only the crew saves on
 test "a finished turn grows no larger than it started, whatever was declared" with scenarios {
   play(() => {
     (harbor, auk, _) = new_morning()
-    reserve(auk, 30)
+    auk.reserve(30)
     harbor.count(auk, 20)
     harbor.unload(["05:00", "05:20"])
     harbor.count(auk, 28)
@@ -71,8 +69,8 @@ test "a turn that shrank on the crane grows back once it's finished, and not bef
     with scenarios {
   play(() => {
     (harbor, auk, brent) = new_morning()
-    reserve(auk, 20)
-    reserve(brent, 10)
+    auk.reserve(20)
+    brent.reserve(10)
     harbor.count(auk, 20)
     harbor.start("05:00")
     harbor.wait_until("05:01")
@@ -97,7 +95,7 @@ test "a second turn isn't emptied on the crane, and undo removes one that's empt
     with scenarios {
   play(() => {
     (harbor, auk, _) = new_morning()
-    reserve(auk, 20)
+    auk.reserve(20)
     harbor.count(auk, 22)
     harbor.unload(["05:00", "05:20"])
     harbor.start("05:20")
@@ -120,16 +118,16 @@ test "a second turn isn't emptied on the crane, and undo removes one that's empt
 test "a count against the wrong boat is cleared, and costs its skipper nothing" with scenarios {
   play(() => {
     (harbor, auk, brent) = new_morning()
-    reserve(auk, 30)
-    reserve(brent, 10)
+    auk.reserve(30)
+    brent.reserve(10)
     reserved: List<Text> = ["05:00-05:30 Auk 30 at_sea", "05:30-05:40 Brent 10 at_sea"]
     expect harbor.turns() == reserved
     harbor.count(auk, 3)
     expect harbor.turns() == ["05:00-05:03 Auk 3 next", "05:03-05:13 Brent 10 at_sea"]
 
     harbor.clear(auk)
-    expect harbor.turns() == reserved and harbor.seen(auk).value.declared == 30
-    auk.client.send(Server.line.enter_count(harbor.seen(auk), 34))
+    expect harbor.turns() == reserved and harbor.board().turns[0].declared == 30
+    auk.count(34)
     expect harbor.turns()
       == ["05:00-05:30 Auk 30 next", "05:30-05:40 Brent 10 at_sea", "05:40-05:44 Auk +4 at_quay"]
   })
@@ -139,10 +137,10 @@ test "a count of 0 is cleared after a restart, and the boat is ahead of one that
     with scenarios {
   play(() => {
     (harbor, auk, brent) = new_morning()
-    reserve(auk, 30)
-    reserve(brent, 10)
+    auk.reserve(30)
+    brent.reserve(10)
     harbor.count(brent, 0)
-    reserve(skipper_of("Cormorant", "cy"), 5)
+    skipper_of("Cormorant", "cy").reserve(5)
     expect harbor.turns() == ["05:00-05:30 Auk 30 at_sea", "05:30-05:35 Cormorant 5 at_sea"]
 
     kill()
@@ -159,8 +157,8 @@ test "a count of 0 is cleared after a restart, and the boat is ahead of one that
 test "a turn that started while a count was wrong stands once that's cleared" with scenarios {
   play(() => {
     (harbor, auk, brent) = new_morning()
-    reserve(auk, 30)
-    reserve(brent, 10)
+    auk.reserve(30)
+    brent.reserve(10)
     harbor.count(auk, 0)
     harbor.count(auk, 4)
     harbor.count(brent, 10)
@@ -176,21 +174,20 @@ test "a turn that started while a count was wrong stands once that's cleared" wi
 test "a suspended boat can't raise its declaration, but lowers it and counts" with scenarios {
   play(() => {
     (harbor, auk, brent) = new_morning()
-    reserve(auk, 20)
-    reserve(brent, 10)
+    auk.reserve(20)
+    brent.reserve(10)
     suspend(auk.boat_id)
-    expect auk.client.send(Server.line.declare(harbor.seen(auk), 21)) fails e
-      and e.message.contains("is suspended")
-    auk.client.send(Server.line.declare(harbor.seen(auk), 20))
+    expect auk.declare(21) fails e and e.message.contains("is suspended")
+    auk.declare(20)
     expect harbor.turns() == ["05:00-05:20 Auk 20 at_sea", "05:20-05:30 Brent 10 at_sea"]
 
     // Nor can it pass off a raise as a lowering.
-    forged = Seen.of(Figures { ..harbor.seen(auk).value, declared: 600 })
+    forged = auk.seen(600)
     expect auk.client.send(Server.line.declare(forged, 500)) fails e
       and e.message.contains("numbers have just changed")
 
-    auk.client.send(Server.line.declare(harbor.seen(auk), 15))
-    auk.client.send(Server.line.enter_count(harbor.seen(auk), 18))
+    auk.declare(15)
+    auk.count(18)
     expect harbor.turns()
       == ["05:00-05:15 Auk 15 next", "05:15-05:25 Brent 10 at_sea", "05:25-05:28 Auk +3 at_quay"]
   })

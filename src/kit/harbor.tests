@@ -1,10 +1,10 @@
-// A morning at the times that the owner's cases use, and what the crew does in it.
+// The morning of 2 March on a running server: what the crew does in it, and what its board says.
 import calls { Edit, Seen }
 import time
 import server/scenarios { TestClient, wait }
-import ../board
-import ../landing { Boxes, Count }
-import ../line { ExpectedTime, Figures }
+import ../board { Board }
+import ../landing { Count }
+import ../line
 import ../listed_turns { ListedTurn }
 import ../logbook
 import ../mornings { Schedule }
@@ -15,8 +15,8 @@ import ./times { clock, harbor_day, schedule }
 
 pub data Harbor { crew: TestClient }
 
-// By default it's 04:00 on 2 March. The crane opens at 05:00 and takes a minute for each box, and
-// the auction is at 07:00. Kit is the crew. Ann's Auk and Bo's Brent haven't reserved.
+// By default it's 04:00. The crane opens at 05:00 and takes a minute for each box, and the auction
+// is at 07:00. Kit is the crew. Ann's Auk and Bo's Brent haven't reserved.
 pub fn new_morning(plan: Schedule? = none, now: Str = "04:00") -> (Harbor, Skipper, Skipper) {
   usual = Schedule { ..schedule(opens: "05:00", auction: "07:00"), minutes_per_box: 1 }
   _ = signed_in("admin").send(Server.mornings.add(harbor_day, plan else usual))
@@ -30,33 +30,31 @@ pub fn new_morning(plan: Schedule? = none, now: Str = "04:00") -> (Harbor, Skipp
 // minute.
 pub fn Harbor.wait_until(self, text: Str) { wait(harbor_day.at(clock(text)) - @board().now.at) }
 
-pub fn Harbor.board(self) -> board.Board { @crew.send(Server.board.on_date(harbor_day)) }
-
-pub fn Harbor.seen(self, boat: Skipper) -> Seen<Figures> {
-  listed = @board().boats.first_where(it => it.id == boat.boat_id)
-  Seen.of(listed?.figures else panic("not in the line"))
+// A harbor master does this.
+pub fn Harbor.replan(self, change: fn(Schedule) -> Schedule) {
+  was = @board().schedule
+  _ = signed_in("admin").send(Server.mornings.change(harbor_day, Edit.of(was, change(was))))
 }
 
-pub fn Harbor.seen_time(self, boat: Skipper) -> Seen<ExpectedTime> {
-  Seen.of(
-    @board().boats.first_where(it => it.id == boat.boat_id)?.expected else panic("not listed")
-  )
-}
+// ## What the crew does for a boat
 
-// The boat's skipper does this, unless it's `by` someone else.
-pub fn Harbor.set_time(self, boat: Skipper, expected: Str?, by: TestClient? = none) {
-  (by else boat.client).send(Server.line.set_expected_time(@seen_time(boat), expected.map(clock)))
+pub fn Harbor.set_time(self, boat: Skipper, expected: Str?) {
+  @crew.send(Server.line.set_expected_time(boat.time_shown_to(@crew), expected.map(clock)))
 }
 
 pub fn Harbor.count(self, boat: Skipper, count: Count) {
-  @crew.send(Server.line.enter_count(@seen(boat), count))
+  @crew.send(Server.line.enter_count(boat.figures_shown_to(@crew), count))
 }
 
-pub fn Harbor.clear(self, boat: Skipper) { @crew.send(Server.line.take_back_count(@seen(boat))) }
+pub fn Harbor.clear(self, boat: Skipper) {
+  @crew.send(Server.line.take_back_count(boat.figures_shown_to(@crew)))
+}
 
 pub fn Harbor.take_off(self, boat: Skipper) {
   @crew.send(Server.line.leave(boat.figures_shown_to(@crew)))
 }
+
+// ## What the crew does at the crane
 
 // Starts the turn that's next up, either now or `at` that time.
 pub fn Harbor.start(self, at: Str? = none) {
@@ -79,11 +77,9 @@ pub fn Harbor.unload(self, times: [Str]) {
   }
 }
 
-// A harbor master does this.
-pub fn Harbor.replan(self, change: fn(Schedule) -> Schedule) {
-  was = @board().schedule
-  _ = signed_in("admin").send(Server.mornings.change(harbor_day, Edit.of(was, change(was))))
-}
+// ## What the crew's board says
+
+pub fn Harbor.board(self) -> Board { @crew.send(Server.board.on_date(harbor_day)) }
 
 pub fn Harbor.console(self) -> CraneConsole { @board().console else panic("not crew") }
 
@@ -100,13 +96,14 @@ pub fn Harbor.offered(self) -> Text? {
   @console().next.map(it => "{it.listed.boat}'s {it.listed.round.name}")
 }
 
-pub fn Harbor.expected_at(self, boat: Skipper) -> Moment? { @seen_time(boat).value.at }
+pub fn Harbor.expected_at(self, boat: Skipper) -> Moment? { boat.time_shown_to(@crew).value.at }
 
 // Each turn as "05:00-05:20 Auk 20 finished", with a plus sign before the boxes of a second turn.
 // A call takes a few milliseconds, so these times aren't rounded up.
 pub fn Harbor.turns(self) -> List<Text> {
   @board().turns.map(turn => {
-    "{minute(turn.start.at)}-{minute(turn.end.at)} {turn.boat} {sign(turn)}{turn.boxes} {turn.status.name}"
+    times = "{minute(turn.start.at)}-{minute(turn.end.at)}"
+    "{times} {turn.boat} {sign(turn)}{turn.boxes} {turn.status.name}"
   })
 }
 
@@ -119,14 +116,14 @@ pub fn Harbor.order(self) -> List<Text> {
 // likely start isn't its line start.
 pub fn Harbor.starts(self) -> List<Text> {
   @board().turns.filter(turn => turn.place is not none).map(turn => {
-    in_line = if turn.line_start == turn.start {
-      ""
-    } else {
-      ", in line {minute(turn.line_start.at)}"
-    }
-
-    "{turn.boat}{sign(turn)} {minute(turn.start.at)}{in_line}"
+    likely = "{turn.boat}{sign(turn)} {minute(turn.start.at)}"
+    if turn.line_start == turn.start { return likely }
+    "{likely}, in line {minute(turn.line_start.at)}"
   })
+}
+
+pub fn Harbor.last_entry(self) -> Text {
+  copy @crew.send(Server.logbook.page(harbor_day, "")).lines[0].text
 }
 
 fn sign(turn: ListedTurn) -> Str {
@@ -136,12 +133,4 @@ fn sign(turn: ListedTurn) -> Str {
 fn minute(at: Moment) -> Text {
   read = time.time_of_day(at)
   "{read.hour.zero_pad(2)}:{read.minute.zero_pad(2)}"
-}
-
-pub fn Harbor.last_entry(self) -> Text {
-  copy @crew.send(Server.logbook.page(harbor_day, "")).lines[0].text
-}
-
-pub fn reserve(boat: Skipper, boxes: Boxes, expected: Str? = none) {
-  boat.client.send(Server.line.reserve(harbor_day, boat.boat_id, boxes, expected.map(clock)))
 }

@@ -43,24 +43,33 @@ pub fn Skipper.declare(self, boxes: Boxes) {
   @client.send(Server.line.declare(@figures_shown_to(@client), boxes))
 }
 
+pub fn Skipper.set_time(self, expected: Str?) {
+  @client.send(Server.line.set_expected_time(@time_shown_to(@client), expected.map(clock)))
+}
+
 pub fn Skipper.count(self, count: Count) {
   @client.send(Server.line.enter_count(@figures_shown_to(@client), count))
 }
 
 pub fn Skipper.leave(self) { @client.send(Server.line.leave(@figures_shown_to(@client))) }
 
-// The boat's numbers, as this person's board has them now.
-pub fn Skipper.figures_shown_to(self, client: TestClient) -> Seen<Figures> {
-  Seen.of(@shown_to(client).figures else panic("not in the line"))
-}
+// ## What a change says that it has seen
 
+// The boat as this person's board has it now.
 pub fn Skipper.shown_to(self, client: TestClient) -> BoardBoat {
   boats = client.send(Server.board.on_date(harbor_day)).boats
   copy (boats.first_where(it => it.id == @boat_id) else panic("not listed"))
 }
 
-// These two are for a call that a test makes by hand, which may be late or forged.
+pub fn Skipper.figures_shown_to(self, client: TestClient) -> Seen<Figures> {
+  Seen.of(@shown_to(client).figures else panic("not in the line"))
+}
 
+pub fn Skipper.time_shown_to(self, client: TestClient) -> Seen<ExpectedTime> {
+  Seen.of(@shown_to(client).expected)
+}
+
+// This and `seen_time` are for a call that a test makes by hand, which may be late or forged.
 pub fn Skipper.seen(self, declared: Boxes, count: Count? = none) -> Seen<Figures> {
   Seen.of(Figures { date: harbor_day, boat_id: @boat_id, declared, count })
 }
