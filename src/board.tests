@@ -1,5 +1,5 @@
-import test_tabs { BrowserTab, css }
-import server/scenarios { TestClient, becomes_true, wait }
+import test_tabs { css }
+import server/scenarios { becomes_true, wait }
 import ./kit/accounts { joined, signed_in }
 import ./kit/page { rows, totals }
 import ./kit/setups { three_in_line }

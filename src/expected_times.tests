@@ -1,5 +1,4 @@
 // Mornings in which boats say when they'll be in.
-import calls { Edit, Seen }
 import sim
 import test_tabs { BrowserTab, css, role }
 import server/scenarios { becomes_true, kill, wait }

@@ -1,7 +1,7 @@
 import sim
 import tasks
 import extra/data_table { Query }
-import server/scenarios { Reply, TestClient, anonymous, wait }
+import server/scenarios { TestClient, anonymous, wait }
 import ./kit/accounts { joined, signed_in }
 import ./kit/races { race }
 import ./kit/setups { three_in_line }

@@ -1,6 +1,6 @@
 import ./kit/plain_morning { line, three_boats }
 import ./kit/times { at }
-import ./timetable { minutes_late, slots }
+import ./timetable { minutes_late }
 
 expect line(three_boats()) == ["04:00 auk 20", "04:30 brent 10", "04:45 coot 30"]
 expect line(three_boats(), "04:10") == ["04:10 auk 20", "04:40 brent 10", "04:55 coot 30"]

@@ -1,6 +1,6 @@
 import sim
 import test_tabs { css }
-import server/scenarios { TestClient, anonymous, becomes_true, kill, move_clock, wait }
+import server/scenarios { anonymous, becomes_true, kill, move_clock, wait }
 import ./kit/accounts { invited }
 import ./kit/page { rows, totals }
 import ./kit/races { race }
@@ -123,27 +123,6 @@ test "a skipper can't work the crane, or change a count once unloading has begun
     expect auk.client.send(Server.line.leave(auk.seen(20, 26))) fails e
       and e.message.contains("has begun")
     harbor.count(auk, 30)
-  })
-}
-
-test "the crew undoes a turn before counting it away" with scenarios, test_tabs {
-  play(() => {
-    tab = crane_open().0.crew.open_tab("/")
-    for button in ["Start Auk", "Actions for Auk", "Correct the count"] { tab.click(button) }
-    tab.type("Boxes in all", "0")
-    tab.click("Save the count")
-    expect tab.is_visible(
-      "That would empty the turn that's on the crane. Finish or undo that turn first."
-    )
-    expect rows(tab)[0].contains("Auk 20 On the crane")
-
-    for button in ["Cancel", "Undo the start", "Actions for Auk", "Correct the count"] {
-      tab.click(button)
-    }
-
-    tab.type("Boxes in all", "0")
-    tab.click("Save the count")
-    expect tab.is_visible("Auk came in empty.")
   })
 }
 

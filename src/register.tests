@@ -1,5 +1,5 @@
 import test_tabs { css }
-import server/scenarios { TestClient }
+import server/scenarios
 import ./kit/accounts { invited, joined, signed_in }
 import ./kit/skippers { admitted_boat, entry_of, suspend }
 import ./main { play }

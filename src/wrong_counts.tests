@@ -1,11 +1,10 @@
 // Mornings in which a boat's numbers are changed, or are mistyped and then put right.
-import calls { Seen }
 import server/scenarios { kill }
 import ./kit/harbor { new_morning }
 import ./kit/skippers { skipper_of, suspend }
 import ./landing { Count }
-import ./line { Figures }
 import ./main { play }
+import ./line
 
 // ## Once unloading has begun
 
