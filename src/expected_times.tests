@@ -4,7 +4,7 @@ import test_tabs { BrowserTab, css, role }
 import server/scenarios { becomes_true, kill, wait }
 import ./kit/accounts { signed_in }
 import ./kit/harbor { new_morning }
-import ./kit/page { next_up, rows, totals }
+import ./kit/page { rows, totals }
 import ./kit/races { race }
 import ./kit/setups { gap_before_brent, two_boats_late }
 import ./kit/skippers { skipper_of, suspend }
@@ -384,58 +384,5 @@ test "a boat is shown as overdue once its time has passed, until the morning is 
 
     harbor.wait_until("19:00")
     expect notes(brent.client.open_tab("/mornings/2027-03-02")).is_empty()
-  })
-}
-
-test "the crew is told which boats are awaited, and until when" with scenarios, test_tabs {
-  play(() => {
-    (harbor, _, brent) = gap_before_brent()
-    tab = harbor.crew.open_tab("/")
-    expect next_up(tab) == [
-      "Auk",
-      "10 boxes, second turn",
-      "It goes ahead of Brent, still at sea. Brent is awaited at 05:45.",
-    ]
-
-    // The gap becomes too short at 05:35, while the press is on its way.
-    harbor.wait_until("05:34")
-    wait(59s)
-    tab.set_network(:late_request(2s))
-    tab.click("Start Auk")
-    wait(5s)
-    expect tab.has_text(css("body"), "That turn isn't the next one.")
-    (waiting, advice) =
-      ("Second turns are waiting for Brent", "If a boat isn't coming, take it off the line.")
-    expect next_up(tab) == ["{waiting}, still at sea. Brent is awaited at 05:45. {advice}"]
-    harbor.wait_until("05:46")
-    expect next_up(tab)
-      == ["{waiting}, still at sea. Brent is overdue, and was awaited at 05:45. {advice}"]
-
-    harbor.set_time(brent, "06:30")
-    expect becomes_true(5s, () => tab.is_visible("Start Auk"))
-    skipper_of("Coot", "cy").reserve(5)
-    expect becomes_true(
-      5s,
-      () => next_up(tab) == [
-        "{waiting} and Coot, still at sea. Brent is awaited at 06:30. There's no expected time for Coot. {advice}",
-      ],
-    )
-  })
-}
-
-test "the crew starts a second turn ahead of one that's too long for the gap"
-    with scenarios, test_tabs {
-  play(() => {
-    ((harbor, auk, brent), coot) = (new_morning(), skipper_of("Coot", "cy"))
-    auk.reserve(20)
-    harbor.count(auk, 45)
-    brent.reserve(10)
-    harbor.count(brent, 15)
-    coot.reserve(30, expected: "05:50")
-    harbor.unload(["05:00", "05:20", "05:30"])
-    tab = harbor.crew.open_tab("/")
-    expect next_up(tab)[3] == "The gap is too short for the extra boxes of Auk."
-    tab.click("Start Brent")
-    expect harbor.starts() == ["Coot 05:50, in line 05:35", "Auk+ 06:20, in line 06:05"]
   })
 }

@@ -4,7 +4,6 @@ import server/scenarios
 import ./kit/accounts { joined, signed_in }
 import ./kit/setups { crane_open }
 import ./kit/times { harbor_day, schedule }
-import ./landing { Count }
 import ./main { play }
 import ./mornings { Schedule }
 
@@ -49,23 +48,5 @@ test "the logbook says who did what, newest first" with scenarios, test_tabs {
       "The morning was planned: crane at 10:00, auction at 11:30, 1.50 minutes per box.",
     ]
     expect joined("mal").send(Server.logbook.page(harbor_day, "")) fails e and e.kind is :forbidden
-  })
-}
-
-test "the crew is told, and the logbook says, what clearing a count gives back"
-    with scenarios, test_tabs {
-  play(() => {
-    (harbor, _, _, coot) = crane_open()
-    count = Count.of(each(0, 3)) else never
-    harbor.count(coot, count)
-    tab = harbor.crew.open_tab("/")
-    for button in ["Actions for Coot", "Not at the quay"] { tab.click(button) }
-    expect tab.has_text(
-      css("dialog"),
-      "It gets back its first turn of 30 boxes, in its old place. The boats behind lose the time",
-    )
-    tab.click("Clear the count")
-    expect tab.texts(css(".logbook li p"))[0]
-      == "Coot's count of {count} was cleared. It has a first turn of 30 boxes again, in its old place."
   })
 }

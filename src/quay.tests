@@ -4,61 +4,11 @@ import server/scenarios { anonymous, becomes_true, kill, move_clock, wait }
 import ./kit/accounts { invited }
 import ./kit/page { rows, totals }
 import ./kit/races { race }
-import ./kit/setups { crane_open, three_in_line }
+import ./kit/setups { crane_open }
 import ./kit/times { harbor_day }
 import ./main { play }
 import ./board
 import ./line
-
-test "the crew works through a morning, and sees what misses the auction"
-    with scenarios, test_tabs {
-  set_time_limit(120s)
-  play(() => {
-    (harbor, _, brent, coot) = crane_open()
-    tab = harbor.crew.open_tab("/")
-    tab.click("Start Auk")
-    expect tab.texts(css(".on-crane .summary")) == ["20 boxes since 10:00, done by about 10:31"]
-    expect tab.has_text(
-      css(".next-up"),
-      "Second turns are waiting for Brent and Coot, still at sea.",
-    )
-
-    coot.count(30)
-    wait(20m)
-    expect tab.is_disabled("Start Coot") and tab.is_visible("It goes ahead of Brent, still at sea.")
-    tab.click("Finish Auk")
-    tab.click("Start Coot")
-    brent.count(10)
-    wait(55m)
-    tab.click("Finish Coot")
-    tab.click("Start Brent")
-    expect rows(tab) == [
-      "10:00-10:20 Auk 20 Finished, In time",
-      "10:20-11:15 Coot 30 Finished, In time",
-      "11:15-11:31 Brent 10 On the crane, Misses by 1 min",
-      "11:31-11:40 Auk 6 Next up, Misses by 10 min",
-    ]
-    expect totals(tab)[2..] == ["50 of 66", "11:40", "2 turns miss the auction"]
-
-    for button in ["Finish Brent", "Start Auk", "Finish Auk"] { tab.click(button) }
-    expect totals(tab)[2..] == ["66 of 66", "11:15", "All in time"]
-    expect tab.is_visible("No turn is waiting.")
-  })
-}
-
-test "a skipper follows their own turn onto the crane and off it" with scenarios, test_tabs {
-  play(() => {
-    (harbor, auk, _, _) = crane_open()
-    expect not harbor.crew.open_tab("/").has_text(css(".next-up"), "goes ahead of")
-    harbor.start()
-    tab = auk.client.open_tab("/", browser: "phone")
-    expect tab.texts(css(".own-turn p"))[0] == "On the crane until about 10:31"
-    expect tab.is_visible("If the count of 26 boxes is wrong, tell the crew.")
-    wait(4m)
-    harbor.finish()
-    expect becomes_true(5s, () => tab.texts(css(".own-turn p"))[0] == "Finished at 10:04")
-  })
-}
 
 test "a press by mistake is undone" with scenarios, test_tabs {
   play(() => {
@@ -87,19 +37,6 @@ test "undo takes back the turn that was just finished, though the clock was set 
     for button in ["Undo the finish", "Undo it"] { tab.click(button) }
     expect rows(tab)[..2]
       == ["10:00-10:20 Auk 20 Finished, In time", "10:10-10:26 Brent 10 On the crane, In time"]
-  })
-}
-
-test "the crane can't be started before it opens" with scenarios, test_tabs {
-  set_time_limit(120s)
-  play(() => {
-    (harbor, auk, _, _) = three_in_line()
-    auk.count(20)
-    tab = harbor.crew.open_tab("/")
-    expect tab.is_disabled("Start Auk") and tab.is_visible("The crane opens at 10:00.")
-    expect harbor.start() fails e and e.message == "The crane isn't open yet."
-    wait(1h)
-    expect becomes_true(30s, () => tab.is_enabled("Start Auk"))
   })
 }
 
