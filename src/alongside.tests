@@ -2,33 +2,16 @@
 import sim
 import test_tabs { BrowserTab, css }
 import server/scenarios { becomes_true, kill, wait }
-import ./kit/harbor { Harbor, new_morning }
+import ./kit/harbor { new_morning }
 import ./kit/page { next_up }
 import ./kit/races { race }
+import ./kit/setups { both_in, both_unloaded }
 import ./kit/skippers { Skipper, skipper_of }
 import ./kit/times { clock }
-import ./landing { Count }
 import ./main { play }
 import ./mornings { Schedule }
 import ./line
 import ./quay
-
-// It's 04:00. Auk has declared 20 and counted 40, and then Brent has declared 10.
-fn both_in(brent_counts: Count = 13) -> (Harbor, Skipper, Skipper) {
-  (harbor, auk, brent) = new_morning()
-  auk.reserve(20)
-  harbor.count(auk, 40)
-  brent.reserve(10)
-  harbor.count(brent, brent_counts)
-  (harbor, auk, brent)
-}
-
-// It's 05:30, and Brent's first turn has just followed Auk's.
-fn both_unloaded(brent_counts: Count = 13) -> (Harbor, Skipper, Skipper) {
-  (harbor, auk, brent) = both_in(brent_counts: brent_counts)
-  harbor.unload(["05:00", "05:20", "05:30"])
-  (harbor, auk, brent)
-}
 
 // ## At the crane
 

@@ -1,44 +1,12 @@
 import sim
-import test_tabs { css }
-import server/scenarios { anonymous, becomes_true, kill, move_clock, wait }
+import server/scenarios { anonymous, kill }
 import ./kit/accounts { invited }
-import ./kit/page { rows, totals }
 import ./kit/races { race }
 import ./kit/setups { crane_open }
 import ./kit/times { harbor_day }
 import ./main { play }
 import ./board
 import ./line
-
-test "a press by mistake is undone" with scenarios, test_tabs {
-  play(() => {
-    tab = crane_open().0.crew.open_tab("/")
-    for button in ["Start Auk", "Finish Auk", "Undo the finish", "Undo it"] { tab.click(button) }
-    expect rows(tab)[0].contains("Auk 20 On the crane")
-    tab.click("Undo the start")
-    expect rows(tab)[0].contains("Auk 20 Next up")
-  })
-}
-
-test "undo takes back the turn that was just finished, though the clock was set back"
-    with scenarios, test_tabs {
-  play(() => {
-    (harbor, _, brent, _) = crane_open()
-    brent.count(10)
-    harbor.start()
-    wait(20m)
-    harbor.finish()
-    move_clock(-10m)
-    harbor.start()
-    wait(5m)
-    tab = harbor.crew.open_tab("/")
-    tab.click("Finish Brent")
-    expect tab.is_visible("The crane is free. Brent finished at 10:15.")
-    for button in ["Undo the finish", "Undo it"] { tab.click(button) }
-    expect rows(tab)[..2]
-      == ["10:00-10:20 Auk 20 Finished, In time", "10:10-10:26 Brent 10 On the crane, In time"]
-  })
-}
 
 test "a skipper can't work the crane, or change a count once unloading has begun" with scenarios {
   play(() => {
@@ -60,34 +28,6 @@ test "a skipper can't work the crane, or change a count once unloading has begun
     expect auk.client.send(Server.line.leave(auk.seen(20, 26))) fails e
       and e.message.contains("has begun")
     harbor.count(auk, 30)
-  })
-}
-
-test "a finished turn with no boxes stays on the board, misses nothing, and is removed by undo"
-    with scenarios, test_tabs {
-  play(() => {
-    (harbor, auk, brent, coot) = crane_open()
-    harbor.take_off(brent)
-    harbor.take_off(coot)
-    harbor.start()
-    wait(100m)
-    harbor.finish()
-    tab = harbor.crew.open_tab("/")
-    expect rows(tab)[0] == "10:00-11:40 Auk 20 Finished, Missed by 11 min"
-
-    harbor.count(auk, 0)
-    expect becomes_true(5s, () => rows(tab) == ["10:00-11:40 Auk 0 Finished, No boxes"])
-    expect totals(tab)[2..] == ["0 of 0", "11:40", "All in time"]
-    expect not tab.has_text(css("main"), "came in empty")
-    expect tab.is_visible("That turn has no boxes, so undoing it removes it and its times.")
-    phone = auk.client.open_tab("/", browser: "phone")
-    expect phone.is_visible("First turn, 0 boxes") and phone.count(css(".own-turn .badge")) == 0
-    expect phone.count(css(".own-turns button")) == 0
-
-    tab.click("Undo the finish")
-    expect rows(tab).size == 1
-    tab.click("Undo it")
-    expect rows(tab).is_empty() and tab.has_text(css("main"), "Auk came in empty.")
   })
 }
 

@@ -17,6 +17,6 @@ pub fn totals(tab: BrowserTab) -> List<Text> { tab.texts(css(".stats dd")) }
 pub fn next_up(tab: BrowserTab) -> List<Text> { tab.texts(css(".next-up .big-name, .next-up p")) }
 
 // What the open dialog says that saving will do.
-pub fn outcome(tab: BrowserTab) -> Text { tab.texts(css(".outcome")).join("") }
+pub fn outcome(tab: BrowserTab) -> Text { tab.texts(css("dialog .outcome")).join("") }
 
 pub fn own_turns(tab: BrowserTab) -> List<Text> { tab.texts(css(".own-turn strong, .own-turn p")) }

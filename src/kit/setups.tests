@@ -1,5 +1,6 @@
 import calls { Edit }
 import ../boats
+import ../landing { Count }
 import ./harbor { Harbor, new_morning }
 import ./skippers { Skipper, skipper_of }
 import ./times { schedule }
@@ -44,5 +45,22 @@ pub fn gap_before_brent() -> (Harbor, Skipper, Skipper) {
   harbor.count(auk, 30)
   harbor.unload(["05:00", "05:20"])
   harbor.wait_until("05:21")
+  (harbor, auk, brent)
+}
+
+// It's 04:00. Auk has declared 20 and counted 40, and then Brent has declared 10.
+pub fn both_in(brent_counts: Count = 13) -> (Harbor, Skipper, Skipper) {
+  (harbor, auk, brent) = new_morning()
+  auk.reserve(20)
+  harbor.count(auk, 40)
+  brent.reserve(10)
+  harbor.count(brent, brent_counts)
+  (harbor, auk, brent)
+}
+
+// It's 05:30, and Brent's first turn has just followed Auk's.
+pub fn both_unloaded(brent_counts: Count = 13) -> (Harbor, Skipper, Skipper) {
+  (harbor, auk, brent) = both_in(brent_counts: brent_counts)
+  harbor.unload(["05:00", "05:20", "05:30"])
   (harbor, auk, brent)
 }

@@ -1,11 +1,85 @@
-// The crew is asked before a finish is undone, and told what that will do.
-import test_tabs { BrowserTab, css }
-import server/scenarios { becomes_true, wait }
-import ./kit/harbor { Harbor, new_morning }
-import ./kit/page { totals }
-import ./kit/skippers { Skipper, skipper_of }
-import ./landing { Round }
-import ./main { play }
+// Undoing a start or a finish.
+import test_tabs { css }
+import server/scenarios { becomes_true, move_clock, wait }
+import ../kit/harbor { Harbor, new_morning }
+import ../kit/page { outcome, rows, totals }
+import ../kit/setups { crane_open, gap_before_brent }
+import ../kit/skippers { Skipper, skipper_of }
+import ../landing { Round }
+import ../main { play }
+
+test "a press by mistake is undone" with scenarios, test_tabs {
+  play(() => {
+    tab = crane_open().0.crew.open_tab("/")
+    for button in ["Start Auk", "Finish Auk", "Undo the finish", "Undo it"] { tab.click(button) }
+    expect rows(tab)[0].contains("Auk 20 On the crane")
+    tab.click("Undo the start")
+    expect rows(tab)[0].contains("Auk 20 Next up")
+  })
+}
+
+test "undo takes back the turn that was just finished, though the clock was set back"
+    with scenarios, test_tabs {
+  play(() => {
+    (harbor, _, brent, _) = crane_open()
+    brent.count(10)
+    harbor.start()
+    wait(20m)
+    harbor.finish()
+    move_clock(-10m)
+    harbor.start()
+    wait(5m)
+    tab = harbor.crew.open_tab("/")
+    tab.click("Finish Brent")
+    expect tab.is_visible("The crane is free. Brent finished at 10:15.")
+    for button in ["Undo the finish", "Undo it"] { tab.click(button) }
+    expect rows(tab)[..2]
+      == ["10:00-10:20 Auk 20 Finished, In time", "10:10-10:26 Brent 10 On the crane, In time"]
+  })
+}
+
+test "a finished turn with no boxes stays on the board, misses nothing, and is removed by undo"
+    with scenarios, test_tabs {
+  play(() => {
+    (harbor, auk, brent, coot) = crane_open()
+    harbor.take_off(brent)
+    harbor.take_off(coot)
+    harbor.start()
+    wait(100m)
+    harbor.finish()
+    tab = harbor.crew.open_tab("/")
+    expect rows(tab)[0] == "10:00-11:40 Auk 20 Finished, Missed by 11 min"
+
+    harbor.count(auk, 0)
+    expect becomes_true(5s, () => rows(tab) == ["10:00-11:40 Auk 0 Finished, No boxes"])
+    expect totals(tab)[2..] == ["0 of 0", "11:40", "All in time"]
+    expect not tab.has_text(css("main"), "came in empty")
+    expect tab.is_visible("That turn has no boxes, so undoing it removes it and its times.")
+    phone = auk.client.open_tab("/", browser: "phone")
+    expect phone.is_visible("First turn, 0 boxes") and phone.count(css(".own-turn .badge")) == 0
+    expect phone.count(css(".own-turns button")) == 0
+
+    tab.click("Undo the finish")
+    expect rows(tab).size == 1
+    tab.click("Undo it")
+    expect rows(tab).is_empty() and tab.has_text(css("main"), "Auk came in empty.")
+  })
+}
+
+test "undo puts a second turn back on the crane only while it fits" with scenarios {
+  play(() => {
+    (harbor, _, brent) = gap_before_brent()
+    harbor.unload(["05:21", "05:23"])
+    harbor.undo()
+    expect harbor.turns()[1] == "05:21-05:31 Auk +10 unloading"
+    harbor.finish("05:31")
+    harbor.count(brent, 10)
+    harbor.undo()
+    expect harbor.turns()[1..] == ["05:31-05:41 Brent 10 next", "05:41-05:51 Auk +10 at_quay"]
+  })
+}
+
+// ## The question before a finish is undone
 
 // It's 05:10. Golden Harvest has landed 10 boxes, and its second turn of 20 is on the crane. Brent
 // hasn't reserved.
@@ -23,8 +97,6 @@ fn come_in(harbor: Harbor, boat: Skipper) {
   harbor.count(boat, 10)
 }
 
-fn question(tab: BrowserTab) -> Text { tab.texts(css("dialog .outcome")).join("") }
-
 const back_on_crane = "Golden Harvest's turn would go back on the crane."
 const back_in_line = "Golden Harvest's turn would go back in the line and lose its times."
 
@@ -41,7 +113,7 @@ test "a second tap after Finish only asks, and the turn is undone once the crew 
     wait(600ms)
     tab.click("Undo the finish")
     expect harbor.turns()[1] == "05:10-05:30 Golden Harvest +20 finished"
-    expect question(tab) == back_in_line
+    expect outcome(tab) == back_in_line
 
     tab.click("Cancel")
     expect harbor.turns()[1] == "05:10-05:30 Golden Harvest +20 finished"
@@ -61,9 +133,9 @@ test "the question follows a boat that comes in while it's open" with scenarios,
     harbor.finish("05:30")
     tab = harbor.crew.open_tab("/")
     tab.click("Undo the finish")
-    expect question(tab) == back_on_crane
+    expect outcome(tab) == back_on_crane
     come_in(harbor, brent)
-    expect becomes_true(5s, () => question(tab) == back_in_line)
+    expect becomes_true(5s, () => outcome(tab) == back_in_line)
   })
 }
 
@@ -76,7 +148,7 @@ test "a first turn would go back on the crane, or be removed once it's empty"
     harbor.unload(["05:00", "05:20"])
     tab = harbor.crew.open_tab("/")
     tab.click("Undo the finish")
-    expect question(tab) == "Auk's turn would go back on the crane."
+    expect outcome(tab) == "Auk's turn would go back on the crane."
     tab.click("Undo it")
     expect tab.texts(css(".on-crane .summary"))[0].starts_with("20 boxes since 05:00,")
 
@@ -84,7 +156,7 @@ test "a first turn would go back on the crane, or be removed once it's empty"
     harbor.count(auk, 0)
     wait(5s)
     tab.click("Undo the finish")
-    expect question(tab) == "Auk's turn has no boxes, so it would be removed."
+    expect outcome(tab) == "Auk's turn has no boxes, so it would be removed."
   })
 }
 
@@ -143,7 +215,7 @@ test "a finish is only undone by agreeing to a question that says just what then
       tab.set_network(:late_request(4s), only: "undo")
     }
 
-    var told = question(tab)
+    var told = outcome(tab)
     tab.click("Undo it")
     if not is_in_time { happen(meanwhile, harbor, harvest, brent) }
     wait(6s)
@@ -151,7 +223,7 @@ test "a finish is only undone by agreeing to a question that says just what then
     // A press that a change has stopped works the next time.
     if fate(harbor, round) is none {
       expect meanwhile is not :nothing
-      if not is_in_time { told = question(tab) }
+      if not is_in_time { told = outcome(tab) }
       tab.click("Undo it")
       wait(6s)
     }
