@@ -20,3 +20,8 @@ pub fn next_up(tab: BrowserTab) -> List<Text> { tab.texts(css(".next-up .big-nam
 pub fn outcome(tab: BrowserTab) -> Text { tab.texts(css("dialog .outcome")).join("") }
 
 pub fn own_turns(tab: BrowserTab) -> List<Text> { tab.texts(css(".own-turn strong, .own-turn p")) }
+
+// What the line adds below a turn's start and its status.
+pub fn line_notes(tab: BrowserTab) -> List<Text> {
+  tab.texts(css(".line .line-start, .line .expected"))
+}

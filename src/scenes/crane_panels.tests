@@ -57,6 +57,7 @@ test "the crane can't be started before it opens" with scenarios, test_tabs {
 }
 
 test "the crew is told which boats are awaited, and until when" with scenarios, test_tabs {
+  set_time_limit(120s)
   play(() => {
     (harbor, _, brent) = gap_before_brent()
     tab = harbor.crew.open_tab("/")

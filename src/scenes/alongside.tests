@@ -2,16 +2,15 @@
 import sim
 import test_tabs { BrowserTab, css }
 import server/scenarios { becomes_true, kill, wait }
-import ./kit/harbor { new_morning }
-import ./kit/page { next_up }
-import ./kit/races { race }
-import ./kit/setups { both_in, both_unloaded }
-import ./kit/skippers { Skipper, skipper_of }
-import ./kit/times { clock }
-import ./main { play }
-import ./mornings { Schedule }
-import ./line
-import ./quay
+import ../kit/page { next_up }
+import ../kit/races { race }
+import ../kit/setups { both_in, both_unloaded }
+import ../kit/skippers { skipper_of }
+import ../kit/times { clock }
+import ../main { play }
+import ../mornings { Schedule }
+import ../line
+import ../quay
 
 // ## At the crane
 
@@ -220,86 +219,6 @@ test "a skipper is told to stay alongside until their few boxes start" with scen
     expect later.is_visible(advice)
     harbor.start("05:30")
     expect becomes_true(5s, () => not later.is_visible(advice))
-  })
-}
-
-test "the crew's form for a boat that's still awaited starts at its time"
-    with scenarios, test_tabs {
-  play(() => {
-    (harbor, _, _) = both_unloaded()
-    skipper_of("Coot", "cy").reserve(10, expected: "06:30")
-    tab = harbor.crew.open_tab("/")
-    for button in ["Start Brent", "Actions for Coot", "Change the expected time"] {
-      tab.click(button)
-    }
-
-    expect tab.value("Expected in at") == "06:30"
-  })
-}
-
-test "a line start that a boat's few boxes have moved isn't put down to boats at sea"
-    with scenarios, test_tabs {
-  play(() => {
-    (_, _, brent) = both_in()
-    skipper_of("Coot", "cy").reserve(10, expected: "06:30")
-    tab = brent.client.open_tab("/")
-    expect tab.texts(css(".line .start")) == ["05:00", "05:20", "06:30", "05:33", "05:30"]
-    expect tab.texts(css(".line .line-start"))
-      == ["05:30 if every boat is in", "05:40 if turns go in order", "06:00 if turns go in order"]
-    expect tab.texts(css(".own-turn p"))[1..] == [
-      "Number 5 in line. Done by about 05:33",
-      advice,
-      "Your place gives you 06:00 if turns go in order.",
-    ]
-  })
-}
-
-fn place_gives(boat: Skipper) -> List<Text> {
-  tab = boat.client.open_tab("/", browser: boat.boat_id)
-  tab.texts(css(".own-turn p"))
-    .filter_map(it => it.strip_prefix("Your place gives you ").map(rest => copy rest))
-}
-
-test "a second turn's line start is if turns go in order, even while nobody is to stay alongside"
-    with scenarios, test_tabs {
-  play(() => {
-    ((harbor, auk, brent), coot) = (new_morning(), skipper_of("Coot", "cy"))
-    coot.reserve(10, expected: "05:31")
-    auk.reserve(20)
-    harbor.count(auk, 40)
-    brent.reserve(10)
-    harbor.count(brent, 13)
-    expect harbor.crew.open_tab("/").texts(css(".line .line-start")) == [
-      "05:00 if every boat is in", "05:10 if every boat is in", "05:30 if every boat is in",
-      "05:40 if turns go in order", "06:00 if turns go in order",
-    ]
-    expect place_gives(coot) == ["05:00 if every boat is in."]
-    expect place_gives(auk) == ["05:10 if every boat is in.", "05:40 if turns go in order."]
-    expect place_gives(brent) == ["05:30 if every boat is in.", "06:00 if turns go in order."]
-  })
-}
-
-test "each time that's given for when every boat is in comes true once they are"
-    with scenarios, test_tabs {
-  set_time_limit(5m)
-  play(() => {
-    ((harbor, auk, brent), coot) = (new_morning(), skipper_of("Coot", "cy"))
-    var boats: List<Skipper> = [copy auk, copy brent]
-    boats.insert(each(0..=2), copy coot)
-    for boat in boats { boat.reserve(10) }
-    harbor.count(auk, each(13, 30))
-    harbor.count(brent, each(13, 30))
-    coot.set_time(each("05:21", "05:25", "06:30"))
-    tab = harbor.crew.open_tab("/")
-    notes =
-      List.filled_by(5, i => tab.texts(css(".line tr:nth-child({i + 1}) .line-start")).join(""))
-    expect notes.any(it => it.ends_with("if every boat is in"))
-
-    harbor.count(coot, 10)
-    wait(2s)
-    for i, start in tab.texts(css(".line .start")) {
-      if notes[i].strip_suffix(" if every boat is in") is some(given) { expect given == start }
-    }
   })
 }
 

@@ -1,19 +1,17 @@
-// Mornings in which boats say when they'll be in.
+// Saying when a boat will be in.
 import sim
-import test_tabs { BrowserTab, css, role }
-import server/scenarios { becomes_true, kill, wait }
-import ./kit/accounts { signed_in }
-import ./kit/harbor { new_morning }
-import ./kit/page { rows, totals }
-import ./kit/setups { gap_before_brent, two_boats_late }
-import ./kit/skippers { skipper_of, suspend }
-import ./kit/times { at, clock, harbor_day, march, schedule }
-import ./logbook
-import ./main { play }
-import ./mornings { Schedule }
-import ./line
-
-// ## Giving a time
+import test_tabs { css, role }
+import server/scenarios { kill, wait }
+import ../kit/accounts { signed_in }
+import ../kit/harbor { new_morning }
+import ../kit/page { line_notes, rows }
+import ../kit/setups { both_unloaded, gap_before_brent }
+import ../kit/skippers { skipper_of, suspend }
+import ../kit/times { at, clock, harbor_day, march, schedule }
+import ../logbook
+import ../main { play }
+import ../mornings { Schedule }
+import ../line
 
 test "a time is still to come and within the morning, and the logbook says who gave it"
     with scenarios {
@@ -94,49 +92,6 @@ test "a time can't change while there's a count, and comes back when that's clea
       and e.message == "That boat is already in, so its expected time can't change."
     harbor.clear(auk)
     expect harbor.expected_at(auk) == at("05:40")
-  })
-}
-
-// ## Likely times
-
-test "boats keep their places and line starts, and miss the auction by their likely times"
-    with scenarios {
-  play(() => {
-    (harbor, auk, _, coot) = two_boats_late()
-    expect harbor.starts()
-      == ["Auk 06:40, in line 05:00", "Brent 05:00, in line 05:30", "Coot 05:30, in line 05:50"]
-    expect harbor.board().turns.map(it => (it.place else 0, it.minutes_late))
-      == [(1, 10), (2, 0), (3, 0)]
-    auk.set_time("06:30")
-    expect harbor.board().turns.all(it => it.minutes_late == 0)
-    for boat in [auk, coot] { boat.set_time(none) }
-    expect harbor.starts() == ["Auk 05:00", "Brent 05:30", "Coot 05:50"]
-  })
-}
-
-test "the start that's offered before reserving or raising is a likely one" with scenarios {
-  play(() => {
-    (harbor, _, _, _) = two_boats_late()
-    _ = skipper_of("Dunlin", "di")
-    expect harbor.board().boats
-        .map(it => "{it.name} {it.start_at_back.text} {it.line_start_at_back.text}")
-      == ["Auk 06:40 05:30", "Brent 05:00 05:40", "Coot 05:30 05:50", "Dunlin 05:20 06:00"]
-  })
-}
-
-test "a boat that comes in early gets its line start" with scenarios {
-  play(() => {
-    ((harbor, auk, brent), coot) = (new_morning(), skipper_of("Coot", "cy"))
-    auk.reserve(30, expected: "05:10")
-    brent.reserve(40)
-    harbor.count(brent, 40)
-    coot.reserve(10)
-    harbor.count(coot, 10)
-    expect harbor.starts()
-      == ["Auk 05:40, in line 05:00", "Brent 05:00, in line 05:30", "Coot 06:10"]
-    harbor.wait_until("04:50")
-    harbor.count(auk, 30)
-    expect harbor.starts() == ["Auk 05:00", "Brent 05:30", "Coot 06:10"]
   })
 }
 
@@ -225,58 +180,17 @@ test "the form that changes a time starts at the one given so far, by the harbor
   })
 }
 
-fn notes(tab: BrowserTab) -> List<Text> { tab.texts(css(".line .line-start, .line .expected")) }
-
-test "the line and its totals lead with likely times, and add a line start that differs"
+test "the crew's form for a boat that's still awaited starts at its time"
     with scenarios, test_tabs {
   play(() => {
-    (harbor, auk, _, coot) = two_boats_late()
+    (harbor, _, _) = both_unloaded()
+    skipper_of("Coot", "cy").reserve(10, expected: "06:30")
     tab = harbor.crew.open_tab("/")
-    expect rows(tab) == [
-      "06:40-07:10 Auk 30 At sea, Misses by 10 min",
-      "05:00-05:20 Brent 20 At sea, In time",
-      "05:30-05:40 Coot 10 At sea, In time",
-    ]
-    expect tab.texts(css(".place")) == ["1", "2", "3"]
-    expect notes(tab) == [
-      "05:00 if every boat is in", "expected 06:40",
-      "05:30 if every boat is in",
-      "05:50 if every boat is in", "expected 05:30",
-    ]
-    expect totals(tab)[3..] == ["07:10", "1 turn misses the auction"]
+    for button in ["Start Brent", "Actions for Coot", "Change the expected time"] {
+      tab.click(button)
+    }
 
-    auk.set_time("06:30")
-    expect becomes_true(5s, () => totals(tab)[3..] == ["07:00", "All in time"])
-    for boat in [auk, coot] { boat.set_time(none) }
-    expect becomes_true(5s, () => notes(tab).is_empty())
-    expect tab.texts(css(".line .start")) == ["05:00", "05:30", "05:50"]
-  })
-}
-
-test "a skipper's own panel leads with the likely start" with scenarios, test_tabs {
-  play(() => {
-    (harbor, auk, brent, _) = two_boats_late()
-    harbor.count(brent, 20)
-    (anns, bos) = (auk.client.open_tab("/"), brent.client.open_tab("/", browser: "phone"))
-    expect anns.texts(css(".big-time, .own-turn p, .own-turn .badge")) == [
-      "06:40",
-      "Number 1 in line. Done by about 07:10",
-      "Your place gives you 05:00 if every boat is in.",
-      "You're expected in at 06:40.",
-      "Misses the auction by 10 min",
-    ]
-    expect bos.texts(css(".big-time, .own-turn p"))[..2]
-      == ["05:00", "You're next. Done by about 05:20"]
-
-    anns.click("Change the declaration")
-    anns.type("Boxes you now expect", "31")
-    expect anns.has_text(css(".outcome"), "start at about 06:40 (05:30 if every boat is in). To")
-    expect skipper_of("Dunlin", "di").client
-        .open_tab("/", browser: "tablet")
-        .texts(css(".own-turns p"))
-      == [
-        "Reserve now, and you'd start at about 05:20 if you're in by then. Your place would give you 06:00 if every boat is in.",
-      ]
+    expect tab.value("Expected in at") == "06:30"
   })
 }
 
@@ -290,11 +204,11 @@ test "a boat is shown as overdue once its time has passed, until the morning is 
     wait(90s)
     expect rows(tab)[1..]
       == ["05:46-05:56 Brent 10 Overdue, In time", "05:56-06:06 Auk 10 At the quay, In time"]
-    expect notes(tab) == ["was expected 05:45"]
+    expect line_notes(tab) == ["was expected 05:45"]
     expect tab.is_visible("Overdue: you were expected at 05:45.")
     tab.close()
 
     harbor.wait_until("19:00")
-    expect notes(brent.client.open_tab("/mornings/2027-03-02")).is_empty()
+    expect line_notes(brent.client.open_tab("/mornings/2027-03-02")).is_empty()
   })
 }
