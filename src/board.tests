@@ -1,12 +1,11 @@
 import test_tabs { css }
 import server/scenarios { becomes_true, wait }
-import ./kit/accounts { joined, signed_in }
+import ./kit/accounts { signed_in }
 import ./kit/page { rows, totals }
 import ./kit/setups { three_in_line }
 import ./kit/skippers { skipper_of }
-import ./kit/times { harbor_day, march, schedule }
+import ./kit/times { harbor_day, schedule }
 import ./main { play }
-import ./boats
 
 test "on a phone, each waiting turn has its place number" with scenarios, test_tabs {
   set_time_limit(120s)
@@ -97,39 +96,6 @@ test "a new plan moves everyone's times, and keeps their order" with scenarios, 
   })
 }
 
-test "the first screen leads a newcomer on, and shows them no line" with scenarios, test_tabs {
-  play(() => {
-    _ = three_in_line()
-    di = joined("di")
-    tab = di.open_tab("/")
-    expect tab.is_visible("Start with your boat")
-    _ = di.send(Server.boats.register("Dunlin", "D1", ""))
-    expect becomes_true(5s, () => tab.is_visible("Your boat is waiting to be admitted"))
-    tab.visit("/mornings/2027-03-02")
-    expect tab.is_visible("You'll see the line once the harbor master has admitted your boat.")
-  })
-}
-
-test "the first screen moves on an hour into the auction, and a morning can be called off"
-    with scenarios, test_tabs {
-  play(() => {
-    master = signed_in("admin")
-    for day in 1..=2 {
-      _ = master.send(Server.mornings.add(march(day), schedule(auction: "10:00")))
-    }
-
-    expect master.send(Server.board.home()) is :morning(first) and first.date == march(1)
-    wait(2h)
-    tab = master.open_tab("/")
-    expect tab.texts(css("h1")) == ["Tuesday, March 2, 2027"]
-    expect tab.texts(css(".open-dates a")) == ["Mon, Mar 1", "Tue, Mar 2"]
-    expect totals(tab) == ["04:00", "10:00", "0 of 0", "–"]
-    tab.click("Change the plan")
-    tab.click("Call off this morning")
-    expect tab.texts(css(".row-link")) == ["Monday, March 1, 2027"]
-  })
-}
-
 test "times are the harbor's, and one on another day says so" with scenarios, test_tabs {
   play(() => {
     (master, auk) = (signed_in("admin"), skipper_of("Auk", "ann"))
@@ -137,14 +103,5 @@ test "times are the harbor's, and one on another day says so" with scenarios, te
     auk.reserve(1000)
     expect rows(auk.client.open_tab("/"))
       == ["04:00-Wed 3 Mar 05:00 Auk 1000 At sea, Misses by 1,380 min"]
-  })
-}
-
-test "the first screen stays on a morning that has turns left" with scenarios {
-  play(() => {
-    ((_, auk, _, _), master) = (three_in_line(), signed_in("admin"))
-    _ = master.send(Server.mornings.add(march(3), schedule()))
-    wait(6h)
-    expect auk.client.send(Server.board.home()) is :morning(shown) and shown.date == harbor_day
   })
 }

@@ -3,6 +3,7 @@ import tasks
 import extra/data_table { Query }
 import server/scenarios { TestClient, anonymous, wait }
 import ./kit/accounts { joined, signed_in }
+import ./kit/harbor { new_morning }
 import ./kit/races { race }
 import ./kit/setups { three_in_line }
 import ./kit/skippers { skipper_of, suspend }
@@ -62,6 +63,28 @@ test "a suspended boat keeps its turn, but can't reserve another" with scenarios
     auk.client.send(Server.line.enter_count(auk.seen(20), 20))
     auk.client.send(Server.line.leave(auk.seen(20, 20)))
     expect auk.reserve(20) fails e and e.message == "That boat isn't admitted to the harbor."
+  })
+}
+
+test "a suspended boat can't raise its declaration, but lowers it and counts" with scenarios {
+  play(() => {
+    (harbor, auk, brent) = new_morning()
+    auk.reserve(20)
+    brent.reserve(10)
+    suspend(auk.boat_id)
+    expect auk.declare(21) fails e and e.message.contains("is suspended")
+    auk.declare(20)
+    expect harbor.turns() == ["05:00-05:20 Auk 20 at_sea", "05:20-05:30 Brent 10 at_sea"]
+
+    // Nor can it pass off a raise as a lowering.
+    forged = auk.seen(600)
+    expect auk.client.send(Server.line.declare(forged, 500)) fails e
+      and e.message.contains("numbers have just changed")
+
+    auk.declare(15)
+    auk.count(18)
+    expect harbor.turns()
+      == ["05:00-05:15 Auk 15 next", "05:15-05:25 Brent 10 at_sea", "05:25-05:28 Auk +3 at_quay"]
   })
 }
 

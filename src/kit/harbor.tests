@@ -11,7 +11,7 @@ import ../mornings { Schedule }
 import ../quay { CraneConsole, CraneTurn }
 import ./accounts { invited, signed_in }
 import ./skippers { Skipper, skipper_of }
-import ./times { clock, harbor_day, schedule }
+import ./times { clock, harbor_day, march, schedule }
 
 pub data Harbor { crew: TestClient }
 
@@ -34,6 +34,11 @@ pub fn Harbor.wait_until(self, text: Str) { wait(harbor_day.at(clock(text)) - @b
 pub fn Harbor.replan(self, change: fn(Schedule) -> Schedule) {
   was = @board().schedule
   _ = signed_in("admin").send(Server.mornings.change(harbor_day, Edit.of(was, change(was))))
+}
+
+// A harbor master plans another day in March, with the same times.
+pub fn Harbor.plan_day(self, day: Int) {
+  _ = signed_in("admin").send(Server.mornings.add(march(day), @board().schedule))
 }
 
 // ## What the crew does for a boat

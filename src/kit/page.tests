@@ -25,3 +25,10 @@ pub fn own_turns(tab: BrowserTab) -> List<Text> { tab.texts(css(".own-turn stron
 pub fn line_notes(tab: BrowserTab) -> List<Text> {
   tab.texts(css(".line .line-start, .line .expected"))
 }
+
+pub fn day_shown(tab: BrowserTab) -> Text { tab.texts(css("h1")).join("") }
+
+// The warning that the auction has started, and then any link that it has.
+pub fn auction_warning(tab: BrowserTab) -> Text {
+  tab.texts(css("form .auction-started :is(p, a)")).join(" ")
+}

@@ -64,3 +64,10 @@ pub fn both_unloaded(brent_counts: Count = 13) -> (Harbor, Skipper, Skipper) {
   harbor.unload(["05:00", "05:20", "05:30"])
   (harbor, auk, brent)
 }
+
+// Auk has reserved for Tuesday, and never comes.
+pub fn auk_never_comes() -> (Harbor, Skipper, Skipper) {
+  (harbor, auk, brent) = new_morning()
+  auk.reserve(20)
+  (harbor, auk, brent)
+}

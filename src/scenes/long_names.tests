@@ -1,11 +1,11 @@
 // A boat's name can be 40 characters of any kind, and the page has to make room for it.
 import test_tabs { BrowserTab, css }
 import server/scenarios { wait }
-import ./kit/accounts { joined, signed_in }
-import ./kit/harbor { new_morning }
-import ./kit/skippers { skipper_of }
-import ./main { play }
-import ./boats
+import ../kit/accounts { joined, signed_in }
+import ../kit/harbor { new_morning }
+import ../kit/skippers { skipper_of }
+import ../main { play }
+import ../boats
 
 // The page doesn't scroll sideways, and nothing sticks out of a panel or a dialog.
 fn expect_all_to_fit(tab: BrowserTab) {

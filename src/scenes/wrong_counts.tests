@@ -1,10 +1,10 @@
-// Mornings in which a boat's numbers are changed, or are mistyped and then put right.
+// A count that's mistyped, and then put right.
 import server/scenarios { kill }
-import ./kit/harbor { new_morning }
-import ./kit/skippers { skipper_of, suspend }
-import ./landing { Count }
-import ./main { play }
-import ./line
+import ../kit/harbor { new_morning }
+import ../kit/skippers { skipper_of }
+import ../landing { Count }
+import ../main { play }
+import ../line
 
 // ## Once unloading has begun
 
@@ -165,29 +165,5 @@ test "a turn that started while a count was wrong stands once that's cleared" wi
     harbor.clear(auk)
     expect harbor.turns() == ["05:00-05:10 Brent 10 unloading", "05:10-05:40 Auk 30 at_sea"]
     expect harbor.clear(brent) fails e and e.message == "That boat has already begun unloading."
-  })
-}
-
-// ## A suspended boat
-
-test "a suspended boat can't raise its declaration, but lowers it and counts" with scenarios {
-  play(() => {
-    (harbor, auk, brent) = new_morning()
-    auk.reserve(20)
-    brent.reserve(10)
-    suspend(auk.boat_id)
-    expect auk.declare(21) fails e and e.message.contains("is suspended")
-    auk.declare(20)
-    expect harbor.turns() == ["05:00-05:20 Auk 20 at_sea", "05:20-05:30 Brent 10 at_sea"]
-
-    // Nor can it pass off a raise as a lowering.
-    forged = auk.seen(600)
-    expect auk.client.send(Server.line.declare(forged, 500)) fails e
-      and e.message.contains("numbers have just changed")
-
-    auk.declare(15)
-    auk.count(18)
-    expect harbor.turns()
-      == ["05:00-05:15 Auk 15 next", "05:15-05:25 Brent 10 at_sea", "05:25-05:28 Auk +3 at_quay"]
   })
 }
