@@ -1,6 +1,7 @@
 import test_tabs { css }
 import server/scenarios { becomes_true, wait }
 import ./kit/accounts { signed_in }
+import ./kit/harbor { new_morning }
 import ./kit/page { rows, totals }
 import ./kit/setups { three_in_line }
 import ./kit/skippers { skipper_of }
@@ -72,6 +73,25 @@ test "the forecast slips while the crane stands idle, and ends with the morning"
     expect later.count(css(".row-link")) == 1 and not later.is_visible("Open")
     later.click("Line")
     expect later.is_visible("No morning is open")
+  })
+}
+
+test "a morning that's over is shown to the crew as a record, with no controls"
+    with scenarios, test_tabs {
+  play(() => {
+    (harbor, auk, brent) = new_morning()
+    auk.reserve(20)
+    auk.count(20)
+    harbor.unload(["05:00", "05:20"])
+    brent.reserve(10)
+    harbor.wait_until("19:00")
+    tab = harbor.crew.open_tab("/mornings/2027-03-02")
+    expect tab.is_visible("This morning is over, and is kept as a record.")
+    expect tab.count(css(".crane-panel")) == 0 and tab.count(css(".line button")) == 0
+    expect rows(tab)
+      == ["05:00-05:20 Auk 20 Finished, In time", "–-– Brent 10 Not finished, Missed"]
+    expect totals(tab)[2..] == ["20 of 30", "05:20", "1 turn missed the auction"]
+    expect tab.is_visible("Last turn ended")
   })
 }
 

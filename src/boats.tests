@@ -1,4 +1,4 @@
-import test_tabs { css, open_tab }
+import test_tabs { BrowserTab, css, open_tab }
 import server/scenarios { anonymous }
 import ./kit/accounts { join_by_form, joined }
 import ./main { play }
@@ -15,6 +15,32 @@ test "a skipper joins and registers a boat, which waits to be admitted" with sce
     expect joined("bo").send(Server.boats.mine()).is_empty()
     expect anonymous().send(Server.boats.mine()) fails e and e.kind is :signed_out
   })
+}
+
+test "the form says which of a boat's details are too long, and takes each at its limit"
+    with scenarios, test_tabs {
+  play(() => {
+    tab = joined("ann").open_tab("/boats")
+    register_by_form(tab, "A".repeat(41), "1".repeat(17), "5".repeat(31))
+    expect tab.texts(css(".field-error")) == [
+      "Enter a name of up to 40 characters.",
+      "Enter a registration of up to 16 characters.",
+      "Enter a number of up to 30 characters.",
+    ]
+    expect tab.count(css(".own-boat")) == 0
+
+    (name, mark, phone) = ("A".repeat(40), "1".repeat(16), "5".repeat(30))
+    register_by_form(tab, name, mark, phone)
+    expect tab.texts(css(".own-boat h3")) == ["{name} {mark}"]
+    expect tab.value("Phone aboard {name}") == phone and tab.is_visible("Waiting to be admitted")
+  })
+}
+
+fn register_by_form(tab: BrowserTab, name: Str, mark: Str, phone: Str) {
+  tab.type("Boat's name", name)
+  tab.type("Registration", mark)
+  tab.type("Phone aboard (optional)", phone)
+  tab.click("Register")
 }
 
 test "a boat isn't registered twice, however its mark is spelled" with scenarios {

@@ -1,6 +1,8 @@
 import test_tabs { css }
 import server/scenarios { wait }
 import ./kit/accounts { invited, joined, sign_in_by_form, signed_in }
+import ./kit/page { totals }
+import ./kit/setups { auk_never_comes }
 import ./kit/skippers { admitted_boat }
 import ./kit/times { clock, march, schedule }
 import ./main { play }
@@ -114,5 +116,25 @@ test "a harbor master plans a morning, and the next one starts as a copy of it"
     tab.click("Open for reservations")
     tab.visit("/mornings")
     expect tab.texts(css(".row-link")) == ["Wednesday, March 3, 2027", "Tuesday, March 2, 2027"]
+  })
+}
+
+test "a new plan can't end the morning at once, but may leave it a minute"
+    with scenarios, test_tabs {
+  play(() => {
+    (harbor, _, _) = auk_never_comes()
+    harbor.wait_until("13:00")
+    tab = signed_in("admin").open_tab("/")
+    tab.click("Change the plan")
+    tab.type("Crane opens", "00:30")
+    tab.type("Auction starts", "01:00")
+    tab.click("Save the plan")
+    expect tab.is_visible("That would end the morning at once.")
+    expect harbor.board().auction.text == "07:00"
+
+    tab.type("Auction starts", "01:01")
+    tab.click("Save the plan")
+    expect totals(tab)[..2] == ["00:30", "01:01"]
+    expect totals(tab).last() == "1 turn misses the auction"
   })
 }

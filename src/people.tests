@@ -1,6 +1,8 @@
 import test_tabs
+import test_tabs { css }
 import server/scenarios { anonymous, checkpoint }
 import ./kit/accounts { id_of, invited, mailed_code, signed_in }
+import ./kit/harbor { new_morning }
 import ./main { play }
 import ./people
 import ./reset
@@ -23,6 +25,24 @@ test "a harbor master invites another, demotes them, and disables them" with sce
     office.click("Change ann@example.com")
     office.click("Disable")
     expect ann.send(Server.people.list()) fails e and e.kind is :signed_out
+  })
+}
+
+test "withdrawing an invitation takes just that person off the list" with scenarios, test_tabs {
+  play(() => {
+    _ = new_morning()
+    office = signed_in("admin").open_tab("/people")
+    others = office.texts(css("main li"))
+    expect others.size == 4
+    office.type("Their name", "Lu")
+    office.type("Their email", "lu@example.com")
+    office.type("Their role", "crew")
+    office.click("Invite")
+    lu = css("main li", showing: "lu@example.com")
+    expect office.has_text(lu, "Invited") and office.has_text(lu, "Quay crew")
+
+    for button in ["Change lu@example.com", "Withdraw invitation"] { office.click(button) }
+    expect office.texts(css("main li")) == others
   })
 }
 

@@ -1,6 +1,7 @@
 import sim
 import server/scenarios { anonymous, kill }
 import ./kit/accounts { invited }
+import ./kit/harbor { new_morning }
 import ./kit/races { race }
 import ./kit/setups { crane_open }
 import ./kit/times { harbor_day }
@@ -28,6 +29,27 @@ test "a skipper can't work the crane, or change a count once unloading has begun
     expect auk.client.send(Server.line.leave(auk.seen(20, 26))) fails e
       and e.message.contains("has begun")
     harbor.count(auk, 30)
+  })
+}
+
+test "an undo or a Start that arrives after the line has changed is refused, and says why"
+    with scenarios {
+  play(() => {
+    (harbor, auk, brent) = new_morning()
+    auk.reserve(10)
+    auk.count(30)
+    harbor.unload(["05:00", "05:10", "05:30"])
+    late_undo = Server.quay.undo(harbor.latest_turn())
+    brent.reserve(10)
+    brent.count(10)
+    expect harbor.crew.send(late_undo) fails e
+      and e.message == "Undoing that finish would now do something else. Check it, and try again."
+
+    late_start = Server.quay.start(harbor.next_turn())
+    brent.leave()
+    expect harbor.crew.send(late_start) fails e
+      and e.message == "That turn is no longer in the line."
+    expect harbor.turns() == ["05:00-05:10 Auk 10 finished", "05:10-05:30 Auk +20 finished"]
   })
 }
 

@@ -171,6 +171,47 @@ test "the crew is told when a first turn can grow back, and that it will"
   })
 }
 
+test "a second turn that would grow is said to go to the end, and one that shrinks to stay"
+    with scenarios, test_tabs {
+  play(() => {
+    (harbor, auk, brent) = new_morning()
+    auk.reserve(20)
+    auk.count(30)
+    brent.reserve(10)
+    brent.count(20)
+    tab = auk.client.open_tab("/")
+    tab.click("Correct the count")
+    tab.type("Boxes in all", "31")
+    expect outcome(tab)
+      == "The first turn takes 20 boxes. A second turn, at the end, takes the other 11."
+    tab.type("Boxes in all", "28")
+    expect outcome(tab)
+      == "The first turn takes 20 boxes. A second turn, which keeps its place, takes the other 8."
+    tab.click("Save the count")
+    expect harbor.starts() == ["Auk 05:00", "Brent 05:20", "Auk+ 05:30", "Brent+ 05:38"]
+  })
+}
+
+test "a boat that gave up its first turn is told that its finished second takes the rest"
+    with scenarios, test_tabs {
+  play(() => {
+    (harbor, auk, _) = new_morning()
+    auk.reserve(20)
+    auk.count(0)
+    auk.count(8)
+    harbor.unload(["05:00", "05:08"])
+    expect harbor.turns() == ["05:00-05:08 Auk +8 finished"]
+    tab = correcting(harbor, "Auk's second turn")
+    tab.type("Boxes in all", "12")
+    expect outcome(tab)
+      == "The first turn was given up. The finished second turn takes the other 12."
+    tab.click("Save the count")
+    expect harbor.turns() == ["05:00-05:08 Auk +12 finished"]
+    expect harbor.last_entry()
+      == "Auk's count was corrected from 8 to 12. Its finished second turn grew from 8 to 12."
+  })
+}
+
 fn advice(tab: BrowserTab) -> Text { tab.texts(css(".advice")).join("") }
 
 test "the count dialog says where clearing would help, and nowhere else" with scenarios, test_tabs {

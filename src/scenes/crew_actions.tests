@@ -1,7 +1,8 @@
 // The crew's menu for a boat, and the form that adds one to the line.
 import test_tabs { css, role }
 import server/scenarios
-import ../kit/page { rows }
+import ../kit/harbor { new_morning }
+import ../kit/page { next_up, rows }
 import ../kit/setups { crane_open, three_in_line }
 import ../landing { Count }
 import ../main { play }
@@ -42,6 +43,25 @@ test "the crew is told, and the logbook says, what clearing a count gives back"
     tab.click("Clear the count")
     expect tab.texts(css(".logbook li p"))[0]
       == "Coot's count of {count} was cleared. It has a first turn of 30 boxes again, in its old place."
+  })
+}
+
+test "the crew is told that clearing a large count keeps the place and removes the second turn"
+    with scenarios, test_tabs {
+  play(() => {
+    (harbor, auk, brent) = new_morning()
+    auk.reserve(20)
+    auk.count(30)
+    brent.reserve(10)
+    tab = harbor.crew.open_tab("/")
+    for button in ["Actions for Auk", "Not at the quay"] { tab.click(button) }
+    expect tab.is_visible(
+      "It keeps its place. Its second turn is removed. It's passed over until it has a new count."
+    )
+    tab.click("Clear the count")
+    expect rows(tab)
+      == ["05:00-05:20 Auk 20 At sea, In time", "05:20-05:30 Brent 10 At sea, In time"]
+    expect next_up(tab) == ["No boat is waiting at the quay."]
   })
 }
 
