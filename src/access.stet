@@ -109,7 +109,7 @@ pub type LineAction =
   | raise
   | set_expected_time
   | enter_count
-  | take_back_count
+  | clear_count
   | leave
 
 // Returns the morning, if the user may do `action` for this boat in it.
@@ -148,12 +148,12 @@ pub fn line_refusal(user: User, boat: Boat, landing: Landing?, action: LineActio
   claim if boat.skipper_id == user.id
       and boat.standing is :admitted
       and landing?.has_begun() != true {
-    action is :take_back_count or result is none
+    action is :clear_count or result is none
   }
 
   // Nor is the skipper of a suspended one, unless they ask for a new place.
   claim if boat.skipper_id == user.id and landing?.has_begun() != true {
-    action is :reserve | :raise | :take_back_count or result is none
+    action is :reserve | :raise | :clear_count or result is none
   }
 
   line_rules(
@@ -179,7 +179,7 @@ table line_rules(
   :declare or :raise | _     | false | _                      | _    => "Only its skipper can change a boat's declaration."
   :raise             | _     | _     | :suspended             | _    => "That boat is suspended, so it can't raise its declaration."
   :reserve or :raise | _     | _     | :waiting or :suspended | _    => "That boat isn't admitted to the harbor."
-  :take_back_count   | false | _     | _                      | _    => "Only the quay crew can do that."
+  :clear_count       | false | _     | _                      | _    => "Only the quay crew can do that."
   :enter_count       | false | _     | _                      | true => "Unloading has begun, so ask the crew to correct it."
   _                  | _     | _     | _                      | _    => none
 }

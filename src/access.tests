@@ -78,7 +78,7 @@ fn set_up_users(name: Str) -> Customer {
     staff: [copy master, copy crew],  // They may see every skipper's data.
     staff_only: [
       "/_calls/people/* /_calls/register/* /_calls/mornings/* except /_calls/mornings/list /_calls/register/waiting_count",
-      "/_calls/line/take_back_count /_calls/quay/*",
+      "/_calls/line/clear_count /_calls/quay/*",
     ],
     refused: [
       (signed_out, "/_calls/account/me"),
@@ -99,7 +99,7 @@ fn reserve_and_stay_at_sea(skipper: TestClient, crew: TestClient, boat_id: Str) 
   no_time = ExpectedTime { date: harbor_day, boat_id, at: none }
   skipper.send(Server.line.set_expected_time(Seen.of(no_time), clock("19:00")))
   skipper.send(Server.line.enter_count(Seen.of(figures), 25))
-  crew.send(Server.line.take_back_count(Seen.of(Figures { ..figures, count: 25 })))
+  crew.send(Server.line.clear_count(Seen.of(Figures { ..figures, count: 25 })))
 }
 
 fn unload(skipper: TestClient, crew: TestClient, boat_id: Str) {
@@ -173,7 +173,7 @@ test "a harbor master who is removed can't use the ids that they were shown" wit
     }
 
     refuses_only(max, master, Server.line.enter_count(ann.seen(20, 20), 25))
-    refuses_only(max, master, Server.line.take_back_count(ann.seen(20, 25)))
+    refuses_only(max, master, Server.line.clear_count(ann.seen(20, 25)))
     refuses_only(max, master, Server.line.set_expected_time(ann.seen_time(), clock("19:00")))
     refuses_only(max, master, Server.line.leave(ann.seen(20)))
     refuses_only(max, master, Server.line.reserve(harbor_day, ann.boat_id, 5))

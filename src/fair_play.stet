@@ -16,7 +16,7 @@ pub fn has_new_numbers(was: Landing?, landing: Landing?) -> Bool {
     or (was?.first?.boxes else 0) != (landing?.first?.boxes else 0)
 }
 
-// Clearing a count takes back a mistake, as an undo does, and isn't a larger catch.
+// Clearing a count puts right a mistake, as an undo does, and isn't a larger catch.
 pub fn is_cleared(was: Landing?, landing: Landing?) -> Bool {
   was?.count is not none and landing is some(it) and it.count is none
 }

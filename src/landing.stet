@@ -205,9 +205,9 @@ pub proof fn real_count_undoes_a_slip(landing: Landing, slip: Count, real: Count
   }
 }
 
-// Takes back a count, with any corrections to it. The boat is at sea again, with the declaration,
+// Clears a count, with any corrections to it. The boat is at sea again, with the declaration,
 // the place and the expected time that it had. If that place wasn't kept, it gets `last_ticket`.
-pub fn Landing.without_count(self, last_ticket: Int) -> Landing {
+pub fn Landing.with_count_cleared(self, last_ticket: Int) -> Landing {
   claim never panics
   claim succeeds == (@count is not none and not @has_begun())
   claim if succeeds {

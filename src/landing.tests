@@ -83,28 +83,29 @@ test "a finished turn that an earlier release saved grows back to what it held t
   expect split(saved.with_count(2, last).with_count(20, last)) == (15, 5)
 }
 
-test "a count closes the declaration, and can be taken back until unloading begins" {
+test "a count closes the declaration, and can be cleared until unloading begins" {
   counted = twenty().with_count(30, 5)
   expect counted.with_declaration(30, last) fails e and e.message.contains("already in")
-  expect counted.without_count(last) == twenty()
-  expect counted.with_stage(:first, :unloading(Moment.epoch())).without_count(last) fails _
-  expect twenty().without_count(last) fails _
+  expect counted.with_count_cleared(last) == twenty()
+  expect counted.with_stage(:first, :unloading(Moment.epoch())).with_count_cleared(last) fails _
+  expect twenty().with_count_cleared(last) fails _
 }
 
 test "clearing a count gives back the declaration and the place, however it was corrected" {
   counted = twenty().with_count(Count.of(each(0, 2, 30)) else never, 5)
-  expect counted.without_count(last) == twenty()
-  expect counted.with_count(Count.of(each(0, 2, 30)) else never, 6).without_count(last) == twenty()
+  expect counted.with_count_cleared(last) == twenty()
+  expect counted.with_count(Count.of(each(0, 2, 30)) else never, 6).with_count_cleared(last)
+    == twenty()
 }
 
 test "a boat whose empty first turn was undone gets its place back too" {
   empty = twenty().with_count(20, 5).with_stage(:first, done).with_count(0, 5)
-  expect empty.without_count(last) fails e and e.message.contains("begun unloading")
-  expect empty.without_empty_turn(:first).without_count(last) == twenty()
+  expect empty.with_count_cleared(last) fails e and e.message.contains("begun unloading")
+  expect empty.without_empty_turn(:first).with_count_cleared(last) == twenty()
 }
 
 test "a boat whose 0 was saved by an earlier release goes to the back when that's cleared" {
   saved = Landing { declared: 20, count: 0, first: none }
-  expect each(saved, saved.with_count(0, 5), saved.with_count(7, 5)).without_count(last)
+  expect each(saved, saved.with_count(0, 5), saved.with_count(7, 5)).with_count_cleared(last)
     == Landing.reserved(20, last)
 }

@@ -116,9 +116,9 @@ export mutation enter_count(
   db.mornings.put(seen.value.date, morning)
 }
 
-export mutation take_back_count(user: User, edit db: State, now: Now, seen: Seen<Figures>) {
-  var morning = as_seen(db, user, seen, :take_back_count, now)
-  morning.take_back_count(seen.value.boat_id)
+export mutation clear_count(user: User, edit db: State, now: Now, seen: Seen<Figures>) {
+  var morning = as_seen(db, user, seen, :clear_count, now)
+  morning.clear_count(seen.value.boat_id)
   db.mornings.put(seen.value.date, morning)
 }
 

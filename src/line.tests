@@ -29,7 +29,7 @@ test "a skipper can't act for another's boat, and nor can a stranger" with scena
         Server.line.declare(auk.seen(20), 25),
         Server.line.set_expected_time(auk.seen_time(), clock("10:30")),
         Server.line.enter_count(auk.seen(20), 1),
-        Server.line.take_back_count(auk.seen(20)),
+        Server.line.clear_count(auk.seen(20)),
         Server.line.leave(auk.seen(20)),
       ]
 
@@ -47,9 +47,9 @@ test "the crew acts for any boat, but never changes its declaration" with scenar
       and e.message.starts_with("Only its skipper")
     harbor.crew.send(Server.line.enter_count(auk.seen(20), 27))
     expect boxes_expected(harbor.crew) == 67
-    expect auk.client.send(Server.line.take_back_count(auk.seen(20, 27))) fails e
+    expect auk.client.send(Server.line.clear_count(auk.seen(20, 27))) fails e
       and e.kind is :forbidden
-    harbor.crew.send(Server.line.take_back_count(auk.seen(20, 27)))
+    harbor.crew.send(Server.line.clear_count(auk.seen(20, 27)))
     harbor.crew.send(Server.line.leave(auk.seen(20)))
     harbor.crew.send(Server.line.reserve(harbor_day, auk.boat_id, 8))
     expect boxes_expected(harbor.crew) == 48

@@ -85,7 +85,7 @@ fn applies(action: LineAction, found: Landing?, has_place: Bool, plan: Plan, now
     :reserve => false
     :declare | :raise | :set_expected_time => landing.count is none
     :enter_count => plan.takes_counts(now)
-    :take_back_count => landing.count is not none and not landing.has_begun()
+    :clear_count => landing.count is not none and not landing.has_begun()
     :leave => not landing.has_begun()
   }
 }

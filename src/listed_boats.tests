@@ -18,7 +18,7 @@ fn attempt(client: TestClient, boat: BoardBoat, action: LineAction) {
     :set_expected_time =>
       client.send(Server.line.set_expected_time(Seen.of(boat.expected), clock("11:00")))
     :enter_count => client.send(Server.line.enter_count(seen, 5))
-    :take_back_count => client.send(Server.line.take_back_count(seen))
+    :clear_count => client.send(Server.line.clear_count(seen))
     :leave => client.send(Server.line.leave(seen))
   }
 }

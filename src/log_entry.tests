@@ -10,7 +10,7 @@ fn after(landing: Landing, step: Step) -> Landing {
   match step {
     :declare(boxes) => landing.with_declaration(boxes, 9)
     :count(count) => landing.with_count(count, 9)
-    :clear_count => landing.without_count(9)
+    :clear_count => landing.with_count_cleared(9)
   }
 }
 
@@ -59,7 +59,7 @@ test "an entry says what a count did to a finished turn" {
 
 test "an entry says what became of a count that an earlier release saved or cleared" {
   saved = Landing { declared: 30, count: 0, first: none }.with_count(4, 2)
-  expect entry(saved, saved.without_count(9))
+  expect entry(saved, saved.with_count_cleared(9))
     == "Auk's count of 4 was cleared. It has a first turn of 30 boxes again, at the back. Its second turn is gone."
   expect entry(Landing.reserved(30, 1).with_count(3, 2), Landing.reserved(3, 1))
     == "Auk isn't at the quay, so its count was cleared. Its declaration dropped from 30 to 3."

@@ -2,7 +2,7 @@
 import calls
 import ./landing { Boxes, Count, Landing, Round }
 import ./timetable {
-  brings_forward, delays_no_first_turn, start_micros, takes_back_time, wait_for_boat,
+  brings_forward, clearing_costs_only_its_boxes, delays_no_first_turn, start_micros, wait_for_boat,
 }
 
 pub type Pace = Decimal(2) where 0.05 <= it <= 60, "Enter from 0.05 to 60 minutes."
@@ -97,10 +97,10 @@ pub fn Morning.enter_count(edit self, boat: Str, count: Count) {
   @landings[boat] = counted
 }
 
-pub fn Morning.take_back_count(edit self, boat: Str) {
-  claim if succeeds { takes_back_time(old self, self, boat) }
+pub fn Morning.clear_count(edit self, boat: Str) {
+  claim if succeeds { clearing_costs_only_its_boxes(old self, self, boat) }
 
-  @landings[boat] = @landing(boat).without_count(@last_ticket())
+  @landings[boat] = @landing(boat).with_count_cleared(@last_ticket())
 }
 
 pub fn Morning.leave(edit self, boat: Str) {

@@ -96,7 +96,7 @@ test "a turn either starts or is counted away, and never both" (seed: sim.Seed) 
     replies = race(seed, 4, i => match i {
       0 => harbor.crew.post_call(Server.quay.start(seen))
       1 => harbor.crew.post_call(Server.line.enter_count(auk.seen(20, 26), 0))
-      2 => harbor.crew.post_call(Server.line.take_back_count(auk.seen(20, 26)))
+      2 => harbor.crew.post_call(Server.line.clear_count(auk.seen(20, 26)))
       else => auk.client.post_call(Server.line.leave(auk.seen(20, 26)))
     })
 

@@ -217,7 +217,7 @@ test "a place is kept through a count of 0, and nobody is given it meanwhile" {
   // An earlier release kept no place, so that boat goes to the back.
   before.landings["coot"] = Landing { declared: 30, count: 0, first: none }
   var cleared = copy before, jumped = copy before
-  cleared.take_back_count("coot")
+  cleared.clear_count("coot")
   jumped.landings["coot"] = Landing.reserved(30, 2)
   expect broken_rule("cy", :crew, db => db.mornings.put(day, cleared), morning: before) is none
   expect broken_rule("cy", :crew, db => db.mornings.put(day, jumped), morning: before) == misplaced

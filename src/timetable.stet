@@ -175,7 +175,7 @@ pub spec fn brings_forward(before: Morning, after: Morning, boat: Str, boxes: In
 // Whether, now that this boat's count is cleared, each first turn behind it waits longer by just
 // the boxes that the count had taken off its first turn. No other wait for a first turn changes,
 // and nor does any other boat's landing.
-pub spec fn takes_back_time(before: Morning, after: Morning, boat: Str) -> Bool {
+pub spec fn clearing_costs_only_its_boxes(before: Morning, after: Morning, boat: Str) -> Bool {
   was = before.landings.get(boat) else return false
   turn = after.landings.get(boat)?.first else return false
   lost = (was.declared - (was.first?.boxes else 0)) * before.plan.minutes_per_box.units * 600

@@ -275,7 +275,7 @@ fn apply(edit morning: Morning, step: Step, now: Moment) -> Bool {
         morning.set_expected_time(hull.name, minutes.map(it => now + 1m * it))
       :count(hull, boxes) => morning.enter_count(hull.name, boxes)
       :come_in_empty(hull) => morning.enter_count(hull.name, 0)
-      :clear_count(hull) => morning.take_back_count(hull.name)
+      :clear_count(hull) => morning.clear_count(hull.name)
       :leave(hull) => morning.leave(hull.name)
       :start(hull, round) => crane.start(edit morning, TurnId { boat: hull.name, round }, now)
       :finish(hull, round) => crane.finish(edit morning, TurnId { boat: hull.name, round }, now)
@@ -547,7 +547,7 @@ test "once a count is cleared, the line is as if it had never been entered" (
       expect apply(edit wrong, step, now) == apply(edit right, step, now)
     }
 
-    wrong.take_back_count("eider")
+    wrong.clear_count("eider")
     expect rows_of(wrong, now) == rows_of(right, now)
   }
 }

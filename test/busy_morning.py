@@ -46,7 +46,7 @@ def fill_morning(date):
         at_sea = {"date": date, "boat_id": boat, "declared": 10}
         for slip in (0, 9999):
             call("line/enter_count", seen=at_sea, count=slip)
-            call("line/take_back_count", seen={**at_sea, "count": slip})
+            call("line/clear_count", seen={**at_sea, "count": slip})
         call("line/enter_count", seen=at_sea, count=13)
 
 
@@ -68,7 +68,7 @@ def send_half_to_sea(date):
     """They're expected five minutes apart from 02:00, and the last in line comes in first."""
     boats = call("board/on_date", date=date)["boats"]
     for number, boat in enumerate(reversed(boats[::2])):
-        call("line/take_back_count", seen=boat["figures"])
+        call("line/clear_count", seen=boat["figures"])
         hour, minute = divmod(120 + 5 * number, 60)
         call("line/set_expected_time", seen=boat["expected"], expected=f"{hour:02}:{minute:02}")
 

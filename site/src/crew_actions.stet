@@ -18,13 +18,13 @@ pub view BoatMenu(boat: BoardBoat, figures: Figures, title: Str) {
   var is_counting = false
   var is_giving_time = false
 
-  fn take_back_count() {
+  fn clear_count() {
     if await dialog.confirm(
       "Clear {boat.name}'s count?",
       detail: clearing_outcome(boat, figures),
       accept: "Clear the count",
     ) {
-      await Server.line.take_back_count(@decision.seen)
+      await Server.line.clear_count(@decision.seen)
     }
   }
 
@@ -45,8 +45,8 @@ pub view BoatMenu(boat: BoardBoat, figures: Figures, title: Str) {
     if not boat.phone.is_blank() {
       <menus.MenuLink href={phone_link(boat.phone)}>"Call {boat.phone}"</menus.MenuLink>
     }
-    if boat.offered.has(:take_back_count) {
-      <menus.MenuItem on.click={await take_back_count()}>"Not at the quay"</menus.MenuItem>
+    if boat.offered.has(:clear_count) {
+      <menus.MenuItem on.click={await clear_count()}>"Not at the quay"</menus.MenuItem>
     }
     if boat.offered.has(:leave) {
       <menus.MenuItem on.click={await take_off()}>"Take off the line"</menus.MenuItem>

@@ -116,7 +116,7 @@ fn second_place(extra: Int, boat: BoardBoat) -> Str {
 fn clearing_advice(count: Int, boat: BoardBoat, figures: Figures) -> Text? {
   saved = try figures.count
   if has_begun(boat) or min(count, figures.declared) <= boat.first_turn_boxes { return none }
-  step = if boat.offered.has(:take_back_count) {
+  step = if boat.offered.has(:clear_count) {
     "clear it first, with “Not at the quay”"
   } else {
     "ask the crew to clear it first"

@@ -52,7 +52,7 @@ pub fn Harbor.count(self, boat: Skipper, count: Count) {
 }
 
 pub fn Harbor.clear(self, boat: Skipper) {
-  @crew.send(Server.line.take_back_count(boat.figures_shown_to(@crew)))
+  @crew.send(Server.line.clear_count(boat.figures_shown_to(@crew)))
 }
 
 pub fn Harbor.take_off(self, boat: Skipper) {
