@@ -54,7 +54,7 @@ test "the board shows everyone's times, and follows a count from another device"
   })
 }
 
-test "the forecast slips while the crane stands idle, and ends with the morning"
+test "waiting turns slip while the crane stands idle, and end with the morning"
     with scenarios, test_tabs {
   play(() => {
     (harbor, auk, _, _) = three_in_line()

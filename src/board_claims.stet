@@ -40,7 +40,8 @@ pub spec fn shows_truly(
 
   is_open = not morning.plan.is_over(now)
   (if turn.stage is :waiting {
-    listed.line_start.at.micros() == timetable.start_micros(morning, listed.round, turn.ticket, now)
+    listed.line_start.at.micros()
+        == timetable.line_start_micros(morning, listed.round, turn.ticket, now)
       and Forecast(morning, now) returns _
       and Forecast(morning, now).slot(listed.boat_id, listed.round) == slot
   } else {

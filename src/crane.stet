@@ -301,7 +301,8 @@ spec fn changes_only(before: Morning, after: Morning, id: TurnId, turn: Turn?) -
     })
     and before.landings.get(id.boat) is some(was)
     and after.landings.get(id.boat) is some(landing)
-    and (landing.declared, landing.count, landing.place()) == (was.declared, was.count, was.place())
+    and (landing.declared, landing.count, landing.held_ticket())
+      == (was.declared, was.count, was.held_ticket())
     and landing.expected_at == was.expected_at
     and every round: Round {
       landing.turn(round) == if round == id.round { turn } else { was.turn(round) }

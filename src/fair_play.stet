@@ -2,7 +2,7 @@
 // and don't call the code that made the change, so a slip in that code can't hide in them.
 import ./landing { Landing, Turn }
 import ./morning { Morning }
-import ./timetable { delays_no_first_turn, start_of }
+import ./timetable { delays_no_first_turn, line_start }
 
 pub fn changed_boats(before: Morning, after: Morning) -> List<Text> {
   gone = before.landings.keys().filter(boat => not after.landings.has(boat))
@@ -48,7 +48,7 @@ fn starts_no_later(before: Morning, after: Morning, boat: Str, now: Moment) -> B
   was = before.landings.get(boat)?.first else return true
   if was.stage is not :waiting { return true }
   turn = after.landings.get(boat)?.first else return false
-  start_of(after, :first, turn.ticket, now) <= start_of(before, :first, was.ticket, now)
+  line_start(after, :first, turn.ticket, now) <= line_start(before, :first, was.ticket, now)
 }
 
 // A first turn that's new, that grows before it has finished, or whose declaration is raised goes
@@ -57,24 +57,24 @@ fn starts_no_later(before: Morning, after: Morning, boat: Str, now: Moment) -> B
 pub fn keeps_places(before: Morning, after: Morning) -> Bool {
   after.landings.all((boat, landing) => {
     if before.landings.get(boat) is some(was) and not asks_for_more(was, landing) {
-      return place_of(landing) == place_of(was)
+      return ticket_of(landing) == ticket_of(was)
     }
 
-    place = place_of(landing) else return true
-    after.landings.all((id, other) => id == boat or (place_of(other) else return true) < place)
+    ticket = ticket_of(landing) else return true
+    after.landings.all((id, other) => id == boat or (ticket_of(other) else return true) < ticket)
   })
 }
 
 // Whether a boat's declaration is raised, or it moves from the place that it held.
 pub fn takes_new_place(was: Landing, landing: Landing) -> Bool {
-  landing.declared > was.declared or (place_of(was) is some(held) and place_of(landing) != held)
+  landing.declared > was.declared or (ticket_of(was) is some(held) and ticket_of(landing) != held)
 }
 
-fn place_of(landing: Landing) -> Int? { (landing.first else return landing.kept_ticket).ticket }
+fn ticket_of(landing: Landing) -> Int? { (landing.first else return landing.kept_ticket).ticket }
 
 fn asks_for_more(was: Landing, landing: Landing) -> Bool {
   grows = (landing.first?.boxes else 0) > (was.first?.boxes else 0)
-  is_given_back = is_cleared(was, landing) and place_of(was) is not none
+  is_given_back = is_cleared(was, landing) and ticket_of(was) is not none
   landing.declared > was.declared
     or (grows and not is_given_back and not stays_finished(was.first, landing.first))
 }

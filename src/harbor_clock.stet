@@ -41,7 +41,7 @@ pub fn HarborClock.reading(self, at: Moment) -> ClockTime { ClockTime { at, text
 
 // Its text is rounded up to the minute, so a turn that's seconds late doesn't seem to be on the
 // dot.
-pub fn HarborClock.forecast(self, at: Moment) -> ClockTime {
+pub fn HarborClock.rounded_up(self, at: Moment) -> ClockTime {
   ClockTime { at, text: @text(next_whole_minute(at)) }
 }
 

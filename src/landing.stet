@@ -59,7 +59,7 @@ pub fn Landing.turn(self, round: Round) -> Turn? {
 
 // Its first turn's ticket, even if a count has taken that turn away. It's none only if that count
 // was saved before tickets were kept.
-pub fn Landing.place(self) -> Int? {
+pub fn Landing.held_ticket(self) -> Int? {
   if @first is some(turn) { turn.ticket } else { @kept_ticket }
 }
 
@@ -142,7 +142,7 @@ pub fn Landing.with_count(self, count: Count, last_ticket: Int) -> Landing {
   claim if succeeds { result.count == count and result.declared == @declared }
   claim if succeeds { (result.first?.boxes else 0) == in_first }
   claim if succeeds and result.first is some(turn) { turn.ticket == @first?.ticket }
-  claim if succeeds { result.place() == @place() }
+  claim if succeeds { result.held_ticket() == @held_ticket() }
   claim if succeeds and result.second is some(turn) and turn.boxes > (@second?.boxes else 0) {
     turn.ticket == if is_finished(@second) { @second?.ticket } else { some(last_ticket) }
   }
@@ -183,7 +183,13 @@ pub fn Landing.with_count(self, count: Count, last_ticket: Int) -> Landing {
     resized(@second, extra)
   }
 
-  Landing { ..self, count, first, second, kept_ticket: if first is none { @place() } else { none } }
+  Landing {
+    ..self,
+    count,
+    first,
+    second,
+    kept_ticket: if first is none { @held_ticket() } else { none },
+  }
 }
 
 // A waiting turn that's left with no boxes is given up.
@@ -213,13 +219,13 @@ pub fn Landing.with_count_cleared(self, last_ticket: Int) -> Landing {
   claim if succeeds {
     result.count is none
       and result.declared == @declared
-      and result.first == Turn { boxes: @declared, ticket: @place() else last_ticket }
+      and result.first == Turn { boxes: @declared, ticket: @held_ticket() else last_ticket }
       and result.second is none
   }
 
   if @count is none { fail calls.invalid("That boat has no count to take back.") }
   if @has_begun() { fail calls.invalid("That boat has already begun unloading.") }
-  Landing.reserved(@declared, @place() else last_ticket, expected_at: @expected_at)
+  Landing.reserved(@declared, @held_ticket() else last_ticket, expected_at: @expected_at)
 }
 
 pub fn Landing.with_stage(self, round: Round, stage: Stage, lift: Int = 0) -> Landing {
@@ -238,7 +244,7 @@ pub fn Landing.without_empty_turn(self, round: Round) -> Landing {
   require @turn(round)?.boxes == 0
 
   match round {
-    :first => Landing { ..self, first: none, kept_ticket: @place() }
+    :first => Landing { ..self, first: none, kept_ticket: @held_ticket() }
     :second => Landing { ..self, second: none }
   }
 }

@@ -61,9 +61,9 @@ pub fn list(
       second_turn_stage: landing?.second?.stage,
       first_turn_limit: landing?.first_turn_limit() else 0,
       count_limits: landing.map(it => it.count_limits()),
-      is_place_kept: landing?.place() is not none,
-      start_at_back: clock.forecast(arrivals.start_at_back(id, landing?.awaited_at(now))),
-      line_start_at_back: clock.forecast(line_start_at_back(morning, id, now)),
+      is_place_kept: landing?.held_ticket() is not none,
+      start_at_back: clock.rounded_up(arrivals.start_at_back(id, landing?.awaited_at(now))),
+      line_start_at_back: clock.rounded_up(line_start_at_back(morning, id, now)),
       offered: LineAction.all.filter(action => {
         applies(action, landing, hulls.has(mark_key(boat.mark)), morning.plan, now)
           and access.line_refusal(user, boat, landing, action) is none
@@ -75,7 +75,7 @@ pub fn list(
 fn line_start_at_back(morning: Morning, boat_id: Str, now: Moment) -> Moment {
   var others = copy morning
   _ = others.landings.swap_remove(boat_id)
-  timetable.start_of(others, :first, others.last_ticket(), now)
+  timetable.line_start(others, :first, others.last_ticket(), now)
 }
 
 fn applies(action: LineAction, found: Landing?, has_place: Bool, plan: Plan, now: Moment) -> Bool {

@@ -83,9 +83,13 @@ pub fn list(
       count: landing.count,
       status,
       place: if is_in_line { waiting } else { none },
-      start: if is_in_line { clock.forecast(likely.start) } else { clock.reading(likely.start) },
-      end: if status is :finished { clock.reading(likely.end) } else { clock.forecast(likely.end) },
-      line_start: if is_in_line { clock.forecast(slot.start) } else { clock.reading(slot.start) },
+      start: if is_in_line { clock.rounded_up(likely.start) } else { clock.reading(likely.start) },
+      end: if status is :finished {
+        clock.reading(likely.end)
+      } else {
+        clock.rounded_up(likely.end)
+      },
+      line_start: if is_in_line { clock.rounded_up(slot.start) } else { clock.reading(slot.start) },
       minutes_late: if status is :left_undone or slot.turn.boxes == 0 {
         0
       } else {

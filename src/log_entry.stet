@@ -107,7 +107,7 @@ fn boxes_in(turn: Turn?) -> Int { turn?.boxes else 0 }
 
 fn describe_clearing(boat: Str, was: Landing, now: Landing) -> Text {
   if boxes_in(now.first) > boxes_in(was.first) {
-    place = if was.place() is none { "at the back" } else { "in its old place" }
+    place = if was.held_ticket() is none { "at the back" } else { "in its old place" }
     second = if was.second is none { "" } else { " Its second turn is gone." }
     return "{boat}'s count of {was.count else never} was cleared. It has a first turn of {boxes(now.declared)} again, {place}.{second}"
   }

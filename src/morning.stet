@@ -2,7 +2,8 @@
 import calls
 import ./landing { Boxes, Count, Landing, Round }
 import ./timetable {
-  brings_forward, clearing_costs_only_its_boxes, delays_no_first_turn, start_micros, wait_for_boat,
+  brings_forward, clearing_costs_only_its_boxes, delays_no_first_turn, line_start_micros,
+  wait_for_boat,
 }
 
 pub type Pace = Decimal(2) where 0.05 <= it <= 60, "Enter from 0.05 to 60 minutes."
@@ -38,7 +39,7 @@ pub fn Morning.last_ticket(self) -> Int {
 }
 
 fn highest_ticket(landing: Landing) -> Int {
-  max(landing.place() else 0, landing.second?.ticket else 0)
+  max(landing.held_ticket() else 0, landing.second?.ticket else 0)
 }
 
 pub fn Morning.reserve(edit self, boat: Str, boxes: Boxes, expected_at: Moment? = none) {
@@ -70,7 +71,8 @@ pub fn Morning.set_expected_time(edit self, boat: Str, expected_at: Moment?) {
   claim every round: Round {
     every ticket: Int {
       every now: Moment {
-        start_micros(self, round, ticket, now) == start_micros(old self, round, ticket, now)
+        line_start_micros(self, round, ticket, now)
+          == line_start_micros(old self, round, ticket, now)
       }
     }
   }

@@ -221,7 +221,7 @@ fn guard_register(before: State, after: State, edit tx: saved_state.Tx) {
   tx.guard_rule("only a harbor master can set someone else's name", only_own_name)
 
   only_own_boats = after.boats.all_changes(before.boats, (_, was, boat) => {
-    is_awaited_by(was, tx.user_id) and is_awaited_by(boat, tx.user_id)
+    is_own_and_waiting(was, tx.user_id) and is_own_and_waiting(boat, tx.user_id)
   })
 
   kept_own_boats =
@@ -233,8 +233,9 @@ fn guard_register(before: State, after: State, edit tx: saved_state.Tx) {
   tx.guard_rule("a skipper can only change their own phone number", only_own_contacts)
 }
 
-// It's also true if there's no boat, as before one is added.
-fn is_awaited_by(row: Boat?, user_id: Str) -> Bool {
+// Whether it's this user's boat, and is waiting to be admitted. It's also true if there's no boat,
+// as before one is added.
+fn is_own_and_waiting(row: Boat?, user_id: Str) -> Bool {
   boat = row else return true
   boat.skipper_id == user_id and boat.standing is :waiting
 }

@@ -9,17 +9,17 @@ pub data Slot { boat: Text, round: Round, turn: Turn, start: Moment, end: Moment
 // A hundredth of a minute is 600 ms.
 pub fn unloading_ms(plan: Plan, boxes: Count) -> Int { boxes * plan.minutes_per_box.units * 600 }
 
-// When a waiting turn with this round and ticket starts. The crane finishes the turn that it's on,
-// and then takes every first turn before any second turn.
-pub fn start_of(morning: Morning, round: Round, ticket: Int, now: Moment) -> Moment {
-  claim result.micros() == start_micros(morning, round, ticket, now)
+// The start that a waiting turn's place gives it. The crane finishes the turn that it's on, and
+// then takes every first turn before any second turn.
+pub fn line_start(morning: Morning, round: Round, ticket: Int, now: Moment) -> Moment {
+  claim result.micros() == line_start_micros(morning, round, ticket, now)
 
   earliest = max(morning.plan.opens_at, now)
   earliest + wait_ms(morning, round, ticket, earliest) * 1ms
 }
 
 // The same for claims. A Moment goes no further than 2^59 microseconds, some 18,000 years from now.
-pub spec fn start_micros(morning: Morning, round: Round, ticket: Int, now: Moment) -> Int {
+pub spec fn line_start_micros(morning: Morning, round: Round, ticket: Int, now: Moment) -> Int {
   earliest = max(morning.plan.opens_at, now)
   min(earliest.micros() + 1000 * total_wait_ms(morning, round, ticket, earliest), 1 << 59)
 }
@@ -35,7 +35,7 @@ pub fn free_at(morning: Morning, now: Moment) -> Moment {
     }
   }
 
-  start_of(morning, :first, Int.min_value(), now)
+  line_start(morning, :first, Int.min_value(), now)
 }
 
 fn wait_ms(morning: Morning, round: Round, ticket: Int, earliest: Moment) -> Int {
@@ -106,7 +106,7 @@ pub spec fn is_slot_of(morning: Morning, slot: Slot, now: Moment) -> Bool {
   length = slot.turn.boxes * morning.plan.minutes_per_box.units * 600_000
   due = min(slot.start.micros() + length, 1 << 59)
   morning.landings.get(slot.boat)?.turn(slot.round) == slot.turn and match slot.turn.stage {
-    :waiting => slot.start.micros() == start_micros(morning, slot.round, slot.turn.ticket, now)
+    :waiting => slot.start.micros() == line_start_micros(morning, slot.round, slot.turn.ticket, now)
       and slot.end.micros() == due
     :unloading(since) => slot.start == since and slot.end.micros() == max(due, now.micros())
     :finished(since, until) => slot.start == since and slot.end == until
@@ -117,7 +117,7 @@ fn times_of(morning: Morning, round: Round, turn: Turn, now: Moment) -> (Moment,
   length = unloading_ms(morning.plan, turn.boxes) * 1ms
   match turn.stage {
     :waiting => {
-      start = start_of(morning, round, turn.ticket, now)
+      start = line_start(morning, round, turn.ticket, now)
       (start, start + length)
     }
     :unloading(since) => (since, max(since + length, now))

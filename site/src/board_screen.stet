@@ -37,7 +37,7 @@ view MorningScreen(date: time.Date) at "/mornings/{date}" in Shell {
 view MorningBoard(board: Board) {
   live deadline = next_deadline(board)
 
-  // The forecast moves with the clock, even while nobody saves anything.
+  // Waiting turns' times move with the clock, even while nobody saves anything.
   task follow_clock {
     run while not board.is_over
 

@@ -48,7 +48,8 @@ test "the first screen moves on an hour into the auction, and a morning can be c
   })
 }
 
-test "the first screen stays on a morning that has turns left" with scenarios {
+test "a skipper's first screen stays on a morning in which their own boat has a turn left"
+    with scenarios {
   play(() => {
     ((_, auk, _, _), master) = (three_in_line(), signed_in("admin"))
     _ = master.send(Server.mornings.add(march(3), schedule()))
