@@ -6,7 +6,7 @@ import time
 import server/backend { User }
 import server/private_rows
 import server/private_rows { Private }
-import ./landing { Landing }
+import ../share/landing { Landing }
 import ./morning { Morning }
 import ./roles { Role }
 import ./state { Boat, Contact, Phone, Standing, State }

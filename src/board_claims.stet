@@ -1,8 +1,8 @@
 // What's proved of the times that a board shows. Nothing here runs.
+import ../share/landing { Round, Stage }
 import ./fair_play
 import ./forecast { Forecast }
 import ./harbor_clock { HarborClock, next_whole_minute }
-import ./landing { Round, Stage }
 import ./listed_turns { ListedTurn }
 import ./morning { Morning }
 import ./timetable { Slot }

@@ -1,7 +1,7 @@
 // Which turn the crane takes next, and how a turn starts and finishes.
 import calls
+import ../share/landing { Count, Landing, Round, Stage, Turn, has_started, is_unloading }
 import ./fair_play { fits_gap }
-import ./landing { Count, Landing, Round, Stage, Turn, has_started, is_unloading }
 import ./morning { Morning }
 import ./timetable { free_at }
 

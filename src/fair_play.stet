@@ -1,6 +1,6 @@
 // What `State.rules` asks of every change to a morning. These judge the morning before and after,
 // and don't call the code that made the change, so a slip in that code can't hide in them.
-import ./landing { Landing, Turn }
+import ../share/landing { Landing, Turn }
 import ./morning { Morning }
 import ./timetable { delays_no_first_turn, line_start }
 

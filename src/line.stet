@@ -3,10 +3,10 @@
 import calls { Seen }
 import time
 import server/backend { Now, User }
+import ../share/landing { Boxes, Count, Landing }
 import ./access { LineAction }
 import ./boats { mark_key }
 import ./harbor_clock { HarborClock }
-import ./landing { Boxes, Count, Landing }
 import ./morning { Morning, Plan }
 import ./state { State }
 

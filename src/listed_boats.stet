@@ -1,11 +1,11 @@
 // The boats that someone can act for in a morning, and what they can do with each.
 import time
 import server/backend { User }
+import ../share/landing { CountLimits, Landing, Stage }
 import ./access { LineAction }
 import ./boats { mark_key }
 import ./forecast { Arrivals }
 import ./harbor_clock { ClockTime, HarborClock }
-import ./landing { CountLimits, Landing, Stage }
 import ./line { ExpectedTime, Figures }
 import ./morning { Morning, Plan }
 import ./state { Boat, State }

@@ -1,12 +1,12 @@
 // A morning's turns, as the board lists them.
 import fields
 import server/backend { User }
+import ../share/landing { Round }
 import ./access
 import ./board_claims { lists_truly }
 import ./crane { TurnId }
 import ./forecast { Forecast }
 import ./harbor_clock { ClockTime, HarborClock }
-import ./landing { Round }
 import ./morning { Morning }
 import ./state { State }
 import ./timetable { Slot }

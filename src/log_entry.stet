@@ -1,8 +1,8 @@
 // What the logbook saves, and how it's put into words. An entry holds the facts before and after,
 // so it can't say anything but what happened.
+import ../share/landing { Landing, Round, Turn, is_finished }
 import ./fair_play
 import ./harbor_clock { HarborClock }
-import ./landing { Landing, Round, Turn, is_finished }
 import ./morning { Morning, Plan }
 
 pub type Change =

@@ -1,7 +1,7 @@
 // The logbook settles arguments, so its words can't leave out anything that a change did.
 import time
+import ../share/landing { Boxes, Count, Stage }
 import ./kit/times { at }
-import ./landing { Boxes, Count, Stage }
 import ./morning { Pace }
 
 type Step = declare(Boxes) | count(Count) | clear_count

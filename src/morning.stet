@@ -1,6 +1,6 @@
 // One morning at the crane, and how boats join its line, change their numbers and leave it.
 import calls
-import ./landing { Boxes, Count, Landing, Round }
+import ../share/landing { Boxes, Count, Landing, Round }
 import ./timetable {
   brings_forward, clearing_costs_only_its_boxes, delays_no_first_turn, line_start_micros,
   wait_for_boat,

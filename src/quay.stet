@@ -2,9 +2,9 @@
 import calls { Seen }
 import time
 import server/backend { Now, User }
+import ../share/landing { Turn }
 import ./access
 import ./crane { TurnId, UndoneFinish }
-import ./landing { Turn }
 import ./listed_turns { ListedTurn }
 import ./morning { Morning }
 import ./state { State }

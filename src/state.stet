@@ -5,9 +5,9 @@ import server/members
 import server/private_rows { Private }
 import server/saved_state
 import server/store
+import ../share/landing { Landing }
 import ./boats { mark_key }
 import ./fair_play
-import ./landing { Landing }
 import ./log_entry { LogEntry }
 import ./morning { Morning }
 import ./roles { Role }

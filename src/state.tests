@@ -1,9 +1,9 @@
 // These tests break each rule in `State.rules` on purpose. The mutations never do, so nothing else
 // would notice if a rule were weakened or removed.
 
+import ../share/landing { Count, Stage, Turn }
 import ./kit/plain_morning { three_boats }
 import ./kit/times { at }
-import ./landing { Count, Stage, Turn }
 
 const day = time.Date { year: 2027, month: 3, day: 2 }
 

@@ -1,6 +1,6 @@
 // When each turn starts and ends by its place in line. forecast.stet has the likely times. No time
 // is saved for a waiting turn, so none can be out of date.
-import ./landing { Count, Landing, Round, Turn }
+import ../share/landing { Count, Landing, Round, Turn }
 import ./morning { Morning, Plan }
 
 // A turn, with the times that it had or is expected to have.

@@ -1,9 +1,9 @@
 // Compares the line with a plain model, which is written from NOTES.md. It has no tickets: it keeps
 // its turns in two queues, and a stack of those that have been on the crane.
+import ../share/landing { Count }
 import ./crane { TurnId }
 import ./forecast { Arrivals, Forecast }
 import ./kit/times { at }
-import ./landing { Count }
 import ./morning { Pace }
 
 type Hull = auk | brent | coot | dunlin

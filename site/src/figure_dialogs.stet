@@ -2,7 +2,7 @@
 // field is tied to a number, so that the dialog reads what's typed just as the form does.
 import calls
 import widgets/dialog
-import ../../src/landing { Boxes, Count, Stage }
+import ../../share/landing { Boxes, Count, Stage }
 import ../../src/line { Figures }
 import ../../src/listed_boats { BoardBoat }
 import ./layout { Field }

@@ -1,7 +1,7 @@
 // How the page words things that several screens show.
 import locale
+import ../../share/landing { Round }
 import ../../src/harbor_clock { ClockTime }
-import ../../src/landing { Round }
 import ../../src/listed_turns { ListedTurn }
 import ../../src/morning { Pace }
 import ../../src/roles { Role }

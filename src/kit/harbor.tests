@@ -2,8 +2,8 @@
 import calls { Edit, Seen }
 import time
 import server/scenarios { TestClient, wait }
+import ../../share/landing { Count }
 import ../board { Board }
-import ../landing { Count }
 import ../line
 import ../listed_turns { ListedTurn }
 import ../logbook

@@ -1,6 +1,6 @@
 import calls { Edit }
+import ../../share/landing { Count }
 import ../boats
-import ../landing { Count }
 import ./harbor { Harbor, new_morning }
 import ./skippers { Skipper, skipper_of }
 import ./times { schedule }

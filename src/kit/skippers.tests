@@ -1,9 +1,9 @@
 // Skippers and their boats, and what a harbor master decides about those.
 import calls { Seen }
 import server/scenarios { TestClient }
+import ../../share/landing { Boxes, Count }
 import ../board
 import ../boats
-import ../landing { Boxes, Count }
 import ../line { ExpectedTime, Figures }
 import ../listed_boats { BoardBoat }
 import ../register { Entry }

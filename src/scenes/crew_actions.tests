@@ -1,10 +1,10 @@
 // The crew's menu for a boat, and the form that adds one to the line.
 import test_tabs { css, role }
 import server/scenarios
+import ../../share/landing { Count }
 import ../kit/harbor { new_morning }
 import ../kit/page { next_up, rows }
 import ../kit/setups { crane_open, three_in_line }
-import ../landing { Count }
 import ../main { play }
 
 test "the crew counts for a skipper, and clears the count of a boat that isn't there"

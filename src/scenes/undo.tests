@@ -1,11 +1,11 @@
 // Undoing a start or a finish.
 import test_tabs { css }
 import server/scenarios { becomes_true, move_clock, wait }
+import ../../share/landing { Round }
 import ../kit/harbor { Harbor, new_morning }
 import ../kit/page { outcome, rows, totals }
 import ../kit/setups { crane_open, gap_before_brent }
 import ../kit/skippers { Skipper, skipper_of }
-import ../landing { Round }
 import ../main { play }
 
 test "a press by mistake is undone" with scenarios, test_tabs {

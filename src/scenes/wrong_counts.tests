@@ -1,8 +1,8 @@
 // A count that's mistyped, and then put right.
 import server/scenarios { kill }
+import ../../share/landing { Count }
 import ../kit/harbor { new_morning }
 import ../kit/skippers { skipper_of }
-import ../landing { Count }
 import ../main { play }
 import ../line
 

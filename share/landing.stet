@@ -1,5 +1,6 @@
 // One boat's part in a morning: what it declared, what it really has, and the turns that cover
-// that.
+// that. The page uses this too, to say what a change will do. So whoever may act for a boat is sent
+// all of its Landing.
 import calls
 
 // Five digits would be a slip of the finger.
