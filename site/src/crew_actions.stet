@@ -8,9 +8,10 @@ import ../../src/line { Figures }
 import ../../src/listed_boats { BoardBoat }
 import ./auction_warning { AuctionWarning }
 import ./boat_parts { phone_link }
+import ./count_dialog { CountDialog }
 import ./expected_time { ExpectedField, ExpectedTimeDialog, expected_action }
-import ./figure_dialogs { CountDialog, confirm_leaving }
 import ./layout { Field }
+import ./leaving { confirm_leaving }
 import ./wording { boxes }
 
 pub view BoatMenu(boat: BoardBoat, figures: Figures, title: Str) {

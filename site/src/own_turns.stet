@@ -5,9 +5,11 @@ import ../../src/line { Figures }
 import ../../src/listed_boats { BoardBoat }
 import ../../src/listed_turns { ListedTurn }
 import ./auction_warning { AuctionWarning }
+import ./count_dialog { CountDialog }
+import ./declare_dialog { DeclareDialog }
 import ./expected_time { ExpectedField, ExpectedTimeDialog, expected_action }
-import ./figure_dialogs { CountDialog, DeclareDialog, confirm_leaving }
 import ./layout { Field }
+import ./leaving { confirm_leaving }
 import ./wording { boxes, lateness, line_start_note }
 
 // `soonest` is the id of the morning's waiting turn that's likely to start first.
