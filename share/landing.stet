@@ -70,6 +70,9 @@ pub fn Landing.awaited_at(self, now: Moment) -> Moment? {
   if @count is none and at >= now { at } else { none }
 }
 
+// It's 0 if there's no such turn.
+pub fn Landing.boxes_in(self, round: Round) -> Count { @turn(round)?.boxes else 0 }
+
 pub fn Landing.has_begun(self) -> Bool { has_started(@first) or has_started(@second) }
 
 pub fn Landing.has_turn_left(self) -> Bool {
@@ -112,9 +115,17 @@ pub fn Landing.with_expected_time(self, expected_at: Moment?) -> Landing {
 
 // The most of a count that the first turn takes. Until it has finished it only shrinks, since to
 // grow again would push back the boats that it had brought forward.
-pub fn Landing.first_turn_limit(self) -> Count {
+fn Landing.first_turn_limit(self) -> Count {
   turn = @first else return 0
   if is_finished(turn) { turn.boxes + turn.taken_off } else { turn.boxes }
+}
+
+// How many of a count's boxes the first turn covers, and how many are left for the second.
+pub data Shares { covered: Count, extra: Count }
+
+pub fn Landing.shares_of(self, count: Count) -> Shares {
+  covered: Count = min(count, @first_turn_limit())
+  Shares { covered, extra: count - covered }
 }
 
 pub data CountLimits { least: Int, most: Int }
@@ -155,8 +166,7 @@ pub fn Landing.with_count(self, count: Count, last_ticket: Int) -> Landing {
     }
   }
 
-  covered: Count = min(count, @first_turn_limit())
-  extra: Count = count - covered
+  Shares { covered, extra } = @shares_of(count)
   if (covered == 0 and is_unloading(@first)) or (extra == 0 and is_unloading(@second)) {
     fail calls.invalid(
       "That would empty the turn that's on the crane. Finish or undo that turn first.",
@@ -164,7 +174,7 @@ pub fn Landing.with_count(self, count: Count, last_ticket: Int) -> Landing {
     )
   }
 
-  grows = extra > (@second?.boxes else 0)
+  grows = extra > @boxes_in(:second)
   if grows and is_unloading(@second) {
     fail calls.invalid(
       "That would enlarge the turn that's on the crane. Finish or undo that turn first.",

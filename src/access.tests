@@ -2,11 +2,12 @@ import calls { Edit, ExportCall, Seen }
 import server/access_test { Customer }
 import server/scenarios { TestClient, anonymous, checkpoint }
 import server/two_worlds
+import ../share/figures { ExpectedTime, Figures }
 import ./kit/accounts { id_of, invited, joined, mailed_code, signed_in }
 import ./kit/harbor { Harbor }
 import ./kit/skippers { admitted_boat, entry_of, skipper_of }
 import ./kit/times { clock, harbor_day, march, schedule }
-import ./line { ExpectedTime, Figures }
+import ./line
 import ./main { play }
 import ./mornings { Schedule }
 import ./boats
@@ -94,6 +95,8 @@ fn set_up_users(name: Str) -> Customer {
 
 fn reserve_and_stay_at_sea(skipper: TestClient, crew: TestClient, boat_id: Str) {
   figures = Figures { date: harbor_day, boat_id, declared: 20, count: none }
+  skipper.send(Server.line.reserve(harbor_day, boat_id, 20))
+  skipper.send(Server.line.leave(Seen.of(figures)))
   skipper.send(Server.line.reserve(harbor_day, boat_id, 20))
   skipper.send(Server.line.declare(Seen.of(figures), 20))
   no_time = ExpectedTime { date: harbor_day, boat_id, at: none }

@@ -3,24 +3,13 @@
 import calls { Seen }
 import time
 import server/backend { Now, User }
-import ../share/landing { Boxes, Count, Landing }
+import ../share/figures { ExpectedTime, Figures }
+import ../share/landing { Boxes, Count }
 import ./access { LineAction }
 import ./boats { mark_key }
 import ./harbor_clock { HarborClock }
 import ./morning { Morning, Plan }
 import ./state { State }
-
-// A boat's numbers as someone saw them. A change is refused if they're out of date, so that a
-// skipper who means to lower a declaration can't raise it, and lose their place.
-pub data Figures { date: time.Date, boat_id: Text, declared: Boxes, count: Count? }
-
-pub fn Figures.new(date: time.Date, boat_id: Str, landing: Landing) -> Figures {
-  Figures { date, boat_id, declared: landing.declared, count: landing.count }
-}
-
-// A boat's expected time as someone saw it. It's apart from its Figures, so that a new time doesn't
-// stop a count that's being entered.
-pub data ExpectedTime { date: time.Date, boat_id: Text, at: Moment? }
 
 // `is_warned` is whether the form said that the auction has started.
 export mutation reserve(
@@ -80,7 +69,7 @@ export mutation set_expected_time(
   ExpectedTime { date, boat_id, .. } = seen.value
   var morning = access.line(db, user, date, boat_id, :set_expected_time, now)
   seen.check_unchanged(
-    ExpectedTime { date, boat_id, at: morning.landing(boat_id).expected_at },
+    ExpectedTime(date, boat_id, morning.landing(boat_id)),
     message: "That boat's expected time has just changed. Check it, and try again.",
   )
   morning.set_expected_time(boat_id, read_expected(expected, date, morning.plan, now))

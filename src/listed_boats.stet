@@ -1,37 +1,33 @@
 // The boats that someone can act for in a morning, and what they can do with each.
 import time
 import server/backend { User }
-import ../share/landing { CountLimits, Landing, Stage }
+import ../share/landing { Landing }
 import ./access { LineAction }
 import ./boats { mark_key }
 import ./forecast { Arrivals }
 import ./harbor_clock { ClockTime, HarborClock }
-import ./line { ExpectedTime, Figures }
+import ./line
 import ./morning { Morning, Plan }
 import ./state { Boat, State }
 import ./timetable
 
 pub data BoardBoat {
   key id: Text,
+  date: time.Date,  // The morning's.
   name: Text,
   mark: Text,
   phone: Text,
   is_own: Bool,
-  figures: Figures?,  // It's none if the boat isn't in the line.
-  expected: ExpectedTime,
-  expected_text: Text?,
-  expected_hour_and_minute: Text?,  // For a time field. `expected_text` may have a day too.
-  first_turn_boxes: Int,
-  second_turn_boxes: Int,
-  first_turn_stage: Stage?,  // It's none if there's no such turn.
-  second_turn_stage: Stage?,
-  first_turn_limit: Int,  // The most of a count that the first turn would take.
-  count_limits: CountLimits?,
-  is_place_kept: Bool,       // If it isn't, clearing the count sends the boat to the back.
+  landing: Landing?,  // It's none if the boat isn't in the line.
+  expected: ExpectedText?,
   start_at_back: ClockTime,  // Its likely start if it reserved now, or raised its declaration.
   line_start_at_back: ClockTime,
   offered: List<LineAction>,
 }
+
+// A landing's expected time, by the harbor's clocks. `text` may have a day too, which a time field
+// can't take.
+pub data ExpectedText { text: Text, hour_and_minute: Text }
 
 pub fn list(
   db: State,
@@ -47,21 +43,15 @@ pub fn list(
     if landing is none and boat.standing is not :admitted { return none }
     BoardBoat {
       id,
+      date,
       name: boat.name,
       mark: boat.mark,
       phone: access.phone(db, user, id),
       is_own: access.is_own(user, boat),
-      figures: landing.map(it => Figures(date, id, it)),
-      expected: ExpectedTime { date, boat_id: id, at: landing?.expected_at },
-      expected_text: landing?.expected_at.map(at => clock.text(at)),
-      expected_hour_and_minute: landing?.expected_at.map(at => clock.hour_and_minute(at)),
-      first_turn_boxes: landing?.first?.boxes else 0,
-      second_turn_boxes: landing?.second?.boxes else 0,
-      first_turn_stage: landing?.first?.stage,
-      second_turn_stage: landing?.second?.stage,
-      first_turn_limit: landing?.first_turn_limit() else 0,
-      count_limits: landing.map(it => it.count_limits()),
-      is_place_kept: landing?.held_ticket() is not none,
+      landing,
+      expected: landing?.expected_at.map(at => {
+        ExpectedText { text: clock.text(at), hour_and_minute: clock.hour_and_minute(at) }
+      }),
       start_at_back: clock.rounded_up(arrivals.start_at_back(id, landing?.awaited_at(now))),
       line_start_at_back: clock.rounded_up(line_start_at_back(morning, id, now)),
       offered: LineAction.all.filter(action => {

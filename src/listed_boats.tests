@@ -2,6 +2,7 @@
 import calls { Seen }
 import test_tabs { css }
 import server/scenarios { TestClient, becomes_true }
+import ../share/figures { ExpectedTime, Figures }
 import ./kit/accounts { signed_in }
 import ./kit/setups { crane_open, three_in_line }
 import ./kit/skippers { skipper_of, suspend }
@@ -9,14 +10,16 @@ import ./kit/times { clock, harbor_day }
 import ./main { play }
 
 fn attempt(client: TestClient, boat: BoardBoat, action: LineAction) {
-  seen = Seen.of(boat.figures
-    else Figures { date: harbor_day, boat_id: boat.id, declared: 1, count: none })
+  landing = boat.landing else Landing.reserved(1, 1)
+  (seen, seen_time) = (
+    Seen.of(Figures(boat.date, boat.id, landing)),
+    Seen.of(ExpectedTime(boat.date, boat.id, landing)),
+  )
   match action {
     :reserve => client.send(Server.line.reserve(harbor_day, boat.id, 5))
     :declare => client.send(Server.line.declare(seen, 5))
     :raise => client.send(Server.line.declare(seen, 50))
-    :set_expected_time =>
-      client.send(Server.line.set_expected_time(Seen.of(boat.expected), clock("11:00")))
+    :set_expected_time => client.send(Server.line.set_expected_time(seen_time, clock("11:00")))
     :enter_count => client.send(Server.line.enter_count(seen, 5))
     :clear_count => client.send(Server.line.clear_count(seen))
     :leave => client.send(Server.line.leave(seen))

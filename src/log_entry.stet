@@ -86,7 +86,7 @@ fn describe_count(boat: Str, was: Landing, now: Landing) -> Text {
   }
 
   for round in Round.all {
-    (held, holds) = (boxes_in(was.turn(round)), boxes_in(now.turn(round)))
+    (held, holds) = (was.boxes_in(round), now.boxes_in(round))
     if is_finished(now.turn(round)) and holds > held {
       text.add(" Its finished {round.name} turn grew from {held} to {holds}.")
     } else if is_finished(now.turn(round)) and holds == 0 and held > 0 {
@@ -96,17 +96,15 @@ fn describe_count(boat: Str, was: Landing, now: Landing) -> Text {
     }
   }
 
-  if boxes_in(now.first) > boxes_in(was.first) and was.second is not none and now.second is none {
+  if now.boxes_in(:first) > was.boxes_in(:first) and was.second is not none and now.second is none {
     text.add(" Its second turn is gone.")
   }
 
   text
 }
 
-fn boxes_in(turn: Turn?) -> Int { turn?.boxes else 0 }
-
 fn describe_clearing(boat: Str, was: Landing, now: Landing) -> Text {
-  if boxes_in(now.first) > boxes_in(was.first) {
+  if now.boxes_in(:first) > was.boxes_in(:first) {
     place = if was.held_ticket() is none { "at the back" } else { "in its old place" }
     second = if was.second is none { "" } else { " Its second turn is gone." }
     return "{boat}'s count of {was.count else never} was cleared. It has a first turn of {boxes(now.declared)} again, {place}.{second}"

@@ -68,9 +68,10 @@ def send_half_to_sea(date):
     """They're expected five minutes apart from 02:00, and the last in line comes in first."""
     boats = call("board/on_date", date=date)["boats"]
     for number, boat in enumerate(reversed(boats[::2])):
-        call("line/clear_count", seen=boat["figures"])
+        which = {"date": date, "boat_id": boat["id"]}
+        call("line/clear_count", seen={**which, "declared": 10, "count": 13})
         hour, minute = divmod(120 + 5 * number, 60)
-        call("line/set_expected_time", seen=boat["expected"], expected=f"{hour:02}:{minute:02}")
+        call("line/set_expected_time", seen=which, expected=f"{hour:02}:{minute:02}")
 
 
 def check_likely_times(date):

@@ -2,16 +2,18 @@
 // field is tied to a number, so that the dialog reads what's typed just as the form does.
 import calls
 import widgets/dialog
-import ../../share/landing { Count, Stage }
-import ../../src/line { Figures }
+import ../../share/figures { Figures }
+import ../../share/landing { Count, Landing, Shares, is_finished }
+import ../../src/line
 import ../../src/listed_boats { BoardBoat }
 import ./layout { Field }
 import ./wording { boxes }
 
-pub view CountDialog(boat: BoardBoat, figures: Figures, on.close) {
-  live decision = calls.deciding_on(figures)
+pub view CountDialog(boat: BoardBoat, landing: Landing, on.close) {
+  live decision = calls.deciding_on(Figures(boat.date, boat.id, landing))
   var typed: Count? = none
-  live ashore = boxes_ashore(boat)
+  live ashore = boxes_ashore(landing)
+  live limits = landing.count_limits()
 
   <dialog.Dialog aria-label="{boat.name}'s real count" on.close={on.close()}>
     <form
@@ -22,10 +24,10 @@ pub view CountDialog(boat: BoardBoat, figures: Figures, on.close) {
     >
       <h2>"{boat.name}'s real count"</h2>
       <p class="muted">
-        "Declared: {boxes(figures.declared)}."
-        if figures.count is some(count) { " Counted so far: {count}." }
+        "Declared: {boxes(landing.declared)}."
+        if landing.count is some(count) { " Counted so far: {count}." }
       </p>
-      if has_begun(boat) {
+      if landing.has_begun() {
         <p class="ashore">
           "Include the boxes that are ashore."
           if @ashore > 0 {
@@ -47,15 +49,15 @@ pub view CountDialog(boat: BoardBoat, figures: Figures, on.close) {
           if count < @ashore {
             <p class="alert danger">"That's fewer than are already ashore."</p>
           }
-          if boat.count_limits is some(limits) and not (limits.least <= count <= limits.most) {
+          if not (@limits.least <= count <= @limits.most) {
             <p class="alert warning outcome">
-              "That would {if count < limits.least { "empty" } else { "enlarge" }} the turn that's on the crane, so it can't be saved until that turn is finished or undone."
+              "That would {if count < @limits.least { "empty" } else { "enlarge" }} the turn that's on the crane, so it can't be saved until that turn is finished or undone."
             </p>
           } else {
-            <p class="alert outcome" class.warning={count != boat.first_turn_boxes}>
-              {count_outcome(count, boat)}
+            <p class="alert outcome" class.warning={count != landing.boxes_in(:first)}>
+              {count_outcome(count, landing)}
             </p>
-            if clearing_advice(count, boat, figures) is some(advice) {
+            if clearing_advice(count, boat, landing) is some(advice) {
               <p class="alert advice">{advice}</p>
             }
           }
@@ -69,21 +71,24 @@ pub view CountDialog(boat: BoardBoat, figures: Figures, on.close) {
   </dialog.Dialog>
 }
 
-fn count_outcome(count: Int, boat: BoardBoat) -> Text {
-  covered = min(count, boat.first_turn_limit)
-  extra = count - covered
-  if boat.first_turn_stage is none and extra > 0 and not is_finished(boat.second_turn_stage) {
-    return "The first turn was given up, so these all go in a second turn, {second_place(extra, boat)}."
+fn boxes_ashore(landing: Landing) -> Int {
+  [landing.first, landing.second].filter(is_finished).sum(turn => Int(turn?.boxes else 0))
+}
+
+fn count_outcome(count: Count, landing: Landing) -> Text {
+  Shares { covered, extra } = landing.shares_of(count)
+  if landing.first is none and extra > 0 and not is_finished(landing.second) {
+    return "The first turn was given up, so these all go in a second turn, {second_place(extra, landing)}."
   }
 
-  sentences = [first_outcome(covered, extra, boat), second_outcome(extra, boat)]
+  sentences = [first_outcome(covered, extra, landing), second_outcome(extra, landing)]
   sentences.filter(it => not it.is_empty()).join(" ")
 }
 
-fn first_outcome(covered: Int, extra: Int, boat: BoardBoat) -> Text {
-  held = boat.first_turn_boxes
-  match boat.first_turn_stage {
-    none if is_finished(boat.second_turn_stage) => "The first turn was given up."
+fn first_outcome(covered: Int, extra: Int, landing: Landing) -> Text {
+  held = landing.boxes_in(:first)
+  match landing.first?.stage {
+    none if is_finished(landing.second) => "The first turn was given up."
     none | some(:waiting) if covered == 0 => "With nothing aboard, the boat gives up its turn."
     _ if covered == 0 => "The finished first turn is left with no boxes, and keeps its times."
     _ if covered > held => "The finished first turn grows back to {boxes(covered)}."
@@ -96,44 +101,32 @@ fn first_outcome(covered: Int, extra: Int, boat: BoardBoat) -> Text {
   }
 }
 
-fn second_outcome(extra: Int, boat: BoardBoat) -> Text {
-  match boat.second_turn_stage {
+fn second_outcome(extra: Int, landing: Landing) -> Text {
+  match landing.second?.stage {
     some(:finished(_, _)) if extra == 0 =>
       "The finished second turn is left with no boxes, and keeps its times."
     some(:finished(_, _)) => "The finished second turn takes the other {extra}."
-    _ if extra > 0 => "A second turn, {second_place(extra, boat)}, takes the other {extra}."
+    _ if extra > 0 => "A second turn, {second_place(extra, landing)}, takes the other {extra}."
     some(_) => "The second turn is removed."
     none => ""
   }
 }
 
-fn second_place(extra: Int, boat: BoardBoat) -> Str {
-  if extra > boat.second_turn_boxes { "at the end" } else { "which keeps its place" }
+fn second_place(extra: Int, landing: Landing) -> Str {
+  if extra > landing.boxes_in(:second) { "at the end" } else { "which keeps its place" }
 }
 
 // It's none unless clearing the saved count is allowed, and would get more of this one into the
 // first turn.
-fn clearing_advice(count: Int, boat: BoardBoat, figures: Figures) -> Text? {
-  saved = try figures.count
-  if has_begun(boat) or min(count, figures.declared) <= boat.first_turn_boxes { return none }
+fn clearing_advice(count: Int, boat: BoardBoat, landing: Landing) -> Text? {
+  saved = try landing.count
+  if landing.has_begun() or min(count, landing.declared) <= landing.boxes_in(:first) { return none }
   step = if boat.offered.has(:clear_count) {
     "clear it first, with “Not at the quay”"
   } else {
     "ask the crew to clear it first"
   }
 
-  place = if boat.is_place_kept { "in its old place" } else { "at the back" }
-  "If the count of {saved} was a mistake, {step}. The boat then has a first turn of {boxes(figures.declared)} again, {place}."
+  place = if landing.held_ticket() is not none { "in its old place" } else { "at the back" }
+  "If the count of {saved} was a mistake, {step}. The boat then has a first turn of {boxes(landing.declared)} again, {place}."
 }
-
-fn has_begun(boat: BoardBoat) -> Bool {
-  [boat.first_turn_stage, boat.second_turn_stage].any(it => (it else :waiting) is not :waiting)
-}
-
-fn boxes_ashore(boat: BoardBoat) -> Int {
-  first = if is_finished(boat.first_turn_stage) { boat.first_turn_boxes } else { 0 }
-  second = if is_finished(boat.second_turn_stage) { boat.second_turn_boxes } else { 0 }
-  first + second
-}
-
-fn is_finished(stage: Stage?) -> Bool { stage is some(:finished(_, _)) }

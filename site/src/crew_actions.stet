@@ -3,8 +3,10 @@ import calls
 import icons { Icon }
 import widgets/dialog
 import widgets/menus
+import ../../share/figures { Figures }
+import ../../share/landing { Landing }
 import ../../src/board { Board }
-import ../../src/line { Figures }
+import ../../src/line
 import ../../src/listed_boats { BoardBoat }
 import ./auction_warning { AuctionWarning }
 import ./boat_parts { phone_link }
@@ -14,15 +16,15 @@ import ./layout { Field }
 import ./leaving { confirm_leaving }
 import ./wording { boxes }
 
-pub view BoatMenu(boat: BoardBoat, figures: Figures, title: Str) {
-  live decision = calls.deciding_on(figures)
+pub view BoatMenu(boat: BoardBoat, landing: Landing, title: Str) {
+  live decision = calls.deciding_on(Figures(boat.date, boat.id, landing))
   var is_counting = false
   var is_giving_time = false
 
   fn clear_count() {
     if await dialog.confirm(
       "Clear {boat.name}'s count?",
-      detail: clearing_outcome(boat, figures),
+      detail: clearing_outcome(landing),
       accept: "Clear the count",
     ) {
       await Server.line.clear_count(@decision.seen)
@@ -37,7 +39,7 @@ pub view BoatMenu(boat: BoardBoat, figures: Figures, title: Str) {
     view label() { <Icon name={icons.ellipsis}/> }
     if boat.offered.has(:enter_count) {
       <menus.MenuItem on.click={@is_counting = true}>
-        if figures.count is none { "Enter the count" } else { "Correct the count" }
+        if landing.count is none { "Enter the count" } else { "Correct the count" }
       </menus.MenuItem>
     }
     if boat.offered.has(:set_expected_time) {
@@ -54,34 +56,34 @@ pub view BoatMenu(boat: BoardBoat, figures: Figures, title: Str) {
     }
   </menus.Menu>
   if @is_counting {
-    <CountDialog boat={boat} figures={figures} on.close={@is_counting = false}/>
+    <CountDialog boat={boat} landing={landing} on.close={@is_counting = false}/>
   }
   if @is_giving_time {
-    <ExpectedTimeDialog boat={boat} on.close={@is_giving_time = false}/>
+    <ExpectedTimeDialog boat={boat} landing={landing} on.close={@is_giving_time = false}/>
   }
 }
 
-fn clearing_outcome(boat: BoardBoat, figures: Figures) -> Text {
-  var text = if not boat.is_place_kept {
-    "It gets a first turn of {boxes(figures.declared)} at the back, since its old place isn't on record."
-  } else if boat.first_turn_boxes < figures.declared {
-    "It gets back its first turn of {boxes(figures.declared)}, in its old place. The boats behind lose the time that this count gave them."
+fn clearing_outcome(landing: Landing) -> Text {
+  var text = if landing.held_ticket() is none {
+    "It gets a first turn of {boxes(landing.declared)} at the back, since its old place isn't on record."
+  } else if landing.boxes_in(:first) < landing.declared {
+    "It gets back its first turn of {boxes(landing.declared)}, in its old place. The boats behind lose the time that this count gave them."
   } else {
     "It keeps its place."
   }
 
-  if boat.second_turn_boxes > 0 { text.add(" Its second turn is removed.") }
+  if landing.boxes_in(:second) > 0 { text.add(" Its second turn is removed.") }
   "{text} It's passed over until it has a new count."
 }
 
 // A boat that came in empty has no row in the line, and its count may still need correcting.
 pub view EmptyBoats(boats: List<BoardBoat>) {
   for boat in boats {
-    figures = boat.figures else continue
-    if (boat.first_turn_stage else boat.second_turn_stage) is not none { continue }
+    landing = boat.landing else continue
+    if (landing.first else landing.second) is not none { continue }
     <div class="row muted came-in-empty">
       "{boat.name} came in empty."
-      <BoatMenu boat={boat} figures={figures} title={boat.name}/>
+      <BoatMenu boat={boat} landing={landing} title={boat.name}/>
     </div>
   }
 }

@@ -2,17 +2,18 @@
 // is tied to a number, so that the dialog reads what's typed just as the form does.
 import calls
 import widgets/dialog
-import ../../share/landing { Boxes }
-import ../../src/line { Figures }
+import ../../share/figures { Figures }
+import ../../share/landing { Boxes, Landing }
+import ../../src/line
 import ../../src/listed_boats { BoardBoat }
 import ./layout { Field }
 import ./wording { boxes, line_start_note }
 
-pub view DeclareDialog(boat: BoardBoat, figures: Figures, on.close) {
-  live decision = calls.deciding_on(figures)
+pub view DeclareDialog(boat: BoardBoat, landing: Landing, on.close) {
+  live decision = calls.deciding_on(Figures(boat.date, boat.id, landing))
   var typed: Boxes? = none
-  live declared = @typed else figures.declared
-  live gives_up_place = @declared > figures.declared and boat.offered.has(:raise)
+  live declared = @typed else landing.declared
+  live gives_up_place = @declared > landing.declared and boat.offered.has(:raise)
 
   <dialog.Dialog aria-label="{boat.name}'s declaration" on.close={on.close()}>
     <form
@@ -22,7 +23,7 @@ pub view DeclareDialog(boat: BoardBoat, figures: Figures, on.close) {
       }
     >
       <h2>"{boat.name}'s declaration"</h2>
-      <p class="muted">"Declared so far: {boxes(figures.declared)}."</p>
+      <p class="muted">"Declared so far: {boxes(landing.declared)}."</p>
       <Field
         label="Boxes you now expect"
         name="boxes"
@@ -39,11 +40,11 @@ pub view DeclareDialog(boat: BoardBoat, figures: Figures, on.close) {
           <p class="alert warning outcome">
             "You'd give up your place, and start at about {boat.start_at_back.text}{note else ""}. To keep it, leave the declaration as it is, and the extra boxes will get a second turn."
           </p>
-        } else if @declared > figures.declared {
+        } else if @declared > landing.declared {
           <p class="alert warning outcome">
             "This boat is suspended, so a raise can't be saved. Any extra boxes will get a second turn."
           </p>
-        } else if @declared < figures.declared {
+        } else if @declared < landing.declared {
           <p class="alert outcome">
             if boat.offered.has(:raise) {
               "You keep your place. Raising it again later would cost you that."

@@ -1,6 +1,8 @@
 // Where a skipper or the crew says when a boat will be in.
 import calls
 import widgets/dialog
+import ../../share/figures { ExpectedTime }
+import ../../share/landing { Landing }
 import ../../src/line
 import ../../src/listed_boats { BoardBoat }
 import ./layout { Field }
@@ -22,11 +24,11 @@ pub view ExpectedField(is_required: Bool = false, given: Str = "") {
 }
 
 pub fn expected_action(boat: BoardBoat) -> Str {
-  if boat.expected_text is none { "Give an expected time" } else { "Change the expected time" }
+  if boat.expected is none { "Give an expected time" } else { "Change the expected time" }
 }
 
-pub view ExpectedTimeDialog(boat: BoardBoat, on.close) {
-  live decision = calls.deciding_on(boat.expected)
+pub view ExpectedTimeDialog(boat: BoardBoat, landing: Landing, on.close) {
+  live decision = calls.deciding_on(ExpectedTime(boat.date, boat.id, landing))
 
   fn remove() {
     await Server.line.set_expected_time(@decision.seen, none)
@@ -42,12 +44,12 @@ pub view ExpectedTimeDialog(boat: BoardBoat, on.close) {
     >
       <h2>"{boat.name}'s expected time"</h2>
       <p class="muted">
-        if boat.expected_text is some(text) { "Given so far: {text}. " }
+        if boat.expected is some(given) { "Given so far: {given.text}. " }
         "The boat keeps its place, whatever the time."
       </p>
-      <ExpectedField is_required={true} given={boat.expected_hour_and_minute else ""}/>
+      <ExpectedField is_required={true} given={boat.expected?.hour_and_minute else ""}/>
       <footer>
-        if boat.expected_text is not none {
+        if boat.expected is not none {
           <button type="button" class="link danger remove-time" on.click={await remove()}>
             "Remove the time"
           </button>

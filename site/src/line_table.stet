@@ -81,8 +81,8 @@ view StartCell(turn: ListedTurn) {
 
 view ActionsCell(board: Board, turn: ListedTurn) {
   boat = board.boats.first_where(it => it.id == turn.boat_id) else return
-  figures = boat.figures else return
+  landing = boat.landing else return
   title = if turn.round is :second { "{boat.name}'s second turn" } else { boat.name }
 
-  <BoatMenu boat={boat} figures={figures} title={title}/>
+  <BoatMenu boat={boat} landing={landing} title={title}/>
 }

@@ -1,7 +1,9 @@
 // A skipper's own boats in a morning: when each unloads, and what they can do about it.
 import calls
+import ../../share/figures { Figures }
+import ../../share/landing { Landing }
 import ../../src/board { Board }
-import ../../src/line { Figures }
+import ../../src/line
 import ../../src/listed_boats { BoardBoat }
 import ../../src/listed_turns { ListedTurn }
 import ./auction_warning { AuctionWarning }
@@ -16,12 +18,12 @@ import ./wording { boxes, lateness, line_start_note }
 pub view OwnBoatPanel(board: Board, boat: BoardBoat, turns: List<ListedTurn>, soonest: Text?) {
   <article class="card stack own-turns" aria-label={boat.name}>
     <h2>"{boat.name} " <small class="muted">{boat.mark}</small></h2>
-    if boat.figures is some(figures) {
+    if boat.landing is some(landing) {
       for turn in turns {
         <OwnTurn turn={turn} is_soonest={turn.id == soonest}/>
       }
       if turns.is_empty() { <p>"You came in empty, so you have no turn."</p> }
-      <Choices boat={boat} figures={figures}/>
+      <Choices boat={boat} landing={landing}/>
     } else if boat.offered.has(:reserve) {
       <ReserveForm board={board} boat={boat}/>
     } else {
@@ -92,14 +94,14 @@ view ReserveForm(board: Board, boat: BoardBoat) {
 
 type OpenDialog = count | declaration | expected_time
 
-view Choices(boat: BoardBoat, figures: Figures) {
-  live decision = calls.deciding_on(figures)
+view Choices(boat: BoardBoat, landing: Landing) {
+  live decision = calls.deciding_on(Figures(boat.date, boat.id, landing))
   var open: OpenDialog? = none
 
   <div class="row">
     if boat.offered.has(:enter_count) {
-      <button class.primary={figures.count is none} on.click={@open = :count}>
-        if figures.count is none { "I'm in: enter the count" } else { "Correct the count" }
+      <button class.primary={landing.count is none} on.click={@open = :count}>
+        if landing.count is none { "I'm in: enter the count" } else { "Correct the count" }
       </button>
     }
     if boat.offered.has(:set_expected_time) {
@@ -119,17 +121,21 @@ view Choices(boat: BoardBoat, figures: Figures) {
   </div>
   if not boat.offered.has(:enter_count) {
     <small class="muted">
-      if figures.count is none {
+      if landing.count is none {
         "Enter the real count when you arrive, from a day before the crane opens."
       } else {
-        "If the count of {boxes(figures.count else 0)} is wrong, tell the crew."
+        "If the count of {boxes(landing.count else 0)} is wrong, tell the crew."
       }
     </small>
   }
   match @open {
-    some(:count) => <CountDialog boat={boat} figures={figures} on.close={@open = none}/>
-    some(:declaration) => <DeclareDialog boat={boat} figures={figures} on.close={@open = none}/>
-    some(:expected_time) => <ExpectedTimeDialog boat={boat} on.close={@open = none}/>
+    some(:count) => <CountDialog boat={boat} landing={landing} on.close={@open = none}/>
+    some(:declaration) => <DeclareDialog boat={boat} landing={landing} on.close={@open = none}/>
+    some(:expected_time) => <ExpectedTimeDialog
+      boat={boat}
+      landing={landing}
+      on.close={@open = none}
+    />
     none => {}
   }
 }

@@ -1,10 +1,11 @@
 // Skippers and their boats, and what a harbor master decides about those.
 import calls { Seen }
 import server/scenarios { TestClient }
-import ../../share/landing { Boxes, Count }
+import ../../share/figures { ExpectedTime, Figures }
+import ../../share/landing { Boxes, Count, Landing }
 import ../board
 import ../boats
-import ../line { ExpectedTime, Figures }
+import ../line
 import ../listed_boats { BoardBoat }
 import ../register { Entry }
 import ./accounts { joined, signed_in }
@@ -62,11 +63,15 @@ pub fn Skipper.shown_to(self, client: TestClient) -> BoardBoat {
 }
 
 pub fn Skipper.figures_shown_to(self, client: TestClient) -> Seen<Figures> {
-  Seen.of(@shown_to(client).figures else panic("not in the line"))
+  Seen.of(Figures(harbor_day, @boat_id, @landing_shown_to(client)))
 }
 
 pub fn Skipper.time_shown_to(self, client: TestClient) -> Seen<ExpectedTime> {
-  Seen.of(@shown_to(client).expected)
+  Seen.of(ExpectedTime(harbor_day, @boat_id, @landing_shown_to(client)))
+}
+
+fn Skipper.landing_shown_to(self, client: TestClient) -> Landing {
+  @shown_to(client).landing else panic("not in the line")
 }
 
 // This and `seen_time` are for a call that a test makes by hand, which may be late or forged.
