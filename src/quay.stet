@@ -9,14 +9,9 @@ import ./listed_turns { ListedTurn }
 import ./morning { Morning }
 import ./state { State }
 
-// A turn as one of the crew saw it. If two of them press the same button, the second is refused. So
-// is an undo that would no longer do what they agreed to.
+// A turn as one of the crew saw it. If two of them press the same button, the second is refused.
+// `if_undone` is what they were told that undoing its finish would do, and only `undo` reads it.
 pub data CraneTurn { date: time.Date, id: TurnId, turn: Turn, if_undone: UndoneFinish? }
-
-fn crane_turn(date: time.Date, morning: Morning, id: TurnId, now: Moment) -> CraneTurn? {
-  turn = try crane.turn_of(morning, id)
-  CraneTurn { date, id, turn, if_undone: crane.undone_finish(morning, id, now) }
-}
 
 pub data ConsoleTurn { seen: CraneTurn, listed: ListedTurn }
 
@@ -48,8 +43,9 @@ fn console_turn(
   now: Moment,
 ) -> ConsoleTurn? {
   id = try wanted
+  turn = try crane.turn_of(morning, id)
   ConsoleTurn {
-    seen: try crane_turn(date, morning, id, now),
+    seen: CraneTurn { date, id, turn, if_undone: crane.undone_finish(morning, id, now) },
     listed: try turns.first_where(it => it.boat_id == id.boat and it.round == id.round),
   }
 }
@@ -78,22 +74,23 @@ export mutation undo(user: User, edit db: State, now: Now, seen: Seen<CraneTurn>
   }
 
   var morning = as_seen(db, user, seen, now)
+  seen.check_unchanged(
+    CraneTurn { ..seen.value, if_undone: crane.undone_finish(morning, seen.value.id, now) },
+    message: "Undoing that finish would now do something else. Check it, and try again.",
+  )
   crane.undo(edit morning, seen.value.id, now)
   db.mornings.put(seen.value.date, morning)
 }
 
+// Returns the morning, if the user may work its crane and the turn is as they saw it.
 fn as_seen(db: State, user: User, seen: Seen<CraneTurn>, now: Moment) -> Morning {
-  CraneTurn { date, id, .. } = seen.value
-  morning = access.morning_at_crane(db, user, date, now)
-  current = crane_turn(date, morning, id, now)
+  morning = access.morning_at_crane(db, user, seen.value.date, now)
+  turn = crane.turn_of(morning, seen.value.id)
     else fail calls.not_found("That turn is no longer in the line.")
-  message = if current.turn == seen.value.turn {
-    "Undoing that finish would now do something else. Check it, and try again."
-  } else {
-    "Someone else has just changed that turn."
-  }
-
-  seen.check_unchanged(current, message: message)
+  seen.check_unchanged(
+    CraneTurn { ..seen.value, turn },
+    message: "Someone else has just changed that turn.",
+  )
   morning
 }
 

@@ -17,10 +17,10 @@ pub view CranePanels(board: Board, console: CraneConsole) {
     <article class="card stack crane-panel on-crane" class.is-busy={@is_busy}>
       <h2>"On the crane"</h2>
       if console.latest is some(latest) {
-        if latest.seen.if_undone is some(if_undone) {
-          <FinishedTurn turn={latest} if_undone={if_undone} key={latest.listed.id}/>
-        } else {
+        if @is_busy {
           <UnloadingTurn turn={latest} key={latest.listed.id}/>
+        } else {
+          <FinishedTurn turn={latest} key={latest.listed.id}/>
         }
       } else {
         <p class="idle">"Nothing has been unloaded yet."</p>
@@ -61,7 +61,7 @@ view UnloadingTurn(turn: ConsoleTurn) {
   </div>
 }
 
-view FinishedTurn(turn: ConsoleTurn, if_undone: UndoneFinish) {
+view FinishedTurn(turn: ConsoleTurn) {
   live listed = turn.listed
   var is_asking = false
 
@@ -72,7 +72,7 @@ view FinishedTurn(turn: ConsoleTurn, if_undone: UndoneFinish) {
   <div class="row panel-buttons">
     <button class="ghost end" on.click={@is_asking = true}>"Undo the finish"</button>
   </div>
-  if @is_asking {
+  if @is_asking and turn.seen.if_undone is some(if_undone) {
     <UndoFinishDialog turn={turn} if_undone={if_undone} on.close={@is_asking = false}/>
   }
 }
