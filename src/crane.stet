@@ -1,6 +1,6 @@
 // Which turn the crane takes next, and how a turn starts and finishes.
 import calls
-import ../share/landing { Count, Landing, Round, Stage, Turn, has_started, is_unloading }
+import ../share/landing { Count, Landing, Round, Stage, Turn, is_unloading }
 import ./fair_play { fits_gap }
 import ./morning { Morning }
 import ./timetable { free_at }
@@ -183,17 +183,24 @@ pub fn latest(morning: Morning) -> TurnId? {
   }
 
   ids = morning.landings.keys().flat_map(boat => Round.all.map(round => TurnId { boat, round }))
-  started = ids.filter(id => turn_of(morning, id) is some(turn) and turn.stage is not :waiting)
-  prove every boat, landing in morning.landings {
-    every round: Round {
-      if has_started(landing.turn(round)) { started.has(TurnId { boat, round }) }
-    }
+  prove every boat, _ in morning.landings {
+    every round: Round { ids.has(TurnId { boat, round }) }
   }
 
-  started.max_by(id => match turn_of(morning, id)?.stage {
-    some(:finished(since, until)) => (false, lift_of(morning, id), until, since)
-    else => (true, 0, Moment.epoch(), Moment.epoch())
+  ids.first_where(id => is_unloading(turn_of(morning, id))) else last_finished(morning, ids)
+}
+
+data FinishedTurn { id: TurnId, lift: Int, since: Moment, until: Moment }
+
+// Turns that started before lifts were numbered all have lift 0, so they go by their times.
+fn last_finished(morning: Morning, ids: [TurnId]) -> TurnId? {
+  finished = ids.filter_map(id => {
+    turn = try turn_of(morning, id)
+    :finished(since, until) = turn.stage else return none
+    FinishedTurn { id, lift: turn.lift, since, until }
   })
+
+  finished.max_by(it => (it.lift, it.until, it.since))?.id
 }
 
 pub type UndoneFinish = back_on_crane(since: Moment) | back_in_line | removed
