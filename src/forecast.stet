@@ -216,32 +216,3 @@ fn next_in_gap(
 fn fits(plan: Plan, turn: Turn, from: Moment, until: Moment?) -> Bool {
   end_of(plan, turn, from) <= (until else return true)
 }
-
-// ## For the claims
-
-// Whether this is one of the morning's waiting turns, at its full length, and no sooner than the
-// crane is free and its boat is expected.
-pub spec fn is_possible(morning: Morning, slot: Slot, now: Moment) -> Bool {
-  length = slot.turn.boxes * morning.plan.minutes_per_box.units * 600_000
-  morning.landings.get(slot.boat) is some(landing)
-    and landing.turn(slot.round) == slot.turn
-    and slot.turn.stage is :waiting
-    and slot.end.micros() == min(slot.start.micros() + length, 1 << 59)
-    and slot.start >= free_at(morning, now)
-    and if landing.count is none and landing.expected_at is some(at) { slot.start >= at }
-}
-
-spec fn is_for(plan: Plan, slot: Slot, queued: Queued) -> Bool {
-  (slot.boat, slot.turn, slot.end)
-    == (queued.boat, queued.turn, end_of(plan, queued.turn, slot.start))
-}
-
-spec fn are_in_order(slots: [Slot]) -> Bool {
-  every j, later in slots {
-    every i in 0..j { slots[i].end <= later.start }
-  }
-}
-
-spec fn is_clear_of(slot: Slot, others: [Slot]) -> Bool {
-  every other in others { slot.end <= other.start or other.end <= slot.start }
-}

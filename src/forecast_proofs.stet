@@ -1,5 +1,35 @@
-// Extra boxes never delay a first turn's likely start. Nothing here runs.
+// What the claims about likely times are written in, and the proof that extra boxes delay none of a
+// first turn's. Nothing here runs.
 part of forecast
+
+// Whether this is one of the morning's waiting turns, at its full length, and no sooner than the
+// crane is free and its boat is expected.
+pub spec fn is_possible(morning: Morning, slot: Slot, now: Moment) -> Bool {
+  length = slot.turn.boxes * morning.plan.minutes_per_box.units * 600_000
+  morning.landings.get(slot.boat) is some(landing)
+    and landing.turn(slot.round) == slot.turn
+    and slot.turn.stage is :waiting
+    and slot.end.micros() == min(slot.start.micros() + length, 1 << 59)
+    and slot.start >= free_at(morning, now)
+    and if landing.count is none and landing.expected_at is some(at) { slot.start >= at }
+}
+
+spec fn is_for(plan: Plan, slot: Slot, queued: Queued) -> Bool {
+  (slot.boat, slot.turn, slot.end)
+    == (queued.boat, queued.turn, end_of(plan, queued.turn, slot.start))
+}
+
+spec fn are_in_order(slots: [Slot]) -> Bool {
+  every j, later in slots {
+    every i in 0..j { slots[i].end <= later.start }
+  }
+}
+
+spec fn is_clear_of(slot: Slot, others: [Slot]) -> Bool {
+  every other in others { slot.end <= other.start or other.end <= slot.start }
+}
+
+// ## Extra boxes never delay a first turn's likely start
 
 // Adding, changing or removing second turns that aren't on the crane changes no first turn's likely
 // times.
