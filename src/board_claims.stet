@@ -1,5 +1,6 @@
 // What's proved of the times that a board shows. Nothing here runs.
 import ../share/landing { Round, Stage }
+import ./claim_units { length_ms, micros_after }
 import ./fair_play
 import ./forecast { Forecast }
 import ./harbor_clock { HarborClock, next_whole_minute }
@@ -105,8 +106,8 @@ pub proof fn likely_times_never_overlap(
   require shows_truly(listed, morning, clock, now) and shows_truly(other, morning, clock, now)
   require stage_of(morning, listed) == :waiting
 
-  spec length = listed.boxes * morning.plan.minutes_per_box.units * 600_000
-  claim listed.end.at.micros() == min(listed.start.at.micros() + length, 1 << 59)
+  claim listed.end.at.micros()
+    == micros_after(listed.start.at, length_ms(morning.plan, listed.boxes))
   claim listed.start.at >= max(morning.plan.opens_at, now)
   claim if morning.landings.get(listed.boat_id) is some(landing)
       and landing.count is none

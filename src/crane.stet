@@ -55,11 +55,13 @@ pub fn few_boxes_alongside(morning: Morning, now: Moment) -> TurnId? {
 }
 
 pub fn next_up(morning: Morning, now: Moment) -> TurnId? {
-  // The crew is always offered a turn if there's one that may go.
+  // A first turn is offered while any boat at the quay waits for one, so no second turn is, however
+  // few its boxes.
   claim every _, landing in morning.landings {
-    if landing.count is not none and landing.first?.stage == :waiting { result is not none }
+    if landing.count is not none and landing.first?.stage == :waiting { result?.round == :first }
   }
 
+  // Nor is the crew left with no turn while a second turn fits.
   claim every _, landing in morning.landings {
     if landing.second is some(turn)
         and turn.stage is :waiting
@@ -75,11 +77,6 @@ pub fn next_up(morning: Morning, now: Moment) -> TurnId? {
         and fits_gap(morning, turn, free_at(morning, now), now) {
       result == id
     }
-  }
-
-  // However few its boxes, no second turn is offered while a boat at the quay waits for its first.
-  claim every _, landing in morning.landings {
-    if landing.count is not none and landing.first?.stage == :waiting { result?.round == :first }
   }
 
   few_boxes_alongside(morning, now) else next_in_line(morning, now)

@@ -1,6 +1,7 @@
 // What `State.rules` asks of every change to a morning. These judge the morning before and after,
 // and don't call the code that made the change, so a slip in that code can't hide in them.
 import ../share/landing { Landing, Turn }
+import ./claim_units { ms_per_pace_unit }
 import ./morning { Morning }
 import ./timetable { delays_no_first_turn, line_start }
 
@@ -209,7 +210,7 @@ fn all_started_turns(
 // Whether every waiting first turn's boat is at sea, isn't overdue, and is expected no earlier than
 // this second turn would end if it started at `since`.
 pub fn fits_gap(morning: Morning, turn: Turn, since: Moment, now: Moment) -> Bool {
-  end = since + turn.boxes * morning.plan.minutes_per_box.units * 600ms
+  end = since + turn.boxes * morning.plan.minutes_per_box.units * ms_per_pace_unit * 1ms
   morning.landings.all((_, other) => {
     other.first?.stage != :waiting
       or (other.count is none and other.expected_at is some(at) and at >= now and at >= end)

@@ -1,6 +1,7 @@
 // Each waiting turn's likely times, from playing the morning forward. The first turns are played by
 // themselves, and the second turns then fill the gaps, so extra boxes can't delay a first turn.
 import ../share/landing { Round, Turn, is_unloading }
+import ./claim_units { length_ms, micros_after }
 import ./crane
 import ./morning { Morning, Plan }
 import ./timetable { Slot, free_at, unloading_ms }

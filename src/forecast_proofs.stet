@@ -5,11 +5,10 @@ part of forecast
 // Whether this is one of the morning's waiting turns, at its full length, and no sooner than the
 // crane is free and its boat is expected.
 pub spec fn is_possible(morning: Morning, slot: Slot, now: Moment) -> Bool {
-  length = slot.turn.boxes * morning.plan.minutes_per_box.units * 600_000
   morning.landings.get(slot.boat) is some(landing)
     and landing.turn(slot.round) == slot.turn
     and slot.turn.stage is :waiting
-    and slot.end.micros() == min(slot.start.micros() + length, 1 << 59)
+    and slot.end.micros() == micros_after(slot.start, length_ms(morning.plan, slot.turn.boxes))
     and slot.start >= free_at(morning, now)
     and if landing.count is none and landing.expected_at is some(at) { slot.start >= at }
 }

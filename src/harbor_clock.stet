@@ -3,6 +3,7 @@ import calls
 import time
 import tzdata
 import zone { LocalTime, Zone }
+import ./claim_units { capped_micros }
 
 pub type HarborClock { zone: Zone, date: time.Date }
 
@@ -47,7 +48,7 @@ pub fn HarborClock.rounded_up(self, at: Moment) -> ClockTime {
 
 // A whole minute is left as it is.
 pub fn next_whole_minute(at: Moment) -> Moment {
-  claim result.micros() == min(at.micros().ceil_div(60_000_000) * 60_000_000, 1 << 59)
+  claim result.micros() == capped_micros(at.micros().ceil_div(60_000_000) * 60_000_000)
 
   Moment.epoch() + (at - Moment.epoch()).round_up(1m)
 }

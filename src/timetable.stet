@@ -1,6 +1,7 @@
 // When each turn starts and ends by its place in line. forecast.stet has the likely times. No time
 // is saved for a waiting turn, so none can be out of date.
 import ../share/landing { Count, Landing, Round, Turn }
+import ./claim_units { length_ms, micros_after }
 import ./morning { Morning, Plan }
 
 part timetable_proofs

@@ -5,7 +5,7 @@ part of timetable
 // `line_start`, for claims.
 pub spec fn line_start_micros(morning: Morning, round: Round, ticket: Int, now: Moment) -> Int {
   earliest = max(morning.plan.opens_at, now)
-  min(earliest.micros() + 1000 * total_wait_ms(morning, round, ticket, earliest), 1 << 59)
+  micros_after(earliest, total_wait_ms(morning, round, ticket, earliest))
 }
 
 // The sum of `wait_ms`, for claims, where it can't overflow.
@@ -16,8 +16,7 @@ pub spec fn total_wait_ms(morning: Morning, round: Round, ticket: Int, earliest:
 
 // Whether this is one of the morning's turns, with the right times.
 pub spec fn is_slot_of(morning: Morning, slot: Slot, now: Moment) -> Bool {
-  length = slot.turn.boxes * morning.plan.minutes_per_box.units * 600_000
-  due = min(slot.start.micros() + length, 1 << 59)
+  due = micros_after(slot.start, length_ms(morning.plan, slot.turn.boxes))
   morning.landings.get(slot.boat)?.turn(slot.round) == slot.turn and match slot.turn.stage {
     :waiting => slot.start.micros() == line_start_micros(morning, slot.round, slot.turn.ticket, now)
       and slot.end.micros() == due
@@ -54,7 +53,7 @@ pub spec fn brings_forward(before: Morning, after: Morning, boat: Str, boxes: In
       and not landing.has_begun()
       and landing.first is some(turn)
       and boxes <= turn.boxes {
-    saved = (turn.boxes - boxes) * before.plan.minutes_per_box.units * 600
+    saved = length_ms(before.plan, turn.boxes - boxes)
     every ticket: Int {
       every now: Moment {
         if ticket > turn.ticket {
@@ -74,7 +73,7 @@ pub spec fn brings_forward(before: Morning, after: Morning, boat: Str, boxes: In
 pub spec fn clearing_costs_only_its_boxes(before: Morning, after: Morning, boat: Str) -> Bool {
   was = before.landings.get(boat) else return false
   turn = after.landings.get(boat)?.first else return false
-  lost = (was.declared - (was.first?.boxes else 0)) * before.plan.minutes_per_box.units * 600
+  lost = length_ms(before.plan, was.declared - (was.first?.boxes else 0))
   (every other: Text {
     other == boat or after.landings.get(other) == before.landings.get(other)
   })
@@ -139,7 +138,7 @@ pub proof fn line_has_no_gaps(
       }) {
     total_wait_ms(morning, round, ticket, earliest)
       == total_wait_ms(morning, its_round, ahead.ticket, earliest)
-        + ahead.boxes * morning.plan.minutes_per_box.units * 600
+        + length_ms(morning.plan, ahead.boxes)
   }
 }
 
