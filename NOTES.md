@@ -33,13 +33,13 @@ A waiting turn has two starts. Its *line start* is what its place in line gives 
 
 ### Mornings
 - There's one morning for each date, and its crane opens on that date. It can't be planned once its auction has started, and it's over 12 hours after that start. Boats can reserve until then. Two open mornings may each have a turn on the crane.
-- A new plan keeps everyone's place and changes their times. It's refused if it would end the morning at once.
+- A new plan changes every waiting turn's times. It's refused if it would end the morning at once.
 - The first screen shows the earliest open morning, and moves on to the next, if there's one, an hour into its auction. It stays for a skipper while one of their own boats has a turn left, and for the crew and harbor masters while any boat has.
 - The warning of rule 13 names the day, and links to the next open morning if there's one. If the auction starts after a form with no warning is sent, nothing is reserved until it's sent again.
 
 ### Times
 - Times are by the morning's own time zone, on a 24-hour clock. One that's still to come is rounded up to the minute, and a recorded one is what the server's clock said.
-- Line starts run back to back from the crane's opening, or from now if that's later, and assume that each boat at sea arrives in time.
+- Line starts count from the crane's opening, or from now if that's later, and assume that each boat at sea arrives in time.
 - Likely times come from playing the morning forward, with each boat in at its expected time. A boat that gave no time, or is overdue, counts as in.
 - Likely times lead on every screen, and the drawing, the totals and missing the auction go by them. A turn that ends on the dot is in time. A line start is shown too if it reads differently, as "05:30 if every boat is in" for a first turn and "05:30 if turns go in order" for a second.
 - The start that's offered before reserving is for a boat that's in by then. The one before raising allows for the boat's expected time.
@@ -54,13 +54,13 @@ A waiting turn has two starts. Its *line start* is what its place in line gives 
 - Clearing a count, with "Not at the quay", clears its corrections too. A boat whose turns have all been undone hasn't begun unloading, so its count can be cleared. Turns that have started meanwhile stand.
 
 ### The crane
-- A boat that's still at sea when its turn comes is passed over, and keeps its place. So is a second turn that doesn't fit, counting from when the crane is next free. If no turn may go, the crew is told which boats are awaited, and until when.
+- Whether a second turn fits is counted from when the crane is next free, and Start checks it again. If no turn may go, the crew is told which boats are awaited, and until when.
 - A boat is *alongside* while its first turn is on the crane, or was the last turn on it, and that follows any undo. Its *few boxes* are a waiting second turn of 5 boxes or fewer, by the count as it stands.
 - A skipper is told to stay alongside whenever their few boxes are likely to follow straight on from their first turn. "Next up" gives that as its reason only where another turn would otherwise have been offered, and then says nothing of a gap that's too short.
-- Undo goes back a step at a time, and once a turn is back in the line, it goes on to the one before. A first turn that's undone keeps the boxes that it holds then.
+- Undo goes back a step at a time, and once a turn is back in the line, it goes on to the one before.
 - "Undo the finish" names the boat, and its question follows the morning while it's open. If the answer or the turn has changed since it opened, the next press undoes nothing, and the crew can press again.
 
 ### Boats
 - A skipper can have five boats waiting to be admitted. Two admitted boats can't have the same registration, ignoring case, character width, dots, invisible characters, and any kind of space or dash. A phone number is optional.
-- A suspended boat keeps its turns, and its skipper still sees the line.
+- A suspended boat keeps its turns, the crew can still clear its count, and its skipper still sees the line.
 - Whatever a boat's name, buttons stay inside their panels and dialogs, and a morning's page doesn't scroll sideways. A long name wraps, and is never cut short on a button.
