@@ -1,4 +1,3 @@
-import test_tabs
 import test_tabs { css }
 import server/scenarios { anonymous, checkpoint }
 import ./kit/accounts { id_of, invited, mailed_code, signed_in }
