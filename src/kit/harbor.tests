@@ -1,7 +1,7 @@
 // The morning of 2 March on a running server: what the crew does in it, and what its board says.
 import calls { Edit, Seen }
 import time
-import server/scenarios { TestClient, wait }
+import server/scenarios { TestClient, move_clock, wait }
 import ../../share/landing { Count }
 import ../board { Board }
 import ../line
@@ -22,7 +22,9 @@ pub fn new_morning(plan: Schedule? = none, now: Str = "04:00") -> (Harbor, Skipp
   _ = signed_in("admin").send(Server.mornings.add(harbor_day, plan else usual))
   harbor = Harbor { crew: invited("kit", :crew).0 }
   (auk, brent) = (skipper_of("Auk", "ann"), skipper_of("Brent", "bo"))
-  harbor.wait_until(now)
+
+  // To wait through the night would leave a simulation too little time to try every fault.
+  move_clock(harbor_day.at(clock(now)) - harbor.board().now.at)
   (harbor, auk, brent)
 }
 
