@@ -4,7 +4,7 @@ import ../share/landing { Round, Turn, is_unloading }
 import ./claim_units { length_ms, micros_after }
 import ./crane
 import ./morning { Morning, Plan }
-import ./timetable { Slot, free_at, unloading_ms }
+import ./timetable { Slot, free_at, total_wait_ms, unloading_ms }
 
 part forecast_proofs
 

@@ -42,6 +42,9 @@ pub proof fn waiting_seconds_delay_no_first_turn(before: Morning, after: Morning
 
   claim Forecast(after, now).firsts == Forecast(before, now).firsts
 
+  spec earliest = max(before.plan.opens_at, now)
+  prove total_wait_ms(after, :first, Int.min_value(), earliest)
+    == total_wait_ms(before, :first, Int.min_value(), earliest)
   prove free_at(after, now) == free_at(before, now)
 
   same_first_turns(before, after, now)
